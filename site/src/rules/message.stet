@@ -1,0 +1,50 @@
+// Turns what someone types into glyphs. What can't be chalked is refused, and never quietly
+// dropped.
+import ./alphabet { Glyph, capital, glyph_for }
+
+// With more racks than this, the letters would be too small to read on the poster.
+pub const max_racks = 24
+pub const max_small_print = 48
+
+pub type Message = List<Glyph> where 1 <= it.size <= max_racks
+pub type SmallPrint = List<Glyph> where it.size <= max_small_print
+
+pub type Refusal = empty | too_long(extra: Int) | unknown(Char)
+
+pub fn read_message(typed: Str) -> Message {
+  glyphs = read_glyphs(typed.chars.list())
+  if glyphs.is_empty() { fail Refusal.empty }
+  if glyphs.size > max_racks { fail Refusal.too_long(glyphs.size - max_racks) }
+  glyphs
+}
+
+pub fn read_small_print(typed: Str) -> SmallPrint {
+  glyphs = read_glyphs(typed.chars.list())
+  if glyphs.size > max_small_print { fail Refusal.too_long(glyphs.size - max_small_print) }
+  glyphs
+}
+
+// Leaves one space between words, and none at either end.
+fn read_glyphs(typed: [Char]) -> List<Glyph> {
+  claim fails == typed.any(c => glyph_for(c) is none)
+  claim if succeeds { letters_of(result) == letters_typed(typed) }
+
+  var glyphs = List<Glyph>(), is_after_space = false
+  for c in typed {
+    glyph = glyph_for(c) else fail Refusal.unknown(c)
+    if glyph != :space {
+      if is_after_space and not glyphs.is_empty() { glyphs.push(:space) }
+      glyphs.push(glyph)
+    }
+
+    is_after_space = glyph == :space
+  }
+
+  glyphs
+}
+
+spec fn letters_of(glyphs: [Glyph]) -> [Char] {
+  glyphs.map(glyph => glyph.symbol).filter(c => c != ' ')
+}
+
+spec fn letters_typed(typed: [Char]) -> [Char] { typed.map(capital).filter(c => c != ' ') }
