@@ -1,0 +1,54 @@
+// The order in which the racks stand. A rack is known by its place in the message as it was typed,
+// and a slot is a place in the line, counted from the back, which is the poster's left.
+
+// One rack leaves the slot `from` and rejoins at `to`, and those between them close up.
+pub data Move { from: Size, to: Size }
+
+pub fn Move.reversed(self) -> Move { Move { from: @to, to: @from } }
+pub fn Move.fits(self, size: Int) -> Bool { @from < size and @to < size }
+
+// No rack is ever added or lost: a line has each of its racks exactly once.
+pub type Line { pub readonly racks: List<Int> }
+  claim is_permutation(@racks, range_list(0, @racks.size))
+
+pub fn Line.new(size: Size) -> Line {
+  claim result.racks.size == size and result.is_in_order()
+
+  racks = List.filled_by(size, rack => Int(rack))
+  prove racks == range_list(0, size)
+  Line { racks }
+}
+
+pub fn Line.is_in_order(self) -> Bool {
+  every slot in 0..@racks.size { @racks[slot] == slot }
+}
+
+pub fn Line.after(self, move: Move) -> Line {
+  require move.fits(@racks.size)
+  claim result.racks.size == @racks.size
+  claim every slot in 0..@racks.size { result.racks[slot_after(slot, move)] == @racks[slot] }
+
+  var racks = @racks
+  runner = racks.remove(move.from)
+  racks.insert(move.to, runner)
+  Line { racks }
+}
+
+// Where the rack in `slot` stands once the move is over.
+pub spec fn slot_after(slot: Int, move: Move) -> Int {
+  if slot == move.from { return move.to }
+  if move.to <= slot < move.from { return slot + 1 }
+  if move.from < slot <= move.to { slot - 1 } else { slot }
+}
+
+pub proof fn reversing_undoes(line: Line, move: Move) {
+  require move.fits(line.racks.size)
+  claim line.after(move).after(move.reversed()) == line
+}
+
+// Puts what each rack carries, such as its letter or its phrase, in the order the racks stand.
+pub fn Line.arrange<T: Copy>(self, cargo: [T]) -> List<T> {
+  require cargo.size == @racks.size
+
+  @racks.map(rack => cargo[rack])
+}
