@@ -1,0 +1,67 @@
+// The real words that a message's letters could spell.
+
+// A word that ends in + may also take an S.
+const unfortunate_words: Str = embed "words/unfortunate.txt"
+const ordinary_words: Str = embed "words/ordinary.txt"
+
+// The jokes fall on gravity and luggage, so these are never spelled by accident. The list is in
+// ROT13 so that nobody has to read it.
+const hurtful_in_rot13: Str = embed "words/hurtful.rot13.txt"
+
+const hurtful: List<List<u8>> = hurtful_in_rot13.words()
+  .list()
+  .map(word => { word.bytes.map(letter => 'A' + (letter - 'a' + 13) % 26) })
+
+// What a line of racks says, with one byte for each slot.
+pub type Spelling = List<u8>
+
+pub type Flavor = ordinary | unfortunate
+
+pub type Lexicon {
+  pub readonly words: Map<Spelling, Flavor>,
+  never_within: List<Spelling>,
+  // A hurtful word that's hidden inside the message can't be helped, but mustn't be set apart.
+  never_alone: List<Spelling>,
+}
+
+pub fn Lexicon.new(message: [u8]) -> Lexicon {
+  var words = Map<Spelling, Flavor>()
+  for word in words_within(message, ordinary_words) { words[word] = :ordinary }
+  for word in words_within(message, unfortunate_words) { words[word] = :unfortunate }
+
+  // The message's own words count as real, whatever they are.
+  for word in message.words() { words[word] = :ordinary }
+  letters = message.filter(letter => letter != ' ')
+  never_alone = hurtful.filter(word => can_spell(message, word) and not words.has(word))
+  never_within = never_alone.filter(word => not letters.contains(word))
+  Lexicon { words, never_within, never_alone }
+}
+
+fn words_within(message: [u8], list: Str) -> List<Spelling> {
+  var found = List<Spelling>()
+  for entry in list.bytes.upper_ascii().words() {
+    stem = entry.strip_suffix("+") else entry
+    if not can_spell(message, stem) { continue }
+    found.push(stem)
+    plural = concat([stem, "S"])
+    if entry.ends_with("+") and can_spell(message, plural) { found.push(plural) }
+  }
+
+  found
+}
+
+fn can_spell(message: [u8], word: [u8]) -> Bool {
+  word.all(letter => word.count(it => it == letter) <= message.count(it => it == letter))
+}
+
+// Whether every word on the poster is a real one.
+pub fn Lexicon.makes_sense(self, spelling: [u8]) -> Bool {
+  spelling.words().list().all(word => @words.has(word))
+}
+
+pub fn Lexicon.is_hurtful(self, spelling: [u8]) -> Bool {
+  if @never_alone.is_empty() { return false }
+  letters = spelling.filter(letter => letter != ' ')
+  @never_within.any(word => letters.contains(word))
+    or spelling.words().list().any(word => @never_alone.has(word))
+}

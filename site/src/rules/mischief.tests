@@ -1,0 +1,41 @@
+fn said(message: Str, grade: F64 = 0.4, last_slot: Size = 23, seen: [Str] = []) -> Text {
+  setting = Setting { cause: :gravity, grade, last_slot }
+  earlier = [concat([message.bytes])] + seen.map(it => concat([it.bytes]))
+  choose(message.bytes, Lexicon(message.bytes), setting, earlier).spelling.utf8_lossy()
+}
+
+expect said("FETE BELOW") == "FETE BOWEL"
+expect said("FETE BELOW", seen: ["FETE BOWEL"]) == "FEET BELOW"
+expect said("GARDEN PARTY") == "DANGER PARTY"
+expect said("MEET SANTA") == "MEET SATAN"
+expect said("BAKE SALE") == "BLEAK SEA"
+expect said("AAA") == "AAA"
+
+test "a gentle slope can't shake four racks loose" {
+  expect said("GARDEN PARTY", grade: 0.1) != "DANGER PARTY"
+}
+
+test "a rack that's already past the trouble isn't the first to go" {
+  expect said("FETE BELOW", last_slot: 4) == "FEET BELOW"
+}
+
+test "a message with no words in it is still scrambled" { expect said("2027") != "2027" }
+
+test "racks roll downhill, whichever way that is" {
+  message = each("GRAND OPENING", "SLOW", "QUIZ NIGHT 8PM")
+  grade = each(-0.5, -0.1, 0.0, 0.5)
+  setting = Setting { cause: :gravity, grade, last_slot: 23 }
+  mishap = choose(message.bytes, Lexicon(message.bytes), setting, [message.bytes])
+  expect mishap.moves.all(move => if grade < 0.0 {
+    move.to > move.from
+  } else {
+    move.to < move.from
+  })
+}
+
+test "a hurtful word isn't spelled by accident, even across a space" {
+  expect Lexicon("PEAR").is_hurtful("RA PE")
+  expect not Lexicon("GRAPES").is_hurtful("SGRAPE")
+  expect Lexicon("RED GRAPES").is_hurtful("REDGS RAPE")
+  expect said("KKAK", seen: ["KAKK"]) == "KKAK"
+}

@@ -1,0 +1,1 @@
+avt avtt avtn avtre arteb pbba pbbyvr puvax tbbx xvxr cnxv fcvp jbt jbc qntb snt qlxr ubzb genaal ergneq fcnm phag fyhg juber ovgpu encr encvfg crqb anmv xxx ylapu
