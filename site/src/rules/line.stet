@@ -28,7 +28,7 @@ pub fn Line.after(self, move: Move) -> Line {
   claim result.racks.size == @racks.size
   claim every slot in 0..@racks.size { result.racks[slot_after(slot, move)] == @racks[slot] }
 
-  var racks = @racks
+  var racks = copy @racks
   runner = racks.remove(move.from)
   racks.insert(move.to, runner)
   Line { racks }

@@ -1,0 +1,141 @@
+// A show is a list of scenes. Whoever writes one can only wait, let a rack go, or haul back the
+// last that went, and the ending hauls back the rest. So every show ends correctly spelled at the
+// top.
+import ./lexicon { Spelling }
+import ./line { Line, Move, reversing_undoes }
+import ./mischief { Cause }
+
+// A scene lasts for whole beats, so that nothing that happens can put the players off theirs.
+pub type Beats = Int where 1 <= it <= 1000
+
+const roll_beats = 6
+const haul_beats = 4
+const final_chord_beats = 8
+
+// What's going on while every rack keeps its slot.
+pub type Lull = climbing | trouble(cause: Cause, slot: Size) | misspelled(word: Spelling?)
+
+pub type Act = lull(Lull) | roll(Move) | haul(Move) | final_chord
+
+// `line` is the order as the scene begins. `from` and `to` are how far along the road the back of
+// the band is as it begins and ends.
+pub data Scene { act: Act, line: Line, beats: Beats, from: Int, to: Int }
+
+pub fn Scene.move(self) -> Move? {
+  match @act {
+    :roll(move) | :haul(move) => move
+    :lull(_) | :final_chord => none
+  }
+}
+
+// Whether the scene leaves the band in this order, at this position.
+spec fn Scene.leads_to(self, line: Line, position: Int) -> Bool {
+  if @to != position or @act == :final_chord { return false }
+  move = @move() else return line == @line
+  move.fits(@line.racks.size) and line == @line.after(move)
+}
+
+pub type Script {
+  pub readonly scenes: List<Scene>,
+  pub readonly rack_count: Size,
+  pub readonly top: Int,
+}
+  claim @scenes.size >= 1 and @scenes[0].line.is_in_order()
+  claim every scene in @scenes { scene.line.racks.size == @rack_count }
+  // Nothing jumps between scenes, so the spelling is really put right on the road.
+  claim every i in 1..@scenes.size { @scenes[i - 1].leads_to(@scenes[i].line, @scenes[i].from) }
+  claim ends_well(@scenes[@scenes.size - 1], @top)
+
+spec fn ends_well(scene: Scene, top: Int) -> Bool {
+  scene.act == :final_chord and scene.line.is_in_order() and scene.from == top and scene.to == top
+}
+
+// A script that's being written. `owed` has the rolls that are yet to be hauled back.
+pub type Draft {
+  scenes: List<Scene>,
+  pub readonly line: Line,
+  pub readonly position: Int,
+  pub readonly owed: List<Move>,
+}
+  claim can_be_mended(@line, @owed)
+  claim every scene in @scenes { scene.line.racks.size == @line.racks.size }
+  claim every i in 1..@scenes.size { @scenes[i - 1].leads_to(@scenes[i].line, @scenes[i].from) }
+  claim if @scenes.is_empty() {
+    @line.is_in_order()
+  } else {
+    @scenes[0].line.is_in_order() and @scenes[@scenes.size - 1].leads_to(@line, @position)
+  }
+
+spec fn can_be_mended(line: Line, owed: [Move]) -> Bool {
+  latest = owed.last() else return line.is_in_order()
+  latest.fits(line.racks.size)
+    and can_be_mended(line.after(latest.reversed()), owed[..owed.size - 1])
+}
+
+pub fn Draft.new(rack_count: Size, position: Int) -> Draft {
+  Draft { scenes: [], line: Line(rack_count), position, owed: [] }
+}
+
+pub fn Draft.wait(edit self, lull: Lull, beats: Beats, to: Int) {
+  @scenes.push(Scene { act: :lull(lull), line: @line, beats, from: @position, to })
+  @position = to
+}
+
+pub fn Draft.let_go(edit self, move: Move) {
+  require move.fits(@line.racks.size)
+
+  proof reversing_undoes(@line, move)
+  @scenes.push(Scene {
+    act: :roll(move),
+    line: @line,
+    beats: roll_beats,
+    from: @position,
+    to: @position,
+  })
+
+  @line = @line.after(move)
+  @owed.push(move)
+}
+
+// Hauls back every rack that got away, while the band goes on to `to`.
+pub fn Draft.mend(edit self, to: Int) {
+  claim @line.is_in_order() and @line.racks.size == old @line.racks.size
+
+  while not @owed.is_empty() { @haul_back(@position + (to - @position) / @owed.size) }
+}
+
+fn Draft.haul_back(edit self, to: Int) {
+  move = (@owed.pop() else return).reversed()
+  @scenes.push(Scene { act: :haul(move), line: @line, beats: haul_beats, from: @position, to })
+  @line = @line.after(move)
+  @position = to
+}
+
+pub fn Draft.finish(edit self, top: Int) -> Script {
+  claim result.top == top and result.rack_count == old @line.racks.size
+
+  @mend(top)
+  if @position != top { @wait(:climbing, haul_beats, top) }
+  ending = Scene { act: :final_chord, line: @line, beats: final_chord_beats, from: top, to: top }
+  Script { scenes: @scenes + [ending], rack_count: @line.racks.size, top }
+}
+
+pub fn Script.beats(self) -> Int { @first_beat_of(@scenes.size) }
+
+pub fn Script.first_beat_of(self, index: Size) -> Int {
+  @scenes[..index].sum(scene => Int(scene.beats))
+}
+
+// The scene that a beat falls in, and how many of its beats have gone by. The last scene never
+// ends.
+pub fn Script.locate(self, beat: Size) -> (Size, Size) {
+  claim result.0 < @scenes.size
+
+  var rest = beat
+  for index in 0..@scenes.size - 1 {
+    if rest < @scenes[index].beats { return (index, rest) }
+    rest -= @scenes[index].beats
+  }
+
+  (@scenes.size - 1, rest)
+}
