@@ -42,7 +42,9 @@ pub fn choose(spelling: [u8], lexicon: Lexicon, setting: Setting, seen: [Spellin
   var found = stumbles(start, lexicon, setting)
   for word, _ in lexicon.words {
     if word.size < 3 or seen.any(earlier => earlier.contains(word)) { continue }
-    found.append(ways_to_spell(word, Mishap { moves: [], spelling, word }, lexicon, setting))
+    found.append(
+      ways_to_spell(word, Mishap { moves: [], spelling: copy spelling, word }, lexicon, setting)
+    )
   }
 
   found.retain(mishap => not seen.has(mishap.spelling))

@@ -9,7 +9,7 @@ import ./mischief { Cause }
 pub type Beats = Int where 1 <= it <= 1000
 
 const roll_beats = 6
-const haul_beats = 4
+pub const haul_beats = 4
 const final_chord_beats = 8
 
 // What's going on while every rack keeps its slot.

@@ -1,0 +1,103 @@
+// Directs a show: where the trouble is, what it spells, and when the crew puts it right.
+import ./alphabet { spell }
+import ./design { Design }
+import ./hazards { Hazards, last_spot, percent_of }
+import ./hill { Hill }
+import ./lexicon { Lexicon, Spelling }
+import ./line { Line }
+import ./message { Message }
+import ./mischief { Cause, Setting }
+import ./road { Road, slot_width }
+import ./script { Draft, Lull, Script, haul_beats }
+
+const start_percent = 4
+const trouble_beats = 4
+
+// The furthest that supporters can push in a beat.
+const max_pace = 80
+
+// A misspelling that's all real words goes unnoticed, until this many racks are out of place.
+const racks_to_notice = 3
+
+pub type Show {
+  pub readonly message: Message,
+  pub readonly road: Road,
+  pub readonly hazards: Hazards,
+  pub readonly script: Script,
+}
+  claim @script.rack_count == @message.size
+  // At the end, the middle of the band is on the summit.
+  claim @script.top + (@message.size - 1) * slot_width / 2 == @road.summit
+
+pub fn Show.new(design: Design) -> Show {
+  claim result.message == design.message
+
+  road = Road(Hill(design.sketch), design.message.size)
+  top = road.summit - (design.message.size - 1) * slot_width / 2
+  script = direct(design.message, road, troubles(road.hill, design.hazards), top)
+  Show { message: design.message, road, hazards: design.hazards, script }
+}
+
+pub fn Show.says(self, line: Line) -> Text { spell(line.arrange(@message)) }
+
+// Each rack's phrase takes a beat, and the tune is rounded up to whole bars.
+pub fn tune_beats(rack_count: Size) -> Int { rack_count.ceil_div(4) * 4 }
+
+data Trouble { cause: Cause, percent: Int }
+
+// Gravity always has its turn, at the steepest place that's halfway between two spots.
+fn troubles(hill: Hill, hazards: Hazards) -> List<Trouble> {
+  var all = hazards.all.map(it => Trouble { cause: :hazard(it.kind), percent: percent_of(it.spot) })
+  between_spots = List.filled_by(last_spot - 1, i => percent_of(i + 1) + 4)
+  steepest = between_spots.max_by(percent => (hill.grade_at(percent) * 100.0).to_int_clamped())
+    else panic("there are several spots")
+  all.push(Trouble { cause: :gravity, percent: steepest })
+  all.sorted_by(trouble => trouble.percent)
+}
+
+fn direct(message: Message, road: Road, troubles: [Trouble], top: Int) -> Script {
+  claim result.rack_count == message.size and result.top == top
+
+  correct: Spelling = spell(message).into_bytes()
+  lexicon = Lexicon(correct)
+  var draft = Draft(message.size, road.x_at(start_percent))
+  var seen: List<Spelling> = [correct], lull = Lull.climbing
+  for trouble in troubles {
+    invariant draft.line.racks.size == message.size
+
+    current = draft.line.arrange(correct)
+    is_noticed = draft.owed.size >= racks_to_notice or not lexicon.makes_sense(current)
+    x = road.x_at(trouble.percent)
+    setting = Setting {
+      cause: trouble.cause,
+      grade: road.hill.grade_at(trouble.percent),
+      last_slot: (x - draft.position) / slot_width,
+    }
+
+    mishap = mischief.choose(if is_noticed { correct } else { current }, lexicon, setting, seen)
+
+    // The band stops with the first rack to go right at the trouble.
+    culprit = mishap.moves[0].from
+    stop = x - culprit * slot_width
+    play_on(edit draft, lull, stop, mends: is_noticed)
+    draft.wait(:trouble(trouble.cause, culprit), trouble_beats, stop)
+    for move in mishap.moves { draft.let_go(move) }
+    lull = if mishap.spelling == correct { :climbing } else { :misspelled(mishap.word) }
+    seen.push(mishap.spelling)
+  }
+
+  play_on(edit draft, lull, top, mends: true)
+  draft.finish(top)
+}
+
+// The band plays the whole tune as it now stands, at least once, on its way to `stop`.
+fn play_on(edit draft: Draft, lull: Lull, stop: Int, mends: Bool = false) {
+  claim draft.line.racks.size == old draft.line.racks.size
+
+  distance = stop - draft.position
+  hauling = if mends { draft.owed.size * haul_beats } else { 0 }
+  pushing = (distance / max_pace - hauling).ceil_div(4) * 4
+  beats = max(max(tune_beats(draft.line.racks.size), 8), pushing)
+  draft.wait(lull, beats, draft.position + distance * beats / (beats + hauling))
+  if mends { draft.mend(stop) }
+}
