@@ -42,10 +42,10 @@ pub table Glyph | symbol: Char | temper: Temper | hook: (Int, Int)? | strokes: S
   s             | 'S'          | :zigzag        | (27, 58)          | "M 58 14 C 36 -16 -26 18 24 53 L 40 63 C 90 98 26 140 3 103"
   t             | 'T'          | :top_heavy     | (58, 0)           | "M -1 0 L 65 0 M 32 0 L 32 120"
   u             | 'U'          | :rocker        | (32, 4)           | "M 3 0 L 3 80 C 3 133 61 133 61 80 L 61 0"
-  v             | 'V'          | :top_heavy     | (32, -6)          | "M -1 0 L 32 120 L 65 0"
-  w             | 'W'          | :heavy         | (32, -8)          | "M -6 0 L 11 120 L 32 48 L 53 120 L 70 0"
-  x             | 'X'          | :leggy         | (32, 84)          | "M 1 0 L 63 120 M 63 0 L 1 120"
-  y             | 'Y'          | :top_heavy     | (60, 28)          | "M 0 0 L 32 62 L 64 0 M 32 62 L 32 120"
+  v             | 'V'          | :top_heavy     | (32, 2)           | "M -1 0 L 32 120 L 65 0"
+  w             | 'W'          | :heavy         | (32, 0)           | "M -6 0 L 11 120 L 32 48 L 53 120 L 70 0"
+  x             | 'X'          | :leggy         | (32, 72)          | "M 1 0 L 63 120 M 63 0 L 1 120"
+  y             | 'Y'          | :top_heavy     | (62, 14)          | "M 0 0 L 32 62 L 64 0 M 32 62 L 32 120"
   z             | 'Z'          | :zigzag        | (14, 0)           | "M 4 0 L 60 0 L 3 120 L 62 120"
   zero          | '0'          | :rocker        | (32, 12)          | "M 32 0 C -1 0 -1 120 32 120 C 65 120 65 0 32 0"
   one           | '1'          | :pogo          | (12, 26)          | "M 12 24 L 36 0 L 36 120 M 14 120 L 56 120"

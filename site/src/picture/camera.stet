@@ -1,0 +1,48 @@
+// Chooses the part of the road that the slate shows.
+import ../rules/instant { Instant, eased }
+import ../rules/point { Point, slate_height, slate_width }
+import ../rules/road { Road, slot_width }
+import ../rules/show { Show }
+import ./band { lane_width }
+import ./chalk { at }
+import ./pose { Pose }
+
+// The band is kept between the commentary at the top and the small print at the bottom.
+const stage_height = 790.0
+const rack_height = 250.0
+const max_zoom = 1.7
+
+// `center` is the point of the road that's at the middle of the slate.
+pub data Camera { center: Point, zoom: F64 }
+
+pub fn following(show: Show, instant: Instant) -> Camera {
+  // Nothing can roll away after the final chord, so the camera closes in.
+  room = if instant.scene.act == :final_chord {
+    1.0 - eased(instant.progress, 0.0, 0.3)
+  } else {
+    1.0
+  }
+
+  xs = List.filled_by(show.message.size, slot => instant.position() + F64(slot * slot_width))
+  ys = xs.map(x => show.road.y_at(x))
+  top = (ys.min() else 0.0) - rack_height
+  bottom = (ys.max() else 0.0) + lane_width + 10.0
+  left = show.road.point(xs[0], -100.0).x - 140.0 - 70.0 * room
+  right = show.road.point(xs[xs.size - 1], -100.0).x + 130.0 + 40.0 * room
+  zoom = min(min(slate_width / (right - left), stage_height / (bottom - top)), max_zoom)
+  Camera { center: at(left + right, top + bottom) * 0.5, zoom }
+}
+
+// Shows the hill just where it was drawn.
+pub fn whole_hill(road: Road) -> Camera {
+  Camera { center: at(slate_width, slate_height) * (road.scale / 2.0), zoom: 1.0 / road.scale }
+}
+
+pub fn Camera.toward(self, other: Camera, share: F64) -> Camera {
+  span = (1.0 - share) / @zoom + share / other.zoom
+  Camera { center: @center + (other.center - @center) * share, zoom: 1.0 / span }
+}
+
+pub fn Camera.pose(self) -> Pose {
+  Pose { at: at(slate_width, slate_height) * 0.5 - @center * @zoom, stretch: at(@zoom, @zoom) }
+}
