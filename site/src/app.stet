@@ -1,19 +1,16 @@
-import ./picture/frame { frame_at }
-import ./rules/design { first_design }
-import ./rules/show { Show }
-import ./views/poster { Poster }
+import ./views/slate { Slate }
+import ./views/transport { RunningOrder, Transport }
 
 view Page() {
-  <main>
-    <svg
-      class="slate"
-      viewBox="0 0 1600 1000"
-      role="img"
-      aria-label="The poster"
-      stroke-linecap="round"
-      stroke-linejoin="round"
-    >
-      <Poster frame={frame_at(Show(first_design()), 0.0)}/>
-    </svg>
+  <main class="dark">
+    <header>
+      <h1>"Uphill with the Band"</h1>
+      <p>"Your words ride a steelband up a hill. They'll be spelled right by the top."</p>
+    </header>
+    <section class="stage" aria-label="The poster">
+      <Slate/>
+      <Transport/>
+      <RunningOrder/>
+    </section>
   </main>
 }

@@ -40,6 +40,20 @@ pub fn Show.new(design: Design) -> Show {
 
 pub fn Show.says(self, line: Line) -> Text { spell(line.arrange(@message)) }
 
+pub data Reading { beat: Int, text: Text }
+
+// What the poster says at the start, after each mishap and at the end.
+pub fn Show.readings(self) -> List<Reading> {
+  var readings = List<Reading>()
+  for index, scene in @script.scenes {
+    if index == 0 or scene.act is :lull(:misspelled(_)) | :final_chord {
+      readings.push(Reading { beat: @script.first_beat_of(index), text: @says(scene.line) })
+    }
+  }
+
+  readings
+}
+
 // Each rack's phrase takes a beat, and the tune is rounded up to whole bars.
 pub fn tune_beats(rack_count: Size) -> Int { rack_count.ceil_div(4) * 4 }
 

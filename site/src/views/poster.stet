@@ -2,16 +2,19 @@
 import ../picture/chalk { Chalk, Mark, grain, grain_size }
 import ../picture/figure { Drawing, Figure }
 import ../picture/frame { Frame }
+import ../picture/scenery
 import ../rules/point { slate_height, slate_width }
 
-pub view Poster(frame: Frame) {
+pub view Poster(land: List<Mark>, frame: Frame) {
   <defs>
     <pattern id="grain" width={grain_size} height={grain_size} patternUnits="userSpaceOnUse">
       <Marks marks={[grain()]}/>
     </pattern>
   </defs>
   <rect width={slate_width} height={slate_height} fill={Chalk.slate.color}/>
+  <Marks marks={scenery.sky()}/>
   <g class="world" transform={frame.camera.pose().transform()}>
+    <Marks marks={land}/>
     <Figures figures={frame.figures} page={frame.page}/>
   </g>
   <rect width={slate_width} height={slate_height} fill="url(#grain)"/>

@@ -1,0 +1,44 @@
+// How far through the show the page is, and whether it's playing.
+import ./rules/score { seconds_per_beat }
+import ./studio
+
+// This is in beats.
+pub var time = 0.0
+pub var is_playing = not Window.matches_media("(prefers-reduced-motion: reduce)")
+
+pub live length = F64(studio.show.script.beats())
+pub live is_over = @time >= @length
+
+pub fn play() {
+  if @is_over { @time = 0.0 }
+  @is_playing = true
+}
+
+pub fn pause() { @is_playing = false }
+
+pub fn toggle() {
+  if @is_playing { pause() } else { play() }
+}
+
+pub fn jump_to(beats: F64) { @time = beats.clamp(0.0, @length) }
+
+pub fn scrub_to(beats: F64) {
+  pause()
+  jump_to(beats)
+}
+
+task advance {
+  run while @is_playing
+
+  var last_frame = await Window.next_frame()
+  while not @is_over {
+    now = await Window.next_frame()
+
+    // A hidden tab gets no frames, and the show takes up where it left off.
+    seconds = min(now - last_frame, 500.0) / 1000.0
+    last_frame = now
+    @time = min(@time + seconds / seconds_per_beat, @length)
+  }
+
+  pause()
+}

@@ -1,0 +1,59 @@
+// The controls for playing the show and scrubbing through it.
+import icons { Icon }
+import ../playback
+import ../rules/score { seconds_per_beat }
+import ../studio
+
+// The scrubber stops this many times in a beat.
+const notches = 8.0
+
+pub view Transport() {
+  live notch = (playback.time * notches).round().to_int_clamped()
+
+  <div class="transport">
+    <button class="primary play" on.click={playback.toggle()}>
+      if playback.is_playing {
+        <Icon name={icons.pause}/>"Pause"
+      } else if playback.is_over {
+        <Icon name={icons.rotate_ccw}/>"Again"
+      } else {
+        <Icon name={icons.play}/>"Play"
+      }
+    </button>
+    <input
+      type="range"
+      aria-label="Scrub through the show"
+      aria-valuetext={clock(playback.time)}
+      min="0"
+      max={playback.length * notches}
+      value={@notch}
+      on.input={playback.scrub_to(F64(value) / notches)}
+    />
+    <span class="clock">"{clock(playback.time)} / {clock(playback.length)}"</span>
+  </div>
+}
+
+fn clock(beats: F64) -> Text {
+  seconds = (beats * seconds_per_beat).floor().to_int_clamped()
+  "{seconds / 60}:{(seconds % 60).zero_pad(2)}"
+}
+
+// Everything that the poster says on its way up, with a button to go to each.
+pub view RunningOrder() {
+  live readings = studio.show.readings()
+  live current = @readings.find_last_where(reading => F64(reading.beat) <= playback.time)
+
+  <ol class="running-order" aria-label="What the poster says on the way up">
+    for i, reading in @readings key i {
+      <li>
+        <button
+          class="small"
+          aria-current={if @current == i { "step" } else { "false" }}
+          on.click={playback.jump_to(F64(reading.beat))}
+        >
+          {reading.text}
+        </button>
+      </li>
+    }
+  </ol>
+}
