@@ -7,10 +7,8 @@ import ./band { lane_width }
 import ./chalk { at }
 import ./pose { Pose }
 
-// The band is kept between the commentary at the top and the small print at the bottom.
-const stage_height = 790.0
 const rack_height = 250.0
-const max_zoom = 1.7
+const max_zoom = 1.5
 
 // `center` is the point of the road that's at the middle of the slate.
 pub data Camera { center: Point, zoom: F64 }
@@ -28,7 +26,11 @@ pub fn following(show: Show, instant: Instant) -> Camera {
   top = (ys.min() else 0.0) - rack_height
   bottom = (ys.max() else 0.0) + lane_width + 10.0
   left = show.road.point(xs[0], -100.0).x - 140.0 - 70.0 * room
-  right = show.road.point(xs[xs.size - 1], -100.0).x + 130.0 + 40.0 * room
+  right = show.road.point(xs[xs.size - 1], -100.0).x + 130.0 + 70.0 * room
+
+  // The commentary is at the top left and the small print at the bottom right. A band that's
+  // climbing passes between them, and so can use more of the slate's height.
+  stage_height = 700.0 + 250.0 * eased((ys[0] - ys[ys.size - 1]) / (right - left), 0.0, 0.3)
   zoom = min(min(slate_width / (right - left), stage_height / (bottom - top)), max_zoom)
   Camera { center: at(left + right, top + bottom) * 0.5, zoom }
 }

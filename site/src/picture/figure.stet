@@ -1,8 +1,10 @@
 // The things on the poster that move.
 import ../rules/alphabet { Glyph }
+import ../rules/hazards
 import ./chalk { Chalk, Mark, bright }
 import ./people { Effort }
 import ./pose { Pose }
+import ./props
 import ./racks
 
 // A drawing is a flip book with this many pages, which goes round once on every beat.
@@ -15,6 +17,8 @@ pub type Drawing =
   | wheel
   | player(look: Int)
   | supporter(look: Int, effort: Effort)
+  | hazard(hazards.Kind)
+  | luggage(props.Luggage)
 
 // Every page of a drawing has the same marks, and only their paths differ.
 pub fn Drawing.marks(self, page: Int) -> List<Mark> {
@@ -26,11 +30,13 @@ pub fn Drawing.marks(self, page: Int) -> List<Mark> {
     :wheel => racks.wheel()
     :player(look) => people.player(look, phase)
     :supporter(look, effort) => people.supporter(look, effort, phase)
+    :hazard(kind) => props.hazard(kind, phase)
+    :luggage(piece) => props.luggage(piece)
   }
 }
 
 // From back to front. The letters are last, so nothing can be drawn over one.
-pub type Layer = road | far_lane | near_lane | verge | letters
+pub type Layer = road | far_lane | near_lane | verge | luggage | letters
 
 // Figures are drawn in order of depth. No two in a frame have the same one.
 pub data Figure { key depth: Int, drawing: Drawing, pose: Pose }

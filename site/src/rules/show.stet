@@ -1,5 +1,5 @@
 // Directs a show: where the trouble is, what it spells, and when the crew puts it right.
-import ./alphabet { spell }
+import ./alphabet { Glyph, spell }
 import ./design { Design }
 import ./hazards { Hazards, last_spot, percent_of }
 import ./hill { Hill }
@@ -39,6 +39,8 @@ pub fn Show.new(design: Design) -> Show {
 }
 
 pub fn Show.says(self, line: Line) -> Text { spell(line.arrange(@message)) }
+
+pub fn Show.glyph_in(self, line: Line, slot: Size) -> Glyph { @message[line.racks[slot]] }
 
 pub data Reading { beat: Int, text: Text }
 
