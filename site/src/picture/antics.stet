@@ -37,7 +37,7 @@ fn running_wild(temper: Temper, time: F64, way: F64) -> Antic {
     :leggy => Antic { tilt: 7.0 * sway, drift: -12.0 * sway.abs() }
     :zigzag => Antic { tilt: 6.0 * (time * tau).cos(), drift: 14.0 + 22.0 * sway }
     :sled => Antic { tilt: -way * 12.0 + rattle }
-    :pogo => Antic { drift: -10.0 * sway.abs(), stretch: 0.24 * sway.abs() - 0.2 }
+    :pogo => Antic { drift: -10.0 * sway.abs(), stretch: 0.16 * sway.abs() - 0.12 }
     :luggage => Antic { tilt: 9.0 * rattle, drift: -22.0 * sway.abs() }
   }
 }

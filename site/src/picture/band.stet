@@ -10,7 +10,7 @@ import ./chalk { Chalk, at, bright }
 import ./figure { Figure, Layer, Part, figures_of }
 import ./people { Effort }
 import ./pose { Pose }
-import ./racks { letter_center, wheel_radius }
+import ./racks { letter_center, rack_height, wheel_radius }
 
 // The near lane is far enough out for a letter there to pass clear below the others.
 pub const lane_width = 180.0
@@ -24,12 +24,21 @@ pub fn standing(road: Road, x: F64, out: F64) -> Pose {
   Pose { at: road.point(x, out), rise: road.rise_at(x), lean: road.lean_at(x) }
 }
 
+fn distance_out(instant: Instant, slot: Size) -> F64 {
+  F64(instant.place_of(slot).out) / F64(whole) * lane_width
+}
+
+// The pose of something that floats just above a rack's letter.
+pub fn overhead(road: Road, instant: Instant, slot: Size) -> Pose {
+  standing(road, instant.x_of(slot), distance_out(instant, slot)).carrying(at(0.0, -rack_height))
+}
+
 pub fn rack_figures(show: Show, instant: Instant, slot: Size) -> List<Figure> {
   rack = instant.scene.line.racks[slot]
   glyph = show.message[rack]
   antic = antic_of(glyph.temper, instant, slot)
   x = instant.x_of(slot)
-  out = F64(instant.place_of(slot).out) / F64(whole) * lane_width
+  out = distance_out(instant, slot)
   ground = standing(show.road, x, max(out, pothole_depth(show, x)) + antic.drift)
   pose = Pose { ..ground, turn: antic.tilt, stretch: at(1.0, 1.0 + antic.stretch) }
   var parts = chassis(rack, glyph == :space, pose, x)
@@ -64,7 +73,7 @@ fn pothole_depth(show: Show, x: F64) -> F64 {
   depth
 }
 
-// While the poster says an unfortunate word, the letters that aren't in it go white with shock.
+// While the poster says an unfortunate word, the letters that aren't in it go pale.
 fn letter_chalk(show: Show, instant: Instant, slot: Size) -> Chalk {
   own = bright(instant.scene.line.racks[slot])
   :lull(:misspelled(some(word))) = instant.scene.act else return own

@@ -6,8 +6,8 @@ import ../rules/show { Show }
 import ./band { lane_width }
 import ./chalk { at }
 import ./pose { Pose }
+import ./racks { rack_height }
 
-const rack_height = 250.0
 const max_zoom = 1.5
 
 // `center` is the point of the road that's at the middle of the slate.
@@ -24,13 +24,13 @@ pub fn following(show: Show, instant: Instant) -> Camera {
   xs = List.filled_by(show.message.size, slot => instant.position() + F64(slot * slot_width))
   ys = xs.map(x => show.road.y_at(x))
   top = (ys.min() else 0.0) - rack_height
-  bottom = (ys.max() else 0.0) + lane_width + 10.0
+  bottom = (ys.max() else 0.0) + lane_width + 40.0 * room - 50.0 * (1.0 - room)
   left = show.road.point(xs[0], -100.0).x - 140.0 - 70.0 * room
   right = show.road.point(xs[xs.size - 1], -100.0).x + 130.0 + 70.0 * room
 
   // The commentary is at the top left and the small print at the bottom right. A band that's
   // climbing passes between them, and so can use more of the slate's height.
-  stage_height = 700.0 + 250.0 * eased((ys[0] - ys[ys.size - 1]) / (right - left), 0.0, 0.3)
+  stage_height = 770.0 + 180.0 * eased((ys[0] - ys[ys.size - 1]) / (right - left), 0.0, 0.3)
   zoom = min(min(slate_width / (right - left), stage_height / (bottom - top)), max_zoom)
   Camera { center: at(left + right, top + bottom) * 0.5, zoom }
 }

@@ -6,6 +6,7 @@ import ./people { Effort }
 import ./pose { Pose }
 import ./props
 import ./racks
+import ./titles
 
 // A drawing is a flip book with this many pages, which goes round once on every beat.
 pub const pages_per_beat = 8
@@ -19,6 +20,12 @@ pub type Drawing =
   | supporter(look: Int, effort: Effort)
   | hazard(hazards.Kind)
   | luggage(props.Luggage)
+  | quavers(rack: Int)
+  | confetti(rack: Int)
+  | bunting
+  | remark(Text)
+  | footnote(List<Glyph>)
+  | billing(List<Glyph>)
 
 // Every page of a drawing has the same marks, and only their paths differ.
 pub fn Drawing.marks(self, page: Int) -> List<Mark> {
@@ -32,11 +39,17 @@ pub fn Drawing.marks(self, page: Int) -> List<Mark> {
     :supporter(look, effort) => people.supporter(look, effort, phase)
     :hazard(kind) => props.hazard(kind, phase)
     :luggage(piece) => props.luggage(piece)
+    :quavers(rack) => titles.quavers(rack)
+    :confetti(rack) => titles.confetti(rack, phase)
+    :bunting => titles.bunting(phase)
+    :remark(text) => titles.remark(text)
+    :footnote(text) => titles.footnote(text)
+    :billing(text) => titles.billing(text)
   }
 }
 
 // From back to front. The letters are last, so nothing can be drawn over one.
-pub type Layer = road | far_lane | near_lane | verge | luggage | letters
+pub type Layer = sky | road | far_lane | near_lane | verge | luggage | letters
 
 // Figures are drawn in order of depth. No two in a frame have the same one.
 pub data Figure { key depth: Int, drawing: Drawing, pose: Pose }

@@ -1,24 +1,68 @@
 // One picture of a show.
-import ../rules/instant { instant_at }
+import ../rules/commentary
+import ../rules/instant { Instant, eased, instant_at }
+import ../rules/score { soloist }
 import ../rules/show { Show }
 import ./band
 import ./camera { Camera }
-import ./figure { Figure, pages_per_beat }
+import ./chalk { at }
+import ./figure { Figure, Part, figures_of, pages_per_beat }
+import ./pose { Pose }
 import ./roadside
 
-pub data Frame { camera: Camera, page: Int, figures: List<Figure> }
+// `figures` are seen through the camera. `titles` are fixed to the slate, behind the figures.
+pub data Frame { camera: Camera, page: Int, titles: List<Figure>, figures: List<Figure> }
 
 pub fn frame_at(show: Show, time: F64) -> Frame {
   instant = instant_at(show.script, time)
-  var figures = List<Figure>()
+  var figures = band.helpers(show, instant) + roadside.flying_luggage(show, instant)
   for slot in 0..show.message.size { figures.append(band.rack_figures(show, instant, slot)) }
   for hazard in show.hazards.all { figures.append(roadside.hazard_figures(show.road, hazard)) }
-  figures.append(band.helpers(show, instant))
-  figures.append(roadside.flying_luggage(show, instant))
+  figures.append(music(show, instant) + confetti(show, instant))
   figures.sort_by(figure => figure.depth)
   Frame {
     camera: camera.following(show, instant),
     page: (time * F64(pages_per_beat)).floor().to_int_clamped() % pages_per_beat,
+    titles: figures_of(:sky, 0, titles(show, instant)),
     figures,
   }
+}
+
+fn titles(show: Show, instant: Instant) -> List<Part> {
+  if instant.scene.act == :final_chord {
+    offstage = at(0.0, 1.0 - eased(instant.progress, -0.1, 0.15))
+    [
+      (:bunting, Pose { at: offstage * -140.0 }),
+      (:billing(show.small_print), Pose { at: offstage * 60.0 }),
+    ]
+  } else {
+    [
+      (:remark(commentary.remark(show, instant.index)), Pose {}),
+      (:footnote(show.small_print), Pose {}),
+    ]
+  }
+}
+
+// Notes rise from the rack whose phrase is sounding.
+fn music(show: Show, instant: Instant) -> List<Figure> {
+  rack = soloist(show.script, instant.time.floor().to_int_clamped(0, 1_000_000)) else return []
+  slot = instant.scene.line.racks.find(rack) else panic("no rack is ever lost")
+  if show.message[rack] == :space { return [] }
+  phase = instant.time.floor_mod(1.0)
+  pose = band.overhead(show.road, instant, slot).carrying(at(0.0, -14.0 - 26.0 * phase))
+  figures_of(:sky, rack, [(:quavers(rack), pose)])
+}
+
+fn confetti(show: Show, instant: Instant) -> List<Figure> {
+  if instant.scene.act != :final_chord { return [] }
+  burst = 0.1 + 0.9 * eased(instant.progress, 0.0, 0.15)
+  parts = List.filled_by(show.message.size, slot => {
+    scraps: Part = (
+      :confetti(slot),
+      Pose { ..band.overhead(show.road, instant, slot), stretch: at(burst, burst) },
+    )
+    scraps
+  })
+
+  figures_of(:sky, 0, parts)
 }

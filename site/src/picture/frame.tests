@@ -121,3 +121,9 @@ test "every letter can be read on jagged hills that are full of potholes" {
   hazards = List.filled_by(5, _ => Hazard { kind: :pothole, spot: rng.below(9) })
   expect first_flaw(any_show(glyphs, heights, hazards), 0.19) == none
 }
+
+test "a letter that squashes as it bounces can be read, with the longest band in a steep dip" {
+  glyphs = List.filled_by(23, i => if i == 2 { Glyph.bang } else { Glyph.space })
+  show = any_show(glyphs, [75, 68, 0, 0, 84, 0], [Hazard { kind: :pothole, spot: 0 }])
+  expect first_flaw(show, 0.37) == none
+}

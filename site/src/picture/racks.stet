@@ -5,6 +5,7 @@ import ../rules/point { Point }
 import ./chalk { Chalk, Mark, at, circle, from, outline, oval, polygon, solid, stroke, through }
 import ./lettering { glyph_path }
 
+pub const rack_height = 250.0
 pub const wheel_radius = 12.0
 pub const letter_center = Point { y: -168.0 }
 pub const letter_weight = 14.0

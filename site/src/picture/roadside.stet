@@ -11,14 +11,16 @@ import ./pose { Pose }
 import ./props { Luggage }
 
 // The dog and the cart are beyond both lanes, so that nothing ever runs into them.
-const verge = 226.0
+const verge = 222.0
 
 pub fn hazard_figures(road: Road, hazard: Hazard) -> List<Figure> {
   x = F64(road.x_at(percent_of(hazard.spot)))
   if hazard.kind == :pothole {
     figures_of(:road, hazard.spot, [(:hazard(hazard.kind), standing(road, x, 0.0))])
   } else {
-    figures_of(:verge, hazard.spot, [(:hazard(hazard.kind), standing(road, x, verge))])
+    size = if hazard.kind == :dog { 1.35 } else { 1.15 }
+    pose = Pose { ..standing(road, x, verge), stretch: at(size, size) }
+    figures_of(:verge, hazard.spot, [(:hazard(hazard.kind), pose)])
   }
 }
 

@@ -6,14 +6,14 @@ import ./chalk { Mark, at, bright, circle, from, pair, polygon, scatter, solid, 
 
 // The road's edges, measured out from the band's lane.
 const far_edge = -22.0
-const near_edge = 206.0
+const near_edge = 232.0
 
 // How far the land goes on past each side of the slate, since the camera may look there.
 const margin = 1600.0
 
 // This is in the slate's units, and stays put as the camera moves.
 pub fn sky() -> List<Mark> {
-  sun = at(140.0, 230.0)
+  sun = at(960.0, 130.0)
   rays = List.filled_by(14, i => {
     way = at((F64(i) * tau / 14.0).cos(), (F64(i) * tau / 14.0).sin())
     through([sun + way * 56.0, sun + way * (72.0 + F64(i % 2) * 14.0)])
@@ -24,8 +24,8 @@ pub fn sky() -> List<Mark> {
   [
     solid(circle(sun, 42.0), :yellow, opacity: 0.3),
     stroke(rays.join(""), :yellow, width: 4.0, opacity: 0.3),
-    stroke(from(at(420.0, 220.0), cloud) + from(at(1380.0, 200.0), cloud), :dust, opacity: 0.22),
-    stroke(from(at(640.0, 160.0), bird) + from(at(690.0, 185.0), bird), :red, opacity: 0.5),
+    stroke(from(at(90.0, 260.0), cloud) + from(at(1420.0, 130.0), cloud), :dust, opacity: 0.22),
+    stroke(from(at(560.0, 200.0), bird) + from(at(610.0, 225.0), bird), :red, opacity: 0.5),
   ]
 }
 
@@ -79,7 +79,7 @@ fn hillside(road: Road) -> List<Mark> {
 fn roadside(road: Road) -> List<Mark> {
   var marks = List<Mark>()
   for i, x in every_so_often(road, 370.0) {
-    if (x - F64(road.summit)).abs() < F64(road.summit) * 0.14 { continue }
+    if (x - F64(road.summit)).abs() < F64(road.summit) * 0.17 { continue }
     foot = road.point(x + 90.0 * scatter(i, 6), far_edge)
     marks.push(
       if scatter(i, 7) < 0.5 {

@@ -5,7 +5,7 @@ import ./hazards { Hazards, last_spot, percent_of }
 import ./hill { Hill }
 import ./lexicon { Lexicon, Spelling }
 import ./line { Line }
-import ./message { Message }
+import ./message { Message, SmallPrint }
 import ./mischief { Cause, Setting }
 import ./road { Road, slot_width }
 import ./script { Draft, Lull, Script, haul_beats }
@@ -21,6 +21,7 @@ const racks_to_notice = 3
 
 pub type Show {
   pub readonly message: Message,
+  pub readonly small_print: SmallPrint,
   pub readonly road: Road,
   pub readonly hazards: Hazards,
   pub readonly script: Script,
@@ -35,7 +36,13 @@ pub fn Show.new(design: Design) -> Show {
   road = Road(Hill(design.sketch), design.message.size)
   top = road.summit - (design.message.size - 1) * slot_width / 2
   script = direct(design.message, road, troubles(road.hill, design.hazards), top)
-  Show { message: design.message, road, hazards: design.hazards, script }
+  Show {
+    message: design.message,
+    small_print: design.small_print,
+    road,
+    hazards: design.hazards,
+    script,
+  }
 }
 
 pub fn Show.says(self, line: Line) -> Text { spell(line.arrange(@message)) }

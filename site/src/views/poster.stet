@@ -13,8 +13,9 @@ pub view Poster(land: List<Mark>, frame: Frame) {
   </defs>
   <rect width={slate_width} height={slate_height} fill={Chalk.slate.color}/>
   <Marks marks={scenery.sky()}/>
+  <g transform={frame.camera.pose().transform()}><Marks marks={land}/></g>
+  <Figures figures={frame.titles} page={frame.page}/>
   <g class="world" transform={frame.camera.pose().transform()}>
-    <Marks marks={land}/>
     <Figures figures={frame.figures} page={frame.page}/>
   </g>
   <rect width={slate_width} height={slate_height} fill="url(#grain)"/>

@@ -1,0 +1,22 @@
+import ./alphabet { glyph_for }
+import ./design { first_design }
+import ./hazards { Hazard }
+import ./samples { any_show }
+
+test "the commentary names the rack that's in trouble, and the word that it spells" {
+  show = Show(first_design())
+  expect [1, 2, 3, 4].map(index => remark(show, index)) == [
+    "Gravity would like a word with the O.",
+    "The O remembers that it is a wheel.",
+    "The W takes five people to stop.",
+    "Now it says BOWEL. The band plays on.",
+  ]
+}
+
+test "every remark can be chalked" (glyphs: List<Glyph>, heights: List<u8>, hazards: List<Hazard>) {
+  set_time_limit(120s)
+  show = any_show(glyphs, heights, hazards)
+  for index in 0..show.script.scenes.size {
+    expect remark(show, index).chars.list().all(c => glyph_for(c) is not none)
+  }
+}
