@@ -80,6 +80,23 @@ main > header {
   [aria-current="step"] { border-color: currentColor }
 }
 
+.controls {
+  grid-area: controls;
+  display: grid;
+  grid-template-columns: minmax(0, 1fr);
+  gap: 1.1rem;
+  align-content: start;
+
+  section { display: grid; gap: 0.5rem }
+  h2 { margin: 0; font-size: 1rem }
+  input { text-transform: uppercase }
+}
+
+#message { height: 2.75rem; font-size: 1.2rem; font-weight: 700; letter-spacing: 0.05em }
+
+.suggestions { display: flex; flex-wrap: wrap; align-items: baseline; gap: 0.2rem 0.55rem }
+.suggestions > * { font-size: 0.78rem }
+
 @media (max-width: 56rem) {
   main { grid-template: "header" "stage" "controls" / minmax(0, 1fr); padding: 0.75rem }
   .stage { position: static }

@@ -1,5 +1,6 @@
 import ./views/slate { Slate }
 import ./views/transport { RunningOrder, Transport }
+import ./views/words { Words }
 
 view Page() {
   <main class="dark">
@@ -12,5 +13,8 @@ view Page() {
       <Transport/>
       <RunningOrder/>
     </section>
+    <div class="controls">
+      <Words/>
+    </div>
   </main>
 }

@@ -1,0 +1,33 @@
+import test_tabs { css, role }
+import ../reading { letters_shown, open_paused, running_order, scrub_to }
+
+with test_tabs
+
+test "a new announcement starts from the bottom of the hill, and has mishaps of its own" {
+  tab = open_paused()
+  scrub_to(tab, 120.0)
+  tab.type("Announcement", "fried fish")
+  expect letters_shown(tab) == "FRIEDFISH" and tab.has_text(css(".clock"), "0:00 /")
+  expect running_order(tab)[..2] == ["FRIED FISH", "FIRED FISH"]
+  expect running_order(tab).last() == "FRIED FISH"
+}
+
+test "words that can't be chalked are explained, and the poster keeps its last ones" {
+  tab = open_paused()
+  tab.type("Announcement", "")
+  expect tab.texts(role(:alert)) == ["Give the band something to carry."]
+  tab.paste("Announcement", "Café open")
+  expect tab.has_text(role(:alert), "can't chalk “é”") and letters_shown(tab) == "FETEBELOW"
+  expect tab.value("Announcement") == "Café open"
+  tab.type("Announcement", "Cafe")
+  expect tab.count(role(:alert)) == 0 and letters_shown(tab) == "CAFE"
+  tab.type("Small print", "x".repeat(49))
+  expect tab.texts(role(:alert)) == ["That's 1 character more than will fit."]
+}
+
+test "a suggestion fills the field and starts the show" {
+  tab = open_paused()
+  tab.click("Garden party")
+  expect tab.value("Announcement") == "Garden party" and tab.is_visible("Pause")
+  expect running_order(tab)[1] == "DANGER PARTY"
+}
