@@ -51,6 +51,13 @@ main > header {
   border-radius: 5px;
   box-shadow: 0 0 0 2px #4d3219;
   user-select: none;
+  cursor: crosshair;
+  touch-action: pan-y;
+
+  &.surveying { touch-action: none }
+  .scene { pointer-events: none }
+  .sign { cursor: grab }
+  .rubbed-out { fill: #1d2b2e; opacity: 0.75 }
 }
 
 .transport {
@@ -96,6 +103,25 @@ main > header {
 
 .suggestions { display: flex; flex-wrap: wrap; align-items: baseline; gap: 0.2rem 0.55rem }
 .suggestions > * { font-size: 0.78rem }
+
+.tiles {
+  display: grid;
+  grid-auto-flow: column;
+  grid-auto-columns: minmax(0, 1fr);
+  gap: 0.4rem;
+
+  button { flex-direction: column; gap: 0.15rem; height: auto; padding: 0.4rem 0; font-size: 0.78rem }
+  [aria-pressed="true"] { border-color: currentColor; color: var(--chalk-yellow) }
+  svg { width: 3.5rem; height: 2.6rem }
+  .profile { height: 1.5rem; fill: none; stroke: currentColor; stroke-width: 60 }
+}
+
+.hazards {
+  margin: 0;
+  padding: 0;
+
+  li { display: grid; grid-template-columns: 6rem 1fr auto; align-items: center; gap: 0.5rem; margin: 0 }
+}
 
 @media (max-width: 56rem) {
   main { grid-template: "header" "stage" "controls" / minmax(0, 1fr); padding: 0.75rem }

@@ -1,9 +1,12 @@
+import widgets/toasts
+import ./gesture
+import ./views/route { Hills, Obstacles }
 import ./views/slate { Slate }
 import ./views/transport { RunningOrder, Transport }
 import ./views/words { Words }
 
 view Page() {
-  <main class="dark">
+  <main class="dark" on.keydown.escape={gesture.cancel()}>
     <header>
       <h1>"Uphill with the Band"</h1>
       <p>"Your words ride a steelband up a hill. They'll be spelled right by the top."</p>
@@ -15,6 +18,9 @@ view Page() {
     </section>
     <div class="controls">
       <Words/>
+      <Hills/>
+      <Obstacles/>
     </div>
+    <toasts.ToastList/>
   </main>
 }

@@ -1,15 +1,22 @@
 // How far through the show the page is, and whether it's playing.
+import ./gesture
 import ./rules/score { seconds_per_beat }
 import ./studio
 
 // This is in beats.
 pub var time = 0.0
-pub var is_playing = not Window.matches_media("(prefers-reduced-motion: reduce)")
+pub var is_playing = not prefers_stillness()
+
+// Whether the show has stopped so that the whole hill can be seen and changed.
+pub var is_surveying = false
 
 pub live length = F64(studio.show.script.beats())
 pub live is_over = @time >= @length
 
+pub fn prefers_stillness() -> Bool { Window.matches_media("(prefers-reduced-motion: reduce)") }
+
 pub fn play() {
+  end_survey()
   if @is_over { @time = 0.0 }
   @is_playing = true
 }
@@ -20,11 +27,25 @@ pub fn toggle() {
   if @is_playing { pause() } else { play() }
 }
 
-pub fn jump_to(beats: F64) { @time = beats.clamp(0.0, @length) }
+pub fn jump_to(beats: F64) {
+  end_survey()
+  @time = beats.clamp(0.0, @length)
+}
 
 pub fn scrub_to(beats: F64) {
   pause()
   jump_to(beats)
+}
+
+pub fn survey() {
+  pause()
+  @time = 0.0
+  @is_surveying = true
+}
+
+fn end_survey() {
+  @is_surveying = false
+  gesture.cancel()
 }
 
 task advance {

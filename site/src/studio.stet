@@ -1,7 +1,10 @@
 // The poster that's being made.
+import extra/undo
 import ./playback
 import ./rules/alphabet { spell }
 import ./rules/design { first_design }
+import ./rules/hazards { Hazards, Kind, Spot }
+import ./rules/hill { Sketch }
 import ./rules/message { Refusal, read_message, read_small_print }
 import ./rules/show { Show }
 
@@ -30,4 +33,36 @@ pub fn type_small_print(text: Str) {
     @small_print.refusal = refusal
     return
   }
+}
+
+// Undo covers the hill and what's on it. The text fields have the browser's own.
+pub data Route { sketch: Sketch, hazards: Hazards }
+
+pub live route = Route { sketch: @design.sketch, hazards: @design.hazards }
+pub var history = undo.History<Route>.new()
+
+pub fn draw_hill(sketch: Sketch) { change_route((edit it) => it.sketch = sketch) }
+pub fn add_hazard(kind: Kind) { change_route((edit it) => it.hazards.add(kind)) }
+pub fn remove_hazard(index: Size) { change_route((edit it) => it.hazards.remove(index)) }
+
+pub fn move_hazard(index: Size, spot: Spot) {
+  change_route((edit it) => it.hazards.move(index, spot))
+}
+
+pub fn undo_route() {
+  var earlier = copy @route
+  if @history.undo(edit earlier) { take_route(earlier) }
+}
+
+fn change_route(make_change: fn(edit Route)) {
+  var changed = copy @route
+  make_change(edit changed)
+  if changed != @route { @history.record(@route) }
+  take_route(changed)
+}
+
+fn take_route(new_route: Route) {
+  @design.sketch = new_route.sketch
+  @design.hazards = new_route.hazards
+  playback.survey()
 }

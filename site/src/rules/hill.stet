@@ -120,11 +120,11 @@ fn crossing(stroke: [Point], x: F64) -> F64? {
 }
 
 // Ready-made hills, named for climbs in Trinidad. Each has nine heights, from edge to edge.
-pub table Preset | label: Str     | outline: [F64; 9] {
-  laventille     | "Laventille"   | [200.0, 225.0, 290.0, 385.0, 425.0, 480.0, 545.0, 575.0, 540.0]
-  savannah       | "The Savannah" | [280.0, 300.0, 320.0, 345.0, 360.0, 380.0, 400.0, 415.0, 410.0]
-  lady_young     | "Lady Young"   | [240.0, 350.0, 460.0, 430.0, 345.0, 420.0, 535.0, 600.0, 540.0]
-  paramin        | "Paramin"      | [180.0, 230.0, 350.0, 470.0, 590.0, 700.0, 740.0, 680.0, 580.0]
+pub table Preset | label: Str   | outline: [F64; 9] {
+  laventille     | "Laventille" | [200.0, 225.0, 290.0, 385.0, 425.0, 480.0, 545.0, 575.0, 540.0]
+  savannah       | "Savannah"   | [280.0, 300.0, 320.0, 345.0, 360.0, 380.0, 400.0, 415.0, 410.0]
+  lady_young     | "Lady Young" | [240.0, 350.0, 460.0, 430.0, 345.0, 420.0, 535.0, 600.0, 540.0]
+  paramin        | "Paramin"    | [180.0, 230.0, 350.0, 470.0, 590.0, 700.0, 740.0, 680.0, 580.0]
 }
 
 pub fn Preset.sketch(self) -> Sketch {
