@@ -38,10 +38,12 @@ view Sign(hill: Hill, hazard: Hazard) {
     hazard.spot
   }
 
-  // Neighboring signs have posts of different lengths, and they hang down from a high road.
+  // Neighboring signs have posts of different lengths, and they hang down where the road is high or
+  // the band is in the way.
   foot = on_road(hill, percent_of(@spot))
   length = 150.0 + 130.0 * F64(@spot % 2)
-  head = foot + at(0.0, if foot.y < 480.0 { length } else { -length })
+  hangs = foot.y < 480.0 or @spot <= 1
+  head = at(foot.x, if hangs { min(foot.y + length, 935.0) } else { foot.y - length })
 
   <g
     class="sign"
