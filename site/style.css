@@ -67,6 +67,8 @@ main > header {
   gap: 0.5rem 0.75rem;
 
   .play { min-width: 6rem }
+  .listen { min-width: 9rem }
+  .inviting { border-color: currentColor; color: var(--chalk-pink) }
   input { flex: 1 1 7rem; width: auto }
 }
 

@@ -43,3 +43,13 @@ test "the show ends correctly spelled, and can be played again" {
   tab.click("Again")
   expect tab.has_text(css(".clock"), "0:00 /") and tab.is_visible("Pause")
 }
+
+test "turning the sound on starts the show, and turning it off doesn't stop it" {
+  tab = open_paused()
+  tab.click("Hear the band")
+  wait(2s)
+  tab.click("FETE BOWEL")
+  wait(1s)
+  tab.click("Mute")
+  expect tab.is_visible("Pause") and tab.is_visible("Hear the band")
+}

@@ -1,5 +1,6 @@
 // The controls for playing the show and scrubbing through it.
 import icons { Icon }
+import ../listening
 import ../playback
 import ../rules/score { seconds_per_beat }
 import ../studio
@@ -30,6 +31,13 @@ pub view Transport() {
       on.input={playback.scrub_to(F64(value) / notches)}
     />
     <span class="clock">"{clock(playback.time)} / {clock(playback.length)}"</span>
+    <button class="listen" class.inviting={not listening.is_on} on.click={listening.toggle()}>
+      if listening.is_on {
+        <Icon name={icons.volume_x}/>"Mute"
+      } else {
+        <Icon name={icons.volume_2}/>"Hear the band"
+      }
+    </button>
   </div>
 }
 

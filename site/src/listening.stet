@@ -1,0 +1,30 @@
+// Whether the band can be heard. A browser allows sound only after a click, so it starts off.
+import browser
+import widgets/toasts
+import ./playback
+import ./sound/speaker { Speaker }
+import ./studio
+
+pub var is_on = false
+var loudspeaker: Speaker? = none
+
+pub fn toggle() {
+  if not window.supports("AudioContext") {
+    toasts.show("This browser can't make sound.", kind: :error)
+    return
+  }
+
+  if @loudspeaker is none { @loudspeaker = Speaker(AudioContext()) }
+  @is_on = not @is_on
+  if @is_on { playback.play() }
+}
+
+task keep_up {
+  restart on @is_on, playback.is_playing, studio.design.message
+
+  if edit @loudspeaker is some(it) { it.hush() }
+  while @is_on and playback.is_playing {
+    _ = await Window.next_frame()
+    if edit @loudspeaker is some(it) { it.follow(studio.show, playback.time) }
+  }
+}
