@@ -125,6 +125,8 @@ main > header {
   li { display: grid; grid-template-columns: 6rem 1fr auto; align-items: center; gap: 0.5rem; margin: 0 }
 }
 
+.keepsakes { display: grid; grid-template-columns: 1fr 1fr; gap: 0.4rem }
+
 @media (max-width: 56rem) {
   main { grid-template: "header" "stage" "controls" / minmax(0, 1fr); padding: 0.75rem }
   .stage { position: static }

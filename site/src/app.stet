@@ -1,5 +1,6 @@
 import widgets/toasts
 import ./gesture
+import ./views/keepsakes { Keepsakes }
 import ./views/route { Hills, Obstacles }
 import ./views/slate { Slate }
 import ./views/transport { RunningOrder, Transport }
@@ -20,6 +21,7 @@ view Page() {
       <Words/>
       <Hills/>
       <Obstacles/>
+      <Keepsakes/>
     </div>
     <toasts.ToastList/>
   </main>

@@ -1,0 +1,28 @@
+import test_tabs { becomes_true, css, wait }
+import ../reading { open_paused, scrub_to }
+
+with test_tabs
+
+test "the finished still is the same wherever the show has got to, unlike this moment" {
+  set_time_limit(120s)
+  tab = open_paused()
+  tab.click("Finished still")
+  scrub_to(tab, 30.0)
+  tab.click("Finished still")
+  tab.click("This moment")
+  expect becomes_true(20s, () => tab.downloads().size == 3)
+  files = tab.downloads()
+  expect files.map(it => it.name) == ["fete-below.png", "fete-below.png", "fete-bowel.png"]
+  expect files[0].body == files[1].body and files[0].body != files[2].body
+  expect files[0].body.be32(16) == 3200 and files[0].body.be32(20) == 2000
+}
+
+test "an animated poster is named and titled for its announcement" {
+  set_time_limit(120s)
+  tab = open_paused()
+  tab.type("Announcement", "R&B / 9")
+  tab.click("Animated poster")
+  expect becomes_true(20s, () => tab.downloads().size == 1)
+  expect tab.downloads()[0].name == "rb-9.svg"
+  expect tab.downloads()[0].body.contains("<title>R&amp;B / 9</title>")
+}
