@@ -24,7 +24,7 @@ pub action save_still(show: Show, time: F64) {
 
   painter = Painter(still_scale)
   painter.paint(scenery.land(show.road), frame_at(show, time))
-  picture = await painter.canvas.blob("image/png") else return apologize()
+  picture = await painter.png() catch _ { return apologize() }
   name = file_name(show.says(instant_at(show.script, time).scene.line), "png")
   Files.download(File([picture], name, type: "image/png"))
 }

@@ -57,6 +57,13 @@ pub fn Painter.paint(self, land: [Mark], frame: Frame) {
   }
 }
 
+pub fn Painter.png(self) -> Blob {
+  sheet = OffscreenCanvas(@canvas.width, @canvas.height)
+  pen = sheet.get_context("2d") else panic("a new canvas has a 2D context")
+  pen.draw_image(@canvas, 0, 0)
+  await sheet.convert_to_blob()
+}
+
 fn tiles_across(length: F64) -> Int { (length / grain_size).ceil().to_int_clamped() }
 
 fn paint_figures(pen: CanvasRenderingContext2D, figures: [Figure], page: Int, camera: Pose) {
