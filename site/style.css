@@ -84,7 +84,7 @@ main > header {
 
   li { display: flex; align-items: center; gap: 0.4rem; margin: 0 }
   li:not(:last-child)::after { content: "→"; color: var(--muted-foreground) }
-  li:not(:first-child, :last-child) button { color: var(--chalk-pink) }
+  mark { padding: 0; background: none; color: var(--chalk-pink); font-weight: 700 }
   button { letter-spacing: 0.05em }
   [aria-current="step"] { border-color: currentColor }
 }

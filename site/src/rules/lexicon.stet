@@ -50,6 +50,10 @@ fn words_within(message: [u8], list: Str) -> List<Spelling> {
   found
 }
 
+pub fn is_anagram(one: [u8], other: [u8]) -> Bool {
+  one.size == other.size and can_spell(one, other)
+}
+
 fn can_spell(message: [u8], word: [u8]) -> Bool {
   word.all(letter => word.count(it => it == letter) <= message.count(it => it == letter))
 }

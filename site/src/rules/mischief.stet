@@ -2,8 +2,9 @@
 // only proposes moves, and no choice of moves can lose a letter.
 import ./alphabet { Temper, glyph_for }
 import ./hazards
-import ./lexicon { Flavor, Lexicon, Spelling }
+import ./lexicon { Flavor, Lexicon, Spelling, is_anagram }
 import ./line { Line, Move }
+import ./shunter { Shunter }
 
 pub type Cause = gravity | hazard(hazards.Kind)
 
@@ -14,6 +15,8 @@ pub data Setting {
   // The first rack to go is the one that meets the trouble, so it can't be past there already.
   last_slot: Size,
 }
+
+fn Setting.is_downhill(self) -> Bool { @grade < 0.0 }
 
 // `word` is the real word that the moves spell, if one could be found.
 pub data Mishap { moves: List<Move>, spelling: Spelling, word: Spelling? = none }
@@ -34,26 +37,56 @@ fn max_moves(grade: F64) -> Int {
 }
 
 // How many of the best mishaps are tried again, to see whether their spare letters can make a word.
-const shortlist_size = 10
+const shortlist_size = 6
 
 // `seen` has all that the poster has said so far, so that no joke is told twice.
 pub fn choose(spelling: [u8], lexicon: Lexicon, setting: Setting, seen: [Spelling]) -> Mishap {
   start = Mishap { moves: [], spelling }
-  var found = stumbles(start, lexicon, setting)
-  for word, _ in lexicon.words {
-    if word.size < 3 or seen.any(earlier => earlier.contains(word)) { continue }
-    found.append(
-      ways_to_spell(word, Mishap { moves: [], spelling: copy spelling, word }, lexicon, setting)
-    )
+  (promising, others) = sorted_words(spelling, lexicon)
+  var found = new_words(start, promising, lexicon, setting, seen)
+  if found.size < shortlist_size {
+    found.append(new_words(start, others, lexicon, setting, seen))
+    found.append(stumbles(start, lexicon, setting).filter(mishap => not seen.has(mishap.spelling)))
   }
 
-  found.retain(mishap => not seen.has(mishap.spelling))
   var ranked = found.map(mishap => (score(mishap, spelling, lexicon, setting.cause), mishap))
   ranked.sort_by(((points, _)) => -points)
   ranked.truncate(shortlist_size)
   finalists = ranked.flat_map(((_, mishap)) => with_second_word(mishap, lexicon, setting))
   finalists.max_by(mishap => score(mishap, spelling, lexicon, setting.cause))
     else near_miss(spelling, setting)
+}
+
+// An ordinary word is only worth a first try if it's an anagram of one that's on the poster.
+fn sorted_words(spelling: [u8], lexicon: Lexicon) -> (List<Spelling>, List<Spelling>) {
+  standing = spelling.words().list()
+  var promising = List<Spelling>(), others = List<Spelling>()
+  for word, flavor in lexicon.words {
+    if word.size < 3 { continue }
+    is_promising = flavor == :unfortunate or standing.any(it => is_anagram(it, word))
+    if is_promising { promising.push(word) } else { others.push(word) }
+  }
+
+  (promising, others)
+}
+
+fn new_words(
+  start: Mishap,
+  words: [Spelling],
+  lexicon: Lexicon,
+  setting: Setting,
+  seen: [Spelling],
+) -> List<Mishap> {
+  shunter = Shunter(start.spelling, setting.is_downhill())
+  var found = List<Mishap>()
+  for word in words {
+    stem = word.strip_suffix("S") else word[..]
+    if seen.any(earlier => earlier.contains(stem)) { continue }
+    ways = ways_to_spell(word, start, shunter, lexicon, setting)
+    found.append(ways.map(mishap => Mishap { ..mishap, word }))
+  }
+
+  found
 }
 
 // When nothing new can be spelled, a rack gets away and is put back where it was.
@@ -67,7 +100,7 @@ fn stumbles(start: Mishap, lexicon: Lexicon, setting: Setting) -> List<Mishap> {
   var found = List<Mishap>()
   for from in 0..start.spelling.size {
     for distance in 1..=3 {
-      to = if setting.grade < 0.0 { from + distance } else { from - distance }
+      to = if setting.is_downhill() { from + distance } else { from - distance }
       if not (0 <= to < start.spelling.size) { continue }
       if start.then([Move { from, to }], lexicon, setting) is some(mishap) { found.push(mishap) }
     }
@@ -76,63 +109,39 @@ fn stumbles(start: Mishap, lexicon: Lexicon, setting: Setting) -> List<Mishap> {
   found
 }
 
-// The mishap as it is, and each way to go on to another word that leaves its own word standing.
+// The mishap as it is, and each way to make a word of the nonsense that it leaves over.
 fn with_second_word(mishap: Mishap, lexicon: Lexicon, setting: Setting) -> List<Mishap> {
   var found: List<Mishap> = [mishap]
   first_word = mishap.word else return found
   if mishap.moves.size >= max_moves(setting.grade) { return found }
-  for word, _ in lexicon.words { found.append(ways_to_spell(word, mishap, lexicon, setting)) }
+  shunter = Shunter(mishap.spelling, setting.is_downhill())
+  leftovers = mishap.spelling.words().list().filter(word => not lexicon.words.has(word))
+  for word, _ in lexicon.words {
+    if leftovers.any(letters => is_anagram(letters, word)) {
+      found.append(ways_to_spell(word, mishap, shunter, lexicon, setting))
+    }
+  }
+
   found.filter(it => it.spelling.contains(first_word))
 }
 
-// The luggage can roll too, which puts a space before the word or after it.
-fn ways_to_spell(word: [u8], start: Mishap, lexicon: Lexicon, setting: Setting) -> List<Mishap> {
-  var found = List<Mishap>()
+fn ways_to_spell(
+  word: [u8],
+  start: Mishap,
+  shunter: Shunter,
+  lexicon: Lexicon,
+  setting: Setting,
+) -> List<Mishap> {
   budget = max_moves(setting.grade) - start.moves.size
-  for target in [concat([word]), concat([word, " "]), concat([" ", word])] {
-    ways = if setting.grade < 0.0 {
-      rolls_forward(start.spelling, target, budget)
-    } else {
-      rolls_back(start.spelling, target, budget)
-    }
+  var ways = shunter.rolls_to_spell(word, budget)
 
-    found.append(ways.filter_map(moves => start.then(moves, lexicon, setting)))
+  // The luggage can roll too, which puts a space before the word or after it.
+  if not ways.is_empty() or start.spelling.contains(word) {
+    ways.append(shunter.rolls_to_spell(concat([word, " "]), budget))
+    ways.append(shunter.rolls_to_spell(concat([" ", word]), budget))
   }
 
-  found
-}
-
-fn rolls_back(spelling: [u8], target: [u8], budget: Int) -> List<List<Move>> {
-  var ways = List<List<Move>>()
-  for first_slot in 0..=spelling.size - target.size {
-    if gather(spelling, target, first_slot, budget) is some(moves) { ways.push(moves) }
-  }
-
-  ways
-}
-
-// Rolling forward is rolling back, seen in a mirror.
-fn rolls_forward(spelling: [u8], target: [u8], budget: Int) -> List<List<Move>> {
-  last = spelling.size - 1
-  rolls_back(spelling.reversed(), target.reversed(), budget)
-    .map(moves => moves.map(move => Move { from: last - move.from, to: last - move.to }))
-}
-
-// Spells the target from `first_slot` on, by rolling back the nearest rack that has each letter.
-fn gather(spelling: [u8], target: [u8], first_slot: Size, budget: Int) -> List<Move>? {
-  var waiting: List<u8> = spelling[first_slot..]
-  var moves = List<Move>()
-  for i, letter in target {
-    distance = try waiting.find(letter)
-    if distance > 0 {
-      moves.push(Move { from: first_slot + i + distance, to: first_slot + i })
-    }
-
-    if moves.size > budget { return none }
-    _ = waiting.remove(distance)
-  }
-
-  if moves.is_empty() { none } else { moves }
+  ways.filter_map(moves => start.then(moves, lexicon, setting))
 }
 
 // Returns none if the moves aren't allowed here.
@@ -167,7 +176,7 @@ fn score(mishap: Mishap, before: [u8], lexicon: Lexicon, cause: Cause) -> Int {
 
 table word_points(flavor: Flavor, stands_alone: Bool) -> Int {
   :unfortunate | true  => 80
-  :unfortunate | false => 50
+  :unfortunate | false => 25
   :ordinary    | true  => 25
   :ordinary    | false => 5
 }

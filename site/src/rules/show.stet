@@ -49,14 +49,15 @@ pub fn Show.says(self, line: Line) -> Text { spell(line.arrange(@message)) }
 
 pub fn Show.glyph_in(self, line: Line, slot: Size) -> Glyph { @message[line.racks[slot]] }
 
-pub data Reading { beat: Int, text: Text }
+pub data Reading { beat: Int, text: Text, word: Text? }
 
 // What the poster says at the start, after each mishap and at the end.
 pub fn Show.readings(self) -> List<Reading> {
   var readings = List<Reading>()
   for index, scene in @script.scenes {
     if index == 0 or scene.act is :lull(:misspelled(_)) | :final_chord {
-      readings.push(Reading { beat: @script.first_beat_of(index), text: @says(scene.line) })
+      word = if scene.act is :lull(:misspelled(some(it))) { some(it.utf8_lossy()) } else { none }
+      readings.push(Reading { beat: @script.first_beat_of(index), text: @says(scene.line), word })
     }
   }
 

@@ -59,7 +59,11 @@ pub view RunningOrder() {
           aria-current={if @current == i { "step" } else { "false" }}
           on.click={playback.jump_to(F64(reading.beat))}
         >
-          {reading.text}
+          if reading.word is some(word) and reading.text.cut_text(word) is (before, some(after)) {
+            <span>{before}<mark>{word}</mark>{after}</span>
+          } else {
+            {reading.text}
+          }
         </button>
       </li>
     }
