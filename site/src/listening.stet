@@ -23,6 +23,7 @@ task keep_up {
   restart on @is_on, playback.is_playing, studio.design.message
 
   if edit @loudspeaker is some(it) { it.hush() }
+  if @is_on and playback.is_playing and copy @loudspeaker is some(it) { await it.wake() }
   while @is_on and playback.is_playing {
     _ = await Window.next_frame()
     if edit @loudspeaker is some(it) { it.follow(studio.show, playback.time) }

@@ -33,8 +33,19 @@ pub fn Speaker.new(context: AudioContext) -> Speaker {
   Speaker { context, output: limiter, strokes }
 }
 
+pub fn Speaker.soundtrack(self) -> MediaStreamTrack {
+  tap = @context.create_media_stream_destination()
+  @output.connect(tap)
+  tap.stream.get_audio_tracks()[0]
+}
+
+// A phone stops the audio clock for a call, and doesn't always start it again.
+pub fn Speaker.wake(self) { await @context.resume() }
+
 // Call this on every frame, with the time that the picture shows.
 pub fn Speaker.follow(edit self, show: Show, time: F64) {
+  // A new audio clock takes a moment to start.
+  if @context.current_time < 0.05 { return }
   origin = @context.current_time - time * seconds_per_beat
   if @run is some(current) and (current.origin - origin).abs() > max_drift { @hush() }
   var run = @run else @start_run(origin, time)

@@ -1,7 +1,9 @@
 // The buttons for saving the poster.
 import icons { Icon }
+import widgets/dialog
 import ../playback
 import ../saving/downloads
+import ../saving/film
 import ../studio
 
 pub view Keepsakes() {
@@ -20,6 +22,24 @@ pub view Keepsakes() {
       >
         <Icon name={icons.repeat}/>"Animated poster"
       </button>
+      <button
+        on.click={
+          playback.pause()
+          film.record(studio.show)
+        }
+      >
+        <Icon name={icons.clapperboard}/>"Video with sound"
+      </button>
     </div>
+    if film.progress is some(progress) { <Filming progress={progress}/> }
   </section>
+}
+
+view Filming(progress: F64) {
+  <dialog.AlertDialog class="stack" aria-label="Filming" on.close={film.cancel()}>
+    <h2>"Filming the band"</h2>
+    <p>"They have to play it all the way up, so this takes as long as the show does."</p>
+    <progress aria-label="Filmed so far" value={progress}></progress>
+    <button on.click={film.cancel()}>"Stop filming"</button>
+  </dialog.AlertDialog>
 }

@@ -1,4 +1,4 @@
-import test_tabs { becomes_true, css, wait }
+import test_tabs { becomes_true, wait }
 import ../reading { open_paused, scrub_to }
 
 with test_tabs
@@ -25,4 +25,20 @@ test "an animated poster is named and titled for its announcement" {
   expect becomes_true(20s, () => tab.downloads().size == 1)
   expect tab.downloads()[0].name == "rb-9.svg"
   expect tab.downloads()[0].body.contains("<title>R&amp;B / 9</title>")
+}
+
+test "filming pauses the show, and can be stopped and begun again without saving anything" {
+  set_time_limit(120s)
+  tab = open_paused()
+  tab.click("Play")
+  tab.click("Video with sound")
+  expect tab.is_visible("Filming the band")
+  tab.click("Stop filming")
+  wait(1s)
+  expect tab.is_visible("Play") and not tab.is_visible("Filming the band")
+  tab.click("Video with sound")
+  expect tab.is_visible("Filming the band")
+  tab.press("escape")
+  wait(1s)
+  expect not tab.is_visible("Filming the band") and tab.downloads().is_empty()
 }

@@ -1,0 +1,73 @@
+// Records the show as a video with its sound. A browser can only do that as the show plays.
+import browser
+import ../picture/frame { frame_at }
+import ../picture/scenery
+import ../rules/alphabet { spell }
+import ../rules/score { seconds_per_beat }
+import ../rules/show { Show }
+import ../sound/speaker { Speaker }
+import ./downloads { apologize, file_name }
+import ./painter { Painter }
+
+const film_scale = 1.0
+const bits_per_second = 4_000_000
+
+// The audio clock is given this many seconds to settle before the first beat.
+const lead_in = 0.4
+
+// The first that the browser supports is used, and phones are happiest with the first.
+table Format | mime_type: Str                    | extension: Str {
+  h264       | "video/mp4;codecs=avc1,mp4a.40.2" | "mp4"
+  webm       | "video/webm"                      | "webm"
+  mp4        | "video/mp4"                       | "mp4"
+}
+
+// How much has been filmed, from 0 to 1. It's none unless a film is being made.
+pub var progress: F64? = none
+
+pub fn cancel() { @progress = none }
+
+pub action record(show: Show) {
+  skip if running
+
+  if not (window.supports("MediaRecorder") and window.supports("AudioContext")) {
+    return apologize()
+  }
+
+  format = Format.all.first_where(it => MediaRecorder.is_type_supported(it.mime_type))
+    else return apologize()
+  context = AudioContext()
+  var speaker = Speaker(context)
+  painter = Painter(film_scale)
+  stream = painter.canvas.capture_stream(30)
+  stream.add_track(speaker.soundtrack())
+  recorder =
+    MediaRecorder(stream, mime_type: format.mime_type, video_bits_per_second: bits_per_second)
+  recorder.start()
+  is_complete = await perform(show, painter, edit speaker, context)
+  recorder.stop()
+  @progress = none
+  if is_complete {
+    footage = (await recorder.next_dataavailable()).data
+    Files.download(File([footage], file_name(spell(show.message), format.extension)))
+  }
+
+  await context.close()
+}
+
+// Returns false if it's canceled. It waits on a timer, since a hidden tab gets no frames.
+fn perform(show: Show, painter: Painter, edit speaker: Speaker, context: AudioContext) -> Bool {
+  land = scenery.land(show.road)
+  start = context.current_time + lead_in
+  @progress = 0.0
+  while @progress is not none {
+    time = (context.current_time - start) / seconds_per_beat
+    if time > F64(show.script.beats()) { return true }
+    @progress = max(time, 0.0) / F64(show.script.beats())
+    speaker.follow(show, time)
+    painter.paint(land, frame_at(show, max(time, 0.0)))
+    await sleep(16ms)
+  }
+
+  false
+}
