@@ -2,6 +2,7 @@
 import browser
 import widgets/toasts
 import ./playback
+import ./rules/score { seconds_per_beat }
 import ./sound/speaker { Speaker }
 import ./studio
 
@@ -26,6 +27,10 @@ task keep_up {
   if @is_on and playback.is_playing and copy @loudspeaker is some(it) { await it.wake() }
   while @is_on and playback.is_playing {
     _ = await Window.next_frame()
-    if edit @loudspeaker is some(it) { it.follow(studio.show, playback.time) }
+
+    // A frame that runs late has a stale time, which mustn't make the band stumble.
+    lateness = (window.performance.now() - (playback.last_frame else continue)) / 1000.0
+    time = playback.time + lateness / seconds_per_beat
+    if edit @loudspeaker is some(it) { it.follow(studio.show, time) }
   }
 }

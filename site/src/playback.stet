@@ -5,6 +5,10 @@ import ./studio
 
 // This is in beats.
 pub var time = 0.0
+
+// When `time` was last brought up to date, in milliseconds on the frames' clock. It's none in a
+// pause.
+pub var last_frame: F64? = none
 pub var is_playing = not prefers_stillness()
 
 // Whether the show has stopped so that the whole hill can be seen and changed.
@@ -21,7 +25,10 @@ pub fn play() {
   @is_playing = true
 }
 
-pub fn pause() { @is_playing = false }
+pub fn pause() {
+  @is_playing = false
+  @last_frame = none
+}
 
 pub fn toggle() {
   if @is_playing { pause() } else { play() }
@@ -51,13 +58,12 @@ fn end_survey() {
 task advance {
   run while @is_playing
 
-  var last_frame = await Window.next_frame()
   while not @is_over {
     now = await Window.next_frame()
 
     // A hidden tab gets no frames, and the show takes up where it left off.
-    seconds = min(now - last_frame, 500.0) / 1000.0
-    last_frame = now
+    seconds = min(now - (@last_frame else now), 500.0) / 1000.0
+    @last_frame = now
     @time = min(@time + seconds / seconds_per_beat, @length)
   }
 
