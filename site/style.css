@@ -127,6 +127,9 @@ main > header {
 
 .keepsakes { display: grid; grid-template-columns: 1fr 1fr; gap: 0.4rem }
 
+dialog:has(.monitor) { width: 44rem }
+.monitor canvas { display: block; width: 100%; border-radius: 5px }
+
 @media (max-width: 56rem) {
   main { grid-template: "header" "stage" "controls" / minmax(0, 1fr); padding: 0.75rem }
   .stage { position: static }

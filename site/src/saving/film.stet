@@ -9,8 +9,8 @@ import ../sound/speaker { Speaker }
 import ./downloads { apologize, file_name }
 import ./painter { Painter }
 
-const film_scale = 1.0
-const bits_per_second = 4_000_000
+const film_scale = 0.8
+const bits_per_second = 6_000_000
 
 // The audio clock is given this many seconds to settle before the first beat.
 const lead_in = 0.4
@@ -18,12 +18,19 @@ const lead_in = 0.4
 // The first that the browser supports is used, and phones are happiest with the first.
 table Format | mime_type: Str                    | extension: Str {
   h264       | "video/mp4;codecs=avc1,mp4a.40.2" | "mp4"
+  vp9        | "video/webm;codecs=vp9,opus"      | "webm"
   webm       | "video/webm"                      | "webm"
   mp4        | "video/mp4"                       | "mp4"
 }
 
 // How much has been filmed, from 0 to 1. It's none unless a film is being made.
 pub var progress: F64? = none
+
+var monitor: HTMLCanvasElement? = none
+
+pub fn show_monitor(holder: HTMLElement) {
+  if @monitor is some(canvas) { holder.append_child(canvas) }
+}
 
 pub fn cancel() { @progress = none }
 
@@ -39,6 +46,7 @@ pub action record(show: Show) {
   context = AudioContext()
   var speaker = Speaker(context)
   painter = Painter(film_scale)
+  @monitor = painter.canvas
   stream = painter.canvas.capture_stream(30)
   stream.add_track(speaker.soundtrack())
   recorder =

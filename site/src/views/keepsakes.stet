@@ -1,4 +1,5 @@
 // The buttons for saving the poster.
+import browser
 import icons { Icon }
 import widgets/dialog
 import ../playback
@@ -39,6 +40,7 @@ view Filming(progress: F64) {
   <dialog.AlertDialog class="stack" aria-label="Filming" on.close={film.cancel()}>
     <h2>"Filming the band"</h2>
     <p>"They have to play it all the way up, so this takes as long as the show does."</p>
+    <div class="monitor" on.mount={film.show_monitor(element)}></div>
     <progress aria-label="Filmed so far" value={progress}></progress>
     <button on.click={film.cancel()}>"Stop filming"</button>
   </dialog.AlertDialog>
