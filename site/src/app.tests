@@ -1,4 +1,4 @@
-import test_tabs { css, open_tab, wait }
+import test_tabs { css, open_blank_tab, open_tab, wait }
 import ./reading { letters_shown, open_paused, running_order, scrub_to }
 
 with test_tabs
@@ -52,4 +52,45 @@ test "turning the sound on starts the show, and turning it off doesn't stop it" 
   wait(1s)
   tab.click("Mute")
   expect tab.is_visible("Pause") and tab.is_visible("Hear the band")
+}
+
+test "a poster outlasts a reload" {
+  tab = open_paused()
+  tab.type("Announcement", "R&B? 9/10")
+  tab.type("Small print", "")
+  tab.click("Paramin")
+  tab.click("Remove sleeping dog 1")
+  wait(1s)
+  before = running_order(tab)
+  tab.reload()
+  expect tab.value("Announcement") == "R&B? 9/10" and tab.value("Small print") == ""
+  expect tab.attribute("Paramin", "aria-pressed") == "true"
+  expect tab.value("Move doubles cart 1") == "7" and running_order(tab) == before
+}
+
+test "a link that's copied straight after typing has the new words" {
+  tab = open_paused()
+  tab.type("Announcement", "Fried fish")
+  tab.click("Copy a link")
+  query = (tab.copied() else "").cut('?').1 else panic("the link has no query")
+  expect letters_shown(open_paused(address: "/?{query}")) == "FRIEDFISH"
+}
+
+test "a damaged link says so, and opens the first poster" {
+  tab = open_paused(address: "/?say=HELLO&hill=1-2")
+  expect letters_shown(tab) == "FETEBELOW" and tab.has_text(css(".toasts"), "lost a wheel")
+}
+
+test "the page fits a phone" {
+  tab = open_paused()
+  tab.resize(360, 740)
+  tab.paste("Announcement", " WOWMWOWMWOWMW")
+  expect not tab.overflows_horizontally(css("html"))
+}
+
+test "the show waits for someone who prefers less motion" {
+  tab = open_blank_tab()
+  tab.set_reduced_motion(true)
+  tab.visit("/")
+  expect tab.is_visible("Play")
 }

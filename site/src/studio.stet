@@ -1,15 +1,23 @@
 // The poster that's being made.
 import extra/undo
+import ./address
 import ./playback
 import ./rules/alphabet { spell }
-import ./rules/design { first_design }
 import ./rules/hazards { Hazards, Kind, Spot }
 import ./rules/hill { Sketch }
 import ./rules/message { Refusal, read_message, read_small_print }
 import ./rules/show { Show }
 
-pub var design = first_design()
+pub var design = address.opening_design()
 pub live show = Show(@design)
+
+// This waits for a pause in the typing, since a browser limits how often an address may change.
+task keep_address {
+  restart on @design
+
+  await sleep(300ms)
+  address.remember(@design)
+}
 
 // What's in a field. While that's refused, the poster keeps the last words that it could chalk.
 pub data Entry { text: Text, refusal: Refusal? = none }

@@ -2,6 +2,7 @@
 import browser
 import icons { Icon }
 import widgets/dialog
+import ../address
 import ../playback
 import ../saving/downloads
 import ../saving/film
@@ -9,7 +10,12 @@ import ../studio
 
 pub view Keepsakes() {
   <section>
-    <h2>"Save it"</h2>
+    <div class="row">
+      <h2>"Save it"</h2>
+      <button class="small ghost end" on.click={address.copy_link(studio.design)}>
+        <Icon name={icons.link}/>"Copy a link"
+      </button>
+    </div>
     <div class="keepsakes">
       <button on.click={downloads.save_still(studio.show, playback.length)}>
         <Icon name={icons.image}/>"Finished still"
