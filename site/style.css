@@ -3,7 +3,6 @@
 @palette { color: #ffd95a; gray: warm }
 
 :root {
-  --font-heading: "Chalkboard SE", "Segoe Print", ui-rounded, "Trebuchet MS", sans-serif;
   --chalk-yellow: #ffd95a;
   --chalk-pink: #ff8fb3;
 }
@@ -20,7 +19,8 @@ main {
 main > header {
   grid-area: header;
 
-  h1 { margin: 0; color: var(--chalk-yellow); font-size: 1.6rem }
+  h1 { margin: 0 }
+  svg { display: block; width: 100%; max-width: 20rem }
   p { margin: 0.25rem 0 0; color: var(--muted-foreground) }
 }
 
@@ -131,6 +131,17 @@ dialog:has(.monitor) { width: 44rem }
 .monitor canvas { display: block; width: 100%; border-radius: 5px }
 
 @media (max-width: 56rem) {
-  main { grid-template: "header" "stage" "controls" / minmax(0, 1fr); padding: 0.75rem }
-  .stage { position: static }
+  main { display: flex; flex-direction: column; gap: 0.75rem; padding: 0.75rem }
+  .stage { display: contents }
+  .transport .listen { flex-grow: 1 }
+
+  /* One row, so that the fields below don't jump about as someone types. */
+  .running-order { flex-wrap: nowrap; overflow-x: auto; white-space: nowrap }
+  .running-order li { flex: none }
+}
+
+/* On a phone that's held upright, the slate stays in sight above the controls. */
+@media (max-width: 36rem) and (min-height: 40rem) {
+  :root { scroll-padding-top: 65vw }
+  .frame { position: sticky; top: 0; z-index: 1 }
 }

@@ -1,5 +1,7 @@
+// A poster maker, in which the letters ride a steelband's racks up a hill.
 import widgets/toasts
 import ./gesture
+import ./views/heading { Heading }
 import ./views/keepsakes { Keepsakes }
 import ./views/route { Hills, Obstacles }
 import ./views/slate { Slate }
@@ -8,10 +10,7 @@ import ./views/words { Words }
 
 view Page() {
   <main class="dark" on.keydown.escape={gesture.cancel()}>
-    <header>
-      <h1>"Uphill with the Band"</h1>
-      <p>"Your words ride a steelband up a hill. They'll be spelled right by the top."</p>
-    </header>
+    <Heading/>
     <section class="stage" aria-label="The poster">
       <Slate/>
       <Transport/>

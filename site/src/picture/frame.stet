@@ -1,6 +1,7 @@
 // One picture of a show.
 import ../rules/commentary
 import ../rules/instant { Instant, eased, instant_at }
+import ../rules/point { slate_height, slate_width }
 import ../rules/score { soloist }
 import ../rules/show { Show }
 import ./band
@@ -33,7 +34,7 @@ fn titles(show: Show, instant: Instant) -> List<Part> {
     offstage = at(0.0, 1.0 - eased(instant.progress, -0.1, 0.15))
     [
       (:bunting, Pose { at: offstage * -140.0 }),
-      (:billing(show.small_print), Pose { at: offstage * 60.0 }),
+      (:billing(show.small_print), banner_pose(show).carrying(offstage * 60.0)),
     ]
   } else {
     [
@@ -41,6 +42,12 @@ fn titles(show: Show, instant: Instant) -> List<Part> {
       (:footnote(show.small_print), Pose {}),
     ]
   }
+}
+
+// A long announcement has small letters, so the banner shrinks rather than shout it down.
+fn banner_pose(show: Show) -> Pose {
+  size = (12.0 / F64(show.message.size)).clamp(0.65, 1.0)
+  Pose { at: at(slate_width / 2.0, slate_height) * (1.0 - size), stretch: at(size, size) }
 }
 
 // Notes rise from the rack whose phrase is sounding.

@@ -1,8 +1,13 @@
 // Writes in the band's own alphabet, so that a saved poster needs no font.
 import math
-import ../rules/alphabet { Glyph, glyph_width }
+import ../rules/alphabet { Glyph, glyph_for, glyph_width }
 import ../rules/point { Point }
 import ./chalk { at, pair, scatter }
+
+// This is for the page's own words, and not for what someone types.
+pub fn glyphs_of(text: Str) -> List<Glyph> {
+  text.chars.list().map(c => glyph_for(c) else panic("the page's words keep to the alphabet"))
+}
 
 // A glyph's strokes at some scale, with the top left corner of its box at `corner`.
 pub fn glyph_path(glyph: Glyph, corner: Point, scale: F64) -> Text {

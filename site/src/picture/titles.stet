@@ -1,16 +1,15 @@
 // The words and decorations that go round the band. These are in the slate's units.
 import math { pi, tau }
-import ../rules/alphabet { Glyph, glyph_for }
+import ../rules/alphabet { Glyph }
 import ../rules/point { slate_height, slate_width }
 import ./chalk { Mark, at, bright, from, outline, oval, pair, scatter, solid, stroke, through }
-import ./lettering { row_path, row_width, rows_of }
+import ./lettering { glyphs_of, row_path, row_width, rows_of }
 
 const margin = 46.0
 
 pub fn remark(text: Str) -> List<Mark> {
-  glyphs = text.chars.list().map(c => glyph_for(c) else panic("a remark keeps to the alphabet"))
   var path = ""
-  for i, row in rows_of(glyphs, 20) {
+  for i, row in rows_of(glyphs_of(text), 20) {
     path.add(row_path(row, at(margin, margin + 58.0 * F64(i)), 0.3))
   }
 
