@@ -96,7 +96,7 @@ main > header {
   gap: 1.1rem;
   align-content: start;
 
-  section { display: grid; gap: 0.5rem }
+  section, fieldset { display: grid; gap: 0.5rem; margin: 0; padding: 0; border: 0 }
   h2 { margin: 0; font-size: 1rem }
   input { text-transform: uppercase }
 }

@@ -26,6 +26,7 @@ test "scrubbing goes both ways" {
 test "the running order goes to each thing that the poster says" {
   tab = open_paused()
   expect running_order(tab)[..3] == ["FETE BELOW", "FETE BOWEL", "FEET BOWEL"]
+  expect tab.texts(css("mark")) == ["BOWEL", "FEET", "ELBOW"]
   for i, text in running_order(tab) {
     button = css(".running-order li:nth-child({i + 1}) button")
     tab.click(button)

@@ -1,6 +1,7 @@
 // The poster that's being made.
 import extra/undo
 import ./address
+import ./gesture
 import ./playback
 import ./rules/alphabet { spell }
 import ./rules/hazards { Hazards, Kind, Spot }
@@ -24,6 +25,8 @@ pub data Entry { text: Text, refusal: Refusal? = none }
 
 pub var message = Entry { text: spell(@design.message) }
 pub var small_print = Entry { text: spell(@design.small_print) }
+
+pub live says_what_was_typed = @message.refusal is none and @small_print.refusal is none
 
 pub fn type_message(text: Str) {
   @message = Entry { text }
@@ -70,6 +73,7 @@ fn change_route(make_change: fn(edit Route)) {
 }
 
 fn take_route(new_route: Route) {
+  gesture.cancel()
   @design.sketch = new_route.sketch
   @design.hazards = new_route.hazards
   playback.survey()

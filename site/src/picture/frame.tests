@@ -127,3 +127,11 @@ test "a letter that squashes as it bounces can be read, with the longest band in
   show = any_show(glyphs, [75, 68, 0, 0, 84, 0], [Hazard { kind: :pothole, spot: 0 }])
   expect first_flaw(show, 0.37) == none
 }
+
+test "the unfortunate word keeps its colors, and the rest go pale" {
+  pale = frame_at(Show(first_design()), 30.0).figures.filter_map(figure => {
+    if figure.drawing is :letter(glyph, :dust) { some(glyph) } else { none }
+  })
+
+  expect pale == [:f, :e, :t, :e]
+}

@@ -9,7 +9,8 @@ import ../saving/film
 import ../studio
 
 pub view Keepsakes() {
-  <section>
+  // While a field is refused the poster has older words, which nobody should save by mistake.
+  <fieldset aria-label="Save it" disabled={not studio.says_what_was_typed}>
     <div class="row">
       <h2>"Save it"</h2>
       <button class="small ghost end" on.click={address.copy_link(studio.design)}>
@@ -39,7 +40,7 @@ pub view Keepsakes() {
       </button>
     </div>
     if film.progress is some(progress) { <Filming progress={progress}/> }
-  </section>
+  </fieldset>
 }
 
 view Filming(progress: F64) {

@@ -42,3 +42,11 @@ test "filming pauses the show, and can be stopped and begun again without saving
   wait(1s)
   expect not tab.is_visible("Filming the band") and tab.downloads().is_empty()
 }
+
+test "nothing can be saved while the poster is short of some letters that were typed" {
+  tab = open_paused()
+  tab.type("Announcement", "Café")
+  expect tab.is_disabled("Finished still") and tab.is_disabled("Copy a link")
+  tab.type("Announcement", "Cafe")
+  expect tab.is_enabled("Finished still")
+}

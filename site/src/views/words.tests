@@ -1,4 +1,5 @@
 import test_tabs { css, role }
+import ../picture/titles
 import ../reading { letters_shown, open_paused, running_order, scrub_to }
 
 with test_tabs
@@ -30,4 +31,14 @@ test "a suggestion fills the field and starts the show" {
   tab.click("Garden party")
   expect tab.value("Announcement") == "Garden party" and tab.is_visible("Pause")
   expect running_order(tab)[1] == "DANGER PARTY"
+}
+
+test "the small print is in the corner on the way up, and on the banner at the top" {
+  tab = open_paused()
+  tab.type("Small print", "at 9")
+  corner = css(".slate path[d='{titles.footnote([:a, :t, :space, :nine])[0].path}']")
+  banner = css(".slate path[d='{titles.billing([:a, :t, :space, :nine])[2].path}']")
+  expect (tab.count(corner), tab.count(banner)) == (1, 0)
+  tab.click(css(".running-order li:last-child button"))
+  expect (tab.count(corner), tab.count(banner)) == (0, 1)
 }
