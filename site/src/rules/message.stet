@@ -12,6 +12,8 @@ pub type SmallPrint = List<Glyph> where it.size <= max_small_print
 pub type Refusal = empty | too_long(extra: Int) | unknown(Char)
 
 pub fn read_message(typed: Str) -> Message {
+  claim if succeeds { letters_of(result) == letters_typed(typed.chars.list()) }
+
   glyphs = read_glyphs(typed.chars.list())
   if glyphs.is_empty() { fail Refusal.empty }
   if glyphs.size > max_racks { fail Refusal.too_long(glyphs.size - max_racks) }

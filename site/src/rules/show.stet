@@ -47,6 +47,16 @@ pub fn Show.new(design: Design) -> Show {
 
 pub fn Show.says(self, line: Line) -> Text { spell(line.arrange(@message)) }
 
+// However the racks stand, the poster has just the letters of its message.
+pub proof fn no_letter_is_added_or_lost(show: Show, index: Size) {
+  require index < show.script.scenes.size
+  claim is_permutation(show.script.scenes[index].line.arrange(show.message), show.message)
+
+  spec in_order = range_list(0, show.message.size)
+  permutation_map(show.script.scenes[index].line.racks, in_order, rack => show.message[rack])
+  prove in_order.map(rack => show.message[rack]) == show.message
+}
+
 pub fn Show.glyph_in(self, line: Line, slot: Size) -> Glyph { @message[line.racks[slot]] }
 
 pub data Reading { beat: Int, text: Text, word: Text? }
