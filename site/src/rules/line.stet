@@ -14,9 +14,7 @@ pub type Line { pub readonly racks: List<Int> }
 pub fn Line.new(size: Size) -> Line {
   claim result.racks.size == size and result.is_in_order()
 
-  racks = List.filled_by(size, rack => Int(rack))
-  prove racks == range_list(0, size)
-  Line { racks }
+  Line { racks: List.filled_by(size, rack => Int(rack)) }
 }
 
 pub fn Line.is_in_order(self) -> Bool {

@@ -84,6 +84,7 @@ pub fn Draft.wait(edit self, lull: Lull, beats: Beats, to: Int) {
 pub fn Draft.let_go(edit self, move: Move) {
   require move.fits(@line.racks.size)
 
+  // This is why the line can still be mended afterward.
   proof reversing_undoes(@line, move)
   @scenes.push(Scene {
     act: :roll(move),

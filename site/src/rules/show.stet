@@ -54,7 +54,6 @@ pub proof fn no_letter_is_added_or_lost(show: Show, index: Size) {
 
   spec in_order = range_list(0, show.message.size)
   permutation_map(show.script.scenes[index].line.racks, in_order, rack => show.message[rack])
-  prove in_order.map(rack => show.message[rack]) == show.message
 }
 
 pub fn Show.glyph_in(self, line: Line, slot: Size) -> Glyph { @message[line.racks[slot]] }
