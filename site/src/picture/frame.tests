@@ -135,3 +135,23 @@ test "the unfortunate word keeps its colors, and the rest go pale" {
 
   expect pale == [:f, :e, :t, :e]
 }
+
+fn place_of(drawing: figure.Drawing, frame: Frame) -> Point {
+  (frame.figures.first_where(it => it.drawing == drawing) else panic("it isn't drawn")).pose.at
+}
+
+test "the band finishes on the top of the hill as it was drawn, and passes a pothole where it was put" {
+  // Paramin peaks at (1200, 260), and the middle spot is 52% of the way there.
+  show = show_of("O", hill: :paramin, hazards: [Hazard { kind: :pothole, spot: 4 }])
+  frame = frame_at(show, F64(show.script.beats()))
+  slate = camera.whole_hill(show.road).pose()
+  rack = slate.place(place_of(:frame(0), frame))
+  expect rack.x.is_near(1200.0, 1.0) and rack.y.is_near(260.0, 4.0)
+  expect slate.place(place_of(:hazard(:pothole), frame)).x.is_near(624.0, 1.0)
+}
+
+test "on the seventh beat of FETE BOWEL, the sky says so and the notes rise from the O" {
+  frame = frame_at(Show(first_design()), 34.0)
+  expect frame.titles[0].drawing == :remark("Now it says BOWEL. The band plays on.")
+  expect place_of(:quavers(8), frame).x.is_near(place_of(:letter(:o, :blue), frame).x, 30.0)
+}
