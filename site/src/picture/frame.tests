@@ -155,3 +155,10 @@ test "on the seventh beat of FETE BOWEL, the sky says so and the notes rise from
   expect frame.titles[0].drawing == :remark("Now it says BOWEL. The band plays on.")
   expect place_of(:quavers(8), frame).x.is_near(place_of(:letter(:o, :blue), frame).x, 30.0)
 }
+
+// BOWEL only swaps pairs of racks, so it can't tell a rack's slot from a slot's rack.
+test "on the eighth beat of FETE ELBOW, the notes rise from the B" {
+  show = Show(first_design())
+  frame = frame_at(show, F64(show.readings()[3].beat + 7))
+  expect place_of(:quavers(5), frame).x.is_near(place_of(:letter(:b, :lilac), frame).x, 30.0)
+}
