@@ -15,6 +15,11 @@ pub fn show_of(message: Str, hill: Preset = :laventille, hazards: [Hazard] = [])
   })
 }
 
+// The first poster, with its dog and its cart, and another announcement.
+pub fn poster_saying(message: Str) -> Design {
+  Design { ..first_design(), message: read_message(message) }
+}
+
 // A show from generated parts. The heights repeat across the slate, which makes for brutal hills.
 pub fn any_show(glyphs: [Glyph], heights: [u8], hazards: [Hazard]) -> Show {
   var message: List<Glyph> = [Glyph.w] + glyphs
