@@ -1,16 +1,9 @@
 // The real words that a message's letters could spell.
+import ./tact { hurtful }
 
 // A word that ends in + may also take an S.
 const unfortunate_words: Str = embed "words/unfortunate.txt"
 const ordinary_words: Str = embed "words/ordinary.txt"
-
-// The jokes fall on gravity and luggage, so these are never spelled by accident. The list is in
-// ROT13 so that nobody has to read it.
-const hurtful_in_rot13: Str = embed "words/hurtful.rot13.txt"
-
-const hurtful: List<List<u8>> = hurtful_in_rot13.words()
-  .list()
-  .map(word => { word.bytes.map(letter => 'A' + (letter - 'a' + 13) % 26) })
 
 // What a line of racks says, with one byte for each slot.
 pub type Spelling = List<u8>

@@ -1,5 +1,9 @@
 // Whole shows, read as a passer-by would read them, for what a poster must never say.
-import ./samples { poster_saying }
+import random
+import ../saving/downloads { file_name }
+import ./hazards { Hazard }
+import ./hill { Preset }
+import ./samples { poster_saying, show_of }
 import ./show { Show }
 
 // Every order that the racks stand in, between two rolls and during the haul back too.
@@ -54,4 +58,50 @@ test "a final S doesn't excuse a hurtful word" {
 test "a hurtful word that was typed is carried like any other" {
   show = Show(poster_saying("Great ape talk"))
   expect misspellings(show).size == 3 and lines(show).last() == "GREAT APE TALK"
+}
+
+// The ticket's words and some older ones, written out so that a gap in the page's list would show.
+const insults: List<Text> =
+  words_of("APE SHIT PISS FUCK TWAT WANK COCK DICK PENIS ANUS PORN RAPE NAZI SLUT")
+
+fn is_among(word: Str, list: [Text]) -> Bool { list.any(it => word == it or word == "{it}S") }
+
+// An announcement that spells the word, or is a roll or two from doing so.
+fn close_to(word: Str, seed: u32) -> Text {
+  var rng = random.new(seed), racks: List<u8> = word.bytes
+  extras = "SSERTAL  -'5".bytes
+  for _ in 0..1 + rng.below(6) {
+    racks.insert(racks.size * rng.below(2), extras[rng.below(extras.size)])
+  }
+
+  for _ in 0..rng.below(3) {
+    runner = racks.remove(rng.below(racks.size))
+    racks.insert(rng.below(racks.size + 1), runner)
+  }
+
+  racks.utf8_lossy()
+}
+
+test "no show spells a new hurtful word, or brings out one that was hidden" (
+  seed: u32,
+  hill: Preset,
+  hazards: List<Hazard>,
+) {
+  set_time_limit(120s)
+  for insult in insults {
+    typed = close_to(insult, seed)
+    show = show_of(typed, hill, hazards)
+    expect insults.filter(word => ever_spells(show, word))
+      == insults.filter(word => words_of(typed).join("").contains(word))
+
+    // A still's name has no punctuation, and coloring a word sets apart the letters beside it.
+    in_names = lines(show).flat_map(line => words_of(file_name(line, "png").upper_ascii()))
+    by_color = show.readings().flat_map(reading => match reading.word {
+      some(word) => words_of(reading.text.replace_first(word, " {word} "))
+      none => []
+    })
+
+    brought_out = (set_apart(show) + in_names + by_color).filter(it => not words_of(typed).has(it))
+    expect (typed, brought_out.filter(word => is_among(word, insults))) == (typed, [])
+  }
 }

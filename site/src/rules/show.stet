@@ -9,6 +9,7 @@ import ./message { Message, SmallPrint }
 import ./mischief { Cause, Setting }
 import ./road { Road, slot_width }
 import ./script { Draft, Lull, Script, haul_beats }
+import ./tact { hurtful, letters_in }
 
 const start_percent = 4
 const trouble_beats = 4
@@ -56,6 +57,17 @@ pub proof fn no_letter_is_added_or_lost(show: Show, index: Size) {
   permutation_map(show.script.scenes[index].line.racks, in_order, rack => show.message[rack])
 }
 
+// However the racks stand, they spell no hurtful word that the announcement didn't already have.
+pub proof fn no_hurtful_word_is_added(show: Show, index: Size, word: Spelling) {
+  require index < show.script.scenes.size and hurtful.has(word)
+
+  spec typed = spelling_of(show.message)
+  spec spelling = spelling_of(show.script.scenes[index].line.arrange(show.message))
+  claim if letters_in(spelling).contains(word) { letters_in(typed).contains(word) }
+}
+
+fn spelling_of(glyphs: [Glyph]) -> Spelling { glyphs.map(glyph => u8(Int(glyph.symbol))) }
+
 pub fn Show.glyph_in(self, line: Line, slot: Size) -> Glyph { @message[line.racks[slot]] }
 
 pub data Reading { beat: Int, text: Text, word: Text? }
@@ -91,7 +103,7 @@ fn troubles(hill: Hill, hazards: Hazards) -> List<Trouble> {
 fn direct(message: Message, road: Road, troubles: [Trouble], top: Int) -> Script {
   claim result.rack_count == message.size and result.top == top
 
-  correct: Spelling = spell(message).into_bytes()
+  correct = spelling_of(message)
   lexicon = Lexicon(correct)
   var draft = Draft(message.size, road.x_at(start_percent))
   var seen: List<Spelling> = [correct], lull = Lull.climbing
