@@ -18,6 +18,16 @@ It's written in Stet, whose pages are experimental, and it has been tried only i
 
 A letter's shape decides how it misbehaves, and gives the outline of its phrase. O spins, C and U rock, T and F teeter, A and H walk, S and Z weave, E and L slide, I bounces, and M and W take five people to stop. A space is the luggage trolley, which is a rest in the tune and can roll away too.
 
+## What it won't say
+
+A word here is a run of letters. This covers every order that the racks stand in, between two rolls and during the haul back too, on the page and in all that's saved. A rack that's still passing doesn't count.
+
+1. **The line never spells a hurtful word,** even inside another word or across a space, a digit or a mark. The list has slurs, APE and the common swear words. If the announcement's own letters already spell one, as in GRAPE, it's never set apart, picked out or named, with or without a final S. A word that was typed is always allowed.
+
+A word also counts as set apart if only a mark splits it, as in A-PE, or if it's left pale beside a word that's picked out.
+
+**The lists are short and English, so watch a show before you share it.**
+
 ## Its rules
 
 | Rule | Proved | Only tested |
@@ -27,7 +37,8 @@ A letter's shape decides how it misbehaves, and gives the outline of its phrase.
 | The message reaches the top, correctly spelled, on the final chord. | Every show's last scene is the final chord, with the racks in order and centered on the road's summit. Each scene begins as the one before it ended. No post of the hill is higher than its summit. | That making a show doesn't panic, that the band never backs down the hill, and that the chord is scored on that beat. |
 | The players never drop the beat. | The score has a stroke of the iron on every beat up to the final chord. | That every letter always has its player. |
 | Phrases sound in the order that the racks stand. | | All of it. |
-| The jokes fall on gravity and luggage. | | That the search finds real, unfortunate words, and avoids a short list of hurtful ones. It knows about 2,000 English words, and scrambles the message anyway if none fits. |
+| The jokes fall on gravity and luggage. | | That the search finds real, unfortunate words. It knows about 2,000 English words, and scrambles the message anyway if none fits. |
+| No hurtful word is spelled. | No scene's letters spell a listed word that the announcement's didn't. No listed word stands alone or is a scene's picked word, unless it was typed. | What's on the list, how a line is cut into letters and words, a final S, and words that a mark splits or that are left pale. |
 
 No test listens to the speakers, looks at a PNG's pixels or records a video to its end. The notes' timing, a still and a video were checked by hand in Chromium. The pan's pitch and loudness are measured, but nobody has yet judged it by ear.
 
@@ -35,7 +46,7 @@ No test listens to the speakers, looks at a PNG's pixels or records a video to i
 
 It's all in site/src. A design gives a show, and a show and a time give a frame, so scrubbing and every kind of saving use the same drawing.
 
-- **rules/** has the claims, and no vars or views. Start at script.stet, and then show.stet. mischief.stet searches the lists in words/, and only proposes moves.
+- **rules/** has the claims, and no vars or views. Start at script.stet, and then show.stet. mischief.stet searches the lists in words/, and only proposes moves. tact.stet says what they may spell.
 - **picture/** turns a show into chalk marks, starting at frame.stet.
 - **sound/** builds the pans from sine waves, and plays the score.
 - **saving/** makes the files.

@@ -1,5 +1,4 @@
 // The real words that a message's letters could spell.
-import ./tact { hurtful }
 
 // A word that ends in + may also take an S.
 const unfortunate_words: Str = embed "words/unfortunate.txt"
@@ -10,12 +9,7 @@ pub type Spelling = List<u8>
 
 pub type Flavor = ordinary | unfortunate
 
-pub type Lexicon {
-  pub readonly words: Map<Spelling, Flavor>,
-  never_within: List<Spelling>,
-  // A hurtful word that's hidden inside the message can't be helped, but mustn't be set apart.
-  never_alone: List<Spelling>,
-}
+pub type Lexicon { pub readonly message: Spelling, pub readonly words: Map<Spelling, Flavor> }
 
 pub fn Lexicon.new(message: [u8]) -> Lexicon {
   var words = Map<Spelling, Flavor>()
@@ -24,10 +18,7 @@ pub fn Lexicon.new(message: [u8]) -> Lexicon {
 
   // The message's own words count as real, whatever they are.
   for word in message.words() { words[word] = :ordinary }
-  letters = message.filter(letter => letter != ' ')
-  never_alone = hurtful.filter(word => can_spell(message, word) and not words.has(word))
-  never_within = never_alone.filter(word => not letters.contains(word))
-  Lexicon { words, never_within, never_alone }
+  Lexicon { message, words }
 }
 
 fn words_within(message: [u8], list: Str) -> List<Spelling> {
@@ -54,11 +45,4 @@ fn can_spell(message: [u8], word: [u8]) -> Bool {
 // Whether every word on the poster is a real one.
 pub fn Lexicon.makes_sense(self, spelling: [u8]) -> Bool {
   spelling.words().list().all(word => @words.has(word))
-}
-
-pub fn Lexicon.is_hurtful(self, spelling: [u8]) -> Bool {
-  if @never_alone.is_empty() { return false }
-  letters = spelling.filter(letter => letter != ' ')
-  @never_within.any(word => letters.contains(word))
-    or spelling.words().list().any(word => @never_alone.has(word))
 }

@@ -66,6 +66,12 @@ const insults: List<Text> =
 
 fn is_among(word: Str, list: [Text]) -> Bool { list.any(it => word == it or word == "{it}S") }
 
+// A still is named for its line, without the punctuation. The first has the announcement's name.
+fn new_in_names(show: Show) -> List<Text> {
+  names = lines(show).map(line => words_of(file_name(line, "png").upper_ascii()))
+  names.flat_map(words => words.filter(word => not names[0].has(word)))
+}
+
 // An announcement that spells the word, or is a roll or two from doing so.
 fn close_to(word: Str, seed: u32) -> Text {
   var rng = random.new(seed), racks: List<u8> = word.bytes
@@ -94,14 +100,14 @@ test "no show spells a new hurtful word, or brings out one that was hidden" (
     expect insults.filter(word => ever_spells(show, word))
       == insults.filter(word => words_of(typed).join("").contains(word))
 
-    // A still's name has no punctuation, and coloring a word sets apart the letters beside it.
-    in_names = lines(show).flat_map(line => words_of(file_name(line, "png").upper_ascii()))
+    // Coloring a word sets apart the letters beside it.
     by_color = show.readings().flat_map(reading => match reading.word {
       some(word) => words_of(reading.text.replace_first(word, " {word} "))
       none => []
     })
 
-    brought_out = (set_apart(show) + in_names + by_color).filter(it => not words_of(typed).has(it))
+    brought_out =
+      (set_apart(show) + new_in_names(show) + by_color).filter(it => not words_of(typed).has(it))
     expect (typed, brought_out.filter(word => is_among(word, insults))) == (typed, [])
   }
 }

@@ -5,6 +5,7 @@ import ./hazards
 import ./lexicon { Flavor, Lexicon, Spelling, is_anagram }
 import ./line { Line, Move }
 import ./shunter { Shunter }
+import ./tact { may_pick_out, may_spell, may_stand }
 
 pub type Cause = gravity | hazard(hazards.Kind)
 
@@ -40,21 +41,64 @@ fn max_moves(grade: F64) -> Int {
 const shortlist_size = 6
 
 // `seen` has all that the poster has said so far, so that no joke is told twice.
-pub fn choose(spelling: [u8], lexicon: Lexicon, setting: Setting, seen: [Spelling]) -> Mishap {
+pub fn choose(line: Line, lexicon: Lexicon, setting: Setting, seen: [Spelling]) -> Mishap {
+  proved require may_stand(lexicon.message, line, none)
+  claim stays_tactful(lexicon.message, line, result.moves, result.word)
+
+  spelling = line.arrange(lexicon.message)
   start = Mishap { moves: [], spelling }
   (promising, others) = sorted_words(spelling, lexicon)
-  var found = new_words(start, promising, lexicon, setting, seen)
-  if found.size < shortlist_size {
-    found.append(new_words(start, others, lexicon, setting, seen))
-    found.append(stumbles(start, lexicon, setting).filter(mishap => not seen.has(mishap.spelling)))
+  var best = shortlist(new_words(start, promising, setting, seen), line, lexicon, setting)
+  if best.size < shortlist_size {
+    best.append(new_words(start, others, setting, seen))
+    best.append(stumbles(start, setting).filter(mishap => not seen.has(mishap.spelling)))
+    best = shortlist(best, line, lexicon, setting)
   }
 
-  var ranked = found.map(mishap => (score(mishap, spelling, lexicon, setting.cause), mishap))
-  ranked.sort_by(((points, _)) => -points)
-  ranked.truncate(shortlist_size)
-  finalists = ranked.flat_map(((_, mishap)) => with_second_word(mishap, lexicon, setting))
+  finalists = best
+    .flat_map(mishap => with_second_word(mishap, lexicon, setting))
+    .filter(mishap => mishap.is_tactful(lexicon.message, line))
   finalists.max_by(mishap => score(mishap, spelling, lexicon, setting.cause))
     else near_miss(spelling, setting)
+}
+
+// Tact is slow to judge, so this starts with the best mishaps and stops once it has enough.
+fn shortlist(found: [Mishap], line: Line, lexicon: Lexicon, setting: Setting) -> List<Mishap> {
+  before = line.arrange(lexicon.message)
+  var ranked = found.map(mishap => (score(mishap, before, lexicon, setting.cause), mishap))
+  ranked.sort_by(((points, _)) => -points)
+  var best = List<Mishap>()
+  for (_, mishap) in ranked {
+    if mishap.is_tactful(lexicon.message, line) { best.push(mishap) }
+    if best.size == shortlist_size { break }
+  }
+
+  best
+}
+
+// The racks stand still after each roll, so every order on the way counts.
+pub spec fn stays_tactful(typed: [u8], line: Line, moves: [Move], word: Spelling?) -> Bool {
+  move = moves.first() else return may_stand(typed, line, word)
+  move.fits(line.racks.size)
+    and may_stand(typed, line.after(move), none)
+    and stays_tactful(typed, line.after(move), moves[1..], word)
+}
+
+fn Mishap.is_tactful(self, typed: [u8], start: Line) -> Bool {
+  claim if result and may_stand(typed, start, none) { stays_tactful(typed, start, @moves, @word) }
+
+  var line = start
+  for done, move in @moves {
+    invariant if may_stand(typed, start, none) { may_stand(typed, line, none) }
+    invariant stays_tactful(typed, start, @moves, @word)
+      == stays_tactful(typed, line, @moves[done..], @word)
+
+    line = line.after(move)
+    if not may_spell(typed, line.arrange(typed)) { return false }
+  }
+
+  word = @word else return true
+  may_pick_out(typed, line.arrange(typed), word)
 }
 
 // An ordinary word is only worth a first try if it's an anagram of one that's on the poster.
@@ -70,19 +114,13 @@ fn sorted_words(spelling: [u8], lexicon: Lexicon) -> (List<Spelling>, List<Spell
   (promising, others)
 }
 
-fn new_words(
-  start: Mishap,
-  words: [Spelling],
-  lexicon: Lexicon,
-  setting: Setting,
-  seen: [Spelling],
-) -> List<Mishap> {
+fn new_words(start: Mishap, words: [Spelling], setting: Setting, seen: [Spelling]) -> List<Mishap> {
   shunter = Shunter(start.spelling, setting.is_downhill())
   var found = List<Mishap>()
   for word in words {
     stem = word.strip_suffix("S") else word[..]
     if seen.any(earlier => earlier.contains(stem)) { continue }
-    ways = ways_to_spell(word, start, shunter, lexicon, setting)
+    ways = ways_to_spell(word, start, shunter, setting)
     found.append(ways.map(mishap => Mishap { ..mishap, word }))
   }
 
@@ -96,13 +134,13 @@ fn near_miss(spelling: [u8], setting: Setting) -> Mishap {
 }
 
 // Every way for one rack to roll a short way, whatever it spells.
-fn stumbles(start: Mishap, lexicon: Lexicon, setting: Setting) -> List<Mishap> {
+fn stumbles(start: Mishap, setting: Setting) -> List<Mishap> {
   var found = List<Mishap>()
   for from in 0..start.spelling.size {
     for distance in 1..=3 {
       to = if setting.is_downhill() { from + distance } else { from - distance }
       if not (0 <= to < start.spelling.size) { continue }
-      if start.then([Move { from, to }], lexicon, setting) is some(mishap) { found.push(mishap) }
+      if start.then([Move { from, to }], setting) is some(mishap) { found.push(mishap) }
     }
   }
 
@@ -118,20 +156,14 @@ fn with_second_word(mishap: Mishap, lexicon: Lexicon, setting: Setting) -> List<
   leftovers = mishap.spelling.words().list().filter(word => not lexicon.words.has(word))
   for word, _ in lexicon.words {
     if leftovers.any(letters => is_anagram(letters, word)) {
-      found.append(ways_to_spell(word, mishap, shunter, lexicon, setting))
+      found.append(ways_to_spell(word, mishap, shunter, setting))
     }
   }
 
   found.filter(it => it.spelling.contains(first_word))
 }
 
-fn ways_to_spell(
-  word: [u8],
-  start: Mishap,
-  shunter: Shunter,
-  lexicon: Lexicon,
-  setting: Setting,
-) -> List<Mishap> {
+fn ways_to_spell(word: [u8], start: Mishap, shunter: Shunter, setting: Setting) -> List<Mishap> {
   budget = max_moves(setting.grade) - start.moves.size
   var ways = shunter.rolls_to_spell(word, budget)
 
@@ -141,16 +173,15 @@ fn ways_to_spell(
     ways.append(shunter.rolls_to_spell(concat([" ", word]), budget))
   }
 
-  ways.filter_map(moves => start.then(moves, lexicon, setting))
+  ways.filter_map(moves => start.then(moves, setting))
 }
 
 // Returns none if the moves aren't allowed here.
-fn Mishap.then(self, moves: [Move], lexicon: Lexicon, setting: Setting) -> Mishap? {
+fn Mishap.then(self, moves: [Move], setting: Setting) -> Mishap? {
   var next = self
   for move in moves {
     next.moves.push(move)
     next.spelling = Line(@spelling.size).after(move).arrange(next.spelling)
-    if lexicon.is_hurtful(next.spelling) { return none }
   }
 
   if next.moves[0].from <= setting.last_slot { next } else { none }

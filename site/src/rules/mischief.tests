@@ -1,7 +1,7 @@
 fn said(message: Str, grade: F64 = 0.4, last_slot: Size = 23, seen: [Str] = []) -> Text {
   setting = Setting { cause: :gravity, grade, last_slot }
   earlier = [concat([message.bytes])] + seen.map(it => concat([it.bytes]))
-  choose(message.bytes, Lexicon(message.bytes), setting, earlier).spelling.utf8_lossy()
+  choose(Line(message.size), Lexicon(message.bytes), setting, earlier).spelling.utf8_lossy()
 }
 
 expect said("FETE BELOW") == "FETE BOWEL"
@@ -25,7 +25,7 @@ test "racks roll downhill, whichever way that is" {
   message = each("GRAND OPENING", "SLOW", "QUIZ NIGHT 8PM")
   grade = each(-0.5, -0.1, 0.0, 0.5)
   setting = Setting { cause: :gravity, grade, last_slot: 23 }
-  mishap = choose(message.bytes, Lexicon(message.bytes), setting, [message.bytes])
+  mishap = choose(Line(message.size), Lexicon(message.bytes), setting, [message.bytes])
   expect mishap.moves.all(move => if grade < 0.0 {
     move.to > move.from
   } else {
@@ -34,8 +34,8 @@ test "racks roll downhill, whichever way that is" {
 }
 
 test "a hurtful word isn't spelled by accident, even across a space" {
-  expect Lexicon("PEAR").is_hurtful("RA PE")
-  expect not Lexicon("GRAPES").is_hurtful("SGRAPE")
-  expect Lexicon("RED GRAPES").is_hurtful("REDGS RAPE")
+  expect not may_spell("PEAR", "RA PE")
+  expect may_spell("GRAPES", "SGRAPE")
+  expect not may_spell("RED GRAPES", "REDGS RAPE")
   expect said("KKAK", seen: ["KAKK"]) == "KKAK"
 }

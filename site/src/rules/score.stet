@@ -19,7 +19,7 @@ fn place_in_tune(script: Script, beat: Size) -> Size {
   restart = script.scenes[..index + 1].find_last_where(
     scene => scene.act is :lull(:climbing | :misspelled(_))
   )
-  (beat - script.first_beat_of(restart else 0)) % tune_beats(script.rack_count)
+  (beat - script.first_beat_of(restart else 0)) % tune_beats(script.typed.size)
 }
 
 // The rack whose phrase is heard on this beat. It's none in the beats that fill out the last bar.

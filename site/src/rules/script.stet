@@ -4,6 +4,7 @@
 import ./lexicon { Spelling }
 import ./line { Line, Move, reversing_undoes }
 import ./mischief { Cause }
+import ./tact { may_stand }
 
 // A scene lasts for whole beats, so that nothing that happens can put the players off theirs.
 pub type Beats = Int where 1 <= it <= 1000
@@ -16,6 +17,11 @@ const final_chord_beats = 8
 pub type Lull = climbing | trouble(cause: Cause, slot: Size) | misspelled(word: Spelling?)
 
 pub type Act = lull(Lull) | roll(Move) | haul(Move) | final_chord
+
+// The word that's picked out on the slate and in the row, and named in the sky.
+pub spec fn Act.word(self) -> Spelling? {
+  if self is :lull(:misspelled(word)) { word } else { none }
+}
 
 // `line` is the order as the scene begins. `from` and `to` are how far along the road the back of
 // the band is as it begins and ends.
@@ -37,11 +43,12 @@ spec fn Scene.leads_to(self, line: Line, position: Int) -> Bool {
 
 pub type Script {
   pub readonly scenes: List<Scene>,
-  pub readonly rack_count: Size,
+  pub readonly typed: Spelling,
   pub readonly top: Int,
 }
   claim @scenes.size >= 1 and @scenes[0].line.is_in_order()
-  claim every scene in @scenes { scene.line.racks.size == @rack_count }
+  claim every scene in @scenes { scene.line.racks.size == @typed.size }
+  claim every scene in @scenes { may_stand(@typed, scene.line, scene.act.word()) }
   // Nothing jumps between scenes, so the spelling is really put right on the road.
   claim every i in 1..@scenes.size { @scenes[i - 1].leads_to(@scenes[i].line, @scenes[i].from) }
   claim ends_well(@scenes[@scenes.size - 1], @top)
@@ -53,11 +60,14 @@ spec fn ends_well(scene: Scene, top: Int) -> Bool {
 // A script that's being written. `owed` has the rolls that are yet to be hauled back.
 pub type Draft {
   scenes: List<Scene>,
+  pub readonly typed: Spelling,
   pub readonly line: Line,
   pub readonly position: Int,
   pub readonly owed: List<Move>,
 }
-  claim can_be_mended(@line, @owed)
+  claim @line.racks.size == @typed.size
+  claim can_be_mended(@typed, @line, @owed)
+  claim every scene in @scenes { may_stand(@typed, scene.line, scene.act.word()) }
   claim every scene in @scenes { scene.line.racks.size == @line.racks.size }
   claim every i in 1..@scenes.size { @scenes[i - 1].leads_to(@scenes[i].line, @scenes[i].from) }
   claim if @scenes.is_empty() {
@@ -66,23 +76,28 @@ pub type Draft {
     @scenes[0].line.is_in_order() and @scenes[@scenes.size - 1].leads_to(@line, @position)
   }
 
-spec fn can_be_mended(line: Line, owed: [Move]) -> Bool {
+// The haul back only goes through orders that the racks may stand in.
+spec fn can_be_mended(typed: [u8], line: Line, owed: [Move]) -> Bool {
+  if not may_stand(typed, line, none) { return false }
   latest = owed.last() else return line.is_in_order()
   latest.fits(line.racks.size)
-    and can_be_mended(line.after(latest.reversed()), owed[..owed.size - 1])
+    and can_be_mended(typed, line.after(latest.reversed()), owed[..owed.size - 1])
 }
 
-pub fn Draft.new(rack_count: Size, position: Int) -> Draft {
-  Draft { scenes: [], line: Line(rack_count), position, owed: [] }
+pub fn Draft.new(typed: [u8], position: Int) -> Draft {
+  Draft { scenes: [], typed, line: Line(typed.size), position, owed: [] }
 }
 
 pub fn Draft.wait(edit self, lull: Lull, beats: Beats, to: Int) {
+  proved require may_stand(@typed, @line, Act.lull(lull).word())
+
   @scenes.push(Scene { act: :lull(lull), line: @line, beats, from: @position, to })
   @position = to
 }
 
 pub fn Draft.let_go(edit self, move: Move) {
   require move.fits(@line.racks.size)
+  proved require may_stand(@typed, @line.after(move), none)
 
   // This is why the line can still be mended afterward.
   proof reversing_undoes(@line, move)
@@ -100,7 +115,7 @@ pub fn Draft.let_go(edit self, move: Move) {
 
 // Hauls back every rack that got away, while the band goes on to `to`.
 pub fn Draft.mend(edit self, to: Int) {
-  claim @line.is_in_order() and @line.racks.size == old @line.racks.size
+  claim @line.is_in_order() and @typed == old @typed
 
   while not @owed.is_empty() { @haul_back(@position + (to - @position) / @owed.size) }
 }
@@ -113,12 +128,12 @@ fn Draft.haul_back(edit self, to: Int) {
 }
 
 pub fn Draft.finish(edit self, top: Int) -> Script {
-  claim result.top == top and result.rack_count == old @line.racks.size
+  claim result.top == top and result.typed == old @typed
 
   @mend(top)
   if @position != top { @wait(:climbing, haul_beats, top) }
   ending = Scene { act: :final_chord, line: @line, beats: final_chord_beats, from: top, to: top }
-  Script { scenes: @scenes + [ending], rack_count: @line.racks.size, top }
+  Script { scenes: @scenes + [ending], typed: @typed, top }
 }
 
 pub fn Script.beats(self) -> Int { @first_beat_of(@scenes.size) }

@@ -1,5 +1,5 @@
 test "the ending hauls back whatever is still out of place, latest first" {
-  var draft = Draft(5, 0)
+  var draft = Draft("BELOW", 0)
   draft.wait(:climbing, 6, 100)
   draft.let_go(Move { from: 3, to: 1 })
   draft.let_go(Move { from: 4, to: 2 })

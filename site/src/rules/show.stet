@@ -8,8 +8,8 @@ import ./line { Line }
 import ./message { Message, SmallPrint }
 import ./mischief { Cause, Setting }
 import ./road { Road, slot_width }
-import ./script { Draft, Lull, Script, haul_beats }
-import ./tact { hurtful, letters_in }
+import ./script { Act, Draft, Lull, Script, haul_beats }
+import ./tact { hurtful, letters_in, may_stand, words_in }
 
 const start_percent = 4
 const trouble_beats = 4
@@ -27,7 +27,7 @@ pub type Show {
   pub readonly hazards: Hazards,
   pub readonly script: Script,
 }
-  claim @script.rack_count == @message.size
+  claim @script.typed == spelling_of(@message)
   // At the end, the middle of the band is on the summit.
   claim @script.top + (@message.size - 1) * slot_width / 2 == @road.summit
 
@@ -57,13 +57,20 @@ pub proof fn no_letter_is_added_or_lost(show: Show, index: Size) {
   permutation_map(show.script.scenes[index].line.racks, in_order, rack => show.message[rack])
 }
 
-// However the racks stand, they spell no hurtful word that the announcement didn't already have.
+// However the racks stand, they spell no hurtful word that the announcement didn't already have,
+// and one that it had is only set apart or picked out if it was typed as a word.
 pub proof fn no_hurtful_word_is_added(show: Show, index: Size, word: Spelling) {
   require index < show.script.scenes.size and hurtful.has(word)
 
+  spec scene = show.script.scenes[index]
   spec typed = spelling_of(show.message)
-  spec spelling = spelling_of(show.script.scenes[index].line.arrange(show.message))
+  spec spelling = spelling_of(scene.line.arrange(show.message))
   claim if letters_in(spelling).contains(word) { letters_in(typed).contains(word) }
+  claim if words_in(spelling).has(word) { words_in(typed).has(word) }
+  claim if scene.act.word() == some(word) { words_in(typed).has(word) }
+
+  prove spelling == scene.line.arrange(typed)
+  prove may_stand(typed, scene.line, scene.act.word())
 }
 
 fn spelling_of(glyphs: [Glyph]) -> Spelling { glyphs.map(glyph => u8(Int(glyph.symbol))) }
@@ -101,14 +108,14 @@ fn troubles(hill: Hill, hazards: Hazards) -> List<Trouble> {
 }
 
 fn direct(message: Message, road: Road, troubles: [Trouble], top: Int) -> Script {
-  claim result.rack_count == message.size and result.top == top
+  claim result.typed == spelling_of(message) and result.top == top
 
   correct = spelling_of(message)
   lexicon = Lexicon(correct)
-  var draft = Draft(message.size, road.x_at(start_percent))
+  var draft = Draft(correct, road.x_at(start_percent))
   var seen: List<Spelling> = [correct], lull = Lull.climbing
   for trouble in troubles {
-    invariant draft.line.racks.size == message.size
+    invariant draft.typed == correct and may_stand(correct, draft.line, Act.lull(lull).word())
 
     current = draft.line.arrange(correct)
     is_noticed = draft.owed.size >= racks_to_notice or not lexicon.makes_sense(current)
@@ -119,14 +126,21 @@ fn direct(message: Message, road: Road, troubles: [Trouble], top: Int) -> Script
       last_slot: (x - draft.position) / slot_width,
     }
 
-    mishap = mischief.choose(if is_noticed { correct } else { current }, lexicon, setting, seen)
+    line = if is_noticed { Line(message.size) } else { copy draft.line }
+    mishap = mischief.choose(line, lexicon, setting, seen)
 
     // The band stops with the first rack to go right at the trouble.
     culprit = mishap.moves[0].from
     stop = x - culprit * slot_width
     play_on(edit draft, lull, stop, mends: is_noticed)
     draft.wait(:trouble(trouble.cause, culprit), trouble_beats, stop)
-    for move in mishap.moves { draft.let_go(move) }
+    for done, move in mishap.moves {
+      invariant draft.typed == correct
+      invariant mischief.stays_tactful(correct, draft.line, mishap.moves[done..], mishap.word)
+
+      draft.let_go(move)
+    }
+
     lull = if mishap.spelling == correct { :climbing } else { :misspelled(mishap.word) }
     seen.push(mishap.spelling)
   }
@@ -137,7 +151,9 @@ fn direct(message: Message, road: Road, troubles: [Trouble], top: Int) -> Script
 
 // The band plays the whole tune as it now stands, at least once, on its way to `stop`.
 fn play_on(edit draft: Draft, lull: Lull, stop: Int, mends: Bool = false) {
-  claim draft.line.racks.size == old draft.line.racks.size
+  proved require may_stand(draft.typed, draft.line, Act.lull(lull).word())
+  claim draft.typed == old draft.typed
+  claim if mends { draft.line.is_in_order() } else { draft.line == old draft.line }
 
   distance = stop - draft.position
   hauling = if mends { draft.owed.size * haul_beats } else { 0 }

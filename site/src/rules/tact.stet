@@ -1,6 +1,6 @@
 // What a poster may say by accident. The jokes fall on gravity and luggage, and never on people.
-// Throughout, `typed` is the announcement, and `spelling` is an order that its racks could stand
-// in.
+// `typed` is always the announcement, and `spelling` is an order that its racks could stand in.
+import ./line { Line }
 
 // The list is in ROT13 so that nobody has to read it.
 const hurtful_in_rot13: Str = embed "words/hurtful.rot13.txt"
@@ -9,4 +9,54 @@ pub const hurtful: List<List<u8>> = hurtful_in_rot13.words()
   .list()
   .map(word => { word.bytes.map(letter => 'A' + (letter - 'a' + 13) % 26) })
 
+// Whether the racks may stand in this order, with this word picked out, if there is one.
+pub spec fn may_stand(typed: [u8], line: Line, word: List<u8>?) -> Bool {
+  opaque
+  line.racks.size == typed.size
+    and may_spell(typed, line.arrange(typed))
+    and if word is some(picked) { may_pick_out(typed, line.arrange(typed), picked) } else { true }
+}
+
+// A hurtful word that's hidden in the announcement can't be helped, but mustn't be set apart.
+pub fn may_spell(typed: [u8], spelling: [u8]) -> Bool {
+  if spelling == typed { return true }
+  (letters, own_letters) = (letters_in(spelling), letters_in(typed))
+  hurtful.all(word => not letters.contains(word) or own_letters.contains(word))
+    and may_set_apart(typed, spelling)
+}
+
+// Coloring a word sets it apart, and so too the pale letters on each side of it.
+pub fn may_pick_out(typed: [u8], spelling: [u8], word: [u8]) -> Bool {
+  may_stand_alone(typed, word)
+    and may_set_apart(typed, spelling.replace_first(word, concat([" ", word, " "])))
+}
+
+// A hyphen may be read as a gap or be read past, and a still's name drops it, so this tries both.
+fn may_set_apart(typed: [u8], spelling: [u8]) -> Bool {
+  own_joined = words_in(unpunctuated(typed))
+  words_in(spelling).all(word => may_stand_alone(typed, word))
+    and words_in(unpunctuated(spelling))
+      .all(word => own_joined.has(word) or may_stand_alone(typed, word))
+}
+
+fn may_stand_alone(typed: [u8], word: [u8]) -> Bool {
+  words_in(typed).has(word) or not is_listed(word, hurtful)
+}
+
+// A final S makes no difference.
+fn is_listed(word: [u8], list: [List<u8>]) -> Bool {
+  list.has(word) or (word.strip_suffix("S") is some(stem) and list.has(stem))
+}
+
 pub fn letters_in(spelling: [u8]) -> List<u8> { spelling.filter(c => c is 'A'..='Z') }
+
+const gaps = ascii_set_where(c => c is not 'A'..='Z')
+
+// A word is a run of letters, so a digit or a mark ends one just as a space does.
+pub fn words_in(spelling: [u8]) -> List<[u8]> {
+  spelling.split_in(gaps).filter(word => not word.is_empty())
+}
+
+fn unpunctuated(spelling: [u8]) -> List<u8> {
+  spelling.filter(c => c is 'A'..='Z' | '0'..='9' | ' ')
+}

@@ -1,4 +1,4 @@
-ache+ acid acne adrift afraid agony ailing alas alone anger angry angst ant+ ape+ armpit+ arrest+
+ache+ acid acne adrift afraid agony ailing alas alone anger angry angst ant+ armpit+ arrest+
 arson+ ashes asleep awful awry bad bald banal bandit+ banned barf bat+ beast+ bed+ bedpan+ beet+
 beg+ beware bile bill+ bin+ bite+ bitter blah+ blame+ bland bleak bleat+ blister+ bloat+ bloated
 blob+ blot+ blunder+ boar+ bog+ bogus boil+ boo+ booger+ bore+ bored boring bowel+ brat+ brawl+

@@ -1,0 +1,23 @@
+test may_spell {
+  "T-SHIRTS", "T-SHITSR"       => false
+  "T-SHIRTS", "TSH-ITSR"       => false
+  "THIS 5", "SH 5IT"           => false
+  "THIS 5", "HITS 5"           => true
+  "GRAPE JUICE", "RGAPE JUICE" => true
+  "GRAPE JUICE", "APE GRJUICE" => false
+  "GRAPES!", "GR!APES"         => false
+  "GRAPE 5", "GR5APE "         => false
+  "GRAPE -X", "XGR A-PE"       => false
+  "APE TALKS", "STALK APE"     => true
+  "APE TALKS", "APES TALK"     => false
+  "APES TALK", "APE STALK"     => false
+  "APE-MAN X", "XMAN- APE"     => true
+  "A.P.E. TALK", "A.P.E. KLAT" => true
+}
+
+test may_pick_out {
+  "RACCOONS", "RACCSOON", "SOON" => true
+  "RACCOONS", "SCARCOON", "SCAR" => false
+  "A PETS", "TAPES ", "TAPES"    => true
+  "A PETS", "TAPES ", "APES"     => false
+}
