@@ -1,8 +1,11 @@
 // Whole shows, read as a passer-by would read them, for what a poster must never say.
 import random
 import ../saving/downloads { file_name }
+import ./commentary { remark }
+import ./design { Design }
 import ./hazards { Hazard }
 import ./hill { Preset }
+import ./message { read_small_print }
 import ./samples { poster_saying, show_of }
 import ./show { Show }
 
@@ -24,6 +27,10 @@ fn ever_spells(show: Show, word: Str) -> Bool {
 
 fn set_apart(show: Show) -> List<Text> { lines(show).flat_map(line => words_of(line)) }
 fn picked_out(show: Show) -> List<Text> { show.readings().filter_map(reading => reading.word) }
+
+fn names_a_word(show: Show) -> Bool {
+  any index in 0..show.script.scenes.size { remark(show, index).contains("Now it says") }
+}
 
 fn misspellings(show: Show) -> List<Text> {
   readings = show.readings()
@@ -58,6 +65,37 @@ test "a final S doesn't excuse a hurtful word" {
 test "a hurtful word that was typed is carried like any other" {
   show = Show(poster_saying("Great ape talk"))
   expect misspellings(show).size == 3 and lines(show).last() == "GREAT APE TALK"
+}
+
+test "Emancipation Day has its mishaps, but no word jokes" {
+  show = Show(poster_saying("Emancipation Day"))
+  expect misspellings(show).size == 3 and lines(show).last() == "EMANCIPATION DAY"
+  expect picked_out(show) == [] and not names_a_word(show)
+  expect not ever_spells(show, "APE")
+}
+
+test "nobody is called a liar or evil, on any hill" {
+  design = poster_saying(each("Indian Arrival Day", "Black Lives Matter"))
+  for hill in Preset.all {
+    show = Show(Design { ..design, sketch: hill.sketch() })
+    expect misspellings(show).size == 3 and picked_out(show) == []
+    expect words_of("LIAR LARD EVIL EVILS VILE LIES").filter(it => set_apart(show).has(it)) == []
+  }
+}
+
+test "people are named with a final S too" {
+  expect picked_out(Show(poster_saying(each("Refugees welcome", "Women's Day")))) == []
+}
+
+test "a blackberry is nobody" {
+  show = Show(poster_saying("Blackberry jam"))
+  expect picked_out(show).has("BLEAK") and names_a_word(show)
+}
+
+test "the small print doesn't stop the jokes" {
+  small_print = read_small_print(each("", "Emancipation Day"))
+  show = Show(Design { ..poster_saying("Fete below"), small_print })
+  expect misspellings(show) == ["FETE BOWEL", "FEET BOWEL", "FETE ELBOW"]
 }
 
 // The ticket's words and some older ones, written out so that a gap in the page's list would show.

@@ -1,4 +1,6 @@
 import test_tabs { css, role }
+import ../picture/chalk { Chalk }
+import ../picture/racks { letter_weight }
 import ../picture/titles
 import ../reading { letters_shown, open_paused, running_order, scrub_to }
 
@@ -31,6 +33,21 @@ test "a suggestion fills the field and starts the show" {
   tab.click("Garden party")
   expect tab.value("Announcement") == "Garden party" and tab.is_visible("Pause")
   expect running_order(tab)[1] == "DANGER PARTY"
+}
+
+test "an announcement that names people has no word picked out, on the slate or in the row" {
+  (message, has_jokes) = each(("Pan players", true), ("Emancipation Day", false))
+  pale = css(
+    "[data-letter] path[stroke='{Chalk.dust.color}'][stroke-width='{letter_weight.to_fixed(0)}']"
+  )
+  tab = open_paused()
+  tab.type("Announcement", message)
+  expect running_order(tab).size == 5 and running_order(tab).last() == message.upper_ascii()
+  expect tab.count(css("mark")) == if has_jokes { 3 } else { 0 }
+  for place in 2..=4 {
+    tab.click(css(".running-order li:nth-child({place}) button"))
+    expect (tab.count(pale) > 0) == has_jokes
+  }
 }
 
 test "the small print is in the corner on the way up, and on the banner at the top" {
