@@ -4,6 +4,11 @@
 const unfortunate_words: Str = embed "words/unfortunate.txt"
 const ordinary_words: Str = embed "words/ordinary.txt"
 
+// Both lists, without their plurals.
+pub const vocabulary: List<Spelling> = entries("{ordinary_words} {unfortunate_words}".replace("+", ""))
+
+pub fn entries(list: Str) -> List<Spelling> { list.words().list().map(word => word.bytes.upper_ascii()) }
+
 // What a line of racks says, with one byte for each slot.
 pub type Spelling = List<u8>
 

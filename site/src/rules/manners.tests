@@ -149,3 +149,36 @@ test "no show spells a new hurtful word, or brings out one that was hidden" (
     expect (typed, brought_out.filter(word => is_among(word, insults))) == (typed, [])
   }
 }
+
+const peoples: List<Text> = words_of("AFRICAN ASIAN BLACK CARIBBEAN CHINESE INDIAN CHRISTIAN HINDU")
+  + words_of("JEWISH MUSLIM DIVALI DIWALI EID EMANCIPATION REFUGEE GAY PRIDE WOMEN")
+
+const ordinary: Str = embed "words/ordinary.txt"
+const unfortunate: Str = embed "words/unfortunate.txt"
+
+const real_words: List<Text> = "{ordinary} {unfortunate}".upper_ascii()
+  .words()
+  .list()
+  .flat_map(entry => [entry.replace("+", ""), entry.replace("+", "S")])
+
+test "a show that names people has a mishap at each trouble, and makes no word of any" (
+  seed: u32,
+  hill: Preset,
+  hazards: List<Hazard>,
+) {
+  set_time_limit(120s)
+  var rng = random.new(seed)
+  endings = [" ", "S ", "'S ", "-", "5 ", ": A "]
+  for name in peoples {
+    ending = endings[rng.below(endings.size)]
+    other = real_words[rng.below(real_words.size)].first_bytes(7)
+    typed = if rng.below(2) == 0 { "{name}{ending}{other}" } else { "{other} {name}{ending}" }
+    show = show_of(typed, hill, hazards)
+    expect (typed, misspellings(show).size) == (typed, show.hazards.all.size + 1)
+    expect picked_out(show) == [] and not names_a_word(show)
+    for word in Set.of(set_apart(show) + new_in_names(show)) {
+      is_known = real_words.has(word) or is_among(word, insults) or is_among(word, peoples)
+      expect words_of(typed).has(word) or word.size < 3 or not is_known
+    }
+  }
+}

@@ -3,13 +3,13 @@ import ./alphabet { Glyph, spell }
 import ./design { Design }
 import ./hazards { Hazards, last_spot, percent_of }
 import ./hill { Hill }
-import ./lexicon { Lexicon, Spelling }
+import ./lexicon { Lexicon, Spelling, vocabulary }
 import ./line { Line }
 import ./message { Message, SmallPrint }
 import ./mischief { Cause, Setting }
 import ./road { Road, slot_width }
 import ./script { Act, Draft, Lull, Script, haul_beats }
-import ./tact { hurtful, letters_in, may_stand, words_in }
+import ./tact { hurtful, letters_in, may_stand, people, words_in }
 
 const start_percent = 4
 const trouble_beats = 4
@@ -68,6 +68,21 @@ pub proof fn no_hurtful_word_is_added(show: Show, index: Size, word: Spelling) {
   claim if letters_in(spelling).contains(word) { letters_in(typed).contains(word) }
   claim if words_in(spelling).has(word) { words_in(typed).has(word) }
   claim if scene.act.word() == some(word) { words_in(typed).has(word) }
+
+  prove spelling == scene.line.arrange(typed)
+  prove may_stand(typed, scene.line, scene.act.word())
+}
+
+// Where people are named, no word is picked out, and no real word is made that wasn't typed.
+pub proof fn no_joke_is_made_about_people(show: Show, index: Size, name: Spelling, word: Spelling) {
+  require index < show.script.scenes.size
+  require people.has(name) and words_in(spelling_of(show.message)).has(name)
+
+  spec scene = show.script.scenes[index]
+  spec typed = spelling_of(show.message)
+  spec spelling = spelling_of(scene.line.arrange(show.message))
+  claim scene.act.word() is none
+  claim if word.size >= 3 and vocabulary.has(word) and words_in(spelling).has(word) { words_in(typed).has(word) }
 
   prove spelling == scene.line.arrange(typed)
   prove may_stand(typed, scene.line, scene.act.word())

@@ -1,16 +1,21 @@
 // What a poster may say by accident. The jokes fall on gravity and luggage, and never on people.
 // `typed` is always the announcement, and `spelling` is an order that its racks could stand in.
+import ./lexicon { Spelling, entries }
 import ./line { Line }
 
 // The list is in ROT13 so that nobody has to read it.
 const hurtful_in_rot13: Str = embed "words/hurtful.rot13.txt"
 
-pub const hurtful: List<List<u8>> = hurtful_in_rot13.words()
+pub const hurtful: List<Spelling> = hurtful_in_rot13.words()
   .list()
   .map(word => { word.bytes.map(letter => 'A' + (letter - 'a' + 13) % 26) })
 
+// Peoples, faiths and their occasions.
+const people_words: Str = embed "words/people.txt"
+pub const people: List<Spelling> = entries(people_words)
+
 // Whether the racks may stand in this order, with this word picked out, if there is one.
-pub spec fn may_stand(typed: [u8], line: Line, word: List<u8>?) -> Bool {
+pub spec fn may_stand(typed: [u8], line: Line, word: Spelling?) -> Bool {
   opaque
   line.racks.size == typed.size
     and may_spell(typed, line.arrange(typed))
@@ -44,7 +49,7 @@ fn may_stand_alone(typed: [u8], word: [u8]) -> Bool {
 }
 
 // A final S makes no difference.
-fn is_listed(word: [u8], list: [List<u8>]) -> Bool {
+fn is_listed(word: [u8], list: [Spelling]) -> Bool {
   list.has(word) or (word.strip_suffix("S") is some(stem) and list.has(stem))
 }
 
