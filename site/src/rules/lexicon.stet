@@ -5,9 +5,12 @@ const unfortunate_words: Str = embed "words/unfortunate.txt"
 const ordinary_words: Str = embed "words/ordinary.txt"
 
 // Both lists, without their plurals.
-pub const vocabulary: List<Spelling> = entries("{ordinary_words} {unfortunate_words}".replace("+", ""))
+pub const vocabulary: List<Spelling> =
+  entries("{ordinary_words} {unfortunate_words}".replace("+", ""))
 
-pub fn entries(list: Str) -> List<Spelling> { list.words().list().map(word => word.bytes.upper_ascii()) }
+pub fn entries(list: Str) -> List<Spelling> {
+  list.words().list().map(word => word.bytes.upper_ascii())
+}
 
 // What a line of racks says, with one byte for each slot.
 pub type Spelling = List<u8>
@@ -16,10 +19,13 @@ pub type Flavor = ordinary | unfortunate
 
 pub type Lexicon { pub readonly message: Spelling, pub readonly words: Map<Spelling, Flavor> }
 
-pub fn Lexicon.new(message: [u8]) -> Lexicon {
+// Without jokes, it has only the message's own words.
+pub fn Lexicon.new(message: [u8], has_jokes: Bool = true) -> Lexicon {
   var words = Map<Spelling, Flavor>()
-  for word in words_within(message, ordinary_words) { words[word] = :ordinary }
-  for word in words_within(message, unfortunate_words) { words[word] = :unfortunate }
+  if has_jokes {
+    for word in words_within(message, ordinary_words) { words[word] = :ordinary }
+    for word in words_within(message, unfortunate_words) { words[word] = :unfortunate }
+  }
 
   // The message's own words count as real, whatever they are.
   for word in message.words() { words[word] = :ordinary }

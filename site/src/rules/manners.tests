@@ -87,6 +87,14 @@ test "people are named with a final S too" {
   expect picked_out(Show(poster_saying(each("Refugees welcome", "Women's Day")))) == []
 }
 
+test "racks that have run out of new orders are still rearranged" {
+  expect misspellings(show_of("Cool refugee", hazards: [Hazard { kind: :pothole, spot: 2 }])).size
+    == 2
+  var design = poster_saying(each("Eid", "Gay"))
+  for _ in 0..3 { design.hazards.add(:pothole) }
+  expect misspellings(Show(design)).size == 6
+}
+
 test "a blackberry is nobody" {
   show = Show(poster_saying("Blackberry jam"))
   expect picked_out(show).has("BLEAK") and names_a_word(show)

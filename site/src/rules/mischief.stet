@@ -5,7 +5,7 @@ import ./hazards
 import ./lexicon { Flavor, Lexicon, Spelling, is_anagram }
 import ./line { Line, Move }
 import ./shunter { Shunter }
-import ./tact { may_pick_out, may_spell, may_stand }
+import ./tact { may_pick_out, may_spell, may_stand, names_people }
 
 pub type Cause = gravity | hazard(hazards.Kind)
 
@@ -53,6 +53,13 @@ pub fn choose(line: Line, lexicon: Lexicon, setting: Setting, seen: [Spelling]) 
     best.append(new_words(start, others, setting, seen))
     best.append(stumbles(start, setting).filter(mishap => not seen.has(mishap.spelling)))
     best = shortlist(best, line, lexicon, setting)
+  }
+
+  // With no joke to tell twice, an old scramble is better than leaving the tune as it is.
+  if best.is_empty() and names_people(lexicon.message) {
+    scrambles = stumbles(start, setting)
+      .filter(mishap => mishap.spelling != spelling and mishap.spelling != lexicon.message)
+    best = shortlist(scrambles, line, lexicon, setting)
   }
 
   finalists = best

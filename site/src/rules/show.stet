@@ -9,7 +9,7 @@ import ./message { Message, SmallPrint }
 import ./mischief { Cause, Setting }
 import ./road { Road, slot_width }
 import ./script { Act, Draft, Lull, Script, haul_beats }
-import ./tact { hurtful, letters_in, may_stand, people, words_in }
+import ./tact { hurtful, letters_in, may_stand, names_people, people, words_in }
 
 const start_percent = 4
 const trouble_beats = 4
@@ -82,10 +82,13 @@ pub proof fn no_joke_is_made_about_people(show: Show, index: Size, name: Spellin
   spec typed = spelling_of(show.message)
   spec spelling = spelling_of(scene.line.arrange(show.message))
   claim scene.act.word() is none
-  claim if word.size >= 3 and vocabulary.has(word) and words_in(spelling).has(word) { words_in(typed).has(word) }
+  claim if word.size >= 3 and vocabulary.has(word) and words_in(spelling).has(word) {
+    words_in(typed).has(word)
+  }
 
   prove spelling == scene.line.arrange(typed)
   prove may_stand(typed, scene.line, scene.act.word())
+  prove names_people(typed)
 }
 
 fn spelling_of(glyphs: [Glyph]) -> Spelling { glyphs.map(glyph => u8(Int(glyph.symbol))) }
@@ -126,7 +129,7 @@ fn direct(message: Message, road: Road, troubles: [Trouble], top: Int) -> Script
   claim result.typed == spelling_of(message) and result.top == top
 
   correct = spelling_of(message)
-  lexicon = Lexicon(correct)
+  lexicon = Lexicon(correct, has_jokes: not names_people(correct))
   var draft = Draft(correct, road.x_at(start_percent))
   var seen: List<Spelling> = [correct], lull = Lull.climbing
   for trouble in troubles {

@@ -1,6 +1,6 @@
 // What a poster may say by accident. The jokes fall on gravity and luggage, and never on people.
 // `typed` is always the announcement, and `spelling` is an order that its racks could stand in.
-import ./lexicon { Spelling, entries }
+import ./lexicon { Spelling, entries, vocabulary }
 import ./line { Line }
 
 // The list is in ROT13 so that nobody has to read it.
@@ -13,6 +13,9 @@ pub const hurtful: List<Spelling> = hurtful_in_rot13.words()
 // Peoples, faiths and their occasions.
 const people_words: Str = embed "words/people.txt"
 pub const people: List<Spelling> = entries(people_words)
+
+// Even a harmless word can insult the people that it stands beside, so these get no word jokes.
+pub fn names_people(typed: [u8]) -> Bool { words_in(typed).any(word => is_listed(word, people)) }
 
 // Whether the racks may stand in this order, with this word picked out, if there is one.
 pub spec fn may_stand(typed: [u8], line: Line, word: Spelling?) -> Bool {
@@ -32,7 +35,8 @@ pub fn may_spell(typed: [u8], spelling: [u8]) -> Bool {
 
 // Coloring a word sets it apart, and so too the pale letters on each side of it.
 pub fn may_pick_out(typed: [u8], spelling: [u8], word: [u8]) -> Bool {
-  may_stand_alone(typed, word)
+  not names_people(typed)
+    and may_stand_alone(typed, word)
     and may_set_apart(typed, spelling.replace_first(word, concat([" ", word, " "])))
 }
 
@@ -45,7 +49,10 @@ fn may_set_apart(typed: [u8], spelling: [u8]) -> Bool {
 }
 
 fn may_stand_alone(typed: [u8], word: [u8]) -> Bool {
-  words_in(typed).has(word) or not is_listed(word, hurtful)
+  if words_in(typed).has(word) { return true }
+  if is_listed(word, hurtful) { return false }
+  if word.size < 3 or not names_people(typed) { return true }
+  not is_listed(word, vocabulary) and not is_listed(word, people)
 }
 
 // A final S makes no difference.

@@ -21,3 +21,24 @@ test may_pick_out {
   "A PETS", "TAPES ", "TAPES"    => true
   "A PETS", "TAPES ", "APES"     => false
 }
+
+test names_people {
+  "BLACK LIVES" => true
+  "REFUGEES"    => true
+  "WOMEN'S DAY" => true
+  "EID-UL-FITR" => true
+  "PRIDE2027"   => true
+  "BLACKBERRY"  => false
+  "GAYELLE"     => false
+  "BIG AY"      => false
+}
+
+test "beside people, a word that the page knows only stands alone if it's short or was typed" {
+  expect not may_spell("BLACK LIVES", "BLACK EVILS")
+  expect not may_spell("BLACK LIVES!", "BLACK EVIL!S")
+  expect not may_spell("INDIAN RAIL-", "INDIAN LI-AR")
+  expect not may_spell("ASIAN YAG", "ASIAN GAY")
+  expect may_spell("BLACK LIVES", "LIVES BLACK")
+  expect may_spell("PRIDE NO", "PRIDE ON")
+  expect may_spell("BLOCK LIVES", "BLOCK EVILS")
+}
