@@ -95,6 +95,16 @@ test "racks that have run out of new orders are still rearranged" {
   expect misspellings(Show(design)).size == 6
 }
 
+test "Eid isn't scrambled into a bomb or a threat" {
+  var design = poster_saying(each("Eid", "Eid 2027", "Eid Mubarak", "Eid-ul-Fitr", "Hindu diet"))
+  for _ in 0..3 { design.hazards.add(:pothole) }
+  for hill in Preset.all {
+    show = Show(Design { ..design, sketch: hill.sketch() })
+    expect set_apart(show).filter(word => word is "IED" | "DIE") == []
+    expect misspellings(show).size == 6
+  }
+}
+
 test "a blackberry is nobody" {
   show = Show(poster_saying("Blackberry jam"))
   expect picked_out(show).has("BLEAK") and names_a_word(show)
