@@ -23,7 +23,7 @@ A letter's shape decides how it misbehaves, and gives the outline of its phrase.
 A word here is a run of letters. Both rules cover every order that the racks stand in, between two rolls and during the haul back too, on the page and in all that's saved. A rack that's still passing doesn't count.
 
 1. **The line never spells a hurtful word,** even inside another word or across a space, a digit or a mark. The list has slurs, APE and the common swear words. If the announcement's own letters already spell one, as in GRAPE, it's never set apart, picked out or named, with or without a final S. A word that was typed is always allowed.
-2. **An announcement that names people gets no word jokes.** That's one with a word, with or without a final S, from a short list of peoples, faiths and their occasions, in site/src/rules/words/people.txt. The small print doesn't count. Racks still get away at each hazard and for gravity, and the tune is still rearranged, even if that repeats a scramble. But no word is picked out or named, and no word of three letters or more that the page knows stands alone, unless it was typed.
+2. **An announcement that names people gets no word jokes.** That's one with a word, with or without a final S, from a short list of peoples, faiths and their occasions, in site/src/rules/words/people.txt. The small print doesn't count. Racks still get away at each hazard and for gravity, and the tune is still rearranged, even if that repeats a scramble. But no word is picked out or named, and no word of three letters or more that the page knows stands alone, unless it was typed. For this rule it also knows DIE, KILL and IED, which is one roll from EID.
 
 A word also counts as set apart if only a mark splits it, as in A-PE, or if it's left pale beside a word that's picked out. If these rules leave a rack nowhere to stop, it gets away and is put back where it was.
 

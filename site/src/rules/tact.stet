@@ -14,6 +14,9 @@ pub const hurtful: List<Spelling> = hurtful_in_rot13.words()
 const people_words: Str = embed "words/people.txt"
 pub const people: List<Spelling> = entries(people_words)
 
+// These would be threats beside people. They aren't listed as hurtful, as that would ban DIET too.
+const menacing: List<Spelling> = entries("die ied kill")
+
 // Even a harmless word can insult the people that it stands beside, so these get no word jokes.
 pub fn names_people(typed: [u8]) -> Bool { words_in(typed).any(word => is_listed(word, people)) }
 
@@ -52,7 +55,7 @@ fn may_stand_alone(typed: [u8], word: [u8]) -> Bool {
   if words_in(typed).has(word) { return true }
   if is_listed(word, hurtful) { return false }
   if word.size < 3 or not names_people(typed) { return true }
-  not is_listed(word, vocabulary) and not is_listed(word, people)
+  not (is_listed(word, vocabulary) or is_listed(word, people) or is_listed(word, menacing))
 }
 
 // A final S makes no difference.
