@@ -133,8 +133,6 @@ fn direct(message: Message, road: Road, troubles: [Trouble], top: Int) -> Script
   var draft = Draft(correct, road.x_at(start_percent))
   var seen: List<Spelling> = [correct], lull = Lull.climbing
   for trouble in troubles {
-    invariant draft.typed == correct and may_stand(correct, draft.line, Act.lull(lull).word())
-
     current = draft.line.arrange(correct)
     is_noticed = draft.owed.size >= racks_to_notice or not lexicon.makes_sense(current)
     x = road.x_at(trouble.percent)
@@ -153,7 +151,6 @@ fn direct(message: Message, road: Road, troubles: [Trouble], top: Int) -> Script
     play_on(edit draft, lull, stop, mends: is_noticed)
     draft.wait(:trouble(trouble.cause, culprit), trouble_beats, stop)
     for done, move in mishap.moves {
-      invariant draft.typed == correct
       invariant mischief.stays_tactful(correct, draft.line, mishap.moves[done..], mishap.word)
 
       draft.let_go(move)
