@@ -55,10 +55,12 @@ pub fn choose(line: Line, lexicon: Lexicon, setting: Setting, seen: [Spelling]) 
     best = shortlist(best, line, lexicon, setting)
   }
 
-  // With no joke to tell twice, an old scramble is better than leaving the tune as it is.
+  // With no joke to tell twice, an old scramble is better than leaving the tune as it is. If the
+  // rack at the trouble has nowhere to stop, it's put back and another one goes.
   if best.is_empty() and names_people(lexicon.message) {
-    scrambles = stumbles(start, setting)
-      .filter(mishap => mishap.spelling != spelling and mishap.spelling != lexicon.message)
+    scrambles = (stumbles(start, setting) + stumbles(near_miss(spelling, setting), setting)).filter(
+      mishap => mishap.spelling != spelling and mishap.spelling != lexicon.message
+    )
     best = shortlist(scrambles, line, lexicon, setting)
   }
 

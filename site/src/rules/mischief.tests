@@ -39,3 +39,12 @@ test "a hurtful word isn't spelled by accident, even across a space" {
   expect not may_spell("RED GRAPES", "REDGS RAPE")
   expect said("KKAK", seen: ["KAKK"]) == "KKAK"
 }
+
+test "where people are named and the first rack has nowhere to stop, a second one goes" {
+  message = each("EID MUBARAK", "ART PRIDE", "11 WOMEN")
+  setting = Setting { cause: :gravity, grade: 0.1, last_slot: 1 }
+  mishap =
+    choose(Line(message.size), Lexicon(message.bytes, has_jokes: false), setting, [message.bytes])
+  expect mishap.moves.size == 2 and mishap.moves[0] == Move { from: 1, to: 1 }
+  expect mishap.spelling != message.bytes
+}
