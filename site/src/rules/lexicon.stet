@@ -21,6 +21,8 @@ pub type Lexicon { pub readonly message: Spelling, pub readonly words: Map<Spell
 
 // Without jokes, it has only the message's own words.
 pub fn Lexicon.new(message: [u8], has_jokes: Bool = true) -> Lexicon {
+  claim result.message == message
+
   var words = Map<Spelling, Flavor>()
   if has_jokes {
     for word in words_within(message, ordinary_words) { words[word] = :ordinary }

@@ -4,6 +4,7 @@ import ./alphabet { Temper, glyph_for }
 import ./hazards
 import ./lexicon { Flavor, Lexicon, Spelling, is_anagram }
 import ./line { Line, Move }
+import ./message { max_racks }
 import ./shunter { Shunter }
 import ./tact { may_pick_out, may_spell, may_stand, names_people }
 
@@ -19,8 +20,30 @@ pub data Setting {
 
 fn Setting.is_downhill(self) -> Bool { @grade < 0.0 }
 
+// How many racks can get away at once on the steepest road.
+const most_moves = 4
+
 // `word` is the real word that the moves spell, if one could be found.
 pub data Mishap { moves: List<Move>, spelling: Spelling, word: Spelling? = none }
+
+// Whether a line of this many racks could act it out, beginning with one that meets the trouble.
+pub spec fn Mishap.fits(self, size: Int, setting: Setting) -> Bool {
+  @stays_within(size) and not @moves.is_empty() and @moves[0].from <= setting.last_slot
+}
+
+spec fn Mishap.stays_within(self, size: Int) -> Bool {
+  @spelling.size == size and @moves.size <= most_moves and @moves.all(move => move.fits(size))
+}
+
+spec fn Mishap.suits(self, lexicon: Lexicon, setting: Setting) -> Bool {
+  @fits(lexicon.message.size, setting)
+    and if @word is some(word) { lexicon.words.has(word) } else { true }
+}
+
+// Whether a band could spell this out.
+pub spec fn can_be_carried(spelling: [u8]) -> Bool {
+  1 <= spelling.size <= max_racks and spelling.all(letter => glyph_for(Char(letter)) is not none)
+}
 
 // The shapes that each kind of trouble is likeliest to set off.
 table is_prone(cause: Cause, temper: Temper) -> Bool {
@@ -34,7 +57,7 @@ table is_prone(cause: Cause, temper: Temper) -> Bool {
 
 // The steeper the road, the more racks can get away at once.
 fn max_moves(grade: F64) -> Int {
-  if grade.abs() < 0.15 { 2 } else if grade.abs() < 0.35 { 3 } else { 4 }
+  if grade.abs() < 0.15 { 2 } else if grade.abs() < 0.35 { 3 } else { most_moves }
 }
 
 // How many of the best mishaps are tried again, to see whether their spare letters can make a word.
@@ -43,7 +66,10 @@ const shortlist_size = 6
 // `seen` has all that the poster has said so far, so that no joke is told twice.
 pub fn choose(line: Line, lexicon: Lexicon, setting: Setting, seen: [Spelling]) -> Mishap {
   proved require may_stand(lexicon.message, line, none)
+  proved require can_be_carried(lexicon.message)
   claim stays_tactful(lexicon.message, line, result.moves, result.word)
+  claim result.fits(lexicon.message.size, setting)
+  claim never panics
 
   spelling = line.arrange(lexicon.message)
   start = Mishap { moves: [], spelling }
@@ -64,17 +90,28 @@ pub fn choose(line: Line, lexicon: Lexicon, setting: Setting, seen: [Spelling]) 
     best = shortlist(scrambles, line, lexicon, setting)
   }
 
-  finalists = best
-    .flat_map(mishap => with_second_word(mishap, lexicon, setting))
-    .filter(mishap => mishap.is_tactful(lexicon.message, line))
-  finalists.max_by(mishap => score(mishap, spelling, lexicon, setting.cause))
+  var variations = List<Mishap>()
+  for mishap in best {
+    invariant variations.all(it => it.suits(lexicon, setting))
+
+    variations.append(with_second_word(mishap, lexicon, setting))
+  }
+
+  finalists = variations.filter(mishap => mishap.is_tactful(lexicon.message, line))
+  prove every it in finalists { it.suits(lexicon, setting) }
+  finalists.max_by(mishap => score(mishap, spelling, lexicon, setting))
     else near_miss(spelling, setting)
 }
 
 // Tact is slow to judge, so this starts with the best mishaps and stops once it has enough.
 fn shortlist(found: [Mishap], line: Line, lexicon: Lexicon, setting: Setting) -> List<Mishap> {
+  proved require can_be_carried(lexicon.message) and line.racks.size == lexicon.message.size
+  proved require found.all(it => it.suits(lexicon, setting))
+  claim result.all(it => it.suits(lexicon, setting))
+  claim never panics
+
   before = line.arrange(lexicon.message)
-  var ranked = found.map(mishap => (score(mishap, before, lexicon, setting.cause), mishap))
+  var ranked = found.map(mishap => (score(mishap, before, lexicon, setting), mishap))
   ranked.sort_by(((points, _)) => -points)
   var best = List<Mishap>()
   for (_, mishap) in ranked {
@@ -94,6 +131,8 @@ pub spec fn stays_tactful(typed: [u8], line: Line, moves: [Move], word: Spelling
 }
 
 fn Mishap.is_tactful(self, typed: [u8], start: Line) -> Bool {
+  proved require start.racks.size == typed.size and @stays_within(typed.size)
+  claim never panics
   claim if result and may_stand(typed, start, none) { stays_tactful(typed, start, @moves, @word) }
 
   var line = start
@@ -112,6 +151,10 @@ fn Mishap.is_tactful(self, typed: [u8], start: Line) -> Bool {
 
 // An ordinary word is only worth a first try if it's an anagram of one that's on the poster.
 fn sorted_words(spelling: [u8], lexicon: Lexicon) -> (List<Spelling>, List<Spelling>) {
+  claim result.0.all(word => lexicon.words.has(word))
+  claim result.1.all(word => lexicon.words.has(word))
+  claim never panics
+
   standing = spelling.words().list()
   var promising = List<Spelling>(), others = List<Spelling>()
   for word, flavor in lexicon.words {
@@ -124,6 +167,12 @@ fn sorted_words(spelling: [u8], lexicon: Lexicon) -> (List<Spelling>, List<Spell
 }
 
 fn new_words(start: Mishap, words: [Spelling], setting: Setting, seen: [Spelling]) -> List<Mishap> {
+  proved require start.moves.is_empty() and start.spelling.size <= max_racks
+  claim result.all(
+    it => it.fits(start.spelling.size, setting) and it.word is some(made) and words.has(made)
+  )
+  claim never panics
+
   shunter = Shunter(start.spelling, setting.is_downhill())
   var found = List<Mishap>()
   for word in words {
@@ -138,12 +187,19 @@ fn new_words(start: Mishap, words: [Spelling], setting: Setting, seen: [Spelling
 
 // When nothing new can be spelled, a rack gets away and is put back where it was.
 fn near_miss(spelling: [u8], setting: Setting) -> Mishap {
+  proved require not spelling.is_empty()
+  claim result.fits(spelling.size, setting)
+
   slot = min(setting.last_slot, spelling.size - 1)
   Mishap { moves: [Move { from: slot, to: slot }], spelling }
 }
 
 // Every way for one rack to roll a short way, whatever it spells.
 fn stumbles(start: Mishap, setting: Setting) -> List<Mishap> {
+  proved require start.stays_within(start.spelling.size) and start.moves.size <= 1
+  claim result.all(it => it.fits(start.spelling.size, setting) and it.word == start.word)
+  claim never panics
+
   var found = List<Mishap>()
   for from in 0..start.spelling.size {
     for distance in 1..=3 {
@@ -158,6 +214,10 @@ fn stumbles(start: Mishap, setting: Setting) -> List<Mishap> {
 
 // The mishap as it is, and each way to make a word of the nonsense that it leaves over.
 fn with_second_word(mishap: Mishap, lexicon: Lexicon, setting: Setting) -> List<Mishap> {
+  proved require mishap.suits(lexicon, setting) and lexicon.message.size <= max_racks
+  claim result.all(it => it.suits(lexicon, setting))
+  claim never panics
+
   var found: List<Mishap> = [mishap]
   first_word = mishap.word else return found
   if mishap.moves.size >= max_moves(setting.grade) { return found }
@@ -173,6 +233,10 @@ fn with_second_word(mishap: Mishap, lexicon: Lexicon, setting: Setting) -> List<
 }
 
 fn ways_to_spell(word: [u8], start: Mishap, shunter: Shunter, setting: Setting) -> List<Mishap> {
+  proved require start.stays_within(shunter.size)
+  claim result.all(it => it.fits(shunter.size, setting) and it.word == start.word)
+  claim never panics
+
   budget = max_moves(setting.grade) - start.moves.size
   var ways = shunter.rolls_to_spell(word, budget)
 
@@ -187,6 +251,16 @@ fn ways_to_spell(word: [u8], start: Mishap, shunter: Shunter, setting: Setting) 
 
 // Returns none if the moves aren't allowed here.
 fn Mishap.then(self, moves: [Move], setting: Setting) -> Mishap? {
+  proved require not moves.is_empty() and moves.all(move => move.fits(@spelling.size))
+  claim if result is some(it) {
+    it.moves == @moves + moves
+      and it.spelling.size == @spelling.size
+      and it.word == @word
+      and it.moves[0].from <= setting.last_slot
+  }
+
+  claim never panics
+
   var next = self
   for move in moves {
     next.moves.push(move)
@@ -196,7 +270,12 @@ fn Mishap.then(self, moves: [Move], setting: Setting) -> Mishap? {
   if next.moves[0].from <= setting.last_slot { next } else { none }
 }
 
-fn score(mishap: Mishap, before: [u8], lexicon: Lexicon, cause: Cause) -> Int {
+fn score(mishap: Mishap, before: [u8], lexicon: Lexicon, setting: Setting) -> Int {
+  proved require mishap.suits(lexicon, setting)
+  proved require can_be_carried(before) and before.size == lexicon.message.size
+  claim result > Int.min_value()
+  claim never panics
+
   // A few short rolls are easier to follow than many long ones.
   var points = -mishap.moves.sum(move => 8 + (Int(move.from) - move.to).abs())
   if mishap.word is some(word) {
@@ -210,7 +289,7 @@ fn score(mishap: Mishap, before: [u8], lexicon: Lexicon, cause: Cause) -> Int {
 
   if lexicon.makes_sense(mishap.spelling) { points += 25 }
   culprit = glyph_for(Char(before[mishap.moves[0].from])) else panic("a line has only glyphs")
-  if is_prone(cause, culprit.temper) { points += 8 }
+  if is_prone(setting.cause, culprit.temper) { points += 8 }
   points
 }
 

@@ -1,14 +1,20 @@
 // The hill at the size that the band sees it. A longer band gets a longer road.
 import ./hill { Hill }
+import ./message { max_racks }
 import ./point { Point, slate_height }
 
 // The distance from one rack to the next.
 pub const slot_width = 116
 
+pub const longest_road = 4 * max_racks * slot_width
+
 // `scale` is how many of the road's units make one of the slate's.
 pub type Road { pub readonly hill: Hill, pub readonly summit: Int, pub readonly scale: F64 }
+  claim 0 < @summit <= longest_road
 
 pub fn Road.new(hill: Hill, rack_count: Size) -> Road {
+  proved require rack_count <= max_racks
+
   summit = 4 * max(rack_count, 7) * slot_width
   Road { hill, summit, scale: F64(summit) / hill.summit_x() }
 }

@@ -51,6 +51,8 @@ pub type Script {
   claim every scene in @scenes { may_stand(@typed, scene.line, scene.act.word()) }
   // Nothing jumps between scenes, so the spelling is really put right on the road.
   claim every i in 1..@scenes.size { @scenes[i - 1].leads_to(@scenes[i].line, @scenes[i].from) }
+  // The band never backs down the hill.
+  claim every scene in @scenes { scene.from <= scene.to }
   claim ends_well(@scenes[@scenes.size - 1], @top)
 
 spec fn ends_well(scene: Scene, top: Int) -> Bool {
@@ -66,6 +68,7 @@ pub type Draft {
   pub readonly owed: List<Move>,
 }
   claim @line.racks.size == @typed.size
+  claim @position >= 0 and every scene in @scenes { scene.from <= scene.to }
   claim can_be_mended(@typed, @line, @owed)
   claim every scene in @scenes { may_stand(@typed, scene.line, scene.act.word()) }
   claim every scene in @scenes { scene.line.racks.size == @line.racks.size }
@@ -85,11 +88,14 @@ spec fn can_be_mended(typed: [u8], line: Line, owed: [Move]) -> Bool {
 }
 
 pub fn Draft.new(typed: [u8], position: Int) -> Draft {
+  proved require position >= 0
+
   Draft { scenes: [], typed, line: Line(typed.size), position, owed: [] }
 }
 
 pub fn Draft.wait(edit self, lull: Lull, beats: Beats, to: Int) {
   proved require may_stand(@typed, @line, Act.lull(lull).word())
+  proved require @position <= to
 
   @scenes.push(Scene { act: :lull(lull), line: @line, beats, from: @position, to })
   @position = to
@@ -115,12 +121,26 @@ pub fn Draft.let_go(edit self, move: Move) {
 
 // Hauls back every rack that got away, while the band goes on to `to`.
 pub fn Draft.mend(edit self, to: Int) {
-  claim @line.is_in_order() and @typed == old @typed
+  proved require @position <= to
+  claim @line.is_in_order() and @typed == old @typed and @owed.is_empty()
+  claim @position == if (old @owed).is_empty() { old @position } else { to }
+  claim never panics
 
-  while not @owed.is_empty() { @haul_back(@position + (to - @position) / @owed.size) }
+  while not @owed.is_empty() {
+    invariant @position <= to
+    invariant if (old @owed).is_empty() {
+      @owed.is_empty() and @position == old @position
+    } else {
+      not @owed.is_empty() or @position == to
+    }
+
+    @haul_back(@position + (to - @position) / @owed.size)
+  }
 }
 
 fn Draft.haul_back(edit self, to: Int) {
+  proved require @position <= to
+
   move = (@owed.pop() else return).reversed()
   @scenes.push(Scene { act: :haul(move), line: @line, beats: haul_beats, from: @position, to })
   @line = @line.after(move)
@@ -128,7 +148,9 @@ fn Draft.haul_back(edit self, to: Int) {
 }
 
 pub fn Draft.finish(edit self, top: Int) -> Script {
+  proved require @position <= top
   claim result.top == top and result.typed == old @typed
+  claim never panics
 
   @mend(top)
   if @position != top { @wait(:climbing, haul_beats, top) }

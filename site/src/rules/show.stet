@@ -5,9 +5,9 @@ import ./hazards { Hazards, last_spot, percent_of }
 import ./hill { Hill }
 import ./lexicon { Lexicon, Spelling, vocabulary }
 import ./line { Line }
-import ./message { Message, SmallPrint }
+import ./message { Message, SmallPrint, max_racks }
 import ./mischief { Cause, Setting }
-import ./road { Road, slot_width }
+import ./road { Road, longest_road, slot_width }
 import ./script { Act, Draft, Lull, Script, haul_beats }
 import ./tact { hurtful, letters_in, may_stand, names_people, people, words_in }
 
@@ -33,6 +33,10 @@ pub type Show {
 
 pub fn Show.new(design: Design) -> Show {
   claim result.message == design.message
+
+  // Every design gets a show, so the claims about shows leave no design out.
+  claim never panics
+  claim terminates
 
   road = Road(Hill(design.sketch), design.message.size)
   top = road.summit - (design.message.size - 1) * slot_width / 2
@@ -115,8 +119,17 @@ pub fn tune_beats(rack_count: Size) -> Int { rack_count.ceil_div(4) * 4 }
 
 data Trouble { cause: Cause, percent: Int }
 
+// Whether they're between the first spot and the last, in the order that the band comes to them.
+spec fn are_on_the_way(troubles: [Trouble]) -> Bool {
+  troubles.all(it => percent_of(0) <= it.percent <= percent_of(last_spot))
+    and every i in 1..troubles.size { troubles[i - 1].percent <= troubles[i].percent }
+}
+
 // Gravity always has its turn, at the steepest place that's halfway between two spots.
 fn troubles(hill: Hill, hazards: Hazards) -> List<Trouble> {
+  claim are_on_the_way(result)
+  claim never panics
+
   var all = hazards.all.map(it => Trouble { cause: :hazard(it.kind), percent: percent_of(it.spot) })
   between_spots = List.filled_by(last_spot - 1, i => percent_of(i + 1) + 4)
   steepest = between_spots.max_by(percent => (hill.grade_at(percent) * 100.0).to_int_clamped())
@@ -126,13 +139,19 @@ fn troubles(hill: Hill, hazards: Hazards) -> List<Trouble> {
 }
 
 fn direct(message: Message, road: Road, troubles: [Trouble], top: Int) -> Script {
+  proved require are_on_the_way(troubles)
+  proved require road.x_at(percent_of(last_spot)) <= top <= road.summit
   claim result.typed == spelling_of(message) and result.top == top
+  claim never panics
 
   correct = spelling_of(message)
   lexicon = Lexicon(correct, has_jokes: not names_people(correct))
   var draft = Draft(correct, road.x_at(start_percent))
   var seen: List<Spelling> = [correct], lull = Lull.climbing
-  for trouble in troubles {
+  for met, trouble in troubles {
+    invariant draft.position
+      <= road.x_at(if met == 0 { start_percent } else { troubles[met - 1].percent })
+
     current = draft.line.arrange(correct)
     is_noticed = draft.owed.size >= racks_to_notice or not lexicon.makes_sense(current)
     x = road.x_at(trouble.percent)
@@ -152,6 +171,7 @@ fn direct(message: Message, road: Road, troubles: [Trouble], top: Int) -> Script
     draft.wait(:trouble(trouble.cause, culprit), trouble_beats, stop)
     for done, move in mishap.moves {
       invariant mischief.stays_tactful(correct, draft.line, mishap.moves[done..], mishap.word)
+      invariant draft.position == stop
 
       draft.let_go(move)
     }
@@ -167,13 +187,17 @@ fn direct(message: Message, road: Road, troubles: [Trouble], top: Int) -> Script
 // The band plays the whole tune as it now stands, at least once, on its way to `stop`.
 fn play_on(edit draft: Draft, lull: Lull, stop: Int, mends: Bool = false) {
   proved require may_stand(draft.typed, draft.line, Act.lull(lull).word())
-  claim draft.typed == old draft.typed
+  proved require draft.position <= stop <= longest_road
+  proved require draft.typed.size <= max_racks
+  claim draft.typed == old draft.typed and draft.position == stop
   claim if mends { draft.line.is_in_order() } else { draft.line == old draft.line }
+  claim never panics
 
   distance = stop - draft.position
   hauling = if mends { draft.owed.size * haul_beats } else { 0 }
   pushing = (distance / max_pace - hauling).ceil_div(4) * 4
   beats = max(max(tune_beats(draft.line.racks.size), 8), pushing)
+  prove 8 <= beats <= 1000
   draft.wait(lull, beats, draft.position + distance * beats / (beats + hauling))
   if mends { draft.mend(stop) }
 }

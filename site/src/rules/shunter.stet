@@ -5,10 +5,13 @@ import ./message { max_racks }
 
 // `slots` has the set of slots for each byte. Rolling forward is rolling back seen in a mirror, so
 // then the slots are counted from the front.
-pub type Shunter { slots: List<u32>, size: Int, rolls_forward: Bool }
+pub type Shunter { slots: List<u32>, pub readonly size: Int, rolls_forward: Bool }
+  claim @slots.size == 256 and 0 <= @size <= max_racks
 
 pub fn Shunter.new(spelling: [u8], rolls_forward: Bool) -> Shunter {
   require spelling.size <= max_racks
+  claim result.size == spelling.size
+  claim never panics
 
   var shunter = Shunter { slots: List.filled(256, u32(0)), size: spelling.size, rolls_forward }
   for slot, letter in spelling { shunter.slots[letter] |= u32(1) << shunter.mirrored(slot) }
@@ -21,6 +24,12 @@ fn Shunter.mirrored(self, slot: Int) -> Int {
 
 // One list of moves for each place in the line where the word can be spelled within the budget.
 pub fn Shunter.rolls_to_spell(self, word: [u8], budget: Int) -> List<List<Move>> {
+  claim every moves in result {
+    1 <= moves.size <= budget and moves.all(move => move.fits(@size))
+  }
+
+  claim never panics
+
   var ways = List<List<Move>>()
   for first_slot in 0..=@size - word.size {
     if @gather(word, first_slot, budget) is some(moves) { ways.push(moves) }
@@ -31,13 +40,24 @@ pub fn Shunter.rolls_to_spell(self, word: [u8], budget: Int) -> List<List<Move>>
 
 // Spells the word from `first_slot` on, by rolling in the nearest rack that has each letter.
 fn Shunter.gather(self, word: [u8], first_slot: Int, budget: Int) -> List<Move>? {
+  proved require 0 <= first_slot <= @size - word.size
+  claim if result is some(rolls) {
+    1 <= rolls.size <= budget and rolls.all(move => move.fits(@size))
+  }
+
+  claim never panics
+
   var waiting = (u32(1) << @size) - (u32(1) << first_slot)
   var moves = List<Move>()
   for i in 0..word.size {
+    invariant waiting.count_ones() == @size - first_slot - i
+    invariant moves.all(move => move.fits(@size))
+
     candidates = waiting & @slots[word[if @rolls_forward { word.size - 1 - i } else { i }]]
     if candidates == 0 { return none }
     nearest = u32(1) << candidates.trailing_zeros()
     in_the_way = waiting & (nearest - 1)
+    prove in_the_way.count_ones() < waiting.count_ones()
     waiting -= nearest
     if in_the_way == 0 { continue }
     if moves.size >= budget { return none }
