@@ -1,8 +1,9 @@
 // Every note of a show. The tune passes along the line from left to right, a rack to a beat, so a
 // new spelling is a new arrangement.
-import ./instant { instant_at }
+import ./instant { instant_on }
+import ./message { max_racks }
 import ./phrases { Chord, Phrase, chord_at, compose, steps_per_beat }
-import ./script { Script }
+import ./script { Script, each_beat_is_in_its_scene }
 import ./show { Show, tune_beats }
 
 pub const seconds_per_beat = 0.54
@@ -15,16 +16,21 @@ pub data Note { voice: Voice, pitch: Int, delay: F64, strength: F64 }
 
 // How far through the tune the band is. It starts again from the top for each new spelling.
 fn place_in_tune(script: Script, beat: Size) -> Size {
+  proved require 1 <= script.typed.size <= max_racks
+  claim never panics
+
   (index, _) = script.locate(beat)
-  restart = script.scenes[..index + 1].find_last_where(
-    scene => scene.act is :lull(:climbing | :misspelled(_))
-  )
+  restart = script.scenes[..index + 1].find_last_where(scene => scene.act.starts_the_tune())
   (beat - script.first_beat_of(restart else 0)) % tune_beats(script.typed.size)
 }
 
 // The rack whose phrase is heard on this beat. It's none in the beats that fill out the last bar.
 pub fn soloist(script: Script, beat: Size) -> Int? {
-  instant = instant_at(script, F64(beat))
+  proved require 1 <= script.typed.size <= max_racks
+  claim if result is some(rack) { 0 <= rack < script.typed.size }
+  claim never panics
+
+  instant = instant_on(script, beat)
   if instant.scene.act == :final_chord { return none }
   instant.standing_order().get(place_in_tune(script, beat))
 }
@@ -34,6 +40,13 @@ pub fn final_chord_beat(script: Script) -> Int { script.first_beat_of(script.sce
 pub fn notes_on(show: Show, beat: Size) -> List<Note> {
   // The players never drop the beat, whatever the racks are doing.
   claim if beat <= final_chord_beat(show.script) { result.has(downbeat) }
+
+  // The lead pans play the soloist's phrase, and nothing else.
+  claim if beat < final_chord_beat(show.script) and soloist(show.script, beat) is some(rack) {
+    plays(lead_of(result), compose(show.message)[rack])
+  }
+
+  claim never panics
 
   beats_to_go = final_chord_beat(show.script) - beat
   if beats_to_go < 0 { return [] }
@@ -48,6 +61,42 @@ pub fn notes_on(show: Show, beat: Size) -> List<Note> {
   [downbeat] + engine_room + backing(chord, place) + lead
 }
 
+// The iron is struck on every beat of every scene on the way up, and as the last one begins.
+pub proof fn no_scene_drops_a_beat(show: Show, beat: Size) {
+  spec found = show.script.locate(beat)
+  claim if show.script.scenes[found.0].act != :final_chord or found.1 == 0 {
+    notes_on(show, beat)
+      .any(note => note.voice == :iron and note.delay == 0.0 and note.strength == 1.0)
+  }
+}
+
+// Whenever the band sets off with a new spelling, it plays each rack's phrase in turn, from left to
+// right, before anything else happens.
+pub proof fn phrases_sound_in_the_order_that_racks_stand(
+  show: Show,
+  index: Size,
+  slot: Size,
+  beat: Size,
+) {
+  require index < show.script.scenes.size and show.script.scenes[index].act.starts_the_tune()
+  require slot < show.message.size and beat == show.script.first_beat_of(index) + slot
+
+  spec rack = show.script.scenes[index].line.racks[slot]
+  claim plays(lead_of(notes_on(show, beat)), compose(show.message)[rack])
+
+  each_beat_is_in_its_scene(show.script, index, slot, beat)
+  prove place_in_tune(show.script, beat) == slot
+  prove soloist(show.script, beat) == some(rack)
+  prove beat < final_chord_beat(show.script)
+}
+
+spec fn lead_of(notes: [Note]) -> [Note] { notes.filter(note => note.voice == :lead) }
+
+// Whether the notes are just the phrase's pitches, in its order.
+spec fn plays(notes: [Note], phrase: Phrase) -> Bool {
+  notes.map(note => some(note.pitch)) == phrase.filter(step => step is not none)
+}
+
 const downbeat = Note { voice: :iron, pitch: 72, delay: 0.0, strength: 1.0 }
 
 const engine_room: List<Note> = [
@@ -60,6 +109,8 @@ const engine_room: List<Note> = [
 ]
 
 fn solo(phrase: Phrase) -> List<Note> {
+  claim plays(result, phrase) and result.all(note => note.voice == :lead)
+
   var notes = List<Note>()
   for step, played in phrase {
     pitch = played else continue
@@ -77,6 +128,8 @@ fn fill(chord: Chord) -> List<Note> {
 
 // The bass rocks between root and fifth, and the guitar pans strum off the beat.
 fn backing(chord: Chord, place: Size) -> List<Note> {
+  claim result.all(note => note.voice != :lead)
+
   if place % 2 == 0 {
     struck(:bass, [chord.root], [0.0, 0.75], 1.0) + struck(:guitar, chord.strum, [0.25, 0.5], 0.8)
   } else {
@@ -98,5 +151,7 @@ fn whole_band(delays: [F64], strength: F64) -> List<Note> {
 }
 
 fn struck(voice: Voice, pitches: [Int], delays: [F64], strength: F64) -> List<Note> {
+  claim result.all(note => note.voice == voice)
+
   delays.flat_map(delay => pitches.map(pitch => Note { voice, pitch, delay, strength }))
 }

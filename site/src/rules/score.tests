@@ -1,7 +1,9 @@
 import ./alphabet
 import ./design { first_design }
+import ./hazards { Hazard }
+import ./instant { instant_at }
 import ./message { read_message }
-import ./samples { show_of }
+import ./samples { any_show, show_of }
 
 fn lead_on(show: Show, beat: Size) -> List<Note> {
   notes_on(show, beat).filter(note => note.voice == :lead)
@@ -15,6 +17,46 @@ test "a misspelling plays the same phrases, in the order that the racks now stan
   fired = List.filled_by(10, beat => lead_on(show, show.script.first_beat_of(index) + beat))
   expect fired == [0, 2, 1, 3, 4, 5, 6, 7, 8, 9].map(rack => fried[rack])
   expect fired != fried
+}
+
+// A swap is its own inverse, so only a longer roll can tell a rack's slot from a slot's rack.
+test "when BELOW becomes ELBOW, the B's phrase comes after the E's and the L's" {
+  show = Show(first_design())
+  reading = show.readings()[3]
+  below = List.filled_by(10, beat => lead_on(show, beat))
+  elbow = List.filled_by(10, beat => lead_on(show, reading.beat + beat))
+  expect reading.text == "FETE ELBOW"
+  expect elbow == [0, 1, 2, 3, 4, 6, 7, 5, 8, 9].map(rack => below[rack])
+  expect below[5] != below[6] and below[6] != below[7] and below[7] != below[5]
+}
+
+// Each pitch, and the part of the beat that goes by before it.
+fn strokes_of(phrase: Phrase) -> List<(Int, F64)> {
+  [0, 1, 2, 3].filter_map(step => phrase[step].map(pitch => (pitch, F64(step) / 4.0)))
+}
+
+test "the tune goes round the racks from left to right, through every roll and haul" (
+  glyphs: List<alphabet.Glyph>,
+  heights: List<u8>,
+  hazards: List<Hazard>,
+) {
+  set_time_limit(120s)
+  show = any_show(glyphs, heights, hazards)
+  phrases = compose(show.message)
+  var turn = 0
+  for beat in 0..final_chord_beat(show.script) {
+    instant = instant_at(show.script, F64(beat))
+    sets_off = instant.progress == 0.0 and instant.scene.act is :lull(:climbing | :misspelled(_))
+    if sets_off or (turn >= phrases.size and turn % 4 == 0) { turn = 0 }
+    slots =
+      List.filled_by(phrases.size, slot => slot).sorted_by(slot => instant.place_of(slot).along)
+    if slots.get(turn) is some(slot) {
+      expect lead_on(show, beat).map(note => (note.pitch, note.delay))
+        == strokes_of(phrases[instant.scene.line.racks[slot]])
+    }
+
+    turn += 1
+  }
 }
 
 test "a runner takes its new turn in the tune as soon as it has passed its neighbors" {

@@ -3,6 +3,7 @@
 // top.
 import ./lexicon { Spelling }
 import ./line { Line, Move, reversing_undoes }
+import ./message { max_racks }
 import ./mischief { Cause }
 import ./tact { may_stand }
 
@@ -23,6 +24,9 @@ pub spec fn Act.word(self) -> Spelling? {
   if self is :lull(:misspelled(word)) { word } else { none }
 }
 
+// The tune starts again from the top for each new spelling.
+pub fn Act.starts_the_tune(self) -> Bool { self is :lull(:climbing | :misspelled(_)) }
+
 // `line` is the order as the scene begins. `from` and `to` are how far along the road the back of
 // the band is as it begins and ends.
 pub data Scene { act: Act, line: Line, beats: Beats, from: Int, to: Int }
@@ -32,6 +36,11 @@ pub fn Scene.move(self) -> Move? {
     :roll(move) | :haul(move) => move
     :lull(_) | :final_chord => none
   }
+}
+
+// A scene that starts the tune has a beat for every rack's phrase.
+spec fn Scene.has_time_for_the_tune(self) -> Bool {
+  not @act.starts_the_tune() or @beats >= @line.racks.size
 }
 
 // Whether the scene leaves the band in this order, at this position.
@@ -53,6 +62,7 @@ pub type Script {
   claim every i in 1..@scenes.size { @scenes[i - 1].leads_to(@scenes[i].line, @scenes[i].from) }
   // The band never backs down the hill.
   claim every scene in @scenes { scene.from <= scene.to }
+  claim every scene in @scenes { scene.has_time_for_the_tune() }
   claim ends_well(@scenes[@scenes.size - 1], @top)
 
 spec fn ends_well(scene: Scene, top: Int) -> Bool {
@@ -70,6 +80,7 @@ pub type Draft {
   claim @line.racks.size == @typed.size
   claim @position >= 0 and every scene in @scenes { scene.from <= scene.to }
   claim can_be_mended(@typed, @line, @owed)
+  claim every scene in @scenes { scene.has_time_for_the_tune() }
   claim every scene in @scenes { may_stand(@typed, scene.line, scene.act.word()) }
   claim every scene in @scenes { scene.line.racks.size == @line.racks.size }
   claim every i in 1..@scenes.size { @scenes[i - 1].leads_to(@scenes[i].line, @scenes[i].from) }
@@ -95,6 +106,7 @@ pub fn Draft.new(typed: [u8], position: Int) -> Draft {
 
 pub fn Draft.wait(edit self, lull: Lull, beats: Beats, to: Int) {
   proved require may_stand(@typed, @line, Act.lull(lull).word())
+  proved require beats >= @typed.size or not Act.lull(lull).starts_the_tune()
   proved require @position <= to
 
   @scenes.push(Scene { act: :lull(lull), line: @line, beats, from: @position, to })
@@ -148,12 +160,12 @@ fn Draft.haul_back(edit self, to: Int) {
 }
 
 pub fn Draft.finish(edit self, top: Int) -> Script {
-  proved require @position <= top
+  proved require @position <= top and @typed.size <= max_racks
   claim result.top == top and result.typed == old @typed
   claim never panics
 
   @mend(top)
-  if @position != top { @wait(:climbing, haul_beats, top) }
+  if @position != top { @wait(:climbing, max(haul_beats, @typed.size), top) }
   ending = Scene { act: :final_chord, line: @line, beats: final_chord_beats, from: top, to: top }
   Script { scenes: @scenes + [ending], typed: @typed, top }
 }
@@ -167,13 +179,22 @@ pub fn Script.first_beat_of(self, index: Size) -> Int {
 // The scene that a beat falls in, and how many of its beats have gone by. The last scene never
 // ends.
 pub fn Script.locate(self, beat: Size) -> (Size, Size) {
-  claim result.0 < @scenes.size
+  claim result.0 < @scenes.size and @first_beat_of(result.0) + result.1 == beat
+  claim result.0 == @scenes.size - 1 or result.1 < @scenes[result.0].beats
 
   var rest = beat
   for index in 0..@scenes.size - 1 {
+    invariant @first_beat_of(index) + rest == beat
+
     if rest < @scenes[index].beats { return (index, rest) }
     rest -= @scenes[index].beats
   }
 
   (@scenes.size - 1, rest)
+}
+
+pub proof fn each_beat_is_in_its_scene(script: Script, index: Size, gone_by: Size, beat: Size) {
+  require index < script.scenes.size and gone_by < script.scenes[index].beats
+  require beat == script.first_beat_of(index) + gone_by
+  claim script.locate(beat) == (index, gone_by)
 }
