@@ -5,6 +5,7 @@ import ../rules/road { Road, slot_width }
 import ../rules/show { Show }
 import ./band { lane_width }
 import ./chalk { at }
+import ./clearance
 import ./pose { Pose }
 import ./racks { rack_height }
 
@@ -32,7 +33,13 @@ pub fn following(show: Show, instant: Instant) -> Camera {
   // climbing passes between them, and so can use more of the slate's height.
   stage_height = 770.0 + 180.0 * eased((ys[0] - ys[ys.size - 1]) / (right - left), 0.0, 0.3)
   zoom = min(min(slate_width / (right - left), stage_height / (bottom - top)), max_zoom)
-  Camera { center: at(left + right, top + bottom) * 0.5, zoom }
+  center = at(left + right, top + bottom) * 0.5
+
+  // In a dip or on a sharp peak, the camera has to stand further back to keep the titles clear.
+  on_the_way = clearance.on_the_way(show, xs, center, zoom)
+  if room == 1.0 { return Camera { center, zoom: on_the_way } }
+  at_the_top = clearance.at_the_top(show, xs, center, zoom)
+  Camera { center, zoom: at_the_top + (on_the_way - at_the_top) * room }
 }
 
 // Shows the hill just where it was drawn.

@@ -1,7 +1,6 @@
 // One picture of a show.
 import ../rules/commentary
 import ../rules/instant { Instant, eased, instant_at }
-import ../rules/point { slate_height, slate_width }
 import ../rules/score { soloist }
 import ../rules/show { Show }
 import ./band
@@ -10,6 +9,7 @@ import ./chalk { at }
 import ./figure { Figure, Part, figures_of, pages_per_beat }
 import ./pose { Pose }
 import ./roadside
+import ./titles { banner_pose }
 
 // `figures` are seen through the camera. `titles` are fixed to the slate, behind the figures.
 pub data Frame { camera: Camera, page: Int, titles: List<Figure>, figures: List<Figure> }
@@ -18,23 +18,26 @@ pub fn frame_at(show: Show, time: F64) -> Frame {
   instant = instant_at(show.script, time)
   var figures = band.helpers(show, instant) + roadside.flying_luggage(show, instant)
   for slot in 0..show.message.size { figures.append(band.rack_figures(show, instant, slot)) }
-  for hazard in show.hazards.all { figures.append(roadside.hazard_figures(show.road, hazard)) }
+  for hazard in show.hazards.all {
+    figures.append(roadside.hazard_figures(show, instant, hazard))
+  }
+
   figures.append(music(show, instant) + confetti(show, instant))
   figures.sort_by(figure => figure.depth)
   Frame {
     camera: camera.following(show, instant),
     page: (time * F64(pages_per_beat)).floor().to_int_clamped() % pages_per_beat,
-    titles: figures_of(:sky, 0, titles(show, instant)),
+    titles: figures_of(:sky, 0, titles_at(show, instant)),
     figures,
   }
 }
 
-fn titles(show: Show, instant: Instant) -> List<Part> {
+fn titles_at(show: Show, instant: Instant) -> List<Part> {
   if instant.scene.act == :final_chord {
     offstage = at(0.0, 1.0 - eased(instant.progress, -0.1, 0.15))
     [
       (:bunting, Pose { at: offstage * -140.0 }),
-      (:billing(show.small_print), banner_pose(show).carrying(offstage * 60.0)),
+      (:billing(show.small_print), banner_pose(show.message.size).carrying(offstage * 60.0)),
     ]
   } else {
     [
@@ -42,12 +45,6 @@ fn titles(show: Show, instant: Instant) -> List<Part> {
       (:footnote(show.small_print), Pose {}),
     ]
   }
-}
-
-// A long announcement has small letters, so the banner shrinks rather than shout it down.
-fn banner_pose(show: Show) -> Pose {
-  size = (12.0 / F64(show.message.size)).clamp(0.65, 1.0)
-  Pose { at: at(slate_width / 2.0, slate_height) * (1.0 - size), stretch: at(size, size) }
 }
 
 // Notes rise from the rack whose phrase is sounding.

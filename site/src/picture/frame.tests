@@ -1,11 +1,15 @@
 import random
 import ../rules/alphabet { Glyph, glyph_height, glyph_width }
-import ../rules/design { first_design }
+import ../rules/design { Design, first_design }
 import ../rules/hazards { Hazard }
 import ../rules/hill { Preset }
+import ../rules/message { read_small_print }
 import ../rules/point { Point, slate_height, slate_width }
-import ../rules/samples { any_show, show_of }
+import ../rules/samples { any_show, awkward_hills, poster_saying, show_of, widest_small_print }
+import ../rules/score { final_chord_beat }
 import ./chalk { at }
+import ./figure { Drawing }
+import ./ink { Patch, overlap, patch_round, patches_of }
 import ./pose { Pose }
 import ./racks { letter_weight }
 
@@ -18,15 +22,34 @@ fn corners(glyph: Glyph, pose: Pose, frame: Frame) -> List<Point> {
   )
 }
 
-// Whether all of `other` lies outside one of the sides of `box`.
-fn is_outside(box: [Point], other: [Point]) -> Bool {
-  [0, 1, 2, 3].any(i => {
-    side = box[(i + 1) % 4] - box[i]
-    other.all(point => side.x * (point.y - box[i].y) < side.y * (point.x - box[i].x))
-  })
+// Where a drawing's chalk falls on any of its pages. `whole` takes in all of the lines.
+data Spread { whole: Patch, lines: List<Patch> }
+
+fn spread_of(drawing: Drawing) -> Spread {
+  pages = if drawing is :remark(_) | :footnote(_) | :billing(_) { 1 } else { pages_per_beat }
+  lines = List.filled_by(pages, page => drawing.marks(page)).flat_map(marks => patches_of(marks))
+  Spread { whole: patch_round(lines.flat_map(it => it)), lines }
 }
 
-fn flaw_at(show: Show, time: F64) -> Text? {
+fn Spread.touches(self, pose: Pose, patch: Patch) -> Bool {
+  overlap(@whole.map(it => pose.place(it)), patch)
+    and @lines.any(line => overlap(line.map(it => pose.place(it)), patch))
+}
+
+table name_of(title: Drawing) -> Str {
+  :remark(_)   => "the commentary"
+  :footnote(_) => "the small print"
+  :billing(_)  => "the banner"
+  :bunting     => "the bunting"
+  _            => "a title"
+}
+
+fn is_on_the_slate(patch: Patch) -> Bool {
+  patch.all(it => 0.0 <= it.x <= slate_width and 0.0 <= it.y <= slate_height)
+}
+
+// `spreads` keeps the titles that have been measured, since that's slow.
+fn flaw_at(show: Show, time: F64, edit spreads: Map<Drawing, Spread>) -> Text? {
   frame = frame_at(show, time)
   var glyphs = List<Glyph>(), boxes = List<List<Point>>()
   for figure in frame.figures {
@@ -40,12 +63,15 @@ fn flaw_at(show: Show, time: F64) -> Text? {
     if figure.pose.opacity != 1.0 { return "{glyph.symbol} has faded" }
     if stem.x.hypot(stem.y) < 35.0 { return "{glyph.symbol} is too small" }
     if glyph != :o and stem.y < stem.x.abs() { return "{glyph.symbol} has tipped over" }
-    if not box.all(it => 0.0 <= it.x <= slate_width and 0.0 <= it.y <= slate_height) {
-      return "{glyph.symbol} is off the slate"
-    }
+    if not is_on_the_slate(box) { return "{glyph.symbol} is off the slate" }
 
-    if not boxes.all(other => is_outside(box, other) or is_outside(other, box)) {
-      return "{glyph.symbol} overlaps another letter"
+    if boxes.any(other => overlap(box, other)) { return "{glyph.symbol} overlaps another letter" }
+
+    for title in frame.titles {
+      if not spreads.has(title.drawing) { spreads[title.drawing] = spread_of(title.drawing) }
+      if spreads[title.drawing].touches(title.pose, box) {
+        return "{glyph.symbol} runs into {name_of(title.drawing)}"
+      }
     }
 
     glyphs.push(glyph)
@@ -60,10 +86,10 @@ fn flaw_at(show: Show, time: F64) -> Text? {
   none
 }
 
-fn first_flaw(show: Show, step: F64) -> Text? {
-  var time = 0.0
+fn first_flaw(show: Show, step: F64, start: F64 = 0.0) -> Text? {
+  var time = start, spreads = Map<Drawing, Spread>()
   while time <= F64(show.script.beats()) {
-    if flaw_at(show, time) is some(flaw) { return "at beat {time}, {flaw}" }
+    if flaw_at(show, time, edit spreads) is some(flaw) { return "at beat {time}, {flaw}" }
     time += step
   }
 
@@ -90,6 +116,67 @@ test "every letter can be read with the widest letters, and with the fewest" {
   expect first_flaw(show_of(message, hill: Preset.all[each(0..4)], hazards: hazards), 0.23) == none
 }
 
+test "the first poster keeps clear of the commentary in Lady Young's dip" {
+  show = Show(Design { ..first_design(), sketch: Preset.lady_young.sketch() })
+  expect first_flaw(show, 0.23) == none
+}
+
+// Of all the racks, the exclamation mark has the longest name, and so the longest remarks.
+test "a band of any length keeps clear of the longest remarks and small print" {
+  set_time_limit(120s)
+  design = poster_saying("!".repeat(each(1..=24)))
+  small_print = read_small_print(widest_small_print)
+  for sketch in awkward_hills() {
+    expect first_flaw(Show(Design { ..design, small_print, sketch }), 0.83) == none
+  }
+}
+
+test "a band of any length keeps clear of the bunting and the banner as they come in" {
+  set_time_limit(120s)
+  design = poster_saying("W".repeat(each(1..=24)))
+  small_print = read_small_print(widest_small_print)
+  for sketch in awkward_hills() {
+    show = Show(Design { ..design, small_print, sketch })
+    expect first_flaw(show, 0.25, start: F64(final_chord_beat(show.script))) == none
+  }
+}
+
+test "on the finished poster, the small print is all on the slate with nothing in front of it" {
+  set_time_limit(120s)
+  var design = poster_saying("W".repeat(each(1..=24)))
+  design.small_print = read_small_print(
+    each(
+      widest_small_print,
+      "Saturday 8 pm. Follow the band! Bring a cooler!",
+      "Wow, what a big band",
+    )
+  )
+  design.hazards.put(Hazard { kind: :cart, spot: 8 })
+  for sketch in awkward_hills() {
+    show = Show(Design { ..design, sketch })
+    frame = frame_at(show, F64(show.script.beats()))
+    banner = frame.titles[1]
+    expect banner.drawing == :billing(design.small_print)
+
+    // The first two marks are the cloth and its poles.
+    lines = patches_of(banner.drawing.marks(0)[2..])
+    print = Spread { whole: patch_round(lines.flat_map(it => it)), lines }
+    expect lines.size == design.small_print.sum(glyph => glyph.strokes.bytes.count(it => it == 'M'))
+    expect is_on_the_slate(print.whole.map(it => banner.pose.place(it)))
+    in_front = frame.figures.filter(
+      figure => figure.pose.opacity > 0.0
+        and patches_of(figure.drawing.marks(frame.page)).any(patch => {
+          print.touches(
+            banner.pose,
+            patch.map(it => frame.camera.pose().place(figure.pose.place(it))),
+          )
+        })
+    )
+
+    expect in_front.map(it => it.drawing) == []
+  }
+}
+
 test "every shape can be read while it misbehaves" {
   glyph = Glyph.all[each(0..Glyph.all.size)]
   expect first_flaw(any_show([glyph], [0, 30, 60, 90, 120, 150, 180, 210, 240], []), 0.07) == none
@@ -106,10 +193,11 @@ test "the W takes five people to stop, and the O two" {
   expect supporters == [9 + 1, 9 + 2, 9 + 5]
 }
 
-// With the seed 36, a runner once overshot the front of the band and left the slate.
+// With the seed 36, a runner once overshot the front of the band and left the slate. With 43, one
+// ran into the small print.
 test "every letter can be read on jagged hills that are full of potholes" {
   set_time_limit(120s)
-  seed = each(0..40)
+  seed = each(0..44)
   var rng = random.new(seed)
   glyphs = List.filled_by(rng.below(if seed % 3 == 0 { 24 } else { 8 }), _ => if rng.below(4) == 0 {
     Glyph.m
@@ -128,6 +216,11 @@ test "a letter that squashes as it bounces can be read, with the longest band in
   expect first_flaw(show, 0.37) == none
 }
 
+test "a runner keeps out of the small print at the foot of a steep climb" {
+  hazards = [Hazard { kind: :pothole, spot: 0 }, Hazard { kind: :dog, spot: 8 }]
+  expect first_flaw(any_show([:k, :s, :colon, :apostrophe], [0, 0, 77, 0], hazards), 0.37) == none
+}
+
 test "the unfortunate word keeps its colors, and the rest go pale" {
   pale = frame_at(Show(first_design()), 30.0).figures.filter_map(figure => {
     if figure.drawing is :letter(glyph, :dust) { some(glyph) } else { none }
@@ -136,7 +229,7 @@ test "the unfortunate word keeps its colors, and the rest go pale" {
   expect pale == [:f, :e, :t, :e]
 }
 
-fn place_of(drawing: figure.Drawing, frame: Frame) -> Point {
+fn place_of(drawing: Drawing, frame: Frame) -> Point {
   (frame.figures.first_where(it => it.drawing == drawing) else panic("it isn't drawn")).pose.at
 }
 

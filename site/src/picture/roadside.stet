@@ -13,13 +13,18 @@ import ./props { Luggage }
 // The dog and the cart are beyond both lanes, so that nothing ever runs into them.
 const verge = 222.0
 
-pub fn hazard_figures(road: Road, hazard: Hazard) -> List<Figure> {
+pub fn hazard_figures(show: Show, instant: Instant, hazard: Hazard) -> List<Figure> {
+  road = show.road
   x = F64(road.x_at(percent_of(hazard.spot)))
   if hazard.kind == :pothole {
     figures_of(:road, hazard.spot, [(:hazard(hazard.kind), standing(road, x, 0.0))])
   } else {
     size = if hazard.kind == :dog { 1.35 } else { 1.15 }
-    pose = Pose { ..standing(road, x, verge), stretch: at(size, size) }
+
+    // They're rubbed out as the banner goes up, or they could hide its words.
+    has_banner = instant.scene.act == :final_chord and not show.small_print.is_empty()
+    opacity = if has_banner { 1.0 - eased(instant.progress, 0.0, 0.15) } else { 1.0 }
+    pose = Pose { ..standing(road, x, verge), stretch: at(size, size), opacity }
     figures_of(:verge, hazard.spot, [(:hazard(hazard.kind), pose)])
   }
 }

@@ -1,16 +1,25 @@
 // The words and decorations that go round the band. These are in the slate's units.
 import math { pi, tau }
 import ../rules/alphabet { Glyph }
-import ../rules/point { slate_height, slate_width }
+import ../rules/point { Point, slate_height, slate_width }
 import ./chalk { Mark, at, bright, from, outline, oval, pair, scatter, solid, stroke, through }
 import ./lettering { glyphs_of, row_path, row_width, rows_of }
+import ./pose { Pose }
 
 const margin = 46.0
+const footnote_scale = 0.24
+
+// The commentary keeps above this point and to its left, and the bunting above this height.
+pub const remark_corner = Point { x: 750.0, y: 150.0 }
+pub const bunting_depth = 130.0
 
 pub fn remark(text: Str) -> List<Mark> {
+  rows = rows_of(glyphs_of(text), 20)
+  widest = rows.map(row => row_width(row)).max() else panic("there's always a row")
+  scale = min(0.3, (remark_corner.x - margin) / widest)
   var path = ""
-  for i, row in rows_of(glyphs_of(text), 20) {
-    path.add(row_path(row, at(margin, margin + 58.0 * F64(i)), 0.3))
+  for i, row in rows {
+    path.add(row_path(row, at(margin, margin + 58.0 * F64(i)), scale))
   }
 
   [stroke(path, :white, width: 4.5)]
@@ -18,16 +27,19 @@ pub fn remark(text: Str) -> List<Mark> {
 
 // On the way up, the small print waits in a corner.
 pub fn footnote(text: [Glyph]) -> List<Mark> {
-  scale = 0.24
-  corner = at(slate_width - margin - row_width(text) * scale, slate_height - margin - 24.0)
-  [stroke(row_path(text, corner, scale), :yellow, width: 4.0)]
+  [stroke(row_path(text, footnote_corner(text), footnote_scale), :yellow, width: 4.0)]
+}
+
+// It keeps below this point and to its right.
+pub fn footnote_corner(text: [Glyph]) -> Point {
+  at(slate_width - margin - row_width(text) * footnote_scale, slate_height - margin - 24.0)
 }
 
 // At the top, it's raised on the band's banner.
 pub fn billing(text: [Glyph]) -> List<Mark> {
   if text.is_empty() { return [] }
   rows = rows_of(text, 20)
-  top = 930.0 - 96.0 * F64(rows.size)
+  top = billing_top(text)
   var marks = List<Mark>(), widest = 0.0
   for i, row in rows {
     scale = min(if i == 0 { 0.62 } else { 0.44 }, 1300.0 / row_width(row))
@@ -38,6 +50,15 @@ pub fn billing(text: [Glyph]) -> List<Mark> {
   }
 
   banner(widest + 100.0, top - 34.0) + marks
+}
+
+// The height at which the banner's words begin.
+pub fn billing_top(text: [Glyph]) -> F64 { 930.0 - 96.0 * F64(rows_of(text, 20).size) }
+
+// A long announcement has small letters, so the banner shrinks rather than shout it down.
+pub fn banner_pose(rack_count: Size) -> Pose {
+  size = (12.0 / F64(rack_count)).clamp(0.65, 1.0)
+  Pose { at: at(slate_width / 2.0, slate_height) * (1.0 - size), stretch: at(size, size) }
 }
 
 // A cloth with a scalloped hem, between two poles.

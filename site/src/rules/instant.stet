@@ -12,6 +12,9 @@ pub const swerve = 0.16
 // This far through a roll, the supporters bring the runner to a stop.
 pub const caught = 0.64
 
+// A loose rack goes this much too far, and is walked back.
+pub const overshoot_slots = 0.7
+
 // `time` is in beats from the start of the show, and `progress` goes from 0 to 1 through the scene.
 pub data Instant { time: F64, index: Size, scene: Scene, progress: F64 }
 
@@ -86,8 +89,7 @@ fn Instant.passage(self, move: Move) -> Passage {
 
   distance = F64(Int(move.to) - move.from)
   traveled = if @scene.act is :roll(_) {
-    // A loose rack goes too far, and is walked back.
-    overshoot = if distance > 0.0 { 0.7 } else { -0.7 }
+    overshoot = if distance > 0.0 { overshoot_slots } else { -overshoot_slots }
     (distance + overshoot) * eased(@progress, swerve, caught)
       - overshoot * eased(@progress, caught, 1.0 - swerve)
   } else {

@@ -2,8 +2,8 @@
 import ./alphabet { Glyph }
 import ./design { Design, first_design }
 import ./hazards { Hazard, Hazards }
-import ./hill { Preset, post_count }
-import ./message { max_racks, read_message }
+import ./hill { Preset, Sketch, post_count }
+import ./message { max_racks, read_message, read_small_print }
 import ./show { Show }
 
 pub fn show_of(message: Str, hill: Preset = :laventille, hazards: [Hazard] = []) -> Show {
@@ -20,6 +20,23 @@ pub fn poster_saying(message: Str) -> Design {
   Design { ..first_design(), message: read_message(message) }
 }
 
+// This takes up the most room, both in its corner and on the banner.
+pub const widest_small_print: Text = "W".repeat(23) + " " + "M".repeat(24)
+
+// The ready-made hills, and then a sharp peak, a steep climb to a plateau, a cliff top, a steep dip
+// and a level line.
+pub fn awkward_hills() -> List<Sketch> {
+  Preset.all.map(preset => preset.sketch()) + [
+    drawn(post => 800 - 30 * (post - 20).abs()),
+    drawn(post => 200 + 30 * min(post, 20) + Int(post == 20)),
+    drawn(post => 800 - 30 * max(post - 20, 0)),
+    drawn(post => 380 + 30 * (min(post, 27) - 13).abs()),
+    drawn(_ => 500),
+  ]
+}
+
+fn drawn(height: fn(Int) -> Int) -> Sketch { List.filled_by(post_count, post => u16(height(post))) }
+
 // A show from generated parts. The heights repeat across the slate, which makes for brutal hills.
 pub fn any_show(glyphs: [Glyph], heights: [u8], hazards: [Hazard]) -> Show {
   var message: List<Glyph> = [Glyph.w] + glyphs
@@ -28,7 +45,8 @@ pub fn any_show(glyphs: [Glyph], heights: [u8], hazards: [Hazard]) -> Show {
     if heights.is_empty() { u16(0) } else { u16(heights[post / 3 % heights.size]) * 4 }
   })
 
-  Show(Design { message, small_print: [], sketch, hazards: road_with(hazards) })
+  small_print = read_small_print(widest_small_print)
+  Show(Design { message, small_print, sketch, hazards: road_with(hazards) })
 }
 
 fn road_with(all: [Hazard]) -> Hazards {
