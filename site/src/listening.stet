@@ -3,6 +3,7 @@ import browser
 import widgets/toasts
 import ./playback
 import ./rules/score { seconds_per_beat }
+import ./sound/cues { longest_frame }
 import ./sound/speaker { Speaker }
 import ./studio
 
@@ -17,6 +18,18 @@ pub fn toggle() {
 
   if @loudspeaker is none { @loudspeaker = Speaker(AudioContext()) }
   @is_on = not @is_on
+  if @is_on and not playback.is_playing { strike_up() }
+}
+
+// The show waits up to a second for the speakers, or its first beat would be lost.
+action strike_up() {
+  restart if running
+
+  for _ in 0..50 {
+    if @loudspeaker is some(it) and it.is_ready() { break }
+    await sleep(20ms)
+  }
+
   if @is_on { playback.play() }
 }
 
@@ -30,7 +43,7 @@ task keep_up {
 
     // A frame that runs late has a stale time, which mustn't make the band stumble.
     lateness = (window.performance.now() - (playback.last_frame else continue)) / 1000.0
-    time = playback.time + lateness / seconds_per_beat
+    time = playback.time + min(lateness, longest_frame) / seconds_per_beat
     if edit @loudspeaker is some(it) { it.follow(studio.show, time) }
   }
 }

@@ -1,13 +1,14 @@
 // How far through the show the page is, and whether it's playing.
 import ./gesture
 import ./rules/score { seconds_per_beat }
+import ./sound/cues { longest_frame }
 import ./studio
 
 // This is in beats.
 pub var time = 0.0
 
 // When `time` was last brought up to date, in milliseconds on the frames' clock. It's none in a
-// pause.
+// pause, and just after a jump.
 pub var last_frame: F64? = none
 pub var is_playing = not prefers_stillness()
 
@@ -37,6 +38,9 @@ pub fn toggle() {
 pub fn jump_to(beats: F64) {
   end_survey()
   @time = beats.clamp(0.0, @length)
+
+  // However long the next frame takes to come, it shows this time, so its beat is heard.
+  @last_frame = none
 }
 
 pub fn scrub_to(beats: F64) {
@@ -62,7 +66,7 @@ task advance {
     now = await Window.next_frame()
 
     // A hidden tab gets no frames, and the show takes up where it left off.
-    seconds = min(now - (@last_frame else now), 500.0) / 1000.0
+    seconds = min((now - (@last_frame else now)) / 1000.0, longest_frame)
     @last_frame = now
     @time = min(@time + seconds / seconds_per_beat, @length)
   }

@@ -1,5 +1,5 @@
 // Runs before the page does. It gives the page an audio context that renders to memory, and moves
-// that clock and the frames by hand, so a busy machine hears just what an idle one does.
+// every clock and frame by hand, so a busy machine hears just what an idle one does.
 const sampleRate = 32000
 const secondsPerBeat = 0.54
 
@@ -11,9 +11,12 @@ const showSeconds = 122 * secondsPerBeat
 let pageTime = 0
 let tape = null
 let frameCallbacks = []
+const timers = [null]
 
 performance.now = () => pageTime * 1000
 window.requestAnimationFrame = callback => frameCallbacks.push(callback)
+window.setTimeout = (callback, ms = 0) => timers.push({ callback, due: pageTime + ms / 1000 }) - 1
+window.clearTimeout = id => delete timers[id]
 
 const RealAudioContext = AudioContext
 
@@ -59,11 +62,15 @@ window.AudioContext = class extends OfflineAudioContext {
 
 const settle = () => scheduler.postTask(() => {})
 
-// Lets time pass, and then gives the page one frame.
-async function frameAfter(seconds, { isTapeRunning = true } = {}) {
+// Lets time pass, and then gives the page one frame. A late frame has a time that's stale.
+async function frameAfter(seconds, { isTapeRunning = true, lateness = 0 } = {}) {
   pageTime += seconds
   if (isTapeRunning) await tape?.wind(seconds)
-  for (const callback of frameCallbacks.splice(0)) callback(performance.now())
+  for (const callback of frameCallbacks.splice(0)) callback((pageTime - lateness) * 1000)
+  timers.forEach((timer, id) => {
+    if (timer?.due <= pageTime && delete timers[id]) timer.callback()
+  })
+
   await settle()
 }
 
@@ -123,6 +130,7 @@ async function hearTheBand({ silence = 0 } = {}) {
   await click("FETE BELOW")
   await click("Hear the band")
   await watch(silence, { isTapeRunning: false })
+  while (!button("Pause")) await frameAfter(0.02)
 
   // The scrubber leaves 0 a sixteenth of a beat into the show.
   const scrubber = document.querySelector(".transport input")
@@ -142,11 +150,7 @@ const trials = {
 
   async "every beat is on a film's soundtrack"() {
     await click("Video with sound")
-    while (button("Stop filming")) {
-      await frameAfter(0.2)
-      await new Promise(resolve => setTimeout(resolve, 20))
-    }
-
+    while (button("Stop filming")) await frameAfter(0.2)
     expectBeats(downbeats(await tape.finish(), 2), finalChordBeat + 1, 0.4)
   },
 
@@ -161,6 +165,61 @@ const trials = {
     const times = downbeats(await tape.finish())
     expectBeats(times.slice(0, 5), 5, start)
     expectBeats(times.slice(5), 5, jump)
+  },
+
+  async "a page that freezes for a second keeps the beat"() {
+    const start = await hearTheBand()
+    for (const freeze of [0.3, 0.7, 0.8, 0.9, 1]) {
+      await frameAfter(freeze)
+      await watch(0.5)
+    }
+
+    for (let i = 0; i < 4; i++) {
+      await frameAfter(0.25, { lateness: 0.2 })
+      await frameAfter(0.02)
+    }
+
+    await click("Pause")
+    expectBeats(downbeats(await tape.finish()), 14, start)
+  },
+
+  async "a tab that's hidden again and again neither loses a beat nor repeats one"() {
+    await hearTheBand()
+    for (let i = 0; i < 8; i++) {
+      await frameAfter(1.3 + 0.1 * i)
+      await watch(0.6)
+    }
+
+    await watch(showSeconds - 12, { gap: 0.25 })
+    const count = downbeats(await tape.finish()).length
+    expect(count === finalChordBeat + 1, `heard ${count} beats`)
+  },
+
+  async "speakers that are slow to start still get the first beat"() {
+    const start = await hearTheBand({ silence: 0.3 })
+    await watch(2.4)
+    await click("Pause")
+    expectBeats(downbeats(await tape.finish()), 5, start)
+  },
+
+  async "a jump that's slow to draw doesn't lose its first beat"() {
+    await hearTheBand()
+    await watch(2.2)
+    await click("FETE BOWEL")
+    await frameAfter(0.3)
+    const jump = tape.position
+    await watch(2.4)
+    await click("Pause")
+    expectBeats(downbeats(await tape.finish()).slice(5), 5, jump)
+  },
+
+  async "beats don't pile up while a phone call stops the audio clock"() {
+    const start = await hearTheBand()
+    await watch(1.3)
+    await watch(10 * secondsPerBeat, { isTapeRunning: false })
+    await watch(2.2)
+    await click("Pause")
+    expectBeats(downbeats(await tape.finish()), 7, start)
   },
 }
 

@@ -2,22 +2,17 @@
 import browser
 import ../rules/score { Note, Voice, notes_on, seconds_per_beat }
 import ../rules/show { Show }
+import ./cues { Run, max_drift }
 import ./timbre { instrument, one_stroke, playback_rate, sample_rate }
 
-// Notes are handed to the audio clock this many beats early, so a slow frame can't drop one.
-const beats_ahead = 2.0
-
-// If the picture gets more than this many seconds from the sound, the sound jumps to it.
-const max_drift = 0.12
-
-// An unbroken stretch of playing. `origin` is when the show's first beat falls on the audio clock.
-data Run { bus: GainNode, origin: F64, next_beat: Size }
+// A run's notes all go through its bus, so that they can be damped together.
+data Playing { run: Run, bus: GainNode }
 
 pub type Speaker {
   context: AudioContext,
   output: AudioNode,
   strokes: List<AudioBuffer>,
-  run: Run? = none,
+  playing: Playing? = none,
 }
 
 pub fn Speaker.new(context: AudioContext) -> Speaker {
@@ -42,34 +37,36 @@ pub fn Speaker.soundtrack(self) -> MediaStreamTrack {
 // A phone stops the audio clock for a call, and doesn't always start it again.
 pub fn Speaker.wake(self) { await @context.resume() }
 
+// A new audio clock takes a moment to start.
+pub fn Speaker.is_ready(self) -> Bool { @context.current_time >= 0.05 }
+
 // Call this on every frame, with the time that the picture shows.
 pub fn Speaker.follow(edit self, show: Show, time: F64) {
-  // A new audio clock takes a moment to start.
-  if @context.current_time < 0.05 { return }
-  origin = @context.current_time - time * seconds_per_beat
-  if @run is some(current) and (current.origin - origin).abs() > max_drift { @hush() }
-  var run = @run else @start_run(origin, time)
-  while F64(run.next_beat) < time + beats_ahead {
-    for note in notes_on(show, run.next_beat) {
-      @strike(note, run.origin + (F64(run.next_beat) + note.delay) * seconds_per_beat, run.bus)
-    }
+  now = @context.current_time
 
-    run.next_beat += 1
+  // Notes that were handed to a clock that has stopped would all sound at once when it started.
+  if not @is_ready() or @playing?.run.now == now { return }
+  if @playing is some(current) and current.run.is_broken(now, time) { @hush() }
+  var playing = @playing else @start(Run(now, time))
+  for cue in playing.run.follow(now, time) {
+    for note in notes_on(show, cue.beat) {
+      @strike(note, cue.when + note.delay * seconds_per_beat, playing.bus)
+    }
   }
 
-  @run = run
+  @playing = playing
 }
 
-fn Speaker.start_run(self, origin: F64, time: F64) -> Run {
+fn Speaker.start(self, run: Run) -> Playing {
   bus = GainNode(@context)
   bus.connect(@output)
-  Run { bus, origin, next_beat: time.floor().to_int_clamped(0, 1_000_000) }
+  Playing { run, bus }
 }
 
 // Damps what's ringing, and what has been handed over but is yet to sound.
 pub fn Speaker.hush(edit self) {
-  run = @run.take() else return
-  run.bus.gain.set_target_at_time(0.0, @context.current_time, 0.02)
+  playing = @playing.take() else return
+  playing.bus.gain.set_target_at_time(0.0, @context.current_time, 0.02)
 }
 
 fn Speaker.strike(self, note: Note, when: F64, bus: GainNode) {

@@ -1,0 +1,41 @@
+type ShortGap = Int where 0 <= it <= 1080
+
+test "through frames of up to two beats, every beat is cued in good time and exactly in tempo" (
+  frames: List<(ShortGap, i8)>,
+) {
+  var run = Run(10.0, 0.0), seconds = 0.0
+  expect run.follow(10.0, 0.0).map(cue => cue.when) == [10.0, 10.54, 11.08]
+  for (milliseconds, jitter) in frames {
+    seconds += F64(milliseconds) / 1000.0
+
+    // An audio clock moves in steps, and this one is out by up to 64 ms.
+    now = 10.0 + seconds + F64(jitter) / 2000.0
+    expect not run.is_broken(now, seconds / 0.54)
+    for cue in run.follow(now, seconds / 0.54) {
+      expect cue.when == 10.0 + F64(cue.beat) * 0.54 and cue.when > 10.0 + seconds - 1e-9
+    }
+  }
+}
+
+test "after a freeze of any length, the next beat waits for the picture" (frames: List<u16>) {
+  var run = Run(10.0, 0.0), now = 10.0, time = 0.0
+  _ = run.follow(now, time)
+  for milliseconds in frames {
+    now += F64(milliseconds) / 1000.0
+    time += min(F64(milliseconds) / 1000.0, longest_frame) / 0.54
+    expect not run.is_broken(now, time)
+    for cue in run.follow(now, time) {
+      drawn_at = now + (F64(cue.beat) - time) * 0.54
+      expect cue.when > now - 1e-9 and cue.when.is_near(drawn_at, 0.12 + 1e-9)
+    }
+  }
+}
+
+test "a jump either way begins a new run, from the beat that it lands in" {
+  run = Run(10.0, 20.0)
+  expect run.is_broken(10.02, 20.5) and run.is_broken(10.02, 19.5)
+  expect Run(10.02, 19.5).next_beat == 19
+}
+
+// A film leads in from before the first beat.
+expect Run(0.1, -0.5).next_beat == 0
