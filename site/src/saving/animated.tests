@@ -1,51 +1,117 @@
-import ../picture/chalk { bright }
-import ../picture/racks
+import ../picture/chalk { at }
+import ../picture/figure { Figure }
+import ../picture/frame { frame_at }
+import ../picture/lettering { glyph_path }
+import ../picture/racks { letter_weight }
 import ../rules/alphabet { Glyph }
-import ../rules/samples { show_of }
+import ../rules/design { Design, first_design }
+import ../rules/hazards { Hazard }
+import ../rules/road { slot_width }
+import ../rules/samples { any_show, awkward_hills, poster_saying, show_of }
+import ./projector { Projector, Stroke }
 
-fn attribute(tag: Str, name: Str) -> List<Str> {
-  (tag.cut_text(" {name}='").1 else "").cut('\'').0.split(';').list()
+fn letters_of(poster: Projector) -> List<(Glyph, Stroke)> {
+  poster.strokes.filter(stroke => stroke.width == letter_weight).map(stroke => {
+    glyph = Glyph.all.first_where(it => glyph_path(it, at(-32.0, -60.0), 1.0) == stroke.path)
+    (glyph else panic("it isn't a letter"), stroke)
+  })
 }
 
-fn number(text: Str) -> F64 {
-  text.cut(' ').0.to_float() else panic("{text} isn't a number")
-}
-
-// The values of an animation on each side of a time, and how far the time is between them.
-fn around(tag: Str, time: F64) -> (Text, Text, F64) {
-  times = attribute(tag, "keyTimes").map(number)
-  values = attribute(tag, "values")
-  expect times.size == values.size and times[0] == 0.0
-  next = times.partition_point(it => it <= time)
-  if next == times.size { return (values[next - 1], values[next - 1], 0.0) }
-  (values[next - 1], values[next], (time - times[next - 1]) / (times[next] - times[next - 1]))
-}
-
-// Plays the file as a browser would, and reads its letters from left to right.
-fn letters_at(svg: Str, time: F64) -> Text {
-  var shown = List<(Int, Glyph)>()
-  for glyph in Glyph.all[1..] {
-    strokes = "<path d='{racks.letter(glyph, bright(0), 0.0)[0].path}'"
-    for group in svg.lines().filter(line => line.contains(strokes)) {
-      if group.cut_text("attributeName='display'").1 is some(tag)
-          and around(tag, time).0 == "none" {
-        continue
-      }
-
-      (before, after, share) = around(group.cut_text("type='translate'").1 else "", time)
-      shown.push(((number(before) * (1.0 - share) + number(after) * share).to_int_clamped(), glyph))
-    }
-  }
-
-  spell(shown.sorted_by(it => it.0).map(it => it.1))
+// The letters that show on a beat, from left to right.
+fn letters_at(poster: Projector, beat: F64) -> Text {
+  time = beat * seconds_per_beat
+  shown = letters_of(poster).filter(it => poster.opacity(it.1, time) is not none)
+  spell(
+    shown.sorted_by(it => poster.place(it.1, time, Point {}).x.to_int_clamped()).map(it => it.0)
+  )
 }
 
 test "the saved animation misspells its message and mends it, with each letter shown once" {
   set_time_limit(120s)
   show = show_of("Fried fish")
-  svg = animated_poster(show)
+  poster = Projector(animated_poster(show))
   beats = F64(show.script.beats() + 6)
-  said = show.readings().map(reading => letters_at(svg, (F64(reading.beat) + 0.5) / beats))
+  said = show.readings().map(reading => letters_at(poster, F64(reading.beat) + 0.5))
   expect said == ["FRIEDFISH", "FIREDFISH", "FRIEDFISH"]
-  for step in 0..20 { expect letters_at(svg, F64(step) / 20.0).size == 9 }
+  for step in 0..20 {
+    expect letters_at(poster, beats * F64(step) / 20.0).size == 9
+  }
+}
+
+test "the first poster's animation has the dog's mishap and the cart's" {
+  set_time_limit(120s)
+  show = Show(first_design())
+  poster = Projector(animated_poster(show))
+  expect show.readings().map(reading => letters_at(poster, F64(reading.beat) + 0.5))
+    == ["FETEBELOW", "FETEBOWEL", "FEETBOWEL", "FETEELBOW", "FETEBELOW"]
+}
+
+// The file's times are rounded, so a frame is looked at this many beats after it begins.
+const just_after = 0.002
+
+// The file has the page's letters, in their colors, at this part of the way through every frame.
+// Each is within `leeway` of its place, in the road's units.
+fn expect_same_letters(show: Show, poster: Projector, part: F64, leeway: F64) {
+  letters = letters_of(poster)
+  for number in 0..(show.script.beats() + 6) * pages_per_beat {
+    beat = (F64(number) + part) / F64(pages_per_beat) + just_after
+    (frame, time) = (frame_at(show, beat), beat * seconds_per_beat)
+    shown = letters.filter(it => poster.opacity(it.1, time) is not none)
+    expect shown.map(it => it.0) == show.message.filter(glyph => glyph != :space)
+    for i, figure in frame.figures.filter(it => it.drawing is :letter(_, _)) {
+      stroke = shown[i].1
+      expect figure.drawing is :letter(_, chalk) and chalk.color == stroke.color
+      expect poster.opacity(stroke, time) == 1.0
+      for corner in [at(-32.0, -60.0), at(32.0, -60.0), at(32.0, 60.0)] {
+        miss =
+          poster.place(stroke, time, corner) - frame.camera.pose().place(figure.pose.place(corner))
+        expect miss.x.hypot(miss.y) < leeway * frame.camera.zoom
+      }
+    }
+  }
+}
+
+fn paths_of(figures: [Figure]) -> List<Text> {
+  figures.flat_map(figure => figure.drawing.marks(0).map(mark => mark.path))
+}
+
+// In every scene, the file has the page's drawings, one over another in the page's order.
+fn expect_same_drawings(show: Show, poster: Projector) {
+  land = scenery.land(show.road).map(mark => mark.path)
+  for index in 0..show.script.scenes.size {
+    beat = F64(show.script.first_beat_of(index) + 2) + just_after
+    frame = frame_at(show, beat)
+    shown = poster.strokes.filter(it => poster.opacity(it, beat * seconds_per_beat) is not none)
+    expect shown.map(it => it.path) == land + paths_of(frame.titles) + paths_of(frame.figures)
+  }
+}
+
+fn expect_same_show(show: Show) {
+  poster = Projector(animated_poster(show))
+  expect_same_drawings(show, poster)
+
+  // Places are rounded and thinned, by less than a third of the width of a letter's strokes.
+  expect_same_letters(show, poster, 0.0, 4.0)
+
+  // A rack can close up a whole slot between two frames, and the file spreads that evenly.
+  expect_same_letters(show, poster, 0.4, F64(slot_width) / 2.0)
+}
+
+test "with a road full of hazards, the saved animation shows what the page does" {
+  set_time_limit(120s)
+  (typed, hill) = each(("O", 0), ("Good food soon!", 2), ("Congratulations Samantha", 7))
+  var design = Design { ..poster_saying(typed), sketch: awkward_hills()[hill] }
+  for _ in 0..3 { design.hazards.add(:pothole) }
+  expect_same_show(Show(design))
+}
+
+type FewGlyphs = List<Glyph> where it.size <= 6
+
+test "on any hill, the saved animation shows what the page does" (
+  glyphs: FewGlyphs,
+  heights: List<u8>,
+  hazards: List<Hazard>,
+) {
+  set_time_limit(120s)
+  expect_same_show(any_show(glyphs, heights, hazards))
 }
