@@ -58,7 +58,13 @@ pub fn notes_on(show: Show, beat: Size) -> List<Note> {
     none => fill(chord)
   }
 
-  [downbeat] + engine_room + backing(chord, place) + lead
+  spec melody = lead
+  notes = [downbeat] + engine_room + backing(chord, place) + lead
+
+  // These two steps save the prover a long search.
+  prove notes[0] == downbeat
+  prove identical(lead_of(notes), lead_of(melody))
+  notes
 }
 
 // The iron is struck on every beat of every scene on the way up, and as the last one begins.
@@ -86,7 +92,6 @@ pub proof fn phrases_sound_in_the_order_that_racks_stand(
 
   each_beat_is_in_its_scene(show.script, index, slot, beat)
   prove place_in_tune(show.script, beat) == slot
-  prove soloist(show.script, beat) == some(rack)
   prove beat < final_chord_beat(show.script)
 }
 

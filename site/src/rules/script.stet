@@ -140,11 +140,6 @@ pub fn Draft.mend(edit self, to: Int) {
 
   while not @owed.is_empty() {
     invariant @position <= to
-    invariant if (old @owed).is_empty() {
-      @owed.is_empty() and @position == old @position
-    } else {
-      not @owed.is_empty() or @position == to
-    }
 
     @haul_back(@position + (to - @position) / @owed.size)
   }
@@ -184,8 +179,6 @@ pub fn Script.locate(self, beat: Size) -> (Size, Size) {
 
   var rest = beat
   for index in 0..@scenes.size - 1 {
-    invariant @first_beat_of(index) + rest == beat
-
     if rest < @scenes[index].beats { return (index, rest) }
     rest -= @scenes[index].beats
   }

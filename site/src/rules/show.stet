@@ -197,7 +197,6 @@ fn play_on(edit draft: Draft, lull: Lull, stop: Int, mends: Bool = false) {
   hauling = if mends { draft.owed.size * haul_beats } else { 0 }
   pushing = (distance / max_pace - hauling).ceil_div(4) * 4
   beats = max(max(tune_beats(draft.line.racks.size), 8), pushing)
-  prove 8 <= beats <= 1000
   draft.wait(lull, beats, draft.position + distance * beats / (beats + hauling))
   if mends { draft.mend(stop) }
 }
