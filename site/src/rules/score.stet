@@ -84,10 +84,12 @@ pub proof fn phrases_sound_in_the_order_that_racks_stand(
   slot: Size,
   beat: Size,
 ) {
-  require index < show.script.scenes.size and show.script.scenes[index].act.starts_the_tune()
+  require index < show.script.scenes.size
+  require show.script.scenes[index].act is :lull(:climbing | :misspelled(_))
   require slot < show.message.size and beat == show.script.first_beat_of(index) + slot
 
   spec rack = show.script.scenes[index].line.racks[slot]
+  claim show.script.locate(beat).0 == index
   claim plays(lead_of(notes_on(show, beat)), compose(show.message)[rack])
 
   each_beat_is_in_its_scene(show.script, index, slot, beat)
