@@ -2,9 +2,10 @@
 
 A poster maker. Each letter of your announcement becomes a steelband's wheeled rack, with pans, a player and a phrase of the tune, and supporters push it up a hill. Racks get away. FETE BELOW becomes FETE BOWEL, and the tune is rearranged to match. It's all put right on the final chord.
 
-    stet run --watch    # serves it at http://127.0.0.1:8080
-    stet prove          # proves the claims
-    stet test           # runs the tests, some of them in Chromium
+    stet run --watch     # serves it at http://127.0.0.1:8080
+    stet prove           # proves the claims
+    stet test            # runs the tests, some of them in Chromium
+    stet test --scripts  # also listens to the built page, which needs Python 3.10
 
 It's written in Stet, whose pages are experimental, and it has been tried only in Chromium.
 
@@ -33,24 +34,29 @@ A word also counts as set apart if only a mark splits it, as in A-PE, or if it's
 
 | Rule | Proved | Only tested |
 |-|-|-|
-| No letter is added or lost. | An announcement that's accepted has the letters that were typed, in order. The line in every scene has exactly those letters. | That the page and the animated SVG draw each of them once, and that spaces fall between the right words. |
-| No letter is made unreadable. | At every point of a move, any two racks have places a whole slot or a whole lane apart. The hill's posts never rise or fall by more than 3 in 5. | That once they're drawn on the hill and wobbling, letters don't overlap, fade, shrink away, leave the slate or get covered, and that none but the O tips past 45°. |
-| The message reaches the top, correctly spelled, on the final chord. | Every show's last scene is the final chord, with the racks in order and centered on the road's summit. Each scene begins as the one before it ended. No post of the hill is higher than its summit. | That making a show doesn't panic, that the band never backs down the hill, and that the chord is scored on that beat. |
-| The players never drop the beat. | The score has a stroke of the iron on every beat up to the final chord. | That every letter always has its player. |
-| Phrases sound in the order that the racks stand. | | All of it. |
+| Every design gets a show. | For any accepted announcement, hill and hazards, making the show ends and doesn't panic. Scoring a beat doesn't panic either. | That drawing and saving a show don't panic. |
+| No letter is added or lost. | An announcement that's accepted has the letters that were typed, in order. The line in every scene has exactly those letters. | That the page draws each of them once, that every glyph can be read back from a still's pixels, that the animated SVG has the page's letters on every frame, and that spaces fall between the right words. |
+| No letter is made unreadable. | At every point of a move, any two racks have places a whole slot or a whole lane apart. The hill's posts never rise or fall by more than 3 in 5. | That once they're drawn on the hill and wobbling, letters don't overlap, fade, shrink away, leave the slate or get covered, and that none but the O tips past 45°. That they keep clear of the commentary, the bunting, the banner and the small print, and that nothing covers the small print on the finished poster. On the way up, a rack, a supporter or a hazard may pass in front of it. |
+| The message reaches the top, correctly spelled, on the final chord. | Every show's last scene is the final chord, with the racks in order and centered on the road's summit. Each scene begins as the one before it ended, and none ends further back than it began. No post of the hill is higher than its summit. | That the chord is scored on that beat. |
+| The players never drop the beat. | The score has a stroke of the iron on every beat of every scene, up to the final chord. Each stretch of playing cues its beats once each, in order, and keeps two ahead of the picture. | That cues have the right times, that a stretch isn't broken by a slow frame, and that each beat reaches the speakers and a video's soundtrack, once and on time. That every letter always has its player. |
+| Phrases sound in the order that the racks stand. | Whenever the band sets off, spelled rightly or not, the lead pans are scored with the pitches of each rack's phrase, a rack to a beat from left to right, and the scene lasts until all have had their turn. | The later rounds of the tune, which go on through rolls and hauls. Each note's time within its beat, and how a phrase is composed. |
 | The jokes fall on gravity and luggage. | | That the search finds real, unfortunate words. It knows about 2,000 English words, and scrambles the message anyway if none fits. |
 | No hurtful word is spelled. | No scene's letters spell a listed word that the announcement's didn't. No listed word stands alone or is a scene's picked word, unless it was typed. | What's on the list, how a line is cut into letters and words, a final S, and words that a mark splits or that are left pale. |
 | No word joke is made where people are named. | If the announcement has a word that's on the list of people, no scene has a picked word, and no entry of three letters or more from the lists of ordinary and unfortunate words stands alone, unless it was typed. | The same as in the row above. Also that the racks are still rearranged, and that the slate, the row and the sky only show a scene's picked word. |
 
-No test listens to the speakers, looks at a PNG's pixels or records a video to its end. The notes' timing, a still and a video were checked by hand in Chromium. The pan's pitch and loudness are measured, but nobody has yet judged it by ear.
+The proofs take Stet's libraries on trust, and assume that memory doesn't run out. No rule rests on a check at run time.
+
+test/listen.py records the built page's sound in Chromium, on clocks that it moves by hand, and finds the first poster's beats in the samples. A freeze of up to two beats doesn't disturb them. After a longer one, or in a hidden tab, the band waits and then goes on from the next beat, but a video doesn't wait, and loses those beats. If the audio clock stops, as for a phone call, the sound rejoins the picture afterward.
+
+No test decodes a saved video, and the animated SVG is played by a model of a browser and not a real one. The pan's pitch and loudness are measured, but nobody has yet judged it by ear.
 
 ## The code
 
 It's all in site/src. A design gives a show, and a show and a time give a frame, so scrubbing and every kind of saving use the same drawing.
 
-- **rules/** has the claims, and no vars or views. Start at script.stet, and then show.stet. mischief.stet searches the lists in words/, and only proposes moves. tact.stet says what they may spell.
-- **picture/** turns a show into chalk marks, starting at frame.stet.
-- **sound/** builds the pans from sine waves, and plays the score.
+- **rules/** has most of the claims, and no vars or views. Start at script.stet, and then show.stet. mischief.stet searches the lists in words/, and only proposes moves. tact.stet says what they may spell.
+- **picture/** turns a show into chalk marks, starting at frame.stet. clearance.stet keeps the band clear of the titles.
+- **sound/** builds the pans from sine waves, and plays the score. cues.stet says when, and has the other claims.
 - **saving/** makes the files.
 - **views/** is the page, and the files beside app.stet hold its state.
 
