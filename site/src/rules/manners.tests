@@ -110,6 +110,15 @@ test "a blackberry is nobody" {
   expect picked_out(show).has("BLEAK") and names_a_word(show)
 }
 
+test "BLACK and WOMEN are never the accident that a poster spells" {
+  design = poster_saying(each("Back to school", "New moon", "Snowmen"))
+  for hill in Preset.all {
+    show = Show(Design { ..design, sketch: hill.sketch() })
+    expect (set_apart(show) + picked_out(show)).filter(word => word is "BLACK" | "WOMEN") == []
+    expect not picked_out(show).is_empty()
+  }
+}
+
 test "the small print doesn't stop the jokes" {
   small_print = read_small_print(each("", "Emancipation Day"))
   show = Show(Design { ..poster_saying("Fete below"), small_print })
