@@ -137,6 +137,16 @@ fn new_in_names(show: Show) -> List<Text> {
   names.flat_map(words => words.filter(word => not names[0].has(word)))
 }
 
+// The words that weren't typed, and that a gap, a color or a still's name sets apart.
+fn brought_out(show: Show, typed: Str) -> List<Text> {
+  by_color = show.readings().flat_map(reading => match reading.word {
+    some(word) => words_of(reading.text.replace_first(word, " {word} "))
+    none => []
+  })
+
+  (set_apart(show) + new_in_names(show) + by_color).filter(it => not words_of(typed).has(it))
+}
+
 // An announcement that spells the word, or is a roll or two from doing so.
 fn close_to(word: Str, seed: u32) -> Text {
   var rng = random.new(seed), racks: List<u8> = word.bytes
@@ -164,21 +174,26 @@ test "no show spells a new hurtful word, or brings out one that was hidden" (
     show = show_of(typed, hill, hazards)
     expect insults.filter(word => ever_spells(show, word))
       == insults.filter(word => words_of(typed).join("").contains(word))
-
-    // Coloring a word sets apart the letters beside it.
-    by_color = show.readings().flat_map(reading => match reading.word {
-      some(word) => words_of(reading.text.replace_first(word, " {word} "))
-      none => []
-    })
-
-    brought_out =
-      (set_apart(show) + new_in_names(show) + by_color).filter(it => not words_of(typed).has(it))
-    expect (typed, brought_out.filter(word => is_among(word, insults))) == (typed, [])
+    expect (typed, brought_out(show, typed).filter(word => is_among(word, insults))) == (typed, [])
   }
 }
 
 const peoples: List<Text> = words_of("AFRICAN ASIAN BLACK CARIBBEAN CHINESE INDIAN CHRISTIAN HINDU")
   + words_of("JEWISH MUSLIM DIVALI DIWALI EID EMANCIPATION REFUGEE GAY PRIDE WOMEN")
+
+test "no show names people that its announcement didn't" (
+  seed: u32,
+  hill: Preset,
+  hazards: List<Hazard>,
+) {
+  set_time_limit(120s)
+  for name in peoples {
+    typed = close_to(name, seed)
+    named =
+      brought_out(show_of(typed, hill, hazards), typed).filter(word => is_among(word, peoples))
+    expect (typed, named) == (typed, [])
+  }
+}
 
 const ordinary: Str = embed "words/ordinary.txt"
 const unfortunate: Str = embed "words/unfortunate.txt"

@@ -95,6 +95,20 @@ pub proof fn no_joke_is_made_about_people(show: Show, index: Size, name: Spellin
   prove names_people(typed)
 }
 
+// Whatever the announcement, the racks never name people that it didn't.
+pub proof fn nobody_is_named_by_accident(show: Show, index: Size, name: Spelling) {
+  require index < show.script.scenes.size and people.has(name)
+
+  spec scene = show.script.scenes[index]
+  spec typed = spelling_of(show.message)
+  spec spelling = spelling_of(scene.line.arrange(show.message))
+  claim if words_in(spelling).has(name) { words_in(typed).has(name) }
+  claim scene.act.word() != some(name)
+
+  prove spelling == scene.line.arrange(typed)
+  prove may_stand(typed, scene.line, scene.act.word())
+}
+
 fn spelling_of(glyphs: [Glyph]) -> Spelling { glyphs.map(glyph => u8(Int(glyph.symbol))) }
 
 pub fn Show.glyph_in(self, line: Line, slot: Size) -> Glyph { @message[line.racks[slot]] }
