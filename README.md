@@ -26,6 +26,8 @@ A word here is a run of letters. Both rules cover every order that the racks sta
 1. **The line never spells a hurtful word,** even inside another word or across a space, a digit or a mark. The list has slurs, APE and the common swear words. If the announcement's own letters already spell one, as in GRAPE, it's never set apart, picked out or named, with or without a final S. A word that was typed is always allowed.
 2. **An announcement that names people gets no word jokes.** That's one with a word, with or without a final S, from a short list of peoples, faiths and their occasions, in site/src/rules/words/people.txt. The small print doesn't count. Racks still get away at each hazard and for gravity, and the tune is still rearranged, even if that repeats a scramble. But no word is picked out or named, and no word of three letters or more that the page knows stands alone, unless it was typed. For this rule it also knows DIE, KILL and IED, which is one roll from EID.
 
+No other announcement is made to name people, either. A word from that list is never set apart, picked out or named unless it was typed, so NEW MOON doesn't become WOMEN ON.
+
 A word also counts as set apart if only a mark splits it, as in A-PE, or if it's left pale beside a word that's picked out. If these rules leave a rack nowhere to stop, it gets away and is put back where it was.
 
 **The lists are short and English, so watch a show before you share it.**
@@ -42,7 +44,7 @@ A word also counts as set apart if only a mark splits it, as in A-PE, or if it's
 | Phrases sound in the order that the racks stand. | Whenever the band sets off, spelled rightly or not, the lead pans are scored with the pitches of each rack's phrase, a rack to a beat from left to right, and the scene lasts until all have had their turn. | The later rounds of the tune, which go on through rolls and hauls. Each note's time within its beat, and how a phrase is composed. |
 | The jokes fall on gravity and luggage. | | That the search finds real, unfortunate words. It knows about 2,000 English words, and scrambles the message anyway if none fits. |
 | No hurtful word is spelled. | No scene's letters spell a listed word that the announcement's didn't. No listed word stands alone or is a scene's picked word, unless it was typed. | What's on the list, how a line is cut into letters and words, a final S, and words that a mark splits or that are left pale. |
-| No word joke is made where people are named. | If the announcement has a word that's on the list of people, no scene has a picked word, and no entry of three letters or more from the lists of ordinary and unfortunate words stands alone, unless it was typed. | The same as in the row above. Also that the racks are still rearranged, and that the slate, the row and the sky only show a scene's picked word. |
+| No word joke is made about people. | No word from the list of people is a scene's picked word, or stands alone unless it was typed. If the announcement has such a word, no scene has a picked word, and no entry of three letters or more from the lists of ordinary and unfortunate words stands alone, unless it was typed. | The same as in the row above. Also that the racks are still rearranged, and that the slate, the row and the sky only show a scene's picked word. |
 
 The proofs take Stet's libraries on trust, and assume that memory doesn't run out. No rule rests on a check at run time.
 

@@ -53,9 +53,9 @@ fn may_set_apart(typed: [u8], spelling: [u8]) -> Bool {
 
 fn may_stand_alone(typed: [u8], word: [u8]) -> Bool {
   if words_in(typed).has(word) { return true }
-  if is_listed(word, hurtful) { return false }
+  if is_listed(word, hurtful) or is_listed(word, people) { return false }
   if word.size < 3 or not names_people(typed) { return true }
-  not (is_listed(word, vocabulary) or is_listed(word, people) or is_listed(word, menacing))
+  not (is_listed(word, vocabulary) or is_listed(word, menacing))
 }
 
 // A final S makes no difference.
