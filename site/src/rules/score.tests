@@ -3,7 +3,7 @@ import ./design { first_design }
 import ./hazards { Hazard }
 import ./instant { instant_at }
 import ./message { read_message }
-import ./samples { any_show, show_of }
+import ./samples { any_show, poster_saying, show_of }
 
 fn lead_on(show: Show, beat: Size) -> List<Note> {
   notes_on(show, beat).filter(note => note.voice == :lead)
@@ -28,6 +28,13 @@ test "when BELOW becomes ELBOW, the B's phrase comes after the E's and the L's" 
   expect reading.text == "FETE ELBOW"
   expect elbow == [0, 1, 2, 3, 4, 6, 7, 5, 8, 9].map(rack => below[rack])
   expect below[5] != below[6] and below[6] != below[7] and below[7] != below[5]
+}
+
+test "SENT and NEST are different tunes" {
+  show = Show(poster_saying("Sent"))
+  nest = show.readings().first_where(it => it.text == "NEST") else panic("it never says NEST")
+  expect List.filled_by(4, beat => lead_on(show, nest.beat + beat))
+    != List.filled_by(4, beat => lead_on(show, beat))
 }
 
 // Each pitch, and the part of the beat that goes by before it.
