@@ -40,6 +40,13 @@ const rhythms: List<Text> = ["xx.x", "x.xx", "x..x", ".xxx", "xxx."]
 pub fn compose(message: [Glyph]) -> List<Phrase> {
   claim result.size == message.size
 
+  // Different letters never sound alike, so every misspelling is a new arrangement.
+  claim every later in 0..message.size {
+    every earlier in 0..later {
+      message[earlier] == message[later] or result[earlier] != result[later]
+    }
+  }
+
   List.filled_by(
     message.size,
     rack => phrase_for(message[rack], word_seed(message, rack), chord_at(rack)),
