@@ -47,10 +47,36 @@ pub fn compose(message: [Glyph]) -> List<Phrase> {
     }
   }
 
-  List.filled_by(
-    message.size,
-    rack => phrase_for(message[rack], word_seed(message, rack), chord_at(rack)),
-  )
+  var phrases = List<Phrase>()
+  for rack, glyph in message {
+    invariant every earlier in 0..rack { may_play(message[earlier], phrases[earlier]) }
+
+    usual = phrase_for(glyph, word_seed(message, rack), chord_at(rack))
+    is_taken = any earlier in 0..rack { phrases[earlier] == usual and message[earlier] != glyph }
+    phrases.push(if is_taken { signature(glyph) } else { usual })
+  }
+
+  phrases
+}
+
+// Each glyph has one phrase that no other can have. It's the glyph's whole contour, a step higher
+// than that of the last glyph with the same one.
+const signatures: List<Phrase> = Glyph.all.map(glyph => {
+  outline = contour(glyph.temper)
+  height = Glyph.all[..Int(glyph)].count(other => contour(other.temper) == outline)
+  lowest = outline.min() else panic("a contour has notes")
+  outline.map(place => some(scale[height + place - lowest]))
+})
+
+// Whether the phrase is no other glyph's signature.
+spec fn may_play(glyph: Glyph, phrase: Phrase) -> Bool {
+  every other: Glyph { other == glyph or phrase != signatures[Int(other)] }
+}
+
+fn signature(glyph: Glyph) -> Phrase {
+  claim may_play(glyph, result)
+
+  signatures[Int(glyph)]
 }
 
 // A number that depends on every letter of the word that this rack is in.
@@ -61,6 +87,8 @@ fn word_seed(message: [Glyph], rack: Size) -> Int {
 }
 
 fn phrase_for(glyph: Glyph, word_seed: Int, chord: Chord) -> Phrase {
+  claim may_play(glyph, result)
+
   rhythm: Str = match glyph.temper {
     :luggage => "...."
     :wheel => "xxxx"
