@@ -1,7 +1,7 @@
 import ./alphabet { glyph_for }
 import ./design { first_design }
 import ./hazards { Hazard }
-import ./samples { any_show }
+import ./samples { any_show, show_of }
 
 test "the commentary names the rack that's in trouble, and the word that it spells" {
   show = Show(first_design())
@@ -11,6 +11,12 @@ test "the commentary names the rack that's in trouble, and the word that it spel
     "The W takes five people to stop.",
     "Now it says BOWEL. The band plays on.",
   ]
+}
+
+test "the sky doesn't say that ON is not a word" {
+  show = show_of("No")
+  expect show.says(show.script.scenes[3].line) == "ON"
+  expect not remark(show, 3).contains("not a word")
 }
 
 test "every remark can be chalked" (glyphs: List<Glyph>, heights: List<u8>, hazards: List<Hazard>) {
