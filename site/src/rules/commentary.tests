@@ -1,6 +1,7 @@
 import ./alphabet { glyph_for }
 import ./design { first_design }
 import ./hazards { Hazard }
+import ./lexicon { Lexicon, vocabulary }
 import ./samples { any_show, show_of }
 
 test "the commentary names the rack that's in trouble, and the word that it spells" {
@@ -17,6 +18,21 @@ test "the sky doesn't say that ON is not a word" {
   show = show_of("No")
   expect show.says(show.script.scenes[3].line) == "ON"
   expect not remark(show, 3).contains("not a word")
+}
+
+test "what the sky says of a spelling is true" (choices: (u16, u16), hazards: List<Hazard>) {
+  set_time_limit(120s)
+  words = [choices.0, choices.1].map(it => vocabulary[Int(it) % vocabulary.size].utf8_lossy())
+  for typed in [words[0], words.join(" ")] {
+    show = show_of(typed, hazards: hazards)
+    lexicon = Lexicon(typed.bytes)
+    for index, scene in show.script.scenes {
+      (line, sky) = (show.says(scene.line), remark(show, index))
+      if lexicon.makes_sense(line.bytes) { expect not sky.contains("not a word") }
+      if sky.strip_prefix("Now it says ") is some(news) { expect line.contains(news.cut('.').0) }
+      if sky.starts_with("No harm done") { expect line == typed }
+    }
+  }
 }
 
 test "every remark can be chalked" (glyphs: List<Glyph>, heights: List<u8>, hazards: List<Hazard>) {
