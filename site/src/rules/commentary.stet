@@ -75,6 +75,6 @@ const reassurances: List<Text> = [
 ]
 
 fn on_misspelling(word: Text?, earlier: Size) -> Text {
-  news: Text = if word is some(said) { "Now it says {said}." } else { "That is not a word." }
+  news: Text = if word is some(said) { "Now it says {said}." } else { "Gravity can't spell." }
   "{news} {reassurances[earlier % reassurances.size]}"
 }
