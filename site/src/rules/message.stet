@@ -13,6 +13,10 @@ pub type Refusal = empty | too_long(extra: Int) | unknown(Char)
 
 pub fn read_message(typed: Str) -> Message {
   claim if succeeds { letters_of(result) == letters_typed(typed.chars.list()) }
+  claim if can_be_chalked(typed.chars.list(), 24)
+      and not letters_typed(typed.chars.list()).is_empty() {
+    succeeds
+  }
 
   glyphs = read_glyphs(typed.chars.list())
   if glyphs.is_empty() { fail Refusal.empty }
@@ -21,6 +25,9 @@ pub fn read_message(typed: Str) -> Message {
 }
 
 pub fn read_small_print(typed: Str) -> SmallPrint {
+  claim if succeeds { letters_of(result) == letters_typed(typed.chars.list()) }
+  claim if can_be_chalked(typed.chars.list(), 48) { succeeds }
+
   glyphs = read_glyphs(typed.chars.list())
   if glyphs.size > max_small_print { fail Refusal.too_long(glyphs.size - max_small_print) }
   glyphs
@@ -29,7 +36,9 @@ pub fn read_small_print(typed: Str) -> SmallPrint {
 // Leaves one space between words, and none at either end.
 fn read_glyphs(typed: [Char]) -> List<Glyph> {
   claim fails == typed.any(c => glyph_for(c) is none)
-  claim if succeeds { letters_of(result) == letters_typed(typed) }
+  claim if succeeds {
+    letters_of(result) == letters_typed(typed) and result.size <= typed.size
+  }
 
   var glyphs = List<Glyph>(), is_after_space = false
   for c in typed {
@@ -43,6 +52,10 @@ fn read_glyphs(typed: [Char]) -> List<Glyph> {
   }
 
   glyphs
+}
+
+spec fn can_be_chalked(typed: [Char], room: Int) -> Bool {
+  typed.size <= room and typed.all(c => glyph_for(c) is not none)
 }
 
 spec fn letters_of(glyphs: [Glyph]) -> [Char] {

@@ -32,7 +32,8 @@ pub type Show {
   claim @script.top + (@message.size - 1) * slot_width / 2 == @road.summit
 
 pub fn Show.new(design: Design) -> Show {
-  claim result.message == design.message
+  claim result.message == design.message and result.small_print == design.small_print
+  claim result.road.hill == Hill(design.sketch) and result.hazards == design.hazards
 
   // Every design gets a show, so the claims about shows leave no design out.
   claim never panics
@@ -106,6 +107,17 @@ pub proof fn nobody_is_named_by_accident(show: Show, index: Size, name: Spelling
   claim scene.act.word() != some(name)
 
   prove spelling == scene.line.arrange(typed)
+  prove may_stand(typed, scene.line, scene.act.word())
+}
+
+// The sky never names a word that the racks don't spell, and the slate can find it to color it.
+pub proof fn a_picked_word_is_really_spelled(show: Show, index: Size) {
+  require index < show.script.scenes.size
+
+  spec scene = show.script.scenes[index]
+  spec typed = spelling_of(show.message)
+  claim if scene.act.word() is some(word) { scene.line.arrange(typed).contains(word) }
+
   prove may_stand(typed, scene.line, scene.act.word())
 }
 

@@ -38,7 +38,8 @@ pub fn may_spell(typed: [u8], spelling: [u8]) -> Bool {
 
 // Coloring a word sets it apart, and so too the pale letters on each side of it.
 pub fn may_pick_out(typed: [u8], spelling: [u8], word: [u8]) -> Bool {
-  not names_people(typed)
+  spelling.contains(word)
+    and not names_people(typed)
     and may_stand_alone(typed, word)
     and may_set_apart(typed, spelling.replace_first(word, concat([" ", word, " "])))
 }
