@@ -2,6 +2,7 @@ import ../picture/chalk { at }
 import ../picture/figure { Figure }
 import ../picture/frame { frame_at }
 import ../picture/lettering { glyph_path }
+import ../picture/props
 import ../picture/racks { letter_weight }
 import ../rules/alphabet { Glyph }
 import ../rules/design { Design, first_design }
@@ -44,6 +45,15 @@ test "the first poster's animation has the dog's mishap and the cart's" {
   poster = Projector(animated_poster(show))
   expect show.readings().map(reading => letters_at(poster, F64(reading.beat) + 0.5))
     == ["FETEBELOW", "FETEBOWEL", "FEETBOWEL", "FETEELBOW", "FETEBELOW"]
+}
+
+test "where the file isn't animated, the cart doesn't stand in front of the banner" {
+  set_time_limit(120s)
+  var design = poster_saying("Wow")
+  design.hazards.move(1, 8)
+  poster = Projector(animated_poster(Show(design)))
+  parasol = poster.strokes.filter(it => it.path == props.hazard(:cart, 0.0)[1].path)
+  expect parasol.map(it => poster.still_opacity(it) else 0.0) == [0.0]
 }
 
 // The file's times are rounded, so a frame is looked at this many beats after it begins.

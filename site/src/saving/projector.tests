@@ -16,14 +16,16 @@ data Animation {
 // `groups` are those that the path is in, from the innermost out.
 pub data Stroke { path: Text, color: Text, width: F64, groups: List<Int> }
 
-pub type Projector { pub readonly strokes: List<Stroke>, groups: List<List<Animation>> }
+data Group { tag: Text, animations: List<Animation> = [] }
+
+pub type Projector { pub readonly strokes: List<Stroke>, groups: List<Group> }
 
 pub fn Projector.new(svg: Str) -> Projector {
-  var strokes = List<Stroke>(), groups = List<List<Animation>>(), open = List<Int>()
+  var strokes = List<Stroke>(), groups = List<Group>(), open = List<Int>()
   for tag in svg.split('<') {
     if tag.starts_with("g ") {
       open.push(groups.size)
-      groups.push([])
+      groups.push(Group { tag })
     } else if tag.starts_with("/g>") {
       _ = open.pop() else panic("no group is open")
     } else if tag.starts_with("path ") and not open.is_empty() {
@@ -34,7 +36,7 @@ pub fn Projector.new(svg: Str) -> Projector {
         groups: open.reversed(),
       })
     } else if tag.starts_with("animate") and attribute(tag, "attributeName") != "d" {
-      groups[open[open.size - 1]].push(animation_of(tag))
+      groups[open[open.size - 1]].animations.push(animation_of(tag))
     }
   }
 
@@ -89,7 +91,7 @@ fn Animation.value_at(self, time: F64) -> Point {
 pub fn Projector.opacity(self, stroke: Stroke, time: F64) -> F64? {
   var opacity = 1.0
   for group in stroke.groups {
-    for animation in @groups[group] {
+    for animation in @groups[group].animations {
       if animation.name == "display" and animation.value_at(time).x == 0.0 { return none }
       if animation.name == "opacity" { opacity *= animation.value_at(time).x }
     }
@@ -102,7 +104,7 @@ pub fn Projector.opacity(self, stroke: Stroke, time: F64) -> F64? {
 pub fn Projector.place(self, stroke: Stroke, time: F64, start: Point) -> Point {
   var point = start
   for group in stroke.groups {
-    for animation in reverse @groups[group] {
+    for animation in reverse @groups[group].animations {
       value = animation.value_at(time)
       angle = value.x.to_radians()
       point = match animation.name {
@@ -120,4 +122,16 @@ pub fn Projector.place(self, stroke: Stroke, time: F64, start: Point) -> Point {
   }
 
   point
+}
+
+// This is what a program that can't animate shows, such as one that prints the file.
+pub fn Projector.still_opacity(self, stroke: Stroke) -> F64? {
+  var opacity = 1.0
+  for group in stroke.groups {
+    tag = @groups[group].tag
+    if attribute(tag, "display") == "none" { return none }
+    if tag.contains(" opacity=") { opacity *= number(attribute(tag, "opacity")) }
+  }
+
+  opacity
 }
