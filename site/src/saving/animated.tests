@@ -96,9 +96,31 @@ fn expect_same_drawings(show: Show, poster: Projector) {
   }
 }
 
+// Unanimated, the file has the finished poster's marks, each in its place and just as faint.
+fn expect_finished_still(show: Show, poster: Projector) {
+  frame = frame_at(show, F64(show.script.beats()))
+  shown = poster.strokes.filter(it => poster.still_opacity(it) is not none)
+  corner = at(50.0, -50.0)
+  var next = scenery.land(show.road).size
+  for (figures, camera) in [(frame.titles, Pose {}), (frame.figures, frame.camera.pose())] {
+    for figure in figures {
+      for mark in figure.drawing.marks(frame.page) {
+        stroke = shown[next]
+        expect stroke.path == mark.path and poster.still_opacity(stroke) == figure.pose.opacity
+        miss = poster.still_place(stroke, corner) - camera.place(figure.pose.place(corner))
+        expect miss.x.hypot(miss.y) < 0.5
+        next += 1
+      }
+    }
+  }
+
+  expect next == shown.size
+}
+
 fn expect_same_show(show: Show) {
   poster = Projector(animated_poster(show))
   expect_same_drawings(show, poster)
+  expect_finished_still(show, poster)
 
   // Places are rounded and thinned, by less than a third of the width of a letter's strokes.
   expect_same_letters(show, poster, 0.0, 4.0)

@@ -135,3 +135,14 @@ pub fn Projector.still_opacity(self, stroke: Stroke) -> F64? {
 
   opacity
 }
+
+pub fn Projector.still_place(self, stroke: Stroke, start: Point) -> Point {
+  var point = start
+  for group in stroke.groups {
+    written = attribute(@groups[group].tag, "transform").replace("matrix(", "").replace(")", "")
+    [a, b, c, d, e, f] = written.split(' ').map(number) else panic("it isn't a matrix")
+    point = at(a, b) * point.x + at(c, d) * point.y + at(e, f)
+  }
+
+  point
+}
