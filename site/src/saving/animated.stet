@@ -101,7 +101,8 @@ fn moving(content: Str, sightings: [Sighting], frames: Int) -> Text {
       or sightings.any(it => channel.of(it.pose) != channel.of(Pose {}))
   )
   motion = used.map(channel => animation(channel, sightings, frames)).join("")
-  "<g transform='{last.pose.transform()}' display='{display}'>{entrances(sightings, frames)}{motion}{content}</g>"
+  "<g transform='{last.pose.transform()}' opacity='{last.pose.opacity}' display='{display}'>"
+    + "{entrances(sightings, frames)}{motion}{content}</g>"
 }
 
 fn animation(channel: Channel, sightings: [Sighting], frames: Int) -> Text {
