@@ -7,7 +7,8 @@ import ../picture/ink { lines_of }
 import ../picture/pose { Pose }
 import ../reading { open_paused, scrub_to }
 import ../rules/alphabet { Glyph, spell }
-import ../rules/design { first_design }
+import ../rules/design { Design, first_design }
+import ../rules/hill { Preset }
 import ../rules/point { Point }
 import ../rules/samples { poster_saying }
 import ../rules/show { Show }
@@ -107,4 +108,14 @@ test "a still of a moment has every letter, with an O that's spinning, or a word
   frame = frame_at(Show(first_design()), time)
   expect letters_in(still, frame) == letters
   expect_words(still, frame)
+}
+
+test "in Lady Young's dip, nothing hides the small print" {
+  set_time_limit(120s)
+  tab = open_paused()
+  tab.type("Announcement", "Sale")
+  tab.click("Lady Young")
+  scrub_to(tab, 10.0)
+  show = Show(Design { ..poster_saying("Sale"), sketch: Preset.lady_young.sketch() })
+  expect_words(save(tab, "This moment"), frame_at(show, 10.0))
 }
