@@ -85,14 +85,14 @@ fn paths_of(figures: [Figure]) -> List<Text> {
   figures.flat_map(figure => figure.drawing.marks(0).map(mark => mark.path))
 }
 
-// In every scene, the file has the page's drawings, one over another in the page's order.
+// In every scene, the file has the page's drawings, in order, with nothing in front of the titles.
 fn expect_same_drawings(show: Show, poster: Projector) {
   land = scenery.land(show.road).map(mark => mark.path)
   for index in 0..show.script.scenes.size {
     beat = F64(show.script.first_beat_of(index) + 2) + just_after
     frame = frame_at(show, beat)
     shown = poster.strokes.filter(it => poster.opacity(it, beat * seconds_per_beat) is not none)
-    expect shown.map(it => it.path) == land + paths_of(frame.titles) + paths_of(frame.figures)
+    expect shown.map(it => it.path) == land + paths_of(frame.figures) + paths_of(frame.titles)
   }
 }
 
@@ -102,7 +102,7 @@ fn expect_finished_still(show: Show, poster: Projector) {
   shown = poster.strokes.filter(it => poster.still_opacity(it) is not none)
   corner = at(50.0, -50.0)
   var next = scenery.land(show.road).size
-  for (figures, camera) in [(frame.titles, Pose {}), (frame.figures, frame.camera.pose())] {
+  for (figures, camera) in [(frame.figures, frame.camera.pose()), (frame.titles, Pose {})] {
     for figure in figures {
       for mark in figure.drawing.marks(frame.page) {
         stroke = shown[next]

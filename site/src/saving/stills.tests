@@ -3,14 +3,17 @@ import codec
 import test_tabs { BrowserTab, becomes_true }
 import ../picture/chalk { Chalk, at }
 import ../picture/frame { Frame, frame_at }
-import ../picture/ink { lines_of }
+import ../picture/ink { lines_of, overlap, patch_round, patches_of }
 import ../picture/pose { Pose }
 import ../reading { open_paused, scrub_to }
 import ../rules/alphabet { Glyph, spell }
 import ../rules/design { Design, first_design }
 import ../rules/hill { Preset }
 import ../rules/point { Point }
-import ../rules/samples { poster_saying }
+import ../rules/samples { awkward_hills, poster_saying, widest_small_print }
+import ../rules/link { link_to }
+import ../rules/message { read_small_print }
+import ../rules/score { final_chord_beat }
 import ../rules/show { Show }
 import ./bitmap { Bitmap }
 
@@ -38,9 +41,18 @@ fn channels_of(chalk: Chalk) -> List<u8> {
 // The slate's pits break up a line, so this looks as far as `reach` on each side. That and `spot`
 // are in the slate's units, and a still has two pixels to each.
 fn is_chalked(still: Bitmap, spot: Point, reach: F64, chalk: Chalk) -> Bool {
+  colors_round(still, spot, reach).any(color => is_shade_of(color, chalk))
+}
+
+fn colors_round(still: Bitmap, spot: Point, reach: F64) -> List<List<u8>> {
   steps = [-1.0, -0.5, 0.0, 0.5, 1.0]
   pixels = steps.flat_map(x => steps.map(y => (spot + at(x, y) * reach) * 2.0))
-  pixels.any(it => is_shade_of(still.color_at(it.x.to_int_clamped(), it.y.to_int_clamped()), chalk))
+  pixels.map(it => still.color_at(it.x.to_int_clamped(), it.y.to_int_clamped()))
+}
+
+// Chalk only stands out if there's something dark beside it.
+fn stands_out(still: Bitmap, spot: Point, reach: F64) -> Bool {
+  colors_round(still, spot, reach).any(color => color[..3].all(level => level < 100))
 }
 
 fn points_along(path: Str) -> List<Point> { lines_of(path).flat_map(it => it) }
@@ -83,6 +95,7 @@ fn expect_words(still: Bitmap, frame: Frame) {
     for mark in words {
       spots = points_along(mark.path).map(point => title.pose.place(point))
       expect spots.filter(spot => not is_chalked(still, spot, 2.0, mark.chalk)) == []
+      expect spots.filter(spot => not stands_out(still, spot, 1.25 * mark.width)) == []
     }
   }
 }
@@ -118,4 +131,36 @@ test "in Lady Young's dip, nothing hides the small print" {
   scrub_to(tab, 10.0)
   show = Show(Design { ..poster_saying("Sale"), sketch: Preset.lady_young.sketch() })
   expect_words(save(tab, "This moment"), frame_at(show, 10.0))
+}
+
+// How many of the figures' lines cross the commentary or the small print.
+fn crowding(frame: Frame) -> Int {
+  words =
+    frame.titles.map(it => patch_round(patches_of(it.drawing.marks(0)).flat_map(patch => patch)))
+  frame.figures.filter(it => it.pose.opacity > 0.0).sum(figure => {
+    patches_of(figure.drawing.marks(frame.page)).count(patch => {
+      placed = patch.map(it => frame.camera.pose().place(figure.pose.place(it)))
+      words.any(it => overlap(it, placed))
+    })
+  })
+}
+
+fn most_crowded_beat(show: Show) -> F64 {
+  beats = List.filled_by(final_chord_beat(show.script), beat => F64(beat))
+  beats.max_by(beat => crowding(frame_at(show, beat))) else panic("a show has beats")
+}
+
+test "on any hill, the words in the corners can be read when they're most crowded" {
+  set_time_limit(120s)
+  var design = poster_saying("Sale")
+  design.sketch = awkward_hills()[each(0..awkward_hills().size)]
+  design.small_print = read_small_print(widest_small_print)
+  for _ in 0..3 { design.hazards.add(:cart) }
+  (link, show) = (link_to(design), Show(design))
+  beat = most_crowded_beat(show)
+  tab = open_paused(
+    address: "/?say={link.say}&print={link.print}&road={link.road}&hill={link.hill}"
+  )
+  scrub_to(tab, beat)
+  expect_words(save(tab, "This moment"), frame_at(show, beat))
 }

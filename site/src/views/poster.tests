@@ -22,3 +22,14 @@ test "the page chalks each letter's strokes, in its color and its place" with te
     expect tab.attribute(strokes, "stroke") == chalk.color
   }
 }
+
+test "the page draws nothing in front of the commentary or the small print" with test_tabs {
+  tab = open_paused()
+  time = each(19.0, 122.0)
+  scrub_to(tab, time)
+  for title in frame_at(Show(first_design()), time).titles {
+    for mark in title.drawing.marks(0) {
+      expect tab.count(css(".world ~ g > path[d='{mark.path}'][stroke='{mark.chalk.color}']")) == 1
+    }
+  }
+}
