@@ -38,7 +38,7 @@ A word also counts as set apart if only a mark splits it, as in A-PE, or if it's
 |-|-|-|
 | Every design gets a show. | For any accepted announcement, hill and hazards, making the show ends and doesn't panic. Scoring a beat doesn't panic either. | That drawing and saving a show don't panic. |
 | No letter is added or lost. | An announcement or small print that fits and can be chalked is accepted, and has the letters that were typed, in order. The line in every scene has exactly the announcement's letters. | That the page draws each of them once, that every glyph can be read back from a still's pixels, that the animated SVG has the page's letters on every frame, and that spaces fall between the right words. |
-| No letter is made unreadable. | At every point of a move, any two racks have places a whole slot or a whole lane apart. The hill's posts never rise or fall by more than 3 in 5. | That once they're drawn on the hill and wobbling, letters don't overlap, fade, shrink away, leave the slate or get covered, and that none but the O tips past 45°. That they keep clear of the commentary, the bunting, the banner and the small print, and that nothing covers the small print on the finished poster. On the way up, a rack, a supporter or a hazard may pass in front of it. |
+| No letter is made unreadable. | At every point of a move, any two racks have places a whole slot or a whole lane apart. The hill's posts never rise or fall by more than 3 in 5. | That once they're drawn on the hill and wobbling, letters don't overlap, fade, shrink away, leave the slate or get covered, and that none but the O tips past 45°. That they keep clear of the commentary, the bunting, the banner and the small print. That the commentary and the small print are in front of all that moves, and stand out from it. |
 | The message reaches the top, correctly spelled, on the final chord. | Every show's last scene is the final chord, with the racks in order and centered on the road's summit. Each scene begins as the one before it ended, and none ends further back than it began. No post of the hill is higher than its summit. | That the chord is scored on that beat. |
 | The players never drop the beat. | The score has a stroke of the iron on every beat of every scene, up to the final chord. Each stretch of playing cues its beats once each, in order, and keeps two ahead of the picture. | That cues have the right times, that a stretch isn't broken by a slow frame, and that each beat reaches the speakers and a video's soundtrack, once and on time. That every letter always has its player. |
 | Phrases sound in the order that the racks stand. | Whenever the band sets off, spelled rightly or not, the lead pans are scored with the pitches of each rack's phrase, a rack to a beat from left to right, and the scene lasts until all have had their turn. Different letters never have the same phrase, so every misspelling is a new arrangement. | The later rounds of the tune, which go on through rolls and hauls. Each note's time within its beat, and how a phrase is composed. |

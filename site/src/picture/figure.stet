@@ -48,7 +48,7 @@ pub fn Drawing.marks(self, page: Int) -> List<Mark> {
   }
 }
 
-// From back to front. The letters are last, so nothing can be drawn over one.
+// From back to front. The letters are last, so no other figure can be drawn over one.
 pub type Layer = sky | road | far_lane | near_lane | verge | luggage | letters
 
 // Figures are drawn in order of depth. No two in a frame have the same one.

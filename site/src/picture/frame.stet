@@ -11,7 +11,7 @@ import ./pose { Pose }
 import ./roadside
 import ./titles { banner_pose }
 
-// `figures` are seen through the camera. `titles` are fixed to the slate, behind the figures.
+// `figures` are seen through the camera. `titles` are fixed to the slate, in front of the figures.
 pub data Frame { camera: Camera, page: Int, titles: List<Figure>, figures: List<Figure> }
 
 pub fn frame_at(show: Show, time: F64) -> Frame {

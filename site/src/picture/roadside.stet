@@ -21,7 +21,7 @@ pub fn hazard_figures(show: Show, instant: Instant, hazard: Hazard) -> List<Figu
   } else {
     size = if hazard.kind == :dog { 1.35 } else { 1.15 }
 
-    // They're rubbed out as the banner goes up, or they could hide its words.
+    // They're rubbed out as the banner goes up, or they'd be left half hidden behind it.
     has_banner = instant.scene.act == :final_chord and not show.small_print.is_empty()
     opacity = if has_banner { 1.0 - eased(instant.progress, 0.0, 0.15) } else { 1.0 }
     pose = Pose { ..standing(road, x, verge), stretch: at(size, size), opacity }

@@ -22,12 +22,15 @@ pub fn remark(text: Str) -> List<Mark> {
     path.add(row_path(row, at(margin, margin + 58.0 * F64(i)), scale))
   }
 
-  [stroke(path, :white, width: 4.5)]
+  on_clean_slate(stroke(path, :white, width: 4.5))
 }
+
+// Rubs out what's just behind the words, so that they can be read whatever goes by.
+fn on_clean_slate(words: Mark) -> List<Mark> { [stroke(words.path, :slate, width: 13.0), words] }
 
 // On the way up, the small print waits in a corner.
 pub fn footnote(text: [Glyph]) -> List<Mark> {
-  [stroke(row_path(text, footnote_corner(text), footnote_scale), :yellow, width: 4.0)]
+  on_clean_slate(stroke(row_path(text, footnote_corner(text), footnote_scale), :yellow, width: 4.0))
 }
 
 // It keeps below this point and to its right.

@@ -24,8 +24,8 @@ pub fn animated_poster(show: Show) -> Text {
     <rect width="100%" height="100%" fill="{Chalk.slate.color}"/>
     {paths(scenery.sky())}
     {moving(paths(scenery.land(show.road)), reel.camera, frames)}
-    {cast(reel.titles, frames)}
     {moving(cast(reel.figures, frames), reel.camera, frames)}
+    {cast(reel.titles, frames)}
     <rect width="100%" height="100%" fill="url(#grain)"/>
     </svg>
     </svg>

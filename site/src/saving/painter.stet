@@ -42,8 +42,8 @@ pub fn Painter.paint(self, land: [Mark], frame: Frame) {
   pen.fill_rect(0, 0, slate_width, slate_height)
   paint_marks(pen, scenery.sky(), Pose {})
   paint_marks(pen, land, frame.camera.pose())
-  paint_figures(pen, frame.titles, frame.page, Pose {})
   paint_figures(pen, frame.figures, frame.page, frame.camera.pose())
+  paint_figures(pen, frame.titles, frame.page, Pose {})
   for row in 0..tiles_across(slate_height) {
     for column in 0..tiles_across(slate_width) {
       pen.draw_image(

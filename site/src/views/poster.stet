@@ -14,10 +14,10 @@ pub view Poster(land: List<Mark>, frame: Frame) {
   <rect width={slate_width} height={slate_height} fill={Chalk.slate.color}/>
   <Marks marks={scenery.sky()}/>
   <g transform={frame.camera.pose().transform()}><Marks marks={land}/></g>
-  <Figures figures={frame.titles} page={frame.page}/>
   <g class="world" transform={frame.camera.pose().transform()}>
     <Figures figures={frame.figures} page={frame.page}/>
   </g>
+  <Figures figures={frame.titles} page={frame.page}/>
   <rect width={slate_width} height={slate_height} fill="url(#grain)"/>
 }
 

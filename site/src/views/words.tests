@@ -53,7 +53,9 @@ test "an announcement that names people has no word picked out, on the slate or 
 test "the small print is in the corner on the way up, and on the banner at the top" {
   tab = open_paused()
   tab.type("Small print", "at 9")
-  corner = css(".slate path[d='{titles.footnote([:a, :t, :space, :nine])[0].path}']")
+  corner = css(
+    ".slate path[d='{titles.footnote([:a, :t, :space, :nine])[1].path}'][stroke='{Chalk.yellow.color}']"
+  )
   banner = css(".slate path[d='{titles.billing([:a, :t, :space, :nine])[2].path}']")
   expect (tab.count(corner), tab.count(banner)) == (1, 0)
   tab.click(css(".running-order li:last-child button"))
