@@ -39,7 +39,7 @@ window.AudioContext = class extends OfflineAudioContext {
 
   get destination() { return this.speakers }
   async resume() {}
-  async close() {}
+  async close() { this.isClosed = true }
 
   createMediaStreamDestination() {
     const { stream } = new RealAudioContext().createMediaStreamDestination()
@@ -59,6 +59,10 @@ window.AudioContext = class extends OfflineAudioContext {
     return this.recording
   }
 }
+
+// Files are counted here, and not downloaded.
+let savedCount = 0
+HTMLAnchorElement.prototype.click = () => savedCount++
 
 const settle = () => scheduler.postTask(() => {})
 
@@ -138,6 +142,18 @@ async function hearTheBand({ silence = 0 } = {}) {
   return tape.position - (scrubber.value - 0.5) * secondsPerBeat / 8
 }
 
+// Returns whether the film was saved.
+async function finishFilming() {
+  while (button("Stop filming")) await frameAfter(0.2)
+  while (!tape.isClosed) await frameAfter(0, { isTapeRunning: false })
+  return savedCount === 1
+}
+
+async function expectFilmAbandoned() {
+  expect(!(await finishFilming()), "it was saved")
+  expect(document.querySelector(".toasts").textContent.includes("held up"), "nobody was told")
+}
+
 const trials = {
   async "every beat of a show is heard once, on time, and none after the final chord"() {
     const start = await hearTheBand()
@@ -150,8 +166,15 @@ const trials = {
 
   async "every beat is on a film's soundtrack"() {
     await click("Video with sound")
-    while (button("Stop filming")) await frameAfter(0.2)
+    expect(await finishFilming(), "it wasn't saved")
     expectBeats(downbeats(await tape.finish(), 2), finalChordBeat + 1, 0.4)
+  },
+
+  async "a film that loses beats to a freeze isn't handed over as if it were whole"() {
+    await click("Video with sound")
+    await watch(4, { gap: 0.2 })
+    await frameAfter(5)
+    await expectFilmAbandoned()
   },
 
   async "after a jump, the beat is the new place's, and nothing is heard once it's muted"() {
