@@ -143,8 +143,8 @@ async function hearTheBand({ silence = 0 } = {}) {
 }
 
 // Returns whether the film was saved.
-async function finishFilming() {
-  while (button("Stop filming")) await frameAfter(0.2)
+async function finishFilming({ gap = 1 } = {}) {
+  while (button("Stop filming")) await frameAfter(gap)
   while (!tape.isClosed) await frameAfter(0, { isTapeRunning: false })
   return savedCount === 1
 }
@@ -166,7 +166,7 @@ const trials = {
 
   async "every beat is on a film's soundtrack"() {
     await click("Video with sound")
-    expect(await finishFilming(), "it wasn't saved")
+    expect(await finishFilming({ gap: 0.2 }), "it wasn't saved")
     expectBeats(downbeats(await tape.finish(), 2), finalChordBeat + 1, 0.4)
   },
 
@@ -244,6 +244,30 @@ const trials = {
     await click("Pause")
     expectBeats(downbeats(await tape.finish()), 7, start)
   },
+}
+
+// Each is when it comes, how long it lasts, and whether the film has to come through it.
+const holdUps = {
+  freeze: [[0, 1, true], [0, 5, true], [3, 1, true], [0.2, 2], [3, 1.3], [3, 2], [60, 3]],
+  "phone call": [[0, 3, true], [3, 2]],
+}
+
+for (const [kind, cases] of Object.entries(holdUps)) {
+  for (const [when, seconds, mustBeSaved] of cases) {
+    trials[`after a ${kind} of ${seconds} s at ${when} s, a saved film has every beat`] = async () => {
+      await click("Video with sound")
+      await watch(when, { gap: 0.2 })
+      if (kind === "freeze") await frameAfter(seconds)
+      else await watch(seconds, { gap: 0.2, isTapeRunning: false })
+      if (!mustBeSaved && !(await finishFilming())) return expectFilmAbandoned()
+      expect(await finishFilming(), "it wasn't saved")
+
+      // The recorder runs on while the tape doesn't, so that would leave a hole in the tune.
+      expect(kind === "freeze" || when === 0, "it was saved with a silence")
+      const times = downbeats(await tape.finish(), 2)
+      expectBeats(times, finalChordBeat + 1, times[0])
+    }
+  }
 }
 
 // Each trial has a fresh page.
