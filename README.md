@@ -46,9 +46,9 @@ A word also counts as set apart if only a mark splits it, as in A-PE, or if it's
 | No hurtful word is spelled. | No scene's letters spell a listed word that the announcement's didn't. No listed word stands alone or is a scene's picked word, unless it was typed. | What's on the list, how a line is cut into letters and words, a final S, and words that a mark splits or that are left pale. |
 | No word joke is made about people. | No word from the list of people is a scene's picked word, or stands alone unless it was typed. If the announcement has such a word, no scene has a picked word, and no entry of three letters or more from the lists of ordinary and unfortunate words stands alone, unless it was typed. | The same as in the row above. Also that the racks are still rearranged, and that the slate, the row and the sky only show a scene's picked word. |
 
-The proofs take Stet's libraries on trust, and assume that memory doesn't run out. No rule rests on a check at run time.
+The proofs take Stet's libraries on trust, and assume that memory doesn't run out. That a video hasn't been held up is checked as it's filmed, and no other rule rests on a check at run time.
 
-test/listen.py records the built page's sound in Chromium, on clocks that it moves by hand, and finds the first poster's beats in the samples. A freeze of up to two beats doesn't disturb them. After a longer one, or in a hidden tab, the band waits and then goes on from the next beat, but a video doesn't wait, and loses those beats. If the audio clock stops, as for a phone call, the sound rejoins the picture afterward.
+test/listen.py records the built page's sound in Chromium, on clocks that it moves by hand, and finds the first poster's beats in the samples. A freeze of up to two beats doesn't disturb them. After a longer one, or in a hidden tab, the band waits and then goes on from the next beat, and if the audio clock stops, as for a phone call, the sound rejoins the picture afterward. A video can't wait, so a longer freeze or such a stop ends the filming with a message, and nothing is saved.
 
 No test decodes a saved video, and the animated SVG is played by a model of a browser and not a real one. The pan's pitch and loudness are measured, but nobody has yet judged it by ear.
 

@@ -1,10 +1,12 @@
 // Records the show as a video with its sound. A browser can only do that as the show plays.
 import browser
+import widgets/toasts
 import ../picture/frame { frame_at }
 import ../picture/scenery
 import ../rules/alphabet { spell }
 import ../rules/score { seconds_per_beat }
 import ../rules/show { Show }
+import ../sound/cues { longest_frame }
 import ../sound/speaker { Speaker }
 import ./downloads { apologize, file_name }
 import ./painter { Painter }
@@ -52,30 +54,45 @@ pub action record(show: Show) {
   recorder =
     MediaRecorder(stream, mime_type: format.mime_type, video_bits_per_second: bits_per_second)
   recorder.start()
-  is_complete = await perform(show, painter, edit speaker, context)
+  ending = await perform(show, painter, edit speaker, context)
   recorder.stop()
   @progress = none
-  if is_complete {
+  if ending == :complete {
     footage = (await recorder.next_dataavailable()).data
     Files.download(File([footage], file_name(spell(show.message), format.extension)))
+  } else if ending == :held_up {
+    toasts.show("The page was held up, and that spoiled the video. Please film it again.", kind: :error)
   }
 
   await context.close()
 }
 
-// Returns false if it's canceled. It waits on a timer, since a hidden tab gets no frames.
-fn perform(show: Show, painter: Painter, edit speaker: Speaker, context: AudioContext) -> Bool {
+type Ending = complete | canceled | held_up
+
+// It waits on a timer, since a hidden tab gets no frames.
+fn perform(show: Show, painter: Painter, edit speaker: Speaker, context: AudioContext) -> Ending {
   land = scenery.land(show.road)
-  start = context.current_time + lead_in
   @progress = 0.0
+  while @progress is not none and not speaker.is_ready() {
+    painter.paint(land, frame_at(show, 0.0))
+    await sleep(16ms)
+  }
+
+  var now = context.current_time, last_moved = page_seconds()
+  start = max(now, lead_in)
   while @progress is not none {
-    time = (context.current_time - start) / seconds_per_beat
-    if time > F64(show.script.beats()) { return true }
+    // The recorder doesn't wait for a frozen page or a stopped audio clock, so it has lost a beat.
+    if page_seconds() - last_moved > longest_frame { return :held_up }
+    if context.current_time > now { (now, last_moved) = (context.current_time, page_seconds()) }
+    time = (now - start) / seconds_per_beat
+    if time > F64(show.script.beats()) { return :complete }
     @progress = max(time, 0.0) / F64(show.script.beats())
     speaker.follow(show, time)
     painter.paint(land, frame_at(show, max(time, 0.0)))
     await sleep(16ms)
   }
 
-  false
+  :canceled
 }
+
+fn page_seconds() -> F64 { window.performance.now() / 1000.0 }
