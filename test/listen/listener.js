@@ -177,6 +177,27 @@ const trials = {
     await expectFilmAbandoned()
   },
 
+  async "a film doesn't become a slide show in a tab that's hidden and silent"() {
+    let paintings = 0
+    CanvasRenderingContext2D.prototype.fillRect = () => paintings++
+
+    // Such a tab gets no frames, and its timers fire once a second.
+    const setPromptTimeout = setTimeout
+    window.setTimeout = (callback, ms) => setPromptTimeout(callback, Math.max(ms, 1000))
+    window.requestAnimationFrame = () => 0
+    await click("Video with sound")
+    await watch(3, { gap: 0.04 })
+    expect(paintings >= 3 * 20, `it painted ${paintings} pictures in 3 s`)
+  },
+
+  async "filming can be stopped while the audio clock is stuck"() {
+    await click("Video with sound")
+    await watch(1, { gap: 0.2 })
+    await click("Stop filming")
+    await watch(0.1, { isTapeRunning: false })
+    expect(tape.isClosed, "it's still filming")
+  },
+
   async "after a jump, the beat is the new place's, and nothing is heard once it's muted"() {
     const start = await hearTheBand()
     await watch(2.4)
