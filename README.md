@@ -6,6 +6,7 @@ A poster maker. Each letter of your announcement becomes a steelband's wheeled r
     stet prove           # proves the claims
     stet test            # runs the tests, some of them in Chromium
     stet test --scripts  # also listens to the built page, which needs Python 3.10
+    stet build && slow/watch.py site/tmp/site   # plays saved files back
 
 It's written in Stet, whose pages are experimental, and it has been tried only in Chromium.
 
@@ -50,7 +51,7 @@ The proofs take Stet's libraries on trust, and assume that memory doesn't run ou
 
 test/listen.py records the built page's sound in Chromium, on clocks that it moves by hand, and finds the first poster's beats in the samples. A freeze of up to two beats doesn't disturb them. After a longer one, or in a hidden tab, the band waits and then goes on from the next beat, and if the audio clock stops, as for a phone call, the sound rejoins the picture afterward. A video can't wait, so a longer freeze or such a stop ends the filming with a message, and nothing is saved.
 
-No test decodes a saved video, and the animated SVG is played by a model of a browser and not a real one. The pan's pitch and loudness are measured, but nobody has yet judged it by ear.
+slow/watch.py plays one saved SVG in Chromium, and decodes one video, which it films in a hidden tab. It runs in real time, so the gate leaves it out. Other shows' SVGs are played by a model of a browser. The pan's pitch and loudness are measured, but nobody has yet judged it by ear.
 
 ## The code
 

@@ -60,6 +60,14 @@ window.AudioContext = class extends OfflineAudioContext {
   }
 }
 
+// The page hears that one of these has ended on its next frame, and not while the tape is wound.
+const silences = new Set()
+
+window.ConstantSourceNode = class extends ConstantSourceNode {
+  start() {}
+  stop(when) { silences.add(Object.assign(this, { due: when })) }
+}
+
 // Files are counted here, and not downloaded.
 let savedCount = 0
 HTMLAnchorElement.prototype.click = () => savedCount++
@@ -74,6 +82,12 @@ async function frameAfter(seconds, { isTapeRunning = true, lateness = 0 } = {}) 
   timers.forEach((timer, id) => {
     if (timer?.due <= pageTime && delete timers[id]) timer.callback()
   })
+
+  for (const silence of silences) {
+    if (silence.due <= tape.position && silences.delete(silence)) {
+      silence.dispatchEvent(new Event("ended"))
+    }
+  }
 
   await settle()
 }

@@ -69,13 +69,12 @@ pub action record(show: Show) {
 
 type Ending = complete | canceled | held_up
 
-// It waits on a timer, since a hidden tab gets no frames.
 fn perform(show: Show, painter: Painter, edit speaker: Speaker, context: AudioContext) -> Ending {
   land = scenery.land(show.road)
   @progress = 0.0
   while @progress is not none and not speaker.is_ready() {
     painter.paint(land, frame_at(show, 0.0))
-    await sleep(16ms)
+    await next_tick(context)
   }
 
   var now = context.current_time, last_moved = page_seconds()
@@ -89,10 +88,20 @@ fn perform(show: Show, painter: Painter, edit speaker: Speaker, context: AudioCo
     @progress = max(time, 0.0) / F64(show.script.beats())
     speaker.follow(show, time)
     painter.paint(land, frame_at(show, max(time, 0.0)))
-    await sleep(16ms)
+    await next_tick(context)
   }
 
   :canceled
+}
+
+// A hidden tab gets no frames, and if it's silent its timers are slow, so this goes by the audio
+// clock. The timer is for when that has stopped.
+fn next_tick(context: AudioContext) {
+  silence = ConstantSourceNode(context, offset: 0)
+  silence.connect(context.destination)
+  silence.start()
+  silence.stop(context.current_time + 0.016)
+  await race(() => { _ = await silence.next_ended() }, () => await sleep(16ms))
 }
 
 fn page_seconds() -> F64 { window.performance.now() / 1000.0 }
