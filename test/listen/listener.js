@@ -212,6 +212,12 @@ const trials = {
     expect(tape.isClosed, "it's still filming")
   },
 
+  async "filming makes no sound in the room while the sound is off"() {
+    await click("Video with sound")
+    await watch(3, { gap: 0.2 })
+    expect((await tape.finish()).getChannelData(0).every(it => it === 0), "it can be heard")
+  },
+
   async "after a jump, the beat is the new place's, and nothing is heard once it's muted"() {
     const start = await hearTheBand()
     await watch(2.4)
