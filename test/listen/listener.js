@@ -287,6 +287,17 @@ const trials = {
   },
 }
 
+for (const presses of [["Hear the band"], ["Hear the band", "Mute"]]) {
+  for (const label of ["Play", "Bake sale", "Video with sound"]) {
+    trials[`after ${presses.at(-1)}, ${label} is heard only if the sound is on`] = async () => {
+      for (const press of [...presses, "Pause", label]) await click(press)
+      await watch(2, { gap: 0.1 })
+      const isHeard = (await tape.finish()).getChannelData(0).some(it => it !== 0)
+      expect(isHeard === Boolean(button("Mute")), isHeard ? "it can be heard" : "it's silent")
+    }
+  }
+}
+
 // Each is when it comes, how long it lasts, and whether the film has to come through it.
 const holdUps = {
   freeze: [[0, 1, true], [0, 5, true], [3, 1, true], [0.2, 2], [3, 1.3], [3, 2], [60, 3]],
