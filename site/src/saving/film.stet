@@ -1,6 +1,7 @@
 // Records the show as a video with its sound. A browser can only do that as the show plays.
 import browser
 import widgets/toasts
+import ../listening
 import ../picture/frame { frame_at }
 import ../picture/scenery
 import ../rules/alphabet { spell }
@@ -46,7 +47,7 @@ pub action record(show: Show) {
   format = Format.all.first_where(it => MediaRecorder.is_type_supported(it.mime_type))
     else return apologize()
   context = AudioContext()
-  var speaker = Speaker(context)
+  var speaker = Speaker(context, is_aloud: listening.is_on)
   painter = Painter(film_scale)
   @monitor = painter.canvas
   stream = painter.canvas.capture_stream(30)

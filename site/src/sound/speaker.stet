@@ -15,9 +15,9 @@ pub type Speaker {
   playing: Playing? = none,
 }
 
-pub fn Speaker.new(context: AudioContext) -> Speaker {
+pub fn Speaker.new(context: AudioContext, is_aloud: Bool = true) -> Speaker {
   limiter = DynamicsCompressorNode(context, threshold: -6.0, knee: 4.0, ratio: 12.0)
-  limiter.connect(context.destination)
+  if is_aloud { limiter.connect(context.destination) }
   strokes = Voice.all.map(voice => {
     samples = one_stroke(voice)
     buffer = AudioBuffer(length: samples.size, sample_rate: sample_rate)
