@@ -35,6 +35,15 @@ test "a suggestion fills the field and starts the show" {
   expect running_order(tab)[1] == "DANGER PARTY"
 }
 
+test "trying a suggestion doesn't lose the announcement" {
+  tab = open_paused()
+  tab.type("Announcement", "Auntie Merle is 80")
+  tab.click("Bake sale")
+  tab.click("Put mine back")
+  expect tab.value("Announcement") == "Auntie Merle is 80"
+    and letters_shown(tab) == "AUNTIEMERLEIS80"
+}
+
 test "an announcement that names people has no word picked out, on the slate or in the row" {
   (message, has_jokes) = each(("Pan players", true), ("Emancipation Day", false))
   pale = css(
