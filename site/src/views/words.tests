@@ -44,6 +44,27 @@ test "trying a suggestion doesn't lose the announcement" {
     and letters_shown(tab) == "AUNTIEMERLEIS80"
 }
 
+test "through any typing and suggestions, the last words typed are there or a press away" {
+  set_time_limit(120s)
+  tab = open_paused()
+  var own: Text = "FETE BELOW"
+  for text in ["Jam", "Café", "Pan"] {
+    match each(0..3) {
+      0 => tab.click(suggestions[text.size % suggestions.size])
+      1 => if tab.is_visible("Put mine back") { tab.click("Put mine back") }
+      else => {
+        tab.type("Announcement", text)
+        own = text
+      }
+    }
+
+    expect tab.is_visible("Put mine back") == (tab.value("Announcement") != own)
+  }
+
+  if tab.is_visible("Put mine back") { tab.click("Put mine back") }
+  expect tab.value("Announcement") == own
+}
+
 test "an announcement that names people has no word picked out, on the slate or in the row" {
   (message, has_jokes) = each(("Pan players", true), ("Emancipation Day", false))
   pale = css(
