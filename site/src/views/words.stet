@@ -6,25 +6,32 @@ import ../studio { Entry }
 const suggestions: List<Text> = ["Bake sale", "Garden party", "Meet Santa", "Live music"]
 
 pub view Words() {
+  // What was in the field before a suggestion took its place.
+  var own: Text? = none
+
+  fn announce(text: Str) {
+    @own = none
+    studio.type_message(text)
+  }
+
   <section>
-    <Field
-      id="message"
-      label="Announcement"
-      entry={studio.message}
-      on.type={studio.type_message(value)}
-    />
-    <div class="suggestions" role="group" aria-label="Announcements to try">
+    <Field id="message" label="Announcement" entry={studio.message} on.type={announce(value)}/>
+    <div class="suggestions" role="group" tabindex="-1" aria-label="Announcements to try">
       <span class="muted">"Try"</span>
       for suggestion in suggestions {
         <button
           class="link"
           on.click={
+            if @own is none { @own = studio.message.text }
             studio.type_message(suggestion)
             playback.play()
           }
         >
           {suggestion}
         </button>
+      }
+      if @own is some(own) {
+        <button class="link" on.click={announce(own)}>"Put mine back"</button>
       }
     </div>
     <Field
