@@ -30,6 +30,15 @@ test "a hill can be drawn straight onto the slate, and undone" {
   expect tab.attribute("Laventille", "aria-pressed") == "true" and tab.is_disabled("Undo")
 }
 
+test "a hill of one's own can be made with just the keyboard" {
+  tab = open_paused()
+  tab.press_in("Shape it with sliders", "enter")
+  tab.press_in("Height 5 of 9", "up")
+  expect tab.attribute("Laventille", "aria-pressed") == "false" and tab.count(css(".sign")) == 2
+  tab.press_in("Undo", "enter")
+  expect tab.attribute("Laventille", "aria-pressed") == "true"
+}
+
 test "a click, a short stroke and an interrupted one all leave the hill alone" {
   tab = open_paused()
   tab.click(slate)
