@@ -1,5 +1,7 @@
+import random
 import test_tabs { BrowserTab, css, wait }
 import ../reading { open_paused, running_order }
+import ../rules/hill { is_turned_round, sketch_of }
 
 with test_tabs
 
@@ -37,6 +39,20 @@ test "a hill of one's own can be made with just the keyboard" {
   expect tab.attribute("Laventille", "aria-pressed") == "false" and tab.count(css(".sign")) == 2
   tab.press_in("Undo", "enter")
   expect tab.attribute("Laventille", "aria-pressed") == "true"
+}
+
+test "the sliders make the same hill as a line that's drawn through their heights" {
+  set_time_limit(120s)
+  var rng = random.new(each(0..4))
+  heights = List.filled_by(9, _ => 180 + 20 * rng.below(32))
+  tab = open_paused()
+  tab.click("Shape it with sliders")
+  for i, height in heights { tab.type("Height {i + 1} of 9", "{height}") }
+  wait(1s)
+  stroke = List.filled_by(9, i => at(200.0 * F64(i), 1000.0 - F64(heights[i])))
+  drawn = sketch_of(stroke) else panic("it spans the slate")
+  expect tab.address().cut_text("hill=").1 == drawn.map(height => "{height}").join("-")
+  expect tab.has_text(css("details"), "other side") == is_turned_round(drawn)
 }
 
 test "a click, a short stroke and an interrupted one all leave the hill alone" {
