@@ -13,7 +13,7 @@ It's written in Stet, whose pages are experimental, and it has been tried only i
 ## Using it
 
 1. **Type an announcement** of up to 24 characters, and small print of up to 48. The band can chalk A to Z, 0 to 9 and `! ? . , ' : - / & $`. Anything else, even an accent, is refused with a message, and nothing can be saved until it's mended.
-2. **Drag across the slate to draw a hill,** or pick one. Cliffs are cut back to a steep road, a level line is given a slope, and a hill that peaks on the left is turned round. A steeper road lets more racks go at once, and in a dip they roll forward.
+2. **Drag across the slate to draw a hill,** or pick one, or shape one with nine sliders, which a keyboard can work. Cliffs are cut back to a steep road, a level line is given a slope, and a hill that peaks on the left is turned round. A steeper road lets more racks go at once, and in a dip they roll forward.
 3. **Put up to five things in the way,** and move them by their signs or sliders. Each causes a mishap, and gravity always causes one more.
 4. **Play or scrub.** The sound is off until you press Hear the band. The row under the slate goes to each misspelling.
 5. **Save it** as a PNG of the finish or of any moment, a silent SVG that loops, or a video with sound, which takes as long to record as the show lasts. The page's address holds the whole design, so a link or a reload brings back the same show.

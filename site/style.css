@@ -118,6 +118,24 @@ main > header {
   .profile { height: 1.5rem; fill: none; stroke: currentColor; stroke-width: 60 }
 }
 
+.heights {
+  display: flex;
+  justify-content: space-between;
+
+  input {
+    appearance: auto;
+    accent-color: var(--chalk-yellow);
+    width: 1.75rem;
+    height: 6rem;
+    writing-mode: vertical-lr;
+    direction: rtl;
+  }
+
+  /* The look's tracks only lie flat. */
+  input::-webkit-slider-runnable-track, input::-webkit-slider-thumb { all: revert }
+  input::-moz-range-track, input::-moz-range-progress, input::-moz-range-thumb { all: revert }
+}
+
 .hazards {
   margin: 0;
   padding: 0;

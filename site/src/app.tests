@@ -86,6 +86,7 @@ test "the page fits a phone" {
   tab = open_paused()
   tab.resize(360, 740)
   tab.paste("Announcement", " WOWMWOWMWOWMW")
+  tab.click("Shape it with sliders")
   expect not tab.overflows_horizontally(css("html"))
 }
 

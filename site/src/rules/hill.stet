@@ -14,8 +14,8 @@ const last_summit = 27
 const steepest_step = 30
 const gentlest_climb = 3
 
-const lowest = 180
-const highest = 800
+pub const lowest = 180
+pub const highest = 800
 
 // The heights as they were drawn, which may have cliffs, or no hill at all.
 pub type Sketch = List<u16> where it.size == post_count
@@ -117,6 +117,20 @@ fn crossing(stroke: [Point], x: F64) -> F64? {
   }
 
   none
+}
+
+// A sketch can also be shaped without a pointer, by a handle on every fourth post.
+pub const posts_per_handle = 4
+
+// Sets one post's height, and runs the ground straight from there to the handle on each side.
+pub fn reshaped(sketch: Sketch, handle_post: Size, height: u16) -> Sketch {
+  List.filled_by(post_count, post => {
+    offset = Int(post) - handle_post
+    if offset == 0 { return height }
+    if offset.abs() >= posts_per_handle { return sketch[post] }
+    neighbor = sketch[handle_post + if offset < 0 { -posts_per_handle } else { posts_per_handle }]
+    u16(Int(height) + (Int(neighbor) - height) * offset.abs() / posts_per_handle)
+  })
 }
 
 // Ready-made hills, named for climbs in Trinidad. Each has nine heights, from edge to edge.

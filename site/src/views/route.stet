@@ -3,7 +3,10 @@ import icons { Icon }
 import ../picture/chalk { at, through }
 import ../playback
 import ../rules/hazards { Kind, last_spot }
-import ../rules/hill { Hill, Preset, post_count, post_spacing }
+import ../rules/hill {
+  Hill, Preset, highest, is_turned_round, lowest, post_count, post_spacing, posts_per_handle,
+  reshaped,
+}
 import ../studio
 import ./survey { HazardPicture }
 
@@ -41,7 +44,35 @@ pub view Hills() {
         </button>
       }
     </div>
+    <Heights/>
   </section>
+}
+
+// The keyboard's way to draw a hill.
+view Heights() {
+  live sketch = studio.design.sketch
+
+  <details>
+    <summary>"Shape it with sliders"</summary>
+    <div class="heights">
+      for post in 0..post_count by posts_per_handle {
+        <input
+          type="range"
+          aria-label="Height {post / posts_per_handle + 1} of {post_count.ceil_div(posts_per_handle)}"
+          min={lowest}
+          max={highest}
+          step="5"
+          value={@sketch[post]}
+          on.input={studio.draw_hill(reshaped(@sketch, post, value))}
+        />
+      }
+    </div>
+    if is_turned_round(@sketch) {
+      <small class="muted">
+        "Its top is on the left, so the band takes it from the other side."
+      </small>
+    }
+  </details>
 }
 
 fn profile(hill: Hill) -> Text {
