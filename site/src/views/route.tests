@@ -114,3 +114,9 @@ test "a hazard that's slid onto another changes places with it" {
   tab.type("Move sleeping dog 1", "7")
   expect tab.value("Move doubles cart 2") == "4"
 }
+
+test "a hazard that's slid past another leaves it where it was" {
+  tab = open_paused()
+  for spot in 5..=8 { tab.type("Move sleeping dog 1", "{spot}") }
+  expect tab.value("Move doubles cart 2") == "7"
+}
