@@ -120,3 +120,36 @@ test "a hazard that's slid past another leaves it where it was" {
   for spot in 5..=8 { tab.type("Move sleeping dog 1", "{spot}") }
   expect tab.value("Move doubles cart 2") == "7"
 }
+
+fn address_after_sliding(tab: BrowserTab, slider: Str, notches: [Int]) -> Text {
+  for notch in notches { tab.type(slider, "{notch}") }
+  wait(1s)
+  tab.address()
+}
+
+test "only where a slider ends up matters, and one Undo takes back its whole slide" {
+  set_time_limit(120s)
+  (slider, notches) = each(
+    ("Move sleeping dog 1", [5, 7, 8, 7]),
+    ("Move doubles cart 2", [6, 7, 4, 3]),
+    ("Height 1 of 9", [205, 400, 800, 300]),
+    ("Height 9 of 9", [535, 540, 180, 700]),
+  )
+  (wandering, direct) = (open_paused(), open_paused())
+  for tab in [wandering, direct] { tab.click("Shape it with sliders") }
+  start = wandering.value(slider)
+  expect address_after_sliding(wandering, slider, notches)
+    == address_after_sliding(direct, slider, notches[3..])
+  wandering.click("Undo")
+  expect wandering.value(slider) == start and wandering.is_disabled("Undo")
+}
+
+test "a slide is over once its slider has been left" {
+  tab = open_paused()
+  tab.type("Move sleeping dog 1", "7")
+  tab.press("tab")
+  tab.type("Move sleeping dog 1", "8")
+  expect tab.value("Move doubles cart 2") == "4"
+  tab.click("Undo")
+  expect tab.value("Move sleeping dog 1") == "7"
+}
