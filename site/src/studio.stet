@@ -5,7 +5,7 @@ import ./gesture
 import ./playback
 import ./rules/alphabet { spell }
 import ./rules/hazards { Hazards, Kind, Spot }
-import ./rules/hill { Sketch }
+import ./rules/hill { Sketch, reshaped }
 import ./rules/message { Refusal, read_message, read_small_print }
 import ./rules/show { Show }
 
@@ -60,6 +60,25 @@ pub fn move_hazard(index: Size, spot: Spot) {
   change_route((edit it) => it.hazards.move(index, spot))
 }
 
+// The route as it was before the slider that's in use began to move. Each notch starts again from
+// there, so a slide is one step, and leaves no trace of what it passed.
+var before_slide: Route? = none
+
+pub fn slide_hazard(index: Size, spot: Spot) { slide((edit it) => it.hazards.move(index, spot)) }
+
+pub fn slide_height(post: Size, height: u16) {
+  slide((edit it) => it.sketch = reshaped(it.sketch, post, height))
+}
+
+pub fn end_slide() { @before_slide = none }
+
+fn slide(make_change: fn(edit Route)) {
+  start = @before_slide.take() else copy @route
+  if @route != start { undo_route() }
+  change_route(make_change)
+  @before_slide = start
+}
+
 pub fn undo_route() {
   var earlier = copy @route
   if @history.undo(edit earlier) { take_route(earlier) }
@@ -74,6 +93,7 @@ fn change_route(make_change: fn(edit Route)) {
 
 fn take_route(new_route: Route) {
   gesture.cancel()
+  end_slide()
   @design.sketch = new_route.sketch
   @design.hazards = new_route.hazards
   playback.survey()

@@ -5,7 +5,6 @@ import ../playback
 import ../rules/hazards { Kind, last_spot }
 import ../rules/hill {
   Hill, Preset, highest, is_turned_round, lowest, post_count, post_spacing, posts_per_handle,
-  reshaped,
 }
 import ../studio
 import ./survey { HazardPicture }
@@ -63,7 +62,9 @@ view Heights() {
           max={highest}
           step="5"
           value={@sketch[post]}
-          on.input={studio.draw_hill(reshaped(@sketch, post, value))}
+          on.input={studio.slide_height(post, value)}
+          on.pointerdown={studio.end_slide()}
+          on.blur={studio.end_slide()}
         />
       }
     </div>
@@ -108,7 +109,9 @@ pub view Obstacles() {
             min="0"
             max={last_spot}
             value={hazard.spot}
-            on.input={studio.move_hazard(i, value)}
+            on.input={studio.slide_hazard(i, value)}
+            on.pointerdown={studio.end_slide()}
+            on.blur={studio.end_slide()}
           />
           <button
             class="icon ghost small"
