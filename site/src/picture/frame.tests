@@ -174,6 +174,14 @@ test "on the finished poster, the small print is all on the slate with nothing i
     )
 
     expect in_front.map(it => it.drawing) == []
+
+    // Nor does the banner hide a player.
+    cloth = spread_of(banner.drawing)
+    for figure in frame.figures.filter(it => it.drawing is :player(_)) {
+      body =
+        spread_of(figure.drawing).whole.map(it => frame.camera.pose().place(figure.pose.place(it)))
+      expect not cloth.touches(banner.pose, body)
+    }
   }
 }
 
