@@ -17,7 +17,7 @@ test "through frames of up to two beats, every beat is cued in good time and exa
   }
 }
 
-test "after a freeze of any length, the next beat waits for the picture" (frames: List<u16>) {
+fn expect_cues_in_good_time(frames: [u16]) {
   var run = Run(10.0, 0.0), now = 10.0, time = 0.0
   _ = run.follow(now, time)
   for milliseconds in frames {
@@ -29,6 +29,15 @@ test "after a freeze of any length, the next beat waits for the picture" (frames
       expect cue.when > now - 1e-9 and cue.when.is_near(drawn_at, 0.12 + 1e-9)
     }
   }
+}
+
+test "after a freeze of any length, the next beat waits for the picture" (frames: List<u16>) {
+  expect_cues_in_good_time(frames)
+}
+
+test "a freeze of just over two beats doesn't make a stroke late" {
+  expect_cues_in_good_time([530, 1190])
+  expect_cues_in_good_time([11, 15, 770, 1088, 15, 770, 1088, 1088, 1088, 1088])
 }
 
 test "a jump either way begins a new run, from the beat that it lands in" {
