@@ -40,6 +40,14 @@ test "a freeze of just over two beats doesn't make a stroke late" {
   expect_cues_in_good_time([11, 15, 770, 1088, 15, 770, 1088, 1088, 1088, 1088])
 }
 
+test "nor does any freeze of about that length, wherever in a beat it begins" {
+  for start in 0..540 by 3 {
+    for freeze in 1000..1300 by 3 {
+      expect_cues_in_good_time([u16(start), u16(freeze), u16(freeze)])
+    }
+  }
+}
+
 test "a jump either way begins a new run, from the beat that it lands in" {
   run = Run(10.0, 20.0)
   expect run.is_broken(10.02, 20.5) and run.is_broken(10.02, 19.5)
