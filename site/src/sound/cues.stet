@@ -40,12 +40,13 @@ pub fn Run.follow(edit self, now: F64, time: F64) -> List<Cue> {
   // They begin where the last frame's ended, so none is left out or handed over twice.
   claim @next_beat == old @next_beat + result.size
   claim every i, cue in result { cue.beat == old @next_beat + i }
-  claim @next_beat == max(old @next_beat, beat_at(time) + beats_ahead + 1)
+  claim @next_beat == max(old @next_beat, latest_beat(time) + beats_ahead + 1)
+  claim @next_beat > beat_at(time) + 2
   claim never panics
 
   // If the picture has been held up, the next beat waits for it.
   if @lag(now, time) > max_drift { @origin = now - time * seconds_per_beat }
-  count = max(beat_at(time) + beats_ahead + 1 - @next_beat, 0)
+  count = max(latest_beat(time) + beats_ahead + 1 - @next_beat, 0)
   cues = List.filled_by(count, i => {
     beat = @next_beat + i
     Cue { beat, when: @origin + F64(beat) * seconds_per_beat }
@@ -59,5 +60,8 @@ pub fn Run.follow(edit self, now: F64, time: F64) -> List<Cue> {
 
 // How many seconds the picture is behind the sound.
 fn Run.lag(self, now: F64, time: F64) -> F64 { now - time * seconds_per_beat - @origin }
+
+// The furthest that the sound may have got, since it can drift ahead of the picture.
+fn latest_beat(time: F64) -> Int { beat_at(time + max_drift / seconds_per_beat) }
 
 fn beat_at(time: F64) -> Int { time.floor().to_int_clamped(0, 1_000_000) }
