@@ -48,7 +48,7 @@ A word also counts as set apart if only a mark splits it, as in A-PE, or if it's
 | No letter is made unreadable. | At every point of a move, any two racks have places a whole slot or a whole lane apart. The hill's posts never rise or fall by more than 3 in 5. | That once they're drawn on the hill and wobbling, letters don't overlap, fade, shrink away, leave the slate or get covered, and that none but the O tips past 45°. That they keep clear of the commentary, the bunting, the banner and the small print. That the commentary and the small print are in front of all that moves, and stand out from it. |
 | The message reaches the top, correctly spelled, on the final chord. | Every show's last scene is the final chord, with the racks in order and centered on the road's summit. Each scene begins as the one before it ended, and none ends further back than it began. No post of the hill is higher than its summit. | That the chord is scored on that beat, and that the hill follows the line that was drawn. |
 | The players never drop the beat. | The score has a stroke of the iron on every beat of every scene, up to the final chord. Each stretch of playing cues its beats once each, in order, and keeps two ahead of the picture. | That cues have the right times, that a stretch isn't broken by a slow frame, and that each beat reaches the speakers and a video's soundtrack, once and on time. That every letter always has its player. |
-| Phrases sound in the order that the racks stand. | Whenever the band sets off, spelled rightly or not, the lead pans are scored with the pitches of each rack's phrase, a rack to a beat from left to right, and the scene lasts until all have had their turn. Different letters never have the same phrase, so every misspelling is a new arrangement. | The later rounds of the tune, which go on through rolls and hauls. Each note's time within its beat, and how a phrase is composed. |
+| Phrases sound in the order that the racks stand. | Whenever the band sets off, spelled rightly or not, the lead pans are scored with the pitches of each rack's phrase, a rack to a beat from left to right, and the scene lasts until all have had their turn. Different letters never have the same phrase, so every misspelling is a new arrangement of the phrases. | The later rounds of the tune, which go on through rolls and hauls. Each note's time within its beat, and how a phrase is composed. |
 | The jokes fall on gravity and luggage. | A scene's picked word is one that its racks really spell. | That the search finds real, unfortunate words. It knows about 2,000 English words, and scrambles the message anyway if none fits. |
 | No hurtful word is spelled. | No scene's letters spell a listed word that the announcement's didn't. No listed word stands alone or is a scene's picked word, unless it was typed. | What's on the list, how a line is cut into letters and words, a final S, and words that a mark splits or that are left pale. |
 | No word joke is made about people. | No word from the list of people is a scene's picked word, or stands alone unless it was typed. If the announcement has such a word, no scene has a picked word, and no entry of three letters or more from the lists of ordinary and unfortunate words stands alone, unless it was typed. | The same as in the row above. Also that the racks are still rearranged, and that the slate, the row and the sky only show a scene's picked word. |

@@ -92,6 +92,7 @@ pub proof fn phrases_sound_in_the_order_that_racks_stand(
   claim show.script.locate(beat).0 == index
   claim plays(lead_of(notes_on(show, beat)), compose(show.message)[rack])
 
+  // The beat is in this scene, which started the tune, so it's this slot's turn.
   each_beat_is_in_its_scene(show.script, index, slot, beat)
   prove place_in_tune(show.script, beat) == slot
   prove beat < final_chord_beat(show.script)

@@ -108,6 +108,9 @@ pub proof fn nobody_is_named_by_accident(show: Show, index: Size, name: Spelling
 
   prove spelling == scene.line.arrange(typed)
   prove may_stand(typed, scene.line, scene.act.word())
+
+  // If the name was typed, then no word at all is picked out.
+  prove if words_in(typed).has(name) { names_people(typed) }
 }
 
 // The sky never names a word that the racks don't spell, and the slate can find it to color it.
