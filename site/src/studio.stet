@@ -60,23 +60,29 @@ pub fn move_hazard(index: Size, spot: Spot) {
   change_route((edit it) => it.hazards.move(index, spot))
 }
 
-// The route as it was before the slider that's in use began to move. Each notch starts again from
-// there, so a slide is one step, and leaves no trace of what it passed.
-var before_slide: Route? = none
+type Slider = hazard(index: Size) | height(post: Size)
 
-pub fn slide_hazard(index: Size, spot: Spot) { slide((edit it) => it.hazards.move(index, spot)) }
+// Each notch is worked out from the route that the slide began with. So a slide is one step, and
+// leaves no trace of what it passed.
+data Slide { slider: Slider, start: Route }
 
-pub fn slide_height(post: Size, height: u16) {
-  slide((edit it) => it.sketch = reshaped(it.sketch, post, height))
+var sliding: Slide? = none
+
+pub fn slide_hazard(index: Size, spot: Spot) {
+  slide(:hazard(index), (edit it) => it.hazards.move(index, spot))
 }
 
-pub fn end_slide() { @before_slide = none }
+pub fn slide_height(post: Size, height: u16) {
+  slide(:height(post), (edit it) => it.sketch = reshaped(it.sketch, post, height))
+}
 
-fn slide(make_change: fn(edit Route)) {
-  start = @before_slide.take() else copy @route
+pub fn end_slide() { @sliding = none }
+
+fn slide(slider: Slider, make_change: fn(edit Route)) {
+  start = if @sliding.take() is some(it) and it.slider == slider { it.start } else { copy @route }
   if @route != start { undo_route() }
   change_route(make_change)
-  @before_slide = start
+  @sliding = Slide { slider, start }
 }
 
 pub fn undo_route() {

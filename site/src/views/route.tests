@@ -153,3 +153,16 @@ test "a slide is over once its slider has been left" {
   tab.click("Undo")
   expect tab.value("Move sleeping dog 1") == "7"
 }
+
+test "two fingers on two sliders don't take back each other's slides" {
+  tab = open_paused()
+  tab.resize(1400, 1000)
+  (dog, cart) = ("Move sleeping dog 1", "Move doubles cart 2")
+  box = tab.bounding_box(dog)
+  tab.finger_down(dog, 0.5 * box.width, box.height / 2.0)
+  tab.finger_down(cart, 0.85 * box.width, box.height / 2.0, finger: 2)
+  tab.finger_move(dog, 0.0, box.height / 2.0)
+  tab.finger_up()
+  tab.finger_move(cart, box.width, box.height / 2.0, finger: 2)
+  expect tab.value(dog) == "0" and tab.value(cart) == "8"
+}
