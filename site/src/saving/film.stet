@@ -62,7 +62,10 @@ pub action record(show: Show) {
     footage = (await recorder.next_dataavailable()).data
     Files.download(File([footage], file_name(spell(show.message), format.extension)))
   } else if ending == :held_up {
-    toasts.show("The page was held up, and that spoiled the video. Please film it again.", kind: :error)
+    toasts.show(
+      "The page was held up, and that spoiled the video. Please film it again.",
+      kind: :error,
+    )
   }
 
   await context.close()
