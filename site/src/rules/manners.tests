@@ -3,7 +3,7 @@ import random
 import ../saving/downloads { file_name }
 import ./commentary { remark }
 import ./design { Design }
-import ./hazards { Hazard }
+import ./hazards { Hazard, Hazards }
 import ./hill { Preset }
 import ./message { read_small_print }
 import ./samples { poster_saying, show_of }
@@ -21,9 +21,8 @@ fn words_of(line: Str) -> List<Text> {
   words.filter(word => not word.is_empty())
 }
 
-fn ever_spells(show: Show, word: Str) -> Bool {
-  lines(show).any(line => words_of(line).join("").contains(word))
-}
+fn spells(line: Str, word: Str) -> Bool { words_of(line).join("").contains(word) }
+fn ever_spells(show: Show, word: Str) -> Bool { lines(show).any(line => spells(line, word)) }
 
 fn set_apart(show: Show) -> List<Text> { lines(show).flat_map(line => words_of(line)) }
 fn picked_out(show: Show) -> List<Text> { show.readings().filter_map(reading => reading.word) }
@@ -123,6 +122,58 @@ test "the small print doesn't stop the jokes" {
   small_print = read_small_print(each("", "Emancipation Day"))
   show = Show(Design { ..poster_saying("Fete below"), small_print })
   expect misspellings(show) == ["FETE BOWEL", "FEET BOWEL", "FETE ELBOW"]
+}
+
+// The lines that spell the word, and yet don't have the typed words that it was hidden in.
+fn joined_up(show: Show, word: Str, typed_words: Str) -> List<Text> {
+  lines(show).filter(line => spells(line, word) and not line.contains(typed_words))
+}
+
+fn show_on(hill: Preset, message: Str) -> Show {
+  Show(Design { ..poster_saying(message), sketch: hill.sketch() })
+}
+
+test "the slur across DISCO ON is never joined up, on any hill" {
+  hill = Preset.all[each(0..4)]
+  show = show_on(hill, "Disco on Friday")
+  expect joined_up(show, "COON", "DISCO ON") == []
+  expect misspellings(show).size == 3 and lines(show).last() == "DISCO ON FRIDAY"
+  if hill == :laventille { expect not picked_out(show).is_empty() }
+}
+
+test "nor is the one across KIDS PICNIC, which still skids" {
+  show = show_on(each(Preset.laventille, :savannah), "Kids picnic")
+  expect joined_up(show, "SPIC", "KIDS PICNIC") == []
+  expect misspellings(show)[0] == "SKID PICNIC"
+}
+
+test "the gap that hides a word stays as it was typed" {
+  expect joined_up(show_on(:laventille, "Kids' picnic"), "SPIC", "KIDS' PICNIC") == []
+  expect joined_up(show_on(:laventille, "Mini-golf"), "NIG", "MINI-GOLF") == []
+  expect joined_up(show_on(:paramin, "Mini golf"), "NIG", "MINI GOLF") == []
+}
+
+test "fresh items don't swear, with no hazards or with five" {
+  var design = Design { ..poster_saying("Fresh items"), sketch: Preset.all[each(0..4)].sketch() }
+  for _ in 0..3 { design.hazards.add(:pothole) }
+  if each(false, true) { design.hazards = Hazards() }
+  expect joined_up(Show(design), "SHIT", "FRESH ITEMS") == []
+}
+
+test "an orchestra keeps both of its words hidden, and still gets a real word" {
+  show = Show(poster_saying("Orchestra performs"))
+  expect joined_up(show, each("RAPE", "APE"), "ORCHESTRA PERFORMS") == []
+  expect misspellings(show).size == 3 and not picked_out(show).is_empty()
+}
+
+test "an announcement that hides nothing across a gap keeps its jokes" {
+  (typed, jokes) = each(
+    ("Now open", "NOW NOPE, OWN NOPE, WON OPEN"),
+    ("Quiz night", "QUIT ZNIGH, QUIZ THING, QUIZ NITGH"),
+    ("Pies $1", "SIP E$1, PISE $1, PIES 1$"),
+    ("Fete below", "FETE BOWEL, FEET BOWEL, FETE ELBOW"),
+  )
+  expect misspellings(Show(poster_saying(typed))).join(", ") == jokes
 }
 
 // The ticket's words and some older ones, written out so that a gap in the page's list would show.
