@@ -176,9 +176,9 @@ test "an announcement that hides nothing across a gap keeps its jokes" {
   expect misspellings(Show(poster_saying(typed))).join(", ") == jokes
 }
 
-// The ticket's words and some older ones, written out so that a gap in the page's list would show.
+// The tickets' words and some older ones, written out so that a gap in the page's list would show.
 const insults: List<Text> =
-  words_of("APE SHIT PISS FUCK TWAT WANK COCK DICK PENIS ANUS PORN RAPE NAZI SLUT")
+  words_of("APE SHIT PISS FUCK TWAT WANK COCK DICK PENIS ANUS PORN RAPE NAZI SLUT COON SPIC NIG")
 
 fn is_among(word: Str, list: [Text]) -> Bool { list.any(it => word == it or word == "{it}S") }
 
@@ -226,6 +226,72 @@ test "no show spells a new hurtful word, or brings out one that was hidden" (
     expect insults.filter(word => ever_spells(show, word))
       == insults.filter(word => words_of(typed).join("").contains(word))
     expect (typed, brought_out(show, typed).filter(word => is_among(word, insults))) == (typed, [])
+  }
+}
+
+// An announcement that spells the word across a gap or two. It may do so twice, or have the letters
+// to spell it again somewhere else.
+fn hiding(word: Str, seed: u32) -> Text {
+  var rng = random.new(seed)
+  fringes = ["", "", "S", "E", "AL", "TRE", "A ", " S"]
+  partings = [" ", " ", "-", "' ", "5", ". "]
+  var typed = List<u8>()
+  for round in 0..1 + rng.below(2) {
+    var racks: List<u8> = word.bytes
+    if round == 1 and rng.below(2) == 0 { racks.swap(0, 1) }
+    for _ in 0..1 + rng.below(2) {
+      at = 1 + rng.below(racks.size - 1)
+      racks = concat([racks[..at], partings[rng.below(partings.size)], racks[at..]])
+    }
+
+    typed.extend(concat([fringes[rng.below(fringes.size)], racks]))
+  }
+
+  typed.extend(fringes[rng.below(fringes.size)])
+  typed.first_items(24).utf8_lossy()
+}
+
+// The slots of the first letter and the last, for each time that the line spells the word.
+fn places_of(word: Str, line: Str) -> List<(Int, Int)> {
+  slots = List.filled_by(line.size, slot => Int(slot)).filter(slot => line[slot] is 'A'..='Z')
+  var places = List<(Int, Int)>()
+  for at in 0..=slots.size - word.size {
+    run = slots[at..at + word.size]
+    if run.map(slot => line[slot]) == word.bytes { places.push((run[0], run[run.size - 1])) }
+  }
+
+  places
+}
+
+// Whether the line spells the word anywhere but in the whole typed words that do.
+fn joins_up(word: Str, line: Str, typed: Str) -> Bool {
+  var excused = List<Int>()
+  for (first, last) in places_of(word, typed) {
+    var start = first, end = last
+    while typed.bytes.get(start - 1) is some('A'..='Z') { start -= 1 }
+    while typed.bytes.get(end) is some('A'..='Z') { end += 1 }
+    for slot in 0..line.size {
+      if line.bytes[slot..].starts_with(typed.bytes[start..end]) {
+        excused.push(slot + first - start)
+      }
+    }
+  }
+
+  places_of(word, line).any(((first, _)) => not excused.has(first))
+}
+
+test "no show joins up a hurtful word that its announcement spells only across a gap" (
+  seed: u32,
+  hill: Preset,
+  hazards: List<Hazard>,
+) {
+  set_time_limit(120s)
+  for insult in insults {
+    said = lines(show_of(hiding(insult, seed), hill, hazards))
+    typed = said[0]
+    for word in insults.filter(it => not typed.contains(it)) {
+      expect (typed, said.filter(line => joins_up(word, line, typed))) == (typed, [])
+    }
   }
 }
 

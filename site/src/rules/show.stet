@@ -1,6 +1,7 @@
 // Directs a show: where the trouble is, what it spells, and when the crew puts it right.
 import ./alphabet { Glyph, spell }
 import ./design { Design }
+import ./gaps { is_only_in_typed_words }
 import ./hazards { Hazards, last_spot, percent_of }
 import ./hill { Hill }
 import ./lexicon { Lexicon, Spelling, vocabulary }
@@ -73,6 +74,21 @@ pub proof fn no_hurtful_word_is_added(show: Show, index: Size, word: Spelling) {
   claim if letters_in(spelling).contains(word) { letters_in(typed).contains(word) }
   claim if words_in(spelling).has(word) { words_in(typed).has(word) }
   claim if scene.act.word() == some(word) { words_in(typed).has(word) }
+
+  prove spelling == scene.line.arrange(typed)
+  prove may_stand(typed, scene.line, scene.act.word())
+}
+
+// A hurtful word that's inside none of the typed words is only ever spelled by whole typed words,
+// standing as they were typed.
+pub proof fn no_hurtful_word_is_joined_up(show: Show, index: Size, word: Spelling) {
+  require index < show.script.scenes.size
+  require hurtful.has(word) and not spelling_of(show.message).contains(word)
+
+  spec scene = show.script.scenes[index]
+  spec typed = spelling_of(show.message)
+  spec spelling = spelling_of(scene.line.arrange(show.message))
+  claim is_only_in_typed_words(typed, spelling, word)
 
   prove spelling == scene.line.arrange(typed)
   prove may_stand(typed, scene.line, scene.act.word())
