@@ -10,28 +10,23 @@ A poster maker. Each letter of your announcement becomes a steelband's wheeled r
 
 It's written in Stet, whose pages are experimental, and it has been tried only in Chromium.
 
-## Questions for the owner
-
-1. **Should a hurtful word that the announcement only spells across a space be kept apart?** Rule 1 below lets it be joined up if it doesn't stand alone, so Fresh items can read FREE SHITMS. The alternative is to allow only what's inside one typed word, as in GRAPE.
-2. **Should `$`, `0` and `1` count as S, O and I?** A word is a run of letters, so today they don't, and Pies $1 can read EPIS $1.
-3. **Should a link that's been cut short keep its words?** Today it opens the first poster, and says so.
-
 ## Using it
 
 1. **Type an announcement** of up to 24 characters, and small print of up to 48. The band can chalk A to Z, 0 to 9 and `! ? . , ' : - / & $`. Anything else, even an accent, is refused with a message, and nothing can be saved until it's mended. After a suggestion, Put mine back returns to what was typed.
 2. **Drag across the slate to draw a hill,** or pick one, or shape one with nine sliders, which a keyboard can work. Cliffs are cut back to a steep road, a level line is given a slope, and a hill that peaks on the left is turned round. A steeper road lets more racks go at once, and in a dip they roll forward.
 3. **Put up to five things in the way,** and move them by their signs or sliders. Each causes a mishap, and gravity always causes one more.
 4. **Play or scrub.** The sound is off until you press Hear the band. The row under the slate goes to each misspelling.
-5. **Save it** as a PNG of the finish or of any moment, a silent SVG that loops, or a video with sound, which takes as long to record as the show lasts, and is only heard meanwhile if the sound is on. A program that can't animate the SVG shows the finished poster. The page's address holds the whole design, so a link or a reload brings back the same show.
+5. **Save it** as a PNG of the finish or of any moment, a silent SVG that loops, or a video with sound, which takes as long to record as the show lasts, and is only heard meanwhile if the sound is on. A program that can't animate the SVG shows the finished poster. The page's address holds the whole design, so a link or a reload brings back the same show. A link that's been cut short opens the first poster and says so, because half an announcement could pass for the whole.
 
 A letter's shape decides how it misbehaves, and gives the outline of its phrase. O spins, C and U rock, T and F teeter, A and H walk, S and Z weave, E and L slide, I bounces, and M and W take five people to stop. A space is the luggage trolley, which is a rest in the tune and can roll away too.
 
 ## What it won't say
 
-A word here is a run of letters. Both rules cover every order that the racks stand in, between two rolls and during the haul back too, on the page and in all that's saved. A rack that's still passing doesn't count.
+A word here is a run of letters. `$`, `0` and `1` don't count as letters, so Pies $1 can read EPIS $1. All three rules cover every order that the racks stand in, between two rolls and during the haul back too, on the page and in all that's saved. A rack that's still passing doesn't count.
 
 1. **The line never spells a hurtful word,** even inside another word or across a space, a digit or a mark. The list has slurs, APE and the common swear words. If the announcement's own letters already spell one, as in GRAPE, it's never set apart, picked out or named, with or without a final S. A word that was typed is always allowed.
-2. **An announcement that names people gets no word jokes.** That's one with a word, with or without a final S, from a short list of peoples, faiths and their occasions, in site/src/rules/words/people.txt. The small print doesn't count. Racks still get away at each hazard and for gravity, and the tune is still rearranged, even if that repeats a scramble. But no word is picked out or named, and no word of three letters or more that the page knows stands alone, unless it was typed. For this rule it also knows DIE, KILL and IED, which is one roll from EID.
+2. **A hurtful word that's spelled only across a gap is never joined up.** That's one that's inside none of the typed words, but that they spell across a space, a digit or a mark. The line may spell it only where those words are still together, whole and in order, with the same gap between them. Other racks may stand on either side. So Disco on Friday can read YDISCO ON FRIDA, or DISCO OAF NRIDY, where the word is gone, but not SIDCO ON FRIDAY.
+3. **An announcement that names people gets no word jokes.** That's one with a word, with or without a final S, from a short list of peoples, faiths and their occasions, in site/src/rules/words/people.txt. The small print doesn't count. Racks still get away at each hazard and for gravity, and the tune is still rearranged, even if that repeats a scramble. But no word is picked out or named, and no word of three letters or more that the page knows stands alone, unless it was typed. For this rule it also knows DIE, KILL and IED, which is one roll from EID.
 
 No other announcement is made to name people, either. A word from that list is never set apart, picked out or named unless it was typed, so NEW MOON doesn't become WOMEN ON.
 
@@ -50,8 +45,8 @@ A word also counts as set apart if only a mark splits it, as in A-PE, or if it's
 | The players never drop the beat. | The score has a stroke of the iron on every beat of every scene, up to the final chord. Each stretch of playing cues its beats once each, in order, and keeps two ahead of the picture. | That cues have the right times, that a stretch isn't broken by a slow frame, and that each beat reaches the speakers and a video's soundtrack, once and on time. That every letter always has its player. |
 | Phrases sound in the order that the racks stand. | Whenever the band sets off, spelled rightly or not, the lead pans are scored with the pitches of each rack's phrase, a rack to a beat from left to right, and the scene lasts until all have had their turn. Different letters never have the same phrase, so every misspelling is a new arrangement of the phrases. | The later rounds of the tune, which go on through rolls and hauls. Each note's time within its beat, and how a phrase is composed. |
 | The jokes fall on gravity and luggage. | A scene's picked word is one that its racks really spell. | That the search finds real, unfortunate words. It knows about 2,000 English words, and scrambles the message anyway if none fits. |
-| No hurtful word is spelled. | No scene's letters spell a listed word that the announcement's didn't. No listed word stands alone or is a scene's picked word, unless it was typed. | What's on the list, how a line is cut into letters and words, a final S, and words that a mark splits or that are left pale. |
-| No word joke is made about people. | No word from the list of people is a scene's picked word, or stands alone unless it was typed. If the announcement has such a word, no scene has a picked word, and no entry of three letters or more from the lists of ordinary and unfortunate words stands alone, unless it was typed. | The same as in the row above. Also that the racks are still rearranged, and that the slate, the row and the sky only show a scene's picked word. |
+| No hurtful word is spelled. | No scene's letters spell a listed word that the announcement's didn't. If a listed word is inside none of the typed words, each stretch of a scene's line that spells it lies within whole typed words, standing as they were typed. No listed word stands alone or is a scene's picked word, unless it was typed. | What's on the list, how a line is cut into letters and words, a final S, and words that a mark splits or that are left pale. That rule 2 refuses no more than it says. |
+| No word joke is made about people. | No word from the list of people is a scene's picked word, or stands alone unless it was typed. If the announcement has such a word, no scene has a picked word, and no entry of three letters or more from the lists of ordinary and unfortunate words stands alone, unless it was typed. | The list and the cutting into words, as in the row above. Also that the racks are still rearranged, and that the slate, the row and the sky only show a scene's picked word. |
 
 The proofs take Stet's libraries on trust, and assume that memory doesn't run out. That a video hasn't been held up is checked as it's filmed, and no other rule rests on a check at run time.
 

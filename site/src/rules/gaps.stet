@@ -29,3 +29,73 @@ spec fn has_whole_words(typed: [u8], words: [u8]) -> Bool {
       and typed.get(at + words.size) is not some('A'..='Z')
   }
 }
+
+// Whether the line spells the word only where the typed words that spell it are still together.
+pub fn is_kept_apart(typed: [u8], spelling: [u8], word: [u8]) -> Bool {
+  claim if result { is_only_in_typed_words(typed, spelling, word) }
+  claim never panics
+
+  every from in 0..spelling.size {
+    every to in from + 1..=spelling.size {
+      not spells_just(spelling[from..to], word) or is_as_typed(typed, spelling, from, to)
+    }
+  }
+}
+
+fn spells_just(stretch: [u8], word: [u8]) -> Bool {
+  stretch.first() == word.first() and stretch.last() == word.last() and letters_in(stretch) == word
+}
+
+// Whether the stretch was typed just so, and still has the rest of its first word and its last.
+fn is_as_typed(typed: [u8], spelling: [u8], from: Size, to: Size) -> Bool {
+  proved require from <= to <= spelling.size
+  claim if result { lies_in_typed_words(typed, spelling, from, to) }
+
+  for at in 0..=typed.size - (to - from) {
+    past = at + (to - from)
+    if typed[at..past] != spelling[from..to] { continue }
+    head = typed[word_start(typed, at)..at]
+    tail = typed[past..word_end(typed, past)]
+    if spelling[..from].ends_with(head) and spelling[to..].starts_with(tail) {
+      spec words = spelling[from - head.size..to + tail.size]
+      prove words == typed[at - head.size..past + tail.size]
+      prove has_whole_words(typed, words)
+      return true
+    }
+  }
+
+  false
+}
+
+fn word_start(typed: [u8], at: Size) -> Size {
+  if typed[..at].find_last_where(c => c is not 'A'..='Z') is some(gap) { gap + 1 } else { 0 }
+}
+
+fn word_end(typed: [u8], at: Size) -> Size {
+  if typed[at..].find_where(c => c is not 'A'..='Z') is some(gap) { at + gap } else { typed.size }
+}
+
+// There's nothing to look for in the announcement itself, or in a line that has lost the word.
+pub proof fn needs_no_search(typed: [u8], spelling: [u8], word: [u8]) {
+  claim if spelling == typed or not letters_in(spelling).contains(word) {
+    is_only_in_typed_words(typed, spelling, word)
+  }
+
+  prove has_whole_words(typed, typed[0..typed.size])
+  prove every from in 0..spelling.size {
+    every to in from + 1..=spelling.size {
+      letters_in(spelling).contains(letters_in(spelling[from..to]))
+    }
+  } by {
+    a_line_spells_its_stretches(spelling, from, to)
+  }
+}
+
+proof fn a_line_spells_its_stretches(spelling: [u8], from: Int, to: Int) {
+  require 0 <= from <= to <= spelling.size
+  claim letters_in(spelling).contains(letters_in(spelling[from..to]))
+
+  prove spelling == spelling[..from] + spelling[from..to] + spelling[to..]
+  prove letters_in(spelling)
+    == letters_in(spelling[..from]) + letters_in(spelling[from..to]) + letters_in(spelling[to..])
+}

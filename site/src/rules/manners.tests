@@ -264,7 +264,7 @@ fn places_of(word: Str, line: Str) -> List<(Int, Int)> {
 }
 
 // Whether the line spells the word anywhere but in the whole typed words that do.
-fn joins_up(word: Str, line: Str, typed: Str) -> Bool {
+pub fn joins_up(word: Str, line: Str, typed: Str) -> Bool {
   var excused = List<Int>()
   for (first, last) in places_of(word, typed) {
     var start = first, end = last

@@ -1,7 +1,7 @@
 // Directs a show: where the trouble is, what it spells, and when the crew puts it right.
 import ./alphabet { Glyph, spell }
 import ./design { Design }
-import ./gaps { is_only_in_typed_words }
+import ./gaps { is_only_in_typed_words, needs_no_search }
 import ./hazards { Hazards, last_spot, percent_of }
 import ./hill { Hill }
 import ./lexicon { Lexicon, Spelling, vocabulary }
@@ -90,6 +90,7 @@ pub proof fn no_hurtful_word_is_joined_up(show: Show, index: Size, word: Spellin
   spec spelling = spelling_of(scene.line.arrange(show.message))
   claim is_only_in_typed_words(typed, spelling, word)
 
+  proof needs_no_search(typed, spelling, word)
   prove spelling == scene.line.arrange(typed)
   prove may_stand(typed, scene.line, scene.act.word())
 }

@@ -1,5 +1,6 @@
 // What a poster may say by accident. The jokes fall on gravity and luggage, and never on people.
 // `typed` is always the announcement, and `spelling` is an order that its racks could stand in.
+import ./gaps { is_kept_apart }
 import ./lexicon { Spelling, entries, vocabulary }
 import ./line { Line }
 
@@ -28,12 +29,19 @@ pub spec fn may_stand(typed: [u8], line: Line, word: Spelling?) -> Bool {
     and if word is some(picked) { may_pick_out(typed, line.arrange(typed), picked) } else { true }
 }
 
-// A hurtful word that's hidden in the announcement can't be helped, but mustn't be set apart.
+// A hurtful word that's hidden in the announcement can't be helped, but mustn't be joined up or set
+// apart.
 pub fn may_spell(typed: [u8], spelling: [u8]) -> Bool {
   if spelling == typed { return true }
-  (letters, own_letters) = (letters_in(spelling), letters_in(typed))
-  hurtful.all(word => not letters.contains(word) or own_letters.contains(word))
+  letters = letters_in(spelling)
+  hurtful.all(word => not letters.contains(word) or stays_hidden(typed, spelling, word))
     and may_set_apart(typed, spelling)
+}
+
+// A word that's inside a typed word may move about, but one that's only across a gap may not.
+fn stays_hidden(typed: [u8], spelling: [u8], word: [u8]) -> Bool {
+  letters_in(typed).contains(word)
+    and (typed.contains(word) or is_kept_apart(typed, spelling, word))
 }
 
 // Coloring a word sets it apart, and so too the pale letters on each side of it.
@@ -66,11 +74,11 @@ fn is_listed(word: [u8], list: [Spelling]) -> Bool {
 
 pub fn letters_in(spelling: [u8]) -> List<u8> { spelling.filter(c => c is 'A'..='Z') }
 
-const gaps = ascii_set_where(c => c is not 'A'..='Z')
+const non_letters = ascii_set_where(c => c is not 'A'..='Z')
 
 // A word is a run of letters, so a digit or a mark ends one just as a space does.
 pub fn words_in(spelling: [u8]) -> List<[u8]> {
-  spelling.split_in(gaps).filter(word => not word.is_empty())
+  spelling.split_in(non_letters).filter(word => not word.is_empty())
 }
 
 fn unpunctuated(spelling: [u8]) -> List<u8> {

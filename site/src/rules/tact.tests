@@ -15,6 +15,25 @@ test may_spell {
   "A.P.E. TALK", "A.P.E. KLAT" => true
 }
 
+test "a word that's spelled across a gap is either gone, or in its typed words" {
+  allowed = each("DISCO ON DAIRYF", "YDISCO ON FRIDA", "DISCO OAF NRIDY")
+  refused = each("SAD ICOON FRIDY", "DISC OON FRIDAY", "SIDCO ON FRIDAY")
+  expect may_spell("DISCO ON FRIDAY", allowed) and not may_spell("DISCO ON FRIDAY", refused)
+}
+
+test "those words don't excuse it anywhere else in the line" {
+  expect not may_spell("DISCO ON COMMON", "DISCO ON MCOONM")
+  expect not may_spell("DISCO ON TACO ONLY", "DISCO ON ATCO ONLY")
+  expect may_spell("DISCO ON TACO ONLY", "TACO ONLY DISCO ON")
+}
+
+test "each word that's inside a typed word may still move, though a gap hides it or another" {
+  expect may_spell("GRAPE A PEN", "GRAPE  APEN")
+  expect may_spell("MINI GOLF NIGHT", "FILM NIGO NIGHT")
+  expect not may_spell("KIDS PICNIC NIGHT", "KID SPICNIC NIGHT")
+  expect not may_spell("OUR APEX", "OU RAPEX")
+}
+
 test may_pick_out {
   "RACCOONS", "RACCSOON", "SOON" => true
   "RACCOONS", "SCARCOON", "SCAR" => false

@@ -1,0 +1,28 @@
+import ./manners { joins_up }
+
+fn every_order(racks: [u8]) -> List<List<u8>> {
+  if racks.is_empty() { return [[]] }
+  every_order(racks[1..]).flat_map(rest => List.filled_by(racks.size, at => concat([
+    rest[..at],
+    racks[..1],
+    rest[at..],
+  ])))
+}
+
+test "in every order of a few racks, just those that join the word up are refused" {
+  set_time_limit(120s)
+  (typed, word) = each(
+    ("TEA PEN", "APE"),
+    ("A PEA-PE", "APE"),
+    ("A PE PEA", "APE"),
+    ("SA-P5E", "APE"),
+    ("AP' EN", "APE"),
+    ("S A PE", "APE"),
+    ("OK K K K", "KKK"),
+  )
+
+  for order in Set.of(every_order(typed.bytes)) {
+    line = order.utf8_lossy()
+    expect (line, is_kept_apart(typed, order, word)) == (line, not joins_up(word, line, typed))
+  }
+}
