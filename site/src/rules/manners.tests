@@ -166,6 +166,22 @@ test "an orchestra keeps both of its words hidden, and still gets a real word" {
   expect misspellings(show).size == 3 and not picked_out(show).is_empty()
 }
 
+test "keeping a word apart costs no mishap, even if only a long roll is left" {
+  var design =
+    poster_saying(each("Alert watch", "Ocean used", "Elbow open", "W - O - P", "A... P... E"))
+  for _ in 0..each(0, 3) { design.hazards.add(:pothole) }
+  for hill in Preset.all {
+    show = Show(Design { ..design, sketch: hill.sketch() })
+    expect misspellings(show).size == design.hazards.all.size + 1
+  }
+}
+
+test "if every other order would join the word up, each rack is put back" {
+  show = Show(poster_saying("K KK"))
+  expect lines(show).all(line => line == "K KK")
+  expect show.script.scenes.count(scene => scene.act is :roll(_)) == 3
+}
+
 test "an announcement that hides nothing across a gap keeps its jokes" {
   (typed, jokes) = each(
     ("Now open", "NOW NOPE, OWN NOPE, WON OPEN"),
@@ -280,15 +296,17 @@ pub fn joins_up(word: Str, line: Str, typed: Str) -> Bool {
   places_of(word, line).any(((first, _)) => not excused.has(first))
 }
 
-test "no show joins up a hurtful word that its announcement spells only across a gap" (
+test "a show never joins up a word that a gap hides, and still has a mishap at each trouble" (
   seed: u32,
   hill: Preset,
   hazards: List<Hazard>,
 ) {
   set_time_limit(120s)
   for insult in insults {
-    said = lines(show_of(hiding(insult, seed), hill, hazards))
+    show = show_of(hiding(insult, seed), hill, hazards)
+    said = lines(show)
     typed = said[0]
+    expect (typed, misspellings(show).size) == (typed, show.hazards.all.size + 1)
     for word in insults.filter(it => not typed.contains(it)) {
       expect (typed, said.filter(line => joins_up(word, line, typed))) == (typed, [])
     }

@@ -6,7 +6,7 @@ import ./lexicon { Flavor, Lexicon, Spelling, is_anagram }
 import ./line { Line, Move }
 import ./message { max_racks }
 import ./shunter { Shunter }
-import ./tact { may_pick_out, may_spell, may_stand, names_people }
+import ./tact { hides_a_word_across_a_gap, may_pick_out, may_spell, may_stand, names_people }
 
 pub type Cause = gravity | hazard(hazards.Kind)
 
@@ -77,16 +77,19 @@ pub fn choose(line: Line, lexicon: Lexicon, setting: Setting, seen: [Spelling]) 
   var best = shortlist(new_words(start, promising, setting, seen), line, lexicon, setting)
   if best.size < shortlist_size {
     best.append(new_words(start, others, setting, seen))
-    best.append(stumbles(start, setting).filter(mishap => not seen.has(mishap.spelling)))
+    best.append(stumbles(start, setting, short_roll).filter(it => not seen.has(it.spelling)))
     best = shortlist(best, line, lexicon, setting)
   }
 
+  // Keeping a hidden word apart rules out many of the usual rolls, so the search goes further.
+  is_hemmed_in = hides_a_word_across_a_gap(lexicon.message)
+
   // With no joke to tell twice, an old scramble is better than leaving the tune as it is. If the
   // rack at the trouble has nowhere to stop, it's put back and another one goes.
-  if best.is_empty() and names_people(lexicon.message) {
-    scrambles = (stumbles(start, setting) + stumbles(near_miss(spelling, setting), setting)).filter(
-      mishap => mishap.spelling != spelling and mishap.spelling != lexicon.message
-    )
+  if best.is_empty() and (is_hemmed_in or names_people(lexicon.message)) {
+    reach = if is_hemmed_in { max_racks } else { short_roll }
+    rolls = stumbles(start, setting, reach) + stumbles(near_miss(spelling, setting), setting, reach)
+    scrambles = rolls.filter(it => it.spelling != spelling and it.spelling != lexicon.message)
     best = shortlist(scrambles, line, lexicon, setting)
   }
 
@@ -194,15 +197,17 @@ fn near_miss(spelling: [u8], setting: Setting) -> Mishap {
   Mishap { moves: [Move { from: slot, to: slot }], spelling }
 }
 
-// Every way for one rack to roll a short way, whatever it spells.
-fn stumbles(start: Mishap, setting: Setting) -> List<Mishap> {
+const short_roll = 3
+
+// Every way for one rack to roll up to `reach` slots, whatever it spells.
+fn stumbles(start: Mishap, setting: Setting, reach: Size) -> List<Mishap> {
   proved require start.stays_within(start.spelling.size) and start.moves.size <= 1
   claim result.all(it => it.fits(start.spelling.size, setting) and it.word == start.word)
   claim never panics
 
   var found = List<Mishap>()
   for from in 0..start.spelling.size {
-    for distance in 1..=3 {
+    for distance in 1..=reach {
       to = if setting.is_downhill() { from + distance } else { from - distance }
       if not (0 <= to < start.spelling.size) { continue }
       if start.then([Move { from, to }], setting) is some(mishap) { found.push(mishap) }

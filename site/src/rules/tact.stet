@@ -21,6 +21,11 @@ const menacing: List<Spelling> = entries("die ied kill")
 // Even a harmless word can insult the people that it stands beside, so these get no word jokes.
 pub fn names_people(typed: [u8]) -> Bool { words_in(typed).any(word => is_listed(word, people)) }
 
+pub fn hides_a_word_across_a_gap(typed: [u8]) -> Bool {
+  letters = letters_in(typed)
+  hurtful.any(word => letters.contains(word) and not typed.contains(word))
+}
+
 // Whether the racks may stand in this order, with this word picked out, if there is one.
 pub spec fn may_stand(typed: [u8], line: Line, word: Spelling?) -> Bool {
   opaque
