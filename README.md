@@ -25,7 +25,7 @@ A letter's shape decides how it misbehaves, and gives the outline of its phrase.
 A word here is a run of letters. `$`, `0` and `1` don't count as letters, so Pies $1 can read EPIS $1. All three rules cover every order that the racks stand in, between two rolls and during the haul back too, on the page and in all that's saved. A rack that's still passing doesn't count.
 
 1. **The line never spells a hurtful word,** even inside another word or across a space, a digit or a mark. The list has slurs, APE and the common swear words. If the announcement's own letters already spell one, as in GRAPE, it's never set apart, picked out or named, with or without a final S. A word that was typed is always allowed.
-2. **A hurtful word that's spelled only across a gap is never joined up.** That's one that's inside none of the typed words, but that they spell across a space, a digit or a mark. The line may spell it only where those words are still together, whole and in order, with the same gap between them. Other racks may stand on either side. So Disco on Friday can read YDISCO ON FRIDA, or DISCO OAF NRIDY, where the word is gone, but not SIDCO ON FRIDAY.
+2. **A hurtful word that's spelled only across a gap is never joined up.** That's one that's inside none of the typed words, but that they spell across a space, a digit or a mark. The line may spell it only where those words are still together, whole and in order, with the same gap between them. Other racks may stand on either side. So Disco on Friday can read YDISCO ON FRIDA, or DISCO OAF NRIDY, where the word is gone, but not SIDCO ON FRIDAY. There's still a mishap at each hazard and for gravity, even if that repeats a scramble. It still gets real words, even if one rack has to roll first to make way for them.
 3. **An announcement that names people gets no word jokes.** That's one with a word, with or without a final S, from a short list of peoples, faiths and their occasions, in site/src/rules/words/people.txt. The small print doesn't count. Racks still get away at each hazard and for gravity, and the tune is still rearranged, even if that repeats a scramble. But no word is picked out or named, and no word of three letters or more that the page knows stands alone, unless it was typed. For this rule it also knows DIE, KILL and IED, which is one roll from EID.
 
 No other announcement is made to name people, either. A word from that list is never set apart, picked out or named unless it was typed, so NEW MOON doesn't become WOMEN ON.
@@ -45,7 +45,7 @@ A word also counts as set apart if only a mark splits it, as in A-PE, or if it's
 | The players never drop the beat. | The score has a stroke of the iron on every beat of every scene, up to the final chord. Each stretch of playing cues its beats once each, in order, and keeps two ahead of the picture. | That cues have the right times, that a stretch isn't broken by a slow frame, and that each beat reaches the speakers and a video's soundtrack, once and on time. That every letter always has its player. |
 | Phrases sound in the order that the racks stand. | Whenever the band sets off, spelled rightly or not, the lead pans are scored with the pitches of each rack's phrase, a rack to a beat from left to right, and the scene lasts until all have had their turn. Different letters never have the same phrase, so every misspelling is a new arrangement of the phrases. | The later rounds of the tune, which go on through rolls and hauls. Each note's time within its beat, and how a phrase is composed. |
 | The jokes fall on gravity and luggage. | A scene's picked word is one that its racks really spell. | That the search finds real, unfortunate words. It knows about 2,000 English words, and scrambles the message anyway if none fits. |
-| No hurtful word is spelled. | No scene's letters spell a listed word that the announcement's didn't. If a listed word is inside none of the typed words, each stretch of a scene's line that spells it lies within whole typed words, standing as they were typed. No listed word stands alone or is a scene's picked word, unless it was typed. | What's on the list, how a line is cut into letters and words, a final S, and words that a mark splits or that are left pale. That rule 2 refuses no more than it says. |
+| No hurtful word is spelled. | No scene's letters spell a listed word that the announcement's didn't. If a listed word is inside none of the typed words, each stretch of a scene's line that spells it lies within whole typed words, standing as they were typed. No listed word stands alone or is a scene's picked word, unless it was typed. | What's on the list, how a line is cut into letters and words, a final S, and words that a mark splits or that are left pale. That rule 2 refuses no more than it says, and leaves a show its mishaps and real words. |
 | No word joke is made about people. | No word from the list of people is a scene's picked word, or stands alone unless it was typed. If the announcement has such a word, no scene has a picked word, and no entry of three letters or more from the lists of ordinary and unfortunate words stands alone, unless it was typed. | The list and the cutting into words, as in the row above. Also that the racks are still rearranged, and that the slate, the row and the sky only show a scene's picked word. |
 
 The proofs take Stet's libraries on trust, and assume that memory doesn't run out. That a video hasn't been held up is checked as it's filmed, and no other rule rests on a check at run time.
@@ -58,7 +58,7 @@ slow/watch.py plays one saved SVG in Chromium, and decodes one video, which it f
 
 It's all in site/src. A design gives a show, and a show and a time give a frame, so scrubbing and every kind of saving use the same drawing.
 
-- **rules/** has most of the claims, and no vars or views. Start at script.stet, and then show.stet. mischief.stet searches the lists in words/, and only proposes moves. tact.stet says what they may spell.
+- **rules/** has most of the claims, and no vars or views. Start at script.stet, and then show.stet. mischief.stet searches the lists in words/, and only proposes moves. tact.stet says what they may spell, with gaps.stet for a word that's spelled across a gap.
 - **picture/** turns a show into chalk marks, starting at frame.stet. clearance.stet keeps the band clear of the titles.
 - **sound/** builds the pans from sine waves, and plays the score. cues.stet says when, and has the other claims.
 - **saving/** makes the files.

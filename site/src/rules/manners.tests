@@ -176,6 +176,13 @@ test "keeping a word apart costs no mishap, even if only a long roll is left" {
   }
 }
 
+// If the S went first, as it usually would, SMINI GIG would break the rule.
+test "a real word is still found where another rack has to go first" {
+  show = show_on(Preset.all[each(0..4)], "Mini gigs")
+  expect picked_out(show).any(word => word is "SIN" | "SING" | "SIGN")
+  expect joined_up(show, "NIG", "MINI GIGS") == []
+}
+
 test "if every other order would join the word up, each rack is put back" {
   show = Show(poster_saying("K KK"))
   expect lines(show).all(line => line == "K KK")

@@ -83,6 +83,10 @@ pub fn choose(line: Line, lexicon: Lexicon, setting: Setting, seen: [Spelling]) 
 
   // Keeping a hidden word apart rules out many of the usual rolls, so the search goes further.
   is_hemmed_in = hides_a_word_across_a_gap(lexicon.message)
+  if is_hemmed_in and best.first()?.word is none {
+    detours = by_detour(promising + others, line, lexicon, setting, seen)
+    if not detours.is_empty() { best = detours }
+  }
 
   // With no joke to tell twice, an old scramble is better than leaving the tune as it is. If the
   // rack at the trouble has nowhere to stop, it's put back and another one goes.
@@ -170,7 +174,7 @@ fn sorted_words(spelling: [u8], lexicon: Lexicon) -> (List<Spelling>, List<Spell
 }
 
 fn new_words(start: Mishap, words: [Spelling], setting: Setting, seen: [Spelling]) -> List<Mishap> {
-  proved require start.moves.is_empty() and start.spelling.size <= max_racks
+  proved require start.stays_within(start.spelling.size) and start.spelling.size <= max_racks
   claim result.all(
     it => it.fits(start.spelling.size, setting) and it.word is some(made) and words.has(made)
   )
@@ -186,6 +190,31 @@ fn new_words(start: Mishap, words: [Spelling], setting: Setting, seen: [Spelling
   }
 
   found
+}
+
+// The usual way to a word may pass through an order that isn't allowed. So this finds the shortest
+// opening roll, if one is needed, after which a word can be spelled.
+fn by_detour(
+  words: [Spelling],
+  line: Line,
+  lexicon: Lexicon,
+  setting: Setting,
+  seen: [Spelling],
+) -> List<Mishap> {
+  proved require can_be_carried(lexicon.message) and line.racks.size == lexicon.message.size
+  proved require words.all(word => lexicon.words.has(word))
+  claim result.all(it => it.suits(lexicon, setting))
+  claim never panics
+
+  start = Mishap { moves: [], spelling: line.arrange(lexicon.message) }
+  rolls = stumbles(start, setting, max_racks) + [near_miss(start.spelling, setting)]
+  for opening in ([start] + rolls).sorted_by(it => it.effort()) {
+    if not opening.is_tactful(lexicon.message, line) { continue }
+    best = shortlist(new_words(opening, words, setting, seen), line, lexicon, setting)
+    if not best.is_empty() { return best }
+  }
+
+  []
 }
 
 // When nothing new can be spelled, a rack gets away and is put back where it was.
@@ -281,8 +310,7 @@ fn score(mishap: Mishap, before: [u8], lexicon: Lexicon, setting: Setting) -> In
   claim result > Int.min_value()
   claim never panics
 
-  // A few short rolls are easier to follow than many long ones.
-  var points = -mishap.moves.sum(move => 8 + (Int(move.from) - move.to).abs())
+  var points = -mishap.effort()
   if mishap.word is some(word) {
     stands_alone = mishap.spelling.words().list().has(word)
     points += word_points(lexicon.words[word], stands_alone) + 12 * word.size
@@ -297,6 +325,9 @@ fn score(mishap: Mishap, before: [u8], lexicon: Lexicon, setting: Setting) -> In
   if is_prone(setting.cause, culprit.temper) { points += 8 }
   points
 }
+
+// A few short rolls are easier to follow than many long ones.
+fn Mishap.effort(self) -> Int { @moves.sum(move => 8 + (Int(move.from) - move.to).abs()) }
 
 table word_points(flavor: Flavor, stands_alone: Bool) -> Int {
   :unfortunate | true  => 80
