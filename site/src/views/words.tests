@@ -80,6 +80,17 @@ test "an announcement that names people has no word picked out, on the slate or 
   }
 }
 
+test "a word that's hidden across a space isn't joined up, on the slate or in the row" {
+  tab = open_paused()
+  tab.type("Announcement", "Kids picnic")
+  stops = running_order(tab)
+  expect stops == ["KIDS PICNIC", "SKID PICNIC", "SICK DPINIC", "KIDSIN PCIC", "KIDS PICNIC"]
+  for place, stop in stops {
+    tab.click(css(".running-order li:nth-child({place + 1}) button"))
+    expect letters_shown(tab) == stop.replace(" ", "")
+  }
+}
+
 test "the small print is in the corner on the way up, and on the banner at the top" {
   tab = open_paused()
   tab.type("Small print", "at 9")
