@@ -56,12 +56,7 @@ fn is_as_typed(typed: [u8], spelling: [u8], from: Size, to: Size) -> Bool {
     if typed[at..past] != spelling[from..to] { continue }
     head = typed[word_start(typed, at)..at]
     tail = typed[past..word_end(typed, past)]
-    if spelling[..from].ends_with(head) and spelling[to..].starts_with(tail) {
-      spec words = spelling[from - head.size..to + tail.size]
-      prove words == typed[at - head.size..past + tail.size]
-      prove has_whole_words(typed, words)
-      return true
-    }
+    if spelling[..from].ends_with(head) and spelling[to..].starts_with(tail) { return true }
   }
 
   false
@@ -82,20 +77,4 @@ pub proof fn needs_no_search(typed: [u8], spelling: [u8], word: [u8]) {
   }
 
   prove has_whole_words(typed, typed[0..typed.size])
-  prove every from in 0..spelling.size {
-    every to in from + 1..=spelling.size {
-      letters_in(spelling).contains(letters_in(spelling[from..to]))
-    }
-  } by {
-    a_line_spells_its_stretches(spelling, from, to)
-  }
-}
-
-proof fn a_line_spells_its_stretches(spelling: [u8], from: Int, to: Int) {
-  require 0 <= from <= to <= spelling.size
-  claim letters_in(spelling).contains(letters_in(spelling[from..to]))
-
-  prove spelling == spelling[..from] + spelling[from..to] + spelling[to..]
-  prove letters_in(spelling)
-    == letters_in(spelling[..from]) + letters_in(spelling[from..to]) + letters_in(spelling[to..])
 }
