@@ -89,7 +89,9 @@ fn perform(show: Show, painter: Painter, edit speaker: Speaker, context: AudioCo
     if context.current_time > now { (now, last_moved) = (context.current_time, page_seconds()) }
     time = (now - start) / seconds_per_beat
     if time > F64(show.script.beats()) { return :complete }
-    @progress = max(time, 0.0) / F64(show.script.beats())
+
+    // The bar moves once a beat, so that the page is at rest in between.
+    @progress = max(time, 0.0).floor() / F64(show.script.beats())
     speaker.follow(show, time)
     painter.paint(land, frame_at(show, max(time, 0.0)))
     await next_tick(context)
