@@ -30,7 +30,7 @@ A word here is a run of letters. `$`, `0` and `1` don't count as letters, so Pie
 
 No other announcement is made to name people, either. A word from that list is never set apart, picked out or named unless it was typed, so NEW MOON doesn't become WOMEN ON.
 
-A word also counts as set apart if only a mark splits it, as in A-PE, or if it's left pale beside a word that's picked out. If these rules leave a rack nowhere to stop, it gets away and is put back where it was.
+A word also counts as set apart if only a mark splits it, as in A-PE, or if it's left pale beside a word that's picked out. If these rules leave a rack nowhere to stop, it gets away and is put back where it was. A saved file's name drops marks, so Mini-golf is saved as minigolf.png.
 
 **The lists are short and English, so watch a show before you share it.**
 
