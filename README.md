@@ -25,7 +25,7 @@ A letter's shape decides how it misbehaves, and gives the outline of its phrase.
 A word here is a run of letters. `$`, `0` and `1` don't count as letters, so Pies $1 can read EPIS $1. All three rules cover every order that the racks stand in, between two rolls and during the haul back too, on the page and in all that's saved. A rack that's still passing doesn't count.
 
 1. **The line never spells a hurtful word,** even inside another word or across a space, a digit or a mark. The list has slurs, APE and the common swear words. If the announcement's own letters already spell one, as in GRAPE, it's never set apart, picked out or named, with or without a final S. A word that was typed is always allowed.
-2. **A hurtful word that's spelled only across a gap is never joined up.** That's one that's inside none of the typed words, but that they spell across a space, a digit or a mark. The line may spell it only where those words are still together, whole and in order, with the same gap between them. Other racks may stand on either side. So Disco on Friday can read YDISCO ON FRIDA, or DISCO OAF NRIDY, where the word is gone, but not SIDCO ON FRIDAY. There's still a mishap at each hazard and for gravity, even if that repeats a scramble. It still gets real words, even if one rack has to roll first to make way for them.
+2. **A hurtful word that's spelled only across a gap is never joined up.** That's one that's inside none of the typed words, but that they spell across a space, a digit or a mark. The line may spell it only where those words are still together, whole and in order, with the same gap between them. Other racks may stand on either side. So Disco on Friday can read YDISCO ON FRIDA, or DISCO OAF NRIDY, where the word is gone, but not SIDCO ON FRIDAY. There's still a mishap at each hazard and for gravity, even if that repeats a scramble. It still gets real words where the rules leave any, even if one rack has to roll first to make way.
 3. **An announcement that names people gets no word jokes.** That's one with a word, with or without a final S, from a short list of peoples, faiths and their occasions, in site/src/rules/words/people.txt. The small print doesn't count. Racks still get away at each hazard and for gravity, and the tune is still rearranged, even if that repeats a scramble. But no word is picked out or named, and no word of three letters or more that the page knows stands alone, unless it was typed. For this rule it also knows DIE, KILL and IED, which is one roll from EID.
 
 No other announcement is made to name people, either. A word from that list is never set apart, picked out or named unless it was typed, so NEW MOON doesn't become WOMEN ON.
