@@ -15,10 +15,32 @@ It's written in Stet, whose pages are experimental, and it has been tried only i
 1. **Type an announcement** of up to 24 characters, and small print of up to 48. The band can chalk A to Z, 0 to 9 and `! ? . , ' : - / & $`. Anything else, even an accent, is refused with a message, and nothing can be saved until it's mended. After a suggestion, Put mine back returns to what was typed.
 2. **Drag across the slate to draw a hill,** or pick one, or shape one with nine sliders, which a keyboard can work. Cliffs are cut back to a steep road, a level line is given a slope, and a hill that peaks on the left is turned round. A steeper road lets more racks go at once, and in a dip they roll forward.
 3. **Put up to five things in the way,** and move them by their signs or sliders. Each causes a mishap, and gravity always causes one more.
-4. **Play or scrub.** The sound is off until you press Hear the band. The row under the slate goes to each misspelling.
+4. **Play or scrub.** The sound is off until you press Hear the band. The row under the slate goes to each mishap, and lets you set its line.
 5. **Save it** as a PNG of the finish or of any moment, a silent SVG that loops, or a video with sound, which takes as long to record as the show lasts, and is only heard meanwhile if the sound is on. A program that can't animate the SVG shows the finished poster. The page's address holds the whole design, so a link or a reload brings back the same show. A link that's been cut short opens the first poster and says so, because half an announcement could pass for the whole.
 
 A letter's shape decides how it misbehaves, and gives the outline of its phrase. O spins, C and U rock, T and F teeter, A and H walk, S and Z weave, E and L slide, I bounces, and M and W take five people to stop. A space is the luggage trolley, which is a rest in the tune and can roll away too.
+
+## Setting a mishap's line
+
+The row under the slate names each mishap's cause, and marks the lines that are yours. Press the cause to set its line.
+
+**Choose one.** Keep the present line, take one of up to six offers, or hand the mishap back to the page. The offers differ from each other and from the show's lines, and those that are all real words come first. A line that's kept or taken stays just as it was shown, with its picked word. The search isn't exhaustive, and only runs when you press a cause.
+
+**Or write one.** It's read as an announcement is.
+
+- It has exactly the announcement's letters, digits and marks, and differs from it. As you type, the page lists those that are left over, and those that the band hasn't got.
+- It may have fewer spaces, but not more. Spare luggage waits at the back of the band, which is the left.
+- Its longest word that isn't one of the announcement's is picked out and named in the sky, the leftmost on a tie, even if the page doesn't know it. You can pick another such word, or none. A word is a run of letters.
+- The rules in the next section hold for your lines too, and only the announcement's words count as typed. A line is also refused if no allowed way to it is found. An announcement that names people takes no lines, chosen or written.
+- A refusal says why, without repeating a hurtful word, and leaves the show as it was. It never depends on the hill or the hazards.
+
+**In the show,** the crew first puts the announcement right. Your line then takes as many rolls as it needs, even on a gentle road, and the tune is heard whole in its order. Racks go one at a time, back on a climb and forward in a dip. None rolls twice or against the slope, except to avoid what the poster won't say, or to meet the trouble: if every rack that could go first is already past it, another gets away and is put back. A mishap that's left to the page says just what it would with no lines set, even if that takes more rolls.
+
+**A line belongs to its hazard, or to gravity.** It moves with the hazard, goes when that's removed, and survives a new hill. Undo covers setting a line and handing it back, and restores a removed hazard with its line.
+
+**If the announcement changes** so that a line would be refused, the row shows it as set aside, and the page chooses instead. Saving still works. The line is in no link or file, so a reload loses it, but otherwise it returns when it fits again. If a line still fits but its picked word has become one of the announcement's, its longest new word is picked meanwhile.
+
+**The address** holds your lines and their picked words. A link that's cut short, or has a line that would be refused, opens the first poster and says so.
 
 ## What it won't say
 
