@@ -1,8 +1,10 @@
 // Shows for other tests to use.
+import random
 import ./alphabet { Glyph }
 import ./design { Design, first_design }
-import ./hazards { Hazard, Hazards }
+import ./hazards { Hazard, Hazards, Kind }
 import ./hill { Preset, Sketch, post_count }
+import ./lexicon { vocabulary }
 import ./message { max_racks, read_message, read_small_print }
 import ./show { Show }
 
@@ -47,6 +49,21 @@ pub fn any_show(glyphs: [Glyph], heights: [u8], hazards: [Hazard]) -> Show {
 
   small_print = read_small_print(widest_small_print)
   Show(Design { message, small_print, sketch, hazards: road_with(hazards) })
+}
+
+// One to three real words, on one of the awkward hills, with up to five hazards.
+pub fn everyday_design(seed: Int) -> Design {
+  var rng = random.new(seed)
+  words = List.filled_by(1 + rng.below(3), _ => vocabulary[rng.below(vocabulary.size)].utf8_lossy())
+  ending = ["", "", "", "!", "'S", " $5"][rng.below(6)]
+  hazards =
+    List.filled_by(rng.below(8), _ => Hazard { kind: Kind.all[rng.below(3)], spot: rng.below(9) })
+  hills = awkward_hills()
+  Design {
+    ..poster_saying("{words.join(" ")}{ending}".first_bytes(max_racks)),
+    sketch: hills[rng.below(hills.size)],
+    hazards: road_with(hazards),
+  }
 }
 
 fn road_with(all: [Hazard]) -> Hazards {

@@ -1,7 +1,11 @@
+import codec
+import sha256
+import ../picture/frame { frame_at }
 import ./alphabet { Glyph }
+import ./commentary { remark }
 import ./design { first_design }
 import ./hazards { Hazard }
-import ./samples { any_show, show_of }
+import ./samples { any_show, everyday_design, show_of }
 
 fn misspellings(show: Show) -> List<Text> {
   show.script.scenes
@@ -38,4 +42,30 @@ test "the band never backs down the hill, and each hazard upsets the rack beside
   expect upsets == show.hazards.all
     .sorted_by(it => it.spot)
     .map(it => (it.kind, show.road.x_at(percent_of(it.spot))))
+}
+
+// Each scene's timing, order, remark and pale letters.
+fn transcript(show: Show) -> Text {
+  var text = ""
+  for index, scene in show.script.scenes {
+    frame = frame_at(show, F64(show.script.first_beat_of(index)))
+    letters = frame.figures.filter(it => it.drawing is :letter(_, _))
+    pale = letters.map(it => "{it.drawing is :letter(_, :dust)}").join(",")
+    racks = scene.line.racks.map(rack => "{rack}").join(",")
+    text.add("{scene.beats} {scene.from} {scene.to} {racks} {pale} {remark(show, index)}\n")
+  }
+
+  text
+}
+
+fn digest_of_shows(count: Int) -> Text {
+  var digest = sha256.Sha256()
+  for seed in 0..count { digest.add(transcript(Show(everyday_design(seed)))) }
+  codec.hex(digest.digest()[..8])
+}
+
+// Old links rely on this. The digest was taken before anyone could set a line.
+test "with no lines set, every show is as it was" {
+  set_time_limit(120s)
+  expect digest_of_shows(150) == "6ac5cc0b46b2b5f4"
 }
