@@ -46,7 +46,7 @@ pub fn rack_figures(show: Show, instant: Instant, slot: Size) -> List<Figure> {
   figures = figures_of(if out > 0.0 { Layer.near_lane } else { Layer.far_lane }, rack, parts)
   if glyph == :space { return figures }
   letter: Part = (
-    :letter(glyph, letter_chalk(show, instant, slot)),
+    :letter(glyph, letter_chalk(instant, slot)),
     pose.carrying(letter_center, turn: antic.spin),
   )
   figures + figures_of(:letters, rack, [letter])
@@ -74,12 +74,10 @@ fn pothole_depth(show: Show, x: F64) -> F64 {
 }
 
 // While the poster says an unfortunate word, the letters that aren't in it go pale.
-fn letter_chalk(show: Show, instant: Instant, slot: Size) -> Chalk {
+fn letter_chalk(instant: Instant, slot: Size) -> Chalk {
   own = bright(instant.scene.line.racks[slot])
-  :lull(:misspelled(some(word))) = instant.scene.act else return own
-  start =
-    show.says(instant.scene.line).bytes.find_bytes(word) else panic("the poster says its word")
-  if start <= slot < start + word.size { own } else { :dust }
+  pick = instant.scene.act.pick() else return own
+  if pick.slot <= slot < pick.slot + pick.word.size { own } else { :dust }
 }
 
 fn effort(instant: Instant) -> Effort {

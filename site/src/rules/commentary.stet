@@ -13,9 +13,9 @@ pub fn remark(show: Show, index: Size) -> Text {
       "No harm done. Play on."
     }
     :lull(:trouble(cause, slot)) => on_trouble(cause, name_of(show.glyph_in(scene.line, slot)))
-    :lull(:misspelled(word)) => {
+    :lull(:misspelled(pick)) => {
       earlier = show.script.scenes[..index].count(it => it.act is :lull(:misspelled(_)))
-      on_misspelling(word.map(it => it.utf8_lossy()), earlier)
+      on_misspelling(pick.map(it => it.word.utf8_lossy()), earlier)
     }
     :roll(move) => on_roll(show.glyph_in(scene.line, move.from), move)
     :haul(move) => {

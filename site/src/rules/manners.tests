@@ -6,6 +6,7 @@ import ./design { Design }
 import ./hazards { Hazard, Hazards }
 import ./hill { Preset }
 import ./message { read_small_print }
+import ./pick { Pick }
 import ./samples { poster_saying, show_of }
 import ./show { Show }
 
@@ -25,7 +26,10 @@ fn spells(line: Str, word: Str) -> Bool { words_of(line).join("").contains(word)
 fn ever_spells(show: Show, word: Str) -> Bool { lines(show).any(line => spells(line, word)) }
 
 fn set_apart(show: Show) -> List<Text> { lines(show).flat_map(line => words_of(line)) }
-fn picked_out(show: Show) -> List<Text> { show.readings().filter_map(reading => reading.word) }
+
+fn picked_out(show: Show) -> List<Text> {
+  show.readings().filter_map(reading => reading.pick?.word.utf8_lossy())
+}
 
 fn names_a_word(show: Show) -> Bool {
   any index in 0..show.script.scenes.size { remark(show, index).contains("Now it says") }
@@ -213,8 +217,11 @@ fn new_in_names(show: Show) -> List<Text> {
 
 // The words that weren't typed, and that a gap, a color or a still's name sets apart.
 fn brought_out(show: Show, typed: Str) -> List<Text> {
-  by_color = show.readings().flat_map(reading => match reading.word {
-    some(word) => words_of(reading.text.replace_first(word, " {word} "))
+  by_color = show.readings().flat_map(reading => match reading.pick {
+    some(Pick { word, slot }) => {
+      line = reading.text.bytes
+      words_of(concat([line[..slot], " ", word, " ", line[slot + word.size..]]).utf8_lossy())
+    }
     none => []
   })
 

@@ -5,6 +5,7 @@ import ./hazards
 import ./lexicon { Flavor, Lexicon, Spelling, is_anagram }
 import ./line { Line, Move }
 import ./message { max_racks }
+import ./pick { Pick }
 import ./shunter { Shunter }
 import ./tact { hides_a_word_across_a_gap, may_pick_out, may_spell, may_stand, names_people }
 
@@ -131,7 +132,7 @@ fn shortlist(found: [Mishap], line: Line, lexicon: Lexicon, setting: Setting) ->
 
 // The racks stand still after each roll, so every order on the way counts.
 pub spec fn stays_tactful(typed: [u8], line: Line, moves: [Move], word: Spelling?) -> Bool {
-  move = moves.first() else return may_stand(typed, line, word)
+  move = moves.first() else return may_stand(typed, line, pick_of(word, line.arrange(typed)))
   move.fits(line.racks.size)
     and may_stand(typed, line.after(move), none)
     and stays_tactful(typed, line.after(move), moves[1..], word)
@@ -152,8 +153,14 @@ fn Mishap.is_tactful(self, typed: [u8], start: Line) -> Bool {
     if not may_spell(typed, line.arrange(typed)) { return false }
   }
 
-  word = @word else return true
-  may_pick_out(typed, line.arrange(typed), word)
+  pick = pick_of(@word, line.arrange(typed)) else return @word is none
+  may_pick_out(typed, line.arrange(typed), pick)
+}
+
+// The page picks out its word where that's first spelled.
+pub fn pick_of(word: Spelling?, spelling: [u8]) -> Pick? {
+  picked = try word
+  Pick { word: picked, slot: try spelling.find_bytes(picked) }
 }
 
 // An ordinary word is only worth a first try if it's an anagram of one that's on the poster.

@@ -5,6 +5,7 @@ import ./lexicon { Spelling }
 import ./line { Line, Move, reversing_undoes }
 import ./message { max_racks }
 import ./mischief { Cause }
+import ./pick { Pick }
 import ./tact { may_stand }
 
 // A scene lasts for whole beats, so that nothing that happens can put the players off theirs.
@@ -15,14 +16,16 @@ pub const haul_beats = 4
 const final_chord_beats = 8
 
 // What's going on while every rack keeps its slot.
-pub type Lull = climbing | trouble(cause: Cause, slot: Size) | misspelled(word: Spelling?)
+pub type Lull = climbing | trouble(cause: Cause, slot: Size) | misspelled(Pick?)
 
 pub type Act = lull(Lull) | roll(Move) | haul(Move) | final_chord
 
-// The word that's picked out on the slate and in the row, and named in the sky.
-pub spec fn Act.word(self) -> Spelling? {
-  if self is :lull(:misspelled(word)) { word } else { none }
+pub fn Act.pick(self) -> Pick? {
+  if self is :lull(:misspelled(pick)) { pick } else { none }
 }
+
+// The word that's picked out on the slate and in the row, and named in the sky.
+pub spec fn Act.word(self) -> Spelling? { @pick()?.word }
 
 // The tune starts again from the top for each new spelling.
 pub fn Act.starts_the_tune(self) -> Bool { self is :lull(:climbing | :misspelled(_)) }
@@ -57,7 +60,7 @@ pub type Script {
 }
   claim @scenes.size >= 1 and @scenes[0].line.is_in_order()
   claim every scene in @scenes { scene.line.racks.size == @typed.size }
-  claim every scene in @scenes { may_stand(@typed, scene.line, scene.act.word()) }
+  claim every scene in @scenes { may_stand(@typed, scene.line, scene.act.pick()) }
   // Nothing jumps between scenes, so the spelling is really put right on the road.
   claim every i in 1..@scenes.size { @scenes[i - 1].leads_to(@scenes[i].line, @scenes[i].from) }
   // The band never backs down the hill.
@@ -81,7 +84,7 @@ pub type Draft {
   claim @position >= 0 and every scene in @scenes { scene.from <= scene.to }
   claim can_be_mended(@typed, @line, @owed)
   claim every scene in @scenes { scene.has_time_for_the_tune() }
-  claim every scene in @scenes { may_stand(@typed, scene.line, scene.act.word()) }
+  claim every scene in @scenes { may_stand(@typed, scene.line, scene.act.pick()) }
   claim every scene in @scenes { scene.line.racks.size == @line.racks.size }
   claim every i in 1..@scenes.size { @scenes[i - 1].leads_to(@scenes[i].line, @scenes[i].from) }
   claim if @scenes.is_empty() {
@@ -105,7 +108,7 @@ pub fn Draft.new(typed: [u8], position: Int) -> Draft {
 }
 
 pub fn Draft.wait(edit self, lull: Lull, beats: Beats, to: Int) {
-  proved require may_stand(@typed, @line, Act.lull(lull).word())
+  proved require may_stand(@typed, @line, Act.lull(lull).pick())
   proved require beats >= @typed.size or not Act.lull(lull).starts_the_tune()
   proved require @position <= to
 

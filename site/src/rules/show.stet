@@ -8,6 +8,7 @@ import ./lexicon { Lexicon, Spelling, vocabulary }
 import ./line { Line }
 import ./message { Message, SmallPrint, max_racks }
 import ./mischief { Cause, Setting }
+import ./pick { Pick }
 import ./road { Road, longest_road, slot_width }
 import ./script { Act, Draft, Lull, Script, haul_beats }
 import ./tact { hurtful, letters_in, may_stand, names_people, people, words_in }
@@ -76,7 +77,7 @@ pub proof fn no_hurtful_word_is_added(show: Show, index: Size, word: Spelling) {
   claim if scene.act.word() == some(word) { words_in(typed).has(word) }
 
   prove spelling == scene.line.arrange(typed)
-  prove may_stand(typed, scene.line, scene.act.word())
+  prove may_stand(typed, scene.line, scene.act.pick())
 }
 
 // A hurtful word that's inside none of the typed words is only ever spelled by whole typed words,
@@ -92,7 +93,7 @@ pub proof fn no_hurtful_word_is_joined_up(show: Show, index: Size, word: Spellin
 
   proof needs_no_search(typed, spelling, word)
   prove spelling == scene.line.arrange(typed)
-  prove may_stand(typed, scene.line, scene.act.word())
+  prove may_stand(typed, scene.line, scene.act.pick())
 }
 
 // Where people are named, no word is picked out, and no real word is made that wasn't typed.
@@ -109,7 +110,7 @@ pub proof fn no_joke_is_made_about_people(show: Show, index: Size, name: Spellin
   }
 
   prove spelling == scene.line.arrange(typed)
-  prove may_stand(typed, scene.line, scene.act.word())
+  prove may_stand(typed, scene.line, scene.act.pick())
   prove names_people(typed)
 }
 
@@ -124,7 +125,7 @@ pub proof fn nobody_is_named_by_accident(show: Show, index: Size, name: Spelling
   claim scene.act.word() != some(name)
 
   prove spelling == scene.line.arrange(typed)
-  prove may_stand(typed, scene.line, scene.act.word())
+  prove may_stand(typed, scene.line, scene.act.pick())
 
   // If the name was typed, then no word at all is picked out.
   prove if words_in(typed).has(name) { names_people(typed) }
@@ -138,22 +139,22 @@ pub proof fn a_picked_word_is_really_spelled(show: Show, index: Size) {
   spec typed = spelling_of(show.message)
   claim if scene.act.word() is some(word) { scene.line.arrange(typed).contains(word) }
 
-  prove may_stand(typed, scene.line, scene.act.word())
+  prove may_stand(typed, scene.line, scene.act.pick())
 }
 
 fn spelling_of(glyphs: [Glyph]) -> Spelling { glyphs.map(glyph => u8(Int(glyph.symbol))) }
 
 pub fn Show.glyph_in(self, line: Line, slot: Size) -> Glyph { @message[line.racks[slot]] }
 
-pub data Reading { beat: Int, text: Text, word: Text? }
+pub data Reading { beat: Int, text: Text, pick: Pick? }
 
 // What the poster says at the start, after each mishap and at the end.
 pub fn Show.readings(self) -> List<Reading> {
   var readings = List<Reading>()
   for index, scene in @script.scenes {
     if index == 0 or scene.act is :lull(:misspelled(_)) | :final_chord {
-      word = if scene.act is :lull(:misspelled(some(it))) { some(it.utf8_lossy()) } else { none }
-      readings.push(Reading { beat: @script.first_beat_of(index), text: @says(scene.line), word })
+      pick = scene.act.pick()
+      readings.push(Reading { beat: @script.first_beat_of(index), text: @says(scene.line), pick })
     }
   }
 
@@ -222,7 +223,8 @@ fn direct(message: Message, road: Road, troubles: [Trouble], top: Int) -> Script
       draft.let_go(move)
     }
 
-    lull = if mishap.spelling == correct { :climbing } else { :misspelled(mishap.word) }
+    pick = mischief.pick_of(mishap.word, draft.line.arrange(correct))
+    lull = if mishap.spelling == correct { :climbing } else { :misspelled(pick) }
     seen.push(mishap.spelling)
   }
 
@@ -232,7 +234,7 @@ fn direct(message: Message, road: Road, troubles: [Trouble], top: Int) -> Script
 
 // The band plays the whole tune as it now stands, at least once, on its way to `stop`.
 fn play_on(edit draft: Draft, lull: Lull, stop: Int, mends: Bool = false) {
-  proved require may_stand(draft.typed, draft.line, Act.lull(lull).word())
+  proved require may_stand(draft.typed, draft.line, Act.lull(lull).pick())
   proved require draft.position <= stop <= longest_road
   proved require draft.typed.size <= max_racks
   claim draft.typed == old draft.typed and draft.position == stop

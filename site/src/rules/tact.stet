@@ -3,6 +3,7 @@
 import ./gaps { is_kept_apart }
 import ./lexicon { Spelling, entries, vocabulary }
 import ./line { Line }
+import ./pick { Pick }
 
 // The list is in ROT13 so that nobody has to read it.
 const hurtful_in_rot13: Str = embed "words/hurtful.rot13.txt"
@@ -27,11 +28,11 @@ pub fn hides_a_word_across_a_gap(typed: [u8]) -> Bool {
 }
 
 // Whether the racks may stand in this order, with this word picked out, if there is one.
-pub spec fn may_stand(typed: [u8], line: Line, word: Spelling?) -> Bool {
+pub spec fn may_stand(typed: [u8], line: Line, pick: Pick?) -> Bool {
   opaque
   line.racks.size == typed.size
     and may_spell(typed, line.arrange(typed))
-    and if word is some(picked) { may_pick_out(typed, line.arrange(typed), picked) } else { true }
+    and if pick is some(picked) { may_pick_out(typed, line.arrange(typed), picked) } else { true }
 }
 
 // A hurtful word that's hidden in the announcement can't be helped, but mustn't be joined up or set
@@ -50,11 +51,11 @@ fn stays_hidden(typed: [u8], spelling: [u8], word: [u8]) -> Bool {
 }
 
 // Coloring a word sets it apart, and so too the pale letters on each side of it.
-pub fn may_pick_out(typed: [u8], spelling: [u8], word: [u8]) -> Bool {
-  spelling.contains(word)
-    and not names_people(typed)
-    and may_stand_alone(typed, word)
-    and may_set_apart(typed, spelling.replace_first(word, concat([" ", word, " "])))
+pub fn may_pick_out(typed: [u8], spelling: [u8], pick: Pick) -> Bool {
+  if not pick.is_in(spelling) or names_people(typed) { return false }
+  (left, right) = pick.sides(spelling)
+  may_stand_alone(typed, pick.word)
+    and may_set_apart(typed, concat([left, " ", pick.word, " ", right]))
 }
 
 // A hyphen may be read as a gap or be read past, and a still's name drops it, so this tries both.

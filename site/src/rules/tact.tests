@@ -34,11 +34,18 @@ test "each word that's inside a typed word may still move, though a gap hides it
   expect not may_spell("OUR APEX", "OU RAPEX")
 }
 
-test may_pick_out {
-  "RACCOONS", "RACCSOON", "SOON" => true
-  "RACCOONS", "SCARCOON", "SCAR" => false
-  "A PETS", "TAPES ", "TAPES"    => true
-  "A PETS", "TAPES ", "APES"     => false
+fn may_color(typed: Str, line: Str, word: Str, slot: Size) -> Bool {
+  may_pick_out(typed.bytes, line.bytes, Pick { word: word.bytes, slot })
+}
+
+test may_color {
+  "RACCOONS", "RACCSOON", "SOON", 4 => true
+  "RACCOONS", "SCARCOON", "SCAR", 0 => false
+  "A PETS", "TAPES ", "TAPES", 0    => true
+  "A PETS", "TAPES ", "APES", 1     => false
+  "GRAPE RG", "GRAPE GR", "GR", 0   => false
+  "GRAPE RG", "GRAPE GR", "GR", 6   => true
+  "GRAPE RG", "GRAPE GR", "GR", 7   => false
 }
 
 test names_people {

@@ -59,8 +59,11 @@ pub view RunningOrder() {
           aria-current={if @current == i { "step" } else { "false" }}
           on.click={playback.jump_to(F64(reading.beat))}
         >
-          if reading.word is some(word) and reading.text.cut_text(word) is (before, some(after)) {
-            <span>{before}<mark>{word}</mark>{after}</span>
+          if reading.pick is some(pick) {
+            (left, right) = pick.sides(reading.text.bytes)
+            <span>
+              {left.utf8_lossy()}<mark>{pick.word.utf8_lossy()}</mark>{right.utf8_lossy()}
+            </span>
           } else {
             {reading.text}
           }
