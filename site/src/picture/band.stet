@@ -45,10 +45,8 @@ pub fn rack_figures(show: Show, instant: Instant, slot: Size) -> List<Figure> {
   parts.push((:supporter(rack + 1, effort(instant)), pose.carrying(at(-shoulder_reach, 8.0))))
   figures = figures_of(if out > 0.0 { Layer.near_lane } else { Layer.far_lane }, rack, parts)
   if glyph == :space { return figures }
-  letter: Part = (
-    :letter(glyph, letter_chalk(instant, slot)),
-    pose.carrying(letter_center, turn: antic.spin),
-  )
+  letter: Part =
+    (:letter(glyph, letter_chalk(instant, slot)), pose.carrying(letter_center, turn: antic.spin))
   figures + figures_of(:letters, rack, [letter])
 }
 

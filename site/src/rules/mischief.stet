@@ -19,7 +19,7 @@ pub data Setting {
   last_slot: Size,
 }
 
-fn Setting.is_downhill(self) -> Bool { @grade < 0.0 }
+pub fn Setting.is_downhill(self) -> Bool { @grade < 0.0 }
 
 // How many racks can get away at once on the steepest road.
 const most_moves = 4

@@ -1,0 +1,43 @@
+// The rolls that take the racks from the announcement to another order.
+import ./lexicon { Spelling }
+import ./line { Line, Move }
+import ./tact { may_stand }
+
+// `lines` has the order before each roll, and after the last. The racks may stand in every one.
+pub type Way {
+  pub readonly typed: Spelling,
+  pub readonly moves: List<Move>,
+  pub readonly lines: List<Line>,
+}
+  claim @lines.size == @moves.size + 1 and @lines[0].is_in_order()
+  claim every line in @lines {
+    line.racks.size == @typed.size and may_stand(@typed, line, none)
+  }
+  claim every i in 0..@moves.size {
+    @moves[i].fits(@typed.size) and @lines[i + 1] == @lines[i].after(@moves[i])
+  }
+
+pub fn Way.new(typed: [u8]) -> Way { Way { typed, moves: [], lines: [Line(typed.size)] } }
+
+pub fn Way.end(self) -> Line { @lines[@moves.size] }
+
+pub fn Way.spelling(self) -> Spelling { @end().arrange(@typed) }
+
+pub fn Way.roll(edit self, move: Move) {
+  proved require move.fits(@typed.size) and may_stand(@typed, @end().after(move), none)
+
+  line = @end().after(move)
+  @lines.push(line)
+  @moves.push(move)
+}
+
+// The same way, after the rack in this slot has got away and been put back.
+pub fn Way.after_a_false_start(self, slot: Size) -> Way {
+  proved require slot < @typed.size
+
+  Way {
+    typed: @typed,
+    moves: [Move { from: slot, to: slot }] + @moves,
+    lines: [@lines[0]] + @lines,
+  }
+}

@@ -1,0 +1,106 @@
+// Searches for a way to a given spelling, through orders that the racks may stand in.
+import ./gauge { Gauge, Rolling }
+import ./lexicon { Spelling }
+import ./line { Move }
+import ./message { max_racks }
+import ./mischief { Setting }
+import ./tact { may_spell }
+import ./way { Way }
+
+// A search gives up after trying this many orders.
+const patience = 500
+
+// This knows nothing of the hill or the hazards, so it can decide whether a line is accepted.
+pub fn any_way(typed: [u8], goal: [u8]) -> Way? {
+  proved require goal.size == typed.size <= max_racks
+  claim if result is some(way) { way.typed == typed and way.spelling() == goal }
+  claim never panics
+
+  search(typed, goal, none)
+}
+
+// A way to the same spelling that suits the slope, and begins with a rack that meets the trouble.
+pub fn way_for(setting: Setting, known: Way) -> Way {
+  proved require 1 <= known.typed.size <= max_racks
+  claim result.typed == known.typed and result.spelling() == known.spelling()
+  claim not result.moves.is_empty() and result.moves[0].from <= setting.last_slot
+  claim never panics
+
+  way = search(known.typed, known.spelling(), setting) else known
+  if way.moves.first() is some(first) and first.from <= setting.last_slot { return way }
+  way.after_a_false_start(min(setting.last_slot, known.typed.size - 1))
+}
+
+// The lowest is tried first.
+type Rank = (Int, Int, Bool, Int, Int)
+
+// A roll to try at the end of a way that's been found, which is known by its index.
+data Step { rank: Rank, way: Size, move: Move }
+
+fn comes_first(one: Step, other: Step) -> Bool { one.rank < other.rank }
+
+fn search(typed: [u8], goal: [u8], setting: Setting?) -> Way? {
+  proved require goal.size == typed.size <= max_racks
+  claim if result is some(way) { way.typed == typed and way.spelling() == goal }
+  claim never panics
+
+  if goal == typed { return Way(typed) }
+  gauge = Gauge(goal, rolling_in(setting))
+  var ways: List<Way> = [Way(typed)], tried = Set<Spelling>()
+  tried.add(typed)
+  var steps = Heap.of(steps_from(ways[0], 0, gauge, setting), comes_first)
+  while tried.size < patience {
+    step = try steps.pop(comes_first)
+    spelling = ways[step.way].end().after(step.move).arrange(typed)
+    if tried.has(spelling) { continue }
+    tried.add(spelling)
+    if not may_spell(typed, spelling) { continue }
+    var way = ways[step.way]
+    way.roll(step.move)
+    if spelling == goal { return way }
+    for next in steps_from(way, ways.size, gauge, setting) { steps.push(next, comes_first) }
+    ways.push(way)
+  }
+
+  none
+}
+
+fn rolling_in(setting: Setting?) -> Rolling {
+  place = setting else return :either_way
+  if place.is_downhill() { :forward } else { :back }
+}
+
+fn steps_from(way: Way, index: Size, gauge: Gauge, setting: Setting?) -> List<Step> {
+  var spelling = way.spelling(), steps = List<Step>()
+  for from in 0..way.typed.size {
+    for to in 0..way.typed.size {
+      if to == from { continue }
+      move = Move { from, to }
+      shift(edit spelling, move)
+      rank = rank_of(way.moves, move, gauge.rolls_from(spelling), setting)
+      shift(edit spelling, move.reversed())
+      steps.push(Step { rank, way: index, move })
+    }
+  }
+
+  steps
+}
+
+fn shift(edit spelling: Spelling, move: Move) {
+  runner = spelling.remove(move.from)
+  spelling.insert(move.to, runner)
+}
+
+// With no setting, the search just heads for the goal. On a hill, it wants the fewest rolls against
+// the slope, and then the fewest in all, so a rack only rolls twice if something is in the way.
+fn rank_of(earlier: [Move], move: Move, rolls_left: Int, setting: Setting?) -> Rank {
+  distance = (Int(move.from) - move.to).abs()
+  place = setting else return (0, rolls_left, false, earlier.size, distance)
+  uphill = earlier.count(it => is_uphill(it, place)) + Int(is_uphill(move, place))
+  misses_the_trouble = (earlier.first() else move).from > place.last_slot
+  (uphill, earlier.size + rolls_left, misses_the_trouble, rolls_left, distance)
+}
+
+fn is_uphill(move: Move, setting: Setting) -> Bool {
+  (move.to < move.from) == setting.is_downhill()
+}

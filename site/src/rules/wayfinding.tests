@@ -1,0 +1,94 @@
+import random
+
+const climb = 0.05
+const dip = -0.05
+
+fn way_to(typed: Str, goal: Str, grade: F64, last_slot: Size = 23) -> Way {
+  known = any_way(typed.bytes, goal.bytes) else panic("there's no way to {goal}")
+  way_for(Setting { cause: :gravity, grade, last_slot }, known)
+}
+
+fn said(way: Way) -> List<Text> { way.lines.map(line => line.arrange(way.typed).utf8_lossy()) }
+
+expect said(way_to("SLOW", "LOWS", climb)) == ["SLOW", "LSOW", "LOSW", "LOWS"]
+expect said(way_to("SLOW", "LOWS", dip)) == ["SLOW", "LOWS"]
+
+test "of two racks with the same letter, the one that saves a roll goes" {
+  expect way_to("XABA", "AXAB", climb).moves == [Move { from: 3, to: 0 }]
+  expect way_to("XABCDA", "AXBCDA", climb).moves == [Move { from: 1, to: 0 }]
+}
+
+test "a rack only makes a false start if all that have to roll are past the trouble" {
+  expect said(way_to("ABCDE", "CABED", climb, last_slot: 2)) == ["ABCDE", "CABDE", "CABED"]
+  expect way_to("ABCDE", "CABED", climb, last_slot: 1).moves[0] == Move { from: 1, to: 1 }
+}
+
+test "the racks go in another order rather than spell a hurtful word" {
+  expect said(way_to("LEOPS", "LOPSE", climb)) == ["LEOPS", "LOEPS", "LOPES", "LOPSE"]
+  expect said(way_to("LEAPS", "LAPSE", climb)) == ["LEAPS", "LAEPS", "LASEP", "LAPSE"]
+}
+
+// A slow model, which tries every roll from every order, and counts the fewest rolls to each.
+fn fewest_rolls(typed: Str, may_roll: fn(Int, Int) -> Bool) -> Map<Text, Int> {
+  var fewest = Map<Text, Int>(), waiting = Deque<Text>()
+  fewest[typed] = 0
+  waiting.push_back(typed)
+  while waiting.pop_front() is some(line) {
+    for from in 0..line.size {
+      for to in 0..line.size {
+        var racks = line.bytes.list()
+        runner = racks.remove(from)
+        racks.insert(to, runner)
+        next = racks.utf8_lossy()
+        if may_roll(from, to) and not fewest.has(next) and may_spell(typed.bytes, racks) {
+          fewest[next] = fewest[line] + 1
+          waiting.push_back(next)
+        }
+      }
+    }
+  }
+
+  fewest
+}
+
+test "every order that a short line can reach is found, with the fewest rolls that suit the slope" {
+  set_time_limit(120s)
+  typed = each("ABACB", "LEAPS", "PE AS", "A PEN", "KOKK!", "K K-K", "WO P1")
+  grade = each(climb, dip)
+  downhill = fewest_rolls(typed, (from, to) => (to > from) == (grade == dip))
+  for goal, _ in fewest_rolls(typed, (_, _) => true) {
+    if goal == typed { continue }
+    way = way_to(typed, goal, grade)
+    expect said(way).last() == goal
+    is_downhill = way.moves.all(move => (move.to > move.from) == (grade == dip))
+    expect (goal, is_downhill) == (goal, downhill.has(goal))
+    if is_downhill { expect (goal, way.moves.size) == (goal, downhill[goal]) }
+  }
+}
+
+test "with nothing to avoid, no rack rolls twice or against the slope" (seed: u32, is_dip: Bool) {
+  var rng = random.new(seed)
+  typed = List.filled_by(2 + rng.below(23), _ => u8('0' + rng.below(10)))
+  var goal = copy typed
+  rng.shuffle(edit goal)
+  last_slot = rng.below(24)
+  way = way_to(typed.utf8_lossy(), goal.utf8_lossy(), if is_dip { dip } else { climb }, last_slot)
+  runners = List.filled_by(way.moves.size, i => way.lines[i].racks[way.moves[i].from])
+  expect way.spelling() == goal and way.moves[0].from <= last_slot
+  expect Set.of(runners).size == runners.size
+  for i, move in way.moves {
+    expect if move.to == move.from { i == 0 } else { (move.to > move.from) == is_dip }
+  }
+}
+
+test "there's no way to an order that's allowed if every roll toward it isn't" {
+  expect may_spell("KKAKKBKK", "KKBKKAKK") and any_way("KKAKKBKK", "KKBKKAKK") is none
+}
+
+test "if the search gives up on the slope, the way that's known is taken" {
+  (typed, goal) = ("SSLU. TTRELSU TTRE", "TTRE TTRELSU SSLU.")
+  setting = Setting { cause: :gravity, grade: climb, last_slot: 1 }
+  expect search(typed.bytes, goal.bytes, setting) is none
+  way = way_to(typed, goal, climb, last_slot: 1)
+  expect said(way).last() == goal and way.moves[0].from <= 1
+}
