@@ -74,7 +74,7 @@ fn may_stand_alone(typed: [u8], word: [u8]) -> Bool {
 }
 
 // A final S makes no difference.
-fn is_listed(word: [u8], list: [Spelling]) -> Bool {
+pub fn is_listed(word: [u8], list: [Spelling]) -> Bool {
   list.has(word) or (word.strip_suffix("S") is some(stem) and list.has(stem))
 }
 
