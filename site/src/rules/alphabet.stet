@@ -90,3 +90,5 @@ pub fn glyph_for(typed: Char) -> Glyph? {
 }
 
 pub fn spell(glyphs: [Glyph]) -> Text { glyphs.map(glyph => "{glyph.symbol}").join("") }
+
+pub fn spelling_of(glyphs: [Glyph]) -> List<u8> { glyphs.map(glyph => u8(Int(glyph.symbol))) }

@@ -1,4 +1,5 @@
 // The things that someone can put in the band's way.
+import ./jokes { Joke }
 
 pub const max_hazards = 5
 pub const last_spot = 8
@@ -12,7 +13,7 @@ pub table Kind | label: Str {
   cart         | "Doubles cart"
 }
 
-pub data Hazard { kind: Kind, spot: Spot }
+pub data Hazard { kind: Kind, spot: Spot, joke: Joke? = none }
 
 // How far a spot is along the way from the slate's left edge to the summit.
 pub fn percent_of(spot: Spot) -> Int { 20 + 8 * spot }
@@ -55,6 +56,12 @@ pub fn Hazards.move(edit self, index: Size, spot: Spot) {
   vacated = @all[index].spot
   if @all.find_where(other => other.spot == spot) is some(other) { @all[other].spot = vacated }
   @all[index].spot = spot
+}
+
+pub fn Hazards.set_joke(edit self, index: Size, joke: Joke?) {
+  require index < @all.size
+
+  @all[index].joke = joke
 }
 
 pub fn Hazards.remove(edit self, index: Size) {

@@ -2,7 +2,7 @@ import ./design { first_design }
 
 test "a link gives back its design" (placed: List<Hazard>, preset: hill.Preset) {
   var sent = Design { ..first_design(), sketch: preset.sketch(), hazards: Hazards() }
-  for hazard in placed { sent.hazards.put(hazard) }
+  for hazard in placed { sent.hazards.put(Hazard { ..hazard, joke: none }) }
   expect link_to(sent).design() == sent
 }
 

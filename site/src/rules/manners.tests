@@ -204,7 +204,7 @@ test "an announcement that hides nothing across a gap keeps its jokes" {
 }
 
 // The tickets' words and some older ones, written out so that a gap in the page's list would show.
-const insults: List<Text> =
+pub const insults: List<Text> =
   words_of("APE SHIT PISS FUCK TWAT WANK COCK DICK PENIS ANUS PORN RAPE NAZI SLUT COON SPIC NIG")
 
 fn is_among(word: Str, list: [Text]) -> Bool { list.any(it => word == it or word == "{it}S") }
@@ -229,7 +229,7 @@ fn brought_out(show: Show, typed: Str) -> List<Text> {
 }
 
 // An announcement that spells the word, or is a roll or two from doing so.
-fn close_to(word: Str, seed: u32) -> Text {
+pub fn close_to(word: Str, seed: u32) -> Text {
   var rng = random.new(seed), racks: List<u8> = word.bytes
   extras = "SSERTAL  -'5".bytes
   for _ in 0..1 + rng.below(6) {
@@ -261,7 +261,7 @@ test "no show spells a new hurtful word, or brings out one that was hidden" (
 
 // An announcement that spells the word across a gap or two. It may do so twice, or have the letters
 // to spell it again somewhere else.
-fn hiding(word: Str, seed: u32) -> Text {
+pub fn hiding(word: Str, seed: u32) -> Text {
   var rng = random.new(seed)
   fringes = ["", "", "S", "E", "AL", "TRE", "A ", " S"]
   partings = [" ", " ", "-", "' ", "5", ". "]

@@ -1,9 +1,10 @@
 // Shows for other tests to use.
 import random
-import ./alphabet { Glyph }
-import ./design { Design, first_design }
+import ./alphabet { Glyph, spelling_of }
+import ./design { Design, Owner, first_design }
 import ./hazards { Hazard, Hazards, Kind }
 import ./hill { Preset, Sketch, post_count }
+import ./jokes { as_written }
 import ./lexicon { vocabulary }
 import ./message { max_racks, read_message, read_small_print }
 import ./show { Show }
@@ -20,6 +21,12 @@ pub fn show_of(message: Str, hill: Preset = :laventille, hazards: [Hazard] = [])
 // The first poster, with its dog and its cart, and another announcement.
 pub fn poster_saying(message: Str) -> Design {
   Design { ..first_design(), message: read_message(message) }
+}
+
+pub fn with_line(design: Design, owner: Owner, text: Str) -> Design {
+  var changed = design
+  changed.set_joke(owner, as_written(spelling_of(design.message), text))
+  changed
 }
 
 // This takes up the most room, both in its corner and on the banner.

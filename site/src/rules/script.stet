@@ -74,7 +74,7 @@ spec fn ends_well(scene: Scene, top: Int) -> Bool {
 
 // A script that's being written. `owed` has the rolls that are yet to be hauled back.
 pub type Draft {
-  scenes: List<Scene>,
+  pub readonly scenes: List<Scene>,
   pub readonly typed: Spelling,
   pub readonly line: Line,
   pub readonly position: Int,

@@ -1,26 +1,31 @@
 // Directs a show: where the trouble is, what it spells, and when the crew puts it right.
-import ./alphabet { Glyph, spell }
-import ./design { Design }
+import ./alphabet { Glyph, spell, spelling_of }
+import ./design { Design, Owner }
 import ./gaps { is_only_in_typed_words, needs_no_search }
 import ./hazards { Hazards, last_spot, percent_of }
 import ./hill { Hill }
-import ./lexicon { Lexicon, Spelling, vocabulary }
+import ./jokes { Plot, Verdict }
+import ./lexicon { Spelling, vocabulary }
 import ./line { Line }
 import ./message { Message, SmallPrint, max_racks }
-import ./mischief { Cause, Setting }
+import ./mischief { Setting }
 import ./pick { Pick }
+import ./plan { Trouble, Turn, are_on_the_way, improvise, start_percent, troubles_on }
 import ./road { Road, longest_road, slot_width }
 import ./script { Act, Draft, Lull, Script, haul_beats }
 import ./tact { hurtful, letters_in, may_stand, names_people, people, words_in }
+import ./wayfinding { way_for }
 
-const start_percent = 4
 const trouble_beats = 4
 
 // The furthest that supporters can push in a beat.
 const max_pace = 80
 
-// A misspelling that's all real words goes unnoticed, until this many racks are out of place.
-const racks_to_notice = 3
+// Who chose a mishap's line. The page chooses in place of one that's set aside.
+pub type Source = page | mine | set_aside
+
+// `scene` is the one just after a mishap's last roll.
+pub data Punchline { owner: Owner, scene: Size, source: Source }
 
 pub type Show {
   pub readonly message: Message,
@@ -28,6 +33,7 @@ pub type Show {
   pub readonly road: Road,
   pub readonly hazards: Hazards,
   pub readonly script: Script,
+  pub readonly punchlines: List<Punchline>,
 }
   claim @script.typed == spelling_of(@message)
   // At the end, the middle of the band is on the summit.
@@ -43,13 +49,14 @@ pub fn Show.new(design: Design) -> Show {
 
   road = Road(Hill(design.sketch), design.message.size)
   top = road.summit - (design.message.size - 1) * slot_width / 2
-  script = direct(design.message, road, troubles(road.hill, design.hazards), top)
+  (script, punchlines) = direct(design, road, troubles_on(road.hill, design.hazards), top)
   Show {
     message: design.message,
     small_print: design.small_print,
     road,
     hazards: design.hazards,
     script,
+    punchlines,
   }
 }
 
@@ -142,19 +149,21 @@ pub proof fn a_picked_word_is_really_spelled(show: Show, index: Size) {
   prove may_stand(typed, scene.line, scene.act.pick())
 }
 
-fn spelling_of(glyphs: [Glyph]) -> Spelling { glyphs.map(glyph => u8(Int(glyph.symbol))) }
-
 pub fn Show.glyph_in(self, line: Line, slot: Size) -> Glyph { @message[line.racks[slot]] }
 
 pub data Reading { beat: Int, text: Text, pick: Pick? }
 
-// What the poster says at the start, after each mishap and at the end.
+pub fn Show.reading_at(self, index: Size) -> Reading {
+  scene = @script.scenes[index]
+  Reading { beat: @script.first_beat_of(index), text: @says(scene.line), pick: scene.act.pick() }
+}
+
+// What the poster says at the start, at each misspelling and at the end.
 pub fn Show.readings(self) -> List<Reading> {
   var readings = List<Reading>()
   for index, scene in @script.scenes {
     if index == 0 or scene.act is :lull(:misspelled(_)) | :final_chord {
-      pick = scene.act.pick()
-      readings.push(Reading { beat: @script.first_beat_of(index), text: @says(scene.line), pick })
+      readings.push(@reading_at(index))
     }
   }
 
@@ -164,72 +173,55 @@ pub fn Show.readings(self) -> List<Reading> {
 // Each rack's phrase takes a beat, and the tune is rounded up to whole bars.
 pub fn tune_beats(rack_count: Size) -> Int { rack_count.ceil_div(4) * 4 }
 
-data Trouble { cause: Cause, percent: Int }
-
-// Whether they're between the first spot and the last, in the order that the band comes to them.
-spec fn are_on_the_way(troubles: [Trouble]) -> Bool {
-  troubles.all(it => percent_of(0) <= it.percent <= percent_of(last_spot))
-    and every i in 1..troubles.size { troubles[i - 1].percent <= troubles[i].percent }
-}
-
-// Gravity always has its turn, at the steepest place that's halfway between two spots.
-fn troubles(hill: Hill, hazards: Hazards) -> List<Trouble> {
-  claim are_on_the_way(result)
-  claim never panics
-
-  var all = hazards.all.map(it => Trouble { cause: :hazard(it.kind), percent: percent_of(it.spot) })
-  between_spots = List.filled_by(last_spot - 1, i => percent_of(i + 1) + 4)
-  steepest = between_spots.max_by(percent => (hill.grade_at(percent) * 100.0).to_int_clamped())
-    else panic("there are several spots")
-  all.push(Trouble { cause: :gravity, percent: steepest })
-  all.sorted_by(trouble => trouble.percent)
-}
-
-fn direct(message: Message, road: Road, troubles: [Trouble], top: Int) -> Script {
+fn direct(design: Design, road: Road, troubles: [Trouble], top: Int) -> (Script, List<Punchline>) {
   proved require are_on_the_way(troubles)
   proved require road.x_at(percent_of(last_spot)) <= top <= road.summit
-  claim result.typed == spelling_of(message) and result.top == top
+  claim result.0.typed == spelling_of(design.message) and result.0.top == top
   claim never panics
 
-  correct = spelling_of(message)
-  lexicon = Lexicon(correct, has_jokes: not names_people(correct))
-  var draft = Draft(correct, road.x_at(start_percent))
-  var seen: List<Spelling> = [correct], lull = Lull.climbing
+  typed = spelling_of(design.message)
+  improvised = improvise(typed, road, troubles)
+  var draft = Draft(typed, road.x_at(start_percent))
+  var punchlines = List<Punchline>(), lull = Lull.climbing
   for met, trouble in troubles {
     invariant draft.position
       <= road.x_at(if met == 0 { start_percent } else { troubles[met - 1].percent })
 
-    current = draft.line.arrange(correct)
-    is_noticed = draft.owed.size >= racks_to_notice or not lexicon.makes_sense(current)
-    x = road.x_at(trouble.percent)
-    setting = Setting {
-      cause: trouble.cause,
-      grade: road.hill.grade_at(trouble.percent),
-      last_slot: (x - draft.position) / slot_width,
-    }
-
-    line = if is_noticed { Line(message.size) } else { copy draft.line }
-    mishap = mischief.choose(line, lexicon, setting, seen)
-
-    // The band stops with the first rack to go right at the trouble.
-    culprit = mishap.moves[0].from
-    stop = x - culprit * slot_width
-    play_on(edit draft, lull, stop, mends: is_noticed)
-    draft.wait(:trouble(trouble.cause, culprit), trouble_beats, stop)
-    for done, move in mishap.moves {
-      invariant mischief.stays_tactful(correct, draft.line, mishap.moves[done..], mishap.word)
-      invariant draft.position == stop
-
-      draft.let_go(move)
-    }
-
-    pick = mischief.pick_of(mishap.word, draft.line.arrange(correct))
-    lull = if mishap.spelling == correct { :climbing } else { :misspelled(pick) }
-    seen.push(mishap.spelling)
+    verdict = design.verdict_on(trouble.owner)
+    turn = turn_at(trouble.setting(road, draft.position), draft.line, verdict, improvised[met])
+    stop = trouble.stop(road, turn.culprit())
+    play_on(edit draft, lull, stop, mends: turn.done == 0)
+    draft.wait(:trouble(trouble.cause, turn.culprit()), trouble_beats, stop)
+    for move in turn.plot.way.moves[turn.done..] { draft.let_go(move) }
+    lull = if turn.plot.way.spelling() == typed { :climbing } else { :misspelled(turn.plot.pick) }
+    punchlines.push(Punchline {
+      owner: trouble.owner,
+      scene: draft.scenes.size,
+      source: source_of(verdict),
+    })
   }
 
   play_on(edit draft, lull, top, mends: true)
-  draft.finish(top)
+  (draft.finish(top), punchlines)
+}
+
+// An earlier line may have left the band in another order than the page planned for, or further up
+// the road. The page's mishap then gets to the same spelling by another way.
+fn turn_at(setting: Setting, line: Line, verdict: Verdict?, improvised: Turn) -> Turn {
+  if verdict is some(:accepted(plot)) { return from_the_start(plot, setting) }
+  follows_on = improvised.done == 0 or improvised.plot.way.lines[improvised.done] == line
+  if follows_on and improvised.culprit() <= setting.last_slot { return improvised }
+  from_the_start(improvised.plot, setting)
+}
+
+fn from_the_start(plot: Plot, setting: Setting) -> Turn {
+  Turn { plot: Plot { way: way_for(setting, plot.way), pick: plot.pick } }
+}
+
+table source_of(verdict: Verdict?) -> Source {
+  none               => :page
+  some(:accepted(_)) => :mine
+  some(:refused(_))  => :set_aside
 }
 
 // The band plays the whole tune as it now stands, at least once, on its way to `stop`.

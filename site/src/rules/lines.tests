@@ -1,0 +1,174 @@
+// Whole shows in which someone has set lines.
+import random
+import ./alphabet { spell, spelling_of }
+import ./commentary { remark }
+import ./design { Design, Owner, first_design }
+import ./hazards { Hazard, Hazards, percent_of }
+import ./hill { Preset }
+import ./jokes { as_shown }
+import ./line { Move }
+import ./manners { close_to, hiding, insults, joins_up }
+import ./road { slot_width }
+import ./samples { everyday_design, poster_saying, with_line }
+import ./show { Reading, Show }
+import ./script { Scene }
+
+const dog = Owner.hazard(0)
+
+fn told(show: Show) -> List<Reading> { show.punchlines.map(it => show.reading_at(it.scene)) }
+fn lines_of(show: Show) -> List<Text> { told(show).map(it => it.text) }
+fn every_order(show: Show) -> List<Text> { show.script.scenes.map(it => show.says(it.line)) }
+
+test "the dog says BEEF TOWEL, and the other mishaps are as they were" {
+  show = Show(with_line(first_design(), dog, "beef  towel"))
+  expect lines_of(show) == ["FETE BOWEL", "BEEF TOWEL", "FETE ELBOW"]
+  expect show.punchlines.map(it => it.source) == [:page, :mine, :page]
+  expect remark(show, show.punchlines[1].scene).starts_with("Now it says TOWEL.")
+}
+
+test "the line follows the dog, and survives a new hill" {
+  var design = with_line(first_design(), dog, "beef towel")
+  expect lines_of(Show(Design { ..design, sketch: Preset.lady_young.sketch() }))
+    == ["BEEF TOWEL", "FEET BOWEL", "FETE ELBOW"]
+  design.hazards.move(0, 8)
+  expect lines_of(Show(design)) == ["FETE BOWEL", "FEET BOWEL", "BEEF TOWEL"]
+}
+
+test "the page chooses in place of a line that's set aside" {
+  design = poster_saying("Fete below!")
+  show = Show(with_line(design, dog, "beef towel"))
+  expect show.script == Show(design).script and show.punchlines[1].source == :set_aside
+}
+
+fn rolls_of(show: Show) -> List<Move> {
+  show.script.scenes.filter_map(it => if it.act is :roll(move) { some(move) } else { none })
+}
+
+test "a line takes as many rolls as it needs, even on a gentle road" {
+  (typed, line, word) = each(
+    ("ELEVEN PLUS TWO", "TWELVE PLUS ONE", "TWELVE"),
+    ("DIRTY ROOM", " DORMITORY", "DORMITORY"),
+  )
+  design = Design { ..poster_saying(typed), sketch: Preset.savannah.sketch(), hazards: Hazards() }
+  show = Show(with_line(design, :gravity, line.trim()))
+  expect lines_of(show) == [line] and told(show)[0].pick?.word == word.bytes
+  expect rolls_of(show).size > 4 and rolls_of(show).all(move => move.to < move.from)
+  expect every_order(show).last() == typed
+}
+
+// The scenes from the trouble to the last roll before this one.
+fn mishap_before(show: Show, index: Size) -> List<Scene> {
+  earlier = show.script.scenes[..index]
+  earlier[(earlier.find_last_where(it => it.act is not :roll(_)) else panic("it sets off"))..]
+}
+
+test "in a dip, the racks roll forward to a line" {
+  var design = Design {
+    ..poster_saying("Eleven plus two"),
+    sketch: Preset.lady_young.sketch(),
+    hazards: Hazards(),
+  }
+
+  design.hazards.put(Hazard { kind: :pothole, spot: 3 })
+  show = Show(with_line(design, :hazard(0), "twelve plus one"))
+  punchline = show.punchlines.first_where(it => it.source == :mine) else panic("it's accepted")
+  expect show.reading_at(punchline.scene).text == "TWELVE PLUS ONE"
+  expect mishap_before(show, punchline.scene)[1..]
+    .all(it => it.act is :roll(move) and move.to > move.from)
+  expect every_order(show).last() == "ELEVEN PLUS TWO"
+}
+
+test "GIANT LAPSE is reached and left with no APE, for each mishap and on each hill" {
+  owner = each(Owner.gravity, :hazard(0), :hazard(1))
+  design = Design { ..poster_saying("Giant leaps"), sketch: Preset.all[each(0..4)].sketch() }
+  show = Show(with_line(design, owner, "giant lapse"))
+  place = show.punchlines.find_where(it => it.owner == owner) else panic("each has a mishap")
+  expect lines_of(show)[place] == "GIANT LAPSE" and show.punchlines[place].source == :mine
+  expect every_order(show).filter(line => line.replace(" ", "").contains("APE")) == []
+}
+
+fn shuffled(text: Str, edit rng: random.Rng) -> Text {
+  var racks = text.bytes.list()
+  rng.shuffle(edit racks)
+  racks.utf8_lossy().words().list().join(" ")
+}
+
+// The first rack to go is right at the hazard.
+fn expect_at_its_trouble(show: Show, owner: Owner, index: Size) {
+  [trouble, first_roll, ..] = mishap_before(show, index) else panic("a mishap has a roll")
+  :lull(:trouble(cause, slot)) = trouble.act else panic("rolls follow trouble")
+  expect first_roll.move()?.from == slot
+  if owner is :hazard(number) {
+    hazard = show.hazards.all[number]
+    expect cause == :hazard(hazard.kind)
+    expect trouble.from + slot * slot_width == show.road.x_at(percent_of(hazard.spot))
+  } else {
+    expect cause == :gravity
+  }
+}
+
+test "on any road, each line is spelled at its own mishap, and spoils no other" (seed: u32) {
+  set_time_limit(120s)
+  var rng = random.new(seed), design = everyday_design(seed)
+  (typed, plain) = (spell(design.message), Show(design))
+  wanted = plain.punchlines.map(_ => shuffled(typed, edit rng))
+  for i, it in plain.punchlines {
+    if rng.below(2) == 0 { design = with_line(design, it.owner, wanted[i]) }
+  }
+
+  show = Show(design)
+  expect show.punchlines.map(it => it.owner) == plain.punchlines.map(it => it.owner)
+  for i, it in show.punchlines {
+    expect_at_its_trouble(show, it.owner, it.scene)
+    (now, before) = (told(show)[i], told(plain)[i])
+    if design.verdict_on(it.owner) is some(:accepted(_)) {
+      expect now.text == wanted[i].pad_start(typed.size)
+    } else {
+      expect (now.text, now.pick) == (before.text, before.pick)
+    }
+  }
+}
+
+// An everyday announcement, one that's close to a hurtful word, or one that hides one across a gap.
+fn touchy_design(seed: u32) -> Design {
+  design = everyday_design(seed)
+  insult = insults[Int(seed) % insults.size]
+  typed = [spell(design.message), close_to(insult, seed), hiding(insult, seed)][Int(seed) % 3]
+  Design { ..design, message: poster_saying(typed).message }
+}
+
+test "every misspelling of the page's can be kept, and is then said on any hill" (
+  seed: u32,
+  hill: Preset,
+) {
+  set_time_limit(120s)
+  var design = touchy_design(seed)
+  plain = Show(design)
+  for i, it in plain.punchlines {
+    design.set_joke(it.owner, as_shown(told(plain)[i].text.bytes, told(plain)[i].pick))
+  }
+
+  show = Show(Design { ..design, sketch: hill.sketch() })
+  for i, before in told(plain) {
+    if before.text == spell(design.message) { continue }
+    place = show.punchlines.find_where(it => it.owner == plain.punchlines[i].owner)
+      else panic("each has a mishap")
+    now = told(show)[place]
+    expect (now.text, now.pick) == (before.text, before.pick)
+      and show.punchlines[place].source == :mine
+  }
+}
+
+test "no line, and no way to one, spells a hurtful word or joins one up" (seed: u32) {
+  set_time_limit(120s)
+  var rng = random.new(seed), design = touchy_design(seed)
+  typed = spell(design.message)
+  for it in Show(design).punchlines {
+    design = with_line(design, it.owner, shuffled(typed, edit rng))
+  }
+
+  orders = every_order(Show(design))
+  for word in insults.filter(it => not typed.contains(it)) {
+    expect (typed, orders.filter(line => joins_up(word, line, typed))) == (typed, [])
+  }
+}
