@@ -7,11 +7,14 @@ import ./rules/link { Link, link_to }
 
 fn addressed() -> Design? {
   say = router.query("say") else return first_design()
+  lines = router.query("lines")
+  if lines is not none and router.query("end") != "1" { return none }
   Link {
     say,
     print: router.query("print") else "",
     hill: router.query("hill") else "",
     road: router.query("road") else "",
+    lines: lines else "",
   }.design()
 }
 
@@ -23,10 +26,15 @@ task report_damaged_link {
   }
 }
 
+// A link that's cut short loses some of its hill. If it has lines, `end` shows even a digit's loss.
 pub fn remember(design: Design) {
   if addressed() == design { return }
-  link = link_to(design)
-  router.replace("?say={link.say}&print={link.print}&road={link.road}&hill={link.hill}")
+  Link { say, print, road, lines, hill } = link_to(design)
+  if lines.is_empty() {
+    router.replace("?say={say}&print={print}&road={road}&hill={hill}")
+  } else {
+    router.replace("?say={say}&print={print}&road={road}&lines={lines}&hill={hill}&end=1")
+  }
 }
 
 pub action copy_link(design: Design) {

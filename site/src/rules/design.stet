@@ -16,6 +16,10 @@ pub data Design {
 // What a mishap and its line belong to.
 pub type Owner = gravity | hazard(index: Size)
 
+pub fn Design.owners(self) -> List<Owner> {
+  [Owner.gravity] + List.filled_by(@hazards.all.size, index => Owner.hazard(index))
+}
+
 pub fn Design.joke_of(self, owner: Owner) -> Joke? {
   match owner {
     :gravity => @gravitys_joke

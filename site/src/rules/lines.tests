@@ -12,6 +12,7 @@ import ./road { slot_width }
 import ./samples { everyday_design, poster_saying, with_line }
 import ./show { Reading, Show }
 import ./script { Scene }
+import ./tact { names_people }
 
 const dog = Owner.hazard(0)
 
@@ -149,6 +150,11 @@ test "every misspelling of the page's can be kept, and is then said on any hill"
   }
 
   show = Show(Design { ..design, sketch: hill.sketch() })
+  if names_people(spelling_of(design.message)) {
+    expect show.punchlines.all(it => it.source == :set_aside)
+    return
+  }
+
   for i, before in told(plain) {
     if before.text == spell(design.message) { continue }
     place = show.punchlines.find_where(it => it.owner == plain.punchlines[i].owner)

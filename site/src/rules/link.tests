@@ -1,4 +1,8 @@
 import ./design { first_design }
+import ./jokes { as_shown }
+import ./samples { everyday_design, poster_saying, with_line }
+import ./show { Show }
+import ./tact { names_people }
 
 test "a link gives back its design" (placed: List<Hazard>, preset: hill.Preset) {
   var sent = Design { ..first_design(), sketch: preset.sketch(), hazards: Hazards() }
@@ -11,4 +15,54 @@ test "a damaged link is refused" {
   expect Link { ..link, hill: "200-300" }.design() is none
   expect Link { ..link, road: each("dog.9", "cat.1", "dog") }.design() is none
   expect Link { ..link, say: each("", "<b>") }.design() is none
+}
+
+test "a link gives back its lines and their picked words" (seed: u32) {
+  set_time_limit(120s)
+  var sent = everyday_design(seed)
+  show = Show(sent)
+  for it in show.punchlines {
+    reading = show.reading_at(it.scene)
+    if reading.text == spell(sent.message) { continue }
+    sent.set_joke(it.owner, as_shown(reading.text.bytes, reading.pick))
+  }
+
+  takes_lines = not names_people(spelling_of(sent.message))
+  expect link_to(sent).design() == if takes_lines { sent } else { everyday_design(seed) }
+}
+
+test "a line is known by its hazard's spot, and one that's set aside is left out" {
+  design = with_line(with_line(first_design(), :hazard(0), "beef towel"), :gravity, "below fete")
+  expect link_to(with_line(design, :hazard(1), "beef towels")).lines
+    == "gravity_BELOW FETE~4_BEEF TOWEL_TOWEL_5"
+}
+
+test "a link is refused if a line is garbled, or has no mishap to itself" {
+  lines = each(
+    "4",
+    "4_",
+    "4_BEEF TOWELS",
+    "4_BEEF  TOWEL",
+    "4_FETE BELOW",
+    "4_BEEF TOWEL_BEEF",
+    "4_BEEF TOWEL_BEEF_1",
+    "4_BEEF TOWEL_BEEF_-1",
+    "4_BEEF TOWEL_BEEF_72057594037927936",
+    "5_BEEF TOWEL",
+    "4_BEEF TOWEL~4_BELOW FETE",
+    "4_BEEF TOWEL~",
+  )
+  expect Link { ..link_to(first_design()), lines }.design() is none
+}
+
+test "what the poster won't say doesn't get in by a link" {
+  (typed, line) = each(
+    ("Pea soup", "APE SOUP"),
+    ("New moon", "WOMEN ON"),
+    ("Disco on Friday", "SIDCO ON FRIDAY"),
+    ("Happy Diwali", "DIWALI HAPPY"),
+    ("Raccoons", "SCARCOON_SCAR_0"),
+    ("Snowmen", "SWOMENN_WOMEN_1"),
+  )
+  expect Link { ..link_to(poster_saying(typed)), lines: "gravity_{line}" }.design() is none
 }
