@@ -30,6 +30,10 @@ fn with_longest_word(typed: [u8], line: [u8]) -> Joke {
 
 // The line's words that aren't the announcement's, from left to right.
 pub fn new_words(typed: [u8], line: [u8]) -> List<Pick> {
+  placed_words(line).filter(it => not words_in(typed).has(it.word))
+}
+
+pub fn placed_words(line: [u8]) -> List<Pick> {
   var words = List<Pick>(), slot = 0
   for end in 0..line.size + 1 {
     if line.get(end) is some('A'..='Z') { continue }
@@ -37,7 +41,7 @@ pub fn new_words(typed: [u8], line: [u8]) -> List<Pick> {
     slot = end + 1
   }
 
-  words.filter(it => not words_in(typed).has(it.word))
+  words
 }
 
 // The announcement may have changed since the word was picked, and now have that word itself.

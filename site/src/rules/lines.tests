@@ -150,18 +150,13 @@ test "every misspelling of the page's can be kept, and is then said on any hill"
   }
 
   show = Show(Design { ..design, sketch: hill.sketch() })
-  if names_people(spelling_of(design.message)) {
-    expect show.punchlines.all(it => it.source == :set_aside)
-    return
-  }
-
   for i, before in told(plain) {
-    if before.text == spell(design.message) { continue }
     place = show.punchlines.find_where(it => it.owner == plain.punchlines[i].owner)
       else panic("each has a mishap")
+    is_kept = show.punchlines[place].source == :mine
+    expect is_kept == (before.text != spell(design.message) and not names_people(show.script.typed))
     now = told(show)[place]
-    expect (now.text, now.pick) == (before.text, before.pick)
-      and show.punchlines[place].source == :mine
+    if is_kept { expect (now.text, now.pick) == (before.text, before.pick) }
   }
 }
 

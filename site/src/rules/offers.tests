@@ -1,0 +1,63 @@
+import ./alphabet { Glyph }
+import ./design { Design }
+import ./hill { Preset }
+import ./samples { any_show, everyday_design, poster_saying }
+
+fn offered(typed: Str, hill: Preset = :laventille) -> List<Text> {
+  show = Show(Design { ..poster_saying(typed), sketch: hill.sketch() })
+  offers_for(show).map(it => it.line.utf8_lossy())
+}
+
+expect offered("Fete below")[..2] == ["FEET ELBOW", "BEEF TOWEL"]
+expect offered("Talent show")[0] == "STOLEN WHAT"
+expect offered("Sports day", hill: :savannah)[0] == "DROPS STAY"
+expect offered("Auntie Merle is 80")[0] == "MANURE LIES TIE 80"
+expect offered("Don't be late")[0] == "NET' BLOATED"
+
+test "where there are few real words or none, the page's own kind of mishap is offered" {
+  expect offered("Grand opening")[..2] == ["OPENING GRAND", "DRAGON PENING"]
+  expect not offered("2027").is_empty()
+}
+
+test "there are no offers if people are named, or if every order is in the show" {
+  expect offered(each("Happy Diwali", "No", "O")) == []
+}
+
+const ordinary: Str = embed "words/ordinary.txt"
+const unfortunate: Str = embed "words/unfortunate.txt"
+
+const listed: List<Text> = "{ordinary} {unfortunate}".upper_ascii()
+  .words()
+  .list()
+  .flat_map(entry => [entry.replace("+", ""), entry.replace("+", "S")])
+
+test "offers are new, have real words first, and are said just as they were shown" (seed: u32) {
+  set_time_limit(120s)
+  var design = everyday_design(seed)
+  show = Show(design)
+  offers = offers_for(show)
+  texts = offers.map(it => it.line.utf8_lossy().words().list().join(" "))
+  expect offers.size <= 6 and Set.of(texts).size == offers.size
+  expect not show.readings().any(it => texts.has(it.text.words().list().join(" ")))
+
+  typed = show.readings()[0].text
+  if typed.bytes.all(c => c is 'A'..='Z' | ' ') {
+    own = typed.words().list()
+    expect texts.is_sorted_by(
+      it => it.words().list().any(word => not listed.has(word) and not own.has(word))
+    )
+  }
+
+  offer = offers.get(Int(seed) % 6) else return
+  design.set_joke(:gravity, offer)
+  taken = Show(design)
+  punchline = taken.punchlines.first_where(it => it.source == :mine) else panic("it's accepted")
+  reading = taken.reading_at(punchline.scene)
+  expect as_shown(reading.text.bytes, reading.pick) == offer
+  expect not offers_for(taken).has(offer)
+}
+
+test "any announcement can be searched for offers" (glyphs: List<Glyph>) {
+  set_time_limit(120s)
+  expect offers_for(any_show(glyphs, [], [])).size <= 6
+}
