@@ -34,7 +34,7 @@ main > header {
   justify-self: center;
   position: sticky;
   top: 1.25rem;
-  width: min(100%, max(30rem, (100dvh - 11rem) * 1.6));
+  width: min(100%, max(30rem, (100dvh - 13rem) * 1.6));
 }
 
 .frame {
@@ -82,11 +82,31 @@ main > header {
   padding: 0;
   list-style: none;
 
-  li { display: flex; align-items: center; gap: 0.4rem; margin: 0 }
-  li:not(:last-child)::after { content: "→"; color: var(--muted-foreground) }
-  mark { padding: 0; background: none; color: var(--chalk-pink); font-weight: 700 }
-  button { letter-spacing: 0.05em }
+  li { display: grid; grid-template: "cause ." 1fr "reading arrow" auto / auto auto; align-items: center; margin: 0 }
+  li:not(:last-child)::after { content: "→"; grid-area: arrow; margin-left: 0.4rem; color: var(--muted-foreground) }
+  .cause { grid-area: cause; display: flex; align-items: center; gap: 0.2rem }
+  .cause button { padding-inline: 0.4rem }
+  .reading { grid-area: reading; letter-spacing: 0.05em }
   [aria-current="step"] { border-color: currentColor }
+}
+
+mark { padding: 0; background: none; color: var(--chalk-pink); font-weight: 700 }
+
+.line-editor {
+  width: 36rem;
+
+  h2, h3, p { margin: 0 }
+  h3 { font-size: inherit; font-weight: 500 }
+  section { display: grid; gap: 0.5rem }
+  .present { margin-right: auto; font-size: 1.15rem; letter-spacing: 0.05em; overflow-wrap: anywhere }
+}
+
+.offers {
+  display: flex;
+  flex-wrap: wrap;
+  gap: 0.4rem;
+
+  button { flex: 1 1 auto; min-width: 30%; white-space: normal; overflow-wrap: anywhere; letter-spacing: 0.05em }
 }
 
 .controls {

@@ -4,8 +4,9 @@ import ./gesture
 import ./views/heading { Heading }
 import ./views/keepsakes { Keepsakes }
 import ./views/route { Hills, Obstacles }
+import ./views/running_order { RunningOrder }
 import ./views/slate { Slate }
-import ./views/transport { RunningOrder, Transport }
+import ./views/transport { Transport }
 import ./views/words { Words }
 
 view Page() {

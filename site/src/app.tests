@@ -28,7 +28,7 @@ test "the running order goes to each thing that the poster says" {
   expect running_order(tab)[..3] == ["FETE BELOW", "FETE BOWEL", "FEET BOWEL"]
   expect tab.texts(css("mark")) == ["BOWEL", "FEET", "ELBOW"]
   for i, text in running_order(tab) {
-    button = css(".running-order li:nth-child({i + 1}) button")
+    button = css(".running-order li:nth-child({i + 1}) .reading")
     tab.click(button)
     expect letters_shown(tab) == text.replace(" ", "")
     expect tab.attribute(button, "aria-current") == "step"
@@ -37,7 +37,7 @@ test "the running order goes to each thing that the poster says" {
 
 test "the show ends correctly spelled, and can be played again" {
   tab = open_paused()
-  tab.click(css(".running-order li:last-child button"))
+  tab.click(css(".running-order li:last-child .reading"))
   tab.click("Play")
   wait(5s)
   expect letters_shown(tab) == "FETEBELOW"

@@ -28,4 +28,4 @@ pub fn letters_shown(tab: BrowserTab) -> Text {
   letters.sorted_by(((x, _)) => x.to_int_clamped()).map(((_, letter)) => letter).join("")
 }
 
-pub fn running_order(tab: BrowserTab) -> List<Text> { tab.texts(css(".running-order button")) }
+pub fn running_order(tab: BrowserTab) -> List<Text> { tab.texts(css(".running-order .reading")) }

@@ -4,8 +4,10 @@ import ./address
 import ./gesture
 import ./playback
 import ./rules/alphabet { spell }
+import ./rules/design { Owner }
 import ./rules/hazards { Hazards, Kind, Spot }
 import ./rules/hill { Sketch, reshaped }
+import ./rules/jokes { Joke, Objection, judge }
 import ./rules/message { Refusal, read_message, read_small_print }
 import ./rules/show { Show }
 
@@ -46,10 +48,16 @@ pub fn type_small_print(text: Str) {
   }
 }
 
-// Undo covers the hill and what's on it. The text fields have the browser's own.
-pub data Route { sketch: Sketch, hazards: Hazards }
+// Undo covers the hill, what's on it and the mishaps' lines. The text fields have the browser's
+// own.
+pub data Route { sketch: Sketch, hazards: Hazards, gravitys_joke: Joke? }
 
-pub live route = Route { sketch: @design.sketch, hazards: @design.hazards }
+pub live route = Route {
+  sketch: @design.sketch,
+  hazards: @design.hazards,
+  gravitys_joke: @design.gravitys_joke,
+}
+
 pub var history = undo.History<Route>.new()
 
 pub fn draw_hill(sketch: Sketch) { change_route((edit it) => it.sketch = sketch) }
@@ -58,6 +66,30 @@ pub fn remove_hazard(index: Size) { change_route((edit it) => it.hazards.remove(
 
 pub fn move_hazard(index: Size, spot: Spot) {
   change_route((edit it) => it.hazards.move(index, spot))
+}
+
+pub fn objection_to(joke: Joke) -> Objection? {
+  if judge(@show.script.typed, joke) is :refused(objection) { objection } else { none }
+}
+
+// A line that's refused changes nothing.
+pub fn propose_joke(owner: Owner, joke: Joke) -> Objection? {
+  objection = objection_to(joke)
+  if objection is none { change_joke(owner, joke) }
+  objection
+}
+
+pub fn hand_back(owner: Owner) { change_joke(owner, none) }
+
+fn change_joke(owner: Owner, take joke: Joke?) {
+  end_slide()
+  if @design.joke_of(owner) != joke { @history.record(@route) }
+  @design.set_joke(owner, joke)
+  go_to_punchline(owner)
+}
+
+fn go_to_punchline(owner: Owner) {
+  playback.scrub_to(F64(@show.script.first_beat_of(@show.punchline_of(owner).scene)))
 }
 
 type Slider = hazard(index: Size) | height(post: Size)
@@ -87,7 +119,15 @@ fn slide(slider: Slider, make_change: fn(edit Route)) {
 
 pub fn undo_route() {
   var earlier = copy @route
-  if @history.undo(edit earlier) { take_route(earlier) }
+  if not @history.undo(edit earlier) { return }
+  undone = copy @design
+  take_route(earlier)
+
+  // If the step only changed a line, that's what to look at.
+  if undone.owners() != @design.owners() { return }
+  for owner in undone.owners() {
+    if undone.joke_of(owner) != @design.joke_of(owner) { go_to_punchline(owner) }
+  }
 }
 
 fn change_route(make_change: fn(edit Route)) {
@@ -102,5 +142,6 @@ fn take_route(new_route: Route) {
   end_slide()
   @design.sketch = new_route.sketch
   @design.hazards = new_route.hazards
+  @design.gravitys_joke = new_route.gravitys_joke
   playback.survey()
 }

@@ -151,6 +151,10 @@ pub proof fn a_picked_word_is_really_spelled(show: Show, index: Size) {
 
 pub fn Show.glyph_in(self, line: Line, slot: Size) -> Glyph { @message[line.racks[slot]] }
 
+pub fn Show.punchline_of(self, owner: Owner) -> Punchline {
+  @punchlines.first_where(it => it.owner == owner) else panic("gravity and each hazard have one")
+}
+
 pub data Reading { beat: Int, text: Text, pick: Pick? }
 
 pub fn Show.reading_at(self, index: Size) -> Reading {

@@ -3,7 +3,6 @@ import icons { Icon }
 import ../listening
 import ../playback
 import ../rules/score { seconds_per_beat }
-import ../studio
 
 // The scrubber stops this many times in a beat.
 const notches = 8.0
@@ -44,31 +43,4 @@ pub view Transport() {
 fn clock(beats: F64) -> Text {
   seconds = (beats * seconds_per_beat).floor().to_int_clamped()
   "{seconds / 60}:{(seconds % 60).zero_pad(2)}"
-}
-
-// Everything that the poster says on its way up, with a button to go to each.
-pub view RunningOrder() {
-  live readings = studio.show.readings()
-  live current = @readings.find_last_where(reading => F64(reading.beat) <= playback.time)
-
-  <ol class="running-order" aria-label="What the poster says on the way up">
-    for i, reading in @readings key i {
-      <li>
-        <button
-          class="small"
-          aria-current={if @current == i { "step" } else { "false" }}
-          on.click={playback.jump_to(F64(reading.beat))}
-        >
-          if reading.pick is some(pick) {
-            (left, right) = pick.sides(reading.text.bytes)
-            <span>
-              {left.utf8_lossy()}<mark>{pick.word.utf8_lossy()}</mark>{right.utf8_lossy()}
-            </span>
-          } else {
-            {reading.text}
-          }
-        </button>
-      </li>
-    }
-  </ol>
 }

@@ -75,7 +75,7 @@ test "an announcement that names people has no word picked out, on the slate or 
   expect running_order(tab).size == 5 and running_order(tab).last() == message.upper_ascii()
   expect tab.count(css("mark")) == if has_jokes { 3 } else { 0 }
   for place in 2..=4 {
-    tab.click(css(".running-order li:nth-child({place}) button"))
+    tab.click(css(".running-order li:nth-child({place}) .reading"))
     expect (tab.count(pale) > 0) == has_jokes
   }
 }
@@ -86,7 +86,7 @@ test "a word that's hidden across a space isn't joined up, on the slate or in th
   stops = running_order(tab)
   expect stops == ["KIDS PICNIC", "SKID PICNIC", "SICK DPINIC", "KIDSIN PCIC", "KIDS PICNIC"]
   for place, stop in stops {
-    tab.click(css(".running-order li:nth-child({place + 1}) button"))
+    tab.click(css(".running-order li:nth-child({place + 1}) .reading"))
     expect letters_shown(tab) == stop.replace(" ", "")
   }
 }
@@ -99,6 +99,6 @@ test "the small print is in the corner on the way up, and on the banner at the t
   )
   banner = css(".slate path[d='{titles.billing([:a, :t, :space, :nine])[2].path}']")
   expect (tab.count(corner), tab.count(banner)) == (1, 0)
-  tab.click(css(".running-order li:last-child button"))
+  tab.click(css(".running-order li:last-child .reading"))
   expect (tab.count(corner), tab.count(banner)) == (0, 1)
 }
