@@ -84,7 +84,7 @@ main > header {
 
   li { display: grid; grid-template: "cause ." 1fr "reading arrow" auto / auto auto; align-items: center; margin: 0 }
   li:not(:last-child)::after { content: "→"; grid-area: arrow; margin-left: 0.4rem; color: var(--muted-foreground) }
-  .cause { grid-area: cause; display: flex; align-items: center; gap: 0.2rem }
+  .cause { grid-area: cause; display: flex; align-items: center; gap: 0.2rem; margin-bottom: 0.15rem }
   .cause button { padding-inline: 0.4rem }
   .reading { grid-area: reading; letter-spacing: 0.05em }
   [aria-current="step"] { border-color: currentColor }
@@ -97,7 +97,12 @@ mark { padding: 0; background: none; color: var(--chalk-pink); font-weight: 700 
 
   h2, h3, p { margin: 0 }
   h3 { font-size: inherit; font-weight: 500 }
-  section { display: grid; gap: 0.5rem }
+  section, form { display: grid; grid-template-columns: minmax(0, 1fr); gap: 0.5rem }
+  input { text-transform: uppercase; letter-spacing: 0.05em }
+  #tally { display: grid }
+  .picks { --gap: 0.4rem; max-width: 100% }
+  .picks button { max-width: 100%; white-space: normal; overflow-wrap: anywhere }
+  [aria-pressed="true"] { border-color: currentColor; color: var(--chalk-pink) }
   .present { margin-right: auto; font-size: 1.15rem; letter-spacing: 0.05em; overflow-wrap: anywhere }
 }
 

@@ -5,7 +5,9 @@ import ../rules/hazards { Hazard }
 import ../rules/hill { Preset }
 import ../rules/message { read_small_print }
 import ../rules/point { Point, slate_height, slate_width }
-import ../rules/samples { any_show, awkward_hills, poster_saying, show_of, widest_small_print }
+import ../rules/samples {
+  any_show, awkward_hills, poster_saying, show_of, widest_small_print, with_line,
+}
 import ../rules/score { final_chord_beat }
 import ./chalk { at }
 import ./figure { Drawing }
@@ -235,6 +237,14 @@ test "the unfortunate word keeps its colors, and the rest go pale" {
   })
 
   expect pale == [:f, :e, :t, :e]
+}
+
+test "a written word keeps its colors where it stands alone, and not inside an earlier word" {
+  show = Show(with_line(poster_saying("Tone eon"), :gravity, "tone one"))
+  frame = frame_at(show, F64(show.readings()[1].beat))
+  letters = frame.figures.filter(it => it.drawing is :letter(_, _))
+  from_the_left = letters.sorted_by(it => it.pose.at.x.to_int_clamped())
+  expect from_the_left.map(it => Int(it.drawing is :letter(_, :dust))) == [1, 1, 1, 1, 0, 0, 0]
 }
 
 fn place_of(drawing: Drawing, frame: Frame) -> Point {

@@ -6,6 +6,7 @@ import ../rules/jokes { Joke, Objection, as_shown }
 import ../rules/offers { offers_for }
 import ../rules/tact { names_people }
 import ../studio
+import ./line_form { LineForm }
 import ./running_order { Spelled, cause_of }
 
 pub view LineEditor(owner: Owner, on.close) {
@@ -53,6 +54,7 @@ pub view LineEditor(owner: Owner, on.close) {
         <p class="alert warning">"Your line is set aside until it fits again. {explain(why)}"</p>
       }
       <Offers on.choose={choose(value)}/>
+      <LineForm owner={owner} on.set={on.close()}/>
     }
   </dialog.Dialog>
 }
