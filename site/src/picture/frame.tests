@@ -118,6 +118,17 @@ test "every letter can be read with the widest letters, and with the fewest" {
   expect first_flaw(show_of(message, hill: Preset.all[each(0..4)], hazards: hazards), 0.23) == none
 }
 
+test "every letter can be read on the longest rolls, and under the longest word in the sky" {
+  set_time_limit(120s)
+  design = Design {
+    ..poster_saying("ABCDEFGHIJKLMNOPQRSTUVWX"),
+    sketch: awkward_hills()[each(0..9)],
+  }
+
+  show = Show(with_line(design, :gravity, "XWVUTSRQPONMLKJIHGFEDCBA"))
+  expect show.punchline_of(:gravity).source == :mine and first_flaw(show, 0.37) == none
+}
+
 test "the first poster keeps clear of the commentary in Lady Young's dip" {
   show = Show(Design { ..first_design(), sketch: Preset.lady_young.sketch() })
   expect first_flaw(show, 0.23) == none

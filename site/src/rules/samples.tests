@@ -29,6 +29,17 @@ pub fn with_line(design: Design, owner: Owner, text: Str) -> Design {
   changed
 }
 
+// A full road, on which every mishap spells the announcement backward.
+pub fn backward_six_times(message: Str, sketch: Sketch) -> Design {
+  var design = Design { ..poster_saying(message), sketch }
+  for _ in 0..3 { design.hazards.add(:pothole) }
+  for owner in design.owners() {
+    design = with_line(design, owner, message.bytes.reversed().utf8_lossy())
+  }
+
+  design
+}
+
 // This takes up the most room, both in its corner and on the banner.
 pub const widest_small_print: Text = "W".repeat(23) + " " + "M".repeat(24)
 

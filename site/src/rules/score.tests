@@ -3,7 +3,7 @@ import ./design { first_design }
 import ./hazards { Hazard }
 import ./instant { instant_at }
 import ./message { read_message }
-import ./samples { any_show, poster_saying, show_of }
+import ./samples { any_show, poster_saying, show_of, with_line }
 
 fn lead_on(show: Show, beat: Size) -> List<Note> {
   notes_on(show, beat).filter(note => note.voice == :lead)
@@ -28,6 +28,13 @@ test "when BELOW becomes ELBOW, the B's phrase comes after the E's and the L's" 
   expect reading.text == "FETE ELBOW"
   expect elbow == [0, 1, 2, 3, 4, 6, 7, 5, 8, 9].map(rack => below[rack])
   expect below[5] != below[6] and below[6] != below[7] and below[7] != below[5]
+}
+
+test "a line that's written is played whole, in its own order" {
+  show = Show(with_line(poster_saying("Night owls"), :gravity, "slow thing"))
+  typed = List.filled_by(10, beat => lead_on(show, beat))
+  written = List.filled_by(10, beat => lead_on(show, show.readings()[1].beat + beat))
+  expect written == [9, 8, 6, 7, 5, 4, 3, 1, 0, 2].map(rack => typed[rack])
 }
 
 test "SENT and NEST are different tunes" {

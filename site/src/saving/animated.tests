@@ -7,8 +7,12 @@ import ../picture/racks { letter_weight }
 import ../rules/alphabet { Glyph }
 import ../rules/design { Design, first_design }
 import ../rules/hazards { Hazard }
+import ../rules/jokes { Joke }
+import ../rules/pick { Pick }
 import ../rules/road { slot_width }
-import ../rules/samples { any_show, awkward_hills, poster_saying, show_of }
+import ../rules/samples {
+  any_show, awkward_hills, backward_six_times, poster_saying, show_of, with_line,
+}
 import ./projector { Projector, Stroke }
 
 fn letters_of(poster: Projector) -> List<(Glyph, Stroke)> {
@@ -135,6 +139,37 @@ test "with a road full of hazards, the saved animation shows what the page does"
   var design = Design { ..poster_saying(typed), sketch: awkward_hills()[hill] }
   for _ in 0..3 { design.hazards.add(:pothole) }
   expect_same_show(Show(design))
+}
+
+test "the saved animation has a line that was written, with the word that was picked" {
+  set_time_limit(120s)
+  var design = first_design()
+  design.set_joke(:hazard(0), Joke { line: "BEEF TOWEL", pick: Pick { word: "BEEF", slot: 0 } })
+  show = Show(design)
+  poster = Projector(animated_poster(show))
+  beat = F64(show.readings()[2].beat) + 0.5
+  colored = letters_of(poster).filter(it => {
+    poster.opacity(it.1, beat * seconds_per_beat) is not none and it.1.color != Chalk.dust.color
+  })
+
+  expect letters_at(poster, beat) == "BEEFTOWEL"
+  expect spell(colored.map(it => it.0)).bytes.sorted() == "BEEF"
+  expect_same_show(show)
+}
+
+test "a line that's set aside leaves no trace in the saved animation" {
+  set_time_limit(120s)
+  design = poster_saying("No!")
+  expect animated_poster(Show(with_line(design, :gravity, "on"))) == animated_poster(Show(design))
+}
+
+test "the longest show of all is saved with each of its lines" {
+  set_time_limit(120s)
+  show = Show(backward_six_times("ABCDEFGHIJKLMNOPQRSTUVWX", awkward_hills()[2]))
+  poster = Projector(animated_poster(show))
+  said = show.readings().map(reading => letters_at(poster, F64(reading.beat) + 0.5))
+  expect said[1..7].all(it => it == "XWVUTSRQPONMLKJIHGFEDCBA")
+  expect said[7] == "ABCDEFGHIJKLMNOPQRSTUVWX"
 }
 
 type FewGlyphs = List<Glyph> where it.size <= 6

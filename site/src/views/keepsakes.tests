@@ -17,6 +17,16 @@ test "the finished still is the same wherever the show has got to, unlike this m
   expect files[0].body.be32(16) == 3200 and files[0].body.be32(20) == 2000
 }
 
+test "a still can be saved of a line that has just been set" {
+  set_time_limit(120s)
+  tab = open_paused()
+  tab.click("Set the line for sleeping dog 1")
+  tab.click("BEEF TOWEL")
+  tab.click("This moment")
+  expect becomes_true(20s, () => tab.downloads().size == 1)
+  expect tab.downloads()[0].name == "beef-towel.png"
+}
+
 test "an animated poster is named and titled for its announcement" {
   set_time_limit(120s)
   tab = open_paused()
