@@ -34,7 +34,7 @@ The row under the slate names each mishap's cause, and marks the lines that are 
 - The rules in the next section hold for your lines too, and only the announcement's words count as typed. A line is also refused if no allowed way to it is found. An announcement that names people takes no lines, chosen or written.
 - A refusal says why, without repeating a hurtful word, and leaves the show as it was. It never depends on the hill or the hazards.
 
-**In the show,** the crew first puts the announcement right. Your line then takes as many rolls as it needs, even on a gentle road, and the tune is heard whole in its order. Racks go one at a time, back on a climb and forward in a dip. None rolls twice or against the slope, except to avoid what the poster won't say, or to meet the trouble: if every rack that could go first is already past it, another gets away and is put back. A mishap that's left to the page says just what it would with no lines set, even if that takes more rolls.
+**In the show,** the crew first puts the announcement right. Your line then takes as many rolls as it needs, even on a gentle road, and the tune is heard whole in its order. Racks go one at a time, back on a climb and forward in a dip. None rolls twice or against the slope, except to avoid what the poster won't say, or to meet the trouble: if every rack that could go first is already past it, another gets away and is put back. The search for a way tries 500 orders, and if hurtful words block all of those that suit the slope, the racks take the way by which the line was accepted. Long lines make long shows, of up to about 14 minutes. A mishap that's left to the page says just what it would with no lines set, even if that takes more rolls.
 
 **A line belongs to its hazard, or to gravity.** It moves with the hazard, goes when that's removed, and survives a new hill. Undo covers setting a line and handing it back, and restores a removed hazard with its line.
 
@@ -67,6 +67,8 @@ A word also counts as set apart if only a mark splits it, as in A-PE, or if it's
 | The players never drop the beat. | The score has a stroke of the iron on every beat of every scene, up to the final chord. Each stretch of playing cues its beats once each, in order, and keeps two ahead of the picture. | That cues have the right times, that a stretch isn't broken by a slow frame, and that each beat reaches the speakers and a video's soundtrack, once and on time. That every letter always has its player. |
 | Phrases sound in the order that the racks stand. | Whenever the band sets off, spelled rightly or not, the lead pans are scored with the pitches of each rack's phrase, a rack to a beat from left to right, and the scene lasts until all have had their turn. Different letters never have the same phrase, so every misspelling is a new arrangement of the phrases. | The later rounds of the tune, which go on through rolls and hauls. Each note's time within its beat, and how a phrase is composed. |
 | The jokes fall on gravity and luggage. | A scene's picked word is one that its racks really spell. | That the search finds real, unfortunate words. It knows about 2,000 English words, and scrambles the message anyway if none fits. |
+| A line that's accepted is spelled at its own mishap. | For any hill and hazards, gravity and each hazard have a mishap, and a hazard's begins with a rack right at its spot. If that mishap's line is accepted, the scene after its rolls has exactly that line, with any spare luggage behind it, and its picked word, unless the announcement has come to have that word. The other rows hold for every show, whatever its lines and wherever they came from. An announcement that names people accepts no line. | That a line which fits is accepted, by a function that isn't given the hill or the hazards, and that a refusal gives the right reason. Reading a line, and choosing its word. The offers. That racks take the fewest rolls, with the slope and once each. Undo, the address, and that the row and the saved files show the line. |
+| Mending one joke never spoils another. | A mishap with no accepted line has the spelling and the picked word of the page's plan. | That the plan is the same whatever lines are set, and that with none, 150 shows are just as they were before lines could be set. |
 | No hurtful word is spelled. | No scene's letters spell a listed word that the announcement's didn't. If a listed word is inside none of the typed words, each stretch of a scene's line that spells it lies within whole typed words, standing as they were typed. No listed word stands alone or is a scene's picked word, unless it was typed. | What's on the list, how a line is cut into letters and words, a final S, and words that a mark splits or that are left pale. That rule 2 refuses no more than it says, and leaves a show its mishaps and real words. |
 | No word joke is made about people. | No word from the list of people is a scene's picked word, or stands alone unless it was typed. If the announcement has such a word, no scene has a picked word, and no entry of three letters or more from the lists of ordinary and unfortunate words stands alone, unless it was typed. | The list and the cutting into words, as in the row above. Also that the racks are still rearranged, and that the slate, the row and the sky only show a scene's picked word. |
 
@@ -80,7 +82,7 @@ slow/watch.py plays one saved SVG in Chromium, and decodes one video, which it f
 
 It's all in site/src. A design gives a show, and a show and a time give a frame, so scrubbing and every kind of saving use the same drawing.
 
-- **rules/** has most of the claims, and no vars or views. Start at script.stet, and then show.stet. mischief.stet searches the lists in words/, and only proposes moves. tact.stet says what they may spell, with gaps.stet for a word that's spelled across a gap.
+- **rules/** has most of the claims, and no vars or views. Start at script.stet, and then show.stet. plan.stet has what the page would say by itself, and director.stet stages that with the lines that are set. jokes.stet judges a line, wayfinding.stet finds its rolls, and offers.stet suggests others. mischief.stet searches the lists in words/, and only proposes moves. tact.stet says what they may spell, with gaps.stet for a word that's spelled across a gap.
 - **picture/** turns a show into chalk marks, starting at frame.stet. clearance.stet keeps the band clear of the titles.
 - **sound/** builds the pans from sine waves, and plays the score. cues.stet says when, and has the other claims.
 - **saving/** makes the files.

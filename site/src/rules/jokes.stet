@@ -47,6 +47,7 @@ pub fn placed_words(line: [u8]) -> List<Pick> {
 // The announcement may have changed since the word was picked, and now have that word itself.
 pub fn Joke.under(self, typed: [u8]) -> Joke {
   claim result.line == @line
+  claim result.pick == @pick or (@pick is some(it) and words_in(typed).has(it.word))
 
   is_stale = @pick is some(it) and words_in(typed).has(it.word)
   if is_stale { with_longest_word(typed, @line) } else { self }
@@ -57,6 +58,23 @@ pub data Plot { way: Way, pick: Pick? }
 
 pub spec fn Plot.is_allowed(self, typed: [u8]) -> Bool {
   @way.typed == typed and may_stand(typed, @way.end(), @pick)
+}
+
+// It's a misspelling, and has just the joke's line and picked word, ahead of any spare luggage.
+pub spec fn Plot.tells(self, joke: Joke) -> Bool {
+  @way.spelling() != @way.typed and joke.is_told_by(@way.spelling(), @pick)
+}
+
+pub spec fn Joke.is_told_by(self, spelling: [u8], pick: Pick?) -> Bool {
+  spare = spelling.size - @line.size
+  spare >= 0
+    and spelling[..spare].all(c => c == ' ')
+    and spelling[spare..] == @line
+    and if @pick is some(own) {
+      pick is some(it) and it.word == own.word and it.slot == spare + own.slot
+    } else {
+      pick is none
+    }
 }
 
 pub type Objection =
@@ -74,7 +92,8 @@ pub type Verdict = accepted(Plot) | refused(Objection)
 // This is given neither the hill nor the hazards, so they can't sway it.
 pub fn judge(typed: [u8], joke: Joke) -> Verdict {
   proved require typed.size <= max_racks
-  claim if result is :accepted(plot) { plot.is_allowed(typed) }
+  claim if result is :accepted(plot) { plot.is_allowed(typed) and plot.tells(joke) }
+  claim if names_people(typed) { result is :refused(_) }
   claim never panics
 
   if names_people(typed) { return :refused(:people_are_named) }

@@ -132,6 +132,7 @@ fn shortlist(found: [Mishap], line: Line, lexicon: Lexicon, setting: Setting) ->
 
 // The racks stand still after each roll, so every order on the way counts.
 pub spec fn stays_tactful(typed: [u8], line: Line, moves: [Move], word: Spelling?) -> Bool {
+  if line.racks.size != typed.size { return false }
   move = moves.first() else return may_stand(typed, line, pick_of(word, line.arrange(typed)))
   move.fits(line.racks.size)
     and may_stand(typed, line.after(move), none)

@@ -3,7 +3,7 @@ import ./anagrams { Anagrammer }
 import ./jokes { Joke, as_shown, as_written, judge, new_words, placed_words }
 import ./lexicon { Lexicon, Spelling }
 import ./line { Line }
-import ./mischief { Setting, pick_of }
+import ./mischief { Setting, can_be_carried, pick_of }
 import ./pick { Pick }
 import ./show { Show }
 import ./tact { letters_in, names_people, words_in }
@@ -12,7 +12,8 @@ const max_offers = 6
 
 // `known` has the words of each line that's in the show or on offer, since a line that differs
 // only in its spare luggage would look the same.
-data Menu { typed: Spelling, known: List<List<Spelling>>, offers: List<Joke> = [] }
+type Menu { typed: Spelling, known: List<List<Spelling>>, offers: List<Joke> = [] }
+  claim can_be_carried(@typed)
 
 fn Menu.is_full(self) -> Bool { @offers.size >= max_offers }
 
@@ -95,11 +96,13 @@ fn is_an_ending(typed: [u8], place: Pick) -> Bool { typed[..place.slot] is [.., 
 
 // What the page itself would say next, on the steepest of roads.
 fn Menu.add_mischief(edit self, lexicon: Lexicon, take seen: List<Spelling>) {
+  proved require can_be_carried(lexicon.message)
+
   for round in 0..2 * max_offers {
     if @is_full() { return }
     grade = if round % 2 == 0 { 1.0 } else { -1.0 }
     setting = Setting { cause: :gravity, grade, last_slot: @typed.size }
-    mishap = mischief.choose(Line(@typed.size), lexicon, setting, seen)
+    mishap = mischief.choose(Line(lexicon.message.size), lexicon, setting, seen)
     @add(as_shown(mishap.spelling, pick_of(mishap.word, mishap.spelling)))
     seen.push(mishap.spelling)
   }

@@ -4,13 +4,22 @@ import ./lexicon { Spelling }
 // A line may spell the word twice, as TONE ONE does, so `slot` says where it begins.
 pub data Pick { word: Spelling, slot: Size }
 
-pub fn Pick.is_in(self, spelling: [u8]) -> Bool {
-  @slot <= spelling.size and spelling[@slot..].starts_with(@word)
+pub inline fn Pick.is_in(self, spelling: [u8]) -> Bool {
+  end = Int(@slot) + @word.size
+  end <= spelling.size and spelling[@slot..end] == @word
+}
+
+pub proof fn a_pick_is_contained(pick: Pick, spelling: [u8]) {
+  require pick.is_in(spelling)
+  claim spelling.contains(pick.word)
+
+  prove appears_at(spelling, pick.word, pick.slot)
+  prove spelling.find_bytes(pick.word) is not none
 }
 
 // The parts of the line that go pale, on the word's left and on its right.
 pub fn Pick.sides(self, spelling: [u8]) -> (Spelling, Spelling) {
-  require @is_in(spelling)
+  require Int(@slot) + @word.size <= spelling.size
 
-  (spelling[..@slot], spelling[@slot + @word.size..])
+  (spelling[..@slot], spelling[Int(@slot) + @word.size..])
 }

@@ -4,7 +4,7 @@ import ./hazards { Hazards, last_spot, percent_of }
 import ./hill { Hill }
 import ./jokes { Plot }
 import ./lexicon { Lexicon, Spelling }
-import ./mischief { Cause, Setting, can_be_carried, pick_of }
+import ./mischief { Cause, Mishap, Setting, can_be_carried, pick_of }
 import ./road { Road, slot_width }
 import ./tact { names_people }
 import ./way { Way }
@@ -22,9 +22,18 @@ pub spec fn are_on_the_way(troubles: [Trouble]) -> Bool {
     and every i in 1..troubles.size { troubles[i - 1].percent <= troubles[i].percent }
 }
 
+pub spec fn Trouble.is_among(self, hazards: Hazards) -> Bool {
+  :hazard(index) = @owner else return @cause == :gravity
+  index < hazards.all.size
+    and @cause == :hazard(hazards.all[index].kind)
+    and @percent == percent_of(hazards.all[index].spot)
+}
+
 // Gravity always has its turn, at the steepest place that's halfway between two spots.
 pub fn troubles_on(hill: Hill, hazards: Hazards) -> List<Trouble> {
   claim are_on_the_way(result)
+  claim result.all(it => it.is_among(hazards)) and result.any(it => it.owner == :gravity)
+  claim every index in 0..hazards.all.size { result.any(it => it.owner == :hazard(index)) }
   claim never panics
 
   var all = List.filled_by(hazards.all.size, index => {
@@ -41,6 +50,8 @@ pub fn troubles_on(hill: Hill, hazards: Hazards) -> List<Trouble> {
 
 // `position` is where the back of the band last stopped.
 pub fn Trouble.setting(self, road: Road, position: Int) -> Setting {
+  proved require 0 <= @percent <= 100 and 0 <= position <= road.x_at(@percent)
+
   Setting {
     cause: @cause,
     grade: road.hill.grade_at(@percent),
@@ -74,21 +85,35 @@ pub fn improvise(typed: [u8], road: Road, troubles: [Trouble]) -> List<Turn> {
   for met, trouble in troubles {
     invariant position
       <= road.x_at(if met == 0 { start_percent } else { troubles[met - 1].percent })
+    invariant position >= 0 and way.typed == typed
+    invariant turns.size == met and turns.all(turn => turn.is_allowed(typed))
 
     is_noticed = way.moves.size >= racks_to_notice or not lexicon.makes_sense(way.spelling())
     if is_noticed { way = Way(typed) }
-    done = way.moves.size
     mishap = mischief.choose(way.end(), lexicon, trouble.setting(road, position), seen)
-    for made, move in mishap.moves {
-      invariant mischief.stays_tactful(typed, way.end(), mishap.moves[made..], mishap.word)
-
-      way.roll(move)
-    }
-
-    turns.push(Turn { plot: Plot { way, pick: pick_of(mishap.word, way.spelling()) }, done })
-    position = trouble.stop(road, mishap.moves[0].from)
+    turn = going_on(way, mishap)
+    (way, position) = (turn.plot.way, trouble.stop(road, turn.culprit()))
+    prove turn.is_allowed(typed)
+    turns.push(turn)
     seen.push(mishap.spelling)
   }
 
   turns
+}
+
+fn going_on(before: Way, mishap: Mishap) -> Turn {
+  proved require mischief.stays_tactful(before.typed, before.end(), mishap.moves, mishap.word)
+  proved require not mishap.moves.is_empty()
+  claim result.is_allowed(before.typed) and result.culprit() == mishap.moves[0].from
+  claim never panics
+
+  var way = before
+  for made, move in mishap.moves {
+    invariant way.typed == before.typed and way.moves == before.moves + mishap.moves[..made]
+    invariant mischief.stays_tactful(way.typed, way.end(), mishap.moves[made..], mishap.word)
+
+    way.roll(move)
+  }
+
+  Turn { plot: Plot { way, pick: pick_of(mishap.word, way.spelling()) }, done: before.moves.size }
 }

@@ -93,6 +93,11 @@ pub type Draft {
     @scenes[0].line.is_in_order() and @scenes[@scenes.size - 1].leads_to(@line, @position)
   }
 
+// A scene that's been written stays as it is.
+pub spec fn begins_with(scenes: [Scene], earlier: [Scene]) -> Bool {
+  earlier.size <= scenes.size and every i in 0..earlier.size { identical(scenes[i], earlier[i]) }
+}
+
 // The haul back only goes through orders that the racks may stand in.
 spec fn can_be_mended(typed: [u8], line: Line, owed: [Move]) -> Bool {
   if not may_stand(typed, line, none) { return false }
@@ -139,6 +144,7 @@ pub fn Draft.mend(edit self, to: Int) {
   proved require @position <= to
   claim @line.is_in_order() and @typed == old @typed and @owed.is_empty()
   claim @position == if (old @owed).is_empty() { old @position } else { to }
+  claim begins_with(@scenes, old @scenes)
   claim never panics
 
   while not @owed.is_empty() {
@@ -160,6 +166,7 @@ fn Draft.haul_back(edit self, to: Int) {
 pub fn Draft.finish(edit self, top: Int) -> Script {
   proved require @position <= top and @typed.size <= max_racks
   claim result.top == top and result.typed == old @typed
+  claim begins_with(result.scenes, old @scenes)
   claim never panics
 
   @mend(top)

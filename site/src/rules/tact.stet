@@ -27,12 +27,19 @@ pub fn hides_a_word_across_a_gap(typed: [u8]) -> Bool {
   hurtful.any(word => letters.contains(word) and not typed.contains(word))
 }
 
-// Whether the racks may stand in this order, with this word picked out, if there is one.
+// Whether the racks may stand in this order, with this word picked out, if there is one. Asking
+// that the checks return lets a recursive spec function use this.
 pub spec fn may_stand(typed: [u8], line: Line, pick: Pick?) -> Bool {
   opaque
-  line.racks.size == typed.size
-    and may_spell(typed, line.arrange(typed))
-    and if pick is some(picked) { may_pick_out(typed, line.arrange(typed), picked) } else { true }
+  if line.racks.size != typed.size { return false }
+  spelling = line.arrange(typed)
+  may_spell(typed, spelling) returns _
+    and may_spell(typed, spelling)
+    and if pick is some(picked) {
+      may_pick_out(typed, spelling, picked) returns _ and may_pick_out(typed, spelling, picked)
+    } else {
+      true
+    }
 }
 
 // A hurtful word that's hidden in the announcement can't be helped, but mustn't be joined up or set

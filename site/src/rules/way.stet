@@ -25,6 +25,9 @@ pub fn Way.spelling(self) -> Spelling { @end().arrange(@typed) }
 
 pub fn Way.roll(edit self, move: Move) {
   proved require move.fits(@typed.size) and may_stand(@typed, @end().after(move), none)
+  claim @typed == old @typed and @moves == old @moves + [move]
+  claim @end() == (old @end()).after(move)
+  claim never panics
 
   line = @end().after(move)
   @lines.push(line)
@@ -34,6 +37,9 @@ pub fn Way.roll(edit self, move: Move) {
 // The same way, after the rack in this slot has got away and been put back.
 pub fn Way.after_a_false_start(self, slot: Size) -> Way {
   proved require slot < @typed.size
+  claim result.typed == @typed and result.end() == @end()
+  claim result.moves.first()?.from == slot
+  claim never panics
 
   Way {
     typed: @typed,

@@ -50,6 +50,10 @@ fn search(typed: [u8], goal: [u8], setting: Setting?) -> Way? {
   tried.add(typed)
   var steps = Heap.of(steps_from(ways[0], 0, gauge, setting), comes_first)
   while tried.size < patience {
+    decreases (patience - tried.size, steps.size)
+    invariant ways.all(it => it.typed == typed)
+    invariant steps.items().all(it => it.way < ways.size and it.move.fits(typed.size))
+
     step = try steps.pop(comes_first)
     spelling = ways[step.way].end().after(step.move).arrange(typed)
     if tried.has(spelling) { continue }
@@ -58,7 +62,12 @@ fn search(typed: [u8], goal: [u8], setting: Setting?) -> Way? {
     var way = ways[step.way]
     way.roll(step.move)
     if spelling == goal { return way }
-    for next in steps_from(way, ways.size, gauge, setting) { steps.push(next, comes_first) }
+    for next in steps_from(way, ways.size, gauge, setting) {
+      invariant steps.items().all(it => it.way <= ways.size and it.move.fits(typed.size))
+
+      steps.push(next, comes_first)
+    }
+
     ways.push(way)
   }
 
@@ -71,6 +80,10 @@ fn rolling_in(setting: Setting?) -> Rolling {
 }
 
 fn steps_from(way: Way, index: Size, gauge: Gauge, setting: Setting?) -> List<Step> {
+  proved require way.typed.size <= max_racks
+  claim result.all(it => it.way == index and it.move.fits(way.typed.size))
+  claim never panics
+
   var spelling = way.spelling(), steps = List<Step>()
   for from in 0..way.typed.size {
     for to in 0..way.typed.size {
