@@ -1,10 +1,11 @@
 // Every note of a show. The tune passes along the line from left to right, a rack to a beat, so a
 // new spelling is a new arrangement.
+import ./director { tune_beats }
 import ./instant { instant_on }
 import ./message { max_racks }
 import ./phrases { Chord, Phrase, chord_at, compose, steps_per_beat }
 import ./script { Script, each_beat_is_in_its_scene }
-import ./show { Show, tune_beats }
+import ./show { Show }
 
 pub const seconds_per_beat = 0.54
 

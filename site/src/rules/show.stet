@@ -1,31 +1,19 @@
-// Directs a show: where the trouble is, what it spells, and when the crew puts it right.
+// A design's show, and what's true of every one.
 import ./alphabet { Glyph, spell, spelling_of }
 import ./design { Design, Owner }
+import ./director { Punchline, direct, verdicts_on }
 import ./gaps { is_only_in_typed_words, needs_no_search }
-import ./hazards { Hazards, last_spot, percent_of }
+import ./hazards { Hazards }
 import ./hill { Hill }
-import ./jokes { Joke, Plot, Verdict }
+import ./jokes { Joke }
 import ./lexicon { Spelling, vocabulary }
 import ./line { Line }
-import ./message { Message, SmallPrint, max_racks }
-import ./mischief { Cause, Setting }
+import ./message { Message, SmallPrint }
 import ./pick { Pick, a_pick_is_contained }
-import ./plan { Trouble, Turn, are_on_the_way, improvise, start_percent, troubles_on }
-import ./road { Road, longest_road, slot_width }
-import ./script { Act, Draft, Lull, Scene, Script, begins_with, haul_beats }
+import ./plan { Trouble, improvise, troubles_on }
+import ./road { Road, slot_width }
+import ./script { Script }
 import ./tact { hurtful, letters_in, may_stand, names_people, people, words_in }
-import ./wayfinding { way_for }
-
-const trouble_beats = 4
-
-// The furthest that supporters can push in a beat.
-const max_pace = 80
-
-// Who chose a mishap's line. The page chooses in place of one that's set aside.
-pub type Source = page | mine | set_aside
-
-// `onset` is the scene in which a rack meets the trouble, and `scene` the one after the last roll.
-pub data Punchline { owner: Owner, onset: Size, scene: Size, source: Source }
 
 pub type Show {
   pub readonly message: Message,
@@ -213,171 +201,4 @@ pub fn Show.readings(self) -> List<Reading> {
   }
 
   readings
-}
-
-// Each rack's phrase takes a beat, and the tune is rounded up to whole bars.
-pub fn tune_beats(rack_count: Size) -> Int { rack_count.ceil_div(4) * 4 }
-
-fn verdicts_on(design: Design, troubles: [Trouble]) -> List<Verdict?> {
-  proved require troubles.all(it => it.is_among(design.hazards))
-  claim result.size == troubles.size
-  claim every i in 0..troubles.size { result[i] == design.verdict_on(troubles[i].owner) }
-  claim result.all(it => is_sound(it, spelling_of(design.message)))
-  claim never panics
-
-  var verdicts = List<Verdict?>()
-  for trouble in troubles { verdicts.push(design.verdict_on(trouble.owner)) }
-  verdicts
-}
-
-// There's a verdict for each trouble that has a line, and the page has a turn ready for them all.
-fn direct(
-  typed: [u8],
-  road: Road,
-  top: Int,
-  troubles: [Trouble],
-  verdicts: [Verdict?],
-  improvised: [Turn],
-) -> (Script, List<Punchline>) {
-  proved require 1 <= typed.size <= max_racks and are_on_the_way(troubles)
-  proved require road.x_at(percent_of(last_spot)) <= top <= road.summit
-  proved require verdicts.size == troubles.size and verdicts.all(it => is_sound(it, typed))
-  proved require improvised.size == troubles.size and improvised.all(it => it.is_allowed(typed))
-  claim result.0.typed == typed and result.0.top == top and result.1.size == troubles.size
-  claim every i in 0..troubles.size {
-    result.1[i].follows(troubles[i], road, result.0.scenes)
-      and result.1[i].says(plot_for(verdicts[i], improvised[i]), result.0.scenes)
-  }
-
-  claim never panics
-
-  var draft = Draft(typed, road.x_at(start_percent))
-  var punchlines = List<Punchline>(), lull = Lull.climbing
-  for met, trouble in troubles {
-    invariant draft.position
-      <= road.x_at(if met == 0 { start_percent } else { troubles[met - 1].percent })
-    invariant draft.typed == typed and may_stand(typed, draft.line, Act.lull(lull).pick())
-    invariant punchlines.size == met
-    invariant every i in 0..met { punchlines[i].follows(troubles[i], road, draft.scenes) }
-    invariant every i in 0..met - 1 {
-      punchlines[i].says(plot_for(verdicts[i], improvised[i]), draft.scenes)
-    }
-
-    // The latest punchline is the next scene, which can't be written until its end is known.
-    invariant if met > 0 {
-      punchlines[met - 1].scene == draft.scenes.size
-        and lull == lull_after(plot_for(verdicts[met - 1], improvised[met - 1]))
-        and draft.line.arrange(typed)
-          == plot_for(verdicts[met - 1], improvised[met - 1]).way.spelling()
-    }
-
-    turn =
-      turn_at(trouble.setting(road, draft.position), draft.line, verdicts[met], improvised[met])
-    play_on(edit draft, lull, trouble.stop(road, turn.culprit()), mends: turn.done == 0)
-    onset = draft.scenes.size
-    come_to_grief(edit draft, trouble.cause, turn)
-    lull = lull_after(turn.plot)
-    source = source_of(verdicts[met])
-    punchlines.push(Punchline { owner: trouble.owner, onset, scene: draft.scenes.size, source })
-  }
-
-  play_on(edit draft, lull, top, mends: true)
-  (draft.finish(top), punchlines)
-}
-
-spec fn is_sound(verdict: Verdict?, typed: [u8]) -> Bool {
-  if verdict is some(:accepted(plot)) { plot.is_allowed(typed) } else { true }
-}
-
-spec fn plot_for(verdict: Verdict?, improvised: Turn) -> Plot {
-  if verdict is some(:accepted(plot)) { plot } else { improvised.plot }
-}
-
-// A rack meets this trouble just where it lies, and then there are only rolls until the punchline.
-spec fn Punchline.follows(self, trouble: Trouble, road: Road, scenes: [Scene]) -> Bool {
-  @owner == trouble.owner
-    and @onset < @scene <= scenes.size
-    and scenes[@onset].act is :lull(:trouble(cause, slot))
-    and cause == trouble.cause
-    and scenes[@onset].from + slot * slot_width == road.x_at(trouble.percent)
-    and every i in @onset + 1..@scene { scenes[i].act is :roll(_) }
-}
-
-spec fn Punchline.says(self, plot: Plot, scenes: [Scene]) -> Bool {
-  @scene < scenes.size
-    and scenes[@scene].act == :lull(lull_after(plot))
-    and scenes[@scene].line.arrange(plot.way.typed) == plot.way.spelling()
-}
-
-fn lull_after(plot: Plot) -> Lull {
-  if plot.way.spelling() == plot.way.typed { :climbing } else { :misspelled(plot.pick) }
-}
-
-fn come_to_grief(edit draft: Draft, cause: Cause, turn: Turn) {
-  proved require turn.is_allowed(draft.typed) and draft.line == turn.plot.way.lines[turn.done]
-  spec onset = (old draft.scenes).size
-  claim draft.typed == old draft.typed and draft.position == old draft.position
-  claim draft.line == turn.plot.way.end() and begins_with(draft.scenes, old draft.scenes)
-  claim onset < draft.scenes.size and draft.scenes[onset].from == draft.position
-  claim draft.scenes[onset].act == :lull(:trouble(cause, turn.culprit()))
-  claim every i in onset + 1..draft.scenes.size { draft.scenes[i].act is :roll(_) }
-  claim never panics
-
-  draft.wait(:trouble(cause, turn.culprit()), trouble_beats, draft.position)
-  way = turn.plot.way
-  for done in turn.done..way.moves.size {
-    invariant draft.line == way.lines[done]
-
-    draft.let_go(way.moves[done])
-  }
-}
-
-// An earlier line may have left the band in another order than the page planned for, or further up
-// the road. The page's mishap then gets to the same spelling by another way.
-fn turn_at(setting: Setting, line: Line, verdict: Verdict?, improvised: Turn) -> Turn {
-  spec typed = improvised.plot.way.typed
-  proved require 1 <= typed.size <= max_racks
-  proved require improvised.is_allowed(typed) and is_sound(verdict, typed)
-  claim result.is_allowed(typed) and result.culprit() <= setting.last_slot
-  claim result.done == 0 or result.plot.way.lines[result.done] == line
-  claim result.plot.way.spelling() == plot_for(verdict, improvised).way.spelling()
-  claim result.plot.pick == plot_for(verdict, improvised).pick
-  claim never panics
-
-  if verdict is some(:accepted(plot)) { return from_the_start(plot, setting) }
-  follows_on = improvised.done == 0 or improvised.plot.way.lines[improvised.done] == line
-  if follows_on and improvised.culprit() <= setting.last_slot { return improvised }
-  from_the_start(improvised.plot, setting)
-}
-
-fn from_the_start(plot: Plot, setting: Setting) -> Turn {
-  proved require 1 <= plot.way.typed.size <= max_racks
-
-  Turn { plot: Plot { way: way_for(setting, plot.way), pick: plot.pick } }
-}
-
-table source_of(verdict: Verdict?) -> Source {
-  none               => :page
-  some(:accepted(_)) => :mine
-  some(:refused(_))  => :set_aside
-}
-
-// The band plays the whole tune as it now stands, at least once, on its way to `stop`.
-fn play_on(edit draft: Draft, lull: Lull, stop: Int, mends: Bool = false) {
-  proved require may_stand(draft.typed, draft.line, Act.lull(lull).pick())
-  proved require draft.position <= stop <= longest_road
-  proved require draft.typed.size <= max_racks
-  claim draft.typed == old draft.typed and draft.position == stop
-  claim if mends { draft.line.is_in_order() } else { draft.line == old draft.line }
-  spec next = (old draft.scenes).size
-  claim begins_with(draft.scenes, old draft.scenes) and next < draft.scenes.size
-  claim draft.scenes[next].act == :lull(lull) and draft.scenes[next].line == old draft.line
-  claim never panics
-
-  distance = stop - draft.position
-  hauling = if mends { draft.owed.size * haul_beats } else { 0 }
-  pushing = (distance / max_pace - hauling).ceil_div(4) * 4
-  beats = max(max(tune_beats(draft.line.racks.size), 8), pushing)
-  draft.wait(lull, beats, draft.position + distance * beats / (beats + hauling))
-  if mends { draft.mend(stop) }
 }

@@ -4,7 +4,7 @@ import ../picture/frame { frame_at }
 import ./alphabet { Glyph }
 import ./commentary { remark }
 import ./design { first_design }
-import ./hazards { Hazard }
+import ./hazards { Hazard, percent_of }
 import ./samples { any_show, everyday_design, show_of }
 
 fn misspellings(show: Show) -> List<Text> {
