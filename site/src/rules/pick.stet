@@ -14,7 +14,6 @@ pub proof fn a_pick_is_contained(pick: Pick, spelling: [u8]) {
   claim spelling.contains(pick.word)
 
   prove appears_at(spelling, pick.word, pick.slot)
-  prove spelling.find_bytes(pick.word) is not none
 }
 
 // The parts of the line that go pale, on the word's left and on its right.

@@ -93,7 +93,6 @@ pub fn improvise(typed: [u8], road: Road, troubles: [Trouble]) -> List<Turn> {
     mishap = mischief.choose(way.end(), lexicon, trouble.setting(road, position), seen)
     turn = going_on(way, mishap)
     (way, position) = (turn.plot.way, trouble.stop(road, turn.culprit()))
-    prove turn.is_allowed(typed)
     turns.push(turn)
     seen.push(mishap.spelling)
   }

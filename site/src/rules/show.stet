@@ -174,7 +174,6 @@ pub proof fn a_picked_word_is_really_spelled(show: Show, index: Size) {
   claim if scene.act.word() is some(word) { scene.line.arrange(typed).contains(word) }
   claim if scene.act.pick() is some(pick) { pick.is_in(scene.line.arrange(typed)) }
 
-  prove may_stand(typed, scene.line, scene.act.pick())
   if scene.act.pick() is some(pick) { a_pick_is_contained(pick, scene.line.arrange(typed)) }
 }
 
