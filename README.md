@@ -40,7 +40,7 @@ The row under the slate names each mishap's cause, and marks the lines that are 
 
 **If the announcement changes** so that a line would be refused, the row shows it as set aside, and the page chooses instead. Saving still works. The line is in no link or file, so a reload loses it, but otherwise it returns when it fits again. If a line still fits but its picked word has become one of the announcement's, its longest new word is picked meanwhile.
 
-**The address** holds your lines and their picked words. A link that's cut short, or has a line that would be refused, opens the first poster and says so.
+**The address** holds your lines and their picked words. A link that's cut short, or has a line that would be refused, opens the first poster and says so. A link with no lines is written and read as it always was, so it can still lose the last digit or two of its hill unnoticed.
 
 ## What it won't say
 
