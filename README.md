@@ -10,6 +10,10 @@ A poster maker. Each letter of your announcement becomes a steelband's wheeled r
 
 It's written in Stet, whose pages are experimental, and it has been tried only in Chromium.
 
+## An open question
+
+**What should happen to a show that's over a minute even at twice the speed?** The band may go no faster, no joke may be dropped, and a file that was cut off would end before the message reached the top. So while Keep it to a minute is on, such a show can't be saved as a video or an animated poster, and the page says why. That's any show of over two minutes, such as Happy birthday Robert on the first poster's road.
+
 ## Using it
 
 1. **Type an announcement** of up to 24 characters, and small print of up to 48. The band can chalk A to Z, 0 to 9 and `! ? . , ' : - / & $`. Anything else, even an accent, is refused with a message, and nothing can be saved until it's mended. After a suggestion, Put mine back returns to what was typed.
@@ -41,6 +45,17 @@ The row under the slate names each mishap's cause, and marks the lines that are 
 **If the announcement changes** so that a line would be refused, the row shows it as set aside, and the page chooses instead. Saving still works. The line is in no link or file, so a reload loses it, but otherwise it returns when it fits again. If a line still fits but its picked word has become one of the announcement's, its longest new word is picked meanwhile.
 
 **The address** holds your lines and their picked words. A link that's cut short, or has a line that would be refused, opens the first poster and says so. A link with no lines is written and read as it always was, so it can still lose the last digit or two of its hill unnoticed.
+
+## Keeping it to a minute
+
+The switch under Save it is off at first. With it on, a show of more than 59 seconds is played faster, by just enough to last 59, but never more than twice as fast. A shorter show keeps its pace. The pace is even from start to end, and follows any change to the words, the hill, the hazards or your lines. The page, the video and the animated poster all have it, and the clock shows the real time. The pans keep their pitch, and the jokes and the stills don't change.
+
+- **Turning it on or off** stays at the same moment of the show, playing or paused. Undo doesn't cover it. It can't be turned while a video or an animated poster is being made.
+- **The animated poster** usually holds the finish for six more beats before it loops. With the switch on, a show that's played faster loops as it ends, and any other holds for as many of the six as fit in the minute.
+- **The video** has a short lead-in, and filming stops after 59.5 seconds at the latest. If the page is held up so that the video would pass the minute, or lose some of its final chord, nothing is saved and the page says so.
+- **A show of 1:58 to 2:00** lasts between 59 and 60 seconds at twice the speed, and can still be saved. Its video loses up to a second of the finished poster, after the chord's last stroke.
+- **A longer show** plays at twice the speed. Its video and its animated poster can't be saved until it's shortened or the switch is off, but its stills and its link can.
+- **The address** holds the switch, and such a link is noticed if it's cut short. Turn the switch off, and the address is what it would have been without it. Older links open with it off.
 
 ## What it won't say
 
