@@ -2,6 +2,7 @@
 import browser
 import widgets/toasts
 import ./playback
+import ./rules/pace { usual_pace }
 import ./rules/score { seconds_per_beat }
 import ./sound/cues { longest_frame }
 import ./sound/speaker { Speaker }
@@ -44,6 +45,6 @@ task keep_up {
     // A frame that runs late has a stale time, which mustn't make the band stumble.
     lateness = (window.performance.now() - (playback.last_frame else continue)) / 1000.0
     time = playback.time + min(lateness, longest_frame) / seconds_per_beat
-    if edit @loudspeaker is some(it) { it.follow(studio.show, time) }
+    if edit @loudspeaker is some(it) { it.follow(studio.show, time, usual_pace) }
   }
 }

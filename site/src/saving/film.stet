@@ -5,6 +5,7 @@ import ../listening
 import ../picture/frame { frame_at }
 import ../picture/scenery
 import ../rules/alphabet { spell }
+import ../rules/pace { usual_pace }
 import ../rules/score { seconds_per_beat }
 import ../rules/show { Show }
 import ../sound/cues { longest_frame }
@@ -92,7 +93,7 @@ fn perform(show: Show, painter: Painter, edit speaker: Speaker, context: AudioCo
 
     // The bar moves once a beat, so that the page is at rest in between.
     @progress = max(time, 0.0).floor() / F64(show.script.beats())
-    speaker.follow(show, time)
+    speaker.follow(show, time, usual_pace)
     painter.paint(land, frame_at(show, max(time, 0.0)))
     await next_tick(context)
   }

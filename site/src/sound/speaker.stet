@@ -1,12 +1,19 @@
 // Plays a show's notes through Web Audio, in step with the picture.
 import browser
-import ../rules/score { Note, Voice, notes_on, seconds_per_beat }
+import ../rules/pace { Pace }
+import ../rules/score { Note, Voice, notes_on }
 import ../rules/show { Show }
 import ./cues { Run, max_drift }
 import ./timbre { instrument, one_stroke, playback_rate, sample_rate }
 
+// A note that's due within this many seconds may already be on its way to the speakers.
+const too_late_to_move = 0.02
+
+// A note that has been handed over, and is yet to sound. `time` is in beats.
+data Waiting { note: Note, time: F64, when: F64, source: AudioBufferSourceNode }
+
 // A run's notes all go through its bus, so that they can be damped together.
-data Playing { run: Run, bus: GainNode }
+data Playing { run: Run, bus: GainNode, waiting: List<Waiting> = [] }
 
 pub type Speaker {
   context: AudioContext,
@@ -40,17 +47,37 @@ pub fn Speaker.wake(self) { await @context.resume() }
 // A new audio clock takes a moment to start.
 pub fn Speaker.is_ready(self) -> Bool { @context.current_time >= 0.05 }
 
-// Call this on every frame, with the time that the picture shows.
-pub fn Speaker.follow(edit self, show: Show, time: F64) {
+// Call this on every frame, with the time that the picture shows and the pace that it got there at.
+pub fn Speaker.follow(edit self, show: Show, time: F64, pace: Pace) {
   now = @context.current_time
 
   // Notes that were handed to a clock that has stopped would all sound at once when it started.
   if not @is_ready() or @playing?.run.now == now { return }
+  @keep_pace(now, pace)
   if @playing is some(current) and current.run.is_broken(now, time) { @hush() }
-  var playing = @playing else @start(Run(now, time))
+  var playing = @playing else @start(Run(now, time, pace))
   for cue in playing.run.follow(now, time) {
     for note in notes_on(show, cue.beat) {
-      @strike(note, cue.when + note.delay * seconds_per_beat, playing.bus)
+      when = cue.when + note.delay * pace.seconds_per_beat()
+      source = @strike(note, when, playing.bus) else continue
+      playing.waiting.push(Waiting { note, time: F64(cue.beat) + note.delay, when, source })
+    }
+  }
+
+  @playing = playing
+}
+
+// If the pace has changed, the notes that are waiting are moved, and those that have begun ring on.
+// So none is lost or heard twice.
+fn Speaker.keep_pace(edit self, now: F64, pace: Pace) {
+  var playing = @playing.take() else return
+  playing.waiting.retain(it => it.when > now + too_late_to_move)
+  if playing.run.pace != pace {
+    playing.run.change_pace(pace)
+    for edit it in playing.waiting {
+      it.source.stop()
+      it.when = max(playing.run.when(it.time), now)
+      it.source = @strike(it.note, it.when, playing.bus) else continue
     }
   }
 
@@ -69,8 +96,9 @@ pub fn Speaker.hush(edit self) {
   playing.bus.gain.set_target_at_time(0.0, @context.current_time, 0.02)
 }
 
-fn Speaker.strike(self, note: Note, when: F64, bus: GainNode) {
-  if when < @context.current_time - max_drift { return }
+// Returns none if it's too late for the note.
+fn Speaker.strike(self, note: Note, when: F64, bus: GainNode) -> AudioBufferSourceNode? {
+  if when < @context.current_time - max_drift { return none }
   source = AudioBufferSourceNode(
     @context,
     buffer: @strokes[Int(note.voice)],
@@ -81,4 +109,5 @@ fn Speaker.strike(self, note: Note, when: F64, bus: GainNode) {
     .connect(StereoPannerNode(@context, pan: instrument(note.voice).side))
     .connect(bus)
   source.start(max(when, 0.0))
+  source
 }

@@ -1,5 +1,6 @@
 import ../rules/design { first_design }
-import ../rules/score { notes_on, seconds_per_beat }
+import ../rules/pace { Pace }
+import ../rules/score { notes_on }
 import ../rules/show { Show }
 
 // How strongly a frequency sounds in some samples.
@@ -25,8 +26,12 @@ test "the whole band together is loud enough, and never clips" {
   set_time_limit(120s)
   show = Show(first_design())
   strokes = Voice.all.map(one_stroke)
-  beat_samples = seconds_per_beat * sample_rate
-  var mix = List.filled((F64(show.script.beats()) * beat_samples).to_int_clamped(0, 9_000_000), 0.0)
+  pace = each(Pace(122, false), Pace(122, true), Pace(170, true), Pace(222, true))
+  beat_samples = pace.seconds_per_beat() * sample_rate
+
+  // At a faster pace, the last stroke is still dying away as the show ends.
+  length = F64(show.script.beats() + 2) * beat_samples
+  var mix = List.filled(length.to_int_clamped(0, 9_000_000), 0.0)
   for beat in 0..show.script.beats() {
     for note in notes_on(show, beat) {
       stroke = strokes[Int(note.voice)]
