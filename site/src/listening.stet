@@ -3,7 +3,6 @@ import browser
 import widgets/toasts
 import ./playback
 import ./rules/pace { usual_pace }
-import ./rules/score { seconds_per_beat }
 import ./sound/cues { longest_frame }
 import ./sound/speaker { Speaker }
 import ./studio
@@ -44,7 +43,7 @@ task keep_up {
 
     // A frame that runs late has a stale time, which mustn't make the band stumble.
     lateness = (window.performance.now() - (playback.last_frame else continue)) / 1000.0
-    time = playback.time + min(lateness, longest_frame) / seconds_per_beat
+    time = playback.time + min(lateness, longest_frame) / usual_pace.seconds_per_beat()
     if edit @loudspeaker is some(it) { it.follow(studio.show, time, usual_pace) }
   }
 }

@@ -6,6 +6,9 @@ pub const minute = 60
 // This leaves a video a second to spare.
 const goal_seconds = 59
 
+// An animated poster holds its finish for up to this many beats more, before it begins again.
+const encore_beats = 6
+
 // The band plays this many beats in this many seconds. They're whole numbers, so that a show that
 // lasts 59 seconds doesn't come to 58.999.
 pub type Pace { pub readonly beats: Size, pub readonly seconds: Size }
@@ -52,4 +55,23 @@ pub fn may_be_saved(beats: Int, is_limited: Bool) -> Bool {
   claim never panics
 
   not is_limited or beats <= Pace(beats, is_limited).beats_within(minute)
+}
+
+// How many beats an animated poster takes to loop.
+pub fn loop_beats(beats: Int, is_limited: Bool) -> Int {
+  require may_be_saved(beats, is_limited)
+
+  // It has the whole show, and if it's limited, it loops within the minute.
+  spec pace = Pace(beats, is_limited)
+  claim beats <= result <= beats + 6
+  claim if is_limited { result * pace.seconds <= 60 * pace.beats }
+
+  // A show that's played faster loops as it ends, and one that fits anyway is left as it was.
+  claim if is_limited and beats * 54 > 5900 { result == beats }
+  claim if not is_limited or (beats + 6) * 54 <= 6000 { result == beats + 6 }
+  claim never panics
+
+  if not is_limited { return beats + encore_beats }
+  if Pace(beats, is_limited) != usual_pace { return beats }
+  min(beats + encore_beats, usual_pace.beats_within(minute))
 }

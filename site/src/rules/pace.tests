@@ -19,3 +19,8 @@ test "a show that's made to fit lasts exactly 59 seconds, so its clock can't say
 }
 
 expect usual_pace.seconds_per_beat() == 0.54
+
+test "an animated poster holds its finish for as long as the minute allows, unless it's hurried" {
+  expect [90, 104, 106, 108, 110, 122, 222].map(beats => loop_beats(beats, true))
+    == [96, 110, 111, 111, 110, 122, 222]
+}

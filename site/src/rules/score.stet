@@ -7,8 +7,6 @@ import ./phrases { Chord, Phrase, chord_at, compose, steps_per_beat }
 import ./script { Script, each_beat_is_in_its_scene }
 import ./show { Show }
 
-pub const seconds_per_beat = 0.54
-
 // The iron is a brake drum, and with the scratcher it makes up the band's engine room.
 pub type Voice = lead | guitar | bass | iron | scratcher
 

@@ -6,15 +6,21 @@ import ../picture/figure { Drawing, pages_per_beat }
 import ../picture/pose { Pose }
 import ../picture/scenery
 import ../rules/alphabet { spell }
+import ../rules/pace { Pace, loop_beats, may_be_saved }
 import ../rules/point { Point, slate_height, slate_width }
-import ../rules/score { seconds_per_beat }
 import ../rules/show { Show }
 import ./keyframes { Keyframe, thinned }
 import ./tracks { Sighting, Track, reel_of }
 
-pub fn animated_poster(show: Show) -> Text {
-  reel = reel_of(show)
-  frames = reel.frame_count
+// An animation goes round once in this many frames.
+data Cycle { frames: Int, pace: Pace }
+
+pub fn animated_poster(show: Show, is_limited: Bool = false) -> Text {
+  require may_be_saved(show.script.beats(), is_limited)
+
+  beats = show.script.beats()
+  reel = reel_of(show, loop_beats(beats, is_limited))
+  cycle = Cycle { frames: reel.frame_count, pace: Pace(beats, is_limited) }
   title: Html = "<title>{spell(show.message)}</title>"
   """
     <svg xmlns="http://www.w3.org/2000/svg" viewBox="0 0 {slate_width} {slate_height}" stroke-linecap="round" stroke-linejoin="round" style="background: {Chalk.slate.color}">
@@ -23,17 +29,19 @@ pub fn animated_poster(show: Show) -> Text {
     <svg width="{slate_width}" height="{slate_height}">
     <rect width="100%" height="100%" fill="{Chalk.slate.color}"/>
     {paths(scenery.sky())}
-    {moving(paths(scenery.land(show.road)), reel.camera, frames)}
-    {moving(cast(reel.figures, frames), reel.camera, frames)}
-    {cast(reel.titles, frames)}
+    {moving(paths(scenery.land(show.road)), reel.camera, cycle)}
+    {moving(cast(reel.figures, cycle), reel.camera, cycle)}
+    {cast(reel.titles, cycle)}
     <rect width="100%" height="100%" fill="url(#grain)"/>
     </svg>
     </svg>
     """
 }
 
-fn cast(tracks: [Track], frames: Int) -> Text {
-  tracks.map(track => moving(flip_book(track.drawing), track.sightings, frames)).join("\n")
+fn cast(tracks: [Track], cycle: Cycle) -> Text {
+  tracks
+    .map(track => moving(flip_book(track.drawing, cycle.pace), track.sightings, cycle))
+    .join("\n")
 }
 
 fn paths(marks: [Mark]) -> Text { marks.map(mark => path(mark)).join("") }
@@ -43,12 +51,14 @@ fn path(mark: Mark, animation: Str = "") -> Text {
     + " stroke-opacity='{mark.opacity}' fill='{mark.fill_color()}' fill-opacity='{mark.opacity}'>{animation}</path>"
 }
 
-fn flip_book(drawing: Drawing) -> Text {
+fn flip_book(drawing: Drawing, pace: Pace) -> Text {
+  each_beat = looping(Cycle { frames: pages_per_beat, pace })
   pages = List.filled_by(pages_per_beat, page => drawing.marks(page))
   var svg = ""
   for i, mark in pages[0] {
     shapes = pages.map(page => page[i].path)
-    flipping = "<animate attributeName='d' values='{shapes.join(";")}' calcMode='discrete' {looping(pages_per_beat)}/>"
+    flipping =
+      "<animate attributeName='d' values='{shapes.join(";")}' calcMode='discrete' {each_beat}/>"
     svg.add(
       if shapes.all(shape => shape == mark.path) {
         path(mark)
@@ -61,9 +71,10 @@ fn flip_book(drawing: Drawing) -> Text {
   svg
 }
 
-fn looping(frames: Int) -> Text {
-  seconds = F64(frames) / F64(pages_per_beat) * seconds_per_beat
-  "dur='{seconds.round_to(3)}s' repeatCount='indefinite'"
+// A flip book goes round on every beat, so with fewer decimals it would drift from the show.
+fn looping(cycle: Cycle) -> Text {
+  seconds = cycle.pace.seconds_to(F64(cycle.frames) / F64(pages_per_beat))
+  "dur='{seconds.round_to(6)}s' repeatCount='indefinite'"
 }
 
 // The parts of a pose, in the order that SVG applies them. `places` is how many decimals each
@@ -93,25 +104,25 @@ fn Channel.written(self, value: Point) -> Text {
   if self is :translate | :scale { "{x} {y}" } else { "{x}" }
 }
 
-fn moving(content: Str, sightings: [Sighting], frames: Int) -> Text {
+fn moving(content: Str, sightings: [Sighting], cycle: Cycle) -> Text {
   last = sightings[sightings.size - 1]
-  display = if last.frame == frames - 1 { "inline" } else { "none" }
+  display = if last.frame == cycle.frames - 1 { "inline" } else { "none" }
   used = Channel.all.filter(
     channel => channel == :translate
       or sightings.any(it => channel.of(it.pose) != channel.of(Pose {}))
   )
-  motion = used.map(channel => animation(channel, sightings, frames)).join("")
+  motion = used.map(channel => animation(channel, sightings, cycle)).join("")
   "<g transform='{last.pose.transform()}' opacity='{last.pose.opacity}' display='{display}'>"
-    + "{entrances(sightings, frames)}{motion}{content}</g>"
+    + "{entrances(sightings, cycle)}{motion}{content}</g>"
 }
 
-fn animation(channel: Channel, sightings: [Sighting], frames: Int) -> Text {
+fn animation(channel: Channel, sightings: [Sighting], cycle: Cycle) -> Text {
   var keys = thinned(
     sightings.map(it => Keyframe { frame: it.frame, value: channel.of(it.pose) }),
     channel.tolerance,
   )
   if keys[0].frame > 0 { keys.insert(0, Keyframe { ..keys[0], frame: 0 }) }
-  keys.push(Keyframe { ..keys[keys.size - 1], frame: frames })
+  keys.push(Keyframe { ..keys[keys.size - 1], frame: cycle.frames })
 
   // The translation replaces the group's own transform, and the others are added to it.
   target: Text = match channel {
@@ -121,22 +132,22 @@ fn animation(channel: Channel, sightings: [Sighting], frames: Int) -> Text {
   }
 
   values = keys.map(it => channel.written(it.value)).join(";")
-  "<{target} values='{values}' {timing(keys.map(it => it.frame), frames)}/>"
+  "<{target} values='{values}' {timing(keys.map(it => it.frame), cycle)}/>"
 }
 
 // Shows a drawing only in the frames where it was seen.
-fn entrances(sightings: [Sighting], frames: Int) -> Text {
-  if sightings.size == frames { return "" }
-  var is_shown = List.filled(frames, false)
+fn entrances(sightings: [Sighting], cycle: Cycle) -> Text {
+  if sightings.size == cycle.frames { return "" }
+  var is_shown = List.filled(cycle.frames, false)
   for sighting in sightings { is_shown[sighting.frame] = true }
   changes = List
-    .filled_by(frames, frame => Int(frame))
+    .filled_by(cycle.frames, frame => Int(frame))
     .filter(frame => frame == 0 or is_shown[frame] != is_shown[frame - 1])
   values = changes.map(frame => if is_shown[frame] { "inline" } else { "none" }).join(";")
-  "<animate attributeName='display' values='{values}' calcMode='discrete' {timing(changes, frames)}/>"
+  "<animate attributeName='display' values='{values}' calcMode='discrete' {timing(changes, cycle)}/>"
 }
 
-fn timing(key_frames: [Int], frames: Int) -> Text {
-  times = key_frames.map(frame => "{(F64(frame) / F64(frames)).round_to(5)}")
-  "keyTimes='{times.join(";")}' {looping(frames)}"
+fn timing(key_frames: [Int], cycle: Cycle) -> Text {
+  times = key_frames.map(frame => "{(F64(frame) / F64(cycle.frames)).round_to(5)}")
+  "keyTimes='{times.join(";")}' {looping(cycle)}"
 }

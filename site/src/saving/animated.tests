@@ -8,12 +8,15 @@ import ../rules/alphabet { Glyph }
 import ../rules/design { Design, first_design }
 import ../rules/hazards { Hazard }
 import ../rules/jokes { Joke }
+import ../rules/pace { usual_pace }
 import ../rules/pick { Pick }
 import ../rules/road { slot_width }
 import ../rules/samples {
   any_show, awkward_hills, backward_six_times, poster_saying, show_of, with_line,
 }
 import ./projector { Projector, Stroke }
+
+const seconds_per_beat = 0.54
 
 fn letters_of(poster: Projector) -> List<(Glyph, Stroke)> {
   poster.strokes.filter(stroke => stroke.width == letter_weight).map(stroke => {
@@ -65,11 +68,11 @@ const just_after = 0.002
 
 // The file has the page's letters, in their colors, at this part of the way through every frame.
 // Each is within `leeway` of its place, in the road's units.
-fn expect_same_letters(show: Show, poster: Projector, part: F64, leeway: F64) {
+fn expect_same_letters(show: Show, poster: Projector, cycle: Cycle, part: F64, leeway: F64) {
   letters = letters_of(poster)
-  for number in 0..(show.script.beats() + 6) * pages_per_beat {
+  for number in 0..cycle.frames {
     beat = (F64(number) + part) / F64(pages_per_beat) + just_after
-    (frame, time) = (frame_at(show, beat), beat * seconds_per_beat)
+    (frame, time) = (frame_at(show, beat), cycle.pace.seconds_to(beat))
     shown = letters.filter(it => poster.opacity(it.1, time) is not none)
     expect shown.map(it => it.0) == show.message.filter(glyph => glyph != :space)
     for i, figure in frame.figures.filter(it => it.drawing is :letter(_, _)) {
@@ -90,12 +93,12 @@ fn paths_of(figures: [Figure]) -> List<Text> {
 }
 
 // In every scene, the file has the page's drawings, in order, with nothing in front of the titles.
-fn expect_same_drawings(show: Show, poster: Projector) {
+fn expect_same_drawings(show: Show, poster: Projector, pace: Pace) {
   land = scenery.land(show.road).map(mark => mark.path)
   for index in 0..show.script.scenes.size {
     beat = F64(show.script.first_beat_of(index) + 2) + just_after
     frame = frame_at(show, beat)
-    shown = poster.strokes.filter(it => poster.opacity(it, beat * seconds_per_beat) is not none)
+    shown = poster.strokes.filter(it => poster.opacity(it, pace.seconds_to(beat)) is not none)
     expect shown.map(it => it.path) == land + paths_of(frame.figures) + paths_of(frame.titles)
   }
 }
@@ -122,15 +125,19 @@ fn expect_finished_still(show: Show, poster: Projector) {
 }
 
 fn expect_same_show(show: Show) {
-  poster = Projector(animated_poster(show))
-  expect_same_drawings(show, poster)
+  cycle = Cycle { frames: (show.script.beats() + 6) * pages_per_beat, pace: usual_pace }
+  expect_plays_show(Projector(animated_poster(show)), show, cycle)
+}
+
+fn expect_plays_show(poster: Projector, show: Show, cycle: Cycle) {
+  expect_same_drawings(show, poster, cycle.pace)
   expect_finished_still(show, poster)
 
   // Places are rounded and thinned, by less than a third of the width of a letter's strokes.
-  expect_same_letters(show, poster, 0.0, 4.0)
+  expect_same_letters(show, poster, cycle, 0.0, 4.0)
 
   // A rack can close up a whole slot between two frames, and the file spreads that evenly.
-  expect_same_letters(show, poster, 0.4, F64(slot_width) / 2.0)
+  expect_same_letters(show, poster, cycle, 0.4, F64(slot_width) / 2.0)
 }
 
 test "with a road full of hazards, the saved animation shows what the page does" {
@@ -170,6 +177,36 @@ test "the longest show of all is saved with each of its lines" {
   said = show.readings().map(reading => letters_at(poster, F64(reading.beat) + 0.5))
   expect said[1..7].all(it => it == "XWVUTSRQPONMLKJIHGFEDCBA")
   expect said[7] == "ABCDEFGHIJKLMNOPQRSTUVWX"
+}
+
+// Every length of loop that's in the file, from the shortest.
+pub fn loops_in(svg: Str) -> List<Text> {
+  var loops = Set<Text>()
+  for rest in svg.split_text(" dur='").list()[1..] { loops.add(rest.cut('\'').0) }
+  loops.keys().sorted()
+}
+
+test "kept to a minute, the animation has the whole show at its pace, and loops in time" {
+  set_time_limit(120s)
+  (typed, beats, loops) = each(
+    ("Fete below", 122, "0.483607s 59s"),
+    ("Happy Diwali", 111, "0.54s 59.94s"),
+    ("Congratulations Samantha", 222, "0.27s 59.94s"),
+  )
+  show = Show(poster_saying(typed))
+  svg = animated_poster(show, is_limited: true)
+  expect loops_in(svg).join(" ") == loops
+  cycle = Cycle { frames: beats * pages_per_beat, pace: Pace(show.script.beats(), true) }
+  expect_plays_show(Projector(svg), show, cycle)
+}
+
+test "an animation that already fits in a minute is the same file either way" {
+  set_time_limit(120s)
+  var design = first_design()
+  design.hazards.remove(1)
+  svg = animated_poster(Show(design))
+  expect animated_poster(Show(design), is_limited: true) == svg
+  expect loops_in(svg) == ["0.54s", "51.84s"]
 }
 
 type FewGlyphs = List<Glyph> where it.size <= 6

@@ -6,7 +6,6 @@ import ../picture/frame { frame_at }
 import ../picture/scenery
 import ../rules/alphabet { spell }
 import ../rules/pace { usual_pace }
-import ../rules/score { seconds_per_beat }
 import ../rules/show { Show }
 import ../sound/cues { longest_frame }
 import ../sound/speaker { Speaker }
@@ -88,7 +87,7 @@ fn perform(show: Show, painter: Painter, edit speaker: Speaker, context: AudioCo
     // The recorder doesn't wait for a frozen page or a stopped audio clock, so it has lost a beat.
     if page_seconds() - last_moved > longest_frame { return :held_up }
     if context.current_time > now { (now, last_moved) = (context.current_time, page_seconds()) }
-    time = (now - start) / seconds_per_beat
+    time = (now - start) / usual_pace.seconds_per_beat()
     if time > F64(show.script.beats()) { return :complete }
 
     // The bar moves once a beat, so that the page is at rest in between.

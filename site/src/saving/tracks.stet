@@ -4,9 +4,6 @@ import ../picture/frame { frame_at }
 import ../picture/pose { Pose }
 import ../rules/show { Show }
 
-// The finished poster is held for this many beats more before the show begins again.
-const encore_beats = 6
-
 pub data Sighting { frame: Int, pose: Pose }
 
 // `sightings` has an entry for each frame in which the drawing is shown.
@@ -19,8 +16,9 @@ pub data Reel {
   figures: List<Track>,
 }
 
-pub fn reel_of(show: Show) -> Reel {
-  frame_count = (show.script.beats() + encore_beats) * pages_per_beat
+// If `beats` is more than the show has, the finished poster is held for the rest.
+pub fn reel_of(show: Show, beats: Int) -> Reel {
+  frame_count = beats * pages_per_beat
   var camera = List<Sighting>(), titles = Map<Int, List<Track>>(), figures = Map<Int, List<Track>>()
   for number in 0..frame_count {
     frame = frame_at(show, F64(number) / F64(pages_per_beat))

@@ -2,7 +2,7 @@
 import icons { Icon }
 import ../listening
 import ../playback
-import ../rules/score { seconds_per_beat }
+import ../rules/pace { usual_pace }
 
 // The scrubber stops this many times in a beat.
 const notches = 8.0
@@ -41,6 +41,6 @@ pub view Transport() {
 }
 
 fn clock(beats: F64) -> Text {
-  seconds = (beats * seconds_per_beat).floor().to_int_clamped()
+  seconds = usual_pace.seconds_to(beats).floor().to_int_clamped()
   "{seconds / 60}:{(seconds % 60).zero_pad(2)}"
 }
