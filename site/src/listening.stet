@@ -2,7 +2,6 @@
 import browser
 import widgets/toasts
 import ./playback
-import ./rules/pace { usual_pace }
 import ./sound/cues { longest_frame }
 import ./sound/speaker { Speaker }
 import ./studio
@@ -43,7 +42,7 @@ task keep_up {
 
     // A frame that runs late has a stale time, which mustn't make the band stumble.
     lateness = (window.performance.now() - (playback.last_frame else continue)) / 1000.0
-    time = playback.time + min(lateness, longest_frame) / usual_pace.seconds_per_beat()
-    if edit @loudspeaker is some(it) { it.follow(studio.show, time, usual_pace) }
+    time = playback.time + min(lateness, longest_frame) / studio.pace.seconds_per_beat()
+    if edit @loudspeaker is some(it) { it.follow(studio.show, time, studio.pace) }
   }
 }

@@ -1,6 +1,5 @@
 // How far through the show the page is, and whether it's playing.
 import ./gesture
-import ./rules/pace { usual_pace }
 import ./sound/cues { longest_frame }
 import ./studio
 
@@ -68,7 +67,7 @@ task advance {
     // A hidden tab gets no frames, and the show takes up where it left off.
     seconds = min((now - (@last_frame else now)) / 1000.0, longest_frame)
     @last_frame = now
-    @time = min(@time + seconds / usual_pace.seconds_per_beat(), @length)
+    @time = min(@time + seconds / studio.pace.seconds_per_beat(), @length)
   }
 
   pause()

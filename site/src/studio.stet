@@ -9,10 +9,17 @@ import ./rules/hazards { Hazards, Kind, Spot }
 import ./rules/hill { Sketch, reshaped }
 import ./rules/jokes { Joke, Objection, judge }
 import ./rules/message { Refusal, read_message, read_small_print }
+import ./rules/pace { Pace }
 import ./rules/show { Show }
 
 pub var design = address.opening_design()
 pub live show = Show(@design)
+
+// Whether the show is kept to a minute. It's no part of the design, so it can't change a joke.
+pub var is_limited = false
+pub live pace = Pace(@show.script.beats(), @is_limited)
+
+pub fn set_limited(is_on: Bool) { @is_limited = is_on }
 
 // This waits for a pause in the typing, since a browser limits how often an address may change.
 task keep_address {

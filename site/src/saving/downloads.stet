@@ -29,10 +29,10 @@ pub action save_still(show: Show, time: F64) {
   Files.download(File([picture], name, type: "image/png"))
 }
 
-pub action save_animation(show: Show) {
+pub action save_animation(show: Show, is_limited: Bool) {
   skip if running
 
-  svg = await worker.run(() => animated_poster(show)) else return apologize()
+  svg = await worker.run(() => animated_poster(show, is_limited: is_limited)) else return apologize()
   Files.download(File([svg], file_name(spell(show.message), "svg"), type: "image/svg+xml"))
 }
 

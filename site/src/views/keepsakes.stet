@@ -4,11 +4,15 @@ import icons { Icon }
 import widgets/dialog
 import ../address
 import ../playback
+import ../rules/pace { may_be_saved }
 import ../saving/downloads
 import ../saving/film
 import ../studio
+import ./transport { clock }
 
 pub view Keepsakes() {
+  live is_too_long = not may_be_saved(studio.show.script.beats(), studio.is_limited)
+
   // While a field is refused the poster has older words, which nobody should save by mistake.
   <fieldset aria-label="Save it" disabled={not studio.says_what_was_typed}>
     <div class="row">
@@ -17,6 +21,23 @@ pub view Keepsakes() {
         <Icon name={icons.link}/>"Copy a link"
       </button>
     </div>
+    // It's locked while a file is made, or one that's too long could arrive with the switch on.
+    <label>
+      <input
+        type="checkbox"
+        role="switch"
+        checked={studio.is_limited}
+        disabled={downloads.save_animation.running or film.record.running}
+        on.change={studio.set_limited(checked)}
+      />
+      "Keep it to a minute"
+    </label>
+    if @is_too_long {
+      <small class="danger" role="alert">
+        "Even at twice the speed, this show is over a minute, at {clock(playback.length, studio.pace)}. "
+        "To save a video or an animated poster, shorten the announcement, take something out of the way or turn this off."
+      </small>
+    }
     <div class="keepsakes">
       <button on.click={downloads.save_still(studio.show, playback.length)}>
         <Icon name={icons.image}/>"Finished still"
@@ -26,11 +47,13 @@ pub view Keepsakes() {
       </button>
       <button
         aria-busy={downloads.save_animation.running}
-        on.click={downloads.save_animation(studio.show)}
+        disabled={@is_too_long}
+        on.click={downloads.save_animation(studio.show, studio.is_limited)}
       >
         <Icon name={icons.repeat}/>"Animated poster"
       </button>
       <button
+        disabled={@is_too_long}
         on.click={
           playback.pause()
           film.record(studio.show)

@@ -9,7 +9,7 @@ with test_tabs
 const dog: Str = "Set the line for sleeping dog 1"
 const field: Str = "Write your own"
 
-fn write_for_the_dog(tab: BrowserTab, line: Str) {
+pub fn write_for_the_dog(tab: BrowserTab, line: Str) {
   tab.click(dog)
   tab.type(field, line)
   tab.click("Use this line")

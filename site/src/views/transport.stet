@@ -2,7 +2,8 @@
 import icons { Icon }
 import ../listening
 import ../playback
-import ../rules/pace { usual_pace }
+import ../rules/pace { Pace }
+import ../studio
 
 // The scrubber stops this many times in a beat.
 const notches = 8.0
@@ -23,13 +24,13 @@ pub view Transport() {
     <input
       type="range"
       aria-label="Scrub through the show"
-      aria-valuetext={clock(playback.time)}
+      aria-valuetext={clock(playback.time, studio.pace)}
       min="0"
       max={playback.length * notches}
       value={@notch}
       on.input={playback.scrub_to(F64(value) / notches)}
     />
-    <span class="clock">"{clock(playback.time)} / {clock(playback.length)}"</span>
+    <span class="clock">"{clock(playback.time, studio.pace)} / {clock(playback.length, studio.pace)}"</span>
     <button class="listen" class.inviting={not listening.is_on} on.click={listening.toggle()}>
       if listening.is_on {
         <Icon name={icons.volume_x}/>"Mute"
@@ -40,7 +41,7 @@ pub view Transport() {
   </div>
 }
 
-fn clock(beats: F64) -> Text {
-  seconds = usual_pace.seconds_to(beats).floor().to_int_clamped()
+pub fn clock(beats: F64, pace: Pace) -> Text {
+  seconds = pace.seconds_to(beats).floor().to_int_clamped()
   "{seconds / 60}:{(seconds % 60).zero_pad(2)}"
 }
