@@ -1,5 +1,5 @@
 #!/usr/bin/env python3
-"""Saves a video and an animated poster from the built page, and plays them back in Chromium.
+"""Saves videos and animated posters from the built page, and plays them back in Chromium.
 
 It films in real time, so it needs a machine that isn't busy, and the gate leaves it out:
 
@@ -64,7 +64,7 @@ def click(tab, label):
 
 
 def wait_for(name):
-    deadline = time.monotonic() + 60
+    deadline = time.monotonic() + 90
     while not (served / name).exists():
         assert time.monotonic() < deadline, f"{name} wasn't saved"
         time.sleep(0.2)
@@ -82,13 +82,27 @@ find_letters = """
 """
 
 
-def watch_animated_poster():
+def open_page(is_limited, announcement=None):
     page = open_tab("/")
     click(page, "Pause")
+    if is_limited:
+        run(page, "document.querySelector('[role=switch]').click()")
+    if announcement:
+        run(page, f"""
+          const field = document.querySelector('#message')
+          field.value = '{announcement}'
+          field.dispatchEvent(new Event('input', {{ bubbles: true }}))
+        """)
+    return page
+
+
+def watch_animated_poster(is_limited):
+    page = open_page(is_limited)
+    (served / "fete-below.svg").unlink(missing_ok=True)
     click(page, "Animated poster")
     wait_for("fete-below.svg")
     on_the_page = []
-    for beat in range(123):
+    for beat in range(122 if is_limited else 123):
         on_the_page.append(run(page, f"""
           const scrubber = document.querySelector('.transport input')
           scrubber.value = {beat * 8}
@@ -97,12 +111,14 @@ def watch_animated_poster():
           {find_letters}
         """))
 
-    poster = open_tab("/fete-below.svg")
+    # One that's kept to a minute is watched on its second time round.
+    start, gap = (59, 59 / 122) if is_limited else (0, seconds_per_beat)
+    poster = open_tab(f"/fete-below.svg?{is_limited}")
     for beat, expected in enumerate(on_the_page):
         shown = run(poster, f"""
           const show = document.querySelector(':root > svg')
           show.pauseAnimations()
-          show.setCurrentTime({beat * seconds_per_beat + 0.001})
+          show.setCurrentTime({start + beat * gap + 0.001})
           {find_letters}
         """)
         assert len(shown) == len(expected) == len("FETEBELOW"), f"a letter is amiss on beat {beat}"
@@ -131,6 +147,11 @@ sample_video = f"""
 """
 
 
+def video_extension(page):
+    has_mp4 = run(page, "return MediaRecorder.isTypeSupported('video/mp4;codecs=avc1,mp4a.40.2')")
+    return "mp4" if has_mp4 else "webm"
+
+
 def watch_video():
     # This show lasts for 58 beats, and its final chord rings from the 51st to the 54th.
     page = open_tab("/?say=NO&hill=" + "-".join(["300"] * 33))
@@ -138,12 +159,39 @@ def watch_video():
     (served / "blank.html").write_text("<body>")
     player = open_tab("/blank.html")
     assert run(page, "return document.hidden")
-    has_mp4 = run(page, "return MediaRecorder.isTypeSupported('video/mp4;codecs=avc1,mp4a.40.2')")
-    name = "no.mp4" if has_mp4 else "no.webm"
+    name = f"no.{video_extension(page)}"
     wait_for(name)
     levels, ages = zip(*run(player, f"const name = '{name}'; {sample_video}"))
     assert len(levels) >= 55 and min(levels[:52]) > 0.03, "the band falls silent"
     assert max(ages) < 0.3, f"a picture is stuck for {max(ages):.2f} s"
+
+
+# How long a video's picture and its sound last, and when the iron's downbeats are heard in it.
+measure_video = """
+  const file = await (await fetch(name)).blob()
+  const sound = await new OfflineAudioContext(2, 1, 32000).decodeAudioData(await file.arrayBuffer())
+  const video = document.body.appendChild(document.createElement('video'))
+  video.src = URL.createObjectURL(file)
+  await new Promise(loaded => video.onloadeddata = loaded)
+  video.currentTime = 1000
+  await new Promise(found => video.onseeked = found)
+  return [video.duration, sound.duration, downbeats(sound)]
+"""
+
+
+def watch_minute_video(announcement, beats, gap):
+    page = open_page(True, announcement)
+    click(page, "Video with sound")
+    name = f"{announcement.lower().replace(' ', '-')}.{video_extension(page)}"
+    wait_for(name)
+
+    # The listener's clocks and audio context don't matter here, only its ear for the iron.
+    listener = (Path(__file__).parent.parent / "test/listen/listener.js").read_text()
+    picture, sound, times = run(open_tab("/blank.html"), f"{listener}; const name = '{name}'; {measure_video}")
+    assert 59 < picture < 60 and 59 < sound < 60, f"it lasts {picture} s, and its sound {sound} s"
+    assert len(times) == beats, f"it has {len(times)} of {beats} beats"
+    assert all(abs(it - times[0] - beat * gap) < 0.03 for beat, it in enumerate(times)), times
+    return max(picture, sound)
 
 
 with tempfile.TemporaryDirectory(ignore_cleanup_errors=True) as folder:
@@ -165,10 +213,13 @@ with tempfile.TemporaryDirectory(ignore_cleanup_errors=True) as folder:
     )
     try:
         call("Browser.setDownloadBehavior", behavior="allow", downloadPath=str(served))
-        watch_animated_poster()
+        watch_animated_poster(is_limited=False)
+        watch_animated_poster(is_limited=True)
         print("Chromium plays the animated poster as the page does: ok")
         watch_video()
         print("a video that's filmed in a hidden, muted tab keeps moving and sounding: ok")
+        for show in [("Fete below", 115, 59 / 122), ("Congratulations Samantha", 215, 0.27)]:
+            print(f"kept to a minute, {show[0]} has every beat in {watch_minute_video(*show):.2f} s: ok")
     finally:
         os.killpg(browser.pid, signal.SIGKILL)
         browser.wait()

@@ -1,7 +1,8 @@
 #!/usr/bin/env python3
 """Opens the built page in Chromium with listen/listener.js, which listens to its speakers.
 
-A page test can't hear Web Audio, so this one is a script.
+A page test can't hear Web Audio, so this one is a script. It runs the trials in listen/beats.js,
+or in the file there that its argument names.
 """
 import http.server
 import json
@@ -17,6 +18,7 @@ from pathlib import Path
 
 site = Path(os.environ["SITE"])
 listener = Path(__file__).parent / "listen" / "listener.js"
+trials = listener.with_name(sys.argv[1] if sys.argv[1:] else "beats.js")
 reports = queue.Queue()
 
 
@@ -26,7 +28,7 @@ class Handler(http.server.SimpleHTTPRequestHandler):
 
     def do_GET(self):
         if self.path == "/listener.js":
-            self.reply("text/javascript", listener.read_bytes())
+            self.reply("text/javascript", listener.read_bytes() + trials.read_bytes())
         elif self.path.startswith("/?"):
             page = (site / "index.html").read_bytes()
             first = b'<script src="/listener.js"></script><script'

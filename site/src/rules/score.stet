@@ -144,11 +144,14 @@ fn backing(chord: Chord, place: Size) -> List<Note> {
   }
 }
 
+// The band's last stroke comes this many beats after the final chord begins.
+pub const last_stroke = 3.0
+
 // A pan can't hold a note, so the band rolls the chord for three beats and then strikes it once
 // more.
 fn final_chord() -> List<Note> {
   roll = List.filled_by(17, i => F64(i + 1) / 6.0)
-  whole_band([0.0, 3.0], 0.7) + whole_band(roll, 0.24)
+  whole_band([0.0, last_stroke], 0.7) + whole_band(roll, 0.24)
 }
 
 fn whole_band(delays: [F64], strength: F64) -> List<Note> {

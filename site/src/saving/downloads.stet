@@ -32,7 +32,8 @@ pub action save_still(show: Show, time: F64) {
 pub action save_animation(show: Show, is_limited: Bool) {
   skip if running
 
-  svg = await worker.run(() => animated_poster(show, is_limited: is_limited)) else return apologize()
+  svg = await worker.run(() => animated_poster(show, is_limited: is_limited))
+    else return apologize()
   Files.download(File([svg], file_name(spell(show.message), "svg"), type: "image/svg+xml"))
 }
 

@@ -5,7 +5,8 @@ import ../listening
 import ../picture/frame { frame_at }
 import ../picture/scenery
 import ../rules/alphabet { spell }
-import ../rules/pace { usual_pace }
+import ../rules/pace { Pace, may_be_saved }
+import ../rules/score { final_chord_beat, last_stroke }
 import ../rules/show { Show }
 import ../sound/cues { longest_frame }
 import ../sound/speaker { Speaker }
@@ -17,6 +18,12 @@ const bits_per_second = 6_000_000
 
 // The audio clock is given this many seconds to settle before the first beat.
 const lead_in = 0.4
+
+// A film that's kept to a minute is stopped after this many seconds, if it's still going.
+const closing_time = 59.5
+
+// It's thrown away if it ran for longer than this, since an encoder pads it by a few frames.
+const longest_film = 59.8
 
 // The first that the browser supports is used, and phones are happiest with the first.
 table Format | mime_type: Str                    | extension: Str {
@@ -37,8 +44,10 @@ pub fn show_monitor(holder: HTMLElement) {
 
 pub fn cancel() { @progress = none }
 
-pub action record(show: Show) {
+pub action record(show: Show, is_limited: Bool) {
   skip if running
+
+  require may_be_saved(show.script.beats(), is_limited)
 
   if not (window.supports("MediaRecorder") and window.supports("AudioContext")) {
     return apologize()
@@ -54,9 +63,18 @@ pub action record(show: Show) {
   stream.add_track(speaker.soundtrack())
   recorder =
     MediaRecorder(stream, mime_type: format.mime_type, video_bits_per_second: bits_per_second)
+  @progress = 0.0
+
+  // A minute has no room for the time that slow speakers take to start.
+  if is_limited { await warm_up(show, painter, speaker, context) }
+  began = page_seconds()
   recorder.start()
-  ending = await perform(show, painter, edit speaker, context)
+  var ending = await perform(show, is_limited, painter, edit speaker, context)
   recorder.stop()
+  if ending == :complete and is_limited and page_seconds() - began > longest_film {
+    ending = :held_up
+  }
+
   @progress = none
   if ending == :complete {
     footage = (await recorder.next_dataavailable()).data
@@ -73,26 +91,42 @@ pub action record(show: Show) {
 
 type Ending = complete | canceled | held_up
 
-fn perform(show: Show, painter: Painter, edit speaker: Speaker, context: AudioContext) -> Ending {
+fn warm_up(show: Show, painter: Painter, speaker: Speaker, context: AudioContext) {
   land = scenery.land(show.road)
-  @progress = 0.0
   while @progress is not none and not speaker.is_ready() {
     painter.paint(land, frame_at(show, 0.0))
     await next_tick(context)
   }
+}
 
+fn perform(
+  show: Show,
+  is_limited: Bool,
+  painter: Painter,
+  edit speaker: Speaker,
+  context: AudioContext,
+) -> Ending {
+  began = page_seconds()
+  await warm_up(show, painter, speaker, context)
+  land = scenery.land(show.road)
+  pace = Pace(show.script.beats(), is_limited)
   var now = context.current_time, last_moved = page_seconds()
-  start = max(now, lead_in)
+  start = if is_limited { now + lead_in } else { max(now, lead_in) }
   while @progress is not none {
     // The recorder doesn't wait for a frozen page or a stopped audio clock, so it has lost a beat.
     if page_seconds() - last_moved > longest_frame { return :held_up }
     if context.current_time > now { (now, last_moved) = (context.current_time, page_seconds()) }
-    time = (now - start) / usual_pace.seconds_per_beat()
+    time = (now - start) / pace.seconds_per_beat()
     if time > F64(show.script.beats()) { return :complete }
+    if is_limited and page_seconds() - began >= closing_time {
+      // All that may be lost is the finished poster's last moments, once the last stroke has rung.
+      has_rung = time > F64(final_chord_beat(show.script)) + last_stroke + 1.0
+      return if has_rung { :complete } else { :held_up }
+    }
 
     // The bar moves once a beat, so that the page is at rest in between.
     @progress = max(time, 0.0).floor() / F64(show.script.beats())
-    speaker.follow(show, time, usual_pace)
+    speaker.follow(show, time, pace)
     painter.paint(land, frame_at(show, max(time, 0.0)))
     await next_tick(context)
   }

@@ -56,7 +56,7 @@ pub view Keepsakes() {
         disabled={@is_too_long}
         on.click={
           playback.pause()
-          film.record(studio.show)
+          film.record(studio.show, studio.is_limited)
         }
       >
         <Icon name={icons.clapperboard}/>"Video with sound"

@@ -30,7 +30,9 @@ pub view Transport() {
       value={@notch}
       on.input={playback.scrub_to(F64(value) / notches)}
     />
-    <span class="clock">"{clock(playback.time, studio.pace)} / {clock(playback.length, studio.pace)}"</span>
+    <span class="clock">
+      "{clock(playback.time, studio.pace)} / {clock(playback.length, studio.pace)}"
+    </span>
     <button class="listen" class.inviting={not listening.is_on} on.click={listening.toggle()}>
       if listening.is_on {
         <Icon name={icons.volume_x}/>"Mute"
