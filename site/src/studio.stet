@@ -16,17 +16,17 @@ pub var design = address.opening_design()
 pub live show = Show(@design)
 
 // Whether the show is kept to a minute. It's no part of the design, so it can't change a joke.
-pub var is_limited = false
+pub var is_limited = address.has_limit()
 pub live pace = Pace(@show.script.beats(), @is_limited)
 
 pub fn set_limited(is_on: Bool) { @is_limited = is_on }
 
 // This waits for a pause in the typing, since a browser limits how often an address may change.
 task keep_address {
-  restart on @design
+  restart on @design, @is_limited
 
   await sleep(300ms)
-  address.remember(@design)
+  address.remember(@design, @is_limited)
 }
 
 // What's in a field. While that's refused, the poster keeps the last words that it could chalk.

@@ -74,3 +74,22 @@ fn read_joke(text: Str) -> Joke? {
     else => none
   }
 }
+
+// Adds the limit of a minute to an address, or takes it out, and leaves the rest as it's written.
+// It goes before the hill, and `end` goes last, so a link can't lose either of them unnoticed.
+pub fn with_limit(address: Str, is_limited: Bool) -> Text {
+  (page, fragment) = address.cut('#')
+  (path, query) = page.cut('?')
+  var parts = if query is some(it) { it.split('&').map(part => Text(part)) } else { List<Text>() }
+  has_lines = parts.any(it => it.starts_with("lines="))
+  parts.retain(it => not it.starts_with("minute=") and (has_lines or it != "end=1"))
+  if is_limited {
+    parts.insert(parts.find_where(it => it.starts_with("hill=")) else parts.size, "minute=1")
+    if not has_lines { parts.push("end=1") }
+  }
+
+  var changed: Text = path
+  if not parts.is_empty() { changed.add("?{parts.join("&")}") }
+  if fragment is some(it) { changed.add("#{it}") }
+  changed
+}

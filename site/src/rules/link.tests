@@ -66,3 +66,15 @@ test "what the poster won't say doesn't get in by a link" {
   )
   expect Link { ..link_to(poster_saying(typed)), lines: "gravity_{line}" }.design() is none
 }
+
+test "the limit of a minute is added to an address, and taken out again without a trace" {
+  (plain, limited) = each(
+    ("/", "/?minute=1&end=1"),
+    ("/fete/?from=news#slate", "/fete/?from=news&minute=1&end=1#slate"),
+    ("?say=A&road=&hill=1-2", "?say=A&road=&minute=1&hill=1-2&end=1"),
+    ("?say=NO&lines=4_ON&hill=1-2&end=1", "?say=NO&lines=4_ON&minute=1&hill=1-2&end=1"),
+  )
+  for address in [plain, limited] {
+    expect with_limit(address, true) == limited and with_limit(address, false) == plain
+  }
+}

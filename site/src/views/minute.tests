@@ -2,7 +2,7 @@
 import test_tabs { BrowserTab, becomes_true, css, role, wait }
 import ../reading { letters_shown, open_paused, running_order }
 import ../saving/animated { loops_in }
-import ./line_editor { misspellings }
+import ./line_editor { misspellings, settled_address }
 import ./line_form { write_for_the_dog }
 
 with test_tabs
@@ -74,6 +74,7 @@ test "the pace follows a line of one's own" {
 }
 
 test "the pace follows new words" {
+  set_time_limit(120s)
   tab = open_limited()
   tab.type("Announcement", "Happy birthday Susan")
   expect clock_at(tab, "HAPPY RABID THYSUSAN") == "0:16 / 0:59"
@@ -116,6 +117,7 @@ test "turned on or off in play, the show goes on from where it was at the new pa
 }
 
 test "a show that's over a minute at twice the speed can't be saved in motion, and the page says why" {
+  set_time_limit(120s)
   tab = open_limited()
   tab.type("Announcement", "Happy birthday Robert")
   expect clock(tab) == "0:00 / 1:00" and tab.has_text(role(:alert), "over a minute, at 1:00")
@@ -158,4 +160,87 @@ test "the stills are the same either way" {
   expect becomes_true(20s, () => tab.downloads().size == 4)
   files = tab.downloads()
   expect files[0].body == files[2].body and files[1].body == files[3].body
+}
+
+// The first poster as it opens, with other words, or with a line of one's own.
+fn open_some_poster() -> BrowserTab {
+  tab = open_paused()
+  match each(0, 1, 2) {
+    1 => tab.type("Announcement", "R&B? Fete below")
+    2 => write_for_the_dog(tab, "BEEF TOWEL")
+    else => ()
+  }
+
+  tab
+}
+
+test "a reload and a copied link have the switch on, and turning it off leaves no trace" {
+  set_time_limit(120s)
+  tab = open_some_poster()
+  (untouched, lines) = (settled_address(tab), running_order(tab))
+  tab.click(switch)
+  wait(1s)
+  tab.reload()
+  tab.click("Copy a link")
+  query = (tab.copied() else "").cut('?').1 else panic("the link has no query")
+  for it in [tab, open_paused(address: "/?{query}")] {
+    expect it.is_checked(switch) and clock(it).ends_with("/ 0:59") and running_order(it) == lines
+    it.click(switch)
+    expect settled_address(it) == untouched
+  }
+}
+
+test "a link that's copied straight after the switch is turned has it that way" {
+  tab = open_limited()
+  tab.click("Copy a link")
+  expect (tab.copied() else "").ends_with("/?minute=1&end=1")
+  tab.click(switch)
+  tab.click("Copy a link")
+  expect (tab.copied() else "").ends_with("/")
+}
+
+test "changes that are made with the switch on give the same address once it's off" {
+  (touched, untouched) = (open_limited(), open_paused())
+  for tab in [touched, untouched] {
+    tab.click("Paramin")
+    write_for_the_dog(tab, "BEEF TOWEL")
+  }
+
+  expect settled_address(touched).contains("&minute=1&hill=")
+  touched.click(switch)
+  expect settled_address(touched) == settled_address(untouched)
+}
+
+test "a link from before there was a switch opens with it off, and comes back as it was written" {
+  hill = List.filled(33, "300").join("-")
+  old_link: Text = each(
+    "/?say=FETE%20BELOW&print=&road=dog.4&hill={hill}",
+    "/?say=FETE%20BELOW&print=&road=dog.4&lines=4_BEEF%20TOWEL_TOWEL_5&hill={hill}&end=1",
+    "/?say=fete+below&hill={hill}&from=news",
+  )
+  tab = open_paused(address: old_link)
+  expect not tab.is_checked(switch) and not tab.has_text(css(".toasts"), "lost a wheel")
+  tab.click(switch)
+  expect settled_address(tab) != old_link
+  tab.click(switch)
+  expect settled_address(tab) == old_link
+}
+
+test "a link with the switch on that's cut short or altered opens the first poster, and says so" {
+  set_time_limit(120s)
+  sender = open_limited()
+  sender.type("Announcement", "Fried fish")
+  address = settled_address(sender)
+  damaged = each(
+    "{address.cut_text("&minute").0}",
+    "{address.cut_text("&hill").0}",
+    "{address.cut_text("0&end").0}",
+    "{address.cut_text("&end").0}",
+    address.first_bytes(address.size - 1),
+    address.replace("minute=1", "minute=2"),
+    "/?minute=1",
+  )
+  tab = open_paused(address: damaged)
+  expect letters_shown(tab) == "FETEBELOW" and tab.has_text(css(".toasts"), "lost a wheel")
+  expect not tab.is_checked(switch) and not settled_address(tab).contains("minute")
 }
