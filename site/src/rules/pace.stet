@@ -58,7 +58,7 @@ pub fn may_be_saved(beats: Int, is_limited: Bool) -> Bool {
 }
 
 // How many beats an animated poster takes to loop.
-pub fn loop_beats(beats: Int, is_limited: Bool) -> Int {
+pub fn loop_beats(beats: Size, is_limited: Bool) -> Int {
   require may_be_saved(beats, is_limited)
 
   // It has the whole show, and if it's limited, it loops within the minute.

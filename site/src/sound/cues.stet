@@ -80,6 +80,14 @@ pub fn Run.follow(edit self, now: F64, time: F64) -> List<Cue> {
 fn Run.lag(self, now: F64, time: F64) -> F64 { now - time * @pace.seconds_per_beat() - @origin }
 
 // The furthest that the sound may have got, since it can drift ahead of the picture.
-fn latest_beat(time: F64, pace: Pace) -> Int { beat_at(time + max_drift / pace.seconds_per_beat()) }
+fn latest_beat(time: F64, pace: Pace) -> Int {
+  claim result >= beat_at(time)
+
+  drift = max_drift / pace.seconds_per_beat()
+  prove 1.0 <= F64(pace.beats) <= 300.0 and 1.0 <= F64(pace.seconds) <= 59.0
+  prove 0.003 <= pace.seconds_per_beat() <= 60.0
+  prove 0.001 <= drift <= 50.0
+  beat_at(time + drift)
+}
 
 fn beat_at(time: F64) -> Int { time.floor().to_int_clamped(0, 1_000_000) }

@@ -35,7 +35,8 @@ pub view Keepsakes() {
     if @is_too_long {
       <small class="danger" role="alert">
         "Even at twice the speed, this show is over a minute, at {clock(playback.length, studio.pace)}. "
-        "To save a video or an animated poster, shorten the announcement, take something out of the way or turn this off."
+        "To save a video or an animated poster, shorten the announcement, take something out of "
+        "the way, hand back a long line or turn this off."
       </small>
     }
     <div class="keepsakes">
