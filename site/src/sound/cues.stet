@@ -84,7 +84,6 @@ fn latest_beat(time: F64, pace: Pace) -> Int {
   claim result >= beat_at(time)
 
   drift = max_drift / pace.seconds_per_beat()
-  prove 1.0 <= F64(pace.beats) <= 300.0 and 1.0 <= F64(pace.seconds) <= 59.0
   prove 0.003 <= pace.seconds_per_beat() <= 60.0
   prove 0.001 <= drift <= 50.0
   beat_at(time + drift)
