@@ -1,6 +1,8 @@
 // The switch that keeps a show to a minute.
 import test_tabs { BrowserTab, becomes_true, css, role, wait }
 import ../reading { letters_shown, open_paused, running_order }
+import ../rules/link { Link, link_to }
+import ../rules/samples { awkward_hills, backward_six_times }
 import ../saving/animated { loops_in }
 import ./line_editor { misspellings, settled_address }
 import ./line_form { write_for_the_dog }
@@ -136,6 +138,16 @@ test "a show that's over a minute at twice the speed can't be saved in motion, a
 
   expect tab.is_enabled("Animated poster") and tab.is_enabled("Video with sound")
   expect not tab.has_text(css("body"), "over a minute")
+}
+
+test "the longest show of all is played only twice as fast" {
+  set_time_limit(120s)
+  design = backward_six_times("ABCDEFGHIJKLMNOPQRSTUVWX", awkward_hills()[2])
+  Link { say, road, lines, hill, .. } = link_to(design)
+  tab = open_paused(address: "/?say={say}&road={road}&lines={lines}&hill={hill}&end=1")
+  expect clock(tab) == "0:00 / 14:13"
+  tab.click(switch)
+  expect clock(tab) == "0:00 / 7:06" and tab.is_disabled("Video with sound")
 }
 
 test "the switch can't be turned on under an animated poster that's being made" {
