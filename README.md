@@ -38,13 +38,13 @@ The row under the slate names each mishap's cause, and marks the lines that are 
 - The rules in the next section hold for your lines too, and only the announcement's words count as typed. A line is also refused if no allowed way to it is found. An announcement that names people takes no lines, chosen or written.
 - A refusal says why, without repeating a hurtful word, and leaves the show as it was. It never depends on the hill or the hazards.
 
-**In the show,** the crew first puts the announcement right. Your line then takes as many rolls as it needs, even on a gentle road, and the tune is heard whole in its order. Racks go one at a time, back on a climb and forward in a dip. None rolls twice or against the slope, except to avoid what the poster won't say, or to meet the trouble: if every rack that could go first is already past it, another gets away and is put back. The search for a way tries 500 orders, and if hurtful words block all of those that suit the slope, the racks take the way by which the line was accepted. Long lines make long shows, of up to about 14 minutes. A mishap that's left to the page says just what it would with no lines set, even if that takes more rolls.
+**In the show,** the crew first puts the announcement right. Your line then takes as many rolls as it needs, even on a gentle road, and the tune is heard whole in its order. Racks go one at a time, back on a climb and forward in a dip. None rolls twice or against the slope, except to avoid what the poster won't say, or to meet the trouble: if every rack that could go first is already past it, another gets away and is put back. The search for a way tries 500 orders, and if hurtful words block all of those that suit the slope, the racks take the way by which the line was accepted. Long lines make long shows, of up to about 14 minutes at the usual pace. A mishap that's left to the page says just what it would with no lines set, even if that takes more rolls.
 
 **A line belongs to its hazard, or to gravity.** It moves with the hazard, goes when that's removed, and survives a new hill. Undo covers setting a line and handing it back, and restores a removed hazard with its line.
 
 **If the announcement changes** so that a line would be refused, the row shows it as set aside, and the page chooses instead. Saving still works. The line is in no link or file, so a reload loses it, but otherwise it returns when it fits again. If a line still fits but its picked word has become one of the announcement's, its longest new word is picked meanwhile.
 
-**The address** holds your lines and their picked words. A link that's cut short, or has a line that would be refused, opens the first poster and says so. A link with no lines is written and read as it always was, so it can still lose the last digit or two of its hill unnoticed.
+**The address** holds your lines and their picked words. A link that's cut short, or has a line that would be refused, opens the first poster and says so. With Keep it to a minute off, a link with no lines is written and read as it always was, so it can still lose the last digit or two of its hill unnoticed.
 
 ## Keeping it to a minute
 
@@ -55,7 +55,7 @@ The switch under Save it is off at first. With it on, a show of more than 59 sec
 - **The video** has a short lead-in, and filming stops after 59.5 seconds at the latest. If the page is held up so that the video would pass the minute, or lose some of its final chord, nothing is saved and the page says so.
 - **A show of 1:58 to 2:00** lasts between 59 and 60 seconds at twice the speed, and can still be saved. Its video loses up to a second of the finished poster, after the chord's last stroke.
 - **A longer show** plays at twice the speed. Its video and its animated poster can't be saved until it's shortened or the switch is off, but its stills and its link can.
-- **The address** holds the switch, and such a link is noticed if it's cut short. Turn the switch off, and the address is what it would have been without it. Older links open with it off.
+- **The address** holds the switch. While it's on, the address ends in `&end=1`, so a link that has lost even a digit opens the first poster and says so. Turn the switch off, and the address is what it would have been without it. Older links open with it off.
 
 ## What it won't say
 
@@ -79,25 +79,26 @@ A word also counts as set apart if only a mark splits it, as in A-PE, or if it's
 | No letter is added or lost. | An announcement or small print that fits and can be chalked is accepted, and has the letters that were typed, in order. The line in every scene has exactly the announcement's letters. | That the page draws each of them once, that every glyph can be read back from a still's pixels, that the animated SVG has the page's letters on every frame, and that spaces fall between the right words. |
 | No letter is made unreadable. | At every point of a move, any two racks have places a whole slot or a whole lane apart. The hill's posts never rise or fall by more than 3 in 5. | That once they're drawn on the hill and wobbling, letters don't overlap, fade, shrink away, leave the slate or get covered, and that none but the O tips past 45°. That they keep clear of the commentary, the bunting, the banner and the small print. That the commentary and the small print are in front of all that moves, and stand out from it. |
 | The message reaches the top, correctly spelled, on the final chord. | Every show's last scene is the final chord, with the racks in order and centered on the road's summit. Each scene begins as the one before it ended, and none ends further back than it began. No post of the hill is higher than its summit. | That the chord is scored on that beat, and that the hill follows the line that was drawn. |
-| The players never drop the beat. | The score has a stroke of the iron on every beat of every scene, up to the final chord. Each stretch of playing cues its beats once each, in order, and keeps two ahead of the picture. | That cues have the right times, that a stretch isn't broken by a slow frame, and that each beat reaches the speakers and a video's soundtrack, once and on time. That every letter always has its player. |
+| The players never drop the beat. | The score has a stroke of the iron on every beat of every scene, up to the final chord. Each stretch of playing cues its beats once each, in order, and keeps two ahead of the picture, at any pace and across a change of pace. | That cues have the right times, that a stretch isn't broken by a slow frame, and that each beat reaches the speakers and a video's soundtrack, once and on time. That every letter always has its player. |
 | Phrases sound in the order that the racks stand. | Whenever the band sets off, spelled rightly or not, the lead pans are scored with the pitches of each rack's phrase, a rack to a beat from left to right, and the scene lasts until all have had their turn. Different letters never have the same phrase, so every misspelling is a new arrangement of the phrases. | The later rounds of the tune, which go on through rolls and hauls. Each note's time within its beat, and how a phrase is composed. |
 | The jokes fall on gravity and luggage. | A scene's picked word is one that its racks really spell. | That the search finds real, unfortunate words. It knows about 2,000 English words, and scrambles the message anyway if none fits. |
 | A line that's accepted is spelled at its own mishap. | For any hill and hazards, gravity and each hazard have a mishap, and a hazard's begins with a rack right at its spot. If that mishap's line is accepted, the scene after its rolls has exactly that line, with any spare luggage behind it, and its picked word, unless the announcement has come to have that word. The other rows hold for every show, whatever its lines and wherever they came from. An announcement that names people accepts no line. | That a line which fits is accepted, by a function that isn't given the hill or the hazards, and that a refusal gives the right reason. Reading a line, and choosing its word. The offers. That racks take the fewest rolls, with the slope and once each. Undo, the address, and that the row and the saved files show the line. |
 | Mending one joke never spoils another. | A mishap with no accepted line has the spelling and the picked word of the page's plan. | That the plan is the same whatever lines are set, and that with none, 150 shows are just as they were before lines could be set. |
+| With the switch on, nothing that's saved lasts over a minute. | For a show of any length, the pace that's worked out makes one of over 59 seconds last exactly 59, or is twice the usual if that's not enough. A shorter show, or any with the switch off, has the usual pace. With it on, a show that may be saved lasts a minute at most, and so does the loop that's worked out for its animated poster, which has all of its beats. Only a show of over two minutes is refused. | That the page, the clock, the sound and the files use that pace and that loop, and that the pitches, the jokes and the stills don't change. Turning the switch in play, and the address. A video's length isn't proved, but is checked as it's filmed. |
 | No hurtful word is spelled. | No scene's letters spell a listed word that the announcement's didn't. If a listed word is inside none of the typed words, each stretch of a scene's line that spells it lies within whole typed words, standing as they were typed. No listed word stands alone or is a scene's picked word, unless it was typed. | What's on the list, how a line is cut into letters and words, a final S, and words that a mark splits or that are left pale. That rule 2 refuses no more than it says, and leaves a show its mishaps and real words. |
 | No word joke is made about people. | No word from the list of people is a scene's picked word, or stands alone unless it was typed. If the announcement has such a word, no scene has a picked word, and no entry of three letters or more from the lists of ordinary and unfortunate words stands alone, unless it was typed. | The list and the cutting into words, as in the row above. Also that the racks are still rearranged, and that the slate, the row and the sky only show a scene's picked word. |
 
-The proofs take Stet's libraries on trust, and assume that memory doesn't run out. That a video hasn't been held up is checked as it's filmed, and no other rule rests on a check at run time.
+The proofs take Stet's libraries on trust, and assume that memory doesn't run out. That a video hasn't been held up or run past its minute is checked as it's filmed. The buttons for a show that's too long are disabled, and that's checked again as each file is begun. No other rule rests on a check at run time.
 
-test/listen.py records the built page's sound in Chromium, on clocks that it moves by hand, and finds the first poster's beats in the samples. A freeze of up to two beats doesn't disturb them. After a longer one, or in a hidden tab, the band waits and then goes on from the next beat, and if the audio clock stops, as for a phone call, the sound rejoins the picture afterward. A video can't wait, so a longer freeze or such a stop ends the filming with a message, and nothing is saved.
+test/listen.py records the built page's sound in Chromium, on clocks that it moves by hand, and finds the first poster's beats in the samples. test/minute.sh does the same with the switch on, and times each film. A freeze of up to 1.08 seconds, which is two beats at the usual pace, doesn't disturb the beats. After a longer one, or in a hidden tab, the band waits and then goes on from the next beat, and if the audio clock stops, as for a phone call, the sound rejoins the picture afterward. A video can't wait, so a longer freeze or such a stop ends the filming with a message, and nothing is saved.
 
-slow/watch.py plays one saved SVG in Chromium, and decodes one video, which it films in a hidden tab. It runs in real time, so the gate leaves it out. Other shows' SVGs are played by a model of a browser. The pan's pitch and loudness are measured, but nobody has yet judged it by ear.
+slow/watch.py plays the first poster's SVG in Chromium, with the switch off and on. It decodes one video that it films in a hidden tab, and measures two that are kept to a minute. It runs in real time, so the gate leaves it out. Other shows' SVGs are played by a model of a browser. The pan's pitch and loudness are measured, but nobody has yet judged it by ear.
 
 ## The code
 
 It's all in site/src. A design gives a show, and a show and a time give a frame, so scrubbing and every kind of saving use the same drawing.
 
-- **rules/** has most of the claims, and no vars or views. Start at script.stet, and then show.stet. plan.stet has what the page would say by itself, and director.stet stages that with the lines that are set. jokes.stet judges a line, wayfinding.stet finds its rolls, and offers.stet suggests others. mischief.stet searches the lists in words/, and only proposes moves. tact.stet says what they may spell, with gaps.stet for a word that's spelled across a gap.
+- **rules/** has most of the claims, and no vars or views. Start at script.stet, and then show.stet. plan.stet has what the page would say by itself, and director.stet stages that with the lines that are set. jokes.stet judges a line, wayfinding.stet finds its rolls, and offers.stet suggests others. pace.stet says how fast a show is played. mischief.stet searches the lists in words/, and only proposes moves. tact.stet says what they may spell, with gaps.stet for a word that's spelled across a gap.
 - **picture/** turns a show into chalk marks, starting at frame.stet. clearance.stet keeps the band clear of the titles.
 - **sound/** builds the pans from sine waves, and plays the score. cues.stet says when, and has the other claims.
 - **saving/** makes the files.
