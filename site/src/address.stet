@@ -24,7 +24,9 @@ fn addressed() -> Design? {
 
 pub fn opening_design() -> Design { addressed() else first_design() }
 
-pub fn has_limit() -> Bool { router.query("minute") is not none and addressed() is not none }
+pub fn has_limit() -> Bool {
+  router.query("minute") is not none and addressed() is not none
+}
 
 task report_damaged_link {
   if addressed() is none {

@@ -17,7 +17,10 @@ pub view Keepsakes() {
   <fieldset aria-label="Save it" disabled={not studio.says_what_was_typed}>
     <div class="row">
       <h2>"Save it"</h2>
-      <button class="small ghost end" on.click={address.copy_link(studio.design, studio.is_limited)}>
+      <button
+        class="small ghost end"
+        on.click={address.copy_link(studio.design, studio.is_limited)}
+      >
         <Icon name={icons.link}/>"Copy a link"
       </button>
     </div>
