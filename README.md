@@ -73,22 +73,30 @@ A word also counts as set apart if only a mark splits it, as in A-PE, or if it's
 
 ## Its rules
 
+The proofs are about the show as it's worked out: where the racks stand, which word is picked out, and which notes are due. They hold for every show, whoever set its lines. **Drawing the show, sounding it and saving it are only tested.**
+
 | Rule | Proved | Only tested |
 |-|-|-|
-| Every design gets a show. | For any accepted announcement, hill and hazards, making the show ends and doesn't panic. Scoring a beat doesn't panic either. | That drawing and saving a show don't panic. |
-| No letter is added or lost. | An announcement or small print that fits and can be chalked is accepted, and has the letters that were typed, in order. The line in every scene has exactly the announcement's letters. | That the page draws each of them once, that every glyph can be read back from a still's pixels, that the animated SVG has the page's letters on every frame, and that spaces fall between the right words. |
-| No letter is made unreadable. | At every point of a move, any two racks have places a whole slot or a whole lane apart. The hill's posts never rise or fall by more than 3 in 5. | That once they're drawn on the hill and wobbling, letters don't overlap, fade, shrink away, leave the slate or get covered, and that none but the O tips past 45°. That they keep clear of the commentary, the bunting, the banner and the small print. That the commentary and the small print are in front of all that moves, and stand out from it. |
-| The message reaches the top, correctly spelled, on the final chord. | Every show's last scene is the final chord, with the racks in order and centered on the road's summit. Each scene begins as the one before it ended, and none ends further back than it began. No post of the hill is higher than its summit. | That the chord is scored on that beat, and that the hill follows the line that was drawn. |
-| The players never drop the beat. | The score has a stroke of the iron on every beat of every scene, up to the final chord. Each stretch of playing cues its beats once each, in order, and keeps two ahead of the picture, at any pace and across a change of pace. | That cues have the right times, that a stretch isn't broken by a slow frame, and that each beat reaches the speakers and a video's soundtrack, once and on time. That every letter always has its player. |
-| Phrases sound in the order that the racks stand. | Whenever the band sets off, spelled rightly or not, the lead pans are scored with the pitches of each rack's phrase, a rack to a beat from left to right, and the scene lasts until all have had their turn. Different letters never have the same phrase, so every misspelling is a new arrangement of the phrases. | The later rounds of the tune, which go on through rolls and hauls. Each note's time within its beat, and how a phrase is composed. |
-| The jokes fall on gravity and luggage. | A scene's picked word is one that its racks really spell. | That the search finds real, unfortunate words. It knows about 2,000 English words, and scrambles the message anyway if none fits. |
-| A line that's accepted is spelled at its own mishap. | For any hill and hazards, gravity and each hazard have a mishap, and a hazard's begins with a rack right at its spot. If that mishap's line is accepted, the scene after its rolls has exactly that line, with any spare luggage behind it, and its picked word, unless the announcement has come to have that word. The other rows hold for every show, whatever its lines and wherever they came from. An announcement that names people accepts no line. | That a line which fits is accepted, by a function that isn't given the hill or the hazards, and that a refusal gives the right reason. Reading a line, and choosing its word. The offers. That racks take the fewest rolls, with the slope and once each. Undo, the address, and that the row and the saved files show the line. |
-| Mending one joke never spoils another. | A mishap with no accepted line has the spelling and the picked word of the page's plan. | That the plan is the same whatever lines are set, and that with none, 150 shows are just as they were before lines could be set. |
-| With the switch on, nothing that's saved lasts over a minute. | For a show of any length, the pace that's worked out makes one of over 59 seconds last exactly 59, or is twice the usual if that's not enough. A shorter show, or any with the switch off, has the usual pace. With it on, a show that may be saved lasts a minute at most, and so does the loop that's worked out for its animated poster, which has all of its beats. Only a show of over two minutes is refused. | That the page, the clock, the sound and the files use that pace and that loop, and that the pitches, the jokes and the stills don't change. Turning the switch in play, and the address. A video's length isn't proved, but is checked as it's filmed. |
-| No hurtful word is spelled. | No scene's letters spell a listed word that the announcement's didn't. If a listed word is inside none of the typed words, each stretch of a scene's line that spells it lies within whole typed words, standing as they were typed. No listed word stands alone or is a scene's picked word, unless it was typed. | What's on the list, how a line is cut into letters and words, a final S, and words that a mark splits or that are left pale. That rule 2 refuses no more than it says, and leaves a show its mishaps and real words. |
-| No word joke is made about people. | No word from the list of people is a scene's picked word, or stands alone unless it was typed. If the announcement has such a word, no scene has a picked word, and no entry of three letters or more from the lists of ordinary and unfortunate words stands alone, unless it was typed. | The list and the cutting into words, as in the row above. Also that the racks are still rearranged, and that the slate, the row and the sky only show a scene's picked word. |
+| Every design gets a show. | For any accepted announcement, hill and hazards, working out the show finishes without a crash. Working out a beat's notes never crashes either. | That drawing and saving don't crash. |
+| No letter is added or lost. | An announcement or small print that fits and can be chalked is accepted, with the letters that were typed, in order. The racks always carry exactly the announcement's letters. | That spaces fall between the right words. That the page draws each letter once, that each can be read back from a still's pixels, and that the animated poster has the page's letters on every frame. |
+| No letter is made unreadable. | Even in the middle of a roll, any two racks are at least a whole place apart along the road, or a whole lane apart across it. Between the points that define it, the hill is never steeper than 3 in 5. | That the letters, as they're drawn and as they wobble, don't overlap, fade, shrink away, leave the slate or get covered, and that only the O tips past 45°. That they keep clear of the commentary, the bunting, the banner and the small print. That the commentary and the small print are in front of all that moves, and stand out from it. |
+| The message reaches the top, correctly spelled, on the final chord. | Every show ends with the final chord, the racks in order, and the middle of the band at the end of the climb. On the way, the order only changes by a roll or a haul, and the band never backs down the road. None of the hill's points is higher than its summit. | That the climb ends on that summit, that the chord's notes come on that beat, and that the hill follows the line that was drawn. |
+| The players never drop the beat. | The iron, which keeps the band's time, has a stroke due on every beat up to the final chord. In unbroken play, beats are queued for the speakers once each, in order, and at least two ahead of the picture, at any pace. | That each beat is then heard once and on time, on the page and in a video. That a slow frame doesn't break the play, and that notes already queued aren't lost or doubled when the pace changes. That every letter always has its player. |
+| Phrases sound in the order that the racks stand. | Whenever the band sets off, spelled rightly or not, the lead pans are given the pitches of every rack's phrase, from left to right, a rack to a beat. Different letters never have the same phrase, so every misspelling is a new arrangement. | The tune's later rounds, which go on through rolls and hauls. Each note's time within its beat, and how a phrase is composed. |
+| The jokes fall on gravity and luggage. | A word that's picked out is one that the racks really spell. Who a joke falls on isn't proved, beyond the last two rows. | That the search finds real, unfortunate words. It knows about 2,000 English words, and scrambles the message anyway if none fits. |
+| A line that's accepted is spelled at its own mishap. | Gravity and each hazard have a mishap, and a hazard's begins with a rack right at its spot. If your line for it is accepted, the rolls end in exactly that line, with any spare luggage behind. Your word is picked out, unless it has become one of the announcement's. An announcement that names people accepts no line. | That a line which fits is accepted, whatever the hill and the hazards, and that a refusal gives the right reason. Reading a line, and choosing its word. The offers. That racks take the fewest rolls, with the slope and once each. Undo, the address, and that the row and the saved files show the line. |
+| Mending one joke never spoils another. | A mishap with no accepted line has the spelling and the picked word that the page planned for it. | That the page plans the same whatever lines are set, and that with none, 150 shows are just as they were before lines could be set. |
+| With the switch on, nothing that's saved lasts over a minute. | A show of over 59 seconds is given the pace that makes it last exactly 59, or twice the usual pace if that's not enough. A shorter show, or any with the switch off, keeps the usual pace. With it on, only a show of over two minutes is refused. Any other fits in a minute at its pace, and so does its animated poster's loop, with every beat in it. | That the page, the clock, the sound and the files use that pace and that loop, and that the pitches, the jokes and the stills don't change. Turning the switch in play, and the address. A video's length isn't proved: the filming is timed, and one that runs over isn't saved. |
+| No hurtful word is spelled. | The racks never stop in an order that spells a listed word, unless the announcement's letters already did. If they did so only across a gap, it's spelled only where those typed words still stand whole, as they were typed. No listed word stands alone or is picked out, unless it was typed as a word. | Words that a mark splits, or that are left pale. That rule 2 above refuses no more than it says, and leaves a show its mishaps and real words. |
+| No word joke is made about people. | No word from the list of people is picked out, and none stands alone unless it was typed. If the announcement has one, no word at all is picked out, and no word of three letters or more that the page knows stands alone, unless it was typed. | DIE, KILL and IED. That the racks are still rearranged, and that the slate, the row and the sky pick out no word of their own. |
 
-The proofs take Stet's libraries on trust, and assume that memory doesn't run out. That a video hasn't been held up or run past its minute is checked as it's filmed. The buttons for a show that's too long are disabled, and that's checked again as each file is begun. No other rule rests on a check at run time.
+**The last two rules can't promise that a show won't offend.**
+
+- They know only two short lists, and nothing checks that those are complete. The list of people has ISLAM but not ISLAMIC, so Islamic centre gets word jokes.
+- They cover only the orders that the racks stop in. While one rack is passing, the rest can spell a listed word.
+- They're proved for words just as they're listed. A final S, and how a line is cut into letters and words, are only tested.
+
+The proofs take Stet's libraries on trust, and assume that memory doesn't run out. Only two things rest on a check as the page runs. A video is checked as it's filmed, for a hold-up and for running past its minute. And a show that's too long has its buttons disabled, and is checked again as each file is begun.
 
 test/listen.py records the built page's sound in Chromium, on clocks that it moves by hand, and finds the first poster's beats in the samples. test/minute.sh does the same with the switch on, and times each film. A freeze of up to 1.08 seconds, which is two beats at the usual pace, doesn't disturb the beats. After a longer one, or in a hidden tab, the band waits and then goes on from the next beat, and if the audio clock stops, as for a phone call, the sound rejoins the picture afterward. A video can't wait, so a longer freeze or such a stop ends the filming with a message, and nothing is saved.
 
