@@ -23,6 +23,10 @@ test objection {
   "NEW MOON", "WOMEN ON"               => :would_name_people
   "DISCO ON FRIDAY", "SIDCO ON FRIDAY" => :would_hurt
   "DISCO ON FRIDAY", "FRIDAY DISCO ON" => none
+  "PAKISTAN DAY", "PAKIAD NASTY"       => :would_hurt
+  "PAKISTAN DAY", "PAIN KSTADAY"       => none
+  "MOVIE NIGHT", "VOMIT ENIGH"         => :would_hurt
+  "MOVIE NIGHT", "MEH OVINIGT"         => :would_hurt
   "HAPPY DIWALI", "DIWALI HAPPY"       => :people_are_named
   "KKAKKBKK", "KKBKKAKK"               => :no_way
 }

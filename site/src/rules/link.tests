@@ -63,6 +63,7 @@ test "what the poster won't say doesn't get in by a link" {
     ("Happy Diwali", "DIWALI HAPPY"),
     ("Raccoons", "SCARCOON_SCAR_0"),
     ("Snowmen", "SWOMENN_WOMEN_1"),
+    ("Pakistan day", "PAKIAD NASTY"),
   )
   expect Link { ..link_to(poster_saying(typed)), lines: "gravity_{line}" }.design() is none
 }

@@ -193,6 +193,20 @@ test "if every other order would join the word up, each rack is put back" {
   expect show.script.scenes.count(scene => scene.act is :roll(_)) == 3
 }
 
+test "a slur that's inside a typed word stays in it, on any hill" {
+  (typed, slur, own_word) = each(
+    ("Pakistan day", "PAKI", "PAKISTAN"),
+    ("Raccoon rescue", "COON", "RACCOON"),
+    ("Woggle day", "WOG", "WOGGLE"),
+    ("Movie night", "NIG", "NIGHT"),
+  )
+  hill = Preset.all[each(0..4)]
+  show = show_on(hill, typed)
+  expect joined_up(show, slur, own_word) == []
+  expect misspellings(show).size == 3 and lines(show).last() == typed.upper_ascii()
+  if hill == :laventille { expect not picked_out(show).is_empty() }
+}
+
 test "an announcement that hides nothing across a gap keeps its jokes" {
   (typed, jokes) = each(
     ("Now open", "NOW NOPE, OWN NOPE, WON OPEN"),
