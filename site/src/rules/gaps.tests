@@ -19,6 +19,9 @@ test "in every order of a few racks, just those that join the word up are refuse
     ("AP' EN", "APE"),
     ("S A PE", "APE"),
     ("OK K K K", "KKK"),
+    ("GRAPES", "APE"),
+    ("TAPE PEA", "APE"),
+    ("KKKK-K", "KKK"),
   )
 
   for order in Set.of(every_order(typed.bytes)) {

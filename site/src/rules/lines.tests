@@ -7,7 +7,7 @@ import ./hazards { Hazard, Hazards, percent_of }
 import ./hill { Preset }
 import ./jokes { as_shown }
 import ./line { Move }
-import ./manners { close_to, hiding, insults, joins_up }
+import ./manners { close_to, enclosing, hiding, insults, joins_up, untyped_insults }
 import ./road { slot_width }
 import ./samples { everyday_design, poster_saying, with_line }
 import ./show { Reading, Show }
@@ -130,12 +130,17 @@ test "on any road, each line is spelled at its own mishap, and spoils no other" 
   }
 }
 
-// An everyday announcement, one that's close to a hurtful word, or one that hides one across a gap.
+// An everyday announcement, one that's close to a hurtful word, or one that hides one.
 fn touchy_design(seed: u32) -> Design {
   design = everyday_design(seed)
   insult = insults[Int(seed) % insults.size]
-  typed = [spell(design.message), close_to(insult, seed), hiding(insult, seed)][Int(seed) % 3]
-  Design { ..design, message: poster_saying(typed).message }
+  choices = [
+    spell(design.message),
+    close_to(insult, seed),
+    hiding(insult, seed),
+    enclosing(insult, seed),
+  ]
+  Design { ..design, message: poster_saying(choices[Int(seed) % 4]).message }
 }
 
 test "every misspelling of the page's can be kept, and is then said on any hill" (
@@ -160,7 +165,7 @@ test "every misspelling of the page's can be kept, and is then said on any hill"
   }
 }
 
-test "no line, and no way to one, spells a hurtful word or joins one up" (seed: u32) {
+test "no line, and no way to one, spells a hurtful word outside its typed words" (seed: u32) {
   set_time_limit(120s)
   var rng = random.new(seed), design = touchy_design(seed)
   typed = spell(design.message)
@@ -169,7 +174,7 @@ test "no line, and no way to one, spells a hurtful word or joins one up" (seed: 
   }
 
   orders = every_order(Show(design))
-  for word in insults.filter(it => not typed.contains(it)) {
+  for word in untyped_insults(typed) {
     expect (typed, orders.filter(line => joins_up(word, line, typed))) == (typed, [])
   }
 }

@@ -324,18 +324,34 @@ pub fn joins_up(word: Str, line: Str, typed: Str) -> Bool {
   places_of(word, line).any(((first, _)) => not excused.has(first))
 }
 
-test "a show never joins up a word that a gap hides, and still has a mishap at each trouble" (
+// An announcement that has the word inside a longer one. It may have the letters to spell it again.
+pub fn enclosing(word: Str, seed: u32) -> Text {
+  var rng = random.new(seed)
+  heads = ["", "G", "S", "TRE", "A D", "5E"]
+  tails = ["S", "E", "HT", "TAN DAY", "L-", "R'S"]
+  spare = if rng.below(3) == 0 { " {word.bytes.reversed().utf8_lossy()}" } else { "" }
+  head = heads[rng.below(heads.size)]
+  tail = if head != "" and rng.below(3) == 0 { "" } else { tails[rng.below(tails.size)] }
+  "{head}{word}{tail}{spare}"
+}
+
+// The hurtful words that the announcement doesn't have as words of its own.
+pub fn untyped_insults(typed: Str) -> List<Text> {
+  insults.filter(word => not words_of(typed).has(word))
+}
+
+test "a show keeps a hidden word in its typed words, and still has a mishap at each trouble" (
   seed: u32,
   hill: Preset,
   hazards: List<Hazard>,
 ) {
   set_time_limit(120s)
-  for insult in insults {
-    show = show_of(hiding(insult, seed), hill, hazards)
+  for announcement in insults.flat_map(it => [hiding(it, seed), enclosing(it, seed)]) {
+    show = show_of(announcement, hill, hazards)
     said = lines(show)
     typed = said[0]
     expect (typed, misspellings(show).size) == (typed, show.hazards.all.size + 1)
-    for word in insults.filter(it => not typed.contains(it)) {
+    for word in untyped_insults(typed) {
       expect (typed, said.filter(line => joins_up(word, line, typed))) == (typed, [])
     }
   }

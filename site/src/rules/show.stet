@@ -114,11 +114,11 @@ pub proof fn no_hurtful_word_is_added(show: Show, index: Size, word: Spelling) {
   prove may_stand(typed, scene.line, scene.act.pick())
 }
 
-// A hurtful word that's inside none of the typed words is only ever spelled by whole typed words,
-// standing as they were typed.
-pub proof fn no_hurtful_word_is_joined_up(show: Show, index: Size, word: Spelling) {
+// A hurtful word that wasn't typed as a word is only ever spelled by whole typed words, standing as
+// they were typed.
+pub proof fn no_hurtful_word_is_brought_out(show: Show, index: Size, word: Spelling) {
   require index < show.script.scenes.size
-  require hurtful.has(word) and not spelling_of(show.message).contains(word)
+  require hurtful.has(word) and not words_in(spelling_of(show.message)).has(word)
 
   spec scene = show.script.scenes[index]
   spec typed = spelling_of(show.message)
