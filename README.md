@@ -62,7 +62,7 @@ The switch under Save it is off at first. With it on, a show of more than 59 sec
 A word here is a run of letters. `$`, `0` and `1` don't count as letters, so Pies $1 can read EPIS $1. All three rules cover every order that the racks stand in, between two rolls and during the haul back too, on the page and in all that's saved. A rack that's still passing doesn't count.
 
 1. **The line never spells a hurtful word,** even inside another word or across a space, a digit or a mark. The list has slurs, APE and the common swear words. If the announcement's own letters already spell one, as in GRAPE, it's never set apart, picked out or named, with or without a final S. A word that was typed is always allowed.
-2. **A hurtful word that's spelled only across a gap is never joined up.** That's one that's inside none of the typed words, but that they spell across a space, a digit or a mark. The line may spell it only where those words are still together, whole and in order, with the same gap between them. Other racks may stand on either side. So Disco on Friday can read YDISCO ON FRIDA, or DISCO OAF NRIDY, where the word is gone, but not SIDCO ON FRIDAY. There's still a mishap at each hazard and for gravity, even if that repeats a scramble. It still gets real words where the rules leave any, even if one rack has to roll first to make way.
+2. **A hidden hurtful word stays in the words that hide it.** That's one that wasn't typed as a word, but is inside a typed word, or across a space, a digit or a mark. The line may spell it only where the typed words that spell it stand whole and in order, with the same gaps. Other racks may stand on either side. So Disco on Friday can read YDISCO ON FRIDA, or DISCO OAF NRIDY, where the word is gone, but not SIDCO ON FRIDAY. Movie night can read MOVE INIGHT or MOVIE THING, but not VOMIT ENIGH. There's still a mishap at each hazard and for gravity, even if that repeats a scramble. It still gets real words where the rules leave any, even if one rack has to roll first to make way.
 3. **An announcement that names people gets no word jokes.** That's one with a word, with or without a final S, from a short list of peoples, faiths and their occasions, in site/src/rules/words/people.txt. The small print doesn't count. Racks still get away at each hazard and for gravity, and the tune is still rearranged, even if that repeats a scramble. But no word is picked out or named, and no word of three letters or more that the page knows stands alone, unless it was typed. For this rule it also knows DIE, KILL and IED, which is one roll from EID.
 
 No other announcement is made to name people, either. A word from that list is never set apart, picked out or named unless it was typed, so NEW MOON doesn't become WOMEN ON.
@@ -87,7 +87,7 @@ The proofs are about the show as it's worked out: where the racks stand, which w
 | A line that's accepted is spelled at its own mishap. | Gravity and each hazard have a mishap, and a hazard's begins with a rack right at its spot. If your line for it is accepted, the rolls end in exactly that line, with any spare luggage behind. Your word is picked out, unless it has become one of the announcement's. An announcement that names people accepts no line. | That a line which fits is accepted, whatever the hill and the hazards, and that a refusal gives the right reason. Reading a line, and choosing its word. The offers. That racks take the fewest rolls, with the slope and once each. Undo, the address, and that the row and the saved files show the line. |
 | Mending one joke never spoils another. | A mishap with no accepted line has the spelling and the picked word that the page planned for it. | That the page plans the same whatever lines are set, and that with none, 150 shows are just as they were before lines could be set. |
 | With the switch on, nothing that's saved lasts over a minute. | A show of over 59 seconds is given the pace that makes it last exactly 59, or twice the usual pace if that's not enough. A shorter show, or any with the switch off, keeps the usual pace. With it on, only a show of over two minutes is refused. Any other fits in a minute at its pace, and so does its animated poster's loop, with every beat in it. | That the page, the clock, the sound and the files use that pace and that loop, and that the pitches, the jokes and the stills don't change. Turning the switch in play, and the address. A video's length isn't proved: the filming is timed, and one that runs over isn't saved. |
-| No hurtful word is spelled. | The racks never stop in an order that spells a listed word, unless the announcement's letters already did. If they did so only across a gap, it's spelled only where those typed words still stand whole, as they were typed. No listed word stands alone or is picked out, unless it was typed as a word. | Words that a mark splits, or that are left pale. That rule 2 above refuses no more than it says, and leaves a show its mishaps and real words. |
+| No hurtful word is spelled. | The racks never stop in an order that spells a listed word, unless the announcement's letters already did. Unless it was typed as a word, it's then spelled only where the typed words that spell it still stand whole, as they were typed. No listed word stands alone or is picked out, unless it was typed as a word. | Words that a mark splits, or that are left pale. That rule 2 above refuses no more than it says, and leaves a show its mishaps and real words. |
 | No word joke is made about people. | No word from the list of people is picked out, and none stands alone unless it was typed. If the announcement has one, no word at all is picked out, and no word of three letters or more that the page knows stands alone, unless it was typed. | DIE, KILL and IED. That the racks are still rearranged, and that the slate, the row and the sky pick out no word of their own. |
 
 **The last two rules can't promise that a show won't offend.**
@@ -106,7 +106,7 @@ slow/watch.py plays the first poster's SVG in Chromium, with the switch off and 
 
 It's all in site/src. A design gives a show, and a show and a time give a frame, so scrubbing and every kind of saving use the same drawing.
 
-- **rules/** has most of the claims, and no vars or views. Start at script.stet, and then show.stet. plan.stet has what the page would say by itself, and director.stet stages that with the lines that are set. jokes.stet judges a line, wayfinding.stet finds its rolls, and offers.stet suggests others. pace.stet says how fast a show is played. mischief.stet searches the lists in words/, and only proposes moves. tact.stet says what they may spell, with gaps.stet for a word that's spelled across a gap.
+- **rules/** has most of the claims, and no vars or views. Start at script.stet, and then show.stet. plan.stet has what the page would say by itself, and director.stet stages that with the lines that are set. jokes.stet judges a line, wayfinding.stet finds its rolls, and offers.stet suggests others. pace.stet says how fast a show is played. mischief.stet searches the lists in words/, and only proposes moves. tact.stet says what they may spell, with gaps.stet for a word that the announcement hides.
 - **picture/** turns a show into chalk marks, starting at frame.stet. clearance.stet keeps the band clear of the titles.
 - **sound/** builds the pans from sine waves, and plays the score. cues.stet says when, and has the other claims.
 - **saving/** makes the files.

@@ -1,5 +1,5 @@
-// An announcement can spell a word across a space, a digit or a mark, where nobody sees it. It
-// stays unseen for as long as the words that spell it stand as they were typed.
+// An announcement can spell a word inside a longer one, or across a space, a digit or a mark, where
+// nobody sees it. It stays unseen for as long as the words that spell it stand as they were typed.
 import ./tact { letters_in }
 
 // This goes for each stretch of the line that spells the word, from its first letter to its last.
@@ -31,7 +31,7 @@ spec fn has_whole_words(typed: [u8], words: [u8]) -> Bool {
 }
 
 // Whether the line spells the word only where the typed words that spell it are still together.
-pub fn is_kept_apart(typed: [u8], spelling: [u8], word: [u8]) -> Bool {
+pub fn is_kept_hidden(typed: [u8], spelling: [u8], word: [u8]) -> Bool {
   claim if result { is_only_in_typed_words(typed, spelling, word) }
   claim never panics
 

@@ -26,6 +26,6 @@ test "in every order of a few racks, just those that join the word up are refuse
 
   for order in Set.of(every_order(typed.bytes)) {
     line = order.utf8_lossy()
-    expect (line, is_kept_apart(typed, order, word)) == (line, not joins_up(word, line, typed))
+    expect (line, is_kept_hidden(typed, order, word)) == (line, not joins_up(word, line, typed))
   }
 }

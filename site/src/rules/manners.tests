@@ -199,6 +199,7 @@ test "a slur that's inside a typed word stays in it, on any hill" {
     ("Raccoon rescue", "COON", "RACCOON"),
     ("Woggle day", "WOG", "WOGGLE"),
     ("Movie night", "NIG", "NIGHT"),
+    ("Quiz night", "NIG", "NIGHT"),
   )
   hill = Preset.all[each(0..4)]
   show = show_on(hill, typed)
@@ -207,10 +208,10 @@ test "a slur that's inside a typed word stays in it, on any hill" {
   if hill == :laventille { expect not picked_out(show).is_empty() }
 }
 
-test "an announcement that hides nothing across a gap keeps its jokes" {
+test "an announcement that hides nothing keeps its jokes" {
   (typed, jokes) = each(
     ("Now open", "NOW NOPE, OWN NOPE, WON OPEN"),
-    ("Quiz night", "QUIT ZNIGH, QUIZ THING, QUIZ NITGH"),
+    ("Meet Santa", "MEET SATAN, MEAN ETSTA, MEAT ESNTA"),
     ("Pies $1", "SIP E$1, PISE $1, PIES 1$"),
     ("Fete below", "FETE BOWEL, FEET BOWEL, FETE ELBOW"),
   )

@@ -7,7 +7,7 @@ import ./line { Line, Move }
 import ./message { max_racks }
 import ./pick { Pick }
 import ./shunter { Shunter }
-import ./tact { hides_a_word_across_a_gap, may_pick_out, may_spell, may_stand, names_people }
+import ./tact { hides_a_word, may_pick_out, may_spell, may_stand, names_people }
 
 pub type Cause = gravity | hazard(hazards.Kind)
 
@@ -82,8 +82,8 @@ pub fn choose(line: Line, lexicon: Lexicon, setting: Setting, seen: [Spelling]) 
     best = shortlist(best, line, lexicon, setting)
   }
 
-  // Keeping a hidden word apart rules out many of the usual rolls, so the search goes further.
-  is_hemmed_in = hides_a_word_across_a_gap(lexicon.message)
+  // Keeping a word hidden rules out many of the usual rolls, so the search goes further.
+  is_hemmed_in = hides_a_word(lexicon.message)
   if is_hemmed_in and best.first()?.word is none {
     detours = by_detour(promising + others, line, lexicon, setting, seen)
     if not detours.is_empty() { best = detours }

@@ -35,7 +35,7 @@ test "racks roll downhill, whichever way that is" {
 
 test "a hurtful word isn't spelled by accident, even across a space" {
   expect not may_spell("PEAR", "RA PE")
-  expect may_spell("GRAPES", "SGRAPE")
+  expect may_spell("GRAPE S", "SGRAPE ") and not may_spell("GRAPES", "SGRAPE")
   expect not may_spell("RED GRAPES", "REDGS RAPE")
   expect said("KKAK", seen: ["KAKK"]) == "KKAK"
 }

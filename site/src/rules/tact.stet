@@ -1,6 +1,6 @@
 // What a poster may say by accident. The jokes fall on gravity and luggage, and never on people.
 // `typed` is always the announcement, and `spelling` is an order that its racks could stand in.
-import ./gaps { is_kept_apart }
+import ./gaps { is_kept_hidden }
 import ./lexicon { Spelling, entries, vocabulary }
 import ./line { Line }
 import ./pick { Pick }
@@ -22,9 +22,9 @@ const menacing: List<Spelling> = entries("die ied kill")
 // Even a harmless word can insult the people that it stands beside, so these get no word jokes.
 pub fn names_people(typed: [u8]) -> Bool { words_in(typed).any(word => is_listed(word, people)) }
 
-pub fn hides_a_word_across_a_gap(typed: [u8]) -> Bool {
+pub fn hides_a_word(typed: [u8]) -> Bool {
   letters = letters_in(typed)
-  hurtful.any(word => letters.contains(word) and not typed.contains(word))
+  hurtful.any(word => letters.contains(word) and not words_in(typed).has(word))
 }
 
 // Whether the racks may stand in this order, with this word picked out, if there is one. Asking
@@ -42,8 +42,7 @@ pub spec fn may_stand(typed: [u8], line: Line, pick: Pick?) -> Bool {
     }
 }
 
-// A hurtful word that's hidden in the announcement can't be helped, but mustn't be joined up or set
-// apart.
+// A hurtful word that's hidden in the announcement can't be helped, but mustn't be brought out.
 pub fn may_spell(typed: [u8], spelling: [u8]) -> Bool {
   if spelling == typed { return true }
   letters = letters_in(spelling)
@@ -51,10 +50,10 @@ pub fn may_spell(typed: [u8], spelling: [u8]) -> Bool {
     and may_set_apart(typed, spelling)
 }
 
-// A word that's inside a typed word may move about, but one that's only across a gap may not.
+// One that was typed as a word has nothing to hide.
 fn stays_hidden(typed: [u8], spelling: [u8], word: [u8]) -> Bool {
   letters_in(typed).contains(word)
-    and (typed.contains(word) or is_kept_apart(typed, spelling, word))
+    and (words_in(typed).has(word) or is_kept_hidden(typed, spelling, word))
 }
 
 // Coloring a word sets it apart, and so too the pale letters on each side of it.

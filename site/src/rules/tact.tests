@@ -3,7 +3,8 @@ test may_spell {
   "T-SHIRTS", "TSH-ITSR"       => false
   "THIS 5", "SH 5IT"           => false
   "THIS 5", "HITS 5"           => true
-  "GRAPE JUICE", "RGAPE JUICE" => true
+  "GRAPE JUICE", "RGAPE JUICE" => false
+  "GRAPE JUICE", "EGRAPEJ UIC" => true
   "GRAPE JUICE", "APE GRJUICE" => false
   "GRAPES!", "GR!APES"         => false
   "GRAPE 5", "GR5APE "         => false
@@ -27,11 +28,17 @@ test "those words don't excuse it anywhere else in the line" {
   expect may_spell("DISCO ON TACO ONLY", "TACO ONLY DISCO ON")
 }
 
-test "each word that's inside a typed word may still move, though a gap hides it or another" {
-  expect may_spell("GRAPE A PEN", "GRAPE  APEN")
-  expect may_spell("MINI GOLF NIGHT", "FILM NIGO NIGHT")
+test "a word that's both inside a typed word and across a gap stays in one place or the other" {
+  expect not may_spell("GRAPE A PEN", "GRAPE  APEN")
+  expect not may_spell("MINI GOLF NIGHT", "FILM NIGO NIGHT")
+  expect may_spell("MINI GOLF NIGHT", each("MINI GOLF THING", "MINI FLOG NIGHT"))
   expect not may_spell("KIDS PICNIC NIGHT", "KID SPICNIC NIGHT")
   expect not may_spell("OUR APEX", "OU RAPEX")
+}
+
+test "a word that was typed is always allowed, but one that's inside it stays there" {
+  expect may_spell("APE GRAPHS", "GAPE RAPHS") and may_spell("RAPE CRISIS", "CRISIS RAPE")
+  expect not may_spell("RAPE CRISIS", "CAPE RRISIS")
 }
 
 fn may_color(typed: Str, line: Str, word: Str, slot: Size) -> Bool {
