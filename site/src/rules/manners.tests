@@ -13,7 +13,7 @@ import ./show { Show }
 // Every order that the racks stand in, between two rolls and during the haul back too.
 fn lines(show: Show) -> List<Text> { show.script.scenes.map(scene => show.says(scene.line)) }
 
-fn words_of(line: Str) -> List<Text> {
+pub fn words_of(line: Str) -> List<Text> {
   var words: List<Text> = [""]
   for c in line.chars {
     if c is 'A'..='Z' { words[words.size - 1].push_char(c) } else { words.push("") }
@@ -22,12 +22,12 @@ fn words_of(line: Str) -> List<Text> {
   words.filter(word => not word.is_empty())
 }
 
-fn spells(line: Str, word: Str) -> Bool { words_of(line).join("").contains(word) }
+pub fn spells(line: Str, word: Str) -> Bool { words_of(line).join("").contains(word) }
 fn ever_spells(show: Show, word: Str) -> Bool { lines(show).any(line => spells(line, word)) }
 
 fn set_apart(show: Show) -> List<Text> { lines(show).flat_map(line => words_of(line)) }
 
-fn picked_out(show: Show) -> List<Text> {
+pub fn picked_out(show: Show) -> List<Text> {
   show.readings().filter_map(reading => reading.pick?.word.utf8_lossy())
 }
 
@@ -35,7 +35,7 @@ fn names_a_word(show: Show) -> Bool {
   any index in 0..show.script.scenes.size { remark(show, index).contains("Now it says") }
 }
 
-fn misspellings(show: Show) -> List<Text> {
+pub fn misspellings(show: Show) -> List<Text> {
   readings = show.readings()
   readings[1..readings.size - 1].map(reading => reading.text)
 }
@@ -133,7 +133,7 @@ fn joined_up(show: Show, word: Str, typed_words: Str) -> List<Text> {
   lines(show).filter(line => spells(line, word) and not line.contains(typed_words))
 }
 
-fn show_on(hill: Preset, message: Str) -> Show {
+pub fn show_on(hill: Preset, message: Str) -> Show {
   Show(Design { ..poster_saying(message), sketch: hill.sketch() })
 }
 
@@ -222,7 +222,7 @@ test "an announcement that hides nothing keeps its jokes" {
 pub const insults: List<Text> =
   words_of("APE SHIT PISS FUCK TWAT WANK COCK DICK PENIS ANUS PORN RAPE NAZI SLUT COON SPIC NIG")
 
-fn is_among(word: Str, list: [Text]) -> Bool { list.any(it => word == it or word == "{it}S") }
+pub fn is_among(word: Str, list: [Text]) -> Bool { list.any(it => word == it or word == "{it}S") }
 
 // A still is named for its line, without the punctuation. The first has the announcement's name.
 fn new_in_names(show: Show) -> List<Text> {
