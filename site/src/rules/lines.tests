@@ -88,7 +88,7 @@ test "GIANT LAPSE is reached and left with no APE, for each mishap and on each h
   expect every_order(show).filter(line => line.replace(" ", "").contains("APE")) == []
 }
 
-fn shuffled(text: Str, edit rng: random.Rng) -> Text {
+pub fn shuffled(text: Str, edit rng: random.Rng) -> Text {
   var racks = text.bytes.list()
   rng.shuffle(edit racks)
   racks.utf8_lossy().words().list().join(" ")
@@ -131,7 +131,7 @@ test "on any road, each line is spelled at its own mishap, and spoils no other" 
 }
 
 // An everyday announcement, one that's close to a hurtful word, or one that hides one.
-fn touchy_design(seed: u32) -> Design {
+pub fn touchy_design(seed: u32) -> Design {
   design = everyday_design(seed)
   insult = insults[Int(seed) % insults.size]
   choices = [

@@ -1,10 +1,14 @@
 // What the rest of the line says while a rack is passing it.
+import random
+import ./alphabet { spell }
 import ./design { Design }
-import ./hazards { Hazards }
+import ./hazards { Hazard, Hazards }
 import ./hill { Preset }
-import ./line { Move }
-import ./manners { is_among, misspellings, picked_out, show_on, spells, words_of }
-import ./samples { poster_saying, with_line }
+import ./lines { shuffled, touchy_design }
+import ./manners {
+  close_to, enclosing, insults, is_among, misspellings, picked_out, show_on, spells, words_of,
+}
+import ./samples { poster_saying, show_of, with_line }
 import ./show { Show }
 
 // The line with a space for the runner: where it leaves, at each place that it passes, and where it
@@ -71,4 +75,46 @@ test "a line is reached and left by a way that leaves nothing behind, on each hi
   expect punchline.source == :mine and show.reading_at(punchline.scene).text == line
   expect left_alone(show, "PAKI RAPE APE NIG") == []
   expect left_behind(show).filter(rest => spells(rest, "SHIT") or spells(rest, "PISS")) == []
+}
+
+// Whether the rest spells a new insult, or has one standing alone that wasn't typed as a word.
+fn offends(typed: Str, rest: Str) -> Bool {
+  insults.any(word => spells(rest, word) and not spells(typed, word))
+    or words_of(rest).any(word => is_among(word, insults) and not words_of(typed).has(word))
+}
+
+fn expect_nothing_left_behind(show: Show) {
+  typed = spell(show.message)
+  expect (typed, left_behind(show).filter(rest => offends(typed, rest))) == (typed, [])
+}
+
+// An announcement that would spell the word, but for one rack in the middle of it.
+fn split_by_a_rack(word: Str, seed: u32) -> Text {
+  at = 1 + Int(seed) % (word.size - 1)
+  rack = ["R", "L", "E", "O"][Int(seed) / 7 % 4]
+  enclosing(concat([word.bytes[..at], rack, word.bytes[at..]]).utf8_lossy(), seed)
+}
+
+test "no rack leaves a hurtful word behind, and there's still a mishap at each trouble" (
+  seed: u32,
+  hill: Preset,
+  hazards: List<Hazard>,
+) {
+  set_time_limit(120s)
+  insult = insults[Int(seed) % insults.size]
+  for typed in [close_to(insult, seed), enclosing(insult, seed), split_by_a_rack(insult, seed)] {
+    show = show_of(typed, hill, hazards)
+    expect_nothing_left_behind(show)
+    expect (typed, misspellings(show).size) == (typed, show.hazards.all.size + 1)
+  }
+}
+
+test "nor does one on the way to a line, or back from it" (seed: u32) {
+  set_time_limit(120s)
+  var rng = random.new(seed), design = touchy_design(seed)
+  for owner in design.owners() {
+    design = with_line(design, owner, shuffled(spell(design.message), edit rng))
+  }
+
+  expect_nothing_left_behind(Show(design))
 }

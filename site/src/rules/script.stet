@@ -5,6 +5,7 @@ import ./lexicon { Spelling }
 import ./line { Line, Move, reversing_undoes }
 import ./message { max_racks }
 import ./mischief { Cause }
+import ./passing { may_move }
 import ./pick { Pick }
 import ./tact { may_stand }
 
@@ -46,6 +47,11 @@ spec fn Scene.has_time_for_the_tune(self) -> Bool {
   not @act.starts_the_tune() or @beats >= @line.racks.size
 }
 
+// If a rack passes in this scene, it leaves nothing hurtful behind.
+spec fn Scene.passes_tactfully(self, typed: [u8]) -> Bool {
+  if @move() is some(move) { may_move(typed, @line, move) } else { true }
+}
+
 // Whether the scene leaves the band in this order, at this position.
 spec fn Scene.leads_to(self, line: Line, position: Int) -> Bool {
   if @to != position or @act == :final_chord { return false }
@@ -61,6 +67,7 @@ pub type Script {
   claim @scenes.size >= 1 and @scenes[0].line.is_in_order()
   claim every scene in @scenes { scene.line.racks.size == @typed.size }
   claim every scene in @scenes { may_stand(@typed, scene.line, scene.act.pick()) }
+  claim every scene in @scenes { scene.passes_tactfully(@typed) }
   // Nothing jumps between scenes, so the spelling is really put right on the road.
   claim every i in 1..@scenes.size { @scenes[i - 1].leads_to(@scenes[i].line, @scenes[i].from) }
   // The band never backs down the hill.
@@ -85,6 +92,7 @@ pub type Draft {
   claim can_be_mended(@typed, @line, @owed)
   claim every scene in @scenes { scene.has_time_for_the_tune() }
   claim every scene in @scenes { may_stand(@typed, scene.line, scene.act.pick()) }
+  claim every scene in @scenes { scene.passes_tactfully(@typed) }
   claim every scene in @scenes { scene.line.racks.size == @line.racks.size }
   claim every i in 1..@scenes.size { @scenes[i - 1].leads_to(@scenes[i].line, @scenes[i].from) }
   claim if @scenes.is_empty() {

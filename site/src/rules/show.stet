@@ -7,8 +7,9 @@ import ./hazards { Hazards }
 import ./hill { Hill }
 import ./jokes { Joke }
 import ./lexicon { Spelling, vocabulary }
-import ./line { Line }
+import ./line { Line, Move }
 import ./message { Message, SmallPrint }
+import ./passing { is_stuck, may_move, rest_of }
 import ./pick { Pick, a_pick_is_contained }
 import ./plan { Trouble, improvise, troubles_on }
 import ./road { Road, slot_width }
@@ -128,6 +129,29 @@ pub proof fn no_hurtful_word_is_brought_out(show: Show, index: Size, word: Spell
   proof needs_no_search(typed, spelling, word)
   prove spelling == scene.line.arrange(typed)
   prove may_stand(typed, scene.line, scene.act.pick())
+}
+
+// Wherever a rack has got to in a roll or a haul, the rest of the line spells no hurtful word that
+// the announcement didn't, and has none standing alone that wasn't typed as a word.
+pub proof fn no_hurtful_word_is_left_behind(
+  show: Show,
+  index: Size,
+  move: Move,
+  gap: Size,
+  word: Spelling,
+) {
+  require index < show.script.scenes.size and show.script.scenes[index].move() == move
+  require move.from <= gap <= move.to or move.to <= gap <= move.from
+  require hurtful.has(word)
+
+  spec typed = spelling_of(show.message)
+  spec spelling = show.script.scenes[index].line.arrange(typed)
+  spec rest = rest_of(spelling, move.from, gap)
+  spec had_no_choice = move.from == move.to and is_stuck(typed, spelling)
+  claim if letters_in(rest).contains(word) { letters_in(typed).contains(word) or had_no_choice }
+  claim if words_in(rest).has(word) { words_in(typed).has(word) or had_no_choice }
+
+  prove may_move(typed, show.script.scenes[index].line, move)
 }
 
 // Where people are named, no word is picked out, and no real word is made that wasn't typed.

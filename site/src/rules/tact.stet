@@ -64,12 +64,22 @@ pub fn may_pick_out(typed: [u8], spelling: [u8], pick: Pick) -> Bool {
     and may_set_apart(typed, concat([left, " ", pick.word, " ", right]))
 }
 
-// A hyphen may be read as a gap or be read past, and a still's name drops it, so this tries both.
+// `rest` is the line with a space for a rack that's passing, and this is the only rule for it.
+pub fn may_leave_behind(typed: [u8], rest: [u8]) -> Bool {
+  letters = letters_in(rest)
+  hurtful.all(word => not letters.contains(word) or letters_in(typed).contains(word))
+    and sets_apart_only(typed, rest, word => not is_listed(word, hurtful) or words_in(typed).has(word))
+}
+
 fn may_set_apart(typed: [u8], spelling: [u8]) -> Bool {
+  sets_apart_only(typed, spelling, word => may_stand_alone(typed, word))
+}
+
+// A hyphen may be read as a gap or be read past, and a still's name drops it, so this tries both.
+fn sets_apart_only(typed: [u8], spelling: [u8], is_allowed: fn([u8]) -> Bool) -> Bool {
   own_joined = words_in(unpunctuated(typed))
-  words_in(spelling).all(word => may_stand_alone(typed, word))
-    and words_in(unpunctuated(spelling))
-      .all(word => own_joined.has(word) or may_stand_alone(typed, word))
+  words_in(spelling).all(word => is_allowed(word))
+    and words_in(unpunctuated(spelling)).all(word => own_joined.has(word) or is_allowed(word))
 }
 
 fn may_stand_alone(typed: [u8], word: [u8]) -> Bool {
