@@ -35,7 +35,7 @@ The row under the slate names each mishap's cause, and marks the lines that are 
 - It has exactly the announcement's letters, digits and marks, and differs from it. As you type, the page lists those that are left over, and those that the band hasn't got.
 - It may have fewer spaces, but not more. Spare luggage waits at the back of the band, which is the left.
 - Its longest word that isn't one of the announcement's is picked out and named in the sky, the leftmost on a tie, even if the page doesn't know it. You can pick another such word, or none. A word is a run of letters.
-- The rules in the next section hold for your lines too, and only the announcement's words count as typed. A line is also refused if no allowed way to it is found. An announcement that names people takes no lines, chosen or written.
+- The rules in the next section hold for your lines too, and only the announcement's words count as typed. A line is also refused if no allowed way to it is found, which counts what each rack leaves behind as it passes. An announcement that names people takes no lines, chosen or written.
 - A refusal says why, without repeating a hurtful word, and leaves the show as it was. It never depends on the hill or the hazards.
 
 **In the show,** the crew first puts the announcement right. Your line then takes as many rolls as it needs, even on a gentle road, and the tune is heard whole in its order. Racks go one at a time, back on a climb and forward in a dip. None rolls twice or against the slope, except to avoid what the poster won't say, or to meet the trouble: if every rack that could go first is already past it, another gets away and is put back. The search for a way tries 500 orders, and if hurtful words block all of those that suit the slope, the racks take the way by which the line was accepted. Long lines make long shows, of up to about 14 minutes at the usual pace. A mishap that's left to the page says just what it would with no lines set, even if that takes more rolls.
@@ -59,15 +59,16 @@ The switch under Save it is off at first. With it on, a show of more than 59 sec
 
 ## What it won't say
 
-A word here is a run of letters. `$`, `0` and `1` don't count as letters, so Pies $1 can read EPIS $1. All three rules cover every order that the racks stand in, between two rolls and during the haul back too, on the page and in all that's saved. A rack that's still passing doesn't count.
+A word here is a run of letters. `$`, `0` and `1` don't count as letters, so Pies $1 can read EPIS $1. The first three rules cover every order that the racks stand in, between two rolls and during the haul back too, and only the fourth covers the line while a rack is passing. All four hold on the page and in all that's saved.
 
 1. **The line never spells a hurtful word,** even inside another word or across a space, a digit or a mark. The list has slurs, APE and the common swear words. If the announcement's own letters already spell one, as in GRAPE, it's never set apart, picked out or named, with or without a final S. A word that was typed is always allowed.
 2. **A hidden hurtful word stays in the words that hide it.** That's one that wasn't typed as a word, but is inside a typed word, or across a space, a digit or a mark. The line may spell it only where the typed words that spell it stand whole and in order, with the same gaps. Other racks may stand on either side. So Disco on Friday can read YDISCO ON FRIDA, or DISCO OAF NRIDY, where the word is gone, but not SIDCO ON FRIDAY. Movie night can read MOVE INIGHT or MOVIE THING, but not VOMIT ENIGH. There's still a mishap at each hazard and for gravity, even if that repeats a scramble. It still gets real words where the rules leave any, even if one rack has to roll first to make way.
 3. **An announcement that names people gets no word jokes.** That's one with a word, with or without a final S, from a short list of peoples, faiths and their occasions, in site/src/rules/words/people.txt. The small print doesn't count. Racks still get away at each hazard and for gravity, and the tune is still rearranged, even if that repeats a scramble. But no word is picked out or named, and no word of three letters or more that the page knows stands alone, unless it was typed. For this rule it also knows DIE, KILL and IED, which is one roll from EID.
+4. **A passing rack leaves no hurtful word behind,** in a roll or a haul. The rest of the line is read with a space for that rack: where it leaves, at each place that it passes, and where it stops. In none of those readings may it spell a hurtful word that the announcement doesn't spell, even across a gap, or have one standing alone, with or without a final S, that wasn't typed so. So neither the G nor the R leaves GRAPE, and the R doesn't leave SHIRT. If none of the racks that could meet a trouble may leave, one of them is only jolted, and a rack further up gets away. **If no rack at all could leave the line, one still gets away and is put back,** whatever that leaves behind. No such announcement is known.
 
 No other announcement is made to name people, either. A word from that list is never set apart, picked out or named unless it was typed, so NEW MOON doesn't become WOMEN ON.
 
-A word also counts as set apart if only a mark splits it, as in A-PE, or if it's left pale beside a word that's picked out. If these rules leave a rack nowhere to stop, it gets away and is put back where it was. A saved file's name drops marks, so Mini-golf is saved as minigolf.png.
+A word also counts as set apart, or as standing alone, if only a mark splits it, as in A-PE, or if it's left pale beside a word that's picked out. If these rules leave a rack nowhere to stop, it gets away and is put back where it was. A saved file's name drops marks, so Mini-golf is saved as minigolf.png.
 
 **The lists are short and English, so watch a show before you share it.**
 
@@ -83,17 +84,18 @@ The proofs are about the show as it's worked out: where the racks stand, which w
 | The message reaches the top, correctly spelled, on the final chord. | Every show ends with the final chord, the racks in order, and the middle of the band at the end of the climb. On the way, the order only changes by a roll or a haul, and the band never backs down the road. None of the hill's points is higher than its summit. | That the climb ends on that summit, that the chord's notes come on that beat, and that the hill follows the line that was drawn. |
 | The players never drop the beat. | The iron, which keeps the band's time, has a stroke due on every beat up to the final chord. In unbroken play, beats are queued for the speakers once each, in order, and at least two ahead of the picture, at any pace. | That each beat is then heard once and on time, on the page and in a video. That a slow frame doesn't break the play, and that notes already queued aren't lost or doubled when the pace changes. That every letter always has its player. |
 | Phrases sound in the order that the racks stand. | Whenever the band sets off, spelled rightly or not, the lead pans are given the pitches of every rack's phrase, from left to right, a rack to a beat. Different letters never have the same phrase, so every misspelling is a new arrangement. | The tune's later rounds, which go on through rolls and hauls. Each note's time within its beat, and how a phrase is composed. |
-| The jokes fall on gravity and luggage. | A word that's picked out is one that the racks really spell. Who a joke falls on isn't proved, beyond the last two rows. | That the search finds real, unfortunate words. It knows about 2,000 English words, and scrambles the message anyway if none fits. |
+| The jokes fall on gravity and luggage. | A word that's picked out is one that the racks really spell. Who a joke falls on isn't proved, beyond the last three rows. | That the search finds real, unfortunate words. It knows about 2,000 English words, and scrambles the message anyway if none fits. |
 | A line that's accepted is spelled at its own mishap. | Gravity and each hazard have a mishap, and a hazard's begins with a rack right at its spot. If your line for it is accepted, the rolls end in exactly that line, with any spare luggage behind. Your word is picked out, unless it has become one of the announcement's. An announcement that names people accepts no line. | That a line which fits is accepted, whatever the hill and the hazards, and that a refusal gives the right reason. Reading a line, and choosing its word. The offers. That racks take the fewest rolls, with the slope and once each. Undo, the address, and that the row and the saved files show the line. |
 | Mending one joke never spoils another. | A mishap with no accepted line has the spelling and the picked word that the page planned for it. | That the page plans the same whatever lines are set, and that with none, 150 shows are just as they were before lines could be set. |
 | With the switch on, nothing that's saved lasts over a minute. | A show of over 59 seconds is given the pace that makes it last exactly 59, or twice the usual pace if that's not enough. A shorter show, or any with the switch off, keeps the usual pace. With it on, only a show of over two minutes is refused. Any other fits in a minute at its pace, and so does its animated poster's loop, with every beat in it. | That the page, the clock, the sound and the files use that pace and that loop, and that the pitches, the jokes and the stills don't change. Turning the switch in play, and the address. A video's length isn't proved: the filming is timed, and one that runs over isn't saved. |
 | No hurtful word is spelled. | The racks never stop in an order that spells a listed word, unless the announcement's letters already did. Unless it was typed as a word, it's then spelled only where the typed words that spell it still stand whole, as they were typed. No listed word stands alone or is picked out, unless it was typed as a word. | Words that a mark splits, or that are left pale. That rule 2 above refuses no more than it says, and leaves a show its mishaps and real words. |
+| A passing rack leaves no hurtful word behind. | At each place that a rack leaves, passes or stops at, in a roll or a haul, the rest of the line spells no listed word that the announcement's letters didn't, and has none standing alone that wasn't typed as a word. The one exception is a rack that's put straight back, where no rack at all could leave. | That this refuses no more than rule 4 says, so that the exception isn't taken needlessly, and leaves a show its mishaps and real words. |
 | No word joke is made about people. | No word from the list of people is picked out, and none stands alone unless it was typed. If the announcement has one, no word at all is picked out, and no word of three letters or more that the page knows stands alone, unless it was typed. | DIE, KILL and IED. That the racks are still rearranged, and that the slate, the row and the sky pick out no word of their own. |
 
-**The last two rules can't promise that a show won't offend.**
+**The last three rules can't promise that a show won't offend.**
 
 - They know only two short lists, and nothing checks that those are complete. The list of people has ISLAM but not ISLAMIC, so Islamic centre gets word jokes.
-- They cover only the orders that the racks stop in. While one rack is passing, the rest can spell a listed word.
+- While a rack is passing, the rest can name people, or show more of a word that the announcement hides, so long as that doesn't stand alone.
 - They're proved for words just as they're listed. A final S, and how a line is cut into letters and words, are only tested.
 
 The proofs take Stet's libraries on trust, and assume that memory doesn't run out. Only two things rest on a check as the page runs. A video is checked as it's filmed, for a hold-up and for running past its minute. And a show that's too long has its buttons disabled, and is checked again as each file is begun.
@@ -106,7 +108,7 @@ slow/watch.py plays the first poster's SVG in Chromium, with the switch off and 
 
 It's all in site/src. A design gives a show, and a show and a time give a frame, so scrubbing and every kind of saving use the same drawing.
 
-- **rules/** has most of the claims, and no vars or views. Start at script.stet, and then show.stet. plan.stet has what the page would say by itself, and director.stet stages that with the lines that are set. jokes.stet judges a line, wayfinding.stet finds its rolls, and offers.stet suggests others. pace.stet says how fast a show is played. mischief.stet searches the lists in words/, and only proposes moves. tact.stet says what they may spell, with gaps.stet for a word that the announcement hides.
+- **rules/** has most of the claims, and no vars or views. Start at script.stet, and then show.stet. plan.stet has what the page would say by itself, and director.stet stages that with the lines that are set. jokes.stet judges a line, wayfinding.stet finds its rolls, and offers.stet suggests others. pace.stet says how fast a show is played. mischief.stet searches the lists in words/, and only proposes moves. tact.stet says what they may spell, with gaps.stet for a word that the announcement hides, and passing.stet for a rack that's on its way.
 - **picture/** turns a show into chalk marks, starting at frame.stet. clearance.stet keeps the band clear of the titles.
 - **sound/** builds the pans from sine waves, and plays the score. cues.stet says when, and has the other claims.
 - **saving/** makes the files.

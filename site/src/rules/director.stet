@@ -6,6 +6,7 @@ import ./jokes { Plot, Verdict }
 import ./line { Line }
 import ./message { max_racks }
 import ./mischief { Cause, Setting }
+import ./passing { free_slot }
 import ./plan { Trouble, Turn, are_on_the_way, start_percent }
 import ./road { Road, longest_road, slot_width }
 import ./script { Act, Draft, Lull, Scene, Script, begins_with, haul_beats }
@@ -79,11 +80,12 @@ pub fn direct(
           == plot_for(verdicts[met - 1], improvised[met - 1]).way.spelling()
     }
 
-    turn =
-      turn_at(trouble.setting(road, draft.position), draft.line, verdicts[met], improvised[met])
-    play_on(edit draft, lull, trouble.stop(road, turn.culprit()), mends: turn.done == 0)
+    setting = trouble.setting(road, draft.position)
+    turn = turn_at(setting, draft.line, verdicts[met], improvised[met])
+    culprit = turn.culprit(setting)
+    play_on(edit draft, lull, trouble.stop(road, culprit), mends: turn.done == 0)
     onset = draft.scenes.size
-    come_to_grief(edit draft, trouble.cause, turn)
+    come_to_grief(edit draft, trouble.cause, culprit, turn)
     lull = lull_after(turn.plot)
     source = source_of(verdicts[met])
     punchlines.push(Punchline { owner: trouble.owner, onset, scene: draft.scenes.size, source })
@@ -121,17 +123,17 @@ fn lull_after(plot: Plot) -> Lull {
   if plot.way.spelling() == plot.way.typed { :climbing } else { :misspelled(plot.pick) }
 }
 
-fn come_to_grief(edit draft: Draft, cause: Cause, turn: Turn) {
+fn come_to_grief(edit draft: Draft, cause: Cause, culprit: Size, turn: Turn) {
   proved require turn.is_allowed(draft.typed) and draft.line == turn.plot.way.lines[turn.done]
   spec onset = (old draft.scenes).size
   claim draft.typed == old draft.typed and draft.position == old draft.position
   claim draft.line == turn.plot.way.end() and begins_with(draft.scenes, old draft.scenes)
   claim onset < draft.scenes.size and draft.scenes[onset].from == draft.position
-  claim draft.scenes[onset].act == :lull(:trouble(cause, turn.culprit()))
+  claim draft.scenes[onset].act == :lull(:trouble(cause, culprit))
   claim every i in onset + 1..draft.scenes.size { draft.scenes[i].act is :roll(_) }
   claim never panics
 
-  draft.wait(:trouble(cause, turn.culprit()), trouble_beats, draft.position)
+  draft.wait(:trouble(cause, culprit), trouble_beats, draft.position)
   way = turn.plot.way
   for done in turn.done..way.moves.size {
     invariant draft.line == way.lines[done]
@@ -146,7 +148,9 @@ fn turn_at(setting: Setting, line: Line, verdict: Verdict?, improvised: Turn) ->
   spec typed = improvised.plot.way.typed
   proved require 1 <= typed.size <= max_racks
   proved require improvised.is_allowed(typed) and is_sound(verdict, typed)
-  claim result.is_allowed(typed) and result.culprit() <= setting.last_slot
+  claim result.is_allowed(typed)
+  claim result.runner() <= setting.last_slot
+    or free_slot(typed, result.plot.way.lines[result.done], setting.last_slot) > setting.last_slot
   claim result.done == 0 or result.plot.way.lines[result.done] == line
   claim result.plot.way.spelling() == plot_for(verdict, improvised).way.spelling()
   claim result.plot.pick == plot_for(verdict, improvised).pick
@@ -154,7 +158,7 @@ fn turn_at(setting: Setting, line: Line, verdict: Verdict?, improvised: Turn) ->
 
   if verdict is some(:accepted(plot)) { return from_the_start(plot, setting) }
   follows_on = improvised.done == 0 or improvised.plot.way.lines[improvised.done] == line
-  if follows_on and improvised.culprit() <= setting.last_slot { return improvised }
+  if follows_on and improvised.runner() <= setting.last_slot { return improvised }
   from_the_start(improvised.plot, setting)
 }
 

@@ -51,7 +51,7 @@ pub fn is_anagram(one: [u8], other: [u8]) -> Bool {
   one.size == other.size and can_spell(one, other)
 }
 
-fn can_spell(message: [u8], word: [u8]) -> Bool {
+pub fn can_spell(message: [u8], word: [u8]) -> Bool {
   word.all(letter => word.count(it => it == letter) <= message.count(it => it == letter))
 }
 

@@ -5,9 +5,10 @@ import ./hazards
 import ./lexicon { Flavor, Lexicon, Spelling, is_anagram }
 import ./line { Line, Move }
 import ./message { max_racks }
+import ./passing { free_slot, may_move, may_pass }
 import ./pick { Pick }
 import ./shunter { Shunter }
-import ./tact { hides_a_word, may_pick_out, may_spell, may_stand, names_people }
+import ./tact { could_spell_harm, may_pick_out, may_spell, may_stand, names_people }
 
 pub type Cause = gravity | hazard(hazards.Kind)
 
@@ -20,6 +21,17 @@ pub data Setting {
 }
 
 pub fn Setting.is_downhill(self) -> Bool { @grade < 0.0 }
+
+// If none of the racks that could meet the trouble may leave the line, any other may go first.
+pub fn Setting.for_line(self, typed: [u8], line: Line) -> Setting {
+  proved require line.racks.size == typed.size and 1 <= typed.size <= max_racks
+  claim free_slot(typed, line, result.last_slot) <= result.last_slot
+  claim identical(result, self) or free_slot(typed, line, @last_slot) > @last_slot
+  claim never panics
+
+  if free_slot(typed, line, @last_slot) <= @last_slot { return self }
+  Setting { ..self, last_slot: max_racks }
+}
 
 // How many racks can get away at once on the steepest road.
 const most_moves = 4
@@ -65,13 +77,15 @@ fn max_moves(grade: F64) -> Int {
 const shortlist_size = 6
 
 // `seen` has all that the poster has said so far, so that no joke is told twice.
-pub fn choose(line: Line, lexicon: Lexicon, setting: Setting, seen: [Spelling]) -> Mishap {
+pub fn choose(line: Line, lexicon: Lexicon, place: Setting, seen: [Spelling]) -> Mishap {
   proved require may_stand(lexicon.message, line, none)
   proved require can_be_carried(lexicon.message)
   claim stays_tactful(lexicon.message, line, result.moves, result.word)
-  claim result.fits(lexicon.message.size, setting)
+  claim result.fits(lexicon.message.size, place.for_line(lexicon.message, line))
   claim never panics
+  claim terminates
 
+  setting = place.for_line(lexicon.message, line)
   spelling = line.arrange(lexicon.message)
   start = Mishap { moves: [], spelling }
   (promising, others) = sorted_words(spelling, lexicon)
@@ -82,10 +96,11 @@ pub fn choose(line: Line, lexicon: Lexicon, setting: Setting, seen: [Spelling]) 
     best = shortlist(best, line, lexicon, setting)
   }
 
-  // Keeping a word hidden rules out many of the usual rolls, so the search goes further.
-  is_hemmed_in = hides_a_word(lexicon.message)
+  // Keeping clear of a hurtful word can rule out the usual rolls, so the search goes further.
+  is_hemmed_in = could_spell_harm(lexicon.message)
   if is_hemmed_in and best.first()?.word is none {
-    detours = by_detour(promising + others, line, lexicon, setting, seen)
+    unsaid = (promising + others).filter(word => not was_said(word, seen))
+    detours = by_detour(unsaid, line, lexicon, setting, seen)
     if not detours.is_empty() { best = detours }
   }
 
@@ -93,7 +108,8 @@ pub fn choose(line: Line, lexicon: Lexicon, setting: Setting, seen: [Spelling]) 
   // rack at the trouble has nowhere to stop, it's put back and another one goes.
   if best.is_empty() and (is_hemmed_in or names_people(lexicon.message)) {
     reach = if is_hemmed_in { max_racks } else { short_roll }
-    rolls = stumbles(start, setting, reach) + stumbles(near_miss(spelling, setting), setting, reach)
+    false_start = near_miss(lexicon.message, line, setting)
+    rolls = stumbles(start, setting, reach) + stumbles(false_start, setting, reach)
     scrambles = rolls.filter(it => it.spelling != spelling and it.spelling != lexicon.message)
     best = shortlist(scrambles, line, lexicon, setting)
   }
@@ -108,7 +124,7 @@ pub fn choose(line: Line, lexicon: Lexicon, setting: Setting, seen: [Spelling]) 
   finalists = variations.filter(mishap => mishap.is_tactful(lexicon.message, line))
   prove every it in finalists { it.suits(lexicon, setting) }
   finalists.max_by(mishap => score(mishap, spelling, lexicon, setting))
-    else near_miss(spelling, setting)
+    else near_miss(lexicon.message, line, setting)
 }
 
 // Tact is slow to judge, so this starts with the best mishaps and stops once it has enough.
@@ -130,11 +146,12 @@ fn shortlist(found: [Mishap], line: Line, lexicon: Lexicon, setting: Setting) ->
   best
 }
 
-// The racks stand still after each roll, so every order on the way counts.
+// The racks stand still after each roll, so every order on the way counts, as well as every roll.
 pub spec fn stays_tactful(typed: [u8], line: Line, moves: [Move], word: Spelling?) -> Bool {
   if line.racks.size != typed.size { return false }
   move = moves.first() else return may_stand(typed, line, pick_of(word, line.arrange(typed)))
   move.fits(line.racks.size)
+    and may_move(typed, line, move)
     and may_stand(typed, line.after(move), none)
     and stays_tactful(typed, line.after(move), moves[1..], word)
 }
@@ -150,8 +167,11 @@ fn Mishap.is_tactful(self, typed: [u8], start: Line) -> Bool {
     invariant stays_tactful(typed, start, @moves, @word)
       == stays_tactful(typed, line, @moves[done..], @word)
 
+    before = line.arrange(typed)
     line = line.after(move)
-    if not may_spell(typed, line.arrange(typed)) { return false }
+    if not may_spell(typed, line.arrange(typed)) or not may_pass(typed, before, move) {
+      return false
+    }
   }
 
   pick = pick_of(@word, line.arrange(typed)) else return @word is none
@@ -191,8 +211,7 @@ fn new_words(start: Mishap, words: [Spelling], setting: Setting, seen: [Spelling
   shunter = Shunter(start.spelling, setting.is_downhill())
   var found = List<Mishap>()
   for word in words {
-    stem = word.strip_suffix("S") else word[..]
-    if seen.any(earlier => earlier.contains(stem)) { continue }
+    if was_said(word, seen) { continue }
     ways = ways_to_spell(word, start, shunter, setting)
     found.append(ways.map(mishap => Mishap { ..mishap, word }))
   }
@@ -200,8 +219,13 @@ fn new_words(start: Mishap, words: [Spelling], setting: Setting, seen: [Spelling
   found
 }
 
-// The usual way to a word may pass through an order that isn't allowed. So this finds the shortest
-// opening roll, if one is needed, after which a word can be spelled.
+fn was_said(word: [u8], seen: [Spelling]) -> Bool {
+  stem = word.strip_suffix("S") else word
+  seen.any(earlier => earlier.contains(stem))
+}
+
+// The usual way to a word may not be allowed. So this finds the shortest opening roll, if one is
+// needed, after which a word can be spelled. Failing that, a rack may spell one by leaving it.
 fn by_detour(
   words: [Spelling],
   line: Line,
@@ -211,27 +235,35 @@ fn by_detour(
 ) -> List<Mishap> {
   proved require can_be_carried(lexicon.message) and line.racks.size == lexicon.message.size
   proved require words.all(word => lexicon.words.has(word))
+  proved require free_slot(lexicon.message, line, setting.last_slot) <= setting.last_slot
   claim result.all(it => it.suits(lexicon, setting))
   claim never panics
 
+  if words.is_empty() { return [] }
   start = Mishap { moves: [], spelling: line.arrange(lexicon.message) }
-  rolls = stumbles(start, setting, max_racks) + [near_miss(start.spelling, setting)]
+  rolls = stumbles(start, setting, max_racks) + [near_miss(lexicon.message, line, setting)]
   for opening in ([start] + rolls).sorted_by(it => it.effort()) {
     if not opening.is_tactful(lexicon.message, line) { continue }
     best = shortlist(new_words(opening, words, setting, seen), line, lexicon, setting)
     if not best.is_empty() { return best }
   }
 
-  []
+  var found = List<Mishap>()
+  for word in words {
+    found.append(rolls.filter(it => it.spelling.contains(word)).map(it => Mishap { ..it, word }))
+  }
+
+  shortlist(found, line, lexicon, setting)
 }
 
 // When nothing new can be spelled, a rack gets away and is put back where it was.
-fn near_miss(spelling: [u8], setting: Setting) -> Mishap {
-  proved require not spelling.is_empty()
-  claim result.fits(spelling.size, setting)
+fn near_miss(typed: [u8], line: Line, setting: Setting) -> Mishap {
+  proved require line.racks.size == typed.size and not typed.is_empty()
+  proved require free_slot(typed, line, setting.last_slot) <= setting.last_slot
+  claim result.fits(typed.size, setting)
 
-  slot = min(setting.last_slot, spelling.size - 1)
-  Mishap { moves: [Move { from: slot, to: slot }], spelling }
+  slot = free_slot(typed, line, setting.last_slot)
+  Mishap { moves: [Move { from: slot, to: slot }], spelling: line.arrange(typed) }
 }
 
 const short_roll = 3

@@ -40,6 +40,14 @@ test "a hurtful word isn't spelled by accident, even across a space" {
   expect said("KKAK", seen: ["KAKK"]) == "KKAK"
 }
 
+test "if no rack that could meet the trouble may leave, another goes, and still makes a word" {
+  expect said("GRAPE", last_slot: each(0, 1)) == "GEARP"
+}
+
+test "where the usual way is barred, a rack can make a word by leaving it" {
+  expect said("SPICE", grade: 0.1, seen: ["SIPCE"]) == "SCPIE"
+}
+
 test "where people are named and the first rack has nowhere to stop, a second one goes" {
   message = each("EID MUBARAK", "ART PRIDE", "11 WOMEN")
   setting = Setting { cause: :gravity, grade: 0.1, last_slot: 1 }

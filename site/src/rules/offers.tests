@@ -19,6 +19,12 @@ test "where there are few real words or none, the page's own kind of mishap is o
   expect not offered("2027").is_empty()
 }
 
+test "no offer takes a slur out of the word that hides it" {
+  offers = offered("Pakistan day", hill: Preset.all[each(0..4)])
+  expect offers.size == 6
+  expect offers.all(it => it.contains("PAKISTAN") or not it.replace(" ", "").contains("PAKI"))
+}
+
 test "there are no offers if people are named, or if every order is in the show" {
   expect offered(each("Happy Diwali", "No", "O")) == []
 }

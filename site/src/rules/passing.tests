@@ -1,5 +1,6 @@
 // What the rest of the line says while a rack is passing it.
 import random
+import ../saving/downloads { file_name }
 import ./alphabet { spell }
 import ./design { Design }
 import ./hazards { Hazard, Hazards }
@@ -10,10 +11,11 @@ import ./manners {
 }
 import ./samples { poster_saying, show_of, with_line }
 import ./show { Show }
+import ./tact { hurtful }
 
 // The line with a space for the runner: where it leaves, at each place that it passes, and where it
 // stops.
-fn readings(line: Str, move: Move) -> List<Text> {
+pub fn readings(line: Str, move: Move) -> List<Text> {
   var racks = line.bytes.list(), gap = Int(move.from)
   racks[gap] = ' '
   var all: List<Text> = [racks.utf8_lossy()]
@@ -36,8 +38,8 @@ fn left_behind(show: Show) -> List<Text> {
   moves_in(show).flat_map(((line, move)) => readings(line, move))
 }
 
-fn left_alone(show: Show, hurtful: Str) -> List<Text> {
-  left_behind(show).filter(rest => words_of(rest).any(word => is_among(word, words_of(hurtful))))
+fn left_alone(show: Show, words: Str) -> List<Text> {
+  left_behind(show).filter(rest => words_of(rest).any(word => is_among(word, words_of(words))))
 }
 
 test "neither the G nor the R leaves GRAPE, with no hazards, two or five" {
@@ -77,10 +79,54 @@ test "a line is reached and left by a way that leaves nothing behind, on each hi
   expect left_behind(show).filter(rest => spells(rest, "SHIT") or spells(rest, "PISS")) == []
 }
 
-// Whether the rest spells a new insult, or has one standing alone that wasn't typed as a word.
-fn offends(typed: Str, rest: Str) -> Bool {
-  insults.any(word => spells(rest, word) and not spells(typed, word))
-    or words_of(rest).any(word => is_among(word, insults) and not words_of(typed).has(word))
+fn passes(typed: Str, line: Str, from: Size, to: Size) -> Bool {
+  may_pass(typed.bytes, line.bytes, Move { from, to })
+}
+
+// The rest may break the other rules, as in the last four.
+test passes {
+  "GRAPE", "GRAPE", 0, 0               => false
+  "GRAPE", "GRAPE", 1, 4               => false
+  "GRAPE", "GRAPE", 2, 0               => true
+  "GRAPES", "GRAPES", 0, 1             => false
+  "SHIRT SHOP", "SHIRT SHOP", 3, 3     => false
+  "SHIRT SHOP", "RSHIT SHOP", 0, 3     => false
+  "MOVIE NIGHT", "MOVIE NIGHT", 10, 10 => true
+  "MOVIE NIGHT", "MOVIE NIGHT", 10, 6  => false
+  "CAPER", "CAPER", 0, 3               => false
+  "CAPER", "CAPER", 0, 2               => true
+  "GRAPE-X", "GR A-PXE", 6, 7          => false
+  "APE TALK", "APE TALK", 4, 7         => true
+  "APE TALKS", "APETS ALK", 3, 4       => false
+  "MOVIE NIGHT", "MOVIE NIGHT", 9, 10  => false
+  "KNIGHTS", "KNIGHTS", 0, 0           => true
+  "DISCO ON", "DISCO ON", 0, 2         => true
+  "SWOMEN", "SWOMEN", 0, 0             => true
+  "EID DIET", "EID DIET", 7, 7         => true
+}
+
+test "the rack that's put back is the nearest to the trouble that may leave" {
+  expect [0, 1, 2, 3, 9].map(last => free_slot("GRAPE", Line(5), last)) == [2, 2, 2, 3, 4]
+  expect free_slot("SHIRT", Line(5), 3) == 2
+}
+
+// No announcement is known to be stuck, so this takes an order that the racks never stand in.
+test "if no rack at all could leave, the one at the trouble still gets away" {
+  line = Line(7).after(Move { from: 2, to: 0 }).after(Move { from: 6, to: 4 })
+  expect line.arrange("PEA PEA".bytes) == "APE APE".bytes and free_slot("PEA PEA", line, 1) == 1
+}
+
+const listed: List<Text> = hurtful.map(word => word.utf8_lossy())
+
+// The words as they're read if marks are passed over.
+fn unmarked(line: Str) -> List<Text> { words_of(file_name(line, "").upper_ascii()) }
+
+// Whether the rest spells a new hurtful word, or has one standing alone that wasn't typed so.
+pub fn offends(typed: Str, rest: Str) -> Bool {
+  alone = words_of(rest) + unmarked(rest).filter(word => not unmarked(typed).has(word))
+  letters = words_of(rest).join("")
+  listed.any(word => letters.contains(word) and not spells(typed, word))
+    or alone.any(word => is_among(word, listed) and not words_of(typed).has(word))
 }
 
 fn expect_nothing_left_behind(show: Show) {

@@ -59,7 +59,7 @@ pub fn Trouble.setting(self, road: Road, position: Int) -> Setting {
   }
 }
 
-// The band stops with the first rack to go right at the trouble.
+// The band stops with the culprit right at the trouble.
 pub fn Trouble.stop(self, road: Road, culprit: Size) -> Int {
   road.x_at(@percent) - culprit * slot_width
 }
@@ -72,7 +72,10 @@ pub spec fn Turn.is_allowed(self, typed: [u8]) -> Bool {
 }
 
 // The slot of the first rack to go.
-pub fn Turn.culprit(self) -> Size { @plot.way.moves[@done].from }
+pub fn Turn.runner(self) -> Size { @plot.way.moves[@done].from }
+
+// The slot of the rack that meets the trouble. That's the first to go, unless it's already past.
+pub fn Turn.culprit(self, setting: Setting) -> Size { min(@runner(), setting.last_slot) }
 
 pub fn improvise(typed: [u8], road: Road, troubles: [Trouble]) -> List<Turn> {
   proved require can_be_carried(typed) and are_on_the_way(troubles)
@@ -90,9 +93,10 @@ pub fn improvise(typed: [u8], road: Road, troubles: [Trouble]) -> List<Turn> {
 
     is_noticed = way.moves.size >= racks_to_notice or not lexicon.makes_sense(way.spelling())
     if is_noticed { way = Way(typed) }
-    mishap = mischief.choose(way.end(), lexicon, trouble.setting(road, position), seen)
+    setting = trouble.setting(road, position)
+    mishap = mischief.choose(way.end(), lexicon, setting, seen)
     turn = going_on(way, mishap)
-    (way, position) = (turn.plot.way, trouble.stop(road, turn.culprit()))
+    (way, position) = (turn.plot.way, trouble.stop(road, turn.culprit(setting)))
     turns.push(turn)
     seen.push(mishap.spelling)
   }
@@ -103,7 +107,7 @@ pub fn improvise(typed: [u8], road: Road, troubles: [Trouble]) -> List<Turn> {
 fn going_on(before: Way, mishap: Mishap) -> Turn {
   proved require mischief.stays_tactful(before.typed, before.end(), mishap.moves, mishap.word)
   proved require not mishap.moves.is_empty()
-  claim result.is_allowed(before.typed) and result.culprit() == mishap.moves[0].from
+  claim result.is_allowed(before.typed) and result.runner() == mishap.moves[0].from
   claim never panics
 
   var way = before

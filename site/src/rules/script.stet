@@ -5,7 +5,7 @@ import ./lexicon { Spelling }
 import ./line { Line, Move, reversing_undoes }
 import ./message { max_racks }
 import ./mischief { Cause }
-import ./passing { may_move }
+import ./passing { a_roll_may_be_hauled_back, may_move }
 import ./pick { Pick }
 import ./tact { may_stand }
 
@@ -106,11 +106,12 @@ pub spec fn begins_with(scenes: [Scene], earlier: [Scene]) -> Bool {
   earlier.size <= scenes.size and every i in 0..earlier.size { identical(scenes[i], earlier[i]) }
 }
 
-// The haul back only goes through orders that the racks may stand in.
+// The haul back only goes through orders that the racks may stand in, by moves that they may make.
 spec fn can_be_mended(typed: [u8], line: Line, owed: [Move]) -> Bool {
   if not may_stand(typed, line, none) { return false }
   latest = owed.last() else return line.is_in_order()
   latest.fits(line.racks.size)
+    and may_move(typed, line, latest.reversed())
     and can_be_mended(typed, line.after(latest.reversed()), owed[..owed.size - 1])
 }
 
@@ -131,10 +132,11 @@ pub fn Draft.wait(edit self, lull: Lull, beats: Beats, to: Int) {
 
 pub fn Draft.let_go(edit self, move: Move) {
   require move.fits(@line.racks.size)
-  proved require may_stand(@typed, @line.after(move), none)
+  proved require may_move(@typed, @line, move) and may_stand(@typed, @line.after(move), none)
 
   // This is why the line can still be mended afterward.
   proof reversing_undoes(@line, move)
+  proof a_roll_may_be_hauled_back(@typed, @line, move)
   @scenes.push(Scene {
     act: :roll(move),
     line: @line,

@@ -9,12 +9,15 @@ import ./jokes { Joke }
 import ./lexicon { Spelling, vocabulary }
 import ./line { Line, Move }
 import ./message { Message, SmallPrint }
-import ./passing { is_stuck, may_move, rest_of }
+import ./passing { is_stuck, may_move, may_pass, rest_of, the_gap_changes_no_letters }
 import ./pick { Pick, a_pick_is_contained }
 import ./plan { Trouble, improvise, troubles_on }
 import ./road { Road, slot_width }
 import ./script { Script }
-import ./tact { hurtful, letters_in, may_stand, names_people, people, words_in }
+import ./tact {
+  a_word_is_among_the_letters, hurtful, letters_in, may_leave_behind, may_stand, names_people,
+  people, words_in,
+}
 
 pub type Show {
   pub readonly message: Message,
@@ -152,6 +155,10 @@ pub proof fn no_hurtful_word_is_left_behind(
   claim if words_in(rest).has(word) { words_in(typed).has(word) or had_no_choice }
 
   prove may_move(typed, show.script.scenes[index].line, move)
+  prove had_no_choice or may_pass(typed, spelling, move)
+  the_gap_changes_no_letters(spelling, move.from, gap)
+  prove had_no_choice or not letters_in(rest).contains(word) or may_leave_behind(typed, rest)
+  a_word_is_among_the_letters(rest, word)
 }
 
 // Where people are named, no word is picked out, and no real word is made that wasn't typed.

@@ -1,7 +1,7 @@
 // What a poster may say by accident. The jokes fall on gravity and luggage, and never on people.
 // `typed` is always the announcement, and `spelling` is an order that its racks could stand in.
 import ./gaps { is_kept_hidden }
-import ./lexicon { Spelling, entries, vocabulary }
+import ./lexicon { Spelling, can_spell, entries, vocabulary }
 import ./line { Line }
 import ./pick { Pick }
 
@@ -22,9 +22,12 @@ const menacing: List<Spelling> = entries("die ied kill")
 // Even a harmless word can insult the people that it stands beside, so these get no word jokes.
 pub fn names_people(typed: [u8]) -> Bool { words_in(typed).any(word => is_listed(word, people)) }
 
-pub fn hides_a_word(typed: [u8]) -> Bool {
-  letters = letters_in(typed)
-  hurtful.any(word => letters.contains(word) and not words_in(typed).has(word))
+// Whether the letters could make a hurtful word, in any order.
+pub fn could_spell_harm(typed: [u8]) -> Bool { hurtful.any(word => can_spell(typed, word)) }
+
+pub fn spells_harm(spelling: [u8]) -> Bool {
+  letters = letters_in(spelling)
+  hurtful.any(word => letters.contains(word))
 }
 
 // Whether the racks may stand in this order, with this word picked out, if there is one. Asking
@@ -68,7 +71,11 @@ pub fn may_pick_out(typed: [u8], spelling: [u8], pick: Pick) -> Bool {
 pub fn may_leave_behind(typed: [u8], rest: [u8]) -> Bool {
   letters = letters_in(rest)
   hurtful.all(word => not letters.contains(word) or letters_in(typed).contains(word))
-    and sets_apart_only(typed, rest, word => not is_listed(word, hurtful) or words_in(typed).has(word))
+    and sets_apart_only(
+      typed,
+      rest,
+      word => not is_listed(word, hurtful) or words_in(typed).has(word),
+    )
 }
 
 fn may_set_apart(typed: [u8], spelling: [u8]) -> Bool {
@@ -96,13 +103,35 @@ pub fn is_listed(word: [u8], list: [Spelling]) -> Bool {
 
 pub fn letters_in(spelling: [u8]) -> List<u8> { spelling.filter(c => c is 'A'..='Z') }
 
-const non_letters = ascii_set_where(c => c is not 'A'..='Z')
-
 // A word is a run of letters, so a digit or a mark ends one just as a space does.
 pub fn words_in(spelling: [u8]) -> List<[u8]> {
-  spelling.split_in(non_letters).filter(word => not word.is_empty())
+  claim every word in result { spelling.contains(word) }
+
+  var words = List<[u8]>(), start = 0
+  for end in 0..spelling.size + 1 {
+    if spelling.get(end) is some('A'..='Z') { continue }
+    if start < end { words.push(spelling[start..end]) }
+    start = end + 1
+  }
+
+  words
 }
 
 fn unpunctuated(spelling: [u8]) -> List<u8> {
   spelling.filter(c => c is 'A'..='Z' | '0'..='9' | ' ')
+}
+
+// A hurtful word can't stand alone where the letters don't spell it.
+pub proof fn a_word_is_among_the_letters(spelling: [u8], word: Spelling) {
+  require hurtful.has(word)
+  claim if words_in(spelling).has(word) { letters_in(spelling).contains(word) }
+
+  prove letters_in(word) == word
+
+  if spelling.find_bytes(word) is some(at) {
+    spec (before, after) = (spelling[..at], spelling[at + word.size..])
+    prove spelling == before + word + after
+    prove letters_in(spelling) == letters_in(before) + word + letters_in(after)
+    prove appears_at(letters_in(spelling), word, letters_in(before).size)
+  }
 }

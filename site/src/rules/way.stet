@@ -1,6 +1,7 @@
 // The rolls that take the racks from the announcement to another order.
 import ./lexicon { Spelling }
 import ./line { Line, Move }
+import ./passing { may_move }
 import ./tact { may_stand }
 
 // `lines` has the order before each roll, and after the last. The racks may stand in every one.
@@ -16,6 +17,7 @@ pub type Way {
   claim every i in 0..@moves.size {
     @moves[i].fits(@typed.size) and @lines[i + 1] == @lines[i].after(@moves[i])
   }
+  claim every i in 0..@moves.size { may_move(@typed, @lines[i], @moves[i]) }
 
 pub fn Way.new(typed: [u8]) -> Way { Way { typed, moves: [], lines: [Line(typed.size)] } }
 
@@ -25,6 +27,7 @@ pub fn Way.spelling(self) -> Spelling { @end().arrange(@typed) }
 
 pub fn Way.roll(edit self, move: Move) {
   proved require move.fits(@typed.size) and may_stand(@typed, @end().after(move), none)
+  proved require may_move(@typed, @end(), move)
   claim @typed == old @typed and @moves == old @moves + [move]
   claim @end() == (old @end()).after(move)
   claim never panics
@@ -36,7 +39,7 @@ pub fn Way.roll(edit self, move: Move) {
 
 // The same way, after the rack in this slot has got away and been put back.
 pub fn Way.after_a_false_start(self, slot: Size) -> Way {
-  proved require slot < @typed.size
+  proved require slot < @typed.size and may_move(@typed, @lines[0], Move { from: slot, to: slot })
   claim result.typed == @typed and result.end() == @end()
   claim result.moves.first()?.from == slot
   claim never panics

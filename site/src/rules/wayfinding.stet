@@ -1,9 +1,10 @@
-// Searches for a way to a given spelling, through orders that the racks may stand in.
+// Searches for a way to a given spelling, by rolls and through orders that tact allows.
 import ./gauge { Gauge, Rolling }
 import ./lexicon { Spelling }
 import ./line { Move }
 import ./message { max_racks }
 import ./mischief { Setting }
+import ./passing { free_slot, may_pass }
 import ./tact { may_spell }
 import ./way { Way }
 
@@ -20,15 +21,17 @@ pub fn any_way(typed: [u8], goal: [u8]) -> Way? {
 }
 
 // A way to the same spelling that suits the slope, and begins with a rack that meets the trouble.
-pub fn way_for(setting: Setting, known: Way) -> Way {
+pub fn way_for(place: Setting, known: Way) -> Way {
   proved require 1 <= known.typed.size <= max_racks
   claim result.typed == known.typed and result.spelling() == known.spelling()
-  claim not result.moves.is_empty() and result.moves[0].from <= setting.last_slot
+  claim not result.moves.is_empty()
+    and result.moves[0].from <= place.for_line(known.typed, known.lines[0]).last_slot
   claim never panics
 
+  setting = place.for_line(known.typed, known.lines[0])
   way = search(known.typed, known.spelling(), setting) else known
   if way.moves.first() is some(first) and first.from <= setting.last_slot { return way }
-  way.after_a_false_start(min(setting.last_slot, known.typed.size - 1))
+  way.after_a_false_start(free_slot(known.typed, known.lines[0], setting.last_slot))
 }
 
 // The lowest is tried first.
@@ -57,6 +60,9 @@ fn search(typed: [u8], goal: [u8], setting: Setting?) -> Way? {
     step = try steps.pop(comes_first)
     spelling = ways[step.way].end().after(step.move).arrange(typed)
     if tried.has(spelling) { continue }
+
+    // Another roll may still get to this order, so it doesn't count as tried.
+    if not may_pass(typed, ways[step.way].spelling(), step.move) { continue }
     tried.add(spelling)
     if not may_spell(typed, spelling) { continue }
     var way = ways[step.way]

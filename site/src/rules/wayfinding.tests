@@ -1,4 +1,5 @@
 import random
+import ./passing { offends, readings }
 
 const climb = 0.05
 const dip = -0.05
@@ -28,6 +29,11 @@ test "the racks go in another order rather than spell a hurtful word" {
   expect said(way_to("LEAPS", "LAPSE", climb)) == ["LEAPS", "LAEPS", "LASEP", "LAPSE"]
 }
 
+test "a false start is made by a rack that may leave, and not at all if none could meet the trouble" {
+  expect way_to("SHIRT POSH", "SHIRT SHOP", climb, last_slot: 3).moves[0] == Move { from: 2, to: 2 }
+  expect said(way_to("GRAPE", "GRAEP", climb, last_slot: 1)) == ["GRAPE", "GRAEP"]
+}
+
 // A slow model, which tries every roll from every order, and counts the fewest rolls to each.
 fn fewest_rolls(typed: Str, may_roll: fn(Int, Int) -> Bool) -> Map<Text, Int> {
   var fewest = Map<Text, Int>(), waiting = Deque<Text>()
@@ -40,10 +46,13 @@ fn fewest_rolls(typed: Str, may_roll: fn(Int, Int) -> Bool) -> Map<Text, Int> {
         runner = racks.remove(from)
         racks.insert(to, runner)
         next = racks.utf8_lossy()
-        if may_roll(from, to) and not fewest.has(next) and may_spell(typed.bytes, racks) {
-          fewest[next] = fewest[line] + 1
-          waiting.push_back(next)
+        if not may_roll(from, to) or fewest.has(next) or not may_spell(typed.bytes, racks) {
+          continue
         }
+
+        if readings(line, Move { from, to }).any(rest => offends(typed, rest)) { continue }
+        fewest[next] = fewest[line] + 1
+        waiting.push_back(next)
       }
     }
   }
@@ -53,7 +62,8 @@ fn fewest_rolls(typed: Str, may_roll: fn(Int, Int) -> Bool) -> Map<Text, Int> {
 
 test "every order that a short line can reach is found, with the fewest rolls that suit the slope" {
   set_time_limit(120s)
-  typed = each("ABACB", "LEAPS", "PE AS", "A PEN", "KOKK!", "K K-K", "WO P1")
+  typed =
+    each("ABACB", "LEAPS", "PE AS", "A PEN", "KOKK!", "K K-K", "WO P1", "GRAPE", "SHIRT", "NIGHT")
   grade = each(climb, dip)
   downhill = fewest_rolls(typed, (from, to) => (to > from) == (grade == dip))
   for goal, _ in fewest_rolls(typed, (_, _) => true) {

@@ -139,6 +139,7 @@ test "a refusal says why, without repeating the word" {
     ("Pea soup", "ape soup", "APE", "hurtful word"),
     ("New moon", "women on", "WOMEN", "name people"),
     ("Disco on Friday", "sidco on friday", "SIDCO", "hurtful word"),
+    ("Pakistan day", "pakiad nasty", "PAKIAD", "hurtful word"),
   )
   tab = open_paused()
   tab.type("Announcement", typed)
