@@ -38,7 +38,7 @@ The row under the slate names each mishap's cause, and marks the lines that are 
 - The rules in the next section hold for your lines too, and only the announcement's words count as typed. A line is also refused if no allowed way to it is found, which counts what each rack leaves behind as it passes. An announcement that names people takes no lines, chosen or written.
 - A refusal says why, without repeating a hurtful word, and leaves the show as it was. It never depends on the hill or the hazards.
 
-**In the show,** the crew first puts the announcement right. Your line then takes as many rolls as it needs, even on a gentle road, and the tune is heard whole in its order. Racks go one at a time, back on a climb and forward in a dip. None rolls twice or against the slope, except to avoid what the poster won't say, or to meet the trouble: if every rack that could go first is already past it, another gets away and is put back. The search for a way tries 500 orders, and if hurtful words block all of those that suit the slope, the racks take the way by which the line was accepted. Long lines make long shows, of up to about 14 minutes at the usual pace. A mishap that's left to the page says just what it would with no lines set, even if that takes more rolls.
+**In the show,** the crew first puts the announcement right. Your line then takes as many rolls as it needs, even on a gentle road, and the tune is heard whole in its order. Racks go one at a time, back on a climb and forward in a dip. None rolls twice or against the slope, except to avoid what the poster won't say, or to meet the trouble: if every rack that could go first is already past it, another gets away and is put back. The search for a way tries 500 orders, and if hurtful words block all of those that suit the slope, the racks take the way by which the line was accepted. That way may break up each word that hides one, and mend it last. Long lines make long shows, of up to about 14 minutes at the usual pace. A mishap that's left to the page says just what it would with no lines set, even if that takes more rolls.
 
 **A line belongs to its hazard, or to gravity.** It moves with the hazard, goes when that's removed, and survives a new hill. Undo covers setting a line and handing it back, and restores a removed hazard with its line.
 

@@ -5,7 +5,7 @@ import ./line { Move }
 import ./message { max_racks }
 import ./mischief { Setting }
 import ./passing { free_slot, may_pass }
-import ./tact { may_spell }
+import ./tact { hurtful, letters_in, may_spell }
 import ./way { Way }
 
 // A search gives up after trying this many orders.
@@ -17,7 +17,32 @@ pub fn any_way(typed: [u8], goal: [u8]) -> Way? {
   claim if result is some(way) { way.typed == typed and way.spelling() == goal }
   claim never panics
 
-  search(typed, goal, none)
+  if search(Way(typed), goal, none) is some(way) { return way }
+
+  // Few racks may pass a hidden word, so it can be easier to break each one up and mend it last.
+  var way = Way(typed)
+  for stop in [broken_up(typed), broken_up(goal), goal] {
+    invariant way.typed == typed
+
+    way = try search(way, stop, none)
+  }
+
+  way
+}
+
+// Swaps the first two letters of each hurtful word, wherever it's spelled.
+fn broken_up(spelling: [u8]) -> Spelling {
+  claim result.size == spelling.size
+  claim never panics
+
+  var broken = spelling.list()
+  for slot in 1..spelling.size {
+    if spelling[slot - 1] is not 'A'..='Z' { continue }
+    letters = letters_in(spelling[slot - 1..])
+    if hurtful.any(word => letters.starts_with(word)) { broken.swap(slot - 1, slot) }
+  }
+
+  broken
 }
 
 // A way to the same spelling that suits the slope, and begins with a rack that meets the trouble.
@@ -29,7 +54,7 @@ pub fn way_for(place: Setting, known: Way) -> Way {
   claim never panics
 
   setting = place.for_line(known.typed, known.lines[0])
-  way = search(known.typed, known.spelling(), setting) else known
+  way = search(Way(known.typed), known.spelling(), setting) else known
   if way.moves.first() is some(first) and first.from <= setting.last_slot { return way }
   way.after_a_false_start(free_slot(known.typed, known.lines[0], setting.last_slot))
 }
@@ -42,15 +67,17 @@ data Step { rank: Rank, way: Size, move: Move }
 
 fn comes_first(one: Step, other: Step) -> Bool { one.rank < other.rank }
 
-fn search(typed: [u8], goal: [u8], setting: Setting?) -> Way? {
-  proved require goal.size == typed.size <= max_racks
-  claim if result is some(way) { way.typed == typed and way.spelling() == goal }
+fn search(take start: Way, goal: [u8], setting: Setting?) -> Way? {
+  proved require goal.size == start.typed.size <= max_racks
+  claim if result is some(way) { way.typed == start.typed and way.spelling() == goal }
   claim never panics
 
-  if goal == typed { return Way(typed) }
+  if goal == start.spelling() { return start }
+  typed = copy start.typed
   gauge = Gauge(goal, rolling_in(setting))
-  var ways: List<Way> = [Way(typed)], tried = Set<Spelling>()
-  tried.add(typed)
+  var tried = Set<Spelling>()
+  tried.add(start.spelling())
+  var ways: List<Way> = [start]
   var steps = Heap.of(steps_from(ways[0], 0, gauge, setting), comes_first)
   while tried.size < patience {
     decreases (patience - tried.size, steps.size)

@@ -95,10 +95,21 @@ test "there's no way to an order that's allowed if every roll toward it isn't" {
   expect may_spell("KKAKKBKK", "KKBKKAKK") and any_way("KKAKKBKK", "KKBKKAKK") is none
 }
 
+test "words that each hide a hurtful one can still change places" {
+  set_time_limit(120s)
+  (typed, goal) =
+    each(("COCKTAIL NIGHT", "NIGHT COCKTAIL"), ("GRAPE AND SPICE NIGHT", "SPICE GRAPE NIGHT AND"))
+  way = way_to(typed, goal, climb)
+  expect said(way).last() == goal
+  for i, move in way.moves {
+    expect readings(said(way)[i], move).filter(rest => offends(typed, rest)) == []
+  }
+}
+
 test "if the search gives up on the slope, the way that's known is taken" {
   (typed, goal) = ("SSLU. TTRELSU TTRE", "TTRE TTRELSU SSLU.")
   setting = Setting { cause: :gravity, grade: climb, last_slot: 1 }
-  expect search(typed.bytes, goal.bytes, setting) is none
+  expect search(Way(typed.bytes), goal.bytes, setting) is none
   way = way_to(typed, goal, climb, last_slot: 1)
   expect said(way).last() == goal and way.moves[0].from <= 1
 }
