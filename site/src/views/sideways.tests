@@ -44,3 +44,20 @@ test "a hill is drawn, a sign is dragged and Play is pressed, with no scrolling"
   expect tab.attribute("Laventille", "aria-pressed") == "false"
   expect tab.value("Move sleeping dog 1") == "1" and tab.value("Scrub through the show") != "0"
 }
+
+// The lower heights are what a browser's own bars leave.
+test "on any phone that's held sideways, the whole slate and Play are on the screen together" {
+  set_time_limit(120s)
+  (width, height) = (each(568, 740, 896, 956), each(280, 360, 440))
+  tab = open_to_draw(width, height)
+  expect_slate_and_play_in_sight(tab, width, height)
+  expect tab.bounding_box(slate).height > 0.6 * F64(height)
+  expect not tab.overflows_horizontally(css("html"))
+}
+
+test "upright phones and desktops keep their layout" {
+  set_time_limit(120s)
+  (width, height, slate_width) =
+    each((390, 844, 366), (800, 600, 776), (1280, 360, 480), (1440, 900, 1044))
+  expect open_to_draw(width, height).bounding_box(css(".frame")).width.round() == F64(slate_width)
+}
