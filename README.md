@@ -17,7 +17,7 @@ It's written in Stet, whose pages are experimental, and it has been tried only i
 ## Using it
 
 1. **Type an announcement** of up to 24 characters, and small print of up to 48. The band can chalk A to Z, 0 to 9 and `! ? . , ' : - / & $`. Anything else, even an accent, is refused with a message, and nothing can be saved until it's mended. After a suggestion, Put mine back returns to what was typed.
-2. **Drag across the slate to draw a hill,** or pick one, or shape one with nine sliders, which a keyboard can work. Cliffs are cut back to a steep road, a level line is given a slope, and a hill that peaks on the left is turned round. A steeper road lets more racks go at once, and in a dip they roll forward.
+2. **Drag across the slate to draw a hill,** or pick one, or shape one with nine sliders, which a keyboard can work. Cliffs are cut back to a steep road, a level line is given a slope, and a hill that peaks on the left is turned round. On a phone that's held sideways, the slate shrinks so that it and Play are on the screen together. A steeper road lets more racks go at once, and in a dip they roll forward.
 3. **Put up to five things in the way,** and move them by their signs or sliders. Each causes a mishap, and gravity always causes one more.
 4. **Play or scrub.** The sound is off until you press Hear the band. The row under the slate goes to each mishap, and lets you set its line.
 5. **Save it** as a PNG of the finish or of any moment, a silent SVG that loops, or a video with sound, which takes as long to record as the show lasts, and is only heard meanwhile if the sound is on. A program that can't animate the SVG shows the finished poster. The page's address holds the whole design, so a link or a reload brings back the same show. A link that's been cut short opens the first poster and says so, because half an announcement could pass for the whole.

@@ -188,3 +188,8 @@ dialog:has(.monitor) { width: 44rem }
   :root { scroll-padding-top: 65vw }
   .frame { position: sticky; top: 0; z-index: 1 }
 }
+
+/* On one that's held sideways, the slate leaves room for Play, since a swipe on it draws. */
+@media (max-width: 60rem) and (max-height: 30rem) and (orientation: landscape) {
+  .frame { width: min(100%, (100svh - 5.5rem) * 1.6); margin-inline: auto; scroll-margin-top: 0.5rem }
+}
