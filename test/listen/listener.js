@@ -6,6 +6,7 @@ const secondsPerBeat = 0.54
 // These are of the first poster.
 const finalChordBeat = 114
 const showSeconds = 122 * secondsPerBeat
+const limitedSecondsPerBeat = 59 / 122
 
 // Both clocks are in seconds. The tape's stands still until it has started.
 let pageTime = 0
@@ -68,6 +69,26 @@ window.ConstantSourceNode = class extends ConstantSourceNode {
   stop(when) { silences.add(Object.assign(this, { due: when })) }
 }
 
+// Each note that was handed over and not taken back, with its time, its pitch and its strength.
+const notes = new Set()
+
+window.AudioBufferSourceNode = class extends AudioBufferSourceNode {
+  connect(gainNode) {
+    this.strength = gainNode.gain.value
+    return super.connect(gainNode)
+  }
+
+  start(when) {
+    notes.add(Object.assign(this, { when }))
+    super.start(when)
+  }
+
+  stop() {
+    if (this.when > tape.currentTime) notes.delete(this)
+    super.stop()
+  }
+}
+
 // Files are counted here, and not downloaded.
 let savedCount = 0
 HTMLAnchorElement.prototype.click = () => savedCount++
@@ -101,6 +122,11 @@ const button = label =>
 
 async function click(label) {
   button(label).click()
+  await settle()
+}
+
+async function flipSwitch() {
+  document.querySelector("[role=switch]").click()
   await settle()
 }
 

@@ -1,5 +1,4 @@
 // Trials of the switch that keeps a show to a minute.
-const limitedSecondsPerBeat = 59 / 122
 
 // How long a film's recorder ran for, which is how long the video lasts.
 let filmedSeconds = 0
@@ -14,26 +13,6 @@ window.MediaRecorder = class extends MediaRecorder {
     filmedSeconds = pageTime - this.began
     super.stop()
   }
-}
-
-// Each note that was handed over and not taken back, with its time and its pitch.
-const notes = new Set()
-
-window.AudioBufferSourceNode = class extends AudioBufferSourceNode {
-  start(when) {
-    notes.add(Object.assign(this, { when }))
-    super.start(when)
-  }
-
-  stop() {
-    if (this.when > tape.currentTime) notes.delete(this)
-    super.stop()
-  }
-}
-
-async function flipSwitch() {
-  document.querySelector("[role=switch]").click()
-  await settle()
 }
 
 async function announce(text) {
