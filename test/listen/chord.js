@@ -75,3 +75,52 @@ const trials = {
     expect(notes.size === 0, `${notes.size} notes were played`)
   },
 }
+
+// The notes that were handed over, with their times in beats, if the tape was at `start` on `beat`.
+function tuneFrom(start, beat, gap) {
+  return [...notes]
+    .map(it => ({
+      sound: `${it.buffer.length} ${it.playbackRate.value} ${it.strength}`,
+      time: beat + (it.when - start) / gap,
+    }))
+    .sort((one, other) => one.sound.localeCompare(other.sound) || one.time - other.time)
+}
+
+// Each of these resumes the sound at a beat, and returns the tape's time when the picture is there.
+const waysToResume = {
+  async Play(beat) {
+    await scrubTo(beat)
+    return resumeBy("Play")
+  },
+
+  async "Hear the band"(beat) {
+    await click("Mute")
+    await scrubTo(beat)
+    await resumeBy("Play")
+    return (await resumeBy("Hear the band")) - 0.02
+  },
+}
+
+for (const [label, resume] of Object.entries(waysToResume)) {
+  for (const gap of [secondsPerBeat, limitedSecondsPerBeat]) {
+    const title = `wherever ${label} is pressed, the rest is as in unbroken play, at ${gap.toFixed(2)} s a beat`
+    trials[title] = async () => {
+      if (gap !== secondsPerBeat) await flipSwitch()
+      await hearTheBand()
+      const hearFrom = async beat => {
+        const start = await resume(beat)
+        await watch((lastStrokeBeat + 1 - beat) * gap, { gap: 0.2 })
+        return tuneFrom(start, beat, gap)
+      }
+
+      const whole = await hearFrom(finalChordBeat - 2)
+      expect(strokes().length === 5, "the bass has three strokes before the chord, and two in it")
+      for (let beat = finalChordBeat - 1; beat <= lastStrokeBeat + 0.5; beat += 1 / 8) {
+        const [heard, due] = [await hearFrom(beat), whole.filter(it => it.time > beat - 0.02)]
+        expect(heard.length === due.length, `from ${beat}, heard ${heard.length} of ${due.length}`)
+        const isRight = (it, i) => it.sound === due[i].sound && Math.abs(it.time - due[i].time) < 0.03
+        expect(heard.every(isRight), `from ${beat}, a note is wrong or out of time`)
+      }
+    }
+  }
+}

@@ -45,6 +45,8 @@ pub fn notes_on(show: Show, beat: Size) -> List<Note> {
     plays(lead_of(result), compose(show.message)[rack])
   }
 
+  // Each note is in its own beat, so wherever the sound resumes, it's given all that's left.
+  claim every note in result { 0.0 <= note.delay < 1.0 }
   claim never panics
 
   beats_to_go = final_chord_beat(show.script) - beat
