@@ -19,7 +19,7 @@ It's written in Stet, whose pages are experimental, and it has been tried only i
 1. **Type an announcement** of up to 24 characters, and small print of up to 48. The band can chalk A to Z, 0 to 9 and `! ? . , ' : - / & $`. Anything else, even an accent, is refused with a message, and nothing can be saved until it's mended. After a suggestion, Put mine back returns to what was typed.
 2. **Drag across the slate to draw a hill,** or pick one, or shape one with nine sliders, which a keyboard can work. Cliffs are cut back to a steep road, a level line is given a slope, and a hill that peaks on the left is turned round. On a phone that's held sideways, the slate shrinks so that it and Play are on the screen together. A steeper road lets more racks go at once, and in a dip they roll forward.
 3. **Put up to five things in the way,** and move them by their signs or sliders. Each causes a mishap, and gravity always causes one more.
-4. **Play or scrub.** The sound is off until you press Hear the band. The row under the slate goes to each mishap, and lets you set its line.
+4. **Play or scrub.** The sound is off until you press Hear the band, and after a pause, a scrub or Mute it goes on from where the picture is, even in the final chord. The row under the slate goes to each mishap, and lets you set its line.
 5. **Save it** as a PNG of the finish or of any moment, a silent SVG that loops, or a video with sound, which takes as long to record as the show lasts, and is only heard meanwhile if the sound is on. A program that can't animate the SVG shows the finished poster. The page's address holds the whole design, so a link or a reload brings back the same show. A link that's been cut short opens the first poster and says so, because half an announcement could pass for the whole.
 
 A letter's shape decides how it misbehaves, and gives the outline of its phrase. O spins, C and U rock, T and F teeter, A and H walk, S and Z weave, E and L slide, I bounces, and M and W take five people to stop. A space is the luggage trolley, which is a rest in the tune and can roll away too.
@@ -82,7 +82,7 @@ The proofs are about the show as it's worked out: where the racks stand, which w
 | No letter is added or lost. | An announcement or small print that fits and can be chalked is accepted, with the letters that were typed, in order. The racks always carry exactly the announcement's letters. | That spaces fall between the right words. That the page draws each letter once, that each can be read back from a still's pixels, and that the animated poster has the page's letters on every frame. |
 | No letter is made unreadable. | Even in the middle of a roll, any two racks are at least a whole place apart along the road, or a whole lane apart across it. Between the points that define it, the hill is never steeper than 3 in 5. | That the letters, as they're drawn and as they wobble, don't overlap, fade, shrink away, leave the slate or get covered, and that only the O tips past 45°. That they keep clear of the commentary, the bunting, the banner and the small print. That the commentary and the small print are in front of all that moves, and stand out from it. |
 | The message reaches the top, correctly spelled, on the final chord. | Every show ends with the final chord, the racks in order, and the middle of the band at the end of the climb. On the way, the order only changes by a roll or a haul, and the band never backs down the road. None of the hill's points is higher than its summit. | That the climb ends on that summit, that the chord's notes come on that beat, and that the hill follows the line that was drawn. |
-| The players never drop the beat. | The iron, which keeps the band's time, has a stroke due on every beat up to the final chord. In unbroken play, beats are queued for the speakers once each, in order, and at least two ahead of the picture, at any pace. | That each beat is then heard once and on time, on the page and in a video. That a slow frame doesn't break the play, and that notes already queued aren't lost or doubled when the pace changes. That every letter always has its player. |
+| The players never drop the beat. | The iron, which keeps the band's time, has a stroke due on every beat up to the final chord. Every note, the chord's too, is due within its own beat. In unbroken play, beats are queued for the speakers once each, in order, and at least two ahead of the picture, at any pace. | That each beat is then heard once and on time, on the page and in a video. That a sound which is resumed plays all that's left, and nothing twice. That a slow frame doesn't break the play, and that notes already queued aren't lost or doubled when the pace changes. That every letter always has its player. |
 | Phrases sound in the order that the racks stand. | Whenever the band sets off, spelled rightly or not, the lead pans are given the pitches of every rack's phrase, from left to right, a rack to a beat. Different letters never have the same phrase, so every misspelling is a new arrangement. | The tune's later rounds, which go on through rolls and hauls. Each note's time within its beat, and how a phrase is composed. |
 | The jokes fall on gravity and luggage. | A word that's picked out is one that the racks really spell. Who a joke falls on isn't proved, beyond the last three rows. | That the search finds real, unfortunate words. It knows about 2,000 English words, and scrambles the message anyway if none fits. |
 | A line that's accepted is spelled at its own mishap. | Gravity and each hazard have a mishap, and a hazard's begins with a rack right at its spot. If your line for it is accepted, the rolls end in exactly that line, with any spare luggage behind. Your word is picked out, unless it has become one of the announcement's. An announcement that names people accepts no line. | That a line which fits is accepted, whatever the hill and the hazards, and that a refusal gives the right reason. Reading a line, and choosing its word. The offers. That racks take the fewest rolls, with the slope and once each. Undo, the address, and that the row and the saved files show the line. |
@@ -100,7 +100,7 @@ The proofs are about the show as it's worked out: where the racks stand, which w
 
 The proofs take Stet's libraries on trust, and assume that memory doesn't run out. Only two things rest on a check as the page runs. A video is checked as it's filmed, for a hold-up and for running past its minute. And a show that's too long has its buttons disabled, and is checked again as each file is begun.
 
-test/listen.py records the built page's sound in Chromium, on clocks that it moves by hand, and finds the first poster's beats in the samples. test/minute.sh does the same with the switch on, and times each film. A freeze of up to 1.08 seconds, which is two beats at the usual pace, doesn't disturb the beats. After a longer one, or in a hidden tab, the band waits and then goes on from the next beat, and if the audio clock stops, as for a phone call, the sound rejoins the picture afterward. A video can't wait, so a longer freeze or such a stop ends the filming with a message, and nothing is saved.
+test/listen.py records the built page's sound in Chromium, on clocks that it moves by hand, and finds the first poster's beats in the samples. test/minute.sh does the same with the switch on, and times each film. test/chord.sh resumes the sound at each notch around the final chord. A freeze of up to 1.08 seconds, which is two beats at the usual pace, doesn't disturb the beats. After a longer one, or in a hidden tab, the band waits and then goes on from the next beat, and if the audio clock stops, as for a phone call, the sound rejoins the picture afterward. A video can't wait, so a longer freeze or such a stop ends the filming with a message, and nothing is saved.
 
 slow/watch.py plays the first poster's SVG in Chromium, with the switch off and on. It decodes one video that it films in a hidden tab, and measures two that are kept to a minute. It runs in real time, so the gate leaves it out. Other shows' SVGs are played by a model of a browser. The pan's pitch and loudness are measured, but nobody has yet judged it by ear.
 

@@ -35,14 +35,18 @@ action strike_up() {
 task keep_up {
   restart on @is_on, playback.is_playing, studio.design.message
 
+  var since = playback.time
   if edit @loudspeaker is some(it) { it.hush() }
   if @is_on and playback.is_playing and copy @loudspeaker is some(it) { await it.wake() }
   while @is_on and playback.is_playing {
     _ = await Window.next_frame()
 
+    // The row can jump back to before where the sound resumed.
+    since = min(since, playback.time)
+
     // A frame that runs late has a stale time, which mustn't make the band stumble.
     lateness = (window.performance.now() - (playback.last_frame else continue)) / 1000.0
     time = playback.time + min(lateness, longest_frame) / studio.pace.seconds_per_beat()
-    if edit @loudspeaker is some(it) { it.follow(studio.show, time, studio.pace) }
+    if edit @loudspeaker is some(it) { it.follow(studio.show, time, studio.pace, since: since) }
   }
 }

@@ -8,7 +8,7 @@ pub const steps_per_beat = 4
 const scale: [Int; 12] = [60, 62, 64, 67, 69, 72, 74, 76, 79, 81, 84, 86]
 
 // What the lead pan plays on each step of a beat.
-pub type Phrase = List<Int?>
+pub type Phrase = List<Int?> where it.size == steps_per_beat
 
 // `openings` are the places in the scale where a phrase over this chord may begin.
 pub table Chord | root: Int | strum: [Int; 2] | openings: [Int; 3] {

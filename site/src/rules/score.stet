@@ -10,8 +10,11 @@ import ./show { Show }
 // The iron is a brake drum, and with the scratcher it makes up the band's engine room.
 pub type Voice = lead | guitar | bass | iron | scratcher
 
-// `delay` is the part of the beat that goes by before the note.
-pub data Note { voice: Voice, pitch: Int, delay: F64, strength: F64 }
+// The part of the beat that goes by before a note. Each is in its own beat, so wherever the sound
+// resumes, it's given all that's left.
+pub type Delay = F64 where 0.0 <= it < 1.0
+
+pub data Note { voice: Voice, pitch: Int, delay: Delay, strength: F64 }
 
 // How far through the tune the band is. It starts again from the top for each new spelling.
 fn place_in_tune(script: Script, beat: Size) -> Size {
@@ -45,13 +48,11 @@ pub fn notes_on(show: Show, beat: Size) -> List<Note> {
     plays(lead_of(result), compose(show.message)[rack])
   }
 
-  // Each note is in its own beat, so wherever the sound resumes, it's given all that's left.
-  claim every note in result { 0.0 <= note.delay < 1.0 }
   claim never panics
 
   beats_to_go = final_chord_beat(show.script) - beat
-  if beats_to_go < 0 { return [] }
-  if beats_to_go == 0 { return [downbeat] + final_chord() }
+  if beats_to_go < 0 { return final_chord(-beats_to_go) }
+  if beats_to_go == 0 { return [downbeat] + final_chord(0) }
   place = place_in_tune(show.script, beat)
   chord = if beats_to_go <= 2 { Chord.g_major } else { chord_at(place) }
   lead = match soloist(show.script, beat) {
@@ -147,22 +148,24 @@ fn backing(chord: Chord, place: Size) -> List<Note> {
 }
 
 // The band's last stroke comes this many beats after the final chord begins.
-pub const last_stroke = 3.0
+pub const last_stroke = 3
 
 // A pan can't hold a note, so the band rolls the chord for three beats and then strikes it once
-// more.
-fn final_chord() -> List<Note> {
-  roll = List.filled_by(17, i => F64(i + 1) / 6.0)
-  whole_band([0.0, last_stroke], 0.7) + whole_band(roll, 0.24)
+// more. These are its notes once this many of its beats have gone by.
+fn final_chord(gone_by: Int) -> List<Note> {
+  if gone_by > last_stroke { return [] }
+  if gone_by == last_stroke { return whole_band([0.0], 0.7) }
+  roll: List<Delay> = List.filled_by(5, i => F64(i + 1) / 6.0)
+  whole_band([0.0], if gone_by == 0 { 0.7 } else { 0.24 }) + whole_band(roll, 0.24)
 }
 
-fn whole_band(delays: [F64], strength: F64) -> List<Note> {
+fn whole_band(delays: [Delay], strength: F64) -> List<Note> {
   struck(:lead, [76, 79, 84], delays, strength)
     + struck(:guitar, [60, 67], delays, strength)
     + struck(:bass, [48], delays, strength)
 }
 
-fn struck(voice: Voice, pitches: [Int], delays: [F64], strength: F64) -> List<Note> {
+fn struck(voice: Voice, pitches: [Int], delays: [Delay], strength: F64) -> List<Note> {
   claim result.all(note => note.voice == voice)
 
   delays.flat_map(delay => pitches.map(pitch => Note { voice, pitch, delay, strength }))

@@ -65,7 +65,7 @@ test "the tune goes round the racks from left to right, through every roll and h
     slots =
       List.filled_by(phrases.size, slot => slot).sorted_by(slot => instant.place_of(slot).along)
     if slots.get(turn) is some(slot) {
-      expect lead_on(show, beat).map(note => (note.pitch, note.delay))
+      expect lead_on(show, beat).map(note => (note.pitch, F64(note.delay)))
         == strokes_of(phrases[instant.scene.line.racks[slot]])
     }
 
@@ -96,7 +96,21 @@ test "every letter has a phrase of at least two notes" (message: List<alphabet.G
 test "the show ends on a chord of C major, with nothing after it" {
   show = Show(first_design())
   last = final_chord_beat(show.script)
-  expect Set.of(notes_on(show, last).map(note => note.pitch % 12)) == Set.of([0, 4, 7])
-  expect notes_on(show, last + 1).is_empty()
+  for beat in last..=last + 3 {
+    expect Set.of(notes_on(show, beat).map(note => note.pitch % 12)) == Set.of([0, 4, 7])
+  }
+
+  expect notes_on(show, last + each(4..9)).is_empty()
   expect show.says(instant_at(show.script, F64(last)).scene.line) == "FETE BELOW"
+}
+
+test "the chord is struck, rolled six times a beat for three beats, and struck again" {
+  show = Show(first_design())
+  bass = [0, 1, 2, 3].flat_map(beat => {
+    notes_on(show, final_chord_beat(show.script) + beat)
+      .filter(note => note.voice == :bass)
+      .map(note => ((6.0 * (F64(beat) + note.delay)).round(), note.strength))
+  })
+
+  expect bass == List.filled_by(19, i => (F64(i), if i is 0 | 18 { 0.7 } else { 0.24 }))
 }

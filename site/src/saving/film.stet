@@ -120,7 +120,7 @@ fn perform(
     if time > F64(show.script.beats()) { return :complete }
     if is_limited and page_seconds() - began >= closing_time {
       // All that may be lost is the finished poster's last moments, once the last stroke has rung.
-      has_rung = time > F64(final_chord_beat(show.script)) + last_stroke + 1.0
+      has_rung = time > F64(final_chord_beat(show.script) + last_stroke + 1)
       return if has_rung { :complete } else { :held_up }
     }
 

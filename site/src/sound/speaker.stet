@@ -48,7 +48,8 @@ pub fn Speaker.wake(self) { await @context.resume() }
 pub fn Speaker.is_ready(self) -> Bool { @context.current_time >= 0.05 }
 
 // Call this on every frame, with the time that the picture shows and the pace that it got there at.
-pub fn Speaker.follow(edit self, show: Show, time: F64, pace: Pace) {
+// A note may be played a little late, but not if it's from before `since`, where the sound resumed.
+pub fn Speaker.follow(edit self, show: Show, time: F64, pace: Pace, since: F64 = 0.0) {
   now = @context.current_time
 
   // Notes that were handed to a clock that has stopped would all sound at once when it started.
@@ -58,9 +59,11 @@ pub fn Speaker.follow(edit self, show: Show, time: F64, pace: Pace) {
   var playing = @playing else @start(Run(now, time, pace))
   for cue in playing.run.follow(now, time) {
     for note in notes_on(show, cue.beat) {
+      due = F64(cue.beat) + note.delay
+      if due < since { continue }
       when = cue.when + note.delay * pace.seconds_per_beat()
       source = @strike(note, when, playing.bus) else continue
-      playing.waiting.push(Waiting { note, time: F64(cue.beat) + note.delay, when, source })
+      playing.waiting.push(Waiting { note, time: due, when, source })
     }
   }
 
