@@ -122,7 +122,7 @@ test "a show that's over a minute at twice the speed can't be saved in motion, a
   set_time_limit(120s)
   tab = open_limited()
   tab.type("Announcement", "Happy birthday Robert")
-  expect clock(tab) == "0:00 / 1:00" and tab.has_text(role(:alert), "over a minute, at 1:00")
+  expect clock(tab) == "0:00 / 1:00" and tab.has_text(role(:alert), "over a minute, at 1:00.5.")
   expect tab.is_disabled("Animated poster") and tab.is_disabled("Video with sound")
   expect tab.is_enabled("Finished still") and tab.is_enabled("This moment")
   expect tab.is_enabled("Copy a link")
