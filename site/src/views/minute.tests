@@ -3,6 +3,7 @@ import test_tabs { BrowserTab, becomes_true, css, role, wait }
 import ../reading { letters_shown, open_paused, running_order }
 import ../rules/link { Link, link_to }
 import ../rules/samples { awkward_hills, backward_six_times }
+import ../rules/show { Show }
 import ../saving/animated { loops_in }
 import ./line_editor { misspellings, settled_address }
 import ./line_form { write_for_the_dog }
@@ -138,6 +139,19 @@ test "a show that's over a minute at twice the speed can't be saved in motion, a
 
   expect tab.is_enabled("Animated poster") and tab.is_enabled("Video with sound")
   expect not tab.has_text(css("body"), "over a minute")
+}
+
+test "a refusal's time is always over a minute, and is the show's length to the next tenth" {
+  set_time_limit(120s)
+  design = backward_six_times("ABCDEFGHIJKL".first_bytes(each(4..=12)), awkward_hills()[0])
+  Link { say, road, lines, hill, .. } = link_to(design)
+  tab = open_paused(address: "/?say={say}&road={road}&lines={lines}&minute=1&hill={hill}&end=1")
+  (_, time) = tab.texts(role(:alert)).join("").cut_text("over a minute, at ")
+  (minutes, seconds) = (time else panic("it's too long")).cut_text(". ").0.cut(':')
+  said = 60.0 * (minutes.to_float() else panic("they're a number"))
+    + (seconds?.to_float() else panic("so are they"))
+  length = 0.27 * F64(Show(design).script.beats())
+  expect said > 60.0 and length - 1e-9 <= said < length + 0.1 - 1e-9
 }
 
 test "the longest show of all is played only twice as fast" {
