@@ -54,7 +54,7 @@ The switch under Save it is off at first. With it on, a show of more than 59 sec
 - **The animated poster** usually holds the finish for six more beats before it loops. With the switch on, a show that's played faster loops as it ends, and any other holds for as many of the six as fit in the minute.
 - **The video** has a short lead-in, and filming stops after 59.5 seconds at the latest. If the page is held up so that the video would pass the minute, or lose some of its final chord, nothing is saved and the page says so.
 - **A show of 1:58 to 2:00** lasts between 59 and 60 seconds at twice the speed, and can still be saved. Its video loses up to a second of the finished poster, after the chord's last stroke.
-- **A longer show** plays at twice the speed. Its video and its animated poster can't be saved until it's shortened or the switch is off, but its stills and its link can.
+- **A longer show** plays at twice the speed. Its video and its animated poster can't be saved until it's shortened or the switch is off, but its stills and its link can. The page says so, and gives its length rounded up to a tenth of a second, as in 1:00.5 for Happy birthday Robert. The clock rounds down.
 - **The address** holds the switch. While it's on, the address ends in `&end=1`, so a link that has lost even a digit opens the first poster and says so. Turn the switch off, and the address is what it would have been without it. Older links open with it off.
 
 ## What it won't say

@@ -41,6 +41,14 @@ pub fn Pace.seconds_per_beat(self) -> F64 { F64(@seconds) / F64(@beats) }
 // How long the band takes to get to a time that's in beats.
 pub fn Pace.seconds_to(self, time: F64) -> F64 { time * F64(@seconds) / F64(@beats) }
 
+// How long that many beats last in tenths of a second, rounded up, so that a show that's over a
+// minute is always said to be.
+pub fn Pace.tenths_for(self, beats: Int) -> Int {
+  claim (result - 1) * @beats < 10 * beats * @seconds <= result * @beats
+
+  (10 * beats * @seconds).ceil_div(@beats)
+}
+
 // How many whole beats there's time for.
 pub fn Pace.beats_within(self, seconds: u8) -> Int { @beats * seconds / @seconds }
 

@@ -8,7 +8,6 @@ import ../rules/pace { may_be_saved }
 import ../saving/downloads
 import ../saving/film
 import ../studio
-import ./transport { clock }
 
 pub view Keepsakes() {
   live is_too_long = not may_be_saved(studio.show.script.beats(), studio.is_limited)
@@ -36,8 +35,9 @@ pub view Keepsakes() {
       "Keep it to a minute"
     </label>
     if @is_too_long {
+      length = exact_clock(studio.pace.tenths_for(studio.show.script.beats()))
       <small class="danger" role="alert">
-        "Even at twice the speed, this show is over a minute, at {clock(playback.length, studio.pace)}. "
+        "Even at twice the speed, this show is over a minute, at {length}. "
         "To save a video or an animated poster, shorten the announcement, take something out of "
         "the way, hand back a long line or turn this off."
       </small>
@@ -68,6 +68,10 @@ pub view Keepsakes() {
     </div>
     if film.progress is some(progress) { <Filming progress={progress}/> }
   </fieldset>
+}
+
+fn exact_clock(tenths: Int) -> Text {
+  "{tenths / 600}:{(tenths / 10 % 60).zero_pad(2)}.{tenths % 10}"
 }
 
 view Filming(progress: F64) {

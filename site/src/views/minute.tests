@@ -162,6 +162,7 @@ test "the longest show of all is played only twice as fast" {
   expect clock(tab) == "0:00 / 14:13"
   tab.click(switch)
   expect clock(tab) == "0:00 / 7:06" and tab.is_disabled("Video with sound")
+  expect tab.has_text(role(:alert), "over a minute, at 7:06.6.")
 }
 
 test "the switch can't be turned on under an animated poster that's being made" {

@@ -43,7 +43,7 @@ pub view Transport() {
   </div>
 }
 
-pub fn clock(beats: F64, pace: Pace) -> Text {
+fn clock(beats: F64, pace: Pace) -> Text {
   seconds = pace.seconds_to(beats).floor().to_int_clamped()
   "{seconds / 60}:{(seconds % 60).zero_pad(2)}"
 }
