@@ -8,11 +8,7 @@ A poster maker. Each letter of your announcement becomes a steelband's wheeled r
     stet test --scripts  # also listens to the built page, which needs Python 3.10
     stet build && slow/watch.py site/tmp/site   # plays saved files back
 
-It's written in Stet, whose pages are experimental, and it has been tried only in Chromium.
-
-## An open question
-
-**What should happen to a show that's over a minute even at twice the speed?** The band may go no faster, no joke may be dropped, and a file that was cut off would end before the message reached the top. So while Keep it to a minute is on, such a show can't be saved as a video or an animated poster, and the page says why. That's any show of over two minutes, such as Happy birthday Robert on the first poster's road.
+It's written in Stet, whose pages are experimental, and it has been tried only in Chromium. It needs a screen that's at least 358 pixels wide.
 
 ## Using it
 
@@ -54,7 +50,7 @@ The switch under Save it is off at first. With it on, a show of more than 59 sec
 - **The animated poster** usually holds the finish for six more beats before it loops. With the switch on, a show that's played faster loops as it ends, and any other holds for as many of the six as fit in the minute.
 - **The video** has a short lead-in, and filming stops after 59.5 seconds at the latest. If the page is held up so that the video would pass the minute, or lose some of its final chord, nothing is saved and the page says so.
 - **A show of 1:58 to 2:00** lasts between 59 and 60 seconds at twice the speed, and can still be saved. Its video loses up to a second of the finished poster, after the chord's last stroke.
-- **A longer show** plays at twice the speed. Its video and its animated poster can't be saved until it's shortened or the switch is off, but its stills and its link can. The page says so, and gives its length rounded up to a tenth of a second, as in 1:00.5 for Happy birthday Robert. The clock rounds down.
+- **A longer show** plays at twice the speed, and is never cut off. Its video and its animated poster can't be saved until it's shortened or the switch is off, but its stills and its link can. The page says so, and gives its length rounded up to a tenth of a second, as in 1:00.5 for Happy birthday Robert. The clock rounds down.
 - **The address** holds the switch. While it's on, the address ends in `&end=1`, so a link that has lost even a digit opens the first poster and says so. Turn the switch off, and the address is what it would have been without it. Older links open with it off.
 
 ## What it won't say
@@ -87,7 +83,7 @@ The proofs are about the show as it's worked out: where the racks stand, which w
 | The jokes fall on gravity and luggage. | A word that's picked out is one that the racks really spell. Who a joke falls on isn't proved, beyond the last three rows. | That the search finds real, unfortunate words. It knows about 2,000 English words, and scrambles the message anyway if none fits. |
 | A line that's accepted is spelled at its own mishap. | Gravity and each hazard have a mishap, and a hazard's begins with a rack right at its spot. If your line for it is accepted, the rolls end in exactly that line, with any spare luggage behind. Your word is picked out, unless it has become one of the announcement's. An announcement that names people accepts no line. | That a line which fits is accepted, whatever the hill and the hazards, and that a refusal gives the right reason. Reading a line, and choosing its word. The offers. That racks take the fewest rolls, with the slope and once each. Undo, the address, and that the row and the saved files show the line. |
 | Mending one joke never spoils another. | A mishap with no accepted line has the spelling and the picked word that the page planned for it. | That the page plans the same whatever lines are set, and that with none, 150 shows are just as they were before lines could be set. |
-| With the switch on, nothing that's saved lasts over a minute. | A show of over 59 seconds is given the pace that makes it last exactly 59, or twice the usual pace if that's not enough. A shorter show, or any with the switch off, keeps the usual pace. With it on, only a show of over two minutes is refused. Any other fits in a minute at its pace, and so does its animated poster's loop, with every beat in it. | That the page, the clock, the sound and the files use that pace and that loop, and that the pitches, the jokes and the stills don't change. Turning the switch in play, and the address. A video's length isn't proved: the filming is timed, and one that runs over isn't saved. |
+| With the switch on, nothing that's saved lasts over a minute. | A show of over 59 seconds is given the pace that makes it last exactly 59, or twice the usual pace if that's not enough. A shorter show, or any with the switch off, keeps the usual pace. With it on, only a show of over two minutes is refused. Any other fits in a minute at its pace, and so does its animated poster's loop, with every beat in it. A length in tenths of a second is rounded up. | That the page, the clock, the sound and the files use that pace and that loop, that a refusal gives that length, and that the pitches, the jokes and the stills don't change. Turning the switch in play, and the address. A video's length isn't proved: the filming is timed, and one that runs over isn't saved. |
 | No hurtful word is spelled. | The racks never stop in an order that spells a listed word, unless the announcement's letters already did. Unless it was typed as a word, it's then spelled only where the typed words that spell it still stand whole, as they were typed. No listed word stands alone or is picked out, unless it was typed as a word. | Words that a mark splits, or that are left pale. That rule 2 above refuses no more than it says, and leaves a show its mishaps and real words. |
 | A passing rack leaves no hurtful word behind. | At each place that a rack leaves, passes or stops at, in a roll or a haul, the rest of the line spells no listed word that the announcement's letters didn't, and has none standing alone that wasn't typed as a word. The one exception is a rack that's put straight back, where no rack at all could leave. | That this refuses no more than rule 4 says, so that the exception isn't taken needlessly, and leaves a show its mishaps and real words. |
 | No word joke is made about people. | No word from the list of people is picked out, and none stands alone unless it was typed. If the announcement has one, no word at all is picked out, and no word of three letters or more that the page knows stands alone, unless it was typed. | DIE, KILL and IED. That the racks are still rearranged, and that the slate, the row and the sky pick out no word of their own. |
@@ -95,6 +91,8 @@ The proofs are about the show as it's worked out: where the racks stand, which w
 **The last three rules can't promise that a show won't offend.**
 
 - They know only two short lists, and nothing checks that those are complete. The list of people has ISLAM but not ISLAMIC, so Islamic centre gets word jokes.
+- They don't read the small print, so people who are named only there don't stop the word jokes.
+- They don't stop a file's name from joining up a word that a mark hides, since the name drops marks.
 - While a rack is passing, the rest can name people, or show more of a word that the announcement hides, so long as that doesn't stand alone.
 - They're proved for words just as they're listed. A final S, and how a line is cut into letters and words, are only tested.
 
