@@ -64,7 +64,7 @@ A word here is a run of letters. `$`, `0` and `1` don't count as letters, so Pie
 
 No other announcement is made to name people, either. A word from that list is never set apart, picked out or named unless it was typed, so NEW MOON doesn't become WOMEN ON.
 
-A word also counts as set apart, or as standing alone, if only a mark splits it, as in A-PE, or if it's left pale beside a word that's picked out. If these rules leave a rack nowhere to stop, it gets away and is put back where it was. A saved file's name drops marks, so Mini-golf is saved as minigolf.png.
+A word also counts as set apart if only a mark splits it, as in A-PE, or if it's left pale beside a word that's picked out. One that a mark splits counts as standing alone for rule 4 too. If these rules leave a rack nowhere to stop, it gets away and is put back where it was. A saved file's name drops marks, so Mini-golf is saved as minigolf.png.
 
 **The lists are short and English, so watch a show before you share it.**
 
@@ -77,7 +77,7 @@ The proofs are about the show as it's worked out: where the racks stand, which w
 | Every design gets a show. | For any accepted announcement, hill and hazards, working out the show finishes without a crash. Working out a beat's notes never crashes either. | That drawing and saving don't crash. |
 | No letter is added or lost. | An announcement or small print that fits and can be chalked is accepted, with the letters that were typed, in order. The racks always carry exactly the announcement's letters. | That spaces fall between the right words. That the page draws each letter once, that each can be read back from a still's pixels, and that the animated poster has the page's letters on every frame. |
 | No letter is made unreadable. | Even in the middle of a roll, any two racks are at least a whole place apart along the road, or a whole lane apart across it. Between the points that define it, the hill is never steeper than 3 in 5. | That the letters, as they're drawn and as they wobble, don't overlap, fade, shrink away, leave the slate or get covered, and that only the O tips past 45°. That they keep clear of the commentary, the bunting, the banner and the small print. That the commentary and the small print are in front of all that moves, and stand out from it. |
-| The message reaches the top, correctly spelled, on the final chord. | Every show ends with the final chord, the racks in order, and the middle of the band at the end of the climb. On the way, the order only changes by a roll or a haul, and the band never backs down the road. None of the hill's points is higher than its summit. | That the climb ends on that summit, that the chord's notes come on that beat, and that the hill follows the line that was drawn. |
+| The message reaches the top, correctly spelled, on the final chord. | Every show ends with the final chord, the racks in order, and the middle of the band at the end of the climb. On the way, the order only changes by a roll or a haul, and the band never backs down the road. None of the hill's points is higher than its summit. | That the climb ends on that summit, that the chord's notes come on their beats, and that the hill follows the line that was drawn. |
 | The players never drop the beat. | The iron, which keeps the band's time, has a stroke due on every beat up to the final chord. Every note, the chord's too, is due within its own beat. In unbroken play, beats are queued for the speakers once each, in order, and at least two ahead of the picture, at any pace. | That each beat is then heard once and on time, on the page and in a video. That a sound which is resumed plays all that's left, and nothing twice. That a slow frame doesn't break the play, and that notes already queued aren't lost or doubled when the pace changes. That every letter always has its player. |
 | Phrases sound in the order that the racks stand. | Whenever the band sets off, spelled rightly or not, the lead pans are given the pitches of every rack's phrase, from left to right, a rack to a beat. Different letters never have the same phrase, so every misspelling is a new arrangement. | The tune's later rounds, which go on through rolls and hauls. Each note's time within its beat, and how a phrase is composed. |
 | The jokes fall on gravity and luggage. | A word that's picked out is one that the racks really spell. Who a joke falls on isn't proved, beyond the last three rows. | That the search finds real, unfortunate words. It knows about 2,000 English words, and scrambles the message anyway if none fits. |
@@ -85,7 +85,7 @@ The proofs are about the show as it's worked out: where the racks stand, which w
 | Mending one joke never spoils another. | A mishap with no accepted line has the spelling and the picked word that the page planned for it. | That the page plans the same whatever lines are set, and that with none, 150 shows are just as they were before lines could be set. |
 | With the switch on, nothing that's saved lasts over a minute. | A show of over 59 seconds is given the pace that makes it last exactly 59, or twice the usual pace if that's not enough. A shorter show, or any with the switch off, keeps the usual pace. With it on, only a show of over two minutes is refused. Any other fits in a minute at its pace, and so does its animated poster's loop, with every beat in it. A length in tenths of a second is rounded up. | That the page, the clock, the sound and the files use that pace and that loop, that a refusal gives that length, and that the pitches, the jokes and the stills don't change. Turning the switch in play, and the address. A video's length isn't proved: the filming is timed, and one that runs over isn't saved. |
 | No hurtful word is spelled. | The racks never stop in an order that spells a listed word, unless the announcement's letters already did. Unless it was typed as a word, it's then spelled only where the typed words that spell it still stand whole, as they were typed. No listed word stands alone or is picked out, unless it was typed as a word. | Words that a mark splits, or that are left pale. That rule 2 above refuses no more than it says, and leaves a show its mishaps and real words. |
-| A passing rack leaves no hurtful word behind. | At each place that a rack leaves, passes or stops at, in a roll or a haul, the rest of the line spells no listed word that the announcement's letters didn't, and has none standing alone that wasn't typed as a word. The one exception is a rack that's put straight back, where no rack at all could leave. | That this refuses no more than rule 4 says, so that the exception isn't taken needlessly, and leaves a show its mishaps and real words. |
+| A passing rack leaves no hurtful word behind. | At each place that a rack leaves, passes or stops at, in a roll or a haul, the rest of the line spells no listed word that the announcement's letters didn't, and has none standing alone that wasn't typed as a word. The one exception is a rack that's put straight back, where no rack at all could leave. | Words that a mark splits. That this refuses no more than rule 4 says, so that the exception isn't taken needlessly, and that it leaves a show its mishaps and real words. |
 | No word joke is made about people. | No word from the list of people is picked out, and none stands alone unless it was typed. If the announcement has one, no word at all is picked out, and no word of three letters or more that the page knows stands alone, unless it was typed. | DIE, KILL and IED. That the racks are still rearranged, and that the slate, the row and the sky pick out no word of their own. |
 
 **The last three rules can't promise that a show won't offend.**

@@ -51,7 +51,6 @@ pub proof fn a_roll_may_be_hauled_back(typed: [u8], line: Line, move: Move) {
   require may_move(typed, line, move)
   claim may_move(typed, line.after(move), move.reversed())
 
-  unfold may_move
   spec before = line.arrange(typed)
   spec after = line.after(move).arrange(typed)
   prove every gap in 0..typed.size {
@@ -81,8 +80,6 @@ pub fn free_slot(typed: [u8], line: Line, last_slot: Size) -> Size {
   nearest = min(last_slot, typed.size - 1)
   if may_leave(typed, spelling, nearest) { return nearest }
   for slot in reverse 0..nearest {
-    invariant every tried in slot + 1..=nearest { not may_leave(typed, spelling, tried) }
-
     if may_leave(typed, spelling, slot) { return slot }
   }
 

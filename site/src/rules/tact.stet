@@ -126,6 +126,7 @@ pub proof fn a_word_is_among_the_letters(spelling: [u8], word: Spelling) {
   require hurtful.has(word)
   claim if words_in(spelling).has(word) { letters_in(spelling).contains(word) }
 
+  // The word is all letters, so it stays in one piece when all else is dropped.
   prove letters_in(word) == word
 
   if spelling.find_bytes(word) is some(at) {

@@ -21,11 +21,7 @@ pub fn any_way(typed: [u8], goal: [u8]) -> Way? {
 
   // Few racks may pass a hidden word, so it can be easier to break each one up and mend it last.
   var way = Way(typed)
-  for stop in [broken_up(typed), broken_up(goal), goal] {
-    invariant way.typed == typed
-
-    way = try search(way, stop, none)
-  }
+  for stop in [broken_up(typed), broken_up(goal), goal] { way = try search(way, stop, none) }
 
   way
 }
