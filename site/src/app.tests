@@ -1,5 +1,5 @@
 import test_tabs { css, open_blank_tab, open_tab, wait }
-import ./reading { letters_shown, open_paused, running_order, scrub_to }
+import ./reading { letters_shown, open_copied_link, open_paused, running_order, scrub_to }
 
 with test_tabs
 
@@ -72,9 +72,7 @@ test "a poster outlasts a reload" {
 test "a link that's copied straight after typing has the new words" {
   tab = open_paused()
   tab.type("Announcement", "Fried fish")
-  tab.click("Copy a link")
-  query = (tab.copied() else "").cut('?').1 else panic("the link has no query")
-  expect letters_shown(open_paused(address: "/?{query}")) == "FRIEDFISH"
+  expect letters_shown(open_copied_link(tab)) == "FRIEDFISH"
 }
 
 test "a damaged link says so, and opens the first poster" {

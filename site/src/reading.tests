@@ -1,5 +1,5 @@
-// Helpers with which page tests read the poster back.
-import test_tabs { BrowserTab, css, open_tab }
+// Helpers with which page tests open the page, work it and read it back.
+import test_tabs { BrowserTab, css, open_tab, wait }
 
 pub fn open_paused(address: Str = "/") -> BrowserTab {
   tab = open_tab(address)
@@ -29,3 +29,41 @@ pub fn letters_shown(tab: BrowserTab) -> Text {
 }
 
 pub fn running_order(tab: BrowserTab) -> List<Text> { tab.texts(css(".running-order .reading")) }
+
+pub fn misspellings(tab: BrowserTab) -> List<Text> {
+  all = running_order(tab)
+  all[1..all.size - 1]
+}
+
+pub fn picked(tab: BrowserTab) -> List<Text> { tab.texts(css(".running-order mark")) }
+
+// What each mishap is marked with, if anything.
+pub fn badges(tab: BrowserTab) -> List<Text> {
+  List.filled_by(
+    misspellings(tab).size,
+    i => tab.texts(css(".running-order li:nth-child({i + 2}) .badge")).join(""),
+  )
+}
+
+pub fn clock(tab: BrowserTab) -> Text { tab.texts(css(".clock"))[0] }
+
+pub fn settled_address(tab: BrowserTab) -> Text {
+  wait(1s)
+  tab.address()
+}
+
+// Presses Copy a link, and opens that link in a new tab.
+pub fn open_copied_link(tab: BrowserTab) -> BrowserTab {
+  tab.click("Copy a link")
+  query = (tab.copied() else "").cut('?').1 else panic("the link has no query")
+  open_paused(address: "/?{query}")
+}
+
+// `cause` is as the row names it, such as "gravity".
+pub fn write_line(tab: BrowserTab, cause: Str, line: Str) {
+  tab.click("Set the line for {cause}")
+  tab.type("Write your own", line)
+  tab.click("Use this line")
+}
+
+pub fn write_for_the_dog(tab: BrowserTab, line: Str) { write_line(tab, "sleeping dog 1", line) }

@@ -14,7 +14,7 @@ import ../rules/road { slot_width }
 import ../rules/samples {
   any_show, awkward_hills, backward_six_times, poster_saying, show_of, with_line,
 }
-import ./projector { Projector, Stroke }
+import ./projector { Projector, Stroke, loops_in }
 
 const seconds_per_beat = 0.54
 
@@ -177,13 +177,6 @@ test "the longest show of all is saved with each of its lines" {
   said = show.readings().map(reading => letters_at(poster, F64(reading.beat) + 0.5))
   expect said[1..7].all(it => it == "XWVUTSRQPONMLKJIHGFEDCBA")
   expect said[7] == "ABCDEFGHIJKLMNOPQRSTUVWX"
-}
-
-// Every length of loop that's in the file, from the shortest.
-pub fn loops_in(svg: Str) -> List<Text> {
-  var loops = Set<Text>()
-  for rest in svg.split_text(" dur='").list()[1..] { loops.add(rest.cut('\'').0) }
-  loops.keys().sorted()
 }
 
 test "kept to a minute, the animation has the whole show at its pace, and loops in time" {

@@ -146,3 +146,10 @@ pub fn Projector.still_place(self, stroke: Stroke, start: Point) -> Point {
 
   point
 }
+
+// Every length of loop that's in the file, from the shortest.
+pub fn loops_in(svg: Str) -> List<Text> {
+  var loops = Set<Text>()
+  for rest in svg.split_text(" dur='").list()[1..] { loops.add(rest.cut('\'').0) }
+  loops.keys().sorted()
+}

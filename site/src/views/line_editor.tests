@@ -1,27 +1,7 @@
-import test_tabs { BrowserTab, css, role, wait }
-import ../reading { letters_shown, open_paused, running_order }
+import test_tabs { css, role }
+import ../reading { badges, letters_shown, misspellings, open_paused, picked, settled_address }
 
 with test_tabs
-
-pub fn misspellings(tab: BrowserTab) -> List<Text> {
-  all = running_order(tab)
-  all[1..all.size - 1]
-}
-
-pub fn picked(tab: BrowserTab) -> List<Text> { tab.texts(css(".running-order mark")) }
-
-// What each mishap is marked with, if anything.
-pub fn badges(tab: BrowserTab) -> List<Text> {
-  List.filled_by(
-    misspellings(tab).size,
-    i => tab.texts(css(".running-order li:nth-child({i + 2}) .badge")).join(""),
-  )
-}
-
-pub fn settled_address(tab: BrowserTab) -> Text {
-  wait(1s)
-  tab.address()
-}
 
 test "the row names each mishap's cause, even where a rack is only put back" {
   tab = open_paused()

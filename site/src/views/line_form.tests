@@ -1,19 +1,15 @@
 import test_tabs { BrowserTab, css, open_blank_tab, role }
 import ../picture/chalk { Chalk }
 import ../picture/titles
-import ../reading { letters_shown, open_paused }
-import ./line_editor { badges, misspellings, picked, settled_address }
+import ../reading {
+  badges, letters_shown, misspellings, open_copied_link, open_paused, picked, settled_address,
+  write_for_the_dog,
+}
 
 with test_tabs
 
 const dog: Str = "Set the line for sleeping dog 1"
 const field: Str = "Write your own"
-
-pub fn write_for_the_dog(tab: BrowserTab, line: Str) {
-  tab.click(dog)
-  tab.type(field, line)
-  tab.click("Use this line")
-}
 
 fn with_beef_towel() -> BrowserTab {
   tab = open_paused()
@@ -49,10 +45,9 @@ test "another word can be picked, or none, and a reload and a copied link keep i
   expect tab.texts(css(".picks button")) == ["BEEF", "TOWEL", "No word"]
   tab.click(choice)
   tab.click("Use this line")
-  tab.click("Copy a link")
-  query = (tab.copied() else "").cut('?').1 else panic("the link has no query")
+  copied = open_copied_link(tab)
   tab.reload()
-  for it in [tab, open_paused(address: "/?{query}")] {
+  for it in [tab, copied] {
     expect misspellings(it)[1] == "BEEF TOWEL" and picked(it).join(" ") == words
   }
 }

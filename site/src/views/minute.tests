@@ -1,12 +1,13 @@
 // The switch that keeps a show to a minute.
 import test_tabs { BrowserTab, becomes_true, css, role, wait }
-import ../reading { letters_shown, open_paused, running_order }
+import ../reading {
+  clock, letters_shown, misspellings, open_copied_link, open_paused, running_order, settled_address,
+  write_for_the_dog,
+}
 import ../rules/link { Link, link_to }
 import ../rules/samples { awkward_hills, backward_six_times }
 import ../rules/show { Show }
-import ../saving/animated { loops_in }
-import ./line_editor { misspellings, settled_address }
-import ./line_form { write_for_the_dog }
+import ../saving/projector { loops_in }
 
 with test_tabs
 
@@ -17,8 +18,6 @@ fn open_limited() -> BrowserTab {
   tab.click(switch)
   tab
 }
-
-fn clock(tab: BrowserTab) -> Text { tab.texts(css(".clock"))[0] }
 
 fn clock_at(tab: BrowserTab, line: Str) -> Text {
   tab.click(line)
@@ -208,9 +207,7 @@ test "a reload and a copied link have the switch on, and turning it off leaves n
   tab.click(switch)
   wait(1s)
   tab.reload()
-  tab.click("Copy a link")
-  query = (tab.copied() else "").cut('?').1 else panic("the link has no query")
-  for it in [tab, open_paused(address: "/?{query}")] {
+  for it in [tab, open_copied_link(tab)] {
     expect it.is_checked(switch) and clock(it).ends_with("/ 0:59") and running_order(it) == lines
     it.click(switch)
     expect settled_address(it) == untouched

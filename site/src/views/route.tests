@@ -1,6 +1,6 @@
 import random
 import test_tabs { BrowserTab, css, wait }
-import ../reading { open_paused, running_order }
+import ../reading { open_paused, running_order, settled_address }
 import ../rules/hill { is_turned_round, sketch_of }
 
 with test_tabs
@@ -123,8 +123,7 @@ test "a hazard that's slid past another leaves it where it was" {
 
 fn address_after_sliding(tab: BrowserTab, slider: Str, notches: [Int]) -> Text {
   for notch in notches { tab.type(slider, "{notch}") }
-  wait(1s)
-  tab.address()
+  settled_address(tab)
 }
 
 test "only where a slider ends up matters, and one Undo takes back its whole slide" {
