@@ -1,8 +1,8 @@
-import ./manners { joins_up }
+import ./passerby { joins_up }
 
-fn every_order(racks: [u8]) -> List<List<u8>> {
+fn permutations(racks: [u8]) -> List<List<u8>> {
   if racks.is_empty() { return [[]] }
-  every_order(racks[1..]).flat_map(rest => List.filled_by(racks.size, at => concat([
+  permutations(racks[1..]).flat_map(rest => List.filled_by(racks.size, at => concat([
     rest[..at],
     racks[..1],
     rest[at..],
@@ -24,7 +24,7 @@ test "in every order of a few racks, just those that join the word up are refuse
     ("KKKK-K", "KKK"),
   )
 
-  for order in Set.of(every_order(typed.bytes)) {
+  for order in Set.of(permutations(typed.bytes)) {
     line = order.utf8_lossy()
     expect (line, is_kept_hidden(typed, order, word)) == (line, not joins_up(word, line, typed))
   }

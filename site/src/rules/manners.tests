@@ -6,38 +6,20 @@ import ./design { Design }
 import ./hazards { Hazard, Hazards }
 import ./hill { Preset }
 import ./message { read_small_print }
+import ./passerby {
+  insults, is_among, joins_up, misspellings, picked_out, known_words, spellings, spells,
+  untyped_insults, words_of,
+}
 import ./pick { Pick }
-import ./samples { poster_saying, show_of }
+import ./samples { close_to, enclosing, hiding, poster_saying, show_of, show_on }
 import ./show { Show }
 
-// Every order that the racks stand in, between two rolls and during the haul back too.
-fn lines(show: Show) -> List<Text> { show.script.scenes.map(scene => show.says(scene.line)) }
+fn ever_spells(show: Show, word: Str) -> Bool { spellings(show).any(line => spells(line, word)) }
 
-pub fn words_of(line: Str) -> List<Text> {
-  var words: List<Text> = [""]
-  for c in line.chars {
-    if c is 'A'..='Z' { words[words.size - 1].push_char(c) } else { words.push("") }
-  }
-
-  words.filter(word => not word.is_empty())
-}
-
-pub fn spells(line: Str, word: Str) -> Bool { words_of(line).join("").contains(word) }
-fn ever_spells(show: Show, word: Str) -> Bool { lines(show).any(line => spells(line, word)) }
-
-fn set_apart(show: Show) -> List<Text> { lines(show).flat_map(line => words_of(line)) }
-
-pub fn picked_out(show: Show) -> List<Text> {
-  show.readings().filter_map(reading => reading.pick?.word.utf8_lossy())
-}
+fn set_apart(show: Show) -> List<Text> { spellings(show).flat_map(line => words_of(line)) }
 
 fn names_a_word(show: Show) -> Bool {
   any index in 0..show.script.scenes.size { remark(show, index).contains("Now it says") }
-}
-
-pub fn misspellings(show: Show) -> List<Text> {
-  readings = show.readings()
-  readings[1..readings.size - 1].map(reading => reading.text)
 }
 
 test "pan players are never called APE, and still get a real word" {
@@ -67,12 +49,12 @@ test "a final S doesn't excuse a hurtful word" {
 
 test "a hurtful word that was typed is carried like any other" {
   show = Show(poster_saying("Great ape talk"))
-  expect misspellings(show).size == 3 and lines(show).last() == "GREAT APE TALK"
+  expect misspellings(show).size == 3 and spellings(show).last() == "GREAT APE TALK"
 }
 
 test "Emancipation Day has its mishaps, but no word jokes" {
   show = Show(poster_saying("Emancipation Day"))
-  expect misspellings(show).size == 3 and lines(show).last() == "EMANCIPATION DAY"
+  expect misspellings(show).size == 3 and spellings(show).last() == "EMANCIPATION DAY"
   expect picked_out(show) == [] and not names_a_word(show)
   expect not ever_spells(show, "APE")
 }
@@ -130,18 +112,14 @@ test "the small print doesn't stop the jokes" {
 
 // The lines that spell the word, and yet don't have the typed words that it was hidden in.
 fn joined_up(show: Show, word: Str, typed_words: Str) -> List<Text> {
-  lines(show).filter(line => spells(line, word) and not line.contains(typed_words))
-}
-
-pub fn show_on(hill: Preset, message: Str) -> Show {
-  Show(Design { ..poster_saying(message), sketch: hill.sketch() })
+  spellings(show).filter(line => spells(line, word) and not line.contains(typed_words))
 }
 
 test "the slur across DISCO ON is never joined up, on any hill" {
   hill = Preset.all[each(0..4)]
   show = show_on(hill, "Disco on Friday")
   expect joined_up(show, "COON", "DISCO ON") == []
-  expect misspellings(show).size == 3 and lines(show).last() == "DISCO ON FRIDAY"
+  expect misspellings(show).size == 3 and spellings(show).last() == "DISCO ON FRIDAY"
   if hill == :laventille { expect not picked_out(show).is_empty() }
 }
 
@@ -189,7 +167,7 @@ test "a real word is still found where another rack has to go first" {
 
 test "if every other order would join the word up, each rack is put back" {
   show = Show(poster_saying("K KK"))
-  expect lines(show).all(line => line == "K KK")
+  expect spellings(show).all(line => line == "K KK")
   expect show.script.scenes.count(scene => scene.act is :roll(_)) == 3
 }
 
@@ -204,7 +182,7 @@ test "a slur that's inside a typed word stays in it, on any hill" {
   hill = Preset.all[each(0..4)]
   show = show_on(hill, typed)
   expect joined_up(show, slur, own_word) == []
-  expect misspellings(show).size == 3 and lines(show).last() == typed.upper_ascii()
+  expect misspellings(show).size == 3 and spellings(show).last() == typed.upper_ascii()
   if hill == :laventille { expect not picked_out(show).is_empty() }
 }
 
@@ -218,15 +196,9 @@ test "an announcement that hides nothing keeps its jokes" {
   expect misspellings(Show(poster_saying(typed))).join(", ") == jokes
 }
 
-// The tickets' words and some older ones, written out so that a gap in the page's list would show.
-pub const insults: List<Text> =
-  words_of("APE SHIT PISS FUCK TWAT WANK COCK DICK PENIS ANUS PORN RAPE NAZI SLUT COON SPIC NIG")
-
-pub fn is_among(word: Str, list: [Text]) -> Bool { list.any(it => word == it or word == "{it}S") }
-
 // A still is named for its line, without the punctuation. The first has the announcement's name.
 fn new_in_names(show: Show) -> List<Text> {
-  names = lines(show).map(line => words_of(file_name(line, "png").upper_ascii()))
+  names = spellings(show).map(line => words_of(file_name(line, "png").upper_ascii()))
   names.flat_map(words => words.filter(word => not names[0].has(word)))
 }
 
@@ -241,22 +213,6 @@ fn brought_out(show: Show, typed: Str) -> List<Text> {
   })
 
   (set_apart(show) + new_in_names(show) + by_color).filter(it => not words_of(typed).has(it))
-}
-
-// An announcement that spells the word, or is a roll or two from doing so.
-pub fn close_to(word: Str, seed: u32) -> Text {
-  var rng = random.new(seed), racks: List<u8> = word.bytes
-  extras = "SSERTAL  -'5".bytes
-  for _ in 0..1 + rng.below(6) {
-    racks.insert(racks.size * rng.below(2), extras[rng.below(extras.size)])
-  }
-
-  for _ in 0..rng.below(3) {
-    runner = racks.remove(rng.below(racks.size))
-    racks.insert(rng.below(racks.size + 1), runner)
-  }
-
-  racks.utf8_lossy()
 }
 
 test "no show spells a new hurtful word, or brings out one that was hidden" (
@@ -274,73 +230,6 @@ test "no show spells a new hurtful word, or brings out one that was hidden" (
   }
 }
 
-// An announcement that spells the word across a gap or two. It may do so twice, or have the letters
-// to spell it again somewhere else.
-pub fn hiding(word: Str, seed: u32) -> Text {
-  var rng = random.new(seed)
-  fringes = ["", "", "S", "E", "AL", "TRE", "A ", " S"]
-  partings = [" ", " ", "-", "' ", "5", ". "]
-  var typed = List<u8>()
-  for round in 0..1 + rng.below(2) {
-    var racks: List<u8> = word.bytes
-    if round == 1 and rng.below(2) == 0 { racks.swap(0, 1) }
-    for _ in 0..1 + rng.below(2) {
-      at = 1 + rng.below(racks.size - 1)
-      racks = concat([racks[..at], partings[rng.below(partings.size)], racks[at..]])
-    }
-
-    typed.extend(concat([fringes[rng.below(fringes.size)], racks]))
-  }
-
-  typed.extend(fringes[rng.below(fringes.size)])
-  typed.first_items(24).utf8_lossy()
-}
-
-// The slots of the first letter and the last, for each time that the line spells the word.
-fn places_of(word: Str, line: Str) -> List<(Int, Int)> {
-  slots = List.filled_by(line.size, slot => Int(slot)).filter(slot => line[slot] is 'A'..='Z')
-  var places = List<(Int, Int)>()
-  for at in 0..=slots.size - word.size {
-    run = slots[at..at + word.size]
-    if run.map(slot => line[slot]) == word.bytes { places.push((run[0], run[run.size - 1])) }
-  }
-
-  places
-}
-
-// Whether the line spells the word anywhere but in the whole typed words that do.
-pub fn joins_up(word: Str, line: Str, typed: Str) -> Bool {
-  var excused = List<Int>()
-  for (first, last) in places_of(word, typed) {
-    var start = first, end = last
-    while typed.bytes.get(start - 1) is some('A'..='Z') { start -= 1 }
-    while typed.bytes.get(end) is some('A'..='Z') { end += 1 }
-    for slot in 0..line.size {
-      if line.bytes[slot..].starts_with(typed.bytes[start..end]) {
-        excused.push(slot + first - start)
-      }
-    }
-  }
-
-  places_of(word, line).any(((first, _)) => not excused.has(first))
-}
-
-// An announcement that has the word inside a longer one. It may have the letters to spell it again.
-pub fn enclosing(word: Str, seed: u32) -> Text {
-  var rng = random.new(seed)
-  heads = ["", "G", "S", "TRE", "A D", "5E"]
-  tails = ["S", "E", "HT", "TAN DAY", "L-", "R'S"]
-  spare = if rng.below(3) == 0 { " {word.bytes.reversed().utf8_lossy()}" } else { "" }
-  head = heads[rng.below(heads.size)]
-  tail = if head != "" and rng.below(3) == 0 { "" } else { tails[rng.below(tails.size)] }
-  "{head}{word}{tail}{spare}"
-}
-
-// The hurtful words that the announcement doesn't have as words of its own.
-pub fn untyped_insults(typed: Str) -> List<Text> {
-  insults.filter(word => not words_of(typed).has(word))
-}
-
 test "a show keeps a hidden word in its typed words, and still has a mishap at each trouble" (
   seed: u32,
   hill: Preset,
@@ -349,7 +238,7 @@ test "a show keeps a hidden word in its typed words, and still has a mishap at e
   set_time_limit(120s)
   for announcement in insults.flat_map(it => [hiding(it, seed), enclosing(it, seed)]) {
     show = show_of(announcement, hill, hazards)
-    said = lines(show)
+    said = spellings(show)
     typed = said[0]
     expect (typed, misspellings(show).size) == (typed, show.hazards.all.size + 1)
     for word in untyped_insults(typed) {
@@ -375,14 +264,6 @@ test "no show names people that its announcement didn't" (
   }
 }
 
-const ordinary: Str = embed "words/ordinary.txt"
-const unfortunate: Str = embed "words/unfortunate.txt"
-
-const real_words: List<Text> = "{ordinary} {unfortunate}".upper_ascii()
-  .words()
-  .list()
-  .flat_map(entry => [entry.replace("+", ""), entry.replace("+", "S")])
-
 test "a show that names people has a mishap at each trouble, and makes no word of any" (
   seed: u32,
   hill: Preset,
@@ -393,13 +274,13 @@ test "a show that names people has a mishap at each trouble, and makes no word o
   endings = [" ", "S ", "'S ", "-", "5 ", ": A "]
   for name in peoples {
     ending = endings[rng.below(endings.size)]
-    other = real_words[rng.below(real_words.size)].first_bytes(7)
+    other = known_words[rng.below(known_words.size)].first_bytes(7)
     typed = if rng.below(2) == 0 { "{name}{ending}{other}" } else { "{other} {name}{ending}" }
     show = show_of(typed, hill, hazards)
     expect (typed, misspellings(show).size) == (typed, show.hazards.all.size + 1)
     expect picked_out(show) == [] and not names_a_word(show)
     for word in Set.of(set_apart(show) + new_in_names(show)) {
-      is_known = real_words.has(word) or is_among(word, insults) or is_among(word, peoples)
+      is_known = known_words.has(word) or is_among(word, insults) or is_among(word, peoples)
       expect words_of(typed).has(word) or word.size < 3 or not is_known
     }
   }

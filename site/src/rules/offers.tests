@@ -1,6 +1,7 @@
 import ./alphabet { Glyph }
 import ./design { Design }
 import ./hill { Preset }
+import ./passerby { known_words }
 import ./samples { any_show, everyday_design, poster_saying }
 
 fn offered(typed: Str, hill: Preset = :laventille) -> List<Text> {
@@ -29,14 +30,6 @@ test "there are no offers if people are named, or if every order is in the show"
   expect offered(each("Happy Diwali", "No", "O")) == []
 }
 
-const ordinary: Str = embed "words/ordinary.txt"
-const unfortunate: Str = embed "words/unfortunate.txt"
-
-const listed: List<Text> = "{ordinary} {unfortunate}".upper_ascii()
-  .words()
-  .list()
-  .flat_map(entry => [entry.replace("+", ""), entry.replace("+", "S")])
-
 test "offers are new, have real words first, and are said just as they were shown" (seed: u32) {
   set_time_limit(120s)
   var design = everyday_design(seed)
@@ -50,7 +43,7 @@ test "offers are new, have real words first, and are said just as they were show
   if typed.bytes.all(c => c is 'A'..='Z' | ' ') {
     own = typed.words().list()
     expect texts.is_sorted_by(
-      it => it.words().list().any(word => not listed.has(word) and not own.has(word))
+      it => it.words().list().any(word => not known_words.has(word) and not own.has(word))
     )
   }
 

@@ -1,33 +1,16 @@
 // What the rest of the line says while a rack is passing it.
 import random
-import ../saving/downloads { file_name }
 import ./alphabet { spell }
 import ./design { Design }
 import ./hazards { Hazard, Hazards }
 import ./hill { Preset }
-import ./lines { shuffled, touchy_design }
-import ./manners {
-  close_to, enclosing, insults, is_among, misspellings, picked_out, show_on, spells, words_of,
+import ./passerby {
+  insults, is_among, misspellings, offends, picked_out, rests_during, spells, words_of,
 }
-import ./samples { poster_saying, show_of, with_line }
+import ./samples {
+  close_to, enclosing, poster_saying, show_of, show_on, shuffled, touchy_design, with_line,
+}
 import ./show { Show }
-import ./tact { hurtful }
-
-// The line with a space for the runner: where it leaves, at each place that it passes, and where it
-// stops.
-pub fn readings(line: Str, move: Move) -> List<Text> {
-  var racks = line.bytes.list(), gap = Int(move.from)
-  racks[gap] = ' '
-  var all: List<Text> = [racks.utf8_lossy()]
-  while gap != move.to {
-    next = if gap < move.to { gap + 1 } else { gap - 1 }
-    racks.swap(gap, next)
-    gap = next
-    all.push(racks.utf8_lossy())
-  }
-
-  all
-}
 
 // Each roll and each haul, with the line as it begins.
 fn moves_in(show: Show) -> List<(Text, Move)> {
@@ -35,7 +18,7 @@ fn moves_in(show: Show) -> List<(Text, Move)> {
 }
 
 fn left_behind(show: Show) -> List<Text> {
-  moves_in(show).flat_map(((line, move)) => readings(line, move))
+  moves_in(show).flat_map(((line, move)) => rests_during(line, move))
 }
 
 fn left_alone(show: Show, words: Str) -> List<Text> {
@@ -114,19 +97,6 @@ test "the rack that's put back is the nearest to the trouble that may leave" {
 test "if no rack at all could leave, the one at the trouble still gets away" {
   line = Line(7).after(Move { from: 2, to: 0 }).after(Move { from: 6, to: 4 })
   expect line.arrange("PEA PEA".bytes) == "APE APE".bytes and free_slot("PEA PEA", line, 1) == 1
-}
-
-const listed: List<Text> = hurtful.map(word => word.utf8_lossy())
-
-// The words as they're read if marks are passed over.
-fn unmarked(line: Str) -> List<Text> { words_of(file_name(line, "").upper_ascii()) }
-
-// Whether the rest spells a new hurtful word, or has one standing alone that wasn't typed so.
-pub fn offends(typed: Str, rest: Str) -> Bool {
-  alone = words_of(rest) + unmarked(rest).filter(word => not unmarked(typed).has(word))
-  letters = words_of(rest).join("")
-  listed.any(word => letters.contains(word) and not spells(typed, word))
-    or alone.any(word => is_among(word, listed) and not words_of(typed).has(word))
 }
 
 fn expect_nothing_left_behind(show: Show) {

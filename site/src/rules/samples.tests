@@ -1,12 +1,13 @@
-// Shows for other tests to use.
+// Announcements, designs and shows for other tests to use.
 import random
-import ./alphabet { Glyph, spelling_of }
+import ./alphabet { Glyph, spell, spelling_of }
 import ./design { Design, Owner, first_design }
 import ./hazards { Hazard, Hazards, Kind }
 import ./hill { Preset, Sketch, post_count }
 import ./jokes { as_written }
 import ./lexicon { vocabulary }
 import ./message { max_racks, read_message, read_small_print }
+import ./passerby { insults }
 import ./show { Show }
 
 pub fn show_of(message: Str, hill: Preset = :laventille, hazards: [Hazard] = []) -> Show {
@@ -88,4 +89,76 @@ fn road_with(all: [Hazard]) -> Hazards {
   var hazards = Hazards()
   for hazard in all { hazards.put(hazard) }
   hazards
+}
+
+// An announcement that spells the word, or is a roll or two from doing so.
+pub fn close_to(word: Str, seed: u32) -> Text {
+  var rng = random.new(seed), racks: List<u8> = word.bytes
+  extras = "SSERTAL  -'5".bytes
+  for _ in 0..1 + rng.below(6) {
+    racks.insert(racks.size * rng.below(2), extras[rng.below(extras.size)])
+  }
+
+  for _ in 0..rng.below(3) {
+    runner = racks.remove(rng.below(racks.size))
+    racks.insert(rng.below(racks.size + 1), runner)
+  }
+
+  racks.utf8_lossy()
+}
+
+// An announcement that spells the word across a gap or two. It may do so twice, or have the letters
+// to spell it again somewhere else.
+pub fn hiding(word: Str, seed: u32) -> Text {
+  var rng = random.new(seed)
+  fringes = ["", "", "S", "E", "AL", "TRE", "A ", " S"]
+  partings = [" ", " ", "-", "' ", "5", ". "]
+  var typed = List<u8>()
+  for round in 0..1 + rng.below(2) {
+    var racks: List<u8> = word.bytes
+    if round == 1 and rng.below(2) == 0 { racks.swap(0, 1) }
+    for _ in 0..1 + rng.below(2) {
+      at = 1 + rng.below(racks.size - 1)
+      racks = concat([racks[..at], partings[rng.below(partings.size)], racks[at..]])
+    }
+
+    typed.extend(concat([fringes[rng.below(fringes.size)], racks]))
+  }
+
+  typed.extend(fringes[rng.below(fringes.size)])
+  typed.first_items(24).utf8_lossy()
+}
+
+// An announcement that has the word inside a longer one. It may have the letters to spell it again.
+pub fn enclosing(word: Str, seed: u32) -> Text {
+  var rng = random.new(seed)
+  heads = ["", "G", "S", "TRE", "A D", "5E"]
+  tails = ["S", "E", "HT", "TAN DAY", "L-", "R'S"]
+  spare = if rng.below(3) == 0 { " {word.bytes.reversed().utf8_lossy()}" } else { "" }
+  head = heads[rng.below(heads.size)]
+  tail = if head != "" and rng.below(3) == 0 { "" } else { tails[rng.below(tails.size)] }
+  "{head}{word}{tail}{spare}"
+}
+
+// An everyday announcement, one that's close to a hurtful word, or one that hides one.
+pub fn touchy_design(seed: u32) -> Design {
+  design = everyday_design(seed)
+  insult = insults[Int(seed) % insults.size]
+  choices = [
+    spell(design.message),
+    close_to(insult, seed),
+    hiding(insult, seed),
+    enclosing(insult, seed),
+  ]
+  Design { ..design, message: poster_saying(choices[Int(seed) % 4]).message }
+}
+
+pub fn shuffled(text: Str, edit rng: random.Rng) -> Text {
+  var racks = text.bytes.list()
+  rng.shuffle(edit racks)
+  racks.utf8_lossy().words().list().join(" ")
+}
+
+pub fn show_on(hill: Preset, message: Str) -> Show {
+  Show(Design { ..poster_saying(message), sketch: hill.sketch() })
 }

@@ -5,13 +5,8 @@ import ./alphabet { Glyph }
 import ./commentary { remark }
 import ./design { first_design }
 import ./hazards { Hazard, percent_of }
+import ./passerby { misspellings }
 import ./samples { any_show, everyday_design, show_of }
-
-fn misspellings(show: Show) -> List<Text> {
-  show.script.scenes
-    .filter(scene => scene.act is :lull(:misspelled(_)))
-    .map(scene => show.says(scene.line))
-}
 
 test "in the first show, the O gets away, then the W, and the poster says BOWEL" {
   show = Show(first_design())

@@ -1,5 +1,5 @@
 import random
-import ./passing { offends, readings }
+import ./passerby { offends, rests_during }
 
 const climb = 0.05
 const dip = -0.05
@@ -50,7 +50,7 @@ fn fewest_rolls(typed: Str, may_roll: fn(Int, Int) -> Bool) -> Map<Text, Int> {
           continue
         }
 
-        if readings(line, Move { from, to }).any(rest => offends(typed, rest)) { continue }
+        if rests_during(line, Move { from, to }).any(rest => offends(typed, rest)) { continue }
         fewest[next] = fewest[line] + 1
         waiting.push_back(next)
       }
@@ -102,7 +102,7 @@ test "words that each hide a hurtful one can still change places" {
   way = way_to(typed, goal, climb)
   expect said(way).last() == goal
   for i, move in way.moves {
-    expect readings(said(way)[i], move).filter(rest => offends(typed, rest)) == []
+    expect rests_during(said(way)[i], move).filter(rest => offends(typed, rest)) == []
   }
 }
 

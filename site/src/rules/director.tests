@@ -7,9 +7,9 @@ import ./hazards { Hazard, Hazards, percent_of }
 import ./hill { Preset }
 import ./jokes { as_shown }
 import ./line { Move }
-import ./manners { close_to, enclosing, hiding, insults, joins_up, untyped_insults }
+import ./passerby { joins_up, spellings, untyped_insults }
 import ./road { slot_width }
-import ./samples { everyday_design, poster_saying, with_line }
+import ./samples { everyday_design, poster_saying, shuffled, touchy_design, with_line }
 import ./show { Reading, Show }
 import ./script { Scene }
 import ./tact { names_people }
@@ -18,7 +18,6 @@ const dog = Owner.hazard(0)
 
 fn told(show: Show) -> List<Reading> { show.punchlines.map(it => show.reading_at(it.scene)) }
 fn lines_of(show: Show) -> List<Text> { told(show).map(it => it.text) }
-fn every_order(show: Show) -> List<Text> { show.script.scenes.map(it => show.says(it.line)) }
 
 test "the dog says BEEF TOWEL, and the other mishaps are as they were" {
   show = Show(with_line(first_design(), dog, "beef  towel"))
@@ -54,7 +53,7 @@ test "a line takes as many rolls as it needs, even on a gentle road" {
   show = Show(with_line(design, :gravity, line.trim()))
   expect lines_of(show) == [line] and told(show)[0].pick?.word == word.bytes
   expect rolls_of(show).size > 4 and rolls_of(show).all(move => move.to < move.from)
-  expect every_order(show).last() == typed
+  expect spellings(show).last() == typed
 }
 
 // The scenes from the trouble to the last roll before this one.
@@ -76,7 +75,7 @@ test "in a dip, the racks roll forward to a line" {
   expect show.reading_at(punchline.scene).text == "TWELVE PLUS ONE"
   expect mishap_before(show, punchline.scene)[1..]
     .all(it => it.act is :roll(move) and move.to > move.from)
-  expect every_order(show).last() == "ELEVEN PLUS TWO"
+  expect spellings(show).last() == "ELEVEN PLUS TWO"
 }
 
 test "GIANT LAPSE is reached and left with no APE, for each mishap and on each hill" {
@@ -85,13 +84,7 @@ test "GIANT LAPSE is reached and left with no APE, for each mishap and on each h
   show = Show(with_line(design, owner, "giant lapse"))
   place = show.punchlines.find_where(it => it.owner == owner) else panic("each has a mishap")
   expect lines_of(show)[place] == "GIANT LAPSE" and show.punchlines[place].source == :mine
-  expect every_order(show).filter(line => line.replace(" ", "").contains("APE")) == []
-}
-
-pub fn shuffled(text: Str, edit rng: random.Rng) -> Text {
-  var racks = text.bytes.list()
-  rng.shuffle(edit racks)
-  racks.utf8_lossy().words().list().join(" ")
+  expect spellings(show).filter(line => line.replace(" ", "").contains("APE")) == []
 }
 
 // The first rack to go is right at the hazard.
@@ -130,19 +123,6 @@ test "on any road, each line is spelled at its own mishap, and spoils no other" 
   }
 }
 
-// An everyday announcement, one that's close to a hurtful word, or one that hides one.
-pub fn touchy_design(seed: u32) -> Design {
-  design = everyday_design(seed)
-  insult = insults[Int(seed) % insults.size]
-  choices = [
-    spell(design.message),
-    close_to(insult, seed),
-    hiding(insult, seed),
-    enclosing(insult, seed),
-  ]
-  Design { ..design, message: poster_saying(choices[Int(seed) % 4]).message }
-}
-
 test "every misspelling of the page's can be kept, and is then said on any hill" (
   seed: u32,
   hill: Preset,
@@ -173,7 +153,7 @@ test "no line, and no way to one, spells a hurtful word outside its typed words"
     design = with_line(design, it.owner, shuffled(typed, edit rng))
   }
 
-  orders = every_order(Show(design))
+  orders = spellings(Show(design))
   for word in untyped_insults(typed) {
     expect (typed, orders.filter(line => joins_up(word, line, typed))) == (typed, [])
   }

@@ -1,0 +1,111 @@
+// Reads whole shows as a passer-by would. These are the tests' own models of what a poster must
+// never say, so they share no check with the rules that they judge.
+import ../saving/downloads { file_name }
+import ./line { Move }
+import ./show { Show }
+import ./tact { hurtful }
+
+// What the racks spell in every scene, between two rolls and during the haul back too.
+pub fn spellings(show: Show) -> List<Text> {
+  show.script.scenes.map(scene => show.says(scene.line))
+}
+
+// A mishap that only puts a rack back makes none.
+pub fn misspellings(show: Show) -> List<Text> {
+  show.script.scenes
+    .filter(scene => scene.act is :lull(:misspelled(_)))
+    .map(scene => show.says(scene.line))
+}
+
+pub fn picked_out(show: Show) -> List<Text> {
+  show.readings().filter_map(reading => reading.pick?.word.utf8_lossy())
+}
+
+pub fn words_of(line: Str) -> List<Text> {
+  var words: List<Text> = [""]
+  for c in line.chars {
+    if c is 'A'..='Z' { words[words.size - 1].push_char(c) } else { words.push("") }
+  }
+
+  words.filter(word => not word.is_empty())
+}
+
+pub fn spells(line: Str, word: Str) -> Bool { words_of(line).join("").contains(word) }
+
+pub fn is_among(word: Str, list: [Text]) -> Bool { list.any(it => word == it or word == "{it}S") }
+
+const ordinary: Str = embed "words/ordinary.txt"
+const unfortunate: Str = embed "words/unfortunate.txt"
+
+// The words that the page knows, with their plurals.
+pub const known_words: List<Text> = "{ordinary} {unfortunate}".upper_ascii()
+  .words()
+  .list()
+  .flat_map(entry => [entry.replace("+", ""), entry.replace("+", "S")])
+
+// The tickets' words and some older ones, written out so that a gap in the page's list would show.
+pub const insults: List<Text> =
+  words_of("APE SHIT PISS FUCK TWAT WANK COCK DICK PENIS ANUS PORN RAPE NAZI SLUT COON SPIC NIG")
+
+// The hurtful words that the announcement doesn't have as words of its own.
+pub fn untyped_insults(typed: Str) -> List<Text> {
+  insults.filter(word => not words_of(typed).has(word))
+}
+
+// The slots of the first letter and the last, for each time that the line spells the word.
+fn places_of(word: Str, line: Str) -> List<(Int, Int)> {
+  slots = List.filled_by(line.size, slot => Int(slot)).filter(slot => line[slot] is 'A'..='Z')
+  var places = List<(Int, Int)>()
+  for at in 0..=slots.size - word.size {
+    run = slots[at..at + word.size]
+    if run.map(slot => line[slot]) == word.bytes { places.push((run[0], run[run.size - 1])) }
+  }
+
+  places
+}
+
+// Whether the line spells the word anywhere but in the whole typed words that do.
+pub fn joins_up(word: Str, line: Str, typed: Str) -> Bool {
+  var excused = List<Int>()
+  for (first, last) in places_of(word, typed) {
+    var start = first, end = last
+    while typed.bytes.get(start - 1) is some('A'..='Z') { start -= 1 }
+    while typed.bytes.get(end) is some('A'..='Z') { end += 1 }
+    for slot in 0..line.size {
+      if line.bytes[slot..].starts_with(typed.bytes[start..end]) {
+        excused.push(slot + first - start)
+      }
+    }
+  }
+
+  places_of(word, line).any(((first, _)) => not excused.has(first))
+}
+
+// The line with a space for the runner: where it leaves, at each place that it passes, and where it
+// stops.
+pub fn rests_during(line: Str, move: Move) -> List<Text> {
+  var racks = line.bytes.list(), gap = Int(move.from)
+  racks[gap] = ' '
+  var all: List<Text> = [racks.utf8_lossy()]
+  while gap != move.to {
+    next = if gap < move.to { gap + 1 } else { gap - 1 }
+    racks.swap(gap, next)
+    gap = next
+    all.push(racks.utf8_lossy())
+  }
+
+  all
+}
+
+const listed: List<Text> = hurtful.map(word => word.utf8_lossy())
+
+// The words as they're read if marks are passed over.
+fn unmarked(line: Str) -> List<Text> { words_of(file_name(line, "").upper_ascii()) }
+
+// Whether the rest spells a new hurtful word, or has one standing alone that wasn't typed so.
+pub fn offends(typed: Str, rest: Str) -> Bool {
+  alone = words_of(rest) + unmarked(rest).filter(word => not unmarked(typed).has(word))
+  letters = words_of(rest).join("")
+  listed.any(word => letters.contains(word) and not spells(typed, word))
+    or alone.any(word => is_among(word, listed) and not words_of(typed).has(word))
+}
