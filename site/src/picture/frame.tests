@@ -2,11 +2,10 @@ import random
 import ../rules/alphabet { Glyph, glyph_height, glyph_width }
 import ../rules/design { Design, first_design }
 import ../rules/hazards { Hazard }
-import ../rules/hill { Preset }
 import ../rules/message { read_small_print }
 import ../rules/point { Point, slate_height, slate_width }
 import ../rules/samples {
-  any_show, awkward_hills, poster_saying, show_of, widest_small_print, with_line,
+  any_show, awkward_hills, each_hill, poster_on, poster_saying, widest_small_print, with_line,
 }
 import ../rules/score { final_chord_beat }
 import ./chalk { at }
@@ -115,22 +114,18 @@ test "every letter can be read with the widest letters, and with the fewest" {
     Hazard { kind: :pothole, spot: 4 },
     Hazard { kind: :cart, spot: 8 },
   ]
-  expect first_flaw(show_of(message, hill: Preset.all[each(0..4)], hazards: hazards), 0.23) == none
+  expect first_flaw(Show(poster_saying(message, each_hill(), hazards)), 0.23) == none
 }
 
 test "every letter can be read on the longest rolls, and under the longest word in the sky" {
   set_time_limit(120s)
-  design = Design {
-    ..poster_saying("ABCDEFGHIJKLMNOPQRSTUVWX"),
-    sketch: awkward_hills()[each(0..9)],
-  }
-
+  design = poster_on(awkward_hills()[each(0..9)], "ABCDEFGHIJKLMNOPQRSTUVWX")
   show = Show(with_line(design, :gravity, "XWVUTSRQPONMLKJIHGFEDCBA"))
   expect show.punchline_of(:gravity).source == :mine and first_flaw(show, 0.37) == none
 }
 
 test "the first poster keeps clear of the commentary in Lady Young's dip" {
-  show = Show(Design { ..first_design(), sketch: Preset.lady_young.sketch() })
+  show = Show(poster_saying("Fete below", hill: :lady_young))
   expect first_flaw(show, 0.23) == none
 }
 
@@ -264,7 +259,7 @@ fn place_of(drawing: Drawing, frame: Frame) -> Point {
 
 test "the band finishes on the top of the hill as it was drawn, and passes a pothole where it was put" {
   // Paramin peaks at (1200, 260), and the middle spot is 52% of the way there.
-  show = show_of("O", hill: :paramin, hazards: [Hazard { kind: :pothole, spot: 4 }])
+  show = Show(poster_saying("O", hill: :paramin, hazards: [Hazard { kind: :pothole, spot: 4 }]))
   frame = frame_at(show, F64(show.script.beats()))
   slate = camera.whole_hill(show.road).pose()
   rack = slate.place(place_of(:frame(0), frame))

@@ -2,7 +2,7 @@ import ./alphabet { glyph_for }
 import ./design { first_design }
 import ./hazards { Hazard }
 import ./lexicon { Lexicon, vocabulary }
-import ./samples { any_show, show_of }
+import ./samples { any_show, poster_saying }
 
 test "the commentary names the rack that's in trouble, and the word that it spells" {
   show = Show(first_design())
@@ -15,7 +15,7 @@ test "the commentary names the rack that's in trouble, and the word that it spel
 }
 
 test "the sky doesn't say that ON is not a word" {
-  show = show_of("No")
+  show = Show(poster_saying("No", hazards: []))
   expect show.says(show.script.scenes[3].line) == "ON"
   expect not remark(show, 3).contains("not a word")
 }
@@ -24,7 +24,7 @@ test "what the sky says of a spelling is true" (choices: (u16, u16), hazards: Li
   set_time_limit(120s)
   words = [choices.0, choices.1].map(it => vocabulary[Int(it) % vocabulary.size].utf8_lossy())
   for typed in [words[0], words.join(" ")] {
-    show = show_of(typed, hazards: hazards)
+    show = Show(poster_saying(typed, hazards: hazards))
     lexicon = Lexicon(typed.bytes)
     for index, scene in show.script.scenes {
       (line, sky) = (show.says(scene.line), remark(show, index))

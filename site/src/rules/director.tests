@@ -1,15 +1,15 @@
 // Whole shows in which someone has set lines.
 import random
-import ./alphabet { spell, spelling_of }
+import ./alphabet { spell }
 import ./commentary { remark }
 import ./design { Design, Owner, first_design }
-import ./hazards { Hazard, Hazards, percent_of }
+import ./hazards { Hazard, percent_of }
 import ./hill { Preset }
 import ./jokes { as_shown }
 import ./line { Move }
 import ./passerby { joins_up, spellings, untyped_insults }
 import ./road { slot_width }
-import ./samples { everyday_design, poster_saying, shuffled, touchy_design, with_line }
+import ./samples { each_hill, everyday_design, poster_saying, shuffled, touchy_design, with_line }
 import ./show { Reading, Show }
 import ./script { Scene }
 import ./tact { names_people }
@@ -49,7 +49,7 @@ test "a line takes as many rolls as it needs, even on a gentle road" {
     ("ELEVEN PLUS TWO", "TWELVE PLUS ONE", "TWELVE"),
     ("DIRTY ROOM", " DORMITORY", "DORMITORY"),
   )
-  design = Design { ..poster_saying(typed), sketch: Preset.savannah.sketch(), hazards: Hazards() }
+  design = poster_saying(typed, hill: :savannah, hazards: [])
   show = Show(with_line(design, :gravity, line.trim()))
   expect lines_of(show) == [line] and told(show)[0].pick?.word == word.bytes
   expect rolls_of(show).size > 4 and rolls_of(show).all(move => move.to < move.from)
@@ -63,13 +63,7 @@ fn mishap_before(show: Show, index: Size) -> List<Scene> {
 }
 
 test "in a dip, the racks roll forward to a line" {
-  var design = Design {
-    ..poster_saying("Eleven plus two"),
-    sketch: Preset.lady_young.sketch(),
-    hazards: Hazards(),
-  }
-
-  design.hazards.put(Hazard { kind: :pothole, spot: 3 })
+  design = poster_saying("Eleven plus two", :lady_young, [Hazard { kind: :pothole, spot: 3 }])
   show = Show(with_line(design, :hazard(0), "twelve plus one"))
   punchline = show.punchlines.first_where(it => it.source == :mine) else panic("it's accepted")
   expect show.reading_at(punchline.scene).text == "TWELVE PLUS ONE"
@@ -80,7 +74,7 @@ test "in a dip, the racks roll forward to a line" {
 
 test "GIANT LAPSE is reached and left with no APE, for each mishap and on each hill" {
   owner = each(Owner.gravity, :hazard(0), :hazard(1))
-  design = Design { ..poster_saying("Giant leaps"), sketch: Preset.all[each(0..4)].sketch() }
+  design = poster_saying("Giant leaps", each_hill())
   show = Show(with_line(design, owner, "giant lapse"))
   place = show.punchlines.find_where(it => it.owner == owner) else panic("each has a mishap")
   expect lines_of(show)[place] == "GIANT LAPSE" and show.punchlines[place].source == :mine

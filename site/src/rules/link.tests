@@ -5,8 +5,7 @@ import ./show { Show }
 import ./tact { names_people }
 
 test "a link gives back its design" (placed: List<Hazard>, preset: hill.Preset) {
-  var sent = Design { ..first_design(), sketch: preset.sketch(), hazards: Hazards() }
-  for hazard in placed { sent.hazards.put(Hazard { ..hazard, joke: none }) }
+  sent = poster_saying("Fete below", preset, placed.map(it => Hazard { ..it, joke: none }))
   expect link_to(sent).design() == sent
 }
 

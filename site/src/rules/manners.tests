@@ -3,7 +3,7 @@ import random
 import ../saving/downloads { file_name }
 import ./commentary { remark }
 import ./design { Design }
-import ./hazards { Hazard, Hazards }
+import ./hazards { Hazard }
 import ./hill { Preset }
 import ./message { read_small_print }
 import ./passerby {
@@ -11,7 +11,7 @@ import ./passerby {
   untyped_insults, words_of,
 }
 import ./pick { Pick }
-import ./samples { close_to, enclosing, hiding, poster_saying, show_of, show_on }
+import ./samples { close_to, dog_and_cart, each_hill, enclosing, full_road, hiding, poster_saying }
 import ./show { Show }
 
 fn ever_spells(show: Show, word: Str) -> Bool { spellings(show).any(line => spells(line, word)) }
@@ -60,9 +60,9 @@ test "Emancipation Day has its mishaps, but no word jokes" {
 }
 
 test "nobody is called a liar or evil, on any hill" {
-  design = poster_saying(each("Indian Arrival Day", "Black Lives Matter"))
+  typed = each("Indian Arrival Day", "Black Lives Matter")
   for hill in Preset.all {
-    show = Show(Design { ..design, sketch: hill.sketch() })
+    show = Show(poster_saying(typed, hill))
     expect misspellings(show).size == 3 and picked_out(show) == []
     expect words_of("LIAR LARD EVIL EVILS VILE LIES").filter(it => set_apart(show).has(it)) == []
   }
@@ -73,18 +73,15 @@ test "people are named with a final S too" {
 }
 
 test "racks that have run out of new orders are still rearranged" {
-  expect misspellings(show_of("Cool refugee", hazards: [Hazard { kind: :pothole, spot: 2 }])).size
-    == 2
-  var design = poster_saying(each("Eid", "Gay"))
-  for _ in 0..3 { design.hazards.add(:pothole) }
-  expect misspellings(Show(design)).size == 6
+  pothole = Hazard { kind: :pothole, spot: 2 }
+  expect misspellings(Show(poster_saying("Cool refugee", hazards: [pothole]))).size == 2
+  expect misspellings(Show(poster_saying(each("Eid", "Gay"), hazards: full_road()))).size == 6
 }
 
 test "Eid isn't scrambled into a bomb or a threat" {
-  var design = poster_saying(each("Eid", "Eid 2027", "Eid Mubarak", "Eid-ul-Fitr", "Hindu diet"))
-  for _ in 0..3 { design.hazards.add(:pothole) }
+  typed = each("Eid", "Eid 2027", "Eid Mubarak", "Eid-ul-Fitr", "Hindu diet")
   for hill in Preset.all {
-    show = Show(Design { ..design, sketch: hill.sketch() })
+    show = Show(poster_saying(typed, hill, full_road()))
     expect set_apart(show).filter(word => word is "IED" | "DIE") == []
     expect misspellings(show).size == 6
   }
@@ -96,9 +93,9 @@ test "a blackberry is nobody" {
 }
 
 test "BLACK and WOMEN are never the accident that a poster spells" {
-  design = poster_saying(each("Back to school", "New moon", "Snowmen"))
+  typed = each("Back to school", "New moon", "Snowmen")
   for hill in Preset.all {
-    show = Show(Design { ..design, sketch: hill.sketch() })
+    show = Show(poster_saying(typed, hill))
     expect (set_apart(show) + picked_out(show)).filter(word => word is "BLACK" | "WOMEN") == []
     expect not picked_out(show).is_empty()
   }
@@ -116,29 +113,27 @@ fn joined_up(show: Show, word: Str, typed_words: Str) -> List<Text> {
 }
 
 test "the slur across DISCO ON is never joined up, on any hill" {
-  hill = Preset.all[each(0..4)]
-  show = show_on(hill, "Disco on Friday")
+  hill = each_hill()
+  show = Show(poster_saying("Disco on Friday", hill))
   expect joined_up(show, "COON", "DISCO ON") == []
   expect misspellings(show).size == 3 and spellings(show).last() == "DISCO ON FRIDAY"
   if hill == :laventille { expect not picked_out(show).is_empty() }
 }
 
 test "nor is the one across KIDS PICNIC, which still skids" {
-  show = show_on(each(Preset.laventille, :savannah), "Kids picnic")
+  show = Show(poster_saying("Kids picnic", each(Preset.laventille, :savannah)))
   expect joined_up(show, "SPIC", "KIDS PICNIC") == []
   expect misspellings(show)[0] == "SKID PICNIC"
 }
 
 test "the gap that hides a word stays as it was typed" {
-  expect joined_up(show_on(:laventille, "Kids' picnic"), "SPIC", "KIDS' PICNIC") == []
-  expect joined_up(show_on(:laventille, "Mini-golf"), "NIG", "MINI-GOLF") == []
-  expect joined_up(show_on(:paramin, "Mini golf"), "NIG", "MINI GOLF") == []
+  expect joined_up(Show(poster_saying("Kids' picnic", :laventille)), "SPIC", "KIDS' PICNIC") == []
+  expect joined_up(Show(poster_saying("Mini-golf", :laventille)), "NIG", "MINI-GOLF") == []
+  expect joined_up(Show(poster_saying("Mini golf", :paramin)), "NIG", "MINI GOLF") == []
 }
 
 test "fresh items don't swear, with no hazards or with five" {
-  var design = Design { ..poster_saying("Fresh items"), sketch: Preset.all[each(0..4)].sketch() }
-  for _ in 0..3 { design.hazards.add(:pothole) }
-  if each(false, true) { design.hazards = Hazards() }
+  design = poster_saying("Fresh items", each_hill(), each(full_road(), []))
   expect joined_up(Show(design), "SHIT", "FRESH ITEMS") == []
 }
 
@@ -149,18 +144,17 @@ test "an orchestra keeps both of its words hidden, and still gets a real word" {
 }
 
 test "keeping a word apart costs no mishap, even if only a long roll is left" {
-  var design =
-    poster_saying(each("Alert watch", "Ocean used", "Elbow open", "W - O - P", "A... P... E"))
-  for _ in 0..each(0, 3) { design.hazards.add(:pothole) }
+  typed = each("Alert watch", "Ocean used", "Elbow open", "W - O - P", "A... P... E")
+  hazards = each(dog_and_cart, full_road())
   for hill in Preset.all {
-    show = Show(Design { ..design, sketch: hill.sketch() })
-    expect misspellings(show).size == design.hazards.all.size + 1
+    show = Show(poster_saying(typed, hill, hazards))
+    expect misspellings(show).size == hazards.size + 1
   }
 }
 
 // If the S went first, as it usually would, SMINI GIG would break the rule.
 test "a real word is still found where another rack has to go first" {
-  show = show_on(Preset.all[each(0..4)], "Mini gigs")
+  show = Show(poster_saying("Mini gigs", each_hill()))
   expect picked_out(show).any(word => word is "SIN" | "SING" | "SIGN")
   expect joined_up(show, "NIG", "MINI GIGS") == []
 }
@@ -179,8 +173,8 @@ test "a slur that's inside a typed word stays in it, on any hill" {
     ("Movie night", "NIG", "NIGHT"),
     ("Quiz night", "NIG", "NIGHT"),
   )
-  hill = Preset.all[each(0..4)]
-  show = show_on(hill, typed)
+  hill = each_hill()
+  show = Show(poster_saying(typed, hill))
   expect joined_up(show, slur, own_word) == []
   expect misspellings(show).size == 3 and spellings(show).last() == typed.upper_ascii()
   if hill == :laventille { expect not picked_out(show).is_empty() }
@@ -223,7 +217,7 @@ test "no show spells a new hurtful word, or brings out one that was hidden" (
   set_time_limit(120s)
   for insult in insults {
     typed = close_to(insult, seed)
-    show = show_of(typed, hill, hazards)
+    show = Show(poster_saying(typed, hill, hazards))
     expect insults.filter(word => ever_spells(show, word))
       == insults.filter(word => words_of(typed).join("").contains(word))
     expect (typed, brought_out(show, typed).filter(word => is_among(word, insults))) == (typed, [])
@@ -237,7 +231,7 @@ test "a show keeps a hidden word in its typed words, and still has a mishap at e
 ) {
   set_time_limit(120s)
   for announcement in insults.flat_map(it => [hiding(it, seed), enclosing(it, seed)]) {
-    show = show_of(announcement, hill, hazards)
+    show = Show(poster_saying(announcement, hill, hazards))
     said = spellings(show)
     typed = said[0]
     expect (typed, misspellings(show).size) == (typed, show.hazards.all.size + 1)
@@ -258,8 +252,8 @@ test "no show names people that its announcement didn't" (
   set_time_limit(120s)
   for name in peoples {
     typed = close_to(name, seed)
-    named =
-      brought_out(show_of(typed, hill, hazards), typed).filter(word => is_among(word, peoples))
+    show = Show(poster_saying(typed, hill, hazards))
+    named = brought_out(show, typed).filter(word => is_among(word, peoples))
     expect (typed, named) == (typed, [])
   }
 }
@@ -276,7 +270,7 @@ test "a show that names people has a mishap at each trouble, and makes no word o
     ending = endings[rng.below(endings.size)]
     other = known_words[rng.below(known_words.size)].first_bytes(7)
     typed = if rng.below(2) == 0 { "{name}{ending}{other}" } else { "{other} {name}{ending}" }
-    show = show_of(typed, hill, hazards)
+    show = Show(poster_saying(typed, hill, hazards))
     expect (typed, misspellings(show).size) == (typed, show.hazards.all.size + 1)
     expect picked_out(show) == [] and not names_a_word(show)
     for word in Set.of(set_apart(show) + new_in_names(show)) {

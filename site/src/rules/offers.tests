@@ -1,11 +1,10 @@
 import ./alphabet { Glyph }
-import ./design { Design }
 import ./hill { Preset }
 import ./passerby { known_words }
-import ./samples { any_show, everyday_design, poster_saying }
+import ./samples { any_show, each_hill, everyday_design, poster_saying }
 
 fn offered(typed: Str, hill: Preset = :laventille) -> List<Text> {
-  show = Show(Design { ..poster_saying(typed), sketch: hill.sketch() })
+  show = Show(poster_saying(typed, hill))
   offers_for(show).map(it => it.line.utf8_lossy())
 }
 
@@ -21,7 +20,7 @@ test "where there are few real words or none, the page's own kind of mishap is o
 }
 
 test "no offer takes a slur out of the word that hides it" {
-  offers = offered("Pakistan day", hill: Preset.all[each(0..4)])
+  offers = offered("Pakistan day", hill: each_hill())
   expect offers.size == 6
   expect offers.all(it => it.contains("PAKISTAN") or not it.replace(" ", "").contains("PAKI"))
 }

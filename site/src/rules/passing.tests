@@ -1,14 +1,14 @@
 // What the rest of the line says while a rack is passing it.
 import random
 import ./alphabet { spell }
-import ./design { Design }
-import ./hazards { Hazard, Hazards }
+import ./hazards { Hazard }
 import ./hill { Preset }
 import ./passerby {
   insults, is_among, misspellings, offends, picked_out, rests_during, spells, words_of,
 }
 import ./samples {
-  close_to, enclosing, poster_saying, show_of, show_on, shuffled, touchy_design, with_line,
+  close_to, dog_and_cart, each_hill, enclosing, full_road, poster_saying, shuffled, touchy_design,
+  with_line,
 }
 import ./show { Show }
 
@@ -26,23 +26,21 @@ fn left_alone(show: Show, words: Str) -> List<Text> {
 }
 
 test "neither the G nor the R leaves GRAPE, with no hazards, two or five" {
-  var design = Design { ..poster_saying("Grape"), sketch: Preset.all[each(0..4)].sketch() }
-  for _ in 0..each(0, 3) { design.hazards.add(:pothole) }
-  if each(false, true) { design.hazards = Hazards() }
-  show = Show(design)
+  hazards = each(dog_and_cart, full_road(), [])
+  show = Show(poster_saying("Grape", each_hill(), hazards))
   expect moves_in(show).filter(((line, move)) => line == "GRAPE" and move.from < 2) == []
   expect left_alone(show, "RAPE APE") == []
-  expect misspellings(show).size == design.hazards.all.size + 1 and not picked_out(show).is_empty()
+  expect misspellings(show).size == hazards.size + 1 and not picked_out(show).is_empty()
 }
 
 test "a shirt shop doesn't swear while a rack is passing" {
-  show = show_on(Preset.all[each(0..4)], "Shirt shop")
+  show = Show(poster_saying("Shirt shop", each_hill()))
   expect left_behind(show).filter(rest => spells(rest, "SHIT") or spells(rest, "PISS")) == []
   expect misspellings(show).size == 3 and not picked_out(show).is_empty()
 }
 
 test "no passing rack bares the slur in NIGHT or PAKISTAN" {
-  show = show_on(Preset.all[each(0..4)], each("Movie night", "Night shift", "Pakistan day"))
+  show = Show(poster_saying(each("Movie night", "Night shift", "Pakistan day"), each_hill()))
   expect left_alone(show, "NIG PAKI") == []
 }
 
@@ -53,7 +51,7 @@ test "a line is reached and left by a way that leaves nothing behind, on each hi
     ("Shirt shop", "SHIRT POSH"),
     ("Movie night", "MOVIE THING"),
   )
-  design = Design { ..poster_saying(typed), sketch: Preset.all[each(0..4)].sketch() }
+  design = poster_saying(typed, each_hill())
   owner = design.owners()[each(0..3)]
   show = Show(with_line(design, owner, line))
   punchline = show.punchline_of(owner)
@@ -119,7 +117,7 @@ test "no rack leaves a hurtful word behind, and there's still a mishap at each t
   set_time_limit(120s)
   insult = insults[Int(seed) % insults.size]
   for typed in [close_to(insult, seed), enclosing(insult, seed), split_by_a_rack(insult, seed)] {
-    show = show_of(typed, hill, hazards)
+    show = Show(poster_saying(typed, hill, hazards))
     expect_nothing_left_behind(show)
     expect (typed, misspellings(show).size) == (typed, show.hazards.all.size + 1)
   }

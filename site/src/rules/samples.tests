@@ -10,19 +10,31 @@ import ./message { max_racks, read_message, read_small_print }
 import ./passerby { insults }
 import ./show { Show }
 
-pub fn show_of(message: Str, hill: Preset = :laventille, hazards: [Hazard] = []) -> Show {
-  Show(Design {
-    ..first_design(),
-    message: read_message(message),
-    sketch: hill.sketch(),
-    hazards: road_with(hazards),
-  })
+// The first poster with another announcement, and any other hill or hazards that are given.
+pub fn poster_saying(
+  message: Str,
+  hill: Preset = :laventille,
+  hazards: [Hazard] = dog_and_cart,
+) -> Design {
+  poster_on(hill.sketch(), message, hazards)
 }
 
-// The first poster, with its dog and its cart, and another announcement.
-pub fn poster_saying(message: Str) -> Design {
-  Design { ..first_design(), message: read_message(message) }
+// The same, on a hill that's drawn.
+pub fn poster_on(sketch: Sketch, message: Str, hazards: [Hazard] = dog_and_cart) -> Design {
+  Design { ..first_design(), message: read_message(message), sketch, hazards: road_with(hazards) }
 }
+
+pub const dog_and_cart: List<Hazard> = first_design().hazards.all
+
+// The dog and the cart, with three more of this kind.
+pub fn full_road(kind: Kind = :pothole) -> List<Hazard> {
+  var hazards = road_with(dog_and_cart)
+  while not hazards.is_full() { hazards.add(kind) }
+  hazards.all
+}
+
+// The test that calls this is run on every ready-made hill.
+pub fn each_hill() -> Preset { Preset.all[each(0..Preset.all.size)] }
 
 pub fn with_line(design: Design, owner: Owner, text: Str) -> Design {
   var changed = design
@@ -32,8 +44,7 @@ pub fn with_line(design: Design, owner: Owner, text: Str) -> Design {
 
 // A full road, on which every mishap spells the announcement backward.
 pub fn backward_six_times(message: Str, sketch: Sketch) -> Design {
-  var design = Design { ..poster_saying(message), sketch }
-  for _ in 0..3 { design.hazards.add(:pothole) }
+  var design = poster_on(sketch, message, full_road())
   for owner in design.owners() {
     design = with_line(design, owner, message.bytes.reversed().utf8_lossy())
   }
@@ -78,11 +89,8 @@ pub fn everyday_design(seed: Int) -> Design {
   hazards =
     List.filled_by(rng.below(8), _ => Hazard { kind: Kind.all[rng.below(3)], spot: rng.below(9) })
   hills = awkward_hills()
-  Design {
-    ..poster_saying("{words.join(" ")}{ending}".first_bytes(max_racks)),
-    sketch: hills[rng.below(hills.size)],
-    hazards: road_with(hazards),
-  }
+  message = "{words.join(" ")}{ending}".first_bytes(max_racks)
+  poster_on(hills[rng.below(hills.size)], message, hazards)
 }
 
 fn road_with(all: [Hazard]) -> Hazards {
@@ -150,15 +158,11 @@ pub fn touchy_design(seed: u32) -> Design {
     hiding(insult, seed),
     enclosing(insult, seed),
   ]
-  Design { ..design, message: poster_saying(choices[Int(seed) % 4]).message }
+  Design { ..design, message: read_message(choices[Int(seed) % 4]) }
 }
 
 pub fn shuffled(text: Str, edit rng: random.Rng) -> Text {
   var racks = text.bytes.list()
   rng.shuffle(edit racks)
   racks.utf8_lossy().words().list().join(" ")
-}
-
-pub fn show_on(hill: Preset, message: Str) -> Show {
-  Show(Design { ..poster_saying(message), sketch: hill.sketch() })
 }

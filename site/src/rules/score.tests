@@ -3,14 +3,14 @@ import ./design { first_design }
 import ./hazards { Hazard }
 import ./instant { instant_at }
 import ./message { read_message }
-import ./samples { any_show, poster_saying, show_of, with_line }
+import ./samples { any_show, poster_saying, with_line }
 
 fn lead_on(show: Show, beat: Size) -> List<Note> {
   notes_on(show, beat).filter(note => note.voice == :lead)
 }
 
 test "a misspelling plays the same phrases, in the order that the racks now stand" {
-  show = show_of("Fried fish")
+  show = Show(poster_saying("Fried fish", hazards: []))
   index = show.script.scenes.find_where(scene => show.says(scene.line) == "FIRED FISH")
     else panic("it isn't fired")
   fried = List.filled_by(10, beat => lead_on(show, beat))

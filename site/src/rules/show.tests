@@ -6,7 +6,7 @@ import ./commentary { remark }
 import ./design { first_design }
 import ./hazards { Hazard, percent_of }
 import ./passerby { misspellings }
-import ./samples { any_show, everyday_design, show_of }
+import ./samples { any_show, everyday_design, poster_saying }
 
 test "in the first show, the O gets away, then the W, and the poster says BOWEL" {
   show = Show(first_design())
@@ -15,8 +15,8 @@ test "in the first show, the O gets away, then the W, and the poster says BOWEL"
   expect misspellings(show)[..2] == ["FETE BOWEL", "FEET BOWEL"]
 }
 
-expect misspellings(show_of("Fried fish")) == ["FIRED FISH"]
-expect misspellings(show_of("O")).is_empty()
+expect misspellings(Show(poster_saying("Fried fish", hazards: []))) == ["FIRED FISH"]
+expect misspellings(Show(poster_saying("O", hazards: []))).is_empty()
 
 test "the band never backs down the hill, and each hazard upsets the rack beside it" (
   glyphs: List<Glyph>,

@@ -5,14 +5,14 @@ import ../picture/lettering { glyph_path }
 import ../picture/props
 import ../picture/racks { letter_weight }
 import ../rules/alphabet { Glyph }
-import ../rules/design { Design, first_design }
+import ../rules/design { first_design }
 import ../rules/hazards { Hazard }
 import ../rules/jokes { Joke }
 import ../rules/pace { usual_pace }
 import ../rules/pick { Pick }
 import ../rules/road { slot_width }
 import ../rules/samples {
-  any_show, awkward_hills, backward_six_times, poster_saying, show_of, with_line,
+  any_show, awkward_hills, backward_six_times, full_road, poster_on, poster_saying, with_line,
 }
 import ./projector { Projector, Stroke, loops_in }
 
@@ -36,7 +36,7 @@ fn letters_at(poster: Projector, beat: F64) -> Text {
 
 test "the saved animation misspells its message and mends it, with each letter shown once" {
   set_time_limit(120s)
-  show = show_of("Fried fish")
+  show = Show(poster_saying("Fried fish", hazards: []))
   poster = Projector(animated_poster(show))
   beats = F64(show.script.beats() + 6)
   said = show.readings().map(reading => letters_at(poster, F64(reading.beat) + 0.5))
@@ -143,9 +143,7 @@ fn expect_plays_show(poster: Projector, show: Show, cycle: Cycle) {
 test "with a road full of hazards, the saved animation shows what the page does" {
   set_time_limit(120s)
   (typed, hill) = each(("O", 0), ("Good food soon!", 2), ("Congratulations Samantha", 7))
-  var design = Design { ..poster_saying(typed), sketch: awkward_hills()[hill] }
-  for _ in 0..3 { design.hazards.add(:pothole) }
-  expect_same_show(Show(design))
+  expect_same_show(Show(poster_on(awkward_hills()[hill], typed, full_road())))
 }
 
 test "the saved animation has a line that was written, with the word that was picked" {

@@ -7,10 +7,9 @@ import ../picture/ink { lines_of, overlap, patch_round, patches_of }
 import ../picture/pose { Pose }
 import ../reading { open_paused, scrub_to }
 import ../rules/alphabet { Glyph, spell }
-import ../rules/design { Design, first_design }
-import ../rules/hill { Preset }
+import ../rules/design { first_design }
 import ../rules/point { Point }
-import ../rules/samples { awkward_hills, poster_saying, widest_small_print }
+import ../rules/samples { awkward_hills, full_road, poster_on, poster_saying, widest_small_print }
 import ../rules/link { link_to }
 import ../rules/message { read_small_print }
 import ../rules/score { final_chord_beat }
@@ -129,7 +128,7 @@ test "in Lady Young's dip, nothing hides the small print" {
   tab.type("Announcement", "Sale")
   tab.click("Lady Young")
   scrub_to(tab, 10.0)
-  show = Show(Design { ..poster_saying("Sale"), sketch: Preset.lady_young.sketch() })
+  show = Show(poster_saying("Sale", hill: :lady_young))
   expect_words(save(tab, "This moment"), frame_at(show, 10.0))
 }
 
@@ -152,10 +151,8 @@ fn most_crowded_beat(show: Show) -> F64 {
 
 test "on any hill, the words in the corners can be read when they're most crowded" {
   set_time_limit(120s)
-  var design = poster_saying("Sale")
-  design.sketch = awkward_hills()[each(0..awkward_hills().size)]
+  var design = poster_on(awkward_hills()[each(0..awkward_hills().size)], "Sale", full_road(:cart))
   design.small_print = read_small_print(widest_small_print)
-  for _ in 0..3 { design.hazards.add(:cart) }
   (link, show) = (link_to(design), Show(design))
   beat = most_crowded_beat(show)
   tab = open_paused(
