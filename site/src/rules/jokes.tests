@@ -1,5 +1,6 @@
 import ./alphabet { Glyph, spell }
 import ./message { read_message }
+import ./passerby { marked }
 import ./tact { hurtful, letters_in }
 
 fn objection(typed: Str, text: Str) -> Objection? {
@@ -32,14 +33,12 @@ test objection {
 }
 
 // What the racks spell, with the picked word in brackets.
-fn marked(typed: Str, joke: Joke) -> Text {
+fn judged(typed: Str, joke: Joke) -> Text {
   :accepted(plot) = judge(typed.bytes, joke) else return "refused"
-  pick = plot.pick else return plot.way.spelling().utf8_lossy()
-  (left, right) = pick.sides(plot.way.spelling())
-  concat([left, "[", pick.word, "]", right]).utf8_lossy()
+  marked(plot.way.spelling(), plot.pick)
 }
 
-fn written(typed: Str, text: Str) -> Text { marked(typed, as_written(typed.bytes, text)) }
+fn written(typed: Str, text: Str) -> Text { judged(typed, as_written(typed.bytes, text)) }
 
 test written {
   "FETE BELOW", "beef  towel"   => "BEEF [TOWEL]"
@@ -60,7 +59,7 @@ test "a line is read as an announcement is" (keys: Keys) {
 
 test "a line that's kept has its luggage and its word just where they were" {
   pick = Pick { word: "SIN", slot: 4 }
-  expect marked("A KIDS PICNIC", as_shown(" KIDSINPCICA ", pick)) == " KID[SIN]PCICA "
+  expect judged("A KIDS PICNIC", as_shown(" KIDSINPCICA ", pick)) == " KID[SIN]PCICA "
 }
 
 test "a picked word is in the line, is new, and is whole or known" {
@@ -76,7 +75,7 @@ test "a picked word doesn't leave a hurtful one pale" {
 
 test "a picked word gives way if the announcement comes to have it" {
   joke = as_written("FETE BELOW", "beef towel")
-  expect marked("TOWEL FEEB", joke.under("TOWEL FEEB")) == "[BEEF] TOWEL"
+  expect judged("TOWEL FEEB", joke.under("TOWEL FEEB")) == "[BEEF] TOWEL"
   expect joke.under("ELBOW FEET") == joke
 }
 

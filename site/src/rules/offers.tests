@@ -1,6 +1,6 @@
 import ./alphabet { Glyph }
 import ./hill { Preset }
-import ./passerby { known_words }
+import ./passerby { known_words, marked }
 import ./samples { any_show, each_hill, everyday_design, poster_saying }
 
 fn offered(typed: Str, hill: Preset = :laventille) -> List<Text> {
@@ -13,6 +13,12 @@ expect offered("Talent show")[0] == "STOLEN WHAT"
 expect offered("Sports day", hill: :savannah)[0] == "DROPS STAY"
 expect offered("Auntie Merle is 80")[0] == "MANURE LIES TIE 80"
 expect offered("Don't be late")[0] == "NET' BLOATED"
+
+test "the first poster has six offers, each with its word" {
+  expect offers_for(Show(poster_saying("Fete below"))).map(it => marked(it.line, it.pick)) == [
+    "[FEET] ELBOW", "BEEF [TOWEL]", "[FEET] BELOW", "[BOWEL] FEET", "[BOWEL] FETE", "ELBOW [FEET]",
+  ]
+}
 
 test "where there are few real words or none, the page's own kind of mishap is offered" {
   expect offered("Grand opening")[..2] == ["OPENING GRAND", "DRAGON PENING"]

@@ -2,6 +2,7 @@
 // never say, so they share no check with the rules that they judge.
 import ../saving/downloads { file_name }
 import ./line { Move }
+import ./pick { Pick }
 import ./show { Show }
 import ./tact { hurtful }
 
@@ -19,6 +20,18 @@ pub fn misspellings(show: Show) -> List<Text> {
 
 pub fn picked_out(show: Show) -> List<Text> {
   show.readings().filter_map(reading => reading.pick?.word.utf8_lossy())
+}
+
+// A spelling with its picked word in brackets, as in FETE [BOWEL].
+pub fn marked(spelling: [u8], pick: Pick?) -> Text {
+  Pick { word, slot } = pick else return spelling.utf8_lossy()
+  concat([spelling[..slot], "[", word, "]", spelling[slot + word.size..]]).utf8_lossy()
+}
+
+// What each mishap says, with its picked word marked.
+pub fn marked_lines(show: Show) -> Text {
+  readings = show.punchlines.map(it => show.reading_at(it.scene))
+  readings.map(it => marked(it.text.bytes, it.pick)).join(", ")
 }
 
 pub fn words_of(line: Str) -> List<Text> {

@@ -5,7 +5,8 @@ import ./alphabet { Glyph }
 import ./commentary { remark }
 import ./design { first_design }
 import ./hazards { Hazard, percent_of }
-import ./passerby { misspellings }
+import ./hill { Preset }
+import ./passerby { marked_lines, misspellings }
 import ./samples { any_show, everyday_design, poster_saying }
 
 test "in the first show, the O gets away, then the W, and the poster says BOWEL" {
@@ -17,6 +18,22 @@ test "in the first show, the O gets away, then the W, and the poster says BOWEL"
 
 expect misspellings(Show(poster_saying("Fried fish", hazards: []))) == ["FIRED FISH"]
 expect misspellings(Show(poster_saying("O", hazards: []))).is_empty()
+
+// What each mishap says, and how many whole seconds the show lasts.
+fn outline(typed: Str, hill: Preset) -> (Text, Int) {
+  show = Show(poster_saying(typed, hill))
+  (marked_lines(show), show.script.beats() * 54 / 100)
+}
+
+// The first four take the search's longer ways round, and the last two have no word to pick.
+test outline {
+  "Grape", :laventille     => ("[GEAR]P, G[PEAR], G[ERA]P", 60)
+  "Grape", :lady_young     => ("GR[PEA], [GEAR]P, G[ERA]P", 54)
+  "Mini gigs", :laventille => ("MI[SIN] GIG, MI[SING] IG, M[SIGN]I IG", 82)
+  "Spice", :savannah       => ("[SIP]CE, SC[PIE], SPCIE", 44)
+  "Eid", :laventille       => ("EDI, DEI, EDI", 46)
+  "2027", :laventille      => ("0227, 2072, 2207", 48)
+}
 
 test "the band never backs down the hill, and each hazard upsets the rack beside it" (
   glyphs: List<Glyph>,

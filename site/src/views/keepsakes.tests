@@ -1,5 +1,5 @@
-import test_tabs { becomes_true, wait }
-import ../reading { open_paused, scrub_to }
+import test_tabs { becomes_true, css, wait }
+import ../reading { clock, open_paused, running_order, scrub_to }
 
 with test_tabs
 
@@ -35,6 +35,18 @@ test "an animated poster is named and titled for its announcement" {
   expect becomes_true(20s, () => tab.downloads().size == 1)
   expect tab.downloads()[0].name == "rb-9.svg"
   expect tab.downloads()[0].body.contains("<title>R&amp;B / 9</title>")
+}
+
+test "a poster whose racks are only put back has its row, and its files have a plain name" {
+  set_time_limit(120s)
+  tab = open_paused()
+  tab.type("Announcement", "?!")
+  expect running_order(tab) == ["?!", "!?", "?!", "?!", "?!"] and clock(tab) == "0:00 / 0:50"
+  expect tab.texts(css(".cause")) == ["Gravity", "Sleeping dog", "Doubles cart"]
+  tab.click("Finished still")
+  tab.click("Animated poster")
+  expect becomes_true(20s, () => tab.downloads().size == 2)
+  expect tab.downloads().map(it => it.name).sorted() == ["poster.png", "poster.svg"]
 }
 
 test "filming pauses the show, and can be stopped and begun again without saving anything" {

@@ -2,8 +2,8 @@ import test_tabs { BrowserTab, css, open_blank_tab, role }
 import ../picture/chalk { Chalk }
 import ../picture/titles
 import ../reading {
-  badges, letters_shown, misspellings, open_copied_link, open_paused, picked, settled_address,
-  write_for_the_dog,
+  badges, clock, letters_shown, misspellings, open_copied_link, open_paused, picked,
+  settled_address, write_for_the_dog, write_line,
 }
 
 with test_tabs
@@ -92,6 +92,26 @@ test "a line is set aside while it doesn't fit the announcement" {
   tab.click("Close")
   tab.type("Announcement", "Fete below")
   expect misspellings(tab)[1] == "BEEF TOWEL" and settled_address(tab) == address
+}
+
+test "a picked word gives way while the announcement has it, and then comes back" {
+  tab = with_beef_towel()
+  tab.type("Announcement", "Towel feeb")
+  expect misspellings(tab)[1] == "BEEF TOWEL" and badges(tab) == ["", "Mine", ""]
+  expect picked(tab)[1] == "BEEF" and settled_address(tab).contains("&lines=4_BEEF%20TOWEL_BEEF_0&")
+  tab.type("Announcement", "Fete below")
+  expect misspellings(tab)[1] == "BEEF TOWEL" and picked(tab)[1] == "TOWEL"
+  expect clock(tab) == "0:00 / 1:30"
+}
+
+test "a line takes a long way round if its words each hide a hurtful one" {
+  set_time_limit(120s)
+  tab = open_paused()
+  tab.type("Announcement", "Cocktail night")
+  expect clock(tab) == "0:00 / 1:33"
+  write_line(tab, "gravity", "night cocktail")
+  expect misspellings(tab) == ["NIGHT COCKTAIL", "CCLOTKAI NIGHT", "CCOATKIL NIGHT"]
+  expect picked(tab) == ["CLOT", "COAT"] and clock(tab) == "0:41 / 2:05"
 }
 
 test "a line that's set aside isn't repeated if it has become hurtful" {

@@ -2,7 +2,7 @@
 import test_tabs { BrowserTab, becomes_true, css, role, wait }
 import ../reading {
   clock, letters_shown, misspellings, open_copied_link, open_paused, running_order, settled_address,
-  write_for_the_dog,
+  write_for_the_dog, write_line,
 }
 import ../rules/link { Link, link_to }
 import ../rules/samples { awkward_hills, backward_six_times }
@@ -212,6 +212,22 @@ test "a reload and a copied link have the switch on, and turning it off leaves n
     it.click(switch)
     expect settled_address(it) == untouched
   }
+}
+
+test "the address has the words, the road, the lines, the switch and the hill, in that order" {
+  tab = open_limited()
+  write_for_the_dog(tab, "beef towel")
+  write_line(tab, "gravity", "below fete")
+  expect settled_address(tab)
+    == [
+      "/?say=FETE%20BELOW&print=SATURDAY%208%20PM.%20FOLLOW%20THE%20BAND%21&road=dog.4-cart.7",
+      "&lines=gravity_BELOW%20FETE~4_BEEF%20TOWEL_TOWEL_5&minute=1",
+      "&hill=200-206-213-219-225-241-258-274-290-314-338-361-385-395-405-415-425-439-453-466-480",
+      "-496-513-529-545-553-560-568-575-566-558-549-540&end=1",
+    ].join("")
+  copied = open_copied_link(tab)
+  expect misspellings(copied) == ["BELOW FETE", "BEEF TOWEL", "FETE ELBOW"]
+  expect clock(copied) == "0:00 / 0:59"
 }
 
 test "a link that's copied straight after the switch is turned has it that way" {
