@@ -2,7 +2,7 @@
 import ../rules/formation { whole }
 import ../rules/hazards { percent_of }
 import ../rules/instant { Instant, caught, eased, instant_at, swerve }
-import ../rules/line { Move }
+import ../rules/order { Move }
 import ../rules/road { Road, slot_width }
 import ../rules/show { Show }
 import ./antics { Antic, antic_of }
@@ -34,7 +34,7 @@ pub fn overhead(road: Road, instant: Instant, slot: Size) -> Pose {
 }
 
 pub fn rack_figures(show: Show, instant: Instant, slot: Size) -> List<Figure> {
-  rack = instant.scene.line.racks[slot]
+  rack = instant.scene.order.racks[slot]
   glyph = show.message[rack]
   antic = antic_of(glyph.temper, instant, slot)
   x = instant.x_of(slot)
@@ -73,7 +73,7 @@ fn pothole_depth(show: Show, x: F64) -> F64 {
 
 // While the poster says an unfortunate word, the letters that aren't in it go pale.
 fn letter_chalk(instant: Instant, slot: Size) -> Chalk {
-  own = bright(instant.scene.line.racks[slot])
+  own = bright(instant.scene.order.racks[slot])
   pick = instant.scene.act.pick() else return own
   if pick.slot <= slot < pick.slot + pick.word.size { own } else { :dust }
 }
@@ -91,7 +91,7 @@ pub fn helpers(show: Show, instant: Instant) -> List<Figure> {
   move = instant.scene.move() else return []
   (x, facing) = helpers_place(instant, move)
   opacity = eased(instant.progress, 0.06, swerve) - eased(instant.progress, 1.0 - swerve, 0.96)
-  parts = List.filled_by(show.glyph_in(instant.scene.line, move.from).temper.catchers - 1, i => {
+  parts = List.filled_by(show.glyph_in(instant.scene.order, move.from).temper.catchers - 1, i => {
     // Behind a rack, they queue up after its own supporter.
     place_in_queue = F64(if facing > 0.0 { i + 1 } else { i })
     ground = standing(

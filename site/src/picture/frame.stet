@@ -50,7 +50,7 @@ fn titles_at(show: Show, instant: Instant) -> List<Part> {
 // Notes rise from the rack whose phrase is sounding.
 fn music(show: Show, instant: Instant) -> List<Figure> {
   rack = soloist(show.script, instant.time.floor().to_int_clamped(0, 1_000_000)) else return []
-  slot = instant.scene.line.racks.find(rack) else panic("no rack is ever lost")
+  slot = instant.scene.order.racks.find(rack) else panic("no rack is ever lost")
   if show.message[rack] == :space { return [] }
   phase = instant.time.floor_mod(1.0)
   pose = band.overhead(show.road, instant, slot).carrying(at(0.0, -14.0 - 26.0 * phase))

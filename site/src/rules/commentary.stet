@@ -1,6 +1,6 @@
 // What's chalked in the sky during each scene. The blame falls on gravity and the luggage.
 import ./alphabet { Glyph }
-import ./line { Move }
+import ./order { Move }
 import ./mischief { Cause }
 import ./show { Show }
 
@@ -12,14 +12,14 @@ pub fn remark(show: Show, index: Size) -> Text {
     } else {
       "No harm done. Play on."
     }
-    :lull(:trouble(cause, slot)) => on_trouble(cause, name_of(show.glyph_in(scene.line, slot)))
+    :lull(:trouble(cause, slot)) => on_trouble(cause, name_of(show.glyph_in(scene.order, slot)))
     :lull(:misspelled(pick)) => {
       earlier = show.script.scenes[..index].count(it => it.act is :lull(:misspelled(_)))
       on_misspelling(pick.map(it => it.word.utf8_lossy()), earlier)
     }
-    :roll(move) => on_roll(show.glyph_in(scene.line, move.from), move)
+    :roll(move) => on_roll(show.glyph_in(scene.order, move.from), move)
     :haul(move) => {
-      name = name_of(show.glyph_in(scene.line, move.from))
+      name = name_of(show.glyph_in(scene.order, move.from))
       if index == show.script.scenes.size - 2 {
         "Last bar! Get that {name} home!"
       } else {

@@ -16,7 +16,7 @@ test "the commentary names the rack that's in trouble, and the word that it spel
 
 test "the sky doesn't say that ON is not a word" {
   show = Show(poster_saying("No", hazards: []))
-  expect show.says(show.script.scenes[3].line) == "ON"
+  expect show.says(show.script.scenes[3].order) == "ON"
   expect not remark(show, 3).contains("not a word")
 }
 
@@ -27,10 +27,13 @@ test "what the sky says of a spelling is true" (choices: (u16, u16), hazards: Li
     show = Show(poster_saying(typed, hazards: hazards))
     lexicon = Lexicon(typed.bytes)
     for index, scene in show.script.scenes {
-      (line, sky) = (show.says(scene.line), remark(show, index))
-      if lexicon.makes_sense(line.bytes) { expect not sky.contains("not a word") }
-      if sky.strip_prefix("Now it says ") is some(news) { expect line.contains(news.cut('.').0) }
-      if sky.starts_with("No harm done") { expect line == typed }
+      (spelling, sky) = (show.says(scene.order), remark(show, index))
+      if lexicon.makes_sense(spelling.bytes) { expect not sky.contains("not a word") }
+      if sky.strip_prefix("Now it says ") is some(news) {
+        expect spelling.contains(news.cut('.').0)
+      }
+
+      if sky.starts_with("No harm done") { expect spelling == typed }
     }
   }
 }

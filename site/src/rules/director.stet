@@ -3,7 +3,7 @@ import ./alphabet { spelling_of }
 import ./design { Design, Owner }
 import ./hazards { last_spot, percent_of }
 import ./jokes { Plot, Verdict }
-import ./line { Line }
+import ./order { Order }
 import ./message { max_racks }
 import ./mischief { Cause, Setting }
 import ./passing { free_slot }
@@ -65,7 +65,7 @@ pub fn direct(
   for met, trouble in troubles {
     invariant draft.position
       <= road.x_at(if met == 0 { start_percent } else { troubles[met - 1].percent })
-    invariant draft.typed == typed and may_stand(typed, draft.line, Act.lull(lull).pick())
+    invariant draft.typed == typed and may_stand(typed, draft.order, Act.lull(lull).pick())
     invariant punchlines.size == met
     invariant every i in 0..met { punchlines[i].follows(troubles[i], road, draft.scenes) }
     invariant every i in 0..met - 1 {
@@ -76,12 +76,12 @@ pub fn direct(
     invariant if met > 0 {
       punchlines[met - 1].scene == draft.scenes.size
         and lull == lull_after(plot_for(verdicts[met - 1], improvised[met - 1]))
-        and draft.line.arrange(typed)
+        and draft.order.arrange(typed)
           == plot_for(verdicts[met - 1], improvised[met - 1]).way.spelling()
     }
 
     setting = trouble.setting(road, draft.position)
-    turn = turn_at(setting, draft.line, verdicts[met], improvised[met])
+    turn = turn_at(setting, draft.order, verdicts[met], improvised[met])
     culprit = turn.culprit(setting)
     play_on(edit draft, lull, trouble.stop(road, culprit), mends: turn.done == 0)
     onset = draft.scenes.size
@@ -116,7 +116,7 @@ pub spec fn Punchline.follows(self, trouble: Trouble, road: Road, scenes: [Scene
 pub spec fn Punchline.says(self, plot: Plot, scenes: [Scene]) -> Bool {
   @scene < scenes.size
     and scenes[@scene].act == :lull(lull_after(plot))
-    and scenes[@scene].line.arrange(plot.way.typed) == plot.way.spelling()
+    and scenes[@scene].order.arrange(plot.way.typed) == plot.way.spelling()
 }
 
 fn lull_after(plot: Plot) -> Lull {
@@ -124,10 +124,10 @@ fn lull_after(plot: Plot) -> Lull {
 }
 
 fn come_to_grief(edit draft: Draft, cause: Cause, culprit: Size, turn: Turn) {
-  proved require turn.is_allowed(draft.typed) and draft.line == turn.plot.way.lines[turn.done]
+  proved require turn.is_allowed(draft.typed) and draft.order == turn.plot.way.orders[turn.done]
   spec onset = (old draft.scenes).size
   claim draft.typed == old draft.typed and draft.position == old draft.position
-  claim draft.line == turn.plot.way.end() and begins_with(draft.scenes, old draft.scenes)
+  claim draft.order == turn.plot.way.end() and begins_with(draft.scenes, old draft.scenes)
   claim onset < draft.scenes.size and draft.scenes[onset].from == draft.position
   claim draft.scenes[onset].act == :lull(:trouble(cause, culprit))
   claim every i in onset + 1..draft.scenes.size { draft.scenes[i].act is :roll(_) }
@@ -136,7 +136,7 @@ fn come_to_grief(edit draft: Draft, cause: Cause, culprit: Size, turn: Turn) {
   draft.wait(:trouble(cause, culprit), trouble_beats, draft.position)
   way = turn.plot.way
   for done in turn.done..way.moves.size {
-    invariant draft.line == way.lines[done]
+    invariant draft.order == way.orders[done]
 
     draft.let_go(way.moves[done])
   }
@@ -144,20 +144,20 @@ fn come_to_grief(edit draft: Draft, cause: Cause, culprit: Size, turn: Turn) {
 
 // An earlier line may have left the band in another order than the page planned for, or further up
 // the road. The page's mishap then gets to the same spelling by another way.
-fn turn_at(setting: Setting, line: Line, verdict: Verdict?, improvised: Turn) -> Turn {
+fn turn_at(setting: Setting, order: Order, verdict: Verdict?, improvised: Turn) -> Turn {
   spec typed = improvised.plot.way.typed
   proved require 1 <= typed.size <= max_racks
   proved require improvised.is_allowed(typed) and is_sound(verdict, typed)
   claim result.is_allowed(typed)
   claim result.runner() <= setting.last_slot
-    or free_slot(typed, result.plot.way.lines[result.done], setting.last_slot) > setting.last_slot
-  claim result.done == 0 or result.plot.way.lines[result.done] == line
+    or free_slot(typed, result.plot.way.orders[result.done], setting.last_slot) > setting.last_slot
+  claim result.done == 0 or result.plot.way.orders[result.done] == order
   claim result.plot.way.spelling() == plot_for(verdict, improvised).way.spelling()
   claim result.plot.pick == plot_for(verdict, improvised).pick
   claim never panics
 
   if verdict is some(:accepted(plot)) { return from_the_start(plot, setting) }
-  follows_on = improvised.done == 0 or improvised.plot.way.lines[improvised.done] == line
+  follows_on = improvised.done == 0 or improvised.plot.way.orders[improvised.done] == order
   if follows_on and improvised.runner() <= setting.last_slot { return improvised }
   from_the_start(improvised.plot, setting)
 }
@@ -176,20 +176,20 @@ table source_of(verdict: Verdict?) -> Source {
 
 // The band plays the whole tune as it now stands, at least once, on its way to `stop`.
 fn play_on(edit draft: Draft, lull: Lull, stop: Int, mends: Bool = false) {
-  proved require may_stand(draft.typed, draft.line, Act.lull(lull).pick())
+  proved require may_stand(draft.typed, draft.order, Act.lull(lull).pick())
   proved require draft.position <= stop <= longest_road
   proved require draft.typed.size <= max_racks
   claim draft.typed == old draft.typed and draft.position == stop
-  claim if mends { draft.line.is_in_order() } else { draft.line == old draft.line }
+  claim if mends { draft.order.is_as_typed() } else { draft.order == old draft.order }
   spec next = (old draft.scenes).size
   claim begins_with(draft.scenes, old draft.scenes) and next < draft.scenes.size
-  claim draft.scenes[next].act == :lull(lull) and draft.scenes[next].line == old draft.line
+  claim draft.scenes[next].act == :lull(lull) and draft.scenes[next].order == old draft.order
   claim never panics
 
   distance = stop - draft.position
   hauling = if mends { draft.owed.size * haul_beats } else { 0 }
   pushing = (distance / max_pace - hauling).ceil_div(4) * 4
-  beats = max(max(tune_beats(draft.line.racks.size), 8), pushing)
+  beats = max(max(tune_beats(draft.order.racks.size), 8), pushing)
   draft.wait(lull, beats, draft.position + distance * beats / (beats + hauling))
   if mends { draft.mend(stop) }
 }

@@ -6,7 +6,7 @@ import ./design { Design, Owner, first_design }
 import ./hazards { Hazard, percent_of }
 import ./hill { Preset }
 import ./jokes { as_shown }
-import ./line { Move }
+import ./order { Move }
 import ./passerby { joins_up, spellings, untyped_insults }
 import ./road { slot_width }
 import ./samples { each_hill, everyday_design, poster_saying, shuffled, touchy_design, with_line }
@@ -78,7 +78,7 @@ test "GIANT LAPSE is reached and left with no APE, for each mishap and on each h
   show = Show(with_line(design, owner, "giant lapse"))
   place = show.punchlines.find_where(it => it.owner == owner) else panic("each has a mishap")
   expect lines_of(show)[place] == "GIANT LAPSE" and show.punchlines[place].source == :mine
-  expect spellings(show).filter(line => line.replace(" ", "").contains("APE")) == []
+  expect spellings(show).filter(it => it.replace(" ", "").contains("APE")) == []
 }
 
 // The first rack to go is right at the hazard.
@@ -147,8 +147,8 @@ test "no line, and no way to one, spells a hurtful word outside its typed words"
     design = with_line(design, it.owner, shuffled(typed, edit rng))
   }
 
-  orders = spellings(Show(design))
+  said = spellings(Show(design))
   for word in untyped_insults(typed) {
-    expect (typed, orders.filter(line => joins_up(word, line, typed))) == (typed, [])
+    expect (typed, said.filter(it => joins_up(word, it, typed))) == (typed, [])
   }
 }

@@ -1,6 +1,6 @@
 // Where the racks are in the middle of a move. The runner pulls right out into the near lane before
 // it passes anyone, so that no letter is ever hidden behind another.
-import ./line { Move, slot_after }
+import ./order { Move, slot_after }
 
 // Distances here are in thousandths: of a slot along the road, and of a lane across it.
 pub const whole = 1000
@@ -41,7 +41,7 @@ pub proof fn racks_keep_apart(one: Size, other: Size, move: Move, passage: Passa
   claim (a.along - b.along).abs() >= whole or (a.out - b.out).abs() >= whole
 }
 
-pub proof fn racks_go_from_one_line_to_the_next(slot: Size, move: Move) {
+pub proof fn racks_go_from_one_order_to_the_next(slot: Size, move: Move) {
   spec first = place(slot, move, :leaving(0))
   spec last = place(slot, move, :joining(0))
   claim first.along == slot * whole and first.out == 0

@@ -2,7 +2,7 @@
 // nobody sees it. It stays unseen for as long as the words that spell it stand as they were typed.
 import ./tact { letters_in }
 
-// This goes for each stretch of the line that spells the word, from its first letter to its last.
+// This goes for each stretch of the spelling that has the word, from its first letter to its last.
 pub spec fn is_only_in_typed_words(typed: [u8], spelling: [u8], word: [u8]) -> Bool {
   every from in 0..spelling.size {
     every to in from + 1..=spelling.size {
@@ -30,14 +30,14 @@ spec fn has_whole_words(typed: [u8], words: [u8]) -> Bool {
   }
 }
 
-// Whether the line spells the word only where the typed words that spell it are still together.
+// Whether the racks spell the word only where the typed words that spell it are still together.
 pub fn is_kept_hidden(typed: [u8], spelling: [u8], word: [u8]) -> Bool {
   claim if result { is_only_in_typed_words(typed, spelling, word) }
   claim never panics
 
   every from in 0..spelling.size {
     every to in from + 1..=spelling.size {
-      not spells_just(spelling[from..to], word) or is_as_typed(typed, spelling, from, to)
+      not spells_just(spelling[from..to], word) or is_with_its_words(typed, spelling, from, to)
     }
   }
 }
@@ -47,7 +47,7 @@ fn spells_just(stretch: [u8], word: [u8]) -> Bool {
 }
 
 // Whether the stretch was typed just so, and still has the rest of its first word and its last.
-fn is_as_typed(typed: [u8], spelling: [u8], from: Size, to: Size) -> Bool {
+fn is_with_its_words(typed: [u8], spelling: [u8], from: Size, to: Size) -> Bool {
   proved require from <= to <= spelling.size
   claim if result { lies_in_typed_words(typed, spelling, from, to) }
 
@@ -70,7 +70,7 @@ fn word_end(typed: [u8], at: Size) -> Size {
   if typed[at..].find_where(c => c is not 'A'..='Z') is some(gap) { at + gap } else { typed.size }
 }
 
-// There's nothing to look for in the announcement itself, or in a line that has lost the word.
+// There's nothing to look for in the announcement itself, or in a spelling that has lost the word.
 pub proof fn needs_no_search(typed: [u8], spelling: [u8], word: [u8]) {
   claim if spelling == typed or not letters_in(spelling).contains(word) {
     is_only_in_typed_words(typed, spelling, word)

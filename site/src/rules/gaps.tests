@@ -25,7 +25,8 @@ test "in every order of a few racks, just those that join the word up are refuse
   )
 
   for order in Set.of(permutations(typed.bytes)) {
-    line = order.utf8_lossy()
-    expect (line, is_kept_hidden(typed, order, word)) == (line, not joins_up(word, line, typed))
+    spelling = order.utf8_lossy()
+    expect (spelling, is_kept_hidden(typed, order, word))
+      == (spelling, not joins_up(word, spelling, typed))
   }
 }

@@ -1,7 +1,7 @@
 // Where a show has got to at any time. It depends on nothing but the time, so a show can be
 // scrubbed.
 import ./formation { Passage, Place, Share, place, whole }
-import ./line { Move }
+import ./order { Move }
 import ./message { max_racks }
 import ./road { slot_width }
 import ./script { Scene, Script }
@@ -21,7 +21,7 @@ pub data Instant { time: F64, index: Size, scene: Scene, progress: F64 }
 // Whether it could be an instant of a show, whose numbers are all too small to overflow.
 pub fn Instant.is_in_range(self) -> Bool {
   0.0 <= @progress <= 1.0
-    and @scene.line.racks.size <= max_racks
+    and @scene.order.racks.size <= max_racks
     and if @scene.move() is some(move) { move.fits(max_racks) } else { true }
 }
 
@@ -60,21 +60,21 @@ pub fn Instant.x_of(self, slot: Size) -> F64 {
 // The racks from left to right, even in the middle of a move.
 pub fn Instant.standing_order(self) -> List<Int> {
   proved require @is_in_range()
-  claim is_permutation(result, @scene.line.racks)
-  claim if @scene.move() is none { result == @scene.line.racks }
+  claim is_permutation(result, @scene.order.racks)
+  claim if @scene.move() is none { result == @scene.order.racks }
   claim never panics
 
-  @slots_from_the_left().map(slot => @scene.line.racks[slot])
+  @slots_from_the_left().map(slot => @scene.order.racks[slot])
 }
 
 fn Instant.slots_from_the_left(self) -> List<Int> {
   proved require @is_in_range()
-  claim is_permutation(result, range_list(0, @scene.line.racks.size))
+  claim is_permutation(result, range_list(0, @scene.order.racks.size))
   claim every i in 1..result.size { @place_of(result[i - 1]).along <= @place_of(result[i]).along }
-  claim if @scene.move() is none { result == range_list(0, @scene.line.racks.size) }
+  claim if @scene.move() is none { result == range_list(0, @scene.order.racks.size) }
   claim never panics
 
-  alongs = List.filled_by(@scene.line.racks.size, slot => @place_of(slot).along)
+  alongs = List.filled_by(@scene.order.racks.size, slot => @place_of(slot).along)
   List.filled_by(alongs.size, slot => Int(slot)).sorted_by(slot => alongs[slot])
 }
 

@@ -12,7 +12,7 @@ pub fn entries(list: Str) -> List<Spelling> {
   list.words().list().map(word => word.bytes.upper_ascii())
 }
 
-// What a line of racks says, with one byte for each slot.
+// What the racks say in some order, with one byte for each slot.
 pub type Spelling = List<u8>
 
 pub type Flavor = ordinary | unfortunate

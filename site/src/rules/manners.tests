@@ -14,9 +14,11 @@ import ./pick { Pick }
 import ./samples { close_to, dog_and_cart, each_hill, enclosing, full_road, hiding, poster_saying }
 import ./show { Show }
 
-fn ever_spells(show: Show, word: Str) -> Bool { spellings(show).any(line => spells(line, word)) }
+fn ever_spells(show: Show, word: Str) -> Bool {
+  spellings(show).any(spelling => spells(spelling, word))
+}
 
-fn set_apart(show: Show) -> List<Text> { spellings(show).flat_map(line => words_of(line)) }
+fn set_apart(show: Show) -> List<Text> { spellings(show).flat_map(spelling => words_of(spelling)) }
 
 fn names_a_word(show: Show) -> Bool {
   any index in 0..show.script.scenes.size { remark(show, index).contains("Now it says") }
@@ -32,7 +34,7 @@ test "T-shirts don't swear" {
   expect not ever_spells(Show(poster_saying("T-shirts $5")), "SHIT")
 }
 
-test "nor does a line between two rolls" {
+test "nor does a spelling between two rolls" {
   var design = poster_saying("This way up")
   design.hazards.add(:pothole)
   expect not ever_spells(Show(design), "SHIT")
@@ -107,9 +109,9 @@ test "the small print doesn't stop the jokes" {
   expect misspellings(show) == ["FETE BOWEL", "FEET BOWEL", "FETE ELBOW"]
 }
 
-// The lines that spell the word, and yet don't have the typed words that it was hidden in.
+// The spellings that have the word, and yet don't have the typed words that it was hidden in.
 fn joined_up(show: Show, word: Str, typed_words: Str) -> List<Text> {
-  spellings(show).filter(line => spells(line, word) and not line.contains(typed_words))
+  spellings(show).filter(spelling => spells(spelling, word) and not spelling.contains(typed_words))
 }
 
 test "the slur across DISCO ON is never joined up, on any hill" {
@@ -161,7 +163,7 @@ test "a real word is still found where another rack has to go first" {
 
 test "if every other order would join the word up, each rack is put back" {
   show = Show(poster_saying("K KK"))
-  expect spellings(show).all(line => line == "K KK")
+  expect spellings(show).all(spelling => spelling == "K KK")
   expect show.script.scenes.count(scene => scene.act is :roll(_)) == 3
 }
 
@@ -190,9 +192,9 @@ test "an announcement that hides nothing keeps its jokes" {
   expect misspellings(Show(poster_saying(typed))).join(", ") == jokes
 }
 
-// A still is named for its line, without the punctuation. The first has the announcement's name.
+// A still is named for its spelling, without the marks. The first has the announcement's name.
 fn new_in_names(show: Show) -> List<Text> {
-  names = spellings(show).map(line => words_of(file_name(line, "png").upper_ascii()))
+  names = spellings(show).map(spelling => words_of(file_name(spelling, "png").upper_ascii()))
   names.flat_map(words => words.filter(word => not names[0].has(word)))
 }
 
@@ -200,8 +202,10 @@ fn new_in_names(show: Show) -> List<Text> {
 fn brought_out(show: Show, typed: Str) -> List<Text> {
   by_color = show.readings().flat_map(reading => match reading.pick {
     some(Pick { word, slot }) => {
-      line = reading.text.bytes
-      words_of(concat([line[..slot], " ", word, " ", line[slot + word.size..]]).utf8_lossy())
+      spelling = reading.text.bytes
+      words_of(
+        concat([spelling[..slot], " ", word, " ", spelling[slot + word.size..]]).utf8_lossy()
+      )
     }
     none => []
   })
@@ -236,7 +240,7 @@ test "a show keeps a hidden word in its typed words, and still has a mishap at e
     typed = said[0]
     expect (typed, misspellings(show).size) == (typed, show.hazards.all.size + 1)
     for word in untyped_insults(typed) {
-      expect (typed, said.filter(line => joins_up(word, line, typed))) == (typed, [])
+      expect (typed, said.filter(spelling => joins_up(word, spelling, typed))) == (typed, [])
     }
   }
 }

@@ -3,7 +3,7 @@
 import ./alphabet { Temper, glyph_for }
 import ./hazards
 import ./lexicon { Flavor, Lexicon, Spelling, is_anagram }
-import ./line { Line, Move }
+import ./order { Move, Order }
 import ./message { max_racks }
 import ./passing { free_slot, may_move, may_pass }
 import ./pick { Pick }
@@ -22,14 +22,14 @@ pub data Setting {
 
 pub fn Setting.is_downhill(self) -> Bool { @grade < 0.0 }
 
-// If none of the racks that could meet the trouble may leave the line, any other may go first.
-pub fn Setting.for_line(self, typed: [u8], line: Line) -> Setting {
-  proved require line.racks.size == typed.size and 1 <= typed.size <= max_racks
-  claim free_slot(typed, line, result.last_slot) <= result.last_slot
-  claim identical(result, self) or free_slot(typed, line, @last_slot) > @last_slot
+// If none of the racks that could meet the trouble may leave, any other may go first.
+pub fn Setting.for_line(self, typed: [u8], order: Order) -> Setting {
+  proved require order.racks.size == typed.size and 1 <= typed.size <= max_racks
+  claim free_slot(typed, order, result.last_slot) <= result.last_slot
+  claim identical(result, self) or free_slot(typed, order, @last_slot) > @last_slot
   claim never panics
 
-  if free_slot(typed, line, @last_slot) <= @last_slot { return self }
+  if free_slot(typed, order, @last_slot) <= @last_slot { return self }
   Setting { ..self, last_slot: max_racks }
 }
 
@@ -39,7 +39,7 @@ const most_moves = 4
 // `word` is the real word that the moves spell, if one could be found.
 pub data Mishap { moves: List<Move>, spelling: Spelling, word: Spelling? = none }
 
-// Whether a line of this many racks could act it out, beginning with one that meets the trouble.
+// Whether a band of this many racks could act it out, beginning with one that meets the trouble.
 pub spec fn Mishap.fits(self, size: Int, setting: Setting) -> Bool {
   @stays_within(size) and not @moves.is_empty() and @moves[0].from <= setting.last_slot
 }
@@ -77,30 +77,30 @@ fn max_moves(grade: F64) -> Int {
 const shortlist_size = 6
 
 // `seen` has all that the poster has said so far, so that no joke is told twice.
-pub fn choose(line: Line, lexicon: Lexicon, place: Setting, seen: [Spelling]) -> Mishap {
-  proved require may_stand(lexicon.message, line, none)
+pub fn choose(order: Order, lexicon: Lexicon, place: Setting, seen: [Spelling]) -> Mishap {
+  proved require may_stand(lexicon.message, order, none)
   proved require can_be_carried(lexicon.message)
-  claim stays_tactful(lexicon.message, line, result.moves, result.word)
-  claim result.fits(lexicon.message.size, place.for_line(lexicon.message, line))
+  claim stays_tactful(lexicon.message, order, result.moves, result.word)
+  claim result.fits(lexicon.message.size, place.for_line(lexicon.message, order))
   claim never panics
   claim terminates
 
-  setting = place.for_line(lexicon.message, line)
-  spelling = line.arrange(lexicon.message)
+  setting = place.for_line(lexicon.message, order)
+  spelling = order.arrange(lexicon.message)
   start = Mishap { moves: [], spelling }
   (promising, others) = sorted_words(spelling, lexicon)
-  var best = shortlist(new_words(start, promising, setting, seen), line, lexicon, setting)
+  var best = shortlist(new_words(start, promising, setting, seen), order, lexicon, setting)
   if best.size < shortlist_size {
     best.append(new_words(start, others, setting, seen))
     best.append(stumbles(start, setting, short_roll).filter(it => not seen.has(it.spelling)))
-    best = shortlist(best, line, lexicon, setting)
+    best = shortlist(best, order, lexicon, setting)
   }
 
   // Keeping clear of a hurtful word can rule out the usual rolls, so the search goes further.
   is_hemmed_in = could_spell_harm(lexicon.message)
   if is_hemmed_in and best.first()?.word is none {
     unsaid = (promising + others).filter(word => not was_said(word, seen))
-    detours = by_detour(unsaid, line, lexicon, setting, seen)
+    detours = by_detour(unsaid, order, lexicon, setting, seen)
     if not detours.is_empty() { best = detours }
   }
 
@@ -108,10 +108,10 @@ pub fn choose(line: Line, lexicon: Lexicon, place: Setting, seen: [Spelling]) ->
   // rack at the trouble has nowhere to stop, it's put back and another one goes.
   if best.is_empty() and (is_hemmed_in or names_people(lexicon.message)) {
     reach = if is_hemmed_in { max_racks } else { short_roll }
-    false_start = near_miss(lexicon.message, line, setting)
+    false_start = near_miss(lexicon.message, order, setting)
     rolls = stumbles(start, setting, reach) + stumbles(false_start, setting, reach)
     scrambles = rolls.filter(it => it.spelling != spelling and it.spelling != lexicon.message)
-    best = shortlist(scrambles, line, lexicon, setting)
+    best = shortlist(scrambles, order, lexicon, setting)
   }
 
   var variations = List<Mishap>()
@@ -121,25 +121,25 @@ pub fn choose(line: Line, lexicon: Lexicon, place: Setting, seen: [Spelling]) ->
     variations.append(with_second_word(mishap, lexicon, setting))
   }
 
-  finalists = variations.filter(mishap => mishap.is_tactful(lexicon.message, line))
+  finalists = variations.filter(mishap => mishap.is_tactful(lexicon.message, order))
   prove every it in finalists { it.suits(lexicon, setting) }
   finalists.max_by(mishap => score(mishap, spelling, lexicon, setting))
-    else near_miss(lexicon.message, line, setting)
+    else near_miss(lexicon.message, order, setting)
 }
 
 // Tact is slow to judge, so this starts with the best mishaps and stops once it has enough.
-fn shortlist(found: [Mishap], line: Line, lexicon: Lexicon, setting: Setting) -> List<Mishap> {
-  proved require can_be_carried(lexicon.message) and line.racks.size == lexicon.message.size
+fn shortlist(found: [Mishap], order: Order, lexicon: Lexicon, setting: Setting) -> List<Mishap> {
+  proved require can_be_carried(lexicon.message) and order.racks.size == lexicon.message.size
   proved require found.all(it => it.suits(lexicon, setting))
   claim result.all(it => it.suits(lexicon, setting))
   claim never panics
 
-  before = line.arrange(lexicon.message)
+  before = order.arrange(lexicon.message)
   var ranked = found.map(mishap => (score(mishap, before, lexicon, setting), mishap))
   ranked.sort_by(((points, _)) => -points)
   var best = List<Mishap>()
   for (_, mishap) in ranked {
-    if mishap.is_tactful(lexicon.message, line) { best.push(mishap) }
+    if mishap.is_tactful(lexicon.message, order) { best.push(mishap) }
     if best.size == shortlist_size { break }
   }
 
@@ -147,35 +147,35 @@ fn shortlist(found: [Mishap], line: Line, lexicon: Lexicon, setting: Setting) ->
 }
 
 // The racks stand still after each roll, so every order on the way counts, as well as every roll.
-pub spec fn stays_tactful(typed: [u8], line: Line, moves: [Move], word: Spelling?) -> Bool {
-  if line.racks.size != typed.size { return false }
-  move = moves.first() else return may_stand(typed, line, pick_of(word, line.arrange(typed)))
-  move.fits(line.racks.size)
-    and may_move(typed, line, move)
-    and may_stand(typed, line.after(move), none)
-    and stays_tactful(typed, line.after(move), moves[1..], word)
+pub spec fn stays_tactful(typed: [u8], order: Order, moves: [Move], word: Spelling?) -> Bool {
+  if order.racks.size != typed.size { return false }
+  move = moves.first() else return may_stand(typed, order, pick_of(word, order.arrange(typed)))
+  move.fits(order.racks.size)
+    and may_move(typed, order, move)
+    and may_stand(typed, order.after(move), none)
+    and stays_tactful(typed, order.after(move), moves[1..], word)
 }
 
-fn Mishap.is_tactful(self, typed: [u8], start: Line) -> Bool {
+fn Mishap.is_tactful(self, typed: [u8], start: Order) -> Bool {
   proved require start.racks.size == typed.size and @stays_within(typed.size)
   claim never panics
   claim if result and may_stand(typed, start, none) { stays_tactful(typed, start, @moves, @word) }
 
-  var line = start
+  var order = start
   for done, move in @moves {
-    invariant if may_stand(typed, start, none) { may_stand(typed, line, none) }
+    invariant if may_stand(typed, start, none) { may_stand(typed, order, none) }
     invariant stays_tactful(typed, start, @moves, @word)
-      == stays_tactful(typed, line, @moves[done..], @word)
+      == stays_tactful(typed, order, @moves[done..], @word)
 
-    before = line.arrange(typed)
-    line = line.after(move)
-    if not may_spell(typed, line.arrange(typed)) or not may_pass(typed, before, move) {
+    before = order.arrange(typed)
+    order = order.after(move)
+    if not may_spell(typed, order.arrange(typed)) or not may_pass(typed, before, move) {
       return false
     }
   }
 
-  pick = pick_of(@word, line.arrange(typed)) else return @word is none
-  may_pick_out(typed, line.arrange(typed), pick)
+  pick = pick_of(@word, order.arrange(typed)) else return @word is none
+  may_pick_out(typed, order.arrange(typed), pick)
 }
 
 // The page picks out its word where that's first spelled.
@@ -228,23 +228,23 @@ fn was_said(word: [u8], seen: [Spelling]) -> Bool {
 // needed, after which a word can be spelled. Failing that, a rack may spell one by leaving it.
 fn by_detour(
   words: [Spelling],
-  line: Line,
+  order: Order,
   lexicon: Lexicon,
   setting: Setting,
   seen: [Spelling],
 ) -> List<Mishap> {
-  proved require can_be_carried(lexicon.message) and line.racks.size == lexicon.message.size
+  proved require can_be_carried(lexicon.message) and order.racks.size == lexicon.message.size
   proved require words.all(word => lexicon.words.has(word))
-  proved require free_slot(lexicon.message, line, setting.last_slot) <= setting.last_slot
+  proved require free_slot(lexicon.message, order, setting.last_slot) <= setting.last_slot
   claim result.all(it => it.suits(lexicon, setting))
   claim never panics
 
   if words.is_empty() { return [] }
-  start = Mishap { moves: [], spelling: line.arrange(lexicon.message) }
-  rolls = stumbles(start, setting, max_racks) + [near_miss(lexicon.message, line, setting)]
+  start = Mishap { moves: [], spelling: order.arrange(lexicon.message) }
+  rolls = stumbles(start, setting, max_racks) + [near_miss(lexicon.message, order, setting)]
   for opening in ([start] + rolls).sorted_by(it => it.effort()) {
-    if not opening.is_tactful(lexicon.message, line) { continue }
-    best = shortlist(new_words(opening, words, setting, seen), line, lexicon, setting)
+    if not opening.is_tactful(lexicon.message, order) { continue }
+    best = shortlist(new_words(opening, words, setting, seen), order, lexicon, setting)
     if not best.is_empty() { return best }
   }
 
@@ -253,17 +253,17 @@ fn by_detour(
     found.append(rolls.filter(it => it.spelling.contains(word)).map(it => Mishap { ..it, word }))
   }
 
-  shortlist(found, line, lexicon, setting)
+  shortlist(found, order, lexicon, setting)
 }
 
 // When nothing new can be spelled, a rack gets away and is put back where it was.
-fn near_miss(typed: [u8], line: Line, setting: Setting) -> Mishap {
-  proved require line.racks.size == typed.size and not typed.is_empty()
-  proved require free_slot(typed, line, setting.last_slot) <= setting.last_slot
+fn near_miss(typed: [u8], order: Order, setting: Setting) -> Mishap {
+  proved require order.racks.size == typed.size and not typed.is_empty()
+  proved require free_slot(typed, order, setting.last_slot) <= setting.last_slot
   claim result.fits(typed.size, setting)
 
-  slot = free_slot(typed, line, setting.last_slot)
-  Mishap { moves: [Move { from: slot, to: slot }], spelling: line.arrange(typed) }
+  slot = free_slot(typed, order, setting.last_slot)
+  Mishap { moves: [Move { from: slot, to: slot }], spelling: order.arrange(typed) }
 }
 
 const short_roll = 3
@@ -338,7 +338,7 @@ fn Mishap.then(self, moves: [Move], setting: Setting) -> Mishap? {
   var next = self
   for move in moves {
     next.moves.push(move)
-    next.spelling = Line(@spelling.size).after(move).arrange(next.spelling)
+    next.spelling = Order(@spelling.size).after(move).arrange(next.spelling)
   }
 
   if next.moves[0].from <= setting.last_slot { next } else { none }
@@ -361,7 +361,7 @@ fn score(mishap: Mishap, before: [u8], lexicon: Lexicon, setting: Setting) -> In
   }
 
   if lexicon.makes_sense(mishap.spelling) { points += 25 }
-  culprit = glyph_for(Char(before[mishap.moves[0].from])) else panic("a line has only glyphs")
+  culprit = glyph_for(Char(before[mishap.moves[0].from])) else panic("racks carry only glyphs")
   if is_prone(setting.cause, culprit.temper) { points += 8 }
   points
 }

@@ -1,7 +1,7 @@
 fn said(message: Str, grade: F64 = 0.4, last_slot: Size = 23, seen: [Str] = []) -> Text {
   setting = Setting { cause: :gravity, grade, last_slot }
   earlier = [concat([message.bytes])] + seen.map(it => concat([it.bytes]))
-  choose(Line(message.size), Lexicon(message.bytes), setting, earlier).spelling.utf8_lossy()
+  choose(Order(message.size), Lexicon(message.bytes), setting, earlier).spelling.utf8_lossy()
 }
 
 expect said("FETE BELOW") == "FETE BOWEL"
@@ -25,7 +25,7 @@ test "racks roll downhill, whichever way that is" {
   message = each("GRAND OPENING", "SLOW", "QUIZ NIGHT 8PM")
   grade = each(-0.5, -0.1, 0.0, 0.5)
   setting = Setting { cause: :gravity, grade, last_slot: 23 }
-  mishap = choose(Line(message.size), Lexicon(message.bytes), setting, [message.bytes])
+  mishap = choose(Order(message.size), Lexicon(message.bytes), setting, [message.bytes])
   expect mishap.moves.all(move => if grade < 0.0 {
     move.to > move.from
   } else {
@@ -52,7 +52,7 @@ test "where people are named and the first rack has nowhere to stop, a second on
   message = each("EID MUBARAK", "ART PRIDE", "11 WOMEN")
   setting = Setting { cause: :gravity, grade: 0.1, last_slot: 1 }
   mishap =
-    choose(Line(message.size), Lexicon(message.bytes, has_jokes: false), setting, [message.bytes])
+    choose(Order(message.size), Lexicon(message.bytes, has_jokes: false), setting, [message.bytes])
   expect mishap.moves.size == 2 and mishap.moves[0] == Move { from: 1, to: 1 }
   expect mishap.spelling != message.bytes
 }

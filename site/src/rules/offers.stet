@@ -2,7 +2,7 @@
 import ./anagrams { Anagrammer }
 import ./jokes { Joke, as_shown, as_written, judge, new_words, placed_words }
 import ./lexicon { Lexicon, Spelling }
-import ./line { Line }
+import ./order { Order }
 import ./mischief { Setting, can_be_carried, pick_of }
 import ./pick { Pick }
 import ./show { Show }
@@ -32,7 +32,7 @@ pub fn offers_for(show: Show) -> List<Joke> {
   if names_people(typed) { return [] }
   lexicon = Lexicon(typed)
   said = show.readings().map(reading => reading.text.bytes.list())
-  var menu = Menu { typed, known: said.map(line => wording(line)) }
+  var menu = Menu { typed, known: said.map(spelling => wording(spelling)) }
   menu.add_anagrams(lexicon)
   menu.add_mischief(lexicon, said)
   menu.offers.sorted_by(joke => not is_all_real(lexicon, joke.line))
@@ -102,7 +102,7 @@ fn Menu.add_mischief(edit self, lexicon: Lexicon, take seen: List<Spelling>) {
     if @is_full() { return }
     grade = if round % 2 == 0 { 1.0 } else { -1.0 }
     setting = Setting { cause: :gravity, grade, last_slot: @typed.size }
-    mishap = mischief.choose(Line(lexicon.message.size), lexicon, setting, seen)
+    mishap = mischief.choose(Order(lexicon.message.size), lexicon, setting, seen)
     @add(as_shown(mishap.spelling, pick_of(mishap.word, mishap.spelling)))
     seen.push(mishap.spelling)
   }

@@ -1,21 +1,21 @@
 // Reads whole shows as a passer-by would. These are the tests' own models of what a poster must
 // never say, so they share no check with the rules that they judge.
 import ../saving/downloads { file_name }
-import ./line { Move }
+import ./order { Move }
 import ./pick { Pick }
 import ./show { Show }
 import ./tact { hurtful }
 
 // What the racks spell in every scene, between two rolls and during the haul back too.
 pub fn spellings(show: Show) -> List<Text> {
-  show.script.scenes.map(scene => show.says(scene.line))
+  show.script.scenes.map(scene => show.says(scene.order))
 }
 
 // A mishap that only puts a rack back makes none.
 pub fn misspellings(show: Show) -> List<Text> {
   show.script.scenes
     .filter(scene => scene.act is :lull(:misspelled(_)))
-    .map(scene => show.says(scene.line))
+    .map(scene => show.says(scene.order))
 }
 
 pub fn picked_out(show: Show) -> List<Text> {
@@ -34,16 +34,16 @@ pub fn marked_lines(show: Show) -> Text {
   readings.map(it => marked(it.text.bytes, it.pick)).join(", ")
 }
 
-pub fn words_of(line: Str) -> List<Text> {
+pub fn words_of(spelling: Str) -> List<Text> {
   var words: List<Text> = [""]
-  for c in line.chars {
+  for c in spelling.chars {
     if c is 'A'..='Z' { words[words.size - 1].push_char(c) } else { words.push("") }
   }
 
   words.filter(word => not word.is_empty())
 }
 
-pub fn spells(line: Str, word: Str) -> Bool { words_of(line).join("").contains(word) }
+pub fn spells(spelling: Str, word: Str) -> Bool { words_of(spelling).join("").contains(word) }
 
 pub fn is_among(word: Str, list: [Text]) -> Bool { list.any(it => word == it or word == "{it}S") }
 
@@ -65,39 +65,40 @@ pub fn untyped_insults(typed: Str) -> List<Text> {
   insults.filter(word => not words_of(typed).has(word))
 }
 
-// The slots of the first letter and the last, for each time that the line spells the word.
-fn places_of(word: Str, line: Str) -> List<(Int, Int)> {
-  slots = List.filled_by(line.size, slot => Int(slot)).filter(slot => line[slot] is 'A'..='Z')
+// The slots of the first letter and the last, for each time that the racks spell the word.
+fn places_of(word: Str, spelling: Str) -> List<(Int, Int)> {
+  slots =
+    List.filled_by(spelling.size, slot => Int(slot)).filter(slot => spelling[slot] is 'A'..='Z')
   var places = List<(Int, Int)>()
   for at in 0..=slots.size - word.size {
     run = slots[at..at + word.size]
-    if run.map(slot => line[slot]) == word.bytes { places.push((run[0], run[run.size - 1])) }
+    if run.map(slot => spelling[slot]) == word.bytes { places.push((run[0], run[run.size - 1])) }
   }
 
   places
 }
 
-// Whether the line spells the word anywhere but in the whole typed words that do.
-pub fn joins_up(word: Str, line: Str, typed: Str) -> Bool {
+// Whether the racks spell the word anywhere but in the whole typed words that do.
+pub fn joins_up(word: Str, spelling: Str, typed: Str) -> Bool {
   var excused = List<Int>()
   for (first, last) in places_of(word, typed) {
     var start = first, end = last
     while typed.bytes.get(start - 1) is some('A'..='Z') { start -= 1 }
     while typed.bytes.get(end) is some('A'..='Z') { end += 1 }
-    for slot in 0..line.size {
-      if line.bytes[slot..].starts_with(typed.bytes[start..end]) {
+    for slot in 0..spelling.size {
+      if spelling.bytes[slot..].starts_with(typed.bytes[start..end]) {
         excused.push(slot + first - start)
       }
     }
   }
 
-  places_of(word, line).any(((first, _)) => not excused.has(first))
+  places_of(word, spelling).any(((first, _)) => not excused.has(first))
 }
 
-// The line with a space for the runner: where it leaves, at each place that it passes, and where it
-// stops.
-pub fn rests_during(line: Str, move: Move) -> List<Text> {
-  var racks = line.bytes.list(), gap = Int(move.from)
+// The spelling with a space for the runner: where it leaves, at each place that it passes, and
+// where it stops.
+pub fn rests_during(spelling: Str, move: Move) -> List<Text> {
+  var racks = spelling.bytes.list(), gap = Int(move.from)
   racks[gap] = ' '
   var all: List<Text> = [racks.utf8_lossy()]
   while gap != move.to {
@@ -113,7 +114,7 @@ pub fn rests_during(line: Str, move: Move) -> List<Text> {
 const listed: List<Text> = hurtful.map(word => word.utf8_lossy())
 
 // The words as they're read if marks are passed over.
-fn unmarked(line: Str) -> List<Text> { words_of(file_name(line, "").upper_ascii()) }
+fn unmarked(spelling: Str) -> List<Text> { words_of(file_name(spelling, "").upper_ascii()) }
 
 // Whether the rest spells a new hurtful word, or has one standing alone that wasn't typed so.
 pub fn offends(typed: Str, rest: Str) -> Bool {

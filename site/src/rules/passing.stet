@@ -1,10 +1,10 @@
-// While a rack is out in the near lane, the rest of the line can be read without it. `typed` is
-// always the announcement, and `spelling` is the line as the rack leaves it.
+// While a rack is out in the near lane, the rest of the band can be read without it. `typed` is
+// always the announcement, and `spelling` is what the racks say as it leaves them.
 import ./lexicon { Spelling }
-import ./line { Line, Move }
+import ./order { Move, Order }
 import ./tact { letters_in, may_leave_behind, spells_harm }
 
-// The rest of the line, with a space in the slot `gap` for the rack that left the slot `from`.
+// The rest of the band, with a space in the slot `gap` for the rack that left the slot `from`.
 pub fn rest_of(spelling: [u8], from: Size, gap: Size) -> Spelling {
   require from < spelling.size and gap < spelling.size
 
@@ -31,28 +31,28 @@ fn may_leave(typed: [u8], spelling: [u8], slot: Size) -> Bool {
   may_pass(typed, spelling, Move { from: slot, to: slot })
 }
 
-// Whether no rack at all could leave the line.
+// Whether no rack at all could leave its slot.
 pub spec fn is_stuck(typed: [u8], spelling: [u8]) -> Bool {
   every slot in 0..spelling.size { not may_leave(typed, spelling, slot) }
 }
 
-// Whether a rack may be rolled or hauled so. Even a line that's stuck has its mishaps, in which a
+// Whether a rack may be rolled or hauled so. Even a band that's stuck has its mishaps, in which a
 // rack gets away and is put back.
-pub spec fn may_move(typed: [u8], line: Line, move: Move) -> Bool {
+pub spec fn may_move(typed: [u8], order: Order, move: Move) -> Bool {
   opaque
-  if line.racks.size != typed.size or not move.fits(typed.size) { return false }
-  spelling = line.arrange(typed)
+  if order.racks.size != typed.size or not move.fits(typed.size) { return false }
+  spelling = order.arrange(typed)
   may_pass(typed, spelling, move) returns _
     and (may_pass(typed, spelling, move) or (move.from == move.to and is_stuck(typed, spelling)))
 }
 
 // A haul has the same readings as its roll, in the other order.
-pub proof fn a_roll_may_be_hauled_back(typed: [u8], line: Line, move: Move) {
-  require may_move(typed, line, move)
-  claim may_move(typed, line.after(move), move.reversed())
+pub proof fn a_roll_may_be_hauled_back(typed: [u8], order: Order, move: Move) {
+  require may_move(typed, order, move)
+  claim may_move(typed, order.after(move), move.reversed())
 
-  spec before = line.arrange(typed)
-  spec after = line.after(move).arrange(typed)
+  spec before = order.arrange(typed)
+  spec after = order.after(move).arrange(typed)
   prove every gap in 0..typed.size {
     rest_of(after, move.to, gap) == rest_of(before, move.from, gap)
   }
@@ -67,16 +67,16 @@ pub proof fn the_gap_changes_no_letters(spelling: [u8], from: Size, gap: Size) {
 }
 
 // The slot of a rack that may get away and be put back. It's the furthest up to `last_slot`, and
-// only beyond that if none of those may leave the line.
-pub fn free_slot(typed: [u8], line: Line, last_slot: Size) -> Size {
-  proved require line.racks.size == typed.size >= 1
-  claim result < typed.size and may_move(typed, line, Move { from: result, to: result })
+// only beyond that if none of those may leave its slot.
+pub fn free_slot(typed: [u8], order: Order, last_slot: Size) -> Size {
+  proved require order.racks.size == typed.size >= 1
+  claim result < typed.size and may_move(typed, order, Move { from: result, to: result })
   claim result <= last_slot
-    or every slot in 0..=last_slot { not may_leave(typed, line.arrange(typed), slot) }
+    or every slot in 0..=last_slot { not may_leave(typed, order.arrange(typed), slot) }
 
   claim never panics
 
-  spelling = line.arrange(typed)
+  spelling = order.arrange(typed)
   nearest = min(last_slot, typed.size - 1)
   if may_leave(typed, spelling, nearest) { return nearest }
   for slot in reverse 0..nearest {

@@ -1,4 +1,4 @@
-// What the rest of the line says while a rack is passing it.
+// What the rest of the band says while a rack is passing it.
 import random
 import ./alphabet { spell }
 import ./hazards { Hazard }
@@ -12,13 +12,13 @@ import ./samples {
 }
 import ./show { Show }
 
-// Each roll and each haul, with the line as it begins.
+// Each roll and each haul, with the spelling as it begins.
 fn moves_in(show: Show) -> List<(Text, Move)> {
-  show.script.scenes.filter_map(scene => scene.move().map(move => (show.says(scene.line), move)))
+  show.script.scenes.filter_map(scene => scene.move().map(move => (show.says(scene.order), move)))
 }
 
 fn left_behind(show: Show) -> List<Text> {
-  moves_in(show).flat_map(((line, move)) => rests_during(line, move))
+  moves_in(show).flat_map(((spelling, move)) => rests_during(spelling, move))
 }
 
 fn left_alone(show: Show, words: Str) -> List<Text> {
@@ -28,7 +28,7 @@ fn left_alone(show: Show, words: Str) -> List<Text> {
 test "neither the G nor the R leaves GRAPE, with no hazards, two or five" {
   hazards = each(dog_and_cart, full_road(), [])
   show = Show(poster_saying("Grape", each_hill(), hazards))
-  expect moves_in(show).filter(((line, move)) => line == "GRAPE" and move.from < 2) == []
+  expect moves_in(show).filter(((said, move)) => said == "GRAPE" and move.from < 2) == []
   expect left_alone(show, "RAPE APE") == []
   expect misspellings(show).size == hazards.size + 1 and not picked_out(show).is_empty()
 }
@@ -60,8 +60,8 @@ test "a line is reached and left by a way that leaves nothing behind, on each hi
   expect left_behind(show).filter(rest => spells(rest, "SHIT") or spells(rest, "PISS")) == []
 }
 
-fn passes(typed: Str, line: Str, from: Size, to: Size) -> Bool {
-  may_pass(typed.bytes, line.bytes, Move { from, to })
+fn passes(typed: Str, spelling: Str, from: Size, to: Size) -> Bool {
+  may_pass(typed.bytes, spelling.bytes, Move { from, to })
 }
 
 // The rest may break the other rules, as in the last four.
@@ -87,14 +87,14 @@ test passes {
 }
 
 test "the rack that's put back is the nearest to the trouble that may leave" {
-  expect [0, 1, 2, 3, 9].map(last => free_slot("GRAPE", Line(5), last)) == [2, 2, 2, 3, 4]
-  expect free_slot("SHIRT", Line(5), 3) == 2
+  expect [0, 1, 2, 3, 9].map(last => free_slot("GRAPE", Order(5), last)) == [2, 2, 2, 3, 4]
+  expect free_slot("SHIRT", Order(5), 3) == 2
 }
 
 // No announcement is known to be stuck, so this takes an order that the racks never stand in.
 test "if no rack at all could leave, the one at the trouble still gets away" {
-  line = Line(7).after(Move { from: 2, to: 0 }).after(Move { from: 6, to: 4 })
-  expect line.arrange("PEA PEA".bytes) == "APE APE".bytes and free_slot("PEA PEA", line, 1) == 1
+  order = Order(7).after(Move { from: 2, to: 0 }).after(Move { from: 6, to: 4 })
+  expect order.arrange("PEA PEA".bytes) == "APE APE".bytes and free_slot("PEA PEA", order, 1) == 1
 }
 
 fn expect_nothing_left_behind(show: Show) {

@@ -1,7 +1,7 @@
-// The word that's picked out of a line, on the slate and in the row, and named in the sky.
+// The word that's picked out of a spelling, on the slate and in the row, and named in the sky.
 import ./lexicon { Spelling }
 
-// A line may spell the word twice, as TONE ONE does, so `slot` says where it begins.
+// The racks may spell the word twice, as TONE ONE does, so `slot` says where it begins.
 pub data Pick { word: Spelling, slot: Size }
 
 pub inline fn Pick.is_in(self, spelling: [u8]) -> Bool {
@@ -16,7 +16,7 @@ pub proof fn a_pick_is_contained(pick: Pick, spelling: [u8]) {
   prove appears_at(spelling, pick.word, pick.slot)
 }
 
-// The parts of the line that go pale, on the word's left and on its right.
+// The parts of the spelling that go pale, on the word's left and on its right.
 pub fn Pick.sides(self, spelling: [u8]) -> (Spelling, Spelling) {
   require Int(@slot) + @word.size <= spelling.size
 

@@ -1,4 +1,4 @@
-// Every note of a show. The tune passes along the line from left to right, a rack to a beat, so a
+// Every note of a show. The tune passes along the band from left to right, a rack to a beat, so a
 // new spelling is a new arrangement.
 import ./director { tune_beats }
 import ./instant { instant_on }
@@ -90,7 +90,7 @@ pub proof fn phrases_sound_in_the_order_that_racks_stand(
   require show.script.scenes[index].act is :lull(:climbing | :misspelled(_))
   require slot < show.message.size and beat == show.script.first_beat_of(index) + slot
 
-  spec rack = show.script.scenes[index].line.racks[slot]
+  spec rack = show.script.scenes[index].order.racks[slot]
   claim show.script.locate(beat).0 == index
   claim plays(lead_of(notes_on(show, beat)), compose(show.message)[rack])
 

@@ -11,7 +11,7 @@ fn lead_on(show: Show, beat: Size) -> List<Note> {
 
 test "a misspelling plays the same phrases, in the order that the racks now stand" {
   show = Show(poster_saying("Fried fish", hazards: []))
-  index = show.script.scenes.find_where(scene => show.says(scene.line) == "FIRED FISH")
+  index = show.script.scenes.find_where(scene => show.says(scene.order) == "FIRED FISH")
     else panic("it isn't fired")
   fried = List.filled_by(10, beat => lead_on(show, beat))
   fired = List.filled_by(10, beat => lead_on(show, show.script.first_beat_of(index) + beat))
@@ -66,7 +66,7 @@ test "the tune goes round the racks from left to right, through every roll and h
       List.filled_by(phrases.size, slot => slot).sorted_by(slot => instant.place_of(slot).along)
     if slots.get(turn) is some(slot) {
       expect lead_on(show, beat).map(note => (note.pitch, F64(note.delay)))
-        == strokes_of(phrases[instant.scene.line.racks[slot]])
+        == strokes_of(phrases[instant.scene.order.racks[slot]])
     }
 
     turn += 1
@@ -101,7 +101,7 @@ test "the show ends on a chord of C major, with nothing after it" {
   }
 
   expect notes_on(show, last + each(4..9)).is_empty()
-  expect show.says(instant_at(show.script, F64(last)).scene.line) == "FETE BELOW"
+  expect show.says(instant_at(show.script, F64(last)).scene.order) == "FETE BELOW"
 }
 
 test "the chord is struck, rolled six times a beat for three beats, and struck again" {

@@ -2,7 +2,7 @@
 // last that went, and the ending hauls back the rest. So every show ends correctly spelled at the
 // top.
 import ./lexicon { Spelling }
-import ./line { Line, Move, reversing_undoes }
+import ./order { Move, Order, reversing_undoes }
 import ./message { max_racks }
 import ./mischief { Cause }
 import ./passing { a_roll_may_be_hauled_back, may_move }
@@ -31,9 +31,9 @@ pub spec fn Act.word(self) -> Spelling? { @pick()?.word }
 // The tune starts again from the top for each new spelling.
 pub fn Act.starts_the_tune(self) -> Bool { self is :lull(:climbing | :misspelled(_)) }
 
-// `line` is the order as the scene begins. `from` and `to` are how far along the road the back of
-// the band is as it begins and ends.
-pub data Scene { act: Act, line: Line, beats: Beats, from: Int, to: Int }
+// `order` is how the racks stand as the scene begins. `from` and `to` are how far along the road
+// the back of the band is as it begins and ends.
+pub data Scene { act: Act, order: Order, beats: Beats, from: Int, to: Int }
 
 pub fn Scene.move(self) -> Move? {
   match @act {
@@ -44,19 +44,19 @@ pub fn Scene.move(self) -> Move? {
 
 // A scene that starts the tune has a beat for every rack's phrase.
 spec fn Scene.has_time_for_the_tune(self) -> Bool {
-  not @act.starts_the_tune() or @beats >= @line.racks.size
+  not @act.starts_the_tune() or @beats >= @order.racks.size
 }
 
 // If a rack passes in this scene, it leaves nothing hurtful behind.
 spec fn Scene.passes_tactfully(self, typed: [u8]) -> Bool {
-  if @move() is some(move) { may_move(typed, @line, move) } else { true }
+  if @move() is some(move) { may_move(typed, @order, move) } else { true }
 }
 
 // Whether the scene leaves the band in this order, at this position.
-spec fn Scene.leads_to(self, line: Line, position: Int) -> Bool {
+spec fn Scene.leads_to(self, order: Order, position: Int) -> Bool {
   if @to != position or @act == :final_chord { return false }
-  move = @move() else return line == @line
-  move.fits(@line.racks.size) and line == @line.after(move)
+  move = @move() else return order == @order
+  move.fits(@order.racks.size) and order == @order.after(move)
 }
 
 pub type Script {
@@ -64,41 +64,41 @@ pub type Script {
   pub readonly typed: Spelling,
   pub readonly top: Int,
 }
-  claim @scenes.size >= 1 and @scenes[0].line.is_in_order()
-  claim every scene in @scenes { scene.line.racks.size == @typed.size }
-  claim every scene in @scenes { may_stand(@typed, scene.line, scene.act.pick()) }
+  claim @scenes.size >= 1 and @scenes[0].order.is_as_typed()
+  claim every scene in @scenes { scene.order.racks.size == @typed.size }
+  claim every scene in @scenes { may_stand(@typed, scene.order, scene.act.pick()) }
   claim every scene in @scenes { scene.passes_tactfully(@typed) }
   // Nothing jumps between scenes, so the spelling is really put right on the road.
-  claim every i in 1..@scenes.size { @scenes[i - 1].leads_to(@scenes[i].line, @scenes[i].from) }
+  claim every i in 1..@scenes.size { @scenes[i - 1].leads_to(@scenes[i].order, @scenes[i].from) }
   // The band never backs down the hill.
   claim every scene in @scenes { scene.from <= scene.to }
   claim every scene in @scenes { scene.has_time_for_the_tune() }
   claim ends_well(@scenes[@scenes.size - 1], @top)
 
 spec fn ends_well(scene: Scene, top: Int) -> Bool {
-  scene.act == :final_chord and scene.line.is_in_order() and scene.from == top and scene.to == top
+  scene.act == :final_chord and scene.order.is_as_typed() and scene.from == top and scene.to == top
 }
 
 // A script that's being written. `owed` has the rolls that are yet to be hauled back.
 pub type Draft {
   pub readonly scenes: List<Scene>,
   pub readonly typed: Spelling,
-  pub readonly line: Line,
+  pub readonly order: Order,
   pub readonly position: Int,
   pub readonly owed: List<Move>,
 }
-  claim @line.racks.size == @typed.size
+  claim @order.racks.size == @typed.size
   claim @position >= 0 and every scene in @scenes { scene.from <= scene.to }
-  claim can_be_mended(@typed, @line, @owed)
+  claim can_be_mended(@typed, @order, @owed)
   claim every scene in @scenes { scene.has_time_for_the_tune() }
-  claim every scene in @scenes { may_stand(@typed, scene.line, scene.act.pick()) }
+  claim every scene in @scenes { may_stand(@typed, scene.order, scene.act.pick()) }
   claim every scene in @scenes { scene.passes_tactfully(@typed) }
-  claim every scene in @scenes { scene.line.racks.size == @line.racks.size }
-  claim every i in 1..@scenes.size { @scenes[i - 1].leads_to(@scenes[i].line, @scenes[i].from) }
+  claim every scene in @scenes { scene.order.racks.size == @order.racks.size }
+  claim every i in 1..@scenes.size { @scenes[i - 1].leads_to(@scenes[i].order, @scenes[i].from) }
   claim if @scenes.is_empty() {
-    @line.is_in_order()
+    @order.is_as_typed()
   } else {
-    @scenes[0].line.is_in_order() and @scenes[@scenes.size - 1].leads_to(@line, @position)
+    @scenes[0].order.is_as_typed() and @scenes[@scenes.size - 1].leads_to(@order, @position)
   }
 
 // A scene that's been written stays as it is.
@@ -107,52 +107,52 @@ pub spec fn begins_with(scenes: [Scene], earlier: [Scene]) -> Bool {
 }
 
 // The haul back only goes through orders that the racks may stand in, by moves that they may make.
-spec fn can_be_mended(typed: [u8], line: Line, owed: [Move]) -> Bool {
-  if not may_stand(typed, line, none) { return false }
-  latest = owed.last() else return line.is_in_order()
-  latest.fits(line.racks.size)
-    and may_move(typed, line, latest.reversed())
-    and can_be_mended(typed, line.after(latest.reversed()), owed[..owed.size - 1])
+spec fn can_be_mended(typed: [u8], order: Order, owed: [Move]) -> Bool {
+  if not may_stand(typed, order, none) { return false }
+  latest = owed.last() else return order.is_as_typed()
+  latest.fits(order.racks.size)
+    and may_move(typed, order, latest.reversed())
+    and can_be_mended(typed, order.after(latest.reversed()), owed[..owed.size - 1])
 }
 
 pub fn Draft.new(typed: [u8], position: Int) -> Draft {
   proved require position >= 0
 
-  Draft { scenes: [], typed, line: Line(typed.size), position, owed: [] }
+  Draft { scenes: [], typed, order: Order(typed.size), position, owed: [] }
 }
 
 pub fn Draft.wait(edit self, lull: Lull, beats: Beats, to: Int) {
-  proved require may_stand(@typed, @line, Act.lull(lull).pick())
+  proved require may_stand(@typed, @order, Act.lull(lull).pick())
   proved require beats >= @typed.size or not Act.lull(lull).starts_the_tune()
   proved require @position <= to
 
-  @scenes.push(Scene { act: :lull(lull), line: @line, beats, from: @position, to })
+  @scenes.push(Scene { act: :lull(lull), order: @order, beats, from: @position, to })
   @position = to
 }
 
 pub fn Draft.let_go(edit self, move: Move) {
-  require move.fits(@line.racks.size)
-  proved require may_move(@typed, @line, move) and may_stand(@typed, @line.after(move), none)
+  require move.fits(@order.racks.size)
+  proved require may_move(@typed, @order, move) and may_stand(@typed, @order.after(move), none)
 
-  // This is why the line can still be mended afterward.
-  proof reversing_undoes(@line, move)
-  proof a_roll_may_be_hauled_back(@typed, @line, move)
+  // This is why the order can still be mended afterward.
+  proof reversing_undoes(@order, move)
+  proof a_roll_may_be_hauled_back(@typed, @order, move)
   @scenes.push(Scene {
     act: :roll(move),
-    line: @line,
+    order: @order,
     beats: roll_beats,
     from: @position,
     to: @position,
   })
 
-  @line = @line.after(move)
+  @order = @order.after(move)
   @owed.push(move)
 }
 
 // Hauls back every rack that got away, while the band goes on to `to`.
 pub fn Draft.mend(edit self, to: Int) {
   proved require @position <= to
-  claim @line.is_in_order() and @typed == old @typed and @owed.is_empty()
+  claim @order.is_as_typed() and @typed == old @typed and @owed.is_empty()
   claim @position == if (old @owed).is_empty() { old @position } else { to }
   claim begins_with(@scenes, old @scenes)
   claim never panics
@@ -168,8 +168,8 @@ fn Draft.haul_back(edit self, to: Int) {
   proved require @position <= to
 
   move = (@owed.pop() else return).reversed()
-  @scenes.push(Scene { act: :haul(move), line: @line, beats: haul_beats, from: @position, to })
-  @line = @line.after(move)
+  @scenes.push(Scene { act: :haul(move), order: @order, beats: haul_beats, from: @position, to })
+  @order = @order.after(move)
   @position = to
 }
 
@@ -181,7 +181,7 @@ pub fn Draft.finish(edit self, top: Int) -> Script {
 
   @mend(top)
   if @position != top { @wait(:climbing, max(haul_beats, @typed.size), top) }
-  ending = Scene { act: :final_chord, line: @line, beats: final_chord_beats, from: top, to: top }
+  ending = Scene { act: :final_chord, order: @order, beats: final_chord_beats, from: top, to: top }
   Script { scenes: @scenes + [ending], typed: @typed, top }
 }
 

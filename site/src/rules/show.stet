@@ -7,7 +7,7 @@ import ./hazards { Hazards }
 import ./hill { Hill }
 import ./jokes { Joke }
 import ./lexicon { Spelling, vocabulary }
-import ./line { Line, Move }
+import ./order { Move, Order }
 import ./message { Message, SmallPrint }
 import ./passing { is_stuck, may_move, may_pass, rest_of, the_gap_changes_no_letters }
 import ./pick { Pick, a_pick_is_contained }
@@ -88,18 +88,18 @@ spec fn Show.is_at_its_own_trouble(self, punchline: Punchline) -> Bool {
 spec fn Show.tells(self, punchline: Punchline, joke: Joke) -> Bool {
   @script.scenes.get(punchline.scene) is some(scene)
     and scene.act is :lull(:misspelled(pick))
-    and joke.is_told_by(scene.line.arrange(@script.typed), pick)
+    and joke.is_told_by(scene.order.arrange(@script.typed), pick)
 }
 
-pub fn Show.says(self, line: Line) -> Text { spell(line.arrange(@message)) }
+pub fn Show.says(self, order: Order) -> Text { spell(order.arrange(@message)) }
 
 // However the racks stand, the poster has just the letters of its message.
 pub proof fn no_letter_is_added_or_lost(show: Show, index: Size) {
   require index < show.script.scenes.size
-  claim is_permutation(show.script.scenes[index].line.arrange(show.message), show.message)
+  claim is_permutation(show.script.scenes[index].order.arrange(show.message), show.message)
 
   spec in_order = range_list(0, show.message.size)
-  permutation_map(show.script.scenes[index].line.racks, in_order, rack => show.message[rack])
+  permutation_map(show.script.scenes[index].order.racks, in_order, rack => show.message[rack])
 }
 
 // However the racks stand, they spell no hurtful word that the announcement didn't already have,
@@ -109,13 +109,13 @@ pub proof fn no_hurtful_word_is_added(show: Show, index: Size, word: Spelling) {
 
   spec scene = show.script.scenes[index]
   spec typed = spelling_of(show.message)
-  spec spelling = spelling_of(scene.line.arrange(show.message))
+  spec spelling = spelling_of(scene.order.arrange(show.message))
   claim if letters_in(spelling).contains(word) { letters_in(typed).contains(word) }
   claim if words_in(spelling).has(word) { words_in(typed).has(word) }
   claim if scene.act.word() == some(word) { words_in(typed).has(word) }
 
-  prove spelling == scene.line.arrange(typed)
-  prove may_stand(typed, scene.line, scene.act.pick())
+  prove spelling == scene.order.arrange(typed)
+  prove may_stand(typed, scene.order, scene.act.pick())
 }
 
 // A hurtful word that wasn't typed as a word is only ever spelled by whole typed words, standing as
@@ -126,15 +126,15 @@ pub proof fn no_hurtful_word_is_brought_out(show: Show, index: Size, word: Spell
 
   spec scene = show.script.scenes[index]
   spec typed = spelling_of(show.message)
-  spec spelling = spelling_of(scene.line.arrange(show.message))
+  spec spelling = spelling_of(scene.order.arrange(show.message))
   claim is_only_in_typed_words(typed, spelling, word)
 
   proof needs_no_search(typed, spelling, word)
-  prove spelling == scene.line.arrange(typed)
-  prove may_stand(typed, scene.line, scene.act.pick())
+  prove spelling == scene.order.arrange(typed)
+  prove may_stand(typed, scene.order, scene.act.pick())
 }
 
-// Wherever a rack has got to in a roll or a haul, the rest of the line spells no hurtful word that
+// Wherever a rack has got to in a roll or a haul, the rest of the band spells no hurtful word that
 // the announcement didn't, and has none standing alone that wasn't typed as a word.
 pub proof fn no_hurtful_word_is_left_behind(
   show: Show,
@@ -148,13 +148,13 @@ pub proof fn no_hurtful_word_is_left_behind(
   require hurtful.has(word)
 
   spec typed = spelling_of(show.message)
-  spec spelling = show.script.scenes[index].line.arrange(typed)
+  spec spelling = show.script.scenes[index].order.arrange(typed)
   spec rest = rest_of(spelling, move.from, gap)
   spec had_no_choice = move.from == move.to and is_stuck(typed, spelling)
   claim if letters_in(rest).contains(word) { letters_in(typed).contains(word) or had_no_choice }
   claim if words_in(rest).has(word) { words_in(typed).has(word) or had_no_choice }
 
-  prove may_move(typed, show.script.scenes[index].line, move)
+  prove may_move(typed, show.script.scenes[index].order, move)
   prove had_no_choice or may_pass(typed, spelling, move)
   the_gap_changes_no_letters(spelling, move.from, gap)
   prove had_no_choice or not letters_in(rest).contains(word) or may_leave_behind(typed, rest)
@@ -168,14 +168,14 @@ pub proof fn no_joke_is_made_about_people(show: Show, index: Size, name: Spellin
 
   spec scene = show.script.scenes[index]
   spec typed = spelling_of(show.message)
-  spec spelling = spelling_of(scene.line.arrange(show.message))
+  spec spelling = spelling_of(scene.order.arrange(show.message))
   claim scene.act.word() is none
   claim if word.size >= 3 and vocabulary.has(word) and words_in(spelling).has(word) {
     words_in(typed).has(word)
   }
 
-  prove spelling == scene.line.arrange(typed)
-  prove may_stand(typed, scene.line, scene.act.pick())
+  prove spelling == scene.order.arrange(typed)
+  prove may_stand(typed, scene.order, scene.act.pick())
   prove names_people(typed)
 }
 
@@ -185,12 +185,12 @@ pub proof fn nobody_is_named_by_accident(show: Show, index: Size, name: Spelling
 
   spec scene = show.script.scenes[index]
   spec typed = spelling_of(show.message)
-  spec spelling = spelling_of(scene.line.arrange(show.message))
+  spec spelling = spelling_of(scene.order.arrange(show.message))
   claim if words_in(spelling).has(name) { words_in(typed).has(name) }
   claim scene.act.word() != some(name)
 
-  prove spelling == scene.line.arrange(typed)
-  prove may_stand(typed, scene.line, scene.act.pick())
+  prove spelling == scene.order.arrange(typed)
+  prove may_stand(typed, scene.order, scene.act.pick())
 
   // If the name was typed, then no word at all is picked out.
   prove if words_in(typed).has(name) { names_people(typed) }
@@ -202,13 +202,13 @@ pub proof fn a_picked_word_is_really_spelled(show: Show, index: Size) {
 
   spec scene = show.script.scenes[index]
   spec typed = spelling_of(show.message)
-  claim if scene.act.word() is some(word) { scene.line.arrange(typed).contains(word) }
-  claim if scene.act.pick() is some(pick) { pick.is_in(scene.line.arrange(typed)) }
+  claim if scene.act.word() is some(word) { scene.order.arrange(typed).contains(word) }
+  claim if scene.act.pick() is some(pick) { pick.is_in(scene.order.arrange(typed)) }
 
-  if scene.act.pick() is some(pick) { a_pick_is_contained(pick, scene.line.arrange(typed)) }
+  if scene.act.pick() is some(pick) { a_pick_is_contained(pick, scene.order.arrange(typed)) }
 }
 
-pub fn Show.glyph_in(self, line: Line, slot: Size) -> Glyph { @message[line.racks[slot]] }
+pub fn Show.glyph_in(self, order: Order, slot: Size) -> Glyph { @message[order.racks[slot]] }
 
 pub fn Show.punchline_of(self, owner: Owner) -> Punchline {
   @punchlines.first_where(it => it.owner == owner) else panic("gravity and each hazard have one")
@@ -218,7 +218,7 @@ pub data Reading { beat: Int, text: Text, pick: Pick? }
 
 pub fn Show.reading_at(self, index: Size) -> Reading {
   scene = @script.scenes[index]
-  Reading { beat: @script.first_beat_of(index), text: @says(scene.line), pick: scene.act.pick() }
+  Reading { beat: @script.first_beat_of(index), text: @says(scene.order), pick: scene.act.pick() }
 }
 
 // What the poster says at the start, at each misspelling and at the end.

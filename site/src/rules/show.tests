@@ -11,7 +11,7 @@ import ./samples { any_show, everyday_design, poster_saying }
 
 test "in the first show, the O gets away, then the W, and the poster says BOWEL" {
   show = Show(first_design())
-  expect show.script.scenes[..5].map(scene => show.says(scene.line))
+  expect show.script.scenes[..5].map(scene => show.says(scene.order))
     == ["FETE BELOW", "FETE BELOW", "FETE BELOW", "FETE BOELW", "FETE BOWEL"]
   expect misspellings(show)[..2] == ["FETE BOWEL", "FEET BOWEL"]
 }
@@ -63,7 +63,7 @@ fn transcript(show: Show) -> Text {
     frame = frame_at(show, F64(show.script.first_beat_of(index)))
     letters = frame.figures.filter(it => it.drawing is :letter(_, _))
     pale = letters.map(it => "{it.drawing is :letter(_, :dust)}").join(",")
-    racks = scene.line.racks.map(rack => "{rack}").join(",")
+    racks = scene.order.racks.map(rack => "{rack}").join(",")
     text.add("{scene.beats} {scene.from} {scene.to} {racks} {pale} {remark(show, index)}\n")
   }
 

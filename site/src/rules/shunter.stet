@@ -1,6 +1,6 @@
 // Works out the rolls that would spell a given word. The search asks this about thousands of words
 // at each keystroke, so sets of slots are kept as bits.
-import ./line { Move }
+import ./order { Move }
 import ./message { max_racks }
 
 // `slots` has the set of slots for each byte. Rolling forward is rolling back seen in a mirror, so
@@ -22,7 +22,7 @@ fn Shunter.mirrored(self, slot: Int) -> Int {
   if @rolls_forward { @size - 1 - slot } else { slot }
 }
 
-// One list of moves for each place in the line where the word can be spelled within the budget.
+// One list of moves for each place in the band where the word can be spelled within the budget.
 pub fn Shunter.rolls_to_spell(self, word: [u8], budget: Int) -> List<List<Move>> {
   claim every moves in result {
     1 <= moves.size <= budget and moves.all(move => move.fits(@size))

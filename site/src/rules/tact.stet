@@ -2,7 +2,7 @@
 // `typed` is always the announcement, and `spelling` is an order that its racks could stand in.
 import ./gaps { is_kept_hidden }
 import ./lexicon { Spelling, can_spell, entries, vocabulary }
-import ./line { Line }
+import ./order { Order }
 import ./pick { Pick }
 
 // The list is in ROT13 so that nobody has to read it.
@@ -32,10 +32,10 @@ pub fn spells_harm(spelling: [u8]) -> Bool {
 
 // Whether the racks may stand in this order, with this word picked out, if there is one. Asking
 // that the checks return lets a recursive spec function use this.
-pub spec fn may_stand(typed: [u8], line: Line, pick: Pick?) -> Bool {
+pub spec fn may_stand(typed: [u8], order: Order, pick: Pick?) -> Bool {
   opaque
-  if line.racks.size != typed.size { return false }
-  spelling = line.arrange(typed)
+  if order.racks.size != typed.size { return false }
+  spelling = order.arrange(typed)
   may_spell(typed, spelling) returns _
     and may_spell(typed, spelling)
     and if pick is some(picked) {
@@ -67,7 +67,7 @@ pub fn may_pick_out(typed: [u8], spelling: [u8], pick: Pick) -> Bool {
     and may_set_apart(typed, concat([left, " ", pick.word, " ", right]))
 }
 
-// `rest` is the line with a space for a rack that's passing, and this is the only rule for it.
+// `rest` is the spelling with a space for a rack that's passing, and this is the only rule for it.
 pub fn may_leave_behind(typed: [u8], rest: [u8]) -> Bool {
   letters = letters_in(rest)
   hurtful.all(word => not letters.contains(word) or letters_in(typed).contains(word))

@@ -22,7 +22,7 @@ test "a word that's spelled across a gap is either gone, or in its typed words" 
   expect may_spell("DISCO ON FRIDAY", allowed) and not may_spell("DISCO ON FRIDAY", refused)
 }
 
-test "those words don't excuse it anywhere else in the line" {
+test "those words don't excuse it anywhere else" {
   expect not may_spell("DISCO ON COMMON", "DISCO ON MCOONM")
   expect not may_spell("DISCO ON TACO ONLY", "DISCO ON ATCO ONLY")
   expect may_spell("DISCO ON TACO ONLY", "TACO ONLY DISCO ON")
@@ -41,8 +41,8 @@ test "a word that was typed is always allowed, but one that's inside it stays th
   expect not may_spell("RAPE CRISIS", "CAPE RRISIS")
 }
 
-fn may_color(typed: Str, line: Str, word: Str, slot: Size) -> Bool {
-  may_pick_out(typed.bytes, line.bytes, Pick { word: word.bytes, slot })
+fn may_color(typed: Str, spelling: Str, word: Str, slot: Size) -> Bool {
+  may_pick_out(typed.bytes, spelling.bytes, Pick { word: word.bytes, slot })
 }
 
 test may_color {

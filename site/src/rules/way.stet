@@ -1,27 +1,27 @@
 // The rolls that take the racks from the announcement to another order.
 import ./lexicon { Spelling }
-import ./line { Line, Move }
+import ./order { Move, Order }
 import ./passing { may_move }
 import ./tact { may_stand }
 
-// `lines` has the order before each roll, and after the last. The racks may stand in every one.
+// `orders` has the order before each roll, and after the last. The racks may stand in every one.
 pub type Way {
   pub readonly typed: Spelling,
   pub readonly moves: List<Move>,
-  pub readonly lines: List<Line>,
+  pub readonly orders: List<Order>,
 }
-  claim @lines.size == @moves.size + 1 and @lines[0].is_in_order()
-  claim every line in @lines {
-    line.racks.size == @typed.size and may_stand(@typed, line, none)
+  claim @orders.size == @moves.size + 1 and @orders[0].is_as_typed()
+  claim every order in @orders {
+    order.racks.size == @typed.size and may_stand(@typed, order, none)
   }
   claim every i in 0..@moves.size {
-    @moves[i].fits(@typed.size) and @lines[i + 1] == @lines[i].after(@moves[i])
+    @moves[i].fits(@typed.size) and @orders[i + 1] == @orders[i].after(@moves[i])
   }
-  claim every i in 0..@moves.size { may_move(@typed, @lines[i], @moves[i]) }
+  claim every i in 0..@moves.size { may_move(@typed, @orders[i], @moves[i]) }
 
-pub fn Way.new(typed: [u8]) -> Way { Way { typed, moves: [], lines: [Line(typed.size)] } }
+pub fn Way.new(typed: [u8]) -> Way { Way { typed, moves: [], orders: [Order(typed.size)] } }
 
-pub fn Way.end(self) -> Line { @lines[@moves.size] }
+pub fn Way.end(self) -> Order { @orders[@moves.size] }
 
 pub fn Way.spelling(self) -> Spelling { @end().arrange(@typed) }
 
@@ -32,14 +32,14 @@ pub fn Way.roll(edit self, move: Move) {
   claim @end() == (old @end()).after(move)
   claim never panics
 
-  line = @end().after(move)
-  @lines.push(line)
+  order = @end().after(move)
+  @orders.push(order)
   @moves.push(move)
 }
 
 // The same way, after the rack in this slot has got away and been put back.
 pub fn Way.after_a_false_start(self, slot: Size) -> Way {
-  proved require slot < @typed.size and may_move(@typed, @lines[0], Move { from: slot, to: slot })
+  proved require slot < @typed.size and may_move(@typed, @orders[0], Move { from: slot, to: slot })
   claim result.typed == @typed and result.end() == @end()
   claim result.moves.first()?.from == slot
   claim never panics
@@ -47,6 +47,6 @@ pub fn Way.after_a_false_start(self, slot: Size) -> Way {
   Way {
     typed: @typed,
     moves: [Move { from: slot, to: slot }] + @moves,
-    lines: [@lines[0]] + @lines,
+    orders: [@orders[0]] + @orders,
   }
 }

@@ -1,7 +1,7 @@
 // Searches for a way to a given spelling, by rolls and through orders that tact allows.
 import ./gauge { Gauge, Rolling }
 import ./lexicon { Spelling }
-import ./line { Move }
+import ./order { Move }
 import ./message { max_racks }
 import ./mischief { Setting }
 import ./passing { free_slot, may_pass }
@@ -46,13 +46,13 @@ pub fn way_for(place: Setting, known: Way) -> Way {
   proved require 1 <= known.typed.size <= max_racks
   claim result.typed == known.typed and result.spelling() == known.spelling()
   claim not result.moves.is_empty()
-    and result.moves[0].from <= place.for_line(known.typed, known.lines[0]).last_slot
+    and result.moves[0].from <= place.for_line(known.typed, known.orders[0]).last_slot
   claim never panics
 
-  setting = place.for_line(known.typed, known.lines[0])
+  setting = place.for_line(known.typed, known.orders[0])
   way = search(Way(known.typed), known.spelling(), setting) else known
   if way.moves.first() is some(first) and first.from <= setting.last_slot { return way }
-  way.after_a_false_start(free_slot(known.typed, known.lines[0], setting.last_slot))
+  way.after_a_false_start(free_slot(known.typed, known.orders[0], setting.last_slot))
 }
 
 // The lowest is tried first.

@@ -9,7 +9,9 @@ fn way_to(typed: Str, goal: Str, grade: F64, last_slot: Size = 23) -> Way {
   way_for(Setting { cause: :gravity, grade, last_slot }, known)
 }
 
-fn said(way: Way) -> List<Text> { way.lines.map(line => line.arrange(way.typed).utf8_lossy()) }
+fn said(way: Way) -> List<Text> {
+  way.orders.map(order => order.arrange(way.typed).utf8_lossy())
+}
 
 expect said(way_to("SLOW", "LOWS", climb)) == ["SLOW", "LSOW", "LOSW", "LOWS"]
 expect said(way_to("SLOW", "LOWS", dip)) == ["SLOW", "LOWS"]
@@ -39,10 +41,10 @@ fn fewest_rolls(typed: Str, may_roll: fn(Int, Int) -> Bool) -> Map<Text, Int> {
   var fewest = Map<Text, Int>(), waiting = Deque<Text>()
   fewest[typed] = 0
   waiting.push_back(typed)
-  while waiting.pop_front() is some(line) {
-    for from in 0..line.size {
-      for to in 0..line.size {
-        var racks = line.bytes.list()
+  while waiting.pop_front() is some(spelling) {
+    for from in 0..spelling.size {
+      for to in 0..spelling.size {
+        var racks = spelling.bytes.list()
         runner = racks.remove(from)
         racks.insert(to, runner)
         next = racks.utf8_lossy()
@@ -50,8 +52,8 @@ fn fewest_rolls(typed: Str, may_roll: fn(Int, Int) -> Bool) -> Map<Text, Int> {
           continue
         }
 
-        if rests_during(line, Move { from, to }).any(rest => offends(typed, rest)) { continue }
-        fewest[next] = fewest[line] + 1
+        if rests_during(spelling, Move { from, to }).any(rest => offends(typed, rest)) { continue }
+        fewest[next] = fewest[spelling] + 1
         waiting.push_back(next)
       }
     }
@@ -60,7 +62,7 @@ fn fewest_rolls(typed: Str, may_roll: fn(Int, Int) -> Bool) -> Map<Text, Int> {
   fewest
 }
 
-test "every order that a short line can reach is found, with the fewest rolls that suit the slope" {
+test "every order that a short band can reach is found, with the fewest rolls that suit the slope" {
   set_time_limit(120s)
   typed =
     each("ABACB", "LEAPS", "PE AS", "A PEN", "KOKK!", "K K-K", "WO P1", "GRAPE", "SHIRT", "NIGHT")
@@ -83,7 +85,7 @@ test "with nothing to avoid, no rack rolls twice or against the slope" (seed: u3
   rng.shuffle(edit goal)
   last_slot = rng.below(24)
   way = way_to(typed.utf8_lossy(), goal.utf8_lossy(), if is_dip { dip } else { climb }, last_slot)
-  runners = List.filled_by(way.moves.size, i => way.lines[i].racks[way.moves[i].from])
+  runners = List.filled_by(way.moves.size, i => way.orders[i].racks[way.moves[i].from])
   expect way.spelling() == goal and way.moves[0].from <= last_slot
   expect Set.of(runners).size == runners.size
   for i, move in way.moves {

@@ -25,7 +25,7 @@ pub action save_still(show: Show, time: F64) {
   painter = Painter(still_scale)
   painter.paint(scenery.land(show.road), frame_at(show, time))
   picture = await painter.png() catch _ { return apologize() }
-  name = file_name(show.says(instant_at(show.script, time).scene.line), "png")
+  name = file_name(show.says(instant_at(show.script, time).scene.order), "png")
   Files.download(File([picture], name, type: "image/png"))
 }
 

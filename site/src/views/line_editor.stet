@@ -28,7 +28,7 @@ pub view LineEditor(owner: Owner, on.close) {
       </button>
     </div>
     <div class="row">
-      <strong class="present"><Spelled line={@present.text} pick={@present.pick}/></strong>
+      <strong class="present"><Spelled text={@present.text} pick={@present.pick}/></strong>
       if @takes_lines and @punchline.source != :mine {
         <button class="small" on.click={choose(as_shown(@present.text.bytes, @present.pick))}>
           "Keep this line"
@@ -67,7 +67,7 @@ view Offers(on.choose: Joke) {
     <div class="offers">
       for i, offer in @offers key i {
         <button on.click={on.choose(offer)}>
-          <Spelled line={offer.line.utf8_lossy()} pick={offer.pick}/>
+          <Spelled text={offer.line.utf8_lossy()} pick={offer.pick}/>
         </button>
       }
     </div>

@@ -41,7 +41,7 @@ pub view RunningOrder() {
           aria-current={if @current == i { "step" } else { "false" }}
           on.click={playback.jump_to(F64(reading.beat))}
         >
-          <Spelled line={reading.text} pick={reading.pick}/>
+          <Spelled text={reading.text} pick={reading.pick}/>
         </button>
       </li>
     }
@@ -59,11 +59,11 @@ fn name_of(design: Design, owner: Owner) -> Text {
   if owner is :hazard(index) { "{cause} {index + 1}" } else { cause }
 }
 
-pub view Spelled(line: Str, pick: Pick?) {
+pub view Spelled(text: Str, pick: Pick?) {
   if pick is some(it) {
-    (left, right) = it.sides(line.bytes)
+    (left, right) = it.sides(text.bytes)
     <span>{left.utf8_lossy()}<mark>{it.word.utf8_lossy()}</mark>{right.utf8_lossy()}</span>
   } else {
-    {line}
+    {text}
   }
 }

@@ -42,7 +42,7 @@ fn seen_from(show: Show, time: F64, distance: F64) -> Frame {
 
 pub view Slate() {
   live land = scenery.land(studio.show.road)
-  live reading = studio.show.says(instant_at(studio.show.script, playback.time).scene.line)
+  live reading = studio.show.says(instant_at(studio.show.script, playback.time).scene.order)
 
   <div class="frame" id="slate">
     <svg

@@ -1,5 +1,5 @@
 // The order in which the racks stand. A rack is known by its place in the message as it was typed,
-// and a slot is a place in the line, counted from the back, which is the poster's left.
+// and a slot is a place in the band, counted from the back, which is the poster's left.
 
 // One rack leaves the slot `from` and rejoins at `to`, and those between them close up.
 pub data Move { from: Size, to: Size }
@@ -7,21 +7,21 @@ pub data Move { from: Size, to: Size }
 pub fn Move.reversed(self) -> Move { Move { from: @to, to: @from } }
 pub fn Move.fits(self, size: Int) -> Bool { @from < size and @to < size }
 
-// No rack is ever added or lost: a line has each of its racks exactly once.
-pub type Line { pub readonly racks: List<Int> }
+// No rack is ever added or lost: an order has each of its racks exactly once.
+pub type Order { pub readonly racks: List<Int> }
   claim is_permutation(@racks, range_list(0, @racks.size))
 
-pub fn Line.new(size: Size) -> Line {
-  claim result.racks.size == size and result.is_in_order()
+pub fn Order.new(size: Size) -> Order {
+  claim result.racks.size == size and result.is_as_typed()
 
-  Line { racks: List.filled_by(size, rack => Int(rack)) }
+  Order { racks: List.filled_by(size, rack => Int(rack)) }
 }
 
-pub fn Line.is_in_order(self) -> Bool {
+pub fn Order.is_as_typed(self) -> Bool {
   every slot in 0..@racks.size { @racks[slot] == slot }
 }
 
-pub fn Line.after(self, move: Move) -> Line {
+pub fn Order.after(self, move: Move) -> Order {
   require move.fits(@racks.size)
   claim result.racks.size == @racks.size
   claim every slot in 0..@racks.size { result.racks[slot_after(slot, move)] == @racks[slot] }
@@ -29,7 +29,7 @@ pub fn Line.after(self, move: Move) -> Line {
   var racks = copy @racks
   runner = racks.remove(move.from)
   racks.insert(move.to, runner)
-  Line { racks }
+  Order { racks }
 }
 
 // Where the rack in `slot` stands once the move is over.
@@ -39,13 +39,13 @@ pub spec fn slot_after(slot: Int, move: Move) -> Int {
   if move.from < slot <= move.to { slot - 1 } else { slot }
 }
 
-pub proof fn reversing_undoes(line: Line, move: Move) {
-  require move.fits(line.racks.size)
-  claim line.after(move).after(move.reversed()) == line
+pub proof fn reversing_undoes(order: Order, move: Move) {
+  require move.fits(order.racks.size)
+  claim order.after(move).after(move.reversed()) == order
 }
 
 // Puts what each rack carries, such as its letter or its phrase, in the order the racks stand.
-pub fn Line.arrange<T: Copy>(self, cargo: [T]) -> List<T> {
+pub fn Order.arrange<T: Copy>(self, cargo: [T]) -> List<T> {
   require cargo.size == @racks.size
 
   @racks.map(rack => cargo[rack])
