@@ -7,7 +7,8 @@ import ./order { Move, Order }
 import ./message { max_racks }
 import ./passing { free_slot, may_move, may_pass }
 import ./pick { Pick }
-import ./shunter { Shunter }
+import ./shunter { rolls_to_spell }
+import ./slot_sets { Rolling, SlotSets }
 import ./tact { could_spell_harm, may_pick_out, may_spell, may_stand, names_people }
 
 pub type Cause = gravity | hazard(hazards.Kind)
@@ -21,6 +22,10 @@ pub data Setting {
 }
 
 pub fn Setting.is_downhill(self) -> Bool { @grade < 0.0 }
+
+pub fn Setting.rolling(self) -> Rolling {
+  if @is_downhill() { :forward } else { :back }
+}
 
 // If none of the racks that could meet the trouble may leave, any other may go first.
 pub fn Setting.for_line(self, typed: [u8], order: Order) -> Setting {
@@ -208,11 +213,11 @@ fn new_words(start: Mishap, words: [Spelling], setting: Setting, seen: [Spelling
   )
   claim never panics
 
-  shunter = Shunter(start.spelling, setting.is_downhill())
+  band = SlotSets(start.spelling, setting.rolling())
   var found = List<Mishap>()
   for word in words {
     if was_said(word, seen) { continue }
-    ways = ways_to_spell(word, start, shunter, setting)
+    ways = ways_to_spell(word, start, band, setting)
     found.append(ways.map(mishap => Mishap { ..mishap, word }))
   }
 
@@ -295,29 +300,29 @@ fn with_second_word(mishap: Mishap, lexicon: Lexicon, setting: Setting) -> List<
   var found: List<Mishap> = [mishap]
   first_word = mishap.word else return found
   if mishap.moves.size >= max_moves(setting.grade) { return found }
-  shunter = Shunter(mishap.spelling, setting.is_downhill())
+  band = SlotSets(mishap.spelling, setting.rolling())
   leftovers = mishap.spelling.words().list().filter(word => not lexicon.words.has(word))
   for word, _ in lexicon.words {
     if leftovers.any(letters => is_anagram(letters, word)) {
-      found.append(ways_to_spell(word, mishap, shunter, setting))
+      found.append(ways_to_spell(word, mishap, band, setting))
     }
   }
 
   found.filter(it => it.spelling.contains(first_word))
 }
 
-fn ways_to_spell(word: [u8], start: Mishap, shunter: Shunter, setting: Setting) -> List<Mishap> {
-  proved require start.stays_within(shunter.size)
-  claim result.all(it => it.fits(shunter.size, setting) and it.word == start.word)
+fn ways_to_spell(word: [u8], start: Mishap, band: SlotSets, setting: Setting) -> List<Mishap> {
+  proved require start.stays_within(band.size)
+  claim result.all(it => it.fits(band.size, setting) and it.word == start.word)
   claim never panics
 
   budget = max_moves(setting.grade) - start.moves.size
-  var ways = shunter.rolls_to_spell(word, budget)
+  var ways = rolls_to_spell(word, band, budget)
 
   // The luggage can roll too, which puts a space before the word or after it.
   if not ways.is_empty() or start.spelling.contains(word) {
-    ways.append(shunter.rolls_to_spell(concat([word, " "]), budget))
-    ways.append(shunter.rolls_to_spell(concat([" ", word]), budget))
+    ways.append(rolls_to_spell(concat([word, " "]), band, budget))
+    ways.append(rolls_to_spell(concat([" ", word]), band, budget))
   }
 
   ways.filter_map(moves => start.then(moves, setting))
@@ -338,7 +343,7 @@ fn Mishap.then(self, moves: [Move], setting: Setting) -> Mishap? {
   var next = self
   for move in moves {
     next.moves.push(move)
-    next.spelling = Order(@spelling.size).after(move).arrange(next.spelling)
+    move.apply(edit next.spelling)
   }
 
   if next.moves[0].from <= setting.last_slot { next } else { none }

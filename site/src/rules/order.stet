@@ -7,6 +7,14 @@ pub data Move { from: Size, to: Size }
 pub fn Move.reversed(self) -> Move { Move { from: @to, to: @from } }
 pub fn Move.fits(self, size: Int) -> Bool { @from < size and @to < size }
 
+// Makes the move in a list that has an item for each slot, such as a spelling.
+pub inline fn Move.apply<T>(self, edit items: List<T>) {
+  require @fits(items.size)
+
+  runner = items.remove(@from)
+  items.insert(@to, runner)
+}
+
 // No rack is ever added or lost: an order has each of its racks exactly once.
 pub type Order { pub readonly racks: List<Int> }
   claim is_permutation(@racks, range_list(0, @racks.size))
@@ -27,8 +35,7 @@ pub fn Order.after(self, move: Move) -> Order {
   claim every slot in 0..@racks.size { result.racks[slot_after(slot, move)] == @racks[slot] }
 
   var racks = copy @racks
-  runner = racks.remove(move.from)
-  racks.insert(move.to, runner)
+  move.apply(edit racks)
   Order { racks }
 }
 

@@ -1,10 +1,11 @@
 // Searches for a way to a given spelling, by rolls and through orders that tact allows.
-import ./gauge { Gauge, Rolling }
+import ./gauge { rolls_between }
 import ./lexicon { Spelling }
 import ./order { Move }
 import ./message { max_racks }
 import ./mischief { Setting }
 import ./passing { free_slot, may_pass }
+import ./slot_sets { Rolling, SlotSets }
 import ./tact { hurtful, letters_in, may_spell }
 import ./way { Way }
 
@@ -70,11 +71,11 @@ fn search(take start: Way, goal: [u8], setting: Setting?) -> Way? {
 
   if goal == start.spelling() { return start }
   typed = copy start.typed
-  gauge = Gauge(goal, rolling_in(setting))
+  homes = SlotSets(goal, rolling_in(setting))
   var tried = Set<Spelling>()
   tried.add(start.spelling())
   var ways: List<Way> = [start]
-  var steps = Heap.of(steps_from(ways[0], 0, gauge, setting), comes_first)
+  var steps = Heap.of(steps_from(ways[0], 0, homes, setting), comes_first)
   while tried.size < patience {
     decreases (patience - tried.size, steps.size)
     invariant ways.all(it => it.typed == typed)
@@ -91,7 +92,7 @@ fn search(take start: Way, goal: [u8], setting: Setting?) -> Way? {
     var way = ways[step.way]
     way.roll(step.move)
     if spelling == goal { return way }
-    for next in steps_from(way, ways.size, gauge, setting) {
+    for next in steps_from(way, ways.size, homes, setting) {
       invariant steps.items().all(it => it.way <= ways.size and it.move.fits(typed.size))
 
       steps.push(next, comes_first)
@@ -103,12 +104,9 @@ fn search(take start: Way, goal: [u8], setting: Setting?) -> Way? {
   none
 }
 
-fn rolling_in(setting: Setting?) -> Rolling {
-  place = setting else return :either_way
-  if place.is_downhill() { :forward } else { :back }
-}
+fn rolling_in(setting: Setting?) -> Rolling { setting?.rolling() else :either_way }
 
-fn steps_from(way: Way, index: Size, gauge: Gauge, setting: Setting?) -> List<Step> {
+fn steps_from(way: Way, index: Size, goal: SlotSets, setting: Setting?) -> List<Step> {
   proved require way.typed.size <= max_racks
   claim result.all(it => it.way == index and it.move.fits(way.typed.size))
   claim never panics
@@ -118,19 +116,14 @@ fn steps_from(way: Way, index: Size, gauge: Gauge, setting: Setting?) -> List<St
     for to in 0..way.typed.size {
       if to == from { continue }
       move = Move { from, to }
-      shift(edit spelling, move)
-      rank = rank_of(way.moves, move, gauge.rolls_from(spelling), setting)
-      shift(edit spelling, move.reversed())
+      move.apply(edit spelling)
+      rank = rank_of(way.moves, move, rolls_between(spelling, goal), setting)
+      move.reversed().apply(edit spelling)
       steps.push(Step { rank, way: index, move })
     }
   }
 
   steps
-}
-
-fn shift(edit spelling: Spelling, move: Move) {
-  runner = spelling.remove(move.from)
-  spelling.insert(move.to, runner)
 }
 
 // With no setting, the search just heads for the goal. On a hill, it wants the fewest rolls against
