@@ -1,5 +1,6 @@
 // Finds sets of words that use up an announcement's letters.
-import ./lexicon { Spelling }
+import ./spelling { Spelling }
+import ./lexicon
 
 // How many there are of each letter. `present` has a bit for each, to rule most words out at once.
 data Letters { counts: [Int; 26], present: u32, size: Int }

@@ -10,9 +10,9 @@ import ./order { Move }
 import ./passerby { joins_up, spellings, untyped_insults }
 import ./road { slot_width }
 import ./samples { each_hill, everyday_design, poster_saying, shuffled, touchy_design, with_line }
+import ./sensitive { names_people }
 import ./show { Reading, Show }
 import ./script { Scene }
-import ./tact { names_people }
 
 const dog = Owner.hazard(0)
 

@@ -1,6 +1,6 @@
 // An announcement can spell a word inside a longer one, or across a space, a digit or a mark, where
 // nobody sees it. It stays unseen for as long as the words that spell it stand as they were typed.
-import ./tact { letters_in }
+import ./spelling { letters_in }
 
 // This goes for each stretch of the spelling that has the word, from its first letter to its last.
 pub spec fn is_only_in_typed_words(typed: [u8], spelling: [u8], word: [u8]) -> Bool {

@@ -1,10 +1,12 @@
 // A line that someone has set for a mishap, and whether the poster will say it. `typed` is always
 // the announcement.
 import ./alphabet { capital }
-import ./lexicon { Spelling, vocabulary }
+import ./lexicon { is_listed, vocabulary }
 import ./message { max_racks }
-import ./pick { Pick }
-import ./tact { is_listed, may_pick_out, may_spell, may_stand, names_people, words_in }
+import ./pick { Pick, placed_words }
+import ./sensitive { names_people }
+import ./spelling { Spelling, words_in }
+import ./tact { may_pick_out, may_spell, may_stand }
 import ./way { Way }
 import ./wayfinding { any_way }
 
@@ -31,17 +33,6 @@ fn with_longest_word(typed: [u8], line: [u8]) -> Joke {
 // The line's words that aren't the announcement's, from left to right.
 pub fn new_words(typed: [u8], line: [u8]) -> List<Pick> {
   placed_words(line).filter(it => not words_in(typed).has(it.word))
-}
-
-pub fn placed_words(line: [u8]) -> List<Pick> {
-  var words = List<Pick>(), slot = 0
-  for end in 0..line.size + 1 {
-    if line.get(end) is some('A'..='Z') { continue }
-    if slot < end { words.push(Pick { word: line[slot..end], slot }) }
-    slot = end + 1
-  }
-
-  words
 }
 
 // The announcement may have changed since the word was picked, and now have that word itself.

@@ -1,7 +1,8 @@
 import ./alphabet { Glyph, spell }
 import ./message { read_message }
 import ./passerby { marked }
-import ./tact { hurtful, letters_in }
+import ./sensitive { hurtful }
+import ./spelling { letters_in }
 
 fn objection(typed: Str, text: Str) -> Objection? {
   if judge(typed.bytes, as_written(typed.bytes, text)) is :refused(why) { why } else { none }

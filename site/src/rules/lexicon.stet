@@ -1,4 +1,5 @@
 // The real words that a message's letters could spell.
+import ./spelling { Spelling }
 
 // A word that ends in + may also take an S.
 const unfortunate_words: Str = embed "words/unfortunate.txt"
@@ -12,8 +13,10 @@ pub fn entries(list: Str) -> List<Spelling> {
   list.words().list().map(word => word.bytes.upper_ascii())
 }
 
-// What the racks say in some order, with one byte for each slot.
-pub type Spelling = List<u8>
+// A final S makes no difference.
+pub fn is_listed(word: [u8], list: [Spelling]) -> Bool {
+  list.has(word) or (word.strip_suffix("S") is some(stem) and list.has(stem))
+}
 
 pub type Flavor = ordinary | unfortunate
 

@@ -1,8 +1,8 @@
 import ./design { first_design }
 import ./jokes { as_shown }
 import ./samples { everyday_design, poster_saying, with_line }
+import ./sensitive { names_people }
 import ./show { Show }
-import ./tact { names_people }
 
 test "a link gives back its design" (placed: List<Hazard>, preset: hill.Preset) {
   sent = poster_saying("Fete below", preset, placed.map(it => Hazard { ..it, joke: none }))

@@ -2,14 +2,16 @@
 // only proposes moves, and no choice of moves can lose a letter.
 import ./alphabet { Temper, glyph_for }
 import ./hazards
-import ./lexicon { Flavor, Lexicon, Spelling, is_anagram }
+import ./lexicon { Flavor, Lexicon, is_anagram }
 import ./order { Move, Order }
 import ./message { max_racks }
 import ./passing { free_slot, may_move, may_pass }
 import ./pick { Pick }
+import ./sensitive { could_spell_harm, names_people }
 import ./shunter { rolls_to_spell }
 import ./slot_sets { Rolling, SlotSets }
-import ./tact { could_spell_harm, may_pick_out, may_spell, may_stand, names_people }
+import ./spelling { Spelling }
+import ./tact { may_pick_out, may_spell, may_stand }
 
 pub type Cause = gravity | hazard(hazards.Kind)
 

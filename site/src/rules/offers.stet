@@ -1,12 +1,13 @@
 // Other lines that a mishap could have. This is too slow to run at each keystroke.
 import ./anagrams { Anagrammer }
-import ./jokes { Joke, as_shown, as_written, judge, new_words, placed_words }
-import ./lexicon { Lexicon, Spelling }
+import ./jokes { Joke, as_shown, as_written, judge, new_words }
+import ./lexicon { Lexicon }
 import ./order { Order }
 import ./mischief { Setting, can_be_carried, pick_of }
-import ./pick { Pick }
+import ./pick { Pick, placed_words }
+import ./sensitive { names_people }
 import ./show { Show }
-import ./tact { letters_in, names_people, words_in }
+import ./spelling { Spelling, letters_in, words_in }
 
 const max_offers = 6
 

@@ -3,8 +3,8 @@
 import ../saving/downloads { file_name }
 import ./order { Move }
 import ./pick { Pick }
+import ./sensitive { hurtful }
 import ./show { Show }
-import ./tact { hurtful }
 
 // What the racks spell in every scene, between two rolls and during the haul back too.
 pub fn spellings(show: Show) -> List<Text> {

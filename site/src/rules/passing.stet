@@ -1,8 +1,9 @@
 // While a rack is out in the near lane, the rest of the band can be read without it. `typed` is
 // always the announcement, and `spelling` is what the racks say as it leaves them.
-import ./lexicon { Spelling }
 import ./order { Move, Order }
-import ./tact { letters_in, may_leave_behind, spells_harm }
+import ./sensitive { spells_harm }
+import ./spelling { Spelling, letters_in }
+import ./tact { may_leave_behind }
 
 // The rest of the band, with a space in the slot `gap` for the rack that left the slot `from`.
 pub fn rest_of(spelling: [u8], from: Size, gap: Size) -> Spelling {

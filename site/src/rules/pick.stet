@@ -1,8 +1,15 @@
 // The word that's picked out of a spelling, on the slate and in the row, and named in the sky.
-import ./lexicon { Spelling }
+import ./spelling { Spelling, for_each_word }
 
 // The racks may spell the word twice, as TONE ONE does, so `slot` says where it begins.
 pub data Pick { word: Spelling, slot: Size }
+
+// Each word with its slot, from left to right.
+pub fn placed_words(spelling: [u8]) -> List<Pick> {
+  var words = List<Pick>()
+  for_each_word(spelling, (slot, end) => words.push(Pick { word: spelling[slot..end], slot }))
+  words
+}
 
 pub inline fn Pick.is_in(self, spelling: [u8]) -> Bool {
   end = Int(@slot) + @word.size

@@ -3,10 +3,11 @@ import ./design { Owner }
 import ./hazards { Hazards, last_spot, percent_of }
 import ./hill { Hill }
 import ./jokes { Plot }
-import ./lexicon { Lexicon, Spelling }
+import ./lexicon { Lexicon }
 import ./mischief { Cause, Mishap, Setting, can_be_carried, pick_of }
 import ./road { Road, slot_width }
-import ./tact { names_people }
+import ./sensitive { names_people }
+import ./spelling { Spelling }
 import ./way { Way }
 
 pub const start_percent = 4

@@ -1,12 +1,12 @@
 // A show is a list of scenes. Whoever writes one can only wait, let a rack go, or haul back the
 // last that went, and the ending hauls back the rest. So every show ends correctly spelled at the
 // top.
-import ./lexicon { Spelling }
 import ./order { Move, Order, reversing_undoes }
 import ./message { max_racks }
 import ./mischief { Cause }
 import ./passing { a_roll_may_be_hauled_back, may_move }
 import ./pick { Pick }
+import ./spelling { Spelling }
 import ./tact { may_stand }
 
 // A scene lasts for whole beats, so that nothing that happens can put the players off theirs.

@@ -6,7 +6,7 @@ import ./gaps { is_only_in_typed_words, needs_no_search }
 import ./hazards { Hazards }
 import ./hill { Hill }
 import ./jokes { Joke }
-import ./lexicon { Spelling, vocabulary }
+import ./lexicon { vocabulary }
 import ./order { Move, Order }
 import ./message { Message, SmallPrint }
 import ./passing { is_stuck, may_move, may_pass, rest_of, the_gap_changes_no_letters }
@@ -14,10 +14,9 @@ import ./pick { Pick, a_pick_is_contained }
 import ./plan { Trouble, improvise, troubles_on }
 import ./road { Road, slot_width }
 import ./script { Script }
-import ./tact {
-  a_word_is_among_the_letters, hurtful, letters_in, may_leave_behind, may_stand, names_people,
-  people, words_in,
-}
+import ./sensitive { hurtful, names_people, people }
+import ./spelling { Spelling, letters_in, words_in }
+import ./tact { a_word_is_among_the_letters, may_leave_behind, may_stand }
 
 pub type Show {
   pub readonly message: Message,

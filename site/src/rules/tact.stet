@@ -1,34 +1,11 @@
 // What a poster may say by accident. The jokes fall on gravity and luggage, and never on people.
 // `typed` is always the announcement, and `spelling` is an order that its racks could stand in.
 import ./gaps { is_kept_hidden }
-import ./lexicon { Spelling, can_spell, entries, vocabulary }
+import ./lexicon { is_listed, vocabulary }
 import ./order { Order }
 import ./pick { Pick }
-
-// The list is in ROT13 so that nobody has to read it.
-const hurtful_in_rot13: Str = embed "words/hurtful.rot13.txt"
-
-pub const hurtful: List<Spelling> = hurtful_in_rot13.words()
-  .list()
-  .map(word => { word.bytes.map(letter => 'A' + (letter - 'a' + 13) % 26) })
-
-// Peoples, faiths and their occasions.
-const people_words: Str = embed "words/people.txt"
-pub const people: List<Spelling> = entries(people_words)
-
-// These would be threats beside people. They aren't listed as hurtful, as that would ban DIET too.
-const menacing: List<Spelling> = entries("die ied kill")
-
-// Even a harmless word can insult the people that it stands beside, so these get no word jokes.
-pub fn names_people(typed: [u8]) -> Bool { words_in(typed).any(word => is_listed(word, people)) }
-
-// Whether the letters could make a hurtful word, in any order.
-pub fn could_spell_harm(typed: [u8]) -> Bool { hurtful.any(word => can_spell(typed, word)) }
-
-pub fn spells_harm(spelling: [u8]) -> Bool {
-  letters = letters_in(spelling)
-  hurtful.any(word => letters.contains(word))
-}
+import ./sensitive { hurtful, menacing, names_people, people }
+import ./spelling { Spelling, letters_in, unpunctuated, words_in }
 
 // Whether the racks may stand in this order, with this word picked out, if there is one. Asking
 // that the checks return lets a recursive spec function use this.
@@ -94,31 +71,6 @@ fn may_stand_alone(typed: [u8], word: [u8]) -> Bool {
   if is_listed(word, hurtful) or is_listed(word, people) { return false }
   if word.size < 3 or not names_people(typed) { return true }
   not (is_listed(word, vocabulary) or is_listed(word, menacing))
-}
-
-// A final S makes no difference.
-pub fn is_listed(word: [u8], list: [Spelling]) -> Bool {
-  list.has(word) or (word.strip_suffix("S") is some(stem) and list.has(stem))
-}
-
-pub fn letters_in(spelling: [u8]) -> List<u8> { spelling.filter(c => c is 'A'..='Z') }
-
-// A word is a run of letters, so a digit or a mark ends one just as a space does.
-pub fn words_in(spelling: [u8]) -> List<[u8]> {
-  claim every word in result { spelling.contains(word) }
-
-  var words = List<[u8]>(), start = 0
-  for end in 0..spelling.size + 1 {
-    if spelling.get(end) is some('A'..='Z') { continue }
-    if start < end { words.push(spelling[start..end]) }
-    start = end + 1
-  }
-
-  words
-}
-
-fn unpunctuated(spelling: [u8]) -> List<u8> {
-  spelling.filter(c => c is 'A'..='Z' | '0'..='9' | ' ')
 }
 
 // A hurtful word can't stand alone where the letters don't spell it.

@@ -1,7 +1,7 @@
 // The rolls that take the racks from the announcement to another order.
-import ./lexicon { Spelling }
 import ./order { Move, Order }
 import ./passing { may_move }
+import ./spelling { Spelling }
 import ./tact { may_stand }
 
 // `orders` has the order before each roll, and after the last. The racks may stand in every one.

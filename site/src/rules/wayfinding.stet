@@ -1,12 +1,13 @@
 // Searches for a way to a given spelling, by rolls and through orders that tact allows.
 import ./gauge { rolls_between }
-import ./lexicon { Spelling }
 import ./order { Move }
 import ./message { max_racks }
 import ./mischief { Setting }
 import ./passing { free_slot, may_pass }
+import ./sensitive { hurtful }
 import ./slot_sets { Rolling, SlotSets }
-import ./tact { hurtful, letters_in, may_spell }
+import ./spelling { Spelling, letters_in }
+import ./tact { may_spell }
 import ./way { Way }
 
 // A search gives up after trying this many orders.

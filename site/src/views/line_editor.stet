@@ -4,7 +4,7 @@ import widgets/dialog
 import ../rules/design { Owner }
 import ../rules/jokes { Joke, Objection, as_shown }
 import ../rules/offers { offers_for }
-import ../rules/tact { names_people }
+import ../rules/sensitive { names_people }
 import ../studio
 import ./line_form { LineForm }
 import ./running_order { Spelled, cause_of }
