@@ -1,7 +1,7 @@
 // What's chalked in the sky during each scene. The blame falls on gravity and the luggage.
 import ./alphabet { Glyph }
 import ./order { Move }
-import ./mischief { Cause }
+import ./setting { Cause }
 import ./show { Show }
 
 pub fn remark(show: Show, index: Size) -> Text {

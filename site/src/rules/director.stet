@@ -5,12 +5,11 @@ import ./hazards { last_spot, percent_of }
 import ./jokes { Plot, Verdict }
 import ./order { Order }
 import ./message { max_racks }
-import ./mischief { Cause, Setting }
-import ./passing { free_slot }
 import ./plan { Trouble, Turn, are_on_the_way, start_percent }
 import ./road { Road, longest_road, slot_width }
 import ./script { Act, Draft, Lull, Scene, Script, begins_with, haul_beats }
-import ./tact { may_stand }
+import ./setting { Cause, Setting, free_slot }
+import ./tact { is_tactful_stop }
 import ./wayfinding { way_for }
 
 const trouble_beats = 4
@@ -65,7 +64,7 @@ pub fn direct(
   for met, trouble in troubles {
     invariant draft.position
       <= road.x_at(if met == 0 { start_percent } else { troubles[met - 1].percent })
-    invariant draft.typed == typed and may_stand(typed, draft.order, Act.lull(lull).pick())
+    invariant draft.typed == typed and is_tactful_stop(typed, draft.order, Act.lull(lull).pick())
     invariant punchlines.size == met
     invariant every i in 0..met { punchlines[i].follows(troubles[i], road, draft.scenes) }
     invariant every i in 0..met - 1 {
@@ -176,7 +175,7 @@ table source_of(verdict: Verdict?) -> Source {
 
 // The band plays the whole tune as it now stands, at least once, on its way to `stop`.
 fn play_on(edit draft: Draft, lull: Lull, stop: Int, mends: Bool = false) {
-  proved require may_stand(draft.typed, draft.order, Act.lull(lull).pick())
+  proved require is_tactful_stop(draft.typed, draft.order, Act.lull(lull).pick())
   proved require draft.position <= stop <= longest_road
   proved require draft.typed.size <= max_racks
   claim draft.typed == old draft.typed and draft.position == stop

@@ -6,7 +6,7 @@ import ./message { max_racks }
 import ./pick { Pick, placed_words }
 import ./sensitive { names_people }
 import ./spelling { Spelling, words_in }
-import ./tact { may_pick_out, may_spell, may_stand }
+import ./tact { is_tactful_stop, may_pick_out, may_spell }
 import ./way { Way }
 import ./wayfinding { any_way }
 
@@ -48,7 +48,7 @@ pub fn Joke.under(self, typed: [u8]) -> Joke {
 pub data Plot { way: Way, pick: Pick? }
 
 pub spec fn Plot.is_allowed(self, typed: [u8]) -> Bool {
-  @way.typed == typed and may_stand(typed, @way.end(), @pick)
+  @way.typed == typed and is_tactful_stop(typed, @way.end(), @pick)
 }
 
 // It's a misspelling, and has just the joke's line and picked word, ahead of any spare luggage.

@@ -7,12 +7,11 @@ import ./hazards { Hazard }
 import ./hill { Preset }
 import ./message { read_small_print }
 import ./passerby {
-  insults, is_among, joins_up, misspellings, picked_out, known_words, spellings, spells,
+  insults, is_among, joins_up, known_words, misspellings, picked_out, spellings, spells,
   untyped_insults, words_of,
 }
 import ./pick { Pick }
 import ./samples { close_to, dog_and_cart, each_hill, enclosing, full_road, hiding, poster_saying }
-import ./show { Show }
 
 fn ever_spells(show: Show, word: Str) -> Bool {
   spellings(show).any(spelling => spells(spelling, word))

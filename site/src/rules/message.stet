@@ -63,3 +63,8 @@ spec fn letters_of(glyphs: [Glyph]) -> [Char] {
 }
 
 spec fn letters_typed(typed: [Char]) -> [Char] { typed.map(capital).filter(c => c != ' ') }
+
+// Whether a band could spell this out.
+pub spec fn can_be_carried(spelling: [u8]) -> Bool {
+  1 <= spelling.size <= max_racks and spelling.all(letter => glyph_for(Char(letter)) is not none)
+}

@@ -1,44 +1,16 @@
 // Chooses which racks get away, and where they stop, so as to spell the most unfortunate word. This
 // only proposes moves, and no choice of moves can lose a letter.
 import ./alphabet { Temper, glyph_for }
-import ./hazards
 import ./lexicon { Flavor, Lexicon, is_anagram }
 import ./order { Move, Order }
-import ./message { max_racks }
-import ./passing { free_slot, may_move, may_pass }
+import ./message { can_be_carried, max_racks }
 import ./pick { Pick }
 import ./sensitive { could_spell_harm, names_people }
+import ./setting { Cause, Setting, free_slot }
 import ./shunter { rolls_to_spell }
-import ./slot_sets { Rolling, SlotSets }
+import ./slot_sets { SlotSets }
 import ./spelling { Spelling }
-import ./tact { may_pick_out, may_spell, may_stand }
-
-pub type Cause = gravity | hazard(hazards.Kind)
-
-pub data Setting {
-  cause: Cause,
-  // The road's rise over its run. Racks roll back on a climb, and forward in a dip.
-  grade: F64,
-  // The first rack to go is the one that meets the trouble, so it can't be past there already.
-  last_slot: Size,
-}
-
-pub fn Setting.is_downhill(self) -> Bool { @grade < 0.0 }
-
-pub fn Setting.rolling(self) -> Rolling {
-  if @is_downhill() { :forward } else { :back }
-}
-
-// If none of the racks that could meet the trouble may leave, any other may go first.
-pub fn Setting.for_line(self, typed: [u8], order: Order) -> Setting {
-  proved require order.racks.size == typed.size and 1 <= typed.size <= max_racks
-  claim free_slot(typed, order, result.last_slot) <= result.last_slot
-  claim identical(result, self) or free_slot(typed, order, @last_slot) > @last_slot
-  claim never panics
-
-  if free_slot(typed, order, @last_slot) <= @last_slot { return self }
-  Setting { ..self, last_slot: max_racks }
-}
+import ./tact { is_tactful_move, is_tactful_stop, may_pass, may_pick_out, may_spell }
 
 // How many racks can get away at once on the steepest road.
 const most_moves = 4
@@ -58,11 +30,6 @@ spec fn Mishap.stays_within(self, size: Int) -> Bool {
 spec fn Mishap.suits(self, lexicon: Lexicon, setting: Setting) -> Bool {
   @fits(lexicon.message.size, setting)
     and if @word is some(word) { lexicon.words.has(word) } else { true }
-}
-
-// Whether a band could spell this out.
-pub spec fn can_be_carried(spelling: [u8]) -> Bool {
-  1 <= spelling.size <= max_racks and spelling.all(letter => glyph_for(Char(letter)) is not none)
 }
 
 // The shapes that each kind of trouble is likeliest to set off.
@@ -85,7 +52,7 @@ const shortlist_size = 6
 
 // `seen` has all that the poster has said so far, so that no joke is told twice.
 pub fn choose(order: Order, lexicon: Lexicon, place: Setting, seen: [Spelling]) -> Mishap {
-  proved require may_stand(lexicon.message, order, none)
+  proved require is_tactful_stop(lexicon.message, order, none)
   proved require can_be_carried(lexicon.message)
   claim stays_tactful(lexicon.message, order, result.moves, result.word)
   claim result.fits(lexicon.message.size, place.for_line(lexicon.message, order))
@@ -156,21 +123,24 @@ fn shortlist(found: [Mishap], order: Order, lexicon: Lexicon, setting: Setting) 
 // The racks stand still after each roll, so every order on the way counts, as well as every roll.
 pub spec fn stays_tactful(typed: [u8], order: Order, moves: [Move], word: Spelling?) -> Bool {
   if order.racks.size != typed.size { return false }
-  move = moves.first() else return may_stand(typed, order, pick_of(word, order.arrange(typed)))
+  move =
+    moves.first() else return is_tactful_stop(typed, order, pick_of(word, order.arrange(typed)))
   move.fits(order.racks.size)
-    and may_move(typed, order, move)
-    and may_stand(typed, order.after(move), none)
+    and is_tactful_move(typed, order, move)
+    and is_tactful_stop(typed, order.after(move), none)
     and stays_tactful(typed, order.after(move), moves[1..], word)
 }
 
 fn Mishap.is_tactful(self, typed: [u8], start: Order) -> Bool {
   proved require start.racks.size == typed.size and @stays_within(typed.size)
   claim never panics
-  claim if result and may_stand(typed, start, none) { stays_tactful(typed, start, @moves, @word) }
+  claim if result and is_tactful_stop(typed, start, none) {
+    stays_tactful(typed, start, @moves, @word)
+  }
 
   var order = start
   for done, move in @moves {
-    invariant if may_stand(typed, start, none) { may_stand(typed, order, none) }
+    invariant if is_tactful_stop(typed, start, none) { is_tactful_stop(typed, order, none) }
     invariant stays_tactful(typed, start, @moves, @word)
       == stays_tactful(typed, order, @moves[done..], @word)
 
@@ -270,7 +240,7 @@ fn near_miss(typed: [u8], order: Order, setting: Setting) -> Mishap {
   claim result.fits(typed.size, setting)
 
   slot = free_slot(typed, order, setting.last_slot)
-  Mishap { moves: [Move { from: slot, to: slot }], spelling: order.arrange(typed) }
+  Mishap { moves: [Move.false_start(slot)], spelling: order.arrange(typed) }
 }
 
 const short_roll = 3

@@ -2,10 +2,12 @@
 import ./anagrams { Anagrammer }
 import ./jokes { Joke, as_shown, as_written, judge, new_words }
 import ./lexicon { Lexicon }
+import ./message { can_be_carried }
 import ./order { Order }
-import ./mischief { Setting, can_be_carried, pick_of }
+import ./mischief { pick_of }
 import ./pick { Pick, placed_words }
 import ./sensitive { names_people }
+import ./setting { Setting }
 import ./show { Show }
 import ./spelling { Spelling, letters_in, words_in }
 

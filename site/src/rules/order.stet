@@ -4,6 +4,9 @@
 // One rack leaves the slot `from` and rejoins at `to`, and those between them close up.
 pub data Move { from: Size, to: Size }
 
+// The rack gets away, and is put back where it was.
+pub fn Move.false_start(slot: Size) -> Move { Move { from: slot, to: slot } }
+
 pub fn Move.reversed(self) -> Move { Move { from: @to, to: @from } }
 pub fn Move.fits(self, size: Int) -> Bool { @from < size and @to < size }
 

@@ -3,6 +3,7 @@ import random
 import ./alphabet { spell }
 import ./hazards { Hazard }
 import ./hill { Preset }
+import ./order { Move }
 import ./passerby {
   insults, is_among, misspellings, offends, picked_out, rests_during, spells, words_of,
 }
@@ -11,6 +12,7 @@ import ./samples {
   with_line,
 }
 import ./show { Show }
+import ./tact { may_pass }
 
 // Each roll and each haul, with the spelling as it begins.
 fn moves_in(show: Show) -> List<(Text, Move)> {
@@ -84,17 +86,6 @@ test passes {
   "DISCO ON", "DISCO ON", 0, 2         => true
   "SWOMEN", "SWOMEN", 0, 0             => true
   "EID DIET", "EID DIET", 7, 7         => true
-}
-
-test "the rack that's put back is the nearest to the trouble that may leave" {
-  expect [0, 1, 2, 3, 9].map(last => free_slot("GRAPE", Order(5), last)) == [2, 2, 2, 3, 4]
-  expect free_slot("SHIRT", Order(5), 3) == 2
-}
-
-// No announcement is known to be stuck, so this takes an order that the racks never stand in.
-test "if no rack at all could leave, the one at the trouble still gets away" {
-  order = Order(7).after(Move { from: 2, to: 0 }).after(Move { from: 6, to: 4 })
-  expect order.arrange("PEA PEA".bytes) == "APE APE".bytes and free_slot("PEA PEA", order, 1) == 1
 }
 
 fn expect_nothing_left_behind(show: Show) {

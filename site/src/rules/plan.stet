@@ -4,9 +4,11 @@ import ./hazards { Hazards, last_spot, percent_of }
 import ./hill { Hill }
 import ./jokes { Plot }
 import ./lexicon { Lexicon }
-import ./mischief { Cause, Mishap, Setting, can_be_carried, pick_of }
+import ./message { can_be_carried }
+import ./mischief { Mishap, pick_of }
 import ./road { Road, slot_width }
 import ./sensitive { names_people }
+import ./setting { Cause, Setting }
 import ./spelling { Spelling }
 import ./way { Way }
 

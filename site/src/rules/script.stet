@@ -3,11 +3,10 @@
 // top.
 import ./order { Move, Order, reversing_undoes }
 import ./message { max_racks }
-import ./mischief { Cause }
-import ./passing { a_roll_may_be_hauled_back, may_move }
 import ./pick { Pick }
+import ./setting { Cause }
 import ./spelling { Spelling }
-import ./tact { may_stand }
+import ./tact { a_roll_may_be_hauled_back, is_tactful_move, is_tactful_stop }
 
 // A scene lasts for whole beats, so that nothing that happens can put the players off theirs.
 pub type Beats = Int where 1 <= it <= 1000
@@ -49,7 +48,7 @@ spec fn Scene.has_time_for_the_tune(self) -> Bool {
 
 // If a rack passes in this scene, it leaves nothing hurtful behind.
 spec fn Scene.passes_tactfully(self, typed: [u8]) -> Bool {
-  if @move() is some(move) { may_move(typed, @order, move) } else { true }
+  if @move() is some(move) { is_tactful_move(typed, @order, move) } else { true }
 }
 
 // Whether the scene leaves the band in this order, at this position.
@@ -66,7 +65,7 @@ pub type Script {
 }
   claim @scenes.size >= 1 and @scenes[0].order.is_as_typed()
   claim every scene in @scenes { scene.order.racks.size == @typed.size }
-  claim every scene in @scenes { may_stand(@typed, scene.order, scene.act.pick()) }
+  claim every scene in @scenes { is_tactful_stop(@typed, scene.order, scene.act.pick()) }
   claim every scene in @scenes { scene.passes_tactfully(@typed) }
   // Nothing jumps between scenes, so the spelling is really put right on the road.
   claim every i in 1..@scenes.size { @scenes[i - 1].leads_to(@scenes[i].order, @scenes[i].from) }
@@ -91,7 +90,7 @@ pub type Draft {
   claim @position >= 0 and every scene in @scenes { scene.from <= scene.to }
   claim can_be_mended(@typed, @order, @owed)
   claim every scene in @scenes { scene.has_time_for_the_tune() }
-  claim every scene in @scenes { may_stand(@typed, scene.order, scene.act.pick()) }
+  claim every scene in @scenes { is_tactful_stop(@typed, scene.order, scene.act.pick()) }
   claim every scene in @scenes { scene.passes_tactfully(@typed) }
   claim every scene in @scenes { scene.order.racks.size == @order.racks.size }
   claim every i in 1..@scenes.size { @scenes[i - 1].leads_to(@scenes[i].order, @scenes[i].from) }
@@ -108,10 +107,10 @@ pub spec fn begins_with(scenes: [Scene], earlier: [Scene]) -> Bool {
 
 // The haul back only goes through orders that the racks may stand in, by moves that they may make.
 spec fn can_be_mended(typed: [u8], order: Order, owed: [Move]) -> Bool {
-  if not may_stand(typed, order, none) { return false }
+  if not is_tactful_stop(typed, order, none) { return false }
   latest = owed.last() else return order.is_as_typed()
   latest.fits(order.racks.size)
-    and may_move(typed, order, latest.reversed())
+    and is_tactful_move(typed, order, latest.reversed())
     and can_be_mended(typed, order.after(latest.reversed()), owed[..owed.size - 1])
 }
 
@@ -122,7 +121,7 @@ pub fn Draft.new(typed: [u8], position: Int) -> Draft {
 }
 
 pub fn Draft.wait(edit self, lull: Lull, beats: Beats, to: Int) {
-  proved require may_stand(@typed, @order, Act.lull(lull).pick())
+  proved require is_tactful_stop(@typed, @order, Act.lull(lull).pick())
   proved require beats >= @typed.size or not Act.lull(lull).starts_the_tune()
   proved require @position <= to
 
@@ -132,7 +131,8 @@ pub fn Draft.wait(edit self, lull: Lull, beats: Beats, to: Int) {
 
 pub fn Draft.let_go(edit self, move: Move) {
   require move.fits(@order.racks.size)
-  proved require may_move(@typed, @order, move) and may_stand(@typed, @order.after(move), none)
+  proved require is_tactful_move(@typed, @order, move)
+    and is_tactful_stop(@typed, @order.after(move), none)
 
   // This is why the order can still be mended afterward.
   proof reversing_undoes(@order, move)

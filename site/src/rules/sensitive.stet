@@ -22,7 +22,8 @@ pub fn names_people(typed: [u8]) -> Bool { words_in(typed).any(word => is_listed
 // Whether the letters could make a hurtful word, in any order.
 pub fn could_spell_harm(typed: [u8]) -> Bool { hurtful.any(word => can_spell(typed, word)) }
 
-pub fn spells_harm(spelling: [u8]) -> Bool {
+// Those that the letters spell, even inside a word or across a gap.
+pub fn hurtful_words_in(spelling: [u8]) -> List<Spelling> {
   letters = letters_in(spelling)
-  hurtful.any(word => letters.contains(word))
+  hurtful.filter(word => letters.contains(word))
 }

@@ -2,21 +2,15 @@
 import ./alphabet { Glyph, spell, spelling_of }
 import ./design { Design, Owner }
 import ./director { Punchline, direct, verdicts_on }
-import ./gaps { is_only_in_typed_words, needs_no_search }
 import ./hazards { Hazards }
 import ./hill { Hill }
 import ./jokes { Joke }
-import ./lexicon { vocabulary }
-import ./order { Move, Order }
+import ./order { Order }
 import ./message { Message, SmallPrint }
-import ./passing { is_stuck, may_move, may_pass, rest_of, the_gap_changes_no_letters }
 import ./pick { Pick, a_pick_is_contained }
 import ./plan { Trouble, improvise, troubles_on }
 import ./road { Road, slot_width }
 import ./script { Script }
-import ./sensitive { hurtful, names_people, people }
-import ./spelling { Spelling, letters_in, words_in }
-import ./tact { a_word_is_among_the_letters, may_leave_behind, may_stand }
 
 pub type Show {
   pub readonly message: Message,
@@ -99,100 +93,6 @@ pub proof fn no_letter_is_added_or_lost(show: Show, index: Size) {
 
   spec in_order = range_list(0, show.message.size)
   permutation_map(show.script.scenes[index].order.racks, in_order, rack => show.message[rack])
-}
-
-// However the racks stand, they spell no hurtful word that the announcement didn't already have,
-// and one that it had is only set apart or picked out if it was typed as a word.
-pub proof fn no_hurtful_word_is_added(show: Show, index: Size, word: Spelling) {
-  require index < show.script.scenes.size and hurtful.has(word)
-
-  spec scene = show.script.scenes[index]
-  spec typed = spelling_of(show.message)
-  spec spelling = spelling_of(scene.order.arrange(show.message))
-  claim if letters_in(spelling).contains(word) { letters_in(typed).contains(word) }
-  claim if words_in(spelling).has(word) { words_in(typed).has(word) }
-  claim if scene.act.word() == some(word) { words_in(typed).has(word) }
-
-  prove spelling == scene.order.arrange(typed)
-  prove may_stand(typed, scene.order, scene.act.pick())
-}
-
-// A hurtful word that wasn't typed as a word is only ever spelled by whole typed words, standing as
-// they were typed.
-pub proof fn no_hurtful_word_is_brought_out(show: Show, index: Size, word: Spelling) {
-  require index < show.script.scenes.size
-  require hurtful.has(word) and not words_in(spelling_of(show.message)).has(word)
-
-  spec scene = show.script.scenes[index]
-  spec typed = spelling_of(show.message)
-  spec spelling = spelling_of(scene.order.arrange(show.message))
-  claim is_only_in_typed_words(typed, spelling, word)
-
-  proof needs_no_search(typed, spelling, word)
-  prove spelling == scene.order.arrange(typed)
-  prove may_stand(typed, scene.order, scene.act.pick())
-}
-
-// Wherever a rack has got to in a roll or a haul, the rest of the band spells no hurtful word that
-// the announcement didn't, and has none standing alone that wasn't typed as a word.
-pub proof fn no_hurtful_word_is_left_behind(
-  show: Show,
-  index: Size,
-  move: Move,
-  gap: Size,
-  word: Spelling,
-) {
-  require index < show.script.scenes.size and show.script.scenes[index].move() == move
-  require move.from <= gap <= move.to or move.to <= gap <= move.from
-  require hurtful.has(word)
-
-  spec typed = spelling_of(show.message)
-  spec spelling = show.script.scenes[index].order.arrange(typed)
-  spec rest = rest_of(spelling, move.from, gap)
-  spec had_no_choice = move.from == move.to and is_stuck(typed, spelling)
-  claim if letters_in(rest).contains(word) { letters_in(typed).contains(word) or had_no_choice }
-  claim if words_in(rest).has(word) { words_in(typed).has(word) or had_no_choice }
-
-  prove may_move(typed, show.script.scenes[index].order, move)
-  prove had_no_choice or may_pass(typed, spelling, move)
-  the_gap_changes_no_letters(spelling, move.from, gap)
-  prove had_no_choice or not letters_in(rest).contains(word) or may_leave_behind(typed, rest)
-  a_word_is_among_the_letters(rest, word)
-}
-
-// Where people are named, no word is picked out, and no real word is made that wasn't typed.
-pub proof fn no_joke_is_made_about_people(show: Show, index: Size, name: Spelling, word: Spelling) {
-  require index < show.script.scenes.size
-  require people.has(name) and words_in(spelling_of(show.message)).has(name)
-
-  spec scene = show.script.scenes[index]
-  spec typed = spelling_of(show.message)
-  spec spelling = spelling_of(scene.order.arrange(show.message))
-  claim scene.act.word() is none
-  claim if word.size >= 3 and vocabulary.has(word) and words_in(spelling).has(word) {
-    words_in(typed).has(word)
-  }
-
-  prove spelling == scene.order.arrange(typed)
-  prove may_stand(typed, scene.order, scene.act.pick())
-  prove names_people(typed)
-}
-
-// Whatever the announcement, the racks never name people that it didn't.
-pub proof fn nobody_is_named_by_accident(show: Show, index: Size, name: Spelling) {
-  require index < show.script.scenes.size and people.has(name)
-
-  spec scene = show.script.scenes[index]
-  spec typed = spelling_of(show.message)
-  spec spelling = spelling_of(scene.order.arrange(show.message))
-  claim if words_in(spelling).has(name) { words_in(typed).has(name) }
-  claim scene.act.word() != some(name)
-
-  prove spelling == scene.order.arrange(typed)
-  prove may_stand(typed, scene.order, scene.act.pick())
-
-  // If the name was typed, then no word at all is picked out.
-  prove if words_in(typed).has(name) { names_people(typed) }
 }
 
 // The sky never names a word that the racks don't spell, and the slate can find it to color it.

@@ -1,15 +1,102 @@
 // What a poster may say by accident. The jokes fall on gravity and luggage, and never on people.
-// `typed` is always the announcement, and `spelling` is an order that its racks could stand in.
-import ./gaps { is_kept_hidden }
+//
+// Code asks one of three questions, which between them keep README.md's four rules:
+//
+//     may_spell     of each order that the racks stop in    rules 1, 2 and 3
+//     may_pick_out  of a word that's colored in one         rules 1 and 3
+//     may_pass      of each roll or haul                    rule 4
+//
+// `typed` is always the announcement, and `spelling` is what its racks say in some order.
+import ./hidden { is_kept_hidden }
 import ./lexicon { is_listed, vocabulary }
-import ./order { Order }
+import ./order { Move, Order }
+import ./passing { rest_of, the_gap_changes_no_letters }
 import ./pick { Pick }
-import ./sensitive { hurtful, menacing, names_people, people }
+import ./sensitive { hurtful, hurtful_words_in, menacing, names_people, people }
 import ./spelling { Spelling, letters_in, unpunctuated, words_in }
+
+pub fn may_spell(typed: [u8], spelling: [u8]) -> Bool {
+  if spelling == typed { return true }
+  glance = glance_at(typed, spelling)
+  adds_no_harm(typed, glance)
+    and keeps_harm_hidden(typed, spelling, glance)
+    and spares_people(typed, glance)
+}
+
+// Coloring a word sets it apart, and so too the pale letters on each side of it.
+pub fn may_pick_out(typed: [u8], spelling: [u8], pick: Pick) -> Bool {
+  if not pick.is_in(spelling) or names_people(typed) { return false }
+  (left, right) = pick.sides(spelling)
+  var glance = glance_at(typed, concat([left, " ", pick.word, " ", right]))
+  if not words_in(typed).has(pick.word) { glance.set_apart.push(pick.word) }
+  adds_no_harm(typed, glance) and spares_people(typed, glance)
+}
+
+// Rule 4 is rule 1 for the rest of the band, which is read where the rack leaves, at each place
+// that it passes, and where it stops.
+pub fn may_pass(typed: [u8], spelling: [u8], move: Move) -> Bool {
+  require move.fits(spelling.size)
+  claim never panics
+  claim terminates
+
+  // The space changes none of the letters, so it only matters where it is if they spell a word.
+  if hurtful_words_in(rest_of(spelling, move.from, move.from)).is_empty() { return true }
+  every gap in min(move.from, move.to)..=max(move.from, move.to) {
+    adds_no_harm(typed, glance_at(typed, rest_of(spelling, move.from, gap)))
+  }
+}
+
+// What a passer-by could see in a spelling.
+data Glance {
+  // The hurtful words that its letters spell, even inside a word or across a gap.
+  harm: List<Spelling>,
+  // The words that stand alone in it, and don't in the announcement.
+  set_apart: List<Spelling>,
+}
+
+// A hyphen may be read as a gap or be read past, and a still's name drops it, so this tries both.
+fn glance_at(typed: [u8], spelling: [u8]) -> Glance {
+  var set_apart = List<Spelling>()
+  (own, own_joined) = (words_in(typed), words_in(unpunctuated(typed)))
+  for word in words_in(spelling) {
+    if not own.has(word) { set_apart.push(word) }
+  }
+
+  for word in words_in(unpunctuated(spelling)) {
+    if not own.has(word) and not own_joined.has(word) and not set_apart.has(word) {
+      set_apart.push(word)
+    }
+  }
+
+  Glance { harm: hurtful_words_in(spelling), set_apart }
+}
+
+// Rule 1. A hurtful word that's in the announcement can't be helped, but mustn't be set apart.
+fn adds_no_harm(typed: [u8], glance: Glance) -> Bool {
+  glance.harm.all(word => letters_in(typed).contains(word))
+    and not glance.set_apart.any(word => is_listed(word, hurtful))
+}
+
+// Rule 2. A hurtful word stays in the words that hide it, unless it was typed as a word itself.
+fn keeps_harm_hidden(typed: [u8], spelling: [u8], glance: Glance) -> Bool {
+  glance.harm.all(word => words_in(typed).has(word) or is_kept_hidden(typed, spelling, word))
+}
+
+// Rule 3. Nobody is named by accident, and no word is made beside people who were named.
+fn spares_people(typed: [u8], glance: Glance) -> Bool {
+  if glance.set_apart.any(word => is_listed(word, people)) { return false }
+  not names_people(typed) or not glance.set_apart.any(word => reads_as_a_word(word))
+}
+
+fn reads_as_a_word(word: [u8]) -> Bool {
+  word.size >= 3 and (is_listed(word, vocabulary) or is_listed(word, menacing))
+}
+
+// The rest of this file is for claims, which speak of orders and not of spellings.
 
 // Whether the racks may stand in this order, with this word picked out, if there is one. Asking
 // that the checks return lets a recursive spec function use this.
-pub spec fn may_stand(typed: [u8], order: Order, pick: Pick?) -> Bool {
+pub spec fn is_tactful_stop(typed: [u8], order: Order, pick: Pick?) -> Bool {
   opaque
   if order.racks.size != typed.size { return false }
   spelling = order.arrange(typed)
@@ -22,69 +109,32 @@ pub spec fn may_stand(typed: [u8], order: Order, pick: Pick?) -> Bool {
     }
 }
 
-// A hurtful word that's hidden in the announcement can't be helped, but mustn't be brought out.
-pub fn may_spell(typed: [u8], spelling: [u8]) -> Bool {
-  if spelling == typed { return true }
-  letters = letters_in(spelling)
-  hurtful.all(word => not letters.contains(word) or stays_hidden(typed, spelling, word))
-    and may_set_apart(typed, spelling)
+// Whether a rack may be rolled or hauled so. Even a band that's stuck has its mishaps, in which a
+// rack gets away and is put back.
+pub spec fn is_tactful_move(typed: [u8], order: Order, move: Move) -> Bool {
+  opaque
+  if order.racks.size != typed.size or not move.fits(typed.size) { return false }
+  spelling = order.arrange(typed)
+  may_pass(typed, spelling, move) returns _
+    and (may_pass(typed, spelling, move) or (move.from == move.to and is_stuck(typed, spelling)))
 }
 
-// One that was typed as a word has nothing to hide.
-fn stays_hidden(typed: [u8], spelling: [u8], word: [u8]) -> Bool {
-  letters_in(typed).contains(word)
-    and (words_in(typed).has(word) or is_kept_hidden(typed, spelling, word))
+// Whether no rack at all could leave its slot.
+pub spec fn is_stuck(typed: [u8], spelling: [u8]) -> Bool {
+  every slot in 0..spelling.size { not may_pass(typed, spelling, Move.false_start(slot)) }
 }
 
-// Coloring a word sets it apart, and so too the pale letters on each side of it.
-pub fn may_pick_out(typed: [u8], spelling: [u8], pick: Pick) -> Bool {
-  if not pick.is_in(spelling) or names_people(typed) { return false }
-  (left, right) = pick.sides(spelling)
-  may_stand_alone(typed, pick.word)
-    and may_set_apart(typed, concat([left, " ", pick.word, " ", right]))
-}
+// A haul has the same readings as its roll, in the other order.
+pub proof fn a_roll_may_be_hauled_back(typed: [u8], order: Order, move: Move) {
+  require is_tactful_move(typed, order, move)
+  claim is_tactful_move(typed, order.after(move), move.reversed())
 
-// `rest` is the spelling with a space for a rack that's passing, and this is the only rule for it.
-pub fn may_leave_behind(typed: [u8], rest: [u8]) -> Bool {
-  letters = letters_in(rest)
-  hurtful.all(word => not letters.contains(word) or letters_in(typed).contains(word))
-    and sets_apart_only(
-      typed,
-      rest,
-      word => not is_listed(word, hurtful) or words_in(typed).has(word),
-    )
-}
-
-fn may_set_apart(typed: [u8], spelling: [u8]) -> Bool {
-  sets_apart_only(typed, spelling, word => may_stand_alone(typed, word))
-}
-
-// A hyphen may be read as a gap or be read past, and a still's name drops it, so this tries both.
-fn sets_apart_only(typed: [u8], spelling: [u8], is_allowed: fn([u8]) -> Bool) -> Bool {
-  own_joined = words_in(unpunctuated(typed))
-  words_in(spelling).all(word => is_allowed(word))
-    and words_in(unpunctuated(spelling)).all(word => own_joined.has(word) or is_allowed(word))
-}
-
-fn may_stand_alone(typed: [u8], word: [u8]) -> Bool {
-  if words_in(typed).has(word) { return true }
-  if is_listed(word, hurtful) or is_listed(word, people) { return false }
-  if word.size < 3 or not names_people(typed) { return true }
-  not (is_listed(word, vocabulary) or is_listed(word, menacing))
-}
-
-// A hurtful word can't stand alone where the letters don't spell it.
-pub proof fn a_word_is_among_the_letters(spelling: [u8], word: Spelling) {
-  require hurtful.has(word)
-  claim if words_in(spelling).has(word) { letters_in(spelling).contains(word) }
-
-  // The word is all letters, so it stays in one piece when all else is dropped.
-  prove letters_in(word) == word
-
-  if spelling.find_bytes(word) is some(at) {
-    spec (before, after) = (spelling[..at], spelling[at + word.size..])
-    prove spelling == before + word + after
-    prove letters_in(spelling) == letters_in(before) + word + letters_in(after)
-    prove appears_at(letters_in(spelling), word, letters_in(before).size)
+  spec before = order.arrange(typed)
+  spec after = order.after(move).arrange(typed)
+  prove every gap in 0..typed.size {
+    rest_of(after, move.to, gap) == rest_of(before, move.from, gap)
   }
+
+  prove if move.from == move.to { after == before }
+  the_gap_changes_no_letters(before, move.from, move.to)
 }

@@ -2,12 +2,11 @@
 import ./gauge { rolls_between }
 import ./order { Move }
 import ./message { max_racks }
-import ./mischief { Setting }
-import ./passing { free_slot, may_pass }
 import ./sensitive { hurtful }
+import ./setting { Setting, free_slot }
 import ./slot_sets { Rolling, SlotSets }
 import ./spelling { Spelling, letters_in }
-import ./tact { may_spell }
+import ./tact { may_pass, may_spell }
 import ./way { Way }
 
 // A search gives up after trying this many orders.
