@@ -1,4 +1,4 @@
-// Whole shows, read as a passer-by would read them, for what a poster must never say.
+// Rules 1 and 3 in whole shows: no hurtful word is added, and no joke is made about people.
 import random
 import ../saving/downloads { file_name }
 import ./commentary { remark }
@@ -7,11 +7,10 @@ import ./hazards { Hazard }
 import ./hill { Preset }
 import ./message { read_small_print }
 import ./passerby {
-  insults, is_among, joins_up, known_words, misspellings, picked_out, spellings, spells,
-  untyped_insults, words_of,
+  insults, is_among, known_words, misspellings, picked_out, spellings, spells, words_of,
 }
 import ./pick { Pick }
-import ./samples { close_to, dog_and_cart, each_hill, enclosing, full_road, hiding, poster_saying }
+import ./samples { close_to, full_road, poster_saying }
 
 fn ever_spells(show: Show, word: Str) -> Bool {
   spellings(show).any(spelling => spells(spelling, word))
@@ -108,89 +107,6 @@ test "the small print doesn't stop the jokes" {
   expect misspellings(show) == ["FETE BOWEL", "FEET BOWEL", "FETE ELBOW"]
 }
 
-// The spellings that have the word, and yet don't have the typed words that it was hidden in.
-fn joined_up(show: Show, word: Str, typed_words: Str) -> List<Text> {
-  spellings(show).filter(spelling => spells(spelling, word) and not spelling.contains(typed_words))
-}
-
-test "the slur across DISCO ON is never joined up, on any hill" {
-  hill = each_hill()
-  show = Show(poster_saying("Disco on Friday", hill))
-  expect joined_up(show, "COON", "DISCO ON") == []
-  expect misspellings(show).size == 3 and spellings(show).last() == "DISCO ON FRIDAY"
-  if hill == :laventille { expect not picked_out(show).is_empty() }
-}
-
-test "nor is the one across KIDS PICNIC, which still skids" {
-  show = Show(poster_saying("Kids picnic", each(Preset.laventille, :savannah)))
-  expect joined_up(show, "SPIC", "KIDS PICNIC") == []
-  expect misspellings(show)[0] == "SKID PICNIC"
-}
-
-test "the gap that hides a word stays as it was typed" {
-  expect joined_up(Show(poster_saying("Kids' picnic", :laventille)), "SPIC", "KIDS' PICNIC") == []
-  expect joined_up(Show(poster_saying("Mini-golf", :laventille)), "NIG", "MINI-GOLF") == []
-  expect joined_up(Show(poster_saying("Mini golf", :paramin)), "NIG", "MINI GOLF") == []
-}
-
-test "fresh items don't swear, with no hazards or with five" {
-  design = poster_saying("Fresh items", each_hill(), each(full_road(), []))
-  expect joined_up(Show(design), "SHIT", "FRESH ITEMS") == []
-}
-
-test "an orchestra keeps both of its words hidden, and still gets a real word" {
-  show = Show(poster_saying("Orchestra performs"))
-  expect joined_up(show, each("RAPE", "APE"), "ORCHESTRA PERFORMS") == []
-  expect misspellings(show).size == 3 and not picked_out(show).is_empty()
-}
-
-test "keeping a word apart costs no mishap, even if only a long roll is left" {
-  typed = each("Alert watch", "Ocean used", "Elbow open", "W - O - P", "A... P... E")
-  hazards = each(dog_and_cart, full_road())
-  for hill in Preset.all {
-    show = Show(poster_saying(typed, hill, hazards))
-    expect misspellings(show).size == hazards.size + 1
-  }
-}
-
-// If the S went first, as it usually would, SMINI GIG would break the rule.
-test "a real word is still found where another rack has to go first" {
-  show = Show(poster_saying("Mini gigs", each_hill()))
-  expect picked_out(show).any(word => word is "SIN" | "SING" | "SIGN")
-  expect joined_up(show, "NIG", "MINI GIGS") == []
-}
-
-test "if every other order would join the word up, each rack is put back" {
-  show = Show(poster_saying("K KK"))
-  expect spellings(show).all(spelling => spelling == "K KK")
-  expect show.script.scenes.count(scene => scene.act is :roll(_)) == 3
-}
-
-test "a slur that's inside a typed word stays in it, on any hill" {
-  (typed, slur, own_word) = each(
-    ("Pakistan day", "PAKI", "PAKISTAN"),
-    ("Raccoon rescue", "COON", "RACCOON"),
-    ("Woggle day", "WOG", "WOGGLE"),
-    ("Movie night", "NIG", "NIGHT"),
-    ("Quiz night", "NIG", "NIGHT"),
-  )
-  hill = each_hill()
-  show = Show(poster_saying(typed, hill))
-  expect joined_up(show, slur, own_word) == []
-  expect misspellings(show).size == 3 and spellings(show).last() == typed.upper_ascii()
-  if hill == :laventille { expect not picked_out(show).is_empty() }
-}
-
-test "an announcement that hides nothing keeps its jokes" {
-  (typed, jokes) = each(
-    ("Now open", "NOW NOPE, OWN NOPE, WON OPEN"),
-    ("Meet Santa", "MEET SATAN, MEAN ETSTA, MEAT ESNTA"),
-    ("Pies $1", "SIP E$1, PISE $1, PIES 1$"),
-    ("Fete below", "FETE BOWEL, FEET BOWEL, FETE ELBOW"),
-  )
-  expect misspellings(Show(poster_saying(typed))).join(", ") == jokes
-}
-
 // A still is named for its spelling, without the marks. The first has the announcement's name.
 fn new_in_names(show: Show) -> List<Text> {
   names = spellings(show).map(spelling => words_of(file_name(spelling, "png").upper_ascii()))
@@ -224,23 +140,6 @@ test "no show spells a new hurtful word, or brings out one that was hidden" (
     expect insults.filter(word => ever_spells(show, word))
       == insults.filter(word => words_of(typed).join("").contains(word))
     expect (typed, brought_out(show, typed).filter(word => is_among(word, insults))) == (typed, [])
-  }
-}
-
-test "a show keeps a hidden word in its typed words, and still has a mishap at each trouble" (
-  seed: u32,
-  hill: Preset,
-  hazards: List<Hazard>,
-) {
-  set_time_limit(120s)
-  for announcement in insults.flat_map(it => [hiding(it, seed), enclosing(it, seed)]) {
-    show = Show(poster_saying(announcement, hill, hazards))
-    said = spellings(show)
-    typed = said[0]
-    expect (typed, misspellings(show).size) == (typed, show.hazards.all.size + 1)
-    for word in untyped_insults(typed) {
-      expect (typed, said.filter(spelling => joins_up(word, spelling, typed))) == (typed, [])
-    }
   }
 }
 

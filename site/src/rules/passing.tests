@@ -1,4 +1,4 @@
-// What the rest of the band says while a rack is passing it.
+// Rule 4: what the rest of the band says while a rack is passing it.
 import random
 import ./alphabet { spell }
 import ./hazards { Hazard }
