@@ -3,13 +3,13 @@ import ./anagrams { Anagrammer }
 import ./jokes { Joke, as_shown, as_written, judge, new_words }
 import ./lexicon { Lexicon }
 import ./message { can_be_carried }
-import ./order { Order }
-import ./mischief { pick_of }
+import ./mischief
 import ./pick { Pick, placed_words }
 import ./sensitive { names_people }
 import ./setting { Setting }
 import ./show { Show }
 import ./spelling { Spelling, letters_in, words_in }
+import ./way { Way }
 
 const max_offers = 6
 
@@ -105,8 +105,8 @@ fn Menu.add_mischief(edit self, lexicon: Lexicon, take seen: List<Spelling>) {
     if @is_full() { return }
     grade = if round % 2 == 0 { 1.0 } else { -1.0 }
     setting = Setting { cause: :gravity, grade, last_slot: @typed.size }
-    mishap = mischief.choose(Order(lexicon.message.size), lexicon, setting, seen)
-    @add(as_shown(mishap.spelling, pick_of(mishap.word, mishap.spelling)))
-    seen.push(mishap.spelling)
+    plot = mischief.choose(Way(lexicon.message), lexicon, setting, seen)
+    @add(as_shown(plot.way.spelling(), plot.pick))
+    seen.push(plot.way.spelling())
   }
 }

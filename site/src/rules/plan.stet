@@ -5,7 +5,7 @@ import ./hill { Hill }
 import ./jokes { Plot }
 import ./lexicon { Lexicon }
 import ./message { can_be_carried }
-import ./mischief { Mishap, pick_of }
+import ./mischief
 import ./road { Road, slot_width }
 import ./sensitive { names_people }
 import ./setting { Cause, Setting }
@@ -97,29 +97,11 @@ pub fn improvise(typed: [u8], road: Road, troubles: [Trouble]) -> List<Turn> {
     is_noticed = way.moves.size >= racks_to_notice or not lexicon.makes_sense(way.spelling())
     if is_noticed { way = Way(typed) }
     setting = trouble.setting(road, position)
-    mishap = mischief.choose(way.end(), lexicon, setting, seen)
-    turn = going_on(way, mishap)
+    turn = Turn { plot: mischief.choose(way, lexicon, setting, seen), done: way.moves.size }
     (way, position) = (turn.plot.way, trouble.stop(road, turn.culprit(setting)))
     turns.push(turn)
-    seen.push(mishap.spelling)
+    seen.push(way.spelling())
   }
 
   turns
-}
-
-fn going_on(before: Way, mishap: Mishap) -> Turn {
-  proved require mischief.stays_tactful(before.typed, before.end(), mishap.moves, mishap.word)
-  proved require not mishap.moves.is_empty()
-  claim result.is_allowed(before.typed) and result.runner() == mishap.moves[0].from
-  claim never panics
-
-  var way = before
-  for made, move in mishap.moves {
-    invariant way.typed == before.typed and way.moves == before.moves + mishap.moves[..made]
-    invariant mischief.stays_tactful(way.typed, way.end(), mishap.moves[made..], mishap.word)
-
-    way.roll(move)
-  }
-
-  Turn { plot: Plot { way, pick: pick_of(mishap.word, way.spelling()) }, done: before.moves.size }
 }

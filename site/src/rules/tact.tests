@@ -75,3 +75,9 @@ test "beside people, a word that the page knows only stands alone if it's short 
   expect may_spell("PRIDE NO", "PRIDE ON")
   expect may_spell("BLOCK LIVES", "BLOCK EVILS")
 }
+
+test "a hurtful word isn't spelled by accident, even across a space" {
+  expect not may_spell("PEAR", "RA PE")
+  expect may_spell("GRAPE S", "SGRAPE ") and not may_spell("GRAPES", "SGRAPE")
+  expect not may_spell("RED GRAPES", "REDGS RAPE")
+}
