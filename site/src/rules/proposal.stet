@@ -3,7 +3,7 @@
 import ./jokes { Plot }
 import ./order { Move, Order }
 import ./pick { Pick }
-import ./setting { Setting }
+import ./setting { Leeway }
 import ./shunter { rolls_to_spell }
 import ./slot_sets { SlotSets }
 import ./spelling { Spelling }
@@ -16,9 +16,9 @@ pub const most_moves = 4
 // `spelling` is what the racks say after the moves.
 pub data Proposal { moves: List<Move>, spelling: Spelling, pick: Pick? = none }
 
-// Whether a band of this many racks could act it out, beginning with one that meets the trouble.
-pub spec fn Proposal.fits(self, size: Int, setting: Setting) -> Bool {
-  @stays_within(size) and not @moves.is_empty() and @moves[0].from <= setting.last_slot
+// Whether a band of this many racks could act it out, beginning with one that may go first.
+pub spec fn Proposal.fits(self, size: Int, leeway: Leeway) -> Bool {
+  @stays_within(size) and not @moves.is_empty() and @moves[0].from <= leeway.last_runner
 }
 
 pub spec fn Proposal.stays_within(self, size: Int) -> Bool {
@@ -35,35 +35,35 @@ pub fn Proposal.picking(self, word: [u8]) -> Proposal? {
 }
 
 // Every way for one more rack to roll up to `reach` slots, whatever it spells.
-pub fn Proposal.stumbles(self, setting: Setting, reach: Size) -> List<Proposal> {
+pub fn Proposal.stumbles(self, leeway: Leeway, reach: Size) -> List<Proposal> {
   proved require @stays_within(@spelling.size) and @moves.size <= 1
-  claim result.all(it => it.fits(@spelling.size, setting) and it.pick is none)
+  claim result.all(it => it.fits(@spelling.size, leeway) and it.pick is none)
   claim never panics
 
   var found = List<Proposal>()
   for from in 0..@spelling.size {
     for distance in 1..=reach {
-      to = if setting.is_downhill() { from + distance } else { from - distance }
+      to = if leeway.rolling == :forward { from + distance } else { from - distance }
       if not (0 <= to < @spelling.size) { continue }
-      if @then([Move { from, to }], setting) is some(proposal) { found.push(proposal) }
+      if @then([Move { from, to }], leeway) is some(proposal) { found.push(proposal) }
     }
   }
 
   found
 }
 
-// The ways to go on and spell the word. `band` has the slots of this proposal's spelling.
+// The ways to spell the word in up to `budget` more rolls. `band` has this proposal's slots.
 pub fn Proposal.ways_to_spell(
   self,
   word: [u8],
   band: SlotSets,
-  setting: Setting,
+  leeway: Leeway,
+  budget: Int,
 ) -> List<Proposal> {
-  proved require @stays_within(band.size)
-  claim result.all(it => it.fits(band.size, setting))
+  proved require @stays_within(band.size) and budget <= most_moves - @moves.size
+  claim result.all(it => it.fits(band.size, leeway))
   claim never panics
 
-  budget = max_moves(setting.grade) - @moves.size
   var ways = rolls_to_spell(word, band, budget)
 
   // The luggage can roll too, which puts a space before the word or after it.
@@ -72,27 +72,22 @@ pub fn Proposal.ways_to_spell(
     ways.append(rolls_to_spell(concat([" ", word]), band, budget))
   }
 
-  ways.filter_map(moves => @then(moves, setting))
-}
-
-// The steeper the road, the more racks can get away at once.
-pub fn max_moves(grade: F64) -> Int {
-  if grade.abs() < 0.15 { 2 } else if grade.abs() < 0.35 { 3 } else { most_moves }
+  ways.filter_map(moves => @then(moves, leeway))
 }
 
 // More moves, which leave no word picked out. Returns none if the wrong rack would go first.
-fn Proposal.then(self, moves: [Move], setting: Setting) -> Proposal? {
+fn Proposal.then(self, moves: [Move], leeway: Leeway) -> Proposal? {
   proved require not moves.is_empty() and moves.all(move => move.fits(@spelling.size))
   claim if result is some(it) {
     it.moves == @moves + moves
       and it.spelling.size == @spelling.size
       and it.pick is none
-      and it.moves[0].from <= setting.last_slot
+      and it.moves[0].from <= leeway.last_runner
   }
 
   claim never panics
 
-  if (@moves.first() else moves[0]).from > setting.last_slot { return none }
+  if (@moves.first() else moves[0]).from > leeway.last_runner { return none }
   var spelling = @spelling
   for move in moves { move.apply(edit spelling) }
   Proposal { moves: @moves + moves, spelling }

@@ -11,25 +11,28 @@ pub data Setting {
   cause: Cause,
   // The road's rise over its run. Racks roll back on a climb, and forward in a dip.
   grade: F64,
-  // The first rack to go is the one that meets the trouble, so it can't be past there already.
+  // The furthest slot that isn't past the trouble already.
   last_slot: Size,
 }
 
-pub fn Setting.is_downhill(self) -> Bool { @grade < 0.0 }
+// Which way racks roll in a mishap, and the furthest slot that the first may go from.
+pub data Leeway { rolling: Rolling, last_runner: Size }
 
-pub fn Setting.rolling(self) -> Rolling {
-  if @is_downhill() { :forward } else { :back }
-}
-
-// If none of the racks that could meet the trouble may leave, any other may go first.
-pub fn Setting.for_line(self, typed: [u8], order: Order) -> Setting {
+// The first rack to go is one that meets the trouble. If none of those may leave, any other may go.
+pub fn Setting.leeway(self, typed: [u8], order: Order) -> Leeway {
   proved require order.racks.size == typed.size and 1 <= typed.size <= max_racks
-  claim free_slot(typed, order, result.last_slot) <= result.last_slot
-  claim identical(result, self) or free_slot(typed, order, @last_slot) > @last_slot
+  claim free_slot(typed, order, result.last_runner) <= result.last_runner
+  claim result.last_runner == @last_slot or free_slot(typed, order, @last_slot) > @last_slot
   claim never panics
 
-  if free_slot(typed, order, @last_slot) <= @last_slot { return self }
-  Setting { ..self, last_slot: max_racks }
+  Leeway {
+    rolling: if @grade < 0.0 { :forward } else { :back },
+    last_runner: if free_slot(typed, order, @last_slot) <= @last_slot {
+      @last_slot
+    } else {
+      typed.size - 1
+    },
+  }
 }
 
 // The slot of a rack that may get away and be put back. It's the furthest up to `last_slot`, and

@@ -3,7 +3,7 @@ import ./gauge { rolls_between }
 import ./order { Move }
 import ./message { max_racks }
 import ./sensitive { hurtful }
-import ./setting { Setting, free_slot }
+import ./setting { Leeway, Setting, free_slot }
 import ./slot_sets { Rolling, SlotSets }
 import ./spelling { Spelling, letters_in }
 import ./tact { may_pass, may_spell }
@@ -12,17 +12,20 @@ import ./way { Way }
 // A search gives up after trying this many orders.
 const patience = 500
 
+// On no road in particular, any rack may go first, and racks may roll either way.
+const anywhere = Leeway { rolling: :either_way, last_runner: max_racks }
+
 // This knows nothing of the hill or the hazards, so it can decide whether a line is accepted.
 pub fn any_way(typed: [u8], goal: [u8]) -> Way? {
   proved require goal.size == typed.size <= max_racks
   claim if result is some(way) { way.typed == typed and way.spelling() == goal }
   claim never panics
 
-  if search(Way(typed), goal, none) is some(way) { return way }
+  if search(Way(typed), goal, anywhere) is some(way) { return way }
 
   // Few racks may pass a hidden word, so it can be easier to break each one up and mend it last.
   var way = Way(typed)
-  for stop in [broken_up(typed), broken_up(goal), goal] { way = try search(way, stop, none) }
+  for stop in [broken_up(typed), broken_up(goal), goal] { way = try search(way, stop, anywhere) }
 
   way
 }
@@ -43,17 +46,17 @@ fn broken_up(spelling: [u8]) -> Spelling {
 }
 
 // A way to the same spelling that suits the slope, and begins with a rack that meets the trouble.
-pub fn way_for(place: Setting, known: Way) -> Way {
+pub fn way_for(setting: Setting, known: Way) -> Way {
   proved require 1 <= known.typed.size <= max_racks
   claim result.typed == known.typed and result.spelling() == known.spelling()
   claim not result.moves.is_empty()
-    and result.moves[0].from <= place.for_line(known.typed, known.orders[0]).last_slot
+    and result.moves[0].from <= setting.leeway(known.typed, known.orders[0]).last_runner
   claim never panics
 
-  setting = place.for_line(known.typed, known.orders[0])
-  way = search(Way(known.typed), known.spelling(), setting) else known
-  if way.moves.first() is some(first) and first.from <= setting.last_slot { return way }
-  way.after_a_false_start(free_slot(known.typed, known.orders[0], setting.last_slot))
+  leeway = setting.leeway(known.typed, known.orders[0])
+  way = search(Way(known.typed), known.spelling(), leeway) else known
+  if way.moves.first() is some(first) and first.from <= leeway.last_runner { return way }
+  way.after_a_false_start(free_slot(known.typed, known.orders[0], leeway.last_runner))
 }
 
 // The lowest is tried first.
@@ -64,18 +67,18 @@ data Step { rank: Rank, way: Size, move: Move }
 
 fn comes_first(one: Step, other: Step) -> Bool { one.rank < other.rank }
 
-fn search(take start: Way, goal: [u8], setting: Setting?) -> Way? {
+fn search(take start: Way, goal: [u8], leeway: Leeway) -> Way? {
   proved require goal.size == start.typed.size <= max_racks
   claim if result is some(way) { way.typed == start.typed and way.spelling() == goal }
   claim never panics
 
   if goal == start.spelling() { return start }
   typed = copy start.typed
-  homes = SlotSets(goal, rolling_in(setting))
+  homes = SlotSets(goal, leeway.rolling)
   var tried = Set<Spelling>()
   tried.add(start.spelling())
   var ways: List<Way> = [start]
-  var steps = Heap.of(steps_from(ways[0], 0, homes, setting), comes_first)
+  var steps = Heap.of(steps_from(ways[0], 0, homes, leeway), comes_first)
   while tried.size < patience {
     decreases (patience - tried.size, steps.size)
     invariant ways.all(it => it.typed == typed)
@@ -92,7 +95,7 @@ fn search(take start: Way, goal: [u8], setting: Setting?) -> Way? {
     var way = ways[step.way]
     way.roll(step.move)
     if spelling == goal { return way }
-    for next in steps_from(way, ways.size, homes, setting) {
+    for next in steps_from(way, ways.size, homes, leeway) {
       invariant steps.items().all(it => it.way <= ways.size and it.move.fits(typed.size))
 
       steps.push(next, comes_first)
@@ -104,9 +107,7 @@ fn search(take start: Way, goal: [u8], setting: Setting?) -> Way? {
   none
 }
 
-fn rolling_in(setting: Setting?) -> Rolling { setting?.rolling() else :either_way }
-
-fn steps_from(way: Way, index: Size, goal: SlotSets, setting: Setting?) -> List<Step> {
+fn steps_from(way: Way, index: Size, goal: SlotSets, leeway: Leeway) -> List<Step> {
   proved require way.typed.size <= max_racks
   claim result.all(it => it.way == index and it.move.fits(way.typed.size))
   claim never panics
@@ -117,7 +118,7 @@ fn steps_from(way: Way, index: Size, goal: SlotSets, setting: Setting?) -> List<
       if to == from { continue }
       move = Move { from, to }
       move.apply(edit spelling)
-      rank = rank_of(way.moves, move, rolls_between(spelling, goal), setting)
+      rank = rank_of(way.moves, move, rolls_between(spelling, goal), leeway)
       move.reversed().apply(edit spelling)
       steps.push(Step { rank, way: index, move })
     }
@@ -126,16 +127,16 @@ fn steps_from(way: Way, index: Size, goal: SlotSets, setting: Setting?) -> List<
   steps
 }
 
-// With no setting, the search just heads for the goal. On a hill, it wants the fewest rolls against
+// With no slope, the search just heads for the goal. On a hill, it wants the fewest rolls against
 // the slope, and then the fewest in all, so a rack only rolls twice if something is in the way.
-fn rank_of(earlier: [Move], move: Move, rolls_left: Int, setting: Setting?) -> Rank {
+fn rank_of(earlier: [Move], move: Move, rolls_left: Int, leeway: Leeway) -> Rank {
   distance = (Int(move.from) - move.to).abs()
-  place = setting else return (0, rolls_left, false, earlier.size, distance)
-  uphill = earlier.count(it => is_uphill(it, place)) + Int(is_uphill(move, place))
-  misses_the_trouble = (earlier.first() else move).from > place.last_slot
+  if leeway.rolling == :either_way { return (0, rolls_left, false, earlier.size, distance) }
+  uphill = earlier.count(it => is_uphill(it, leeway.rolling)) + Int(is_uphill(move, leeway.rolling))
+  misses_the_trouble = (earlier.first() else move).from > leeway.last_runner
   (uphill, earlier.size + rolls_left, misses_the_trouble, rolls_left, distance)
 }
 
-fn is_uphill(move: Move, setting: Setting) -> Bool {
-  (move.to < move.from) == setting.is_downhill()
+fn is_uphill(move: Move, rolling: Rolling) -> Bool {
+  (move.to < move.from) == (rolling == :forward)
 }

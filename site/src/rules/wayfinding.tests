@@ -110,8 +110,8 @@ test "words that each hide a hurtful one can still change places" {
 
 test "if the search gives up on the slope, the way that's known is taken" {
   (typed, goal) = ("SSLU. TTRELSU TTRE", "TTRE TTRELSU SSLU.")
-  setting = Setting { cause: :gravity, grade: climb, last_slot: 1 }
-  expect search(Way(typed.bytes), goal.bytes, setting) is none
+  leeway = Leeway { rolling: :back, last_runner: 1 }
+  expect search(Way(typed.bytes), goal.bytes, leeway) is none
   way = way_to(typed, goal, climb, last_slot: 1)
   expect said(way).last() == goal and way.moves[0].from <= 1
 }
