@@ -7,16 +7,15 @@ import ./hazards { Hazard, percent_of }
 import ./hill { Preset }
 import ./jokes { as_shown }
 import ./order { Move }
-import ./passerby { joins_up, spellings, untyped_insults }
+import ./passerby { joins_up, spellings, told, untyped_insults }
 import ./road { slot_width }
 import ./samples { each_hill, everyday_design, poster_saying, shuffled, touchy_design, with_line }
 import ./sensitive { names_people }
-import ./show { Reading, Show }
+import ./show { Show }
 import ./script { Scene }
 
 const dog = Owner.hazard(0)
 
-fn told(show: Show) -> List<Reading> { show.punchlines.map(it => show.reading_at(it.scene)) }
 fn lines_of(show: Show) -> List<Text> { told(show).map(it => it.text) }
 
 test "the dog says BEEF TOWEL, and the other mishaps are as they were" {

@@ -4,7 +4,7 @@ import ../saving/downloads { file_name }
 import ./order { Move }
 import ./pick { Pick }
 import ./sensitive { hurtful }
-import ./show { Show }
+import ./show { Reading, Show }
 
 // What the racks spell in every scene, between two rolls and during the haul back too.
 pub fn spellings(show: Show) -> List<Text> {
@@ -28,10 +28,11 @@ pub fn marked(spelling: [u8], pick: Pick?) -> Text {
   concat([spelling[..slot], "[", word, "]", spelling[slot + word.size..]]).utf8_lossy()
 }
 
-// What each mishap says, with its picked word marked.
+// What each mishap says.
+pub fn told(show: Show) -> List<Reading> { show.punchlines.map(it => show.reading_at(it.scene)) }
+
 pub fn marked_lines(show: Show) -> Text {
-  readings = show.punchlines.map(it => show.reading_at(it.scene))
-  readings.map(it => marked(it.text.bytes, it.pick)).join(", ")
+  told(show).map(it => marked(it.text.bytes, it.pick)).join(", ")
 }
 
 pub fn words_of(spelling: Str) -> List<Text> {

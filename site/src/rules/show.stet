@@ -120,14 +120,9 @@ pub fn Show.reading_at(self, index: Size) -> Reading {
   Reading { beat: @script.first_beat_of(index), text: @says(scene.order), pick: scene.act.pick() }
 }
 
-// What the poster says at the start, at each misspelling and at the end.
+// What the poster says at the start, after each mishap and at the end. A mishap that only puts a
+// rack back has a reading too, which is the announcement.
 pub fn Show.readings(self) -> List<Reading> {
-  var readings = List<Reading>()
-  for index, scene in @script.scenes {
-    if index == 0 or scene.act is :lull(:misspelled(_)) | :final_chord {
-      readings.push(@reading_at(index))
-    }
-  }
-
-  readings
+  scenes = [0] + @punchlines.map(it => Int(it.scene)) + [@script.scenes.size - 1]
+  scenes.map(scene => @reading_at(scene))
 }

@@ -19,6 +19,12 @@ test "in the first show, the O gets away, then the W, and the poster says BOWEL"
 expect misspellings(Show(poster_saying("Fried fish", hazards: []))) == ["FIRED FISH"]
 expect misspellings(Show(poster_saying("O", hazards: []))).is_empty()
 
+test "a mishap that only puts a rack back has a reading, but is no misspelling" {
+  show = Show(poster_saying("?!"))
+  expect show.readings().map(it => it.text) == ["?!", "!?", "?!", "?!", "?!"]
+  expect misspellings(show) == ["!?"]
+}
+
 // What each mishap says, and how many whole seconds the show lasts.
 fn outline(typed: Str, hill: Preset) -> (Text, Int) {
   show = Show(poster_saying(typed, hill))

@@ -9,9 +9,7 @@ import ./line_editor { LineEditor }
 
 pub view RunningOrder() {
   var editing: Owner? = none
-  live last = studio.show.script.scenes.size - 1
-  live scenes = [0] + studio.show.punchlines.map(it => Int(it.scene)) + [@last]
-  live readings = @scenes.map(scene => studio.show.reading_at(scene))
+  live readings = studio.show.readings()
   live current = @readings.find_last_where(reading => F64(reading.beat) <= playback.time)
 
   <ol class="running-order" aria-label="What the poster says on the way up">
