@@ -3,57 +3,30 @@ import browser
 import router
 import widgets/toasts
 import ./rules/design { Design, first_design }
-import ./rules/link { Link, link_to, with_limit }
+import ./rules/link { Link, link_to }
 
-fn addressed() -> Design? {
-  if router.query("minute") is some(value) and (value != "1" or router.query("end") != "1") {
-    return none
-  }
+fn present_link() -> Link { Link(router.url) }
 
-  say = router.query("say") else return first_design()
-  lines = router.query("lines")
-  if lines is not none and router.query("end") != "1" { return none }
-  Link {
-    say,
-    print: router.query("print") else "",
-    hill: router.query("hill") else "",
-    road: router.query("road") else "",
-    lines: lines else "",
-  }.design()
-}
+pub fn opening_design() -> Design { present_link().design() else first_design() }
 
-pub fn opening_design() -> Design { addressed() else first_design() }
-
-pub fn has_limit() -> Bool {
-  router.query("minute") is not none and addressed() is not none
-}
+pub fn has_limit() -> Bool { present_link().is_limited() }
 
 task report_damaged_link {
-  if addressed() is none {
+  if present_link().design() is none {
     toasts.show("That link has lost a wheel, so here's a fresh poster.")
   }
 }
 
 pub fn remember(design: Design, is_limited: Bool) {
   // An address that already has the design stays as it's written, apart from the limit.
-  if addressed() == design {
-    if has_limit() == is_limited { return }
-    if safe_href(with_limit(router.url, is_limited)) is some(to) { return router.replace(to) }
+  present = present_link()
+  if present.design() == design {
+    if present.is_limited() == is_limited { return }
+    if safe_href(present.with_limit(is_limited).text()) is some(to) { return router.replace(to) }
   }
 
-  router.replace(
-    safe_href(with_limit("{address_of(design)}", is_limited)) else panic("it's only a query")
-  )
-}
-
-// A link that's cut short loses some of its hill. If it has lines, `end` shows even a digit's loss.
-fn address_of(design: Design) -> Href {
-  Link { say, print, road, lines, hill } = link_to(design)
-  if lines.is_empty() {
-    "?say={say}&print={print}&road={road}&hill={hill}"
-  } else {
-    "?say={say}&print={print}&road={road}&lines={lines}&hill={hill}&end=1"
-  }
+  fresh = link_to(design).with_limit(is_limited)
+  router.replace(safe_href(fresh.text()) else panic("it's only a query"))
 }
 
 pub action copy_link(design: Design, is_limited: Bool) {

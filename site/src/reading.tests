@@ -1,5 +1,6 @@
 // Helpers with which page tests open the page, work it and read it back.
 import test_tabs { BrowserTab, css, open_tab, wait }
+import ./rules/link { Link }
 
 pub fn open_paused(address: Str = "/") -> BrowserTab {
   tab = open_tab(address)
@@ -7,6 +8,8 @@ pub fn open_paused(address: Str = "/") -> BrowserTab {
   scrub_to(tab, 0.0)
   tab
 }
+
+pub fn open_link(link: Link) -> BrowserTab { open_paused(address: "/{link.text()}") }
 
 pub fn scrub_to(tab: BrowserTab, beat: F64) {
   if tab.is_visible("Pause") { tab.click("Pause") }

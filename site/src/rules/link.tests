@@ -1,19 +1,31 @@
-import ./design { first_design }
 import ./jokes { as_shown }
 import ./samples { everyday_design, poster_saying, with_line }
 import ./sensitive { names_people }
 import ./show { Show }
 
+// The design that comes back once the link has been written out and read again.
+fn received(link: Link) -> Design? { Link(link.text()).design() }
+
+// A link to the design, with one part altered.
+fn altered(design: Design, name: Str, value: Str) -> Link {
+  var link = link_to(design)
+  match link.parts.find_where(part => is_named(part, name)) {
+    some(index) => link.parts[index] = part_for(name, value)
+    none => link.set_sealed(name, value)
+  }
+
+  link
+}
+
 test "a link gives back its design" (placed: List<Hazard>, preset: hill.Preset) {
   sent = poster_saying("Fete below", preset, placed.map(it => Hazard { ..it, joke: none }))
-  expect link_to(sent).design() == sent
+  expect received(link_to(sent)) == sent
 }
 
 test "a damaged link is refused" {
-  link = link_to(first_design())
-  expect Link { ..link, hill: "200-300" }.design() is none
-  expect Link { ..link, road: each("dog.9", "cat.1", "dog") }.design() is none
-  expect Link { ..link, say: each("", "<b>") }.design() is none
+  expect received(altered(first_design(), "hill", "200-300")) is none
+  expect received(altered(first_design(), "road", each("dog.9", "cat.1", "dog"))) is none
+  expect received(altered(first_design(), "say", each("", "<b>"))) is none
 }
 
 test "a link gives back its lines and their picked words" (seed: u32) {
@@ -27,12 +39,12 @@ test "a link gives back its lines and their picked words" (seed: u32) {
   }
 
   takes_lines = not names_people(spelling_of(sent.message))
-  expect link_to(sent).design() == if takes_lines { sent } else { everyday_design(seed) }
+  expect received(link_to(sent)) == if takes_lines { sent } else { everyday_design(seed) }
 }
 
 test "a line is known by its hazard's spot, and one that's set aside is left out" {
   design = with_line(with_line(first_design(), :hazard(0), "beef towel"), :gravity, "below fete")
-  expect link_to(with_line(design, :hazard(1), "beef towels")).lines
+  expect link_to(with_line(design, :hazard(1), "beef towels")).get("lines")
     == "gravity_BELOW FETE~4_BEEF TOWEL_TOWEL_5"
 }
 
@@ -51,7 +63,8 @@ test "a link is refused if a line is garbled, or has no mishap to itself" {
     "4_BEEF TOWEL~4_BELOW FETE",
     "4_BEEF TOWEL~",
   )
-  expect Link { ..link_to(first_design()), lines }.design() is none
+  expect received(altered(first_design(), "lines", lines)) is none
+  expect received(altered(first_design(), "lines", "4_BEEF TOWEL_BEEF_0")) is not none
 }
 
 test "what the poster won't say doesn't get in by a link" {
@@ -64,7 +77,7 @@ test "what the poster won't say doesn't get in by a link" {
     ("Snowmen", "SWOMENN_WOMEN_1"),
     ("Pakistan day", "PAKIAD NASTY"),
   )
-  expect Link { ..link_to(poster_saying(typed)), lines: "gravity_{line}" }.design() is none
+  expect received(altered(poster_saying(typed), "lines", "gravity_{line}")) is none
 }
 
 test "the limit of a minute is added to an address, and taken out again without a trace" {
@@ -75,6 +88,18 @@ test "the limit of a minute is added to an address, and taken out again without 
     ("?say=NO&lines=4_ON&hill=1-2&end=1", "?say=NO&lines=4_ON&minute=1&hill=1-2&end=1"),
   )
   for address in [plain, limited] {
-    expect with_limit(address, true) == limited and with_limit(address, false) == plain
+    expect Link(address).with_limit(true).text() == limited
+    expect Link(address).with_limit(false).text() == plain
+  }
+}
+
+test "a link with a line or the limit is refused wherever it's cut, once it has an announcement" {
+  set_time_limit(120s)
+  lined = link_to(with_line(first_design(), :hazard(0), "beef towel"))
+  address = each(lined, lined.with_limit(true), link_to(first_design()).with_limit(true)).text()
+  expect Link(address).design() is not none
+  for size in "?say".size..address.size {
+    link = Link(address.first_bytes(size))
+    expect link.design() is none and not link.is_limited()
   }
 }

@@ -5,7 +5,7 @@ import ../picture/chalk { Chalk, at }
 import ../picture/frame { Frame, frame_at }
 import ../picture/ink { lines_of, overlap, patch_round, patches_of }
 import ../picture/pose { Pose }
-import ../reading { open_paused, scrub_to }
+import ../reading { open_link, open_paused, scrub_to }
 import ../rules/alphabet { Glyph, spell }
 import ../rules/design { first_design }
 import ../rules/point { Point }
@@ -153,11 +153,9 @@ test "on any hill, the words in the corners can be read when they're most crowde
   set_time_limit(120s)
   var design = poster_on(awkward_hills()[each(0..awkward_hills().size)], "Sale", full_road(:cart))
   design.small_print = read_small_print(widest_small_print)
-  (link, show) = (link_to(design), Show(design))
+  show = Show(design)
   beat = most_crowded_beat(show)
-  tab = open_paused(
-    address: "/?say={link.say}&print={link.print}&road={link.road}&hill={link.hill}"
-  )
+  tab = open_link(link_to(design))
   scrub_to(tab, beat)
   expect_words(save(tab, "This moment"), frame_at(show, beat))
 }

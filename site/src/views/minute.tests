@@ -1,10 +1,10 @@
 // The switch that keeps a show to a minute.
 import test_tabs { BrowserTab, becomes_true, css, role, wait }
 import ../reading {
-  clock, letters_shown, misspellings, open_copied_link, open_paused, running_order, settled_address,
-  write_for_the_dog, write_line,
+  clock, letters_shown, misspellings, open_copied_link, open_link, open_paused, running_order,
+  settled_address, write_for_the_dog, write_line,
 }
-import ../rules/link { Link, link_to }
+import ../rules/link { link_to }
 import ../rules/samples { awkward_hills, backward_six_times }
 import ../rules/show { Show }
 import ../saving/projector { loops_in }
@@ -143,8 +143,7 @@ test "a show that's over a minute at twice the speed can't be saved in motion, a
 test "a refusal's time is always over a minute, and is the show's length to the next tenth" {
   set_time_limit(120s)
   design = backward_six_times("ABCDEFGHIJKL".first_bytes(each(4..=12)), awkward_hills()[0])
-  Link { say, road, lines, hill, .. } = link_to(design)
-  tab = open_paused(address: "/?say={say}&road={road}&lines={lines}&minute=1&hill={hill}&end=1")
+  tab = open_link(link_to(design).with_limit(true))
   (_, time) = tab.texts(role(:alert)).join("").cut_text("over a minute, at ")
   (minutes, seconds) = (time else panic("it's too long")).cut_text(". ").0.cut(':')
   said = 60.0 * (minutes.to_float() else panic("they're a number"))
@@ -156,8 +155,7 @@ test "a refusal's time is always over a minute, and is the show's length to the 
 test "the longest show of all is played only twice as fast" {
   set_time_limit(120s)
   design = backward_six_times("ABCDEFGHIJKLMNOPQRSTUVWX", awkward_hills()[2])
-  Link { say, road, lines, hill, .. } = link_to(design)
-  tab = open_paused(address: "/?say={say}&road={road}&lines={lines}&hill={hill}&end=1")
+  tab = open_link(link_to(design))
   expect clock(tab) == "0:00 / 14:13"
   tab.click(switch)
   expect clock(tab) == "0:00 / 7:06" and tab.is_disabled("Video with sound")
@@ -251,6 +249,7 @@ test "changes that are made with the switch on give the same address once it's o
   expect settled_address(touched) == settled_address(untouched)
 }
 
+// These are written out, since they have to open whatever link_to comes to write.
 test "a link from before there was a switch opens with it off, and comes back as it was written" {
   hill = List.filled(33, "300").join("-")
   old_link: Text = each(
