@@ -8,6 +8,7 @@ import ../rules/pace { may_be_saved }
 import ../saving/downloads
 import ../saving/film
 import ../studio
+import ./clock { exact_clock }
 
 pub view Keepsakes() {
   live is_too_long = not may_be_saved(studio.show.script.beats(), studio.is_limited)
@@ -35,7 +36,7 @@ pub view Keepsakes() {
       "Keep it to a minute"
     </label>
     if @is_too_long {
-      length = exact_clock(studio.pace.tenths_for(studio.show.script.beats()))
+      length = exact_clock(studio.show.script.beats(), studio.pace)
       <small class="danger" role="alert">
         "Even at twice the speed, this show is over a minute, at {length}. "
         "To save a video or an animated poster, shorten the announcement, take something out of "
@@ -68,10 +69,6 @@ pub view Keepsakes() {
     </div>
     if film.progress is some(progress) { <Filming progress={progress}/> }
   </fieldset>
-}
-
-fn exact_clock(tenths: Int) -> Text {
-  "{tenths / 600}:{(tenths / 10 % 60).zero_pad(2)}.{tenths % 10}"
 }
 
 view Filming(progress: F64) {

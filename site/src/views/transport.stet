@@ -2,8 +2,8 @@
 import icons { Icon }
 import ../listening
 import ../playback
-import ../rules/pace { Pace }
 import ../studio
+import ./clock { clock }
 
 // The scrubber stops this many times in a beat.
 const notches = 8.0
@@ -41,9 +41,4 @@ pub view Transport() {
       }
     </button>
   </div>
-}
-
-fn clock(beats: F64, pace: Pace) -> Text {
-  seconds = pace.seconds_to(beats).floor().to_int_clamped()
-  "{seconds / 60}:{(seconds % 60).zero_pad(2)}"
 }
