@@ -40,9 +40,11 @@ pub fn may_pass(typed: [u8], spelling: [u8], move: Move) -> Bool {
   claim terminates
 
   // The space changes none of the letters, so it only matters where it is if they spell a word.
-  if hurtful_words_in(rest_of(spelling, move.from, move.from)).is_empty() { return true }
+  harm = hurtful_words_in(rest_of(spelling, move.from, move.from))
+  if harm.is_empty() { return true }
   every gap in min(move.from, move.to)..=max(move.from, move.to) {
-    adds_no_harm(typed, glance_at(typed, rest_of(spelling, move.from, gap)))
+    set_apart = set_apart_in(typed, rest_of(spelling, move.from, gap))
+    adds_no_harm(typed, Glance { harm: copy harm, set_apart })
   }
 }
 
@@ -54,21 +56,26 @@ data Glance {
   set_apart: List<Spelling>,
 }
 
-// A hyphen may be read as a gap or be read past, and a still's name drops it, so this tries both.
 fn glance_at(typed: [u8], spelling: [u8]) -> Glance {
-  var set_apart = List<Spelling>()
-  (own, own_joined) = (words_in(typed), words_in(unpunctuated(typed)))
+  Glance { harm: hurtful_words_in(spelling), set_apart: set_apart_in(typed, spelling) }
+}
+
+fn set_apart_in(typed: [u8], spelling: [u8]) -> List<Spelling> {
+  own = words_in(typed)
+  var words = List<Spelling>()
   for word in words_in(spelling) {
-    if not own.has(word) { set_apart.push(word) }
+    if not own.has(word) { words.push(word) }
   }
 
-  for word in words_in(unpunctuated(spelling)) {
-    if not own.has(word) and not own_joined.has(word) and not set_apart.has(word) {
-      set_apart.push(word)
-    }
+  // A hyphen may be read as a gap or be read past, and a still's name drops it, so both count.
+  joined = unpunctuated(spelling)
+  if joined.size == spelling.size { return words }
+  own_joined = words_in(unpunctuated(typed))
+  for word in words_in(joined) {
+    if not own.has(word) and not own_joined.has(word) { words.push(word) }
   }
 
-  Glance { harm: hurtful_words_in(spelling), set_apart }
+  words
 }
 
 // Rule 1. A hurtful word that's in the announcement can't be helped, but mustn't be set apart.
