@@ -3,11 +3,13 @@ import ./alphabet { spelling_of }
 import ./hidden { is_only_in_typed_words, needs_no_search }
 import ./lexicon { vocabulary }
 import ./order { Move }
-import ./passing { rest_of, the_gap_changes_no_letters }
+import ./passing { rest_of }
 import ./sensitive { hurtful, names_people, people }
 import ./show { Show }
 import ./spelling { Spelling, letters_in, words_in }
-import ./tact { is_stuck, is_tactful_move, is_tactful_stop, may_pass }
+import ./tact {
+  is_stuck, is_tactful_move, is_tactful_stop, may_pass, passing_is_tactful, spelling_is_tactful,
+}
 
 // However the racks stand, they spell no hurtful word that the announcement didn't already have,
 // and one that it had is only set apart or picked out if it was typed as a word.
@@ -23,6 +25,7 @@ pub proof fn no_hurtful_word_is_added(show: Show, index: Size, word: Spelling) {
 
   prove spelling == scene.order.arrange(typed)
   prove is_tactful_stop(typed, scene.order, scene.act.pick())
+  spelling_is_tactful(typed, spelling, word)
 }
 
 // A hurtful word that wasn't typed as a word is only ever spelled by whole typed words, standing as
@@ -39,6 +42,7 @@ pub proof fn no_hurtful_word_is_brought_out(show: Show, index: Size, word: Spell
   proof needs_no_search(typed, spelling, word)
   prove spelling == scene.order.arrange(typed)
   prove is_tactful_stop(typed, scene.order, scene.act.pick())
+  spelling_is_tactful(typed, spelling, word)
 }
 
 // Wherever a rack has got to in a roll or a haul, the rest of the band spells no hurtful word that
@@ -63,8 +67,10 @@ pub proof fn no_hurtful_word_is_left_behind(
 
   prove is_tactful_move(typed, show.script.scenes[index].order, move)
   prove had_no_choice or may_pass(typed, spelling, move)
-  the_gap_changes_no_letters(spelling, move.from, gap)
   a_word_is_among_the_letters(rest, word)
+  if not had_no_choice and letters_in(rest).contains(word) {
+    passing_is_tactful(typed, spelling, move, gap, word)
+  }
 }
 
 // Where people are named, no word is picked out, and no real word is made that wasn't typed.
@@ -82,6 +88,7 @@ pub proof fn no_joke_is_made_about_people(show: Show, index: Size, name: Spellin
 
   prove spelling == scene.order.arrange(typed)
   prove is_tactful_stop(typed, scene.order, scene.act.pick())
+  spelling_is_tactful(typed, spelling, word)
   prove names_people(typed)
 }
 
@@ -97,6 +104,7 @@ pub proof fn nobody_is_named_by_accident(show: Show, index: Size, name: Spelling
 
   prove spelling == scene.order.arrange(typed)
   prove is_tactful_stop(typed, scene.order, scene.act.pick())
+  spelling_is_tactful(typed, spelling, name)
 
   // If the name was typed, then no word at all is picked out.
   prove if words_in(typed).has(name) { names_people(typed) }

@@ -24,6 +24,8 @@ pub fn could_spell_harm(typed: [u8]) -> Bool { hurtful.any(word => can_spell(typ
 
 // Those that the letters spell, even inside a word or across a gap.
 pub fn hurtful_words_in(spelling: [u8]) -> List<Spelling> {
+  claim every word in hurtful { result.has(word) == letters_in(spelling).contains(word) }
+
   letters = letters_in(spelling)
   hurtful.filter(word => letters.contains(word))
 }

@@ -7,7 +7,7 @@
 //     may_pass      of each roll or haul                    rule 4
 //
 // `typed` is always the announcement, and `spelling` is what its racks say in some order.
-import ./hidden { is_kept_hidden }
+import ./hidden { is_kept_hidden, is_only_in_typed_words }
 import ./lexicon { is_listed, vocabulary }
 import ./order { Move, Order }
 import ./passing { rest_of, the_gap_changes_no_letters }
@@ -61,6 +61,8 @@ fn glance_at(typed: [u8], spelling: [u8]) -> Glance {
 }
 
 fn set_apart_in(typed: [u8], spelling: [u8]) -> List<Spelling> {
+  claim every word in words_in(spelling) { words_in(typed).has(word) or result.has(word) }
+
   own = words_in(typed)
   var words = List<Spelling>()
   for word in words_in(spelling) {
@@ -129,6 +131,51 @@ pub spec fn is_tactful_move(typed: [u8], order: Order, move: Move) -> Bool {
 // Whether no rack at all could leave its slot.
 pub spec fn is_stuck(typed: [u8], spelling: [u8]) -> Bool {
   every slot in 0..spelling.size { not may_pass(typed, spelling, Move.false_start(slot)) }
+}
+
+// What may_spell promises about any one word.
+pub proof fn spelling_is_tactful(typed: [u8], spelling: [u8], word: Spelling) {
+  require may_spell(typed, spelling)
+
+  spec is_spelled = letters_in(spelling).contains(word)
+  spec is_new = not words_in(typed).has(word)
+  claim if hurtful.has(word) and is_spelled { letters_in(typed).contains(word) }
+  claim if hurtful.has(word) and is_spelled and is_new and spelling != typed {
+    is_only_in_typed_words(typed, spelling, word)
+  }
+
+  claim if is_new and words_in(spelling).has(word) {
+    not hurtful.has(word)
+      and not people.has(word)
+      and not (names_people(typed) and reads_as_a_word(word))
+  }
+
+  prove if is_new and words_in(spelling).has(word) { set_apart_in(typed, spelling).has(word) }
+  prove if hurtful.has(word) and is_spelled { hurtful_words_in(spelling).has(word) }
+}
+
+// What may_pass promises about a hurtful word that the rest of the band spells.
+pub proof fn passing_is_tactful(
+  typed: [u8],
+  spelling: [u8],
+  move: Move,
+  gap: Size,
+  word: Spelling,
+) {
+  require move.fits(spelling.size) and may_pass(typed, spelling, move)
+  require move.from <= gap <= move.to or move.to <= gap <= move.from
+
+  spec rest = rest_of(spelling, move.from, gap)
+
+  require hurtful.has(word) and letters_in(rest).contains(word)
+
+  claim letters_in(typed).contains(word)
+  claim if words_in(rest).has(word) { words_in(typed).has(word) }
+
+  the_gap_changes_no_letters(spelling, move.from, gap)
+  spec harm = hurtful_words_in(rest_of(spelling, move.from, move.from))
+  prove harm.has(word)
+  prove adds_no_harm(typed, Glance { harm, set_apart: set_apart_in(typed, rest) })
 }
 
 // A haul has the same readings as its roll, in the other order.
