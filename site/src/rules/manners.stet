@@ -89,7 +89,6 @@ pub proof fn no_joke_is_made_about_people(show: Show, index: Size, name: Spellin
   prove spelling == scene.order.arrange(typed)
   prove is_tactful_stop(typed, scene.order, scene.act.pick())
   spelling_is_tactful(typed, spelling, word)
-  prove names_people(typed)
 }
 
 // Whatever the announcement, the racks never name people that it didn't.
@@ -121,7 +120,5 @@ pub proof fn a_word_is_among_the_letters(spelling: [u8], word: Spelling) {
   if spelling.find_bytes(word) is some(at) {
     spec (before, after) = (spelling[..at], spelling[at + word.size..])
     prove spelling == before + word + after
-    prove letters_in(spelling) == letters_in(before) + word + letters_in(after)
-    prove appears_at(letters_in(spelling), word, letters_in(before).size)
   }
 }

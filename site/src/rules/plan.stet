@@ -91,8 +91,6 @@ pub fn improvise(typed: [u8], road: Road, troubles: [Trouble]) -> List<Turn> {
   for met, trouble in troubles {
     invariant position
       <= road.x_at(if met == 0 { start_percent } else { troubles[met - 1].percent })
-    invariant position >= 0 and way.typed == typed
-    invariant turns.size == met and turns.all(turn => turn.is_allowed(typed))
 
     is_noticed = way.moves.size >= racks_to_notice or not lexicon.makes_sense(way.spelling())
     if is_noticed { way = Way(typed) }

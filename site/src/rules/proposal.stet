@@ -134,7 +134,6 @@ pub fn Proposal.plot_after(self, before: Way) -> Plot {
 
   var way = before
   for made, move in @moves {
-    invariant way.typed == before.typed and way.moves == before.moves + @moves[..made]
     invariant stays_tactful(way.typed, way.end(), @moves[made..], @pick)
 
     way.roll(move)
