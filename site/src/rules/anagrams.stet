@@ -1,6 +1,6 @@
 // Finds sets of words that use up an announcement's letters.
-import ./spelling { Spelling }
 import ./lexicon
+import ./spelling { Spelling }
 
 // How many there are of each letter. `present` has a bit for each, to rule most words out at once.
 data Letters { counts: [Int; 26], present: u32, size: Int }

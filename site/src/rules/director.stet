@@ -3,8 +3,8 @@ import ./alphabet { spelling_of }
 import ./design { Design, Owner }
 import ./hazards { last_spot, percent_of }
 import ./jokes { Plot, Verdict }
-import ./order { Order }
 import ./message { max_racks }
+import ./order { Order }
 import ./plan { Trouble, Turn, are_on_the_way, start_percent }
 import ./road { Road, longest_road, slot_width }
 import ./script { Act, Draft, Lull, Scene, Script, begins_with, haul_beats }

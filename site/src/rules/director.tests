@@ -10,9 +10,9 @@ import ./order { Move }
 import ./passerby { joins_up, spellings, told, untyped_insults }
 import ./road { slot_width }
 import ./samples { each_hill, everyday_design, poster_saying, shuffled, touchy_design, with_line }
+import ./script { Scene }
 import ./sensitive { names_people }
 import ./show { Show }
-import ./script { Scene }
 
 const dog = Owner.hazard(0)
 

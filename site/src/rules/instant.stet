@@ -1,8 +1,8 @@
 // Where a show has got to at any time. It depends on nothing but the time, so a show can be
 // scrubbed.
 import ./formation { Passage, Place, Share, place, whole }
-import ./order { Move }
 import ./message { max_racks }
+import ./order { Move }
 import ./road { slot_width }
 import ./script { Scene, Script }
 

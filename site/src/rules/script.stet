@@ -1,8 +1,8 @@
 // A show is a list of scenes. Whoever writes one can only wait, let a rack go, or haul back the
 // last that went, and the ending hauls back the rest. So every show ends correctly spelled at the
 // top.
-import ./order { Move, Order, reversing_undoes }
 import ./message { max_racks }
+import ./order { Move, Order, reversing_undoes }
 import ./pick { Pick }
 import ./setting { Cause }
 import ./spelling { Spelling }

@@ -36,7 +36,7 @@ pub fn Setting.leeway(self, typed: [u8], order: Order) -> Leeway {
 }
 
 // The slot of a rack that may get away and be put back. It's the furthest up to `last_slot`, and
-// only beyond that if none of those may leave its slot.
+// only beyond that if none of those may leave.
 pub fn free_slot(typed: [u8], order: Order, last_slot: Size) -> Size {
   proved require order.racks.size == typed.size >= 1
   claim result < typed.size and is_tactful_move(typed, order, Move.false_start(result))

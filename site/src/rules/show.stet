@@ -5,8 +5,8 @@ import ./director { Punchline, direct, verdicts_on }
 import ./hazards { Hazards }
 import ./hill { Hill }
 import ./jokes { Joke }
-import ./order { Order }
 import ./message { Message, SmallPrint }
+import ./order { Order }
 import ./pick { Pick, a_pick_is_contained }
 import ./plan { Trouble, improvise, troubles_on }
 import ./road { Road, slot_width }

@@ -22,7 +22,7 @@ pub fn SlotSets.new(spelling: [u8], rolling: Rolling) -> SlotSets {
   sets
 }
 
-// The slots that have the letter which is at this index of `letters`, as the mirror shows both.
+// The slots that have the same letter as `letters` has at this index. Both count from the same end.
 pub inline fn SlotSets.matching(self, letters: [u8], index: Int) -> u32 {
   @by_letter[@letter_in(letters, index)]
 }

@@ -101,7 +101,7 @@ fn reads_as_a_word(word: [u8]) -> Bool {
   word.size >= 3 and (is_listed(word, vocabulary) or is_listed(word, menacing))
 }
 
-// The rest of this file is for claims, which speak of orders and not of spellings.
+// The rest of this file is only for claims and proofs, and never runs.
 
 // Whether the racks may stand in this order, with this word picked out, if there is one. Asking
 // that the checks return lets a recursive spec function use this.
@@ -164,11 +164,9 @@ pub proof fn passing_is_tactful(
 ) {
   require move.fits(spelling.size) and may_pass(typed, spelling, move)
   require move.from <= gap <= move.to or move.to <= gap <= move.from
+  require hurtful.has(word) and letters_in(rest_of(spelling, move.from, gap)).contains(word)
 
   spec rest = rest_of(spelling, move.from, gap)
-
-  require hurtful.has(word) and letters_in(rest).contains(word)
-
   claim letters_in(typed).contains(word)
   claim if words_in(rest).has(word) { words_in(typed).has(word) }
 
@@ -178,7 +176,7 @@ pub proof fn passing_is_tactful(
   prove adds_no_harm(typed, Glance { harm, set_apart: set_apart_in(typed, rest) })
 }
 
-// A haul has the same readings as its roll, in the other order.
+// A haul leaves the same words behind as its roll did, from last to first.
 pub proof fn a_roll_may_be_hauled_back(typed: [u8], order: Order, move: Move) {
   require is_tactful_move(typed, order, move)
   claim is_tactful_move(typed, order.after(move), move.reversed())

@@ -1,7 +1,7 @@
 // Searches for a way to a given spelling, by rolls and through orders that tact allows.
 import ./gauge { rolls_between }
-import ./order { Move }
 import ./message { max_racks }
+import ./order { Move }
 import ./sensitive { hurtful }
 import ./setting { Leeway, Setting, free_slot }
 import ./slot_sets { Rolling, SlotSets }
