@@ -1,7 +1,22 @@
-import test_tabs { css, open_blank_tab, open_tab, wait }
-import ./reading { letters_shown, open_copied_link, open_paused, running_order, scrub_to }
+import test_tabs { becomes_true, css, open_blank_tab, open_tab, wait }
+import ./reading {
+  letters_shown, misspellings, open_copied_link, open_paused, running_order, scrub_to,
+}
 
 with test_tabs
+
+test "README.md's example goes from an announcement to a saved file" {
+  set_time_limit(120s)
+  tab = open_paused()
+  tab.type("Announcement", "Garden party")
+  tab.type("Small print", "Sunday 3 pm")
+  for button in ["Paramin", "Pothole", "Hear the band"] { tab.click(button) }
+  expect becomes_true(5s, () => tab.is_visible("Pause"))
+  expect misspellings(tab) == ["DANGER PARTY", "ANGRY DEPART", "GNAT RDEPARY", "RAGE DNPARTY"]
+  tab.click("Finished still")
+  expect becomes_true(20s, () => tab.downloads().size == 1)
+  expect tab.downloads()[0].name == "garden-party.png"
+}
 
 test "the show plays by itself, and stops when it's paused" {
   tab = open_tab("/")
